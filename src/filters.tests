@@ -1,0 +1,18 @@
+fn home(offers: [(Amount, Amount)]) -> Home {
+  adverts = offers.map(((price, bedrooms)) => Advert { property: 1, agent: "a", price, bedrooms })
+  Home { property: 1, adverts }
+}
+
+test "a limit includes its own value" {
+  filters = Filters { min_price: 100, max_price: 200, min_bedrooms: 2, max_bedrooms: 3 }
+  expect filters.finds(home([(each(100, 200), each(2, 3))]))
+  expect not filters.finds(home([(each(99, 201), 2)]))
+  expect not filters.finds(home([(100, each(1, 4))]))
+}
+
+test "any one advert can match, but two can't be combined" {
+  disputed = home([(100, 2), (200, 3)])
+  expect Filters { max_price: 100 }.finds(disputed)
+  expect Filters { min_bedrooms: 3 }.finds(disputed)
+  expect not Filters { max_price: 100, min_bedrooms: 3 }.finds(disputed)
+}

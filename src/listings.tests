@@ -1,0 +1,15 @@
+const oak = `{"property":1,"agent":"oak","price":300000,"bedrooms":3}`
+const elm = `{"property":1,"agent":"elm","price":295000,"bedrooms":3}`
+const other = `{"property":2,"agent":"oak","price":100000,"bedrooms":1,"garden":true}`
+
+test "adverts with one property number make one home, wherever they are in the file" {
+  homes = parse("{oak}\r\n{other}\n\n{elm}").homes
+  expect homes.map(home => (home.property, home.adverts.size)) == [(1, 2), (2, 1)]
+}
+
+expect parse("").homes.is_empty()
+
+test "a bad line refuses the file" {
+  bad = each(oak.replace("300000", "-1"), oak.replace(`"agent":"oak",`, ""), oak[..20])
+  expect parse("{other}\n\n{bad}\n") fails BadAdvert { line_number: 3, .. }
+}

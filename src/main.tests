@@ -1,0 +1,71 @@
+// These tests run the real main on a simulated network, disk and clock.
+import server/scenarios { checkpoint, run_command, send_sigterm, write_bytes }
+
+with scenarios
+
+// Two agents advertise property 1.
+const adverts = """
+  \{"property":1,"agent":"oak","price":300000,"bedrooms":3}
+  \{"property":1,"agent":"elm","price":295000,"bedrooms":3}
+  \{"property":2,"agent":"oak","price":180000,"bedrooms":2}
+  \{"property":3,"agent":"elm","price":410000,"bedrooms":4}
+  """
+
+fn with_server(scenario: fn()) {
+  scenarios.run(
+    main,
+    settings: ["--listen", "127.0.0.1:8090", "--listings", "listings.jsonl"],
+    files: [("listings.jsonl", adverts)],
+    scenario,
+  )
+}
+
+// Sends lines in one write on the named connection, which stays open. Returns the lines that
+// arrive within a second.
+fn send(connection: Str, requests: [Str]) -> List<Text> {
+  reply = write_bytes(connection, requests.map(request => "{request}\n").join(""), 1s)
+  reply.bytes().utf8_lossy().lines().map(line => "{line}")
+}
+
+test "a home with two agents counts once" {
+  with_server(() => {
+    expect send("site", [`{"type":"search","id":7,"min_bedrooms":3}`])
+      == [`{"type":"matches","id":7,"total":2}`]
+  })
+}
+
+test "a bad search is refused, and everybody else's carry on" {
+  with_server(() => {
+    field = each(`"max_price":-1`, `"max_prise":1`, `"max_price":"low"`)
+    replies = send("site", [`{"type":"search","id":1,` + field + "}", `{"type":"search","id":2}`])
+    expect replies[0].starts_with(`{"type":"refused","id":1,"reason":"invalid","detail":`)
+    expect replies[1].starts_with(`{"type":"matches","id":2,"total":3`)
+  })
+}
+
+test "a line without an id closes the connection, and the lines after it aren't run" {
+  with_server(() => {
+    reply = write_bytes("stranger", "HELO\n" + `{"type":"search","id":2}` + "\n", 1s)
+    expect reply.bytes().starts_with(`{"type":"refused","reason":"invalid"`)
+    expect reply.bytes().count(byte => byte == '\n') == 1
+    expect reply.is_closed()
+  })
+}
+
+test "the server doesn't start on a bad file, and says where it's bad" {
+  scenarios.run(main, autostart: false, files: [("bad.jsonl", "{adverts}\n\{}")], () => {
+    outcome = run_command("--listen 127.0.0.1:8090 --listings bad.jsonl")
+    expect outcome.exit_code == 1
+    expect outcome.stderr.contains("line 5")
+  })
+}
+
+test "a shutdown doesn't wait for an idle client" {
+  with_server(() => {
+    expect not send("site", [`{"type":"search","id":1}`]).is_empty()
+    since = checkpoint()
+    send_sigterm()
+    expect since.exit_codes() == [0]
+    expect checkpoint().at - since.at < 1000
+  })
+}

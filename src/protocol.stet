@@ -1,0 +1,49 @@
+// The messages on the wire. Each is one line of JSON, and README.md describes them.
+import json { Json }
+import ./filters { Filters }
+import ./listings { Amount }
+
+// The website picks an id for each call, and every reply to the call repeats it.
+pub type CallId = Int where 0 <= it < 1 << 53
+
+pub type Request = search(SearchRequest)
+Request is Json { tag = :member("type") }
+
+pub data SearchRequest {
+  id: CallId,
+  min_price: Amount? = none,
+  max_price: Amount? = none,
+  min_bedrooms: Amount? = none,
+  max_bedrooms: Amount? = none,
+}
+
+pub fn SearchRequest.filters(self) -> Filters {
+  Filters {
+    min_price: @min_price,
+    max_price: @max_price,
+    min_bedrooms: @min_bedrooms,
+    max_bedrooms: @max_bedrooms,
+  }
+}
+
+pub type Reply = matches(MatchesReply) | refused(Refusal)
+Reply is Json { tag = :member("type") }
+
+pub data MatchesReply { id: CallId, total: Int }
+
+// A request that started no call. It has no id if none could be read from it.
+pub data Refusal { id: CallId?, reason: RefusalReason, detail: Text? = none }
+pub type RefusalReason = invalid | too_long | busy
+
+data AnyRequest is Json { id: CallId }
+
+fn id_in(line: [u8]) -> CallId? { json.try_decode<AnyRequest>(line.utf8_lossy())?.id }
+
+// An unknown field is refused, since a misspelled one would quietly change the search.
+pub fn parse(line: [u8]) -> Request fails Refusal {
+  json.decode_strict<Request>(line) catch e {
+    fail Refusal { id: id_in(line), reason: :invalid, detail: "{e}" }
+  }
+}
+
+pub fn encode(reply: Reply) -> Text { json.encode(reply) + "\n" }

@@ -1,0 +1,37 @@
+// Handles one connection: it reads each request, and sends the replies.
+import net
+import server/listener
+import ./listings { Listings }
+import ./protocol { MatchesReply, Refusal }
+
+const max_line_size = 64 << 10
+
+pub const options: listener.Options = listener.Options {
+  files_per_connection: 0,
+  shutdown_timeout: 4s,
+}
+
+pub fn handle_connection(edit connection: listener.Connection, listings: Listings) {
+  loop {
+    connection.mark_idle()  // A shutdown doesn't wait for a connection that is between requests.
+    line = connection.read_line(max_line_size)
+    :search(request) = protocol.parse(line) catch refusal {
+      connection.send(protocol.encode(:refused(refusal)))
+
+      // Without even an id, the client may be speaking some other protocol.
+      if refusal.id is none { return }
+      continue
+    }
+
+    filters = request.filters()
+    total = listings.homes.count(home => filters.finds(home))
+    connection.send(protocol.encode(:matches(MatchesReply { id: request.id, total })))
+  }
+}
+
+pub fn send_goodbye(socket: net.Conn, reason: listener.EndReason) {
+  match reason {
+    :full => _ = Net.write(socket, protocol.encode(:refused(Refusal { id: none, reason: :busy })))
+    :draining | :idle | :too_long | :stopped(_) | :closed | :aborted => {}
+  }
+}

@@ -1,4 +1,5 @@
 // What a house hunter asks for, and which homes that finds.
+import ./area { Area }
 import ./listings { Advert, Amount, Home }
 
 // Each limit includes its own value, and none means that there's no limit.
@@ -7,6 +8,8 @@ pub data Filters {
   max_price: Amount? = none,
   min_bedrooms: Amount? = none,
   max_bedrooms: Amount? = none,
+  area: Area? = none,
+  within: Amount? = 0,  // how many metres outside the area a home may be
 }
 
 fn is_at_least(amount: Int, least: Amount?) -> Bool {
@@ -22,6 +25,12 @@ pub fn Filters.accepts(self, advert: Advert) -> Bool {
     and is_at_most(advert.price, @max_price)
     and is_at_least(advert.bedrooms, @min_bedrooms)
     and is_at_most(advert.bedrooms, @max_bedrooms)
+    and @is_near_enough(advert)
+}
+
+fn Filters.is_near_enough(self, advert: Advert) -> Bool {
+  area = @area else return true
+  area.is_within(@within else return true, advert.position())
 }
 
 // One advert has to pass every filter, so one agent's price never counts with another's bedrooms.

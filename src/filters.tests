@@ -1,5 +1,13 @@
 fn home(offers: [(Amount, Amount)]) -> Home {
-  adverts = offers.map(((price, bedrooms)) => Advert { property: 1, agent: "a", price, bedrooms })
+  adverts = offers.map(((price, bedrooms)) => Advert {
+    property: 1,
+    agent: "a",
+    price,
+    bedrooms,
+    x: 0,
+    y: 0,
+  })
+
   Home { property: 1, adverts }
 }
 
@@ -15,4 +23,11 @@ test "any one advert can match, but two can't be combined" {
   expect Filters { max_price: 100 }.finds(disputed)
   expect Filters { min_bedrooms: 3 }.finds(disputed)
   expect not Filters { max_price: 100, min_bedrooms: 3 }.finds(disputed)
+}
+
+test "an area takes the homes that are within its margin" {
+  area = Area([(300, -50), (300, 50), (400, 0)])
+  expect not Filters { area, within: each(0, 299) }.finds(home([(1, 1)]))
+  expect Filters { area, within: 300 }.finds(home([(1, 1)]))
+  expect Filters { area, within: none }.finds(home([(1, 1)]))
 }

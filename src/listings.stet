@@ -1,5 +1,6 @@
 // The homes on the market, as read from a file with one advert on each line.
 import json { Json }
+import ./area { Coordinate, Point }
 
 // The largest whole number that JavaScript reads exactly.
 const max_exact = (1 << 53) - 1
@@ -16,9 +17,13 @@ pub data Advert {
   address: Address = "",
   price: Amount,
   bedrooms: Amount,
+  x: Coordinate,
+  y: Coordinate,
 }
 
 pub Advert is Json
+
+pub fn Advert.position(self) -> Point { Point { x: @x, y: @y } }
 
 pub data Home { property: PropertyNumber, adverts: List<Advert> }
 

@@ -1,6 +1,6 @@
-const oak = `{"property":1,"agent":"oak","price":300000,"bedrooms":3}`
-const elm = `{"property":1,"agent":"elm","price":295000,"bedrooms":3}`
-const other = `{"property":2,"agent":"oak","price":100000,"bedrooms":1,"garden":true}`
+const oak = `{"property":1,"agent":"oak","price":300000,"bedrooms":3,"x":0,"y":0}`
+const elm = `{"property":1,"agent":"elm","price":295000,"bedrooms":3,"x":0,"y":0}`
+const other = `{"property":2,"agent":"oak","price":100000,"bedrooms":1,"x":5,"y":-5,"garden":true}`
 
 test "adverts with one property number make one home, wherever they are in the file" {
   homes = parse("{oak}\r\n{other}\n\n{elm}").homes

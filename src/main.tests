@@ -5,11 +5,13 @@ with scenarios
 
 // Two agents advertise property 1.
 const adverts = """
-  \{"property":1,"agent":"oak","price":300000,"bedrooms":3}
-  \{"property":1,"agent":"elm","price":295000,"bedrooms":3}
-  \{"property":2,"agent":"oak","price":180000,"bedrooms":2}
-  \{"property":3,"agent":"elm","price":410000,"bedrooms":4}
+  \{"property":1,"agent":"oak","price":300000,"bedrooms":3,"x":500,"y":500}
+  \{"property":1,"agent":"elm","price":295000,"bedrooms":3,"x":500,"y":500}
+  \{"property":2,"agent":"oak","price":180000,"bedrooms":2,"x":100,"y":900}
+  \{"property":3,"agent":"elm","price":410000,"bedrooms":4,"x":1700,"y":500}
   """
+
+const square = `"area":[[0,0],[1000,0],[1000,1000],[0,1000]]`
 
 fn with_server(scenario: fn()) {
   scenarios.run(
@@ -34,9 +36,18 @@ test "a home with two agents counts once" {
   })
 }
 
+test "a drawn area leaves out the homes beyond its margin" {
+  with_server(() => {
+    (margin, total) =
+      each(("", 2), (`,"within":699`, 2), (`,"within":700`, 3), (`,"within":null`, 3))
+    replies = send("site", [`{"type":"search","id":1,` + square + margin + "}"])
+    expect replies[0].contains("\"total\":{total}")
+  })
+}
+
 test "a bad search is refused, and everybody else's carry on" {
   with_server(() => {
-    field = each(`"max_price":-1`, `"max_prise":1`, `"max_price":"low"`)
+    field = each(`"max_price":-1`, `"max_prise":1`, `"area":[[0,0],[1,1]]`)
     replies = send("site", [`{"type":"search","id":1,` + field + "}", `{"type":"search","id":2}`])
     expect replies[0].starts_with(`{"type":"refused","id":1,"reason":"invalid","detail":`)
     expect replies[1].starts_with(`{"type":"matches","id":2,"total":3`)

@@ -1,5 +1,6 @@
 // The messages on the wire. Each is one line of JSON, and README.md describes them.
 import json { Json }
+import ./area { Area, Outline }
 import ./filters { Filters }
 import ./listings { Amount }
 
@@ -15,6 +16,8 @@ pub data SearchRequest {
   max_price: Amount? = none,
   min_bedrooms: Amount? = none,
   max_bedrooms: Amount? = none,
+  area: Outline? = none,
+  within: Amount? = 0,
 }
 
 pub fn SearchRequest.filters(self) -> Filters {
@@ -23,6 +26,8 @@ pub fn SearchRequest.filters(self) -> Filters {
     max_price: @max_price,
     min_bedrooms: @min_bedrooms,
     max_bedrooms: @max_bedrooms,
+    area: @area.map(outline => Area(outline)),
+    within: @within,
   }
 }
 

@@ -1,4 +1,5 @@
 // These tests run the real main on a simulated network, disk and clock.
+import json
 import server/scenarios { checkpoint, run_command, send_sigterm, write_bytes }
 
 with scenarios
@@ -31,8 +32,18 @@ fn send(connection: Str, requests: [Str]) -> List<Text> {
 
 test "a home with two agents counts once" {
   with_server(() => {
-    expect send("site", [`{"type":"search","id":7,"min_bedrooms":3}`])
-      == [`{"type":"matches","id":7,"total":2}`]
+    expect send("site", [`{"type":"search","id":7,"min_bedrooms":3,"max_price":400000}`])[0]
+      == `{"type":"matches","id":7,"total":1,"homes":[{"property":1,"agent":"elm","address":"",`
+        + `"price":295000,"bedrooms":3,"x":500,"y":500}]}`
+  })
+}
+
+test "a later page begins after the last home that was shown" {
+  with_server(() => {
+    request = `{"type":"search","id":1,"page_size":1,"after":{"price":180000,"property":2}}`
+    found = json.parse(send("site", [request])[0])
+    expect found.at("total").int() == 3
+    expect found.at("homes").items().map(home => home.at("property").int()) == [1]
   })
 }
 

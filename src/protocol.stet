@@ -2,7 +2,8 @@
 import json { Json }
 import ./area { Area, Outline }
 import ./filters { Filters }
-import ./listings { Amount }
+import ./listings { Advert, Amount }
+import ./matches { PageSize, Position }
 
 // The website picks an id for each call, and every reply to the call repeats it.
 pub type CallId = Int where 0 <= it < 1 << 53
@@ -18,6 +19,8 @@ pub data SearchRequest {
   max_bedrooms: Amount? = none,
   area: Outline? = none,
   within: Amount? = 0,
+  page_size: PageSize = 20,
+  after: Position? = none,
 }
 
 pub fn SearchRequest.filters(self) -> Filters {
@@ -34,7 +37,7 @@ pub fn SearchRequest.filters(self) -> Filters {
 pub type Reply = matches(MatchesReply) | refused(Refusal)
 Reply is Json { tag = :member("type") }
 
-pub data MatchesReply { id: CallId, total: Int }
+pub data MatchesReply { id: CallId, total: Int, homes: List<Advert> }
 
 // A request that started no call. It has no id if none could be read from it.
 pub data Refusal { id: CallId?, reason: RefusalReason, detail: Text? = none }

@@ -2,6 +2,7 @@
 import net
 import server/listener
 import ./listings { Listings }
+import ./matches { Matches, Paging }
 import ./protocol { MatchesReply, Refusal }
 
 const max_line_size = 64 << 10
@@ -23,9 +24,14 @@ pub fn handle_connection(edit connection: listener.Connection, listings: Listing
       continue
     }
 
-    filters = request.filters()
-    total = listings.homes.count(home => filters.finds(home))
-    connection.send(protocol.encode(:matches(MatchesReply { id: request.id, total })))
+    var found = Matches {}
+    found.add(listings.homes, request.filters(), Paging {
+      size: request.page_size,
+      after: request.after,
+    })
+
+    reply = MatchesReply { id: request.id, total: found.total, homes: found.page }
+    connection.send(protocol.encode(:matches(reply)))
   }
 }
 

@@ -1,0 +1,44 @@
+import ./listings { Listings }
+import ./samples { advert, SampleAdvert, SampleFilters }
+
+fn search(homes: [Home], filters: Filters, paging: Paging) -> Matches {
+  var matches = Matches {}
+  matches.add(homes, filters, paging)
+  matches
+}
+
+test "a home is shown by the cheapest of its adverts that match" {
+  homes = Listings([advert(1, 300), advert(2, 250), advert(1, 100), advert(1, 200)]).homes
+  expect search(homes, Filters { min_price: 150 }, Paging { size: 20 })
+    == Matches { total: 2, page: [advert(1, 200), advert(2, 250)] }
+}
+
+test "a page of no homes still has the total" {
+  homes = Listings([advert(1, 300)]).homes
+  expect search(homes, Filters {}, Paging { size: 0 }) == Matches { total: 1, page: [] }
+}
+
+test "paging lists each matching home once, in order" (
+  market: [SampleAdvert],
+  wanted: SampleFilters,
+) {
+  filters = samples.filters_of(wanted)
+  var expected = List<Advert>(), seen = Set<Int>()
+  for each_advert in samples.adverts_of(market).sorted_by(it => (it.price, it.property)) {
+    if filters.accepts(each_advert) and seen.add(each_advert.property) {
+      expected.push(each_advert)
+    }
+  }
+
+  homes = samples.listings_of(market).homes
+  var listed = List<Advert>(), paging = Paging { size: each(1, 3) }
+  loop {
+    matches = search(homes, filters, paging)
+    expect matches.total == expected.size
+    expect matches.page.size == min(paging.size, expected.size - listed.size)
+    paging.after = position_of(matches.page.last() else break)
+    listed.extend(matches.page)
+  }
+
+  expect listed == expected
+}

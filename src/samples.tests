@@ -1,0 +1,41 @@
+// Small listings and searches for generated tests. Their few values make ties and disputes common.
+import ./area { Area }
+import ./filters { Filters }
+import ./listings { Advert, Amount, Listings }
+
+pub type Small = Int where 0 <= it <= 7
+
+pub data SampleAdvert { property: Small, price: Small, bedrooms: Small, x: Small, y: Small }
+
+pub data SampleFilters {
+  min_price: Small?,
+  max_price: Small?,
+  min_bedrooms: Small?,
+  max_bedrooms: Small?,
+  has_area: Bool,
+  within: Small?,
+}
+
+pub fn advert(property: Int, price: Int, bedrooms: Int = 2, x: Int = 0, y: Int = 0) -> Advert {
+  Advert { property, agent: "oak", price, bedrooms, x, y }
+}
+
+// The homes stand on a grid of 500 m, and the sample area covers one corner of it.
+pub fn adverts_of(samples: [SampleAdvert]) -> List<Advert> {
+  samples.map(s => advert(s.property, s.price * 50_000, s.bedrooms, s.x * 500, s.y * 500))
+}
+
+pub fn listings_of(samples: [SampleAdvert]) -> Listings { Listings(adverts_of(samples)) }
+
+pub fn triangle() -> Area { Area([(0, 0), (2000, 0), (0, 2000)]) }
+
+pub fn filters_of(sample: SampleFilters) -> Filters {
+  Filters {
+    min_price: sample.min_price.map(n => Amount(n * 25_000)),
+    max_price: sample.max_price.map(n => Amount(350_000 - n * 25_000)),
+    min_bedrooms: sample.min_bedrooms.map(n => Amount(n)),
+    max_bedrooms: sample.max_bedrooms.map(n => Amount(7 - n)),
+    area: if sample.has_area { triangle() } else { none },
+    within: sample.within.map(n => Amount(n * 250)),
+  }
+}

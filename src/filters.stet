@@ -35,3 +35,67 @@ fn Filters.is_near_enough(self, advert: Advert) -> Bool {
 
 // One advert has to pass every filter, so one agent's price never counts with another's bedrooms.
 pub fn Filters.finds(self, home: Home) -> Bool { home.adverts.any(advert => @accepts(advert)) }
+
+// ## Changing one limit
+
+// These are named as the fields of Filters are.
+pub type Limit = min_price | max_price | min_bedrooms | max_bedrooms | within
+
+// The filters that a house hunter gets by setting one limit. Claims are stated with this.
+pub fn Filters.changed(self, limit: Limit, value: Amount?) -> Filters {
+  match limit {
+    :min_price => Filters { ..self, min_price: value }
+    :max_price => Filters { ..self, max_price: value }
+    :min_bedrooms => Filters { ..self, min_bedrooms: value }
+    :max_bedrooms => Filters { ..self, max_bedrooms: value }
+    :within => Filters { ..self, within: value }
+  }
+}
+
+// A value's *reach* is its place on a scale where more is always looser, even for a minimum.
+pub fn Limit.reach(self, value: Amount) -> Int {
+  if self is :min_price | :min_bedrooms { -value } else { value }
+}
+
+// The least reach of `limit` that finds this home, with the other limits as they are. It's none if
+// those keep the home out. Anything over `cap` is given as `cap`, which saves measuring how far
+// away a distant home is.
+pub fn Filters.reach_needed(self, limit: Limit, home: Home, cap: Int) -> Int? {
+  claim (result is not none) == @changed(limit, none).finds(home)
+  claim every value: Amount {
+    if limit.reach(value) < cap {
+      @changed(limit, value).finds(home)
+        == (result is some(needed) and needed <= limit.reach(value))
+    }
+  }
+
+  var least: Int? = none
+  for advert in home.adverts {
+    if @accepts_apart_from(limit, advert) { least = @reach_of(limit, advert, least else cap) }
+  }
+
+  least
+}
+
+fn Filters.accepts_apart_from(self, limit: Limit, advert: Advert) -> Bool {
+  claim result == @changed(limit, none).accepts(advert)
+
+  (limit is :min_price or is_at_least(advert.price, @min_price))
+    and (limit is :max_price or is_at_most(advert.price, @max_price))
+    and (limit is :min_bedrooms or is_at_least(advert.bedrooms, @min_bedrooms))
+    and (limit is :max_bedrooms or is_at_most(advert.bedrooms, @max_bedrooms))
+    and (limit is :within or @is_near_enough(advert))
+}
+
+// The least reach of `limit` that the advert passes, or `cap` if that's less.
+fn Filters.reach_of(self, limit: Limit, advert: Advert, cap: Int) -> Int {
+  match limit {
+    :min_price | :max_price => min(limit.reach(advert.price), cap)
+    :min_bedrooms | :max_bedrooms => min(limit.reach(advert.bedrooms), cap)
+    :within => {
+      area = @area else return min(0, cap)
+      if area.least_distance_to(advert.position()) >= cap { return cap }
+      min(area.distance_to(advert.position()), cap)
+    }
+  }
+}

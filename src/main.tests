@@ -30,6 +30,11 @@ fn send(connection: Str, requests: [Str]) -> List<Text> {
   reply.bytes().utf8_lossy().lines().map(line => "{line}")
 }
 
+fn search_in_square(limits: [(Str, Str)]) -> Text {
+  fields = limits.map(((name, value)) => ",\"{name}\":{value}").join("")
+  `{"type":"search","id":1,` + square + fields + "}"
+}
+
 test "a home with two agents counts once" {
   with_server(() => {
     expect send("site", [`{"type":"search","id":7,"min_bedrooms":3,"max_price":400000}`])[0]
@@ -53,6 +58,22 @@ test "a drawn area leaves out the homes beyond its margin" {
       each(("", 2), (`,"within":699`, 2), (`,"within":700`, 3), (`,"within":null`, 3))
     replies = send("site", [`{"type":"search","id":1,` + square + margin + "}"])
     expect replies[0].contains("\"total\":{total}")
+  })
+}
+
+test "each count is what the server finds when that choice is sent back" {
+  with_server(() => {
+    wanted = [("max_price", "300000"), ("min_bedrooms", "3")]
+    counts = json.parse(send("site", [search_in_square(wanted)])[1])
+    expect counts.at("menus").items().count() == 5
+    for menu in counts.at("menus").items() {
+      limit = menu.at("limit").text()
+      for choice in menu.at("choices").items() {
+        chosen = wanted.filter(((name, _)) => name != limit) + [(limit, choice.at("value").json())]
+        found = json.parse(send("site", [search_in_square(chosen)])[0])
+        expect found.at("total").int() == choice.at("homes").int()
+      }
+    }
   })
 }
 

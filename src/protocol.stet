@@ -1,6 +1,7 @@
 // The messages on the wire. Each is one line of JSON, and README.md describes them.
 import json { Json }
 import ./area { Area, Outline }
+import ./counts { Menu }
 import ./filters { Filters }
 import ./listings { Advert, Amount }
 import ./matches { PageSize, Position }
@@ -34,10 +35,11 @@ pub fn SearchRequest.filters(self) -> Filters {
   }
 }
 
-pub type Reply = matches(MatchesReply) | refused(Refusal)
+pub type Reply = matches(MatchesReply) | counts(CountsReply) | refused(Refusal)
 Reply is Json { tag = :member("type") }
 
 pub data MatchesReply { id: CallId, total: Int, homes: List<Advert> }
+pub data CountsReply { id: CallId, menus: List<Menu> }
 
 // A request that started no call. It has no id if none could be read from it.
 pub data Refusal { id: CallId?, reason: RefusalReason, detail: Text? = none }

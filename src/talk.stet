@@ -1,9 +1,10 @@
 // Handles one connection: it reads each request, and sends the replies.
 import net
 import server/listener
+import ./counts
 import ./listings { Listings }
 import ./matches { Matches, Paging }
-import ./protocol { MatchesReply, Refusal }
+import ./protocol { CountsReply, MatchesReply, Refusal }
 
 const max_line_size = 64 << 10
 
@@ -32,6 +33,11 @@ pub fn handle_connection(edit connection: listener.Connection, listings: Listing
 
     reply = MatchesReply { id: request.id, total: found.total, homes: found.page }
     connection.send(protocol.encode(:matches(reply)))
+
+    var menus = counts.menus_for(request.filters())
+    for edit menu in menus { menu.add(listings.homes, request.filters()) }
+
+    connection.send(protocol.encode(:counts(CountsReply { id: request.id, menus })))
   }
 }
 

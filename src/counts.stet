@@ -1,0 +1,98 @@
+// The second stage of a call: how many homes each choice on the search form would find.
+import json { Json }
+import ./filters { Filters, Limit }
+import ./listings { Amount, Home }
+
+const prices: List<Amount> = [
+  50_000, 100_000, 150_000, 200_000, 250_000, 300_000, 350_000, 400_000, 450_000, 500_000,
+  600_000, 700_000, 800_000, 900_000, 1_000_000, 1_500_000, 2_000_000, 3_000_000, 5_000_000,
+]
+
+const bedrooms: List<Amount> = [0, 1, 2, 3, 4, 5, 6]
+const margins: List<Amount> = [0, 500, 1_000, 2_000, 5_000, 10_000, 20_000]
+
+// A value of none is the choice "any".
+pub data Choice { value: Amount?, homes: Size = 0 }
+pub Choice is Json { writes_null = true }
+
+// The choices for one limit.
+pub data Menu { limit: Limit, choices: List<Choice> }
+
+// The menus for a search, with nothing counted yet.
+pub fn menus_for(filters: Filters) -> List<Menu> {
+  claim every menu in result { menu.choices.all(choice => choice.homes == 0) }
+
+  var menus: List<Menu> = [
+    Menu(:min_price, prices),
+    Menu(:max_price, prices),
+    Menu(:min_bedrooms, bedrooms),
+    Menu(:max_bedrooms, bedrooms),
+  ]
+
+  if filters.area is not none { menus.push(Menu(:within, margins)) }
+  menus
+}
+
+fn Menu.new(limit: Limit, values: [Amount]) -> Menu {
+  Menu { limit, choices: values.map(value => Choice { value }) + [Choice { value: none }] }
+}
+
+// Takes in some more of the homes.
+pub fn Menu.add(edit self, homes: [Home], filters: Filters) {
+  claim @limit == old @limit and @choices.size == old @choices.size
+  claim every i, choice in @choices {
+    choice.value == (old @choices)[i].value
+      and choice.homes
+        == (old @choices)[i].homes
+          + homes.count(home => filters.changed(@limit, choice.value).finds(home))
+  }
+
+  limit = @limit
+  needs = reaches_needed(homes, filters, limit, @reach_past_choices())
+  for edit choice in @choices {
+    found = match choice.value {
+      some(value) => needs.count(needed => needed <= limit.reach(value))
+      none => needs.size
+    }
+
+    prove found == homes.count(home => filters.changed(limit, choice.value).finds(home))
+    choice.homes += found
+  }
+}
+
+// Each home is measured once, and every choice of the limit is then counted from these.
+fn reaches_needed(homes: [Home], filters: Filters, limit: Limit, cap: Int) -> List<Int> {
+  claim stands_for(result, homes, filters, limit, cap)
+
+  var needs = List<Int>()
+  for done, home in homes {
+    invariant stands_for(needs, homes[..done], filters, limit, cap)
+
+    if filters.reach_needed(limit, home, cap) is some(needed) { needs.push(needed) }
+  }
+
+  needs
+}
+
+spec fn stands_for(needs: [Int], homes: [Home], filters: Filters, limit: Limit, cap: Int) -> Bool {
+  needs.size == homes.count(home => filters.changed(limit, none).finds(home))
+    and every value: Amount {
+      if limit.reach(value) < cap {
+        needs.count(needed => needed <= limit.reach(value))
+          == homes.count(home => filters.changed(limit, value).finds(home))
+      }
+    }
+}
+
+fn Menu.reach_past_choices(self) -> Int {
+  claim every choice in @choices {
+    if choice.value is some(value) { @limit.reach(value) < result }
+  }
+
+  var past = 0
+  for choice in @choices {
+    if choice.value is some(value) { past = max(past, @limit.reach(value) + 1) }
+  }
+
+  past
+}

@@ -38,8 +38,27 @@ pub fn Filters.finds(self, home: Home) -> Bool { home.adverts.any(advert => @acc
 
 // ## Changing one limit
 
+// What a house hunter can mark as essential.
+pub type Filter = price | bedrooms | area
+
 // These are named as the fields of Filters are.
-pub type Limit = min_price | max_price | min_bedrooms | max_bedrooms | within
+pub table Limit | filter: Filter {
+  min_price     | :price
+  max_price     | :price
+  min_bedrooms  | :bedrooms
+  max_bedrooms  | :bedrooms
+  within        | :area
+}
+
+pub fn Filters.value_of(self, limit: Limit) -> Amount? {
+  match limit {
+    :min_price => @min_price
+    :max_price => @max_price
+    :min_bedrooms => @min_bedrooms
+    :max_bedrooms => @max_bedrooms
+    :within => @within
+  }
+}
 
 // The filters that a house hunter gets by setting one limit. Claims are stated with this.
 pub fn Filters.changed(self, limit: Limit, value: Amount?) -> Filters {
@@ -62,6 +81,11 @@ pub fn Limit.reach(self, value: Amount) -> Int {
 // away a distant home is.
 pub fn Filters.reach_needed(self, limit: Limit, home: Home, cap: Int) -> Int? {
   claim (result is not none) == @changed(limit, none).finds(home)
+  claim if result is some(needed) { needed <= listings.max_amount }
+  claim if result is some(needed) and needed < cap {
+    Amount.of(needed.abs()) is some(value) and limit.reach(value) == needed
+  }
+
   claim every value: Amount {
     if limit.reach(value) < cap {
       @changed(limit, value).finds(home)

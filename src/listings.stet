@@ -3,11 +3,11 @@ import json { Json }
 import ./area { Coordinate, Point }
 
 // The largest whole number that JavaScript reads exactly.
-const max_exact = (1 << 53) - 1
+pub const max_amount = (1 << 53) - 1
 
 // A price, a number of bedrooms or a distance.
-pub type Amount = Int where 0 <= it <= max_exact
-pub type PropertyNumber = Int where 0 <= it <= max_exact
+pub type Amount = Int where 0 <= it <= max_amount
+pub type PropertyNumber = Int where 0 <= it <= max_amount
 pub type AgentName = Text where 1 <= it.size <= 100
 pub type Address = Text where it.size <= 300
 

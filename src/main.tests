@@ -77,9 +77,28 @@ test "each count is what the server finds when that choice is sent back" {
   })
 }
 
+test "suggestions loosen only what isn't essential" {
+  with_server(() => {
+    wanted = [("min_price", "200000"), ("max_price", "290000"), ("essential", `["bedrooms"]`)]
+    expect send("site", [search_in_square(wanted)])[2]
+      == `{"type":"suggestions","id":1,"suggestions":[`
+        + `{"limit":"min_price","value":180000,"homes":1},`
+        + `{"limit":"max_price","value":295000,"homes":1}]}`
+
+    strict = wanted[..2] + [("essential", `["price"]`)]
+    expect send("site", [search_in_square(strict)])[2]
+      == `{"type":"suggestions","id":1,"suggestions":[]}`
+  })
+}
+
 test "a bad search is refused, and everybody else's carry on" {
   with_server(() => {
-    field = each(`"max_price":-1`, `"max_prise":1`, `"area":[[0,0],[1,1]]`)
+    field = each(
+      `"max_price":-1`,
+      `"essentail":["price"]`,
+      `"essential":["prise"]`,
+      `"area":[[0,0],[1,1]]`,
+    )
     replies = send("site", [`{"type":"search","id":1,` + field + "}", `{"type":"search","id":2}`])
     expect replies[0].starts_with(`{"type":"refused","id":1,"reason":"invalid","detail":`)
     expect replies[1].starts_with(`{"type":"matches","id":2,"total":3`)

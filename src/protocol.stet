@@ -2,9 +2,10 @@
 import json { Json }
 import ./area { Area, Outline }
 import ./counts { Menu }
-import ./filters { Filters }
+import ./filters { Filter, Filters }
 import ./listings { Advert, Amount }
 import ./matches { PageSize, Position }
+import ./suggestions { Suggestion }
 
 // The website picks an id for each call, and every reply to the call repeats it.
 pub type CallId = Int where 0 <= it < 1 << 53
@@ -20,6 +21,7 @@ pub data SearchRequest {
   max_bedrooms: Amount? = none,
   area: Outline? = none,
   within: Amount? = 0,
+  essential: List<Filter> = [],
   page_size: PageSize = 20,
   after: Position? = none,
 }
@@ -35,11 +37,17 @@ pub fn SearchRequest.filters(self) -> Filters {
   }
 }
 
-pub type Reply = matches(MatchesReply) | counts(CountsReply) | refused(Refusal)
+pub type Reply =
+  | matches(MatchesReply)
+  | counts(CountsReply)
+  | suggestions(SuggestionsReply)
+  | refused(Refusal)
+
 Reply is Json { tag = :member("type") }
 
 pub data MatchesReply { id: CallId, total: Int, homes: List<Advert> }
 pub data CountsReply { id: CallId, menus: List<Menu> }
+pub data SuggestionsReply { id: CallId, suggestions: List<Suggestion> }
 
 // A request that started no call. It has no id if none could be read from it.
 pub data Refusal { id: CallId?, reason: RefusalReason, detail: Text? = none }

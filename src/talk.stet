@@ -4,9 +4,11 @@ import server/listener
 import ./counts
 import ./listings { Listings }
 import ./matches { Matches, Paging }
-import ./protocol { CountsReply, MatchesReply, Refusal }
+import ./protocol { CountsReply, MatchesReply, Refusal, SuggestionsReply }
+import ./suggestions
 
 const max_line_size = 64 << 10
+const enough_matches = 5  // A search that finds fewer homes than this gets suggestions.
 
 pub const options: listener.Options = listener.Options {
   files_per_connection: 0,
@@ -38,6 +40,16 @@ pub fn handle_connection(edit connection: listener.Connection, listings: Listing
     for edit menu in menus { menu.add(listings.homes, request.filters()) }
 
     connection.send(protocol.encode(:counts(CountsReply { id: request.id, menus })))
+    if found.total >= enough_matches { continue }
+
+    var misses = suggestions.near_misses_for(request.filters(), request.essential)
+    for edit miss in misses { miss.add(listings.homes, 0, request.filters()) }
+
+    changes = misses.filter_map(miss => miss.suggestion())
+    connection.send(protocol.encode(:suggestions(SuggestionsReply {
+      id: request.id,
+      suggestions: changes,
+    })))
   }
 }
 

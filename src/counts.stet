@@ -20,7 +20,7 @@ pub data Menu { limit: Limit, choices: List<Choice> }
 
 // The menus for a search, with nothing counted yet.
 pub fn menus_for(filters: Filters) -> List<Menu> {
-  claim every menu in result { menu.choices.all(choice => choice.homes == 0) }
+  claim every menu in result { menu.describes([], filters) }
 
   var menus: List<Menu> = [
     Menu(:min_price, prices),
@@ -37,26 +37,31 @@ fn Menu.new(limit: Limit, values: [Amount]) -> Menu {
   Menu { limit, choices: values.map(value => Choice { value }) + [Choice { value: none }] }
 }
 
-// Takes in some more of the homes.
-pub fn Menu.add(edit self, homes: [Home], filters: Filters) {
-  claim @limit == old @limit and @choices.size == old @choices.size
-  claim every i, choice in @choices {
-    choice.value == (old @choices)[i].value
-      and choice.homes
-        == (old @choices)[i].homes
-          + homes.count(home => filters.changed(@limit, choice.value).finds(home))
-  }
+// Takes in the homes from `start` on. It has already counted those before.
+pub fn Menu.add(edit self, homes: [Home], start: Size, filters: Filters) {
+  require start <= homes.size
+  proved require @describes(homes[..start], filters)
+  claim @describes(homes, filters)
 
   limit = @limit
-  needs = reaches_needed(homes, filters, limit, @reach_past_choices())
+  needs = reaches_needed(homes[start..], filters, limit, @reach_past_choices())
   for edit choice in @choices {
     found = match choice.value {
       some(value) => needs.count(needed => needed <= limit.reach(value))
       none => needs.size
     }
 
-    prove found == homes.count(home => filters.changed(limit, choice.value).finds(home))
+    spec chosen = filters.changed(limit, choice.value)
+    prove found == homes[start..].count(home => chosen.finds(home))
+    proof count_join(homes[..start], homes[start..], home => chosen.finds(home))
     choice.homes += found
+  }
+}
+
+// Each count is the number of these homes that a search with that choice finds.
+pub spec fn Menu.describes(self, homes: [Home], filters: Filters) -> Bool {
+  every choice in @choices {
+    choice.homes == homes.count(home => filters.changed(@limit, choice.value).finds(home))
   }
 }
 

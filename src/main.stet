@@ -25,7 +25,7 @@ fn load(file: cli.File) -> Listings fails io.Error | error.Error {
 // The exit code is 2 for a bad option, and 1 for any other failure.
 fn main() {
   Options { listen: address, listings: file } = cli.read<Options>("home-search")
-  market = load(file)
+  market = Frozen.of(load(file))
   has_listened = listener.serve(
     address.host,
     address.port,

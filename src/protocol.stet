@@ -1,10 +1,11 @@
 // The messages on the wire. Each is one line of JSON, and README.md describes them.
 import json { Json }
 import ./area { Area, Outline }
+import ./call { Answer, Search }
 import ./counts { Menu }
 import ./filters { Filter, Filters }
 import ./listings { Advert, Amount }
-import ./matches { PageSize, Position }
+import ./matches { PageSize, Paging, Position }
 import ./suggestions { Suggestion }
 
 // The website picks an id for each call, and every reply to the call repeats it.
@@ -26,8 +27,8 @@ pub data SearchRequest {
   after: Position? = none,
 }
 
-pub fn SearchRequest.filters(self) -> Filters {
-  Filters {
+pub fn SearchRequest.search(self) -> Search {
+  filters = Filters {
     min_price: @min_price,
     max_price: @max_price,
     min_bedrooms: @min_bedrooms,
@@ -35,6 +36,8 @@ pub fn SearchRequest.filters(self) -> Filters {
     area: @area.map(outline => Area(outline)),
     within: @within,
   }
+
+  Search { filters, essential: @essential, paging: Paging { size: @page_size, after: @after } }
 }
 
 pub type Reply =
@@ -48,6 +51,14 @@ Reply is Json { tag = :member("type") }
 pub data MatchesReply { id: CallId, total: Int, homes: List<Advert> }
 pub data CountsReply { id: CallId, menus: List<Menu> }
 pub data SuggestionsReply { id: CallId, suggestions: List<Suggestion> }
+
+pub fn reply_with(id: CallId, take answer: Answer) -> Reply {
+  match take answer {
+    :matches(found) => :matches(MatchesReply { id, total: found.total, homes: found.page })
+    :counts(menus) => :counts(CountsReply { id, menus })
+    :suggestions(suggestions) => :suggestions(SuggestionsReply { id, suggestions })
+  }
+}
 
 // A request that started no call. It has no id if none could be read from it.
 pub data Refusal { id: CallId?, reason: RefusalReason, detail: Text? = none }

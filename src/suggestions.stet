@@ -8,7 +8,7 @@ pub data Suggestion { limit: Limit, value: Amount, homes: Size }
 // Looks for the homes that one limit only just keeps out. `value` is the smallest change so far,
 // and `gained` is how many homes it adds to those that are `matching` already.
 pub type NearMiss {
-  pub readonly limit: Limit,
+  limit: Limit,
   current: Amount,
   matching: Size = 0,
   value: Amount? = none,
@@ -17,21 +17,35 @@ pub type NearMiss {
 
 // One for each limit that's set and may be loosened, with no homes looked at yet.
 pub fn near_misses_for(filters: Filters, essential: [Filter]) -> List<NearMiss> {
-  claim every miss in result {
-    miss.describes([], filters) and not essential.has(miss.limit.filter)
-  }
+  claim describe(result, [], filters, essential)
 
-  var misses = List<NearMiss>()
-  for limit in Limit.all {
-    if essential.has(limit.filter) { continue }
-    misses.push(NearMiss { limit, current: filters.value_of(limit) else continue })
-  }
-
-  misses
+  Limit.all.filter_map(limit => {
+    if essential.has(limit.filter) { return none }
+    NearMiss { limit, current: try filters.value_of(limit) }
+  })
 }
 
-// Takes in the homes from `start` on. It has already seen those before.
-pub fn NearMiss.add(edit self, homes: [Home], start: Size, filters: Filters) {
+// Takes in the homes from `start` on. The misses have already seen those before.
+pub fn add_homes(edit misses: [NearMiss], homes: [Home], start: Size, filters: Filters) {
+  require start <= homes.size
+  proved require every miss in misses { miss.describes(homes[..start], filters) }
+  claim every i, miss in misses {
+    miss.describes(homes, filters) and miss.limit == (old misses)[i].limit
+  }
+
+  for edit miss in misses { miss.add(homes, start, filters) }
+}
+
+// A limit gets no suggestion if no change to it alone finds another home.
+pub fn conclude(misses: [NearMiss]) -> List<Suggestion> {
+  misses.filter_map(miss => Suggestion {
+    limit: miss.limit,
+    value: try miss.value,
+    homes: miss.matching + miss.gained,
+  })
+}
+
+fn NearMiss.add(edit self, homes: [Home], start: Size, filters: Filters) {
   require start <= homes.size
   proved require @describes(homes[..start], filters)
   claim @describes(homes, filters) and @limit == old @limit
@@ -60,12 +74,25 @@ fn NearMiss.add_home(edit self, home: Home, filters: Filters, earlier: ProofOnly
   }
 }
 
-// It's none if no change to this limit alone finds another home.
-pub fn NearMiss.suggestion(self) -> Suggestion? {
-  Suggestion { limit: @limit, value: try @value, homes: @matching + @gained }
+// ## What's known of the homes so far
+
+pub spec fn describe(
+  misses: [NearMiss],
+  homes: [Home],
+  filters: Filters,
+  essential: [Filter],
+) -> Bool {
+  (every miss in misses {
+    miss.describes(homes, filters) and not essential.has(miss.limit.filter)
+  })
+    and every limit: Limit {
+      essential.has(limit.filter)
+        or filters.value_of(limit) is none
+        or any miss in misses { miss.limit == limit }
+    }
 }
 
-pub spec fn NearMiss.describes(self, homes: [Home], filters: Filters) -> Bool {
+spec fn NearMiss.describes(self, homes: [Home], filters: Filters) -> Bool {
   filters.value_of(@limit) == @current
     and @matching == homes.count(home => filters.finds(home))
     and if @value is some(value) {

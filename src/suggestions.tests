@@ -4,9 +4,8 @@ import ./samples { advert, SampleAdvert, SampleFilters }
 fn suggest(adverts: [Advert], filters: Filters, essential: [Filter] = []) -> List<Suggestion> {
   homes = Listings(adverts).homes
   var misses = near_misses_for(filters, essential)
-  for edit miss in misses { miss.add(homes, 0, filters) }
-
-  misses.filter_map(miss => miss.suggestion())
+  add_homes(edit misses, homes, 0, filters)
+  conclude(misses)
 }
 
 test "each limit is loosened just enough for its nearest miss" {

@@ -1,0 +1,161 @@
+// One search on its way through the stages. It goes through the homes a slice at a time, so it can
+// be set aside for more urgent work, and it keeps the listings that it began with.
+import ./counts { Menu }
+import ./filters { Filter, Filters, Limit }
+import ./listings { Home, Listings }
+import ./matches { Matches, Paging }
+import ./suggestions { NearMiss, Suggestion }
+
+const enough_matches = 5  // A search that finds fewer homes than this gets suggestions.
+
+pub data Search {
+  filters: Filters = Filters {},
+  essential: List<Filter> = [],
+  paging: Paging = Paging { size: 20 },
+}
+
+pub type Stage = matches | counts | suggestions | finished
+
+// What a whole stage has found.
+pub type Answer = matches(Matches) | counts(List<Menu>) | suggestions(List<Suggestion>)
+
+// What the current stage has found in the homes that it has scanned.
+type Work = matches(Matches) | counts(List<Menu>) | suggestions(List<NearMiss>) | finished
+
+pub type Call {
+  pub readonly listings: Frozen<Listings>,
+  pub readonly search: Search,
+  pub readonly scanned: Size = 0,
+  work: Work = :matches(Matches {}),
+  has_few_matches: Bool = false,
+}
+  claim @scanned <= @listings.homes.size
+  claim is_right_so_far(@work, @listings.homes[..@scanned], @search)
+  claim @work is :matches(_) or @has_few_matches == finds_few(@listings.homes, @search.filters)
+
+pub fn Call.new(take listings: Frozen<Listings>, take search: Search) -> Call {
+  claim result.stage() is :matches
+
+  Call { listings, search }
+}
+
+pub fn Call.stage(self) -> Stage {
+  match @work {
+    :matches(_) => :matches
+    :counts(_) => :counts
+    :suggestions(_) => :suggestions
+    :finished => :finished
+  }
+}
+
+// Scans up to `slice_size` more homes, and returns the stage's answer if that completes it.
+pub fn Call.advance(edit self, slice_size: Size) -> Answer? {
+  claim identical(@listings, old @listings) and identical(@search, old @search)
+  claim if result is some(answer) { is_right(answer, @listings.homes, @search) }
+
+  // The stages come once each, in order, and suggestions follow exactly when little matches.
+  claim match result {
+    none =>
+      @stage() == old @stage() and (@stage() is :finished or @scanned == old @scanned + slice_size)
+    some(:matches(_)) => old @stage() is :matches and @stage() is :counts
+    some(:counts(_)) => old @stage() is :counts
+      and @stage()
+        == if finds_few(@listings.homes, @search.filters) { :suggestions } else { :finished }
+    some(:suggestions(_)) => old @stage() is :suggestions and @stage() is :finished
+  }
+
+  end = min(@scanned + slice_size, @listings.homes.size)
+  scan(edit @work, @listings.homes[..end], @scanned, @search)
+  @scanned = end
+  if end < @listings.homes.size { return none }
+
+  @scanned = 0
+  match replace(edit @work, :finished) {
+    :matches(found) => {
+      @has_few_matches = found.total < enough_matches
+      @work = :counts(counts.menus_for(@search.filters))
+      Answer.matches(found)
+    }
+    :counts(menus) => {
+      if @has_few_matches {
+        @work = :suggestions(suggestions.near_misses_for(@search.filters, @search.essential))
+      }
+
+      Answer.counts(menus)
+    }
+    :suggestions(misses) => Answer.suggestions(suggestions.conclude(misses))
+    :finished => none
+  }
+}
+
+// Takes in the homes from `start` on.
+fn scan(edit work: Work, homes: [Home], start: Size, search: Search) {
+  require start <= homes.size
+  proved require is_right_so_far(work, homes[..start], search)
+  claim is_right_so_far(work, homes, search)
+
+  match edit work {
+    :matches(found) => found.add(homes[start..], search.filters, search.paging)
+    :counts(menus) => for edit menu in menus { menu.add(homes, start, search.filters) }
+    :suggestions(misses) => suggestions.add_homes(edit misses, homes, start, search.filters)
+    :finished => {}
+  }
+}
+
+// ## What the answers have to be
+
+spec fn is_right(answer: Answer, homes: [Home], search: Search) -> Bool {
+  match answer {
+    :matches(found) => are_matches(found, homes, search.filters)
+    :counts(menus) => every menu in menus { menu.describes(homes, search.filters) }
+    :suggestions(changes) => leaves_none_out(changes, homes, search) and every change in changes {
+      is_smallest_that_helps(change, homes, search.filters) and keeps_essentials(change, search)
+    }
+  }
+}
+
+spec fn is_right_so_far(work: Work, homes: [Home], search: Search) -> Bool {
+  match work {
+    :matches(found) => are_matches(found, homes, search.filters)
+    :counts(menus) => every menu in menus { menu.describes(homes, search.filters) }
+    :suggestions(misses) => suggestions.describe(misses, homes, search.filters, search.essential)
+    :finished => true
+  }
+}
+
+spec fn homes_found(homes: [Home], filters: Filters) -> Int {
+  homes.count(home => filters.finds(home))
+}
+
+spec fn finds_few(homes: [Home], filters: Filters) -> Bool { homes_found(homes, filters) < 5 }
+
+spec fn are_matches(found: Matches, homes: [Home], filters: Filters) -> Bool {
+  found.total == homes_found(homes, filters) and found.page.all(advert => filters.accepts(advert))
+}
+
+spec fn is_smallest_that_helps(change: Suggestion, homes: [Home], filters: Filters) -> Bool {
+  change.homes == homes_found(homes, filters.changed(change.limit, change.value))
+    and change.homes > homes_found(homes, filters)
+    and suggestions.nothing_smaller_helps(homes, filters, change.limit, change.value)
+}
+
+spec fn leaves_none_out(changes: [Suggestion], homes: [Home], search: Search) -> Bool {
+  every limit: Limit {
+    search.essential.has(limit.filter)
+      or suggestions.gains_nothing(homes, search.filters, search.filters.changed(limit, none))
+      or any change in changes { change.limit == limit }
+  }
+}
+
+// This goes by what taking the suggestion does to the filters, and not by the table of limits.
+spec fn keeps_essentials(change: Suggestion, search: Search) -> Bool {
+  before = search.filters
+  after = before.changed(change.limit, change.value)
+  keeps_price = after.min_price == before.min_price and after.max_price == before.max_price
+  keeps_bedrooms =
+    after.min_bedrooms == before.min_bedrooms and after.max_bedrooms == before.max_bedrooms
+  keeps_area = after.area == before.area and after.within == before.within
+  (keeps_price or not search.essential.has(:price))
+    and (keeps_bedrooms or not search.essential.has(:bedrooms))
+    and (keeps_area or not search.essential.has(:area))
+}

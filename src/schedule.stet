@@ -1,0 +1,71 @@
+// Everybody's open calls, and whose turn it is.
+import ./call { Answer, Call }
+
+const max_open_calls = 4_096
+const slice_size = 256  // homes
+
+// Which call this is. Each client picks its own ids.
+pub data Ticket { client: Int, id: Int }
+
+type OpenCall { ticket: Ticket, call: Call, arrival: Int }
+
+pub type Schedule { open: List<OpenCall> = [], arrivals: Int = 0 }
+
+pub type Rejection = busy | duplicate_id
+
+pub fn Schedule.admit(edit self, ticket: Ticket, take call: Call) fails Rejection {
+  if @open.any(open => open.ticket == ticket) { fail Rejection.duplicate_id }
+  if @open.size >= max_open_calls { fail Rejection.busy }
+  @open.push(OpenCall { ticket, call, arrival: @arrivals })
+  @arrivals += 1
+}
+
+pub fn Schedule.is_idle(self) -> Bool { @open.is_empty() }
+
+pub fn Schedule.has_calls_of(self, client: Int) -> Bool {
+  @open.any(open => open.ticket.client == client)
+}
+
+pub fn Schedule.drop_calls_of(edit self, client: Int) {
+  @open.retain(open => open.ticket.client != client)
+}
+
+// A stage that has just been completed. After the last one, its call is no longer open.
+pub data Completed { ticket: Ticket, answer: Answer, is_last: Bool }
+
+// Gives one call a turn, which lasts for a slice and then for as long as `has_time` says, but never
+// past the end of a stage.
+pub fn Schedule.take_turn(edit self, has_time: fn() -> Bool) -> Completed? {
+  // Nobody gets counts or suggestions while anybody is waiting for matches.
+  claim if result is some(completed) and completed.answer is not :matches(_) {
+    every open in old @open { open.call.stage() is not :matches }
+  }
+
+  // Nor suggestions while anybody is waiting for counts.
+  claim if result is some(completed) and completed.answer is :suggestions(_) {
+    every open in old @open { open.call.stage() is not :counts }
+  }
+
+  index = try @next_in_turn()
+  edit chosen = @open[index]
+  loop {
+    if chosen.call.advance(slice_size) is some(answer) {
+      is_last = chosen.call.stage() is :finished
+      completed = Completed { ticket: chosen.ticket, answer, is_last }
+      if is_last { _ = @open.swap_remove(index) }
+      return completed
+    }
+
+    if not has_time() { return none }
+  }
+}
+
+fn Schedule.next_in_turn(self) -> Int? {
+  claim (result is none) == @open.is_empty()
+  claim if result is some(index) {
+    0 <= index < @open.size
+      and every other in @open { Int(@open[index].call.stage()) <= Int(other.call.stage()) }
+  }
+
+  @open.find_min_by(open => (Int(open.call.stage()), open.arrival))
+}

@@ -8,6 +8,7 @@ import net
 import tasks
 import server/config
 import server/listener
+import ./hub { Hub }
 import ./listings { Listings }
 import ./talk
 
@@ -25,14 +26,16 @@ fn load(file: cli.File) -> Listings fails io.Error | error.Error {
 // The exit code is 2 for a bad option, and 1 for any other failure.
 fn main() {
   Options { listen: address, listings: file } = cli.read<Options>("home-search")
-  market = Frozen.of(load(file))
-  has_listened = listener.serve(
-    address.host,
-    address.port,
-    talk.options,
-    port => Console.line("listening on {address.line_with_port(port)}"),
-    connection => talk.handle_connection(edit connection, market),
-    talk.send_goodbye,
-  )
-  if not has_listened { tasks.quit(1) }
+  with Hub = hub.State(Frozen.of(load(file))) {
+    has_listened = listener.serve(
+      address.host,
+      address.port,
+      talk.options,
+      port => Console.line("listening on {address.line_with_port(port)}"),
+      connection => talk.handle_connection(edit connection),
+      talk.send_goodbye,
+      background: hub.work,
+    )
+    if not has_listened { tasks.quit(1) }
+  }
 }

@@ -1,6 +1,7 @@
 // These tests run the real main on a simulated network, disk and clock.
 import json
-import server/scenarios { checkpoint, run_command, send_sigterm, write_bytes }
+import tasks
+import server/scenarios { checkpoint, close, run_command, send_sigterm, wait, write_bytes }
 
 with scenarios
 
@@ -28,6 +29,21 @@ fn with_server(scenario: fn()) {
 fn send(connection: Str, requests: [Str]) -> List<Text> {
   reply = write_bytes(connection, requests.map(request => "{request}\n").join(""), 1s)
   reply.bytes().utf8_lossy().lines().map(line => "{line}")
+}
+
+fn search(id: Int, fields: Str = "") -> Text { "\{\"type\":\"search\",\"id\":{id}{fields}}" }
+
+// Shortens each reply to its id, its type and any reason.
+fn outline(replies: [Text]) -> List<Text> {
+  replies.map(line => {
+    reply = json.parse(line)
+    id = reply.at("id").opt_int().map(n => "{n}") else "-"
+    "{id} {reply.at("type").text()} {reply.at("reason").opt_text() else ""}".trim_end()
+  })
+}
+
+fn whole_call(id: Int) -> List<Text> {
+  ["{id} matches", "{id} counts", "{id} suggestions", "{id} end complete"]
 }
 
 fn search_in_square(limits: [(Str, Str)]) -> Text {
@@ -88,6 +104,60 @@ test "suggestions loosen only what isn't essential" {
     strict = wanted[..2] + [("essential", `["price"]`)]
     expect send("site", [search_in_square(strict)])[2]
       == `{"type":"suggestions","id":1,"suggestions":[]}`
+  })
+}
+
+test "searches that arrive together all get their matches first" {
+  with_server(() => {
+    replies = simulate(only: [], () => send("site", [search(1), search(2)]))
+    expect outline(replies) == [
+      "1 matches",
+      "2 matches",
+      "1 counts",
+      "2 counts",
+      "1 suggestions",
+      "1 end complete",
+      "2 suggestions",
+      "2 end complete",
+    ]
+  })
+}
+
+test "clients that use the same id at once each get their own answer" {
+  with_server(() => {
+    replies = simulate(only: [], () => tasks.map_index(3, i => {
+      send("site-{i}", [search(1, ",\"min_bedrooms\":{i + 2}")])
+    }))
+
+    for i, lines in replies {
+      expect outline(lines) == whole_call(1)
+      expect json.parse(lines[0]).at("total").int() == 3 - i
+    }
+  })
+}
+
+test "an id is refused while its call is open, and is free after that" {
+  with_server(() => {
+    expect outline(send("site", [search(1), search(1)]))
+      == ["1 refused duplicate_id"] + whole_call(1)
+    expect outline(send("site", [search(1)])) == whole_call(1)
+  })
+}
+
+test "a client that stops reading, and then leaves, holds nobody up" {
+  with_server(() => {
+    _ = write_bytes("stuck", List.filled_by(100, id => search(id) + "\n").join(""), 0s)
+    expect outline(send("site", [search(1)])) == whole_call(1)
+    close("stuck")
+    expect outline(send("site", [search(2)])) == whole_call(2)
+  })
+}
+
+test "the website's connection outlasts a quiet hour" {
+  with_server(() => {
+    expect outline(send("site", [search(1)])) == whole_call(1)
+    wait(1h, jumps: 5)
+    expect outline(send("site", [search(2)])) == whole_call(2)
   })
 }
 

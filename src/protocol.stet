@@ -6,10 +6,8 @@ import ./counts { Menu }
 import ./filters { Filter, Filters }
 import ./listings { Advert, Amount }
 import ./matches { PageSize, Paging, Position }
+import ./schedule { CallId }
 import ./suggestions { Suggestion }
-
-// The website picks an id for each call, and every reply to the call repeats it.
-pub type CallId = Int where 0 <= it < 1 << 53
 
 pub type Request = search(SearchRequest)
 Request is Json { tag = :member("type") }
@@ -44,6 +42,7 @@ pub type Reply =
   | matches(MatchesReply)
   | counts(CountsReply)
   | suggestions(SuggestionsReply)
+  | end(EndReply)
   | refused(Refusal)
 
 Reply is Json { tag = :member("type") }
@@ -60,9 +59,15 @@ pub fn reply_with(id: CallId, take answer: Answer) -> Reply {
   }
 }
 
+// Every call gets exactly one of these, after its last stage.
+pub data EndReply { id: CallId, reason: Ending }
+pub type Ending = complete
+
+pub fn end(id: CallId, reason: Ending) -> Reply { :end(EndReply { id, reason }) }
+
 // A request that started no call. It has no id if none could be read from it.
 pub data Refusal { id: CallId?, reason: RefusalReason, detail: Text? = none }
-pub type RefusalReason = invalid | too_long | busy
+pub type RefusalReason = invalid | too_long | busy | duplicate_id
 
 data AnyRequest is Json { id: CallId }
 

@@ -4,12 +4,15 @@ import ./call { Answer, Call }
 const max_open_calls = 4_096
 const slice_size = 256  // homes
 
-// Which call this is. Each client picks its own ids.
-pub data Ticket { client: Int, id: Int }
+// Each client picks the ids of its own calls.
+pub type CallId = Int where 0 <= it < 1 << 53
+pub data Ticket { client: Int, id: CallId }
 
 type OpenCall { ticket: Ticket, call: Call, arrival: Int }
 
 pub type Schedule { open: List<OpenCall> = [], arrivals: Int = 0 }
+
+pub fn Schedule.new() -> Schedule { Schedule {} }
 
 pub type Rejection = busy | duplicate_id
 

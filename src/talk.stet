@@ -1,39 +1,87 @@
-// Handles one connection: it reads each request, and sends the replies.
+// Handles one connection: it passes requests to the hub, and sends replies as they become ready.
 import net
-import server/listener
-import ./call { Call }
-import ./listings { Listings }
+import server/listener { Connection, EndReason }
+import ./hub { Client, Hub, Incoming }
 import ./protocol { Refusal }
 
 const max_line_size = 64 << 10
-const slice_size = 256
+const replies_per_write = 32
+
+// A client may send this much before it reads anything, without both sides waiting for the other.
+const max_unread_input = 4 << 20
 
 pub const options: listener.Options = listener.Options {
   files_per_connection: 0,
+  memory_per_connection: 32 << 20,  // unread input, and the replies to a full schedule
+  read_timeout: 60s,
   shutdown_timeout: 4s,
 }
 
-pub fn handle_connection(edit connection: listener.Connection, listings: Frozen<Listings>) {
+pub fn handle_connection(edit connection: Connection) fails EndReason {
+  client = Hub.join()
   loop {
-    connection.mark_idle()  // A shutdown doesn't wait for a connection that is between requests.
-    line = connection.read_line(max_line_size)
-    :search(request) = protocol.parse(line) catch refusal {
-      connection.send(protocol.encode(:refused(refusal)))
+    send_replies(edit connection, client)
 
-      // Without even an id, the client may be speaking some other protocol.
-      if refusal.id is none { return }
-      continue
-    }
+    // A shutdown doesn't wait for a connection that is owed nothing.
+    if not is_owed_replies(client) { connection.mark_idle() }
+    lines = read_lines(edit connection, client)
+    Hub.submit(client.id, lines)
+    if lines.last() is some(line) and is_foreign(line) { break }
 
-    var call = Call(listings, request.search())
-    while call.stage() is not :finished {
-      answer = call.advance(slice_size) else continue
-      connection.send(protocol.encode(protocol.reply_with(request.id, answer)))
-    }
+    // The website keeps its connection through a quiet night. TCP keepalive drops a dead one.
+    connection.idle_timeout = forever
+  }
+
+  finish_calls(edit connection, client)
+}
+
+// Returns the whole lines that have arrived, or no lines if there's a reply to send first.
+fn read_lines(edit connection: Connection, client: Client) -> List<Incoming> fails EndReason {
+  first = connection.read_line_or(
+    max_line_size,
+    hub.replies_for(client.id),
+    () => Hub.has_replies(client.id),
+  ) else return []
+
+  var lines: List<Incoming> = [parse(first)]
+  while connection.buffered().has('\n') and not is_foreign(lines[lines.size - 1]) {
+    lines.push(parse(connection.read_line(max_line_size)))
+  }
+
+  lines
+}
+
+fn parse(line: [u8]) -> Incoming {
+  :request(protocol.parse(line) catch refusal { return :refused(refusal) })
+}
+
+// Without even an id, the client may be speaking some other protocol, so we read no more from it.
+fn is_foreign(line: Incoming) -> Bool {
+  line is :refused(Refusal { id: none, reason: :invalid, .. })
+}
+
+fn is_owed_replies(client: Client) -> Bool {
+  Hub.has_calls(client.id) or Hub.has_replies(client.id)
+}
+
+// While this waits for a slow client, that client starts no calls, which bounds its outbox.
+fn send_replies(edit connection: Connection, client: Client) fails EndReason {
+  for replies in Hub.take_replies(client.id).chunks(replies_per_write) {
+    connection.send_while_reading(replies.map(protocol.encode).join(""), max_unread_input)
   }
 }
 
-pub fn send_goodbye(socket: net.Conn, reason: listener.EndReason) {
+fn finish_calls(edit connection: Connection, client: Client) fails EndReason {
+  while is_owed_replies(client) {
+    if not hub.replies_for(client.id).wait_until(forever, () => Hub.has_replies(client.id)) {
+      fail :aborted
+    }
+
+    send_replies(edit connection, client)
+  }
+}
+
+pub fn send_goodbye(socket: net.Conn, reason: EndReason) {
   match reason {
     :full => _ = Net.write(socket, protocol.encode(:refused(Refusal { id: none, reason: :busy })))
     :draining | :idle | :too_long | :stopped(_) | :closed | :aborted => {}

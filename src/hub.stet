@@ -1,0 +1,112 @@
+// What the connections share: the listings, the schedule, and each client's unsent replies. One
+// worker does all the searching, and only a client's own task writes to its socket.
+import tasks
+import ./call { Call }
+import ./listings { Listings }
+import ./protocol { Refusal, Reply, Request }
+import ./schedule { Schedule, Ticket }
+
+// How long the worker may keep the connections from reading and sending.
+const turn_length = 1ms
+
+const call_added = tasks.Notify.new()
+const reply_added = tasks.Notify.new()
+
+pub shared port Hub = State {
+  join,
+  leave,
+  submit,
+  has_calls,
+  has_replies,
+  take_replies,
+  is_idle,
+  take_turn,
+}
+
+pub type State {
+  listings: Frozen<Listings>,
+  schedule: Schedule = Schedule(),
+  outboxes: Map<Int, List<Reply>> = Map(),
+  clients_so_far: Int = 0,
+}
+
+pub fn State.new(take listings: Frozen<Listings>) -> State { State { listings } }
+
+// However a connection ends, its Client is dropped, and its calls go with it.
+pub unique type Client { pub readonly id: Int } cleanup Hub.leave(id)
+
+// This is woken whenever the client gets a reply.
+pub fn replies_for(client: Int) -> tasks.Notify { reply_added.derive(client) }
+
+// Works on the open calls until it's canceled.
+pub fn work() {
+  while call_added.wait_until(forever, () => not Hub.is_idle()) and tasks.yield_now() {
+    Hub.take_turn()
+  }
+}
+
+pub fn State.join(edit self) -> Client {
+  @clients_so_far += 1
+  @outboxes[@clients_so_far] = []
+  Client { id: @clients_so_far }
+}
+
+pub fn State.leave(edit self, client: Int) {
+  @schedule.drop_calls_of(client)
+  @outboxes.swap_remove(client)
+}
+
+// A line from a client, once it has been parsed.
+pub type Incoming = request(Request) | refused(Refusal)
+
+// Lines that arrive together are submitted together, so that the worker can't reach the last stage
+// of one before it knows of the others.
+pub fn State.submit(edit self, client: Int, lines: [Incoming]) {
+  for line in lines {
+    match line {
+      :request(:search(request)) => @start(client, request)
+      :refused(refusal) => @send(client, :refused(refusal))
+    }
+  }
+}
+
+fn State.start(edit self, client: Int, request: protocol.SearchRequest) {
+  call = Call(@listings, request.search())
+  @schedule.admit(Ticket { client, id: request.id }, call) catch rejection {
+    reason: protocol.RefusalReason = match rejection {
+      :busy => :busy
+      :duplicate_id => :duplicate_id
+    }
+
+    return @send(client, :refused(Refusal { id: request.id, reason }))
+  }
+
+  call_added.wake_all()
+}
+
+pub fn State.has_calls(self, client: Int) -> Bool { @schedule.has_calls_of(client) }
+
+pub fn State.has_replies(self, client: Int) -> Bool {
+  @outboxes.get(client) is some(outbox) and not outbox.is_empty()
+}
+
+pub fn State.take_replies(edit self, client: Int) -> List<Reply> {
+  edit outbox = @outboxes.get(client) else panic("a client has an outbox until it leaves")
+  replace(edit outbox, [])
+}
+
+pub fn State.is_idle(self) -> Bool { @schedule.is_idle() }
+
+pub fn State.take_turn(edit self) {
+  ends = Clock.monotonic() + turn_length
+  completed = @schedule.take_turn(() => Clock.monotonic() < ends) else return
+  Ticket { client, id } = completed.ticket
+  @send(client, protocol.reply_with(id, completed.answer))
+  if completed.is_last { @send(client, protocol.end(id, :complete)) }
+}
+
+fn State.send(edit self, client: Int, take reply: Reply) {
+  edit outbox = @outboxes.get(client) else panic("a client's calls are dropped with its outbox")
+  outbox.push(reply)
+  replies_for(client).wake_all()
+}

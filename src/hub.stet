@@ -72,7 +72,13 @@ pub fn State.submit(edit self, client: Int, lines: [Incoming]) {
 
 fn State.start(edit self, client: Int, request: protocol.SearchRequest) {
   call = Call(@listings, request.search())
-  @schedule.admit(Ticket { client, id: request.id }, call) catch rejection {
+  time = Duration.from_ms(request.deadline_ms)
+  @schedule.admit(
+    Ticket { client, id: request.id },
+    call,
+    Clock.monotonic(),
+    time,
+  ) catch rejection {
     reason: protocol.RefusalReason = match rejection {
       :busy => :busy
       :duplicate_id => :duplicate_id
@@ -97,9 +103,14 @@ pub fn State.take_replies(edit self, client: Int) -> List<Reply> {
 
 pub fn State.is_idle(self) -> Bool { @schedule.is_idle() }
 
+// The worker takes turns for as long as any call is open, so deadlines need no timers.
 pub fn State.take_turn(edit self) {
-  ends = Clock.monotonic() + turn_length
-  completed = @schedule.take_turn(() => Clock.monotonic() < ends) else return
+  now = Clock.monotonic()
+  for ticket in @schedule.end_overdue(now) {
+    @send(ticket.client, protocol.end(ticket.id, :deadline))
+  }
+
+  completed = @schedule.take_turn(now, () => Clock.monotonic() < now + turn_length) else return
   Ticket { client, id } = completed.ticket
   @send(client, protocol.reply_with(id, completed.answer))
   if completed.is_last { @send(client, protocol.end(id, :complete)) }

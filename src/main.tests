@@ -144,6 +144,13 @@ test "an id is refused while its call is open, and is free after that" {
   })
 }
 
+test "a call with no time ends with no stages" {
+  with_server(() => {
+    expect outline(send("site", [search(1, `,"deadline_ms":0`), search(2)]))
+      == ["1 end deadline"] + whole_call(2)
+  })
+}
+
 test "a client that stops reading, and then leaves, holds nobody up" {
   with_server(() => {
     _ = write_bytes("stuck", List.filled_by(100, id => search(id) + "\n").join(""), 0s)

@@ -9,6 +9,10 @@ import ./matches { PageSize, Paging, Position }
 import ./schedule { CallId }
 import ./suggestions { Suggestion }
 
+pub const max_deadline_ms = 10_000
+
+type DeadlineMs = Int where 0 <= it <= max_deadline_ms
+
 pub type Request = search(SearchRequest)
 Request is Json { tag = :member("type") }
 
@@ -23,6 +27,7 @@ pub data SearchRequest {
   essential: List<Filter> = [],
   page_size: PageSize = 20,
   after: Position? = none,
+  deadline_ms: DeadlineMs = 1_000,
 }
 
 pub fn SearchRequest.search(self) -> Search {
@@ -61,7 +66,7 @@ pub fn reply_with(id: CallId, take answer: Answer) -> Reply {
 
 // Every call gets exactly one of these, after its last stage.
 pub data EndReply { id: CallId, reason: Ending }
-pub type Ending = complete
+pub type Ending = complete | deadline
 
 pub fn end(id: CallId, reason: Ending) -> Reply { :end(EndReply { id, reason }) }
 

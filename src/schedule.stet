@@ -8,7 +8,13 @@ const slice_size = 256  // homes
 pub type CallId = Int where 0 <= it < 1 << 53
 pub data Ticket { client: Int, id: CallId }
 
-type OpenCall { ticket: Ticket, call: Call, arrival: Int }
+type OpenCall {
+  ticket: Ticket,
+  call: Call,
+  arrival: Int,
+  halfway: MonotonicTime,  // when half of its time is gone
+  deadline: MonotonicTime,
+}
 
 pub type Schedule { open: List<OpenCall> = [], arrivals: Int = 0 }
 
@@ -16,10 +22,23 @@ pub fn Schedule.new() -> Schedule { Schedule {} }
 
 pub type Rejection = busy | duplicate_id
 
-pub fn Schedule.admit(edit self, ticket: Ticket, take call: Call) fails Rejection {
+pub fn Schedule.admit(
+  edit self,
+  ticket: Ticket,
+  take call: Call,
+  now: MonotonicTime,
+  time: Duration,
+) fails Rejection {
   if @open.any(open => open.ticket == ticket) { fail Rejection.duplicate_id }
   if @open.size >= max_open_calls { fail Rejection.busy }
-  @open.push(OpenCall { ticket, call, arrival: @arrivals })
+  @open.push(OpenCall {
+    ticket,
+    call,
+    arrival: @arrivals,
+    halfway: now + time / 2,
+    deadline: now + time,
+  })
+
   @arrivals += 1
 }
 
@@ -33,12 +52,28 @@ pub fn Schedule.drop_calls_of(edit self, client: Int) {
   @open.retain(open => open.ticket.client != client)
 }
 
+// Ends the calls whose time is up, and returns them. Their unfinished stages are thrown away.
+pub fn Schedule.end_overdue(edit self, now: MonotonicTime) -> List<Ticket> {
+  claim every open in @open { now < open.deadline }
+  claim every open in old @open {
+    if now < open.deadline {
+      any kept in @open { identical(kept, open) }
+    } else {
+      result.has(open.ticket)
+    }
+  }
+
+  overdue = @open.filter_map(open => if open.deadline <= now { open.ticket } else { none })
+  if not overdue.is_empty() { @open.retain(open => now < open.deadline) }
+  overdue
+}
+
 // A stage that has just been completed. After the last one, its call is no longer open.
 pub data Completed { ticket: Ticket, answer: Answer, is_last: Bool }
 
 // Gives one call a turn, which lasts for a slice and then for as long as `has_time` says, but never
 // past the end of a stage.
-pub fn Schedule.take_turn(edit self, has_time: fn() -> Bool) -> Completed? {
+pub fn Schedule.take_turn(edit self, now: MonotonicTime, has_time: fn() -> Bool) -> Completed? {
   // Nobody gets counts or suggestions while anybody is waiting for matches.
   claim if result is some(completed) and completed.answer is not :matches(_) {
     every open in old @open { open.call.stage() is not :matches }
@@ -49,7 +84,7 @@ pub fn Schedule.take_turn(edit self, has_time: fn() -> Bool) -> Completed? {
     every open in old @open { open.call.stage() is not :counts }
   }
 
-  index = try @next_in_turn()
+  index = try @next_in_turn(now)
   edit chosen = @open[index]
   loop {
     if chosen.call.advance(slice_size) is some(answer) {
@@ -63,12 +98,20 @@ pub fn Schedule.take_turn(edit self, has_time: fn() -> Bool) -> Completed? {
   }
 }
 
-fn Schedule.next_in_turn(self) -> Int? {
+// The earliest stage always goes first. Within it, a call that has begun the stage finishes it, and
+// then the oldest goes next. But one that has waited half its time lets fresher ones pass.
+// Otherwise, in an overload, every call would get its turn just too late to finish, and nobody
+// would be served.
+fn Schedule.next_in_turn(self, now: MonotonicTime) -> Int? {
   claim (result is none) == @open.is_empty()
   claim if result is some(index) {
     0 <= index < @open.size
       and every other in @open { Int(@open[index].call.stage()) <= Int(other.call.stage()) }
   }
 
-  @open.find_min_by(open => (Int(open.call.stage()), open.arrival))
+  @open.find_min_by(open => {
+    is_waiting = open.call.scanned == 0
+    is_stale = open.halfway <= now
+    (Int(open.call.stage()), is_waiting, is_stale, open.arrival)
+  })
 }

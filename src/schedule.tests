@@ -9,13 +9,15 @@ fn slow_call() -> Call {
   Call(Frozen.of(market), Search { filters: Filters { max_price: 99 } })
 }
 
+fn at(ms: Int) -> MonotonicTime { MonotonicTime.distant_past() + Duration.from_ms(ms) }
+
 fn ticket(id: Int) -> Ticket { Ticket { client: 0, id } }
 
 // Takes this many turns of one slice, and lists the stages that they completed.
 fn turns(edit schedule: Schedule, count: Int) -> List<Text> {
   var stages = List<Text>()
   for _ in 0..count {
-    completed = schedule.take_turn(() => false) else continue
+    completed = schedule.take_turn(at(0), () => false) else continue
     name = match completed.answer {
       :matches(_) => "matches"
       :counts(_) => "counts"
@@ -30,7 +32,7 @@ fn turns(edit schedule: Schedule, count: Int) -> List<Text> {
 
 test "calls go through each stage together, oldest first" {
   var schedule = Schedule {}
-  for id in [7, 3] { schedule.admit(ticket(id), slow_call()) }
+  for id in [7, 3] { schedule.admit(ticket(id), slow_call(), at(0), 1s) }
 
   expect turns(edit schedule, 12)
     == ["7 matches", "3 matches", "7 counts", "3 counts", "7 suggestions", "3 suggestions"]
@@ -39,28 +41,55 @@ test "calls go through each stage together, oldest first" {
 
 test "a new call interrupts a last stage that's half done" {
   var schedule = Schedule {}
-  schedule.admit(ticket(1), slow_call())
+  schedule.admit(ticket(1), slow_call(), at(0), 1s)
   expect turns(edit schedule, 5) == ["1 matches", "1 counts"]
 
-  schedule.admit(ticket(2), slow_call())
+  schedule.admit(ticket(2), slow_call(), at(0), 1s)
   expect turns(edit schedule, 5) == ["2 matches", "2 counts", "1 suggestions"]
 }
 
 test "an id is in use until its call ends, and only for its own client" {
   var schedule = Schedule {}
-  schedule.admit(ticket(1), slow_call())
-  expect schedule.admit(ticket(1), slow_call()) fails :duplicate_id
-  schedule.admit(Ticket { client: 1, id: 1 }, slow_call())
+  schedule.admit(ticket(1), slow_call(), at(0), 1s)
+  expect schedule.admit(ticket(1), slow_call(), at(0), 1s) fails :duplicate_id
+  schedule.admit(Ticket { client: 1, id: 1 }, slow_call(), at(0), 1s)
 
   schedule.drop_calls_of(0)
   expect not schedule.has_calls_of(0) and schedule.has_calls_of(1)
-  schedule.admit(ticket(1), slow_call())
+  schedule.admit(ticket(1), slow_call(), at(0), 1s)
 }
 
 test "a full schedule refuses a call" {
   var schedule = Schedule {}
   call = slow_call()
-  for id in 0..max_open_calls { schedule.admit(ticket(id), call) }
+  for id in 0..max_open_calls { schedule.admit(ticket(id), call, at(0), 1s) }
 
-  expect schedule.admit(ticket(max_open_calls), call) fails :busy
+  expect schedule.admit(ticket(max_open_calls), call, at(0), 1s) fails :busy
+}
+
+test "a deadline ends its own call at any stage, and no other" {
+  var schedule = Schedule {}
+  schedule.admit(ticket(1), slow_call(), at(0), 10ms)
+  schedule.admit(ticket(2), slow_call(), at(0), 11ms)
+  _ = turns(edit schedule, each(0..10))
+
+  expect schedule.end_overdue(at(9)).is_empty()
+  expect schedule.end_overdue(at(10)) == [ticket(1)]
+  expect turns(edit schedule, 10).all(stage => stage.starts_with("2 "))
+  expect schedule.is_idle()
+}
+
+// A call arrives every millisecond, and its matches take two, so at best half can be served.
+test "a long overload still serves as many as there's time for" {
+  var schedule = Schedule {}, served = 0, overdue = 0
+  call = slow_call()
+  for ms in 0..1000 {
+    schedule.admit(ticket(ms), call, at(ms), 50ms)
+    overdue += schedule.end_overdue(at(ms)).size
+    completed = schedule.take_turn(at(ms), () => false) else continue
+    expect completed.answer is :matches(_)
+    served += 1
+  }
+
+  expect (served, overdue) == (500, 950)
 }

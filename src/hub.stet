@@ -4,7 +4,7 @@ import tasks
 import ./call { Call }
 import ./listings { Listings }
 import ./protocol { Refusal, Reply, Request }
-import ./schedule { Schedule, Ticket }
+import ./schedule { CallId, Schedule, Ticket }
 
 // How long the worker may keep the connections from reading and sending.
 const turn_length = 1ms
@@ -65,6 +65,7 @@ pub fn State.submit(edit self, client: Int, lines: [Incoming]) {
   for line in lines {
     match line {
       :request(:search(request)) => @start(client, request)
+      :request(:cancel(request)) => @cancel(client, request.id)
       :refused(refusal) => @send(client, :refused(refusal))
     }
   }
@@ -88,6 +89,11 @@ fn State.start(edit self, client: Int, request: protocol.SearchRequest) {
   }
 
   call_added.wake_all()
+}
+
+// A call that isn't open has already been sent its end, so it gets no second one.
+fn State.cancel(edit self, client: Int, id: CallId) {
+  if @schedule.cancel(Ticket { client, id }) { @send(client, protocol.end(id, :canceled)) }
 }
 
 pub fn State.has_calls(self, client: Int) -> Bool { @schedule.has_calls_of(client) }

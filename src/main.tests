@@ -151,6 +151,15 @@ test "a call with no time ends with no stages" {
   })
 }
 
+test "a cancel ends its own call, once" {
+  with_server(() => {
+    cancel = `{"type":"cancel","id":1}`
+    expect outline(send("site", [search(1), search(2), cancel, cancel]))
+      == ["1 end canceled"] + whole_call(2)
+    expect send("site", [`{"type":"cancel","id":2}`]).is_empty()
+  })
+}
+
 test "a client that stops reading, and then leaves, holds nobody up" {
   with_server(() => {
     _ = write_bytes("stuck", List.filled_by(100, id => search(id) + "\n").join(""), 0s)

@@ -13,8 +13,10 @@ pub const max_deadline_ms = 10_000
 
 type DeadlineMs = Int where 0 <= it <= max_deadline_ms
 
-pub type Request = search(SearchRequest)
+pub type Request = search(SearchRequest) | cancel(CancelRequest)
 Request is Json { tag = :member("type") }
+
+pub data CancelRequest { id: CallId }
 
 pub data SearchRequest {
   id: CallId,
@@ -66,7 +68,7 @@ pub fn reply_with(id: CallId, take answer: Answer) -> Reply {
 
 // Every call gets exactly one of these, after its last stage.
 pub data EndReply { id: CallId, reason: Ending }
-pub type Ending = complete | deadline
+pub type Ending = complete | deadline | canceled
 
 pub fn end(id: CallId, reason: Ending) -> Reply { :end(EndReply { id, reason }) }
 

@@ -48,6 +48,13 @@ pub fn Schedule.has_calls_of(self, client: Int) -> Bool {
   @open.any(open => open.ticket.client == client)
 }
 
+// Returns false if there's no such open call.
+pub fn Schedule.cancel(edit self, ticket: Ticket) -> Bool {
+  index = @open.find_where(open => open.ticket == ticket) else return false
+  _ = @open.swap_remove(index)
+  true
+}
+
 pub fn Schedule.drop_calls_of(edit self, client: Int) {
   @open.retain(open => open.ticket.client != client)
 }

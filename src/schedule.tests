@@ -93,3 +93,12 @@ test "a long overload still serves as many as there's time for" {
 
   expect (served, overdue) == (500, 950)
 }
+
+test "a client can cancel only its own call" {
+  var schedule = Schedule {}
+  schedule.admit(ticket(1), slow_call(), at(0), 1s)
+  expect not schedule.cancel(Ticket { client: 1, id: 1 })
+  expect turns(edit schedule, 3) == ["1 matches"]
+  expect schedule.cancel(ticket(1))
+  expect schedule.is_idle()
+}

@@ -191,6 +191,32 @@ test "a bad search is refused, and everybody else's carry on" {
   })
 }
 
+test "a line that's too long is refused, and the searches around it carry on" {
+  with_server(() => {
+    long = search(2, " ".repeat(70_000))
+    replies = outline(send("site", [search(1), long, search(3)]))
+    expect replies.filter(line => line.starts_with("1")) == whole_call(1)
+    expect replies.filter(line => line.starts_with("3")) == whole_call(3)
+    expect replies.has("- refused too_long") and replies.size == 9
+  })
+}
+
+test "the searches before a foreign line are still answered" {
+  with_server(() => {
+    expect outline(send("site", [search(1), "QUIT", search(2)]))
+      == ["- refused invalid"] + whole_call(1)
+  })
+}
+
+test "a search may arrive in pieces" {
+  with_server(() => {
+    line = search(2)
+    first = write_bytes("site", search(1) + "\n" + line[..9], 1s).bytes().utf8_lossy()
+    expect first.lines().size == 4
+    expect outline(send("site", [line[9..]])) == whole_call(2)
+  })
+}
+
 test "a line without an id closes the connection, and the lines after it aren't run" {
   with_server(() => {
     reply = write_bytes("stranger", "HELO\n" + `{"type":"search","id":2}` + "\n", 1s)

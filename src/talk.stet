@@ -14,7 +14,7 @@ pub const options: listener.Options = listener.Options {
   files_per_connection: 0,
   memory_per_connection: 32 << 20,  // unread input, and the replies to a full schedule
   read_timeout: 60s,
-  shutdown_timeout: 4s,
+  shutdown_timeout: Duration.from_ms(protocol.max_deadline_ms) + 2s,
 }
 
 pub fn handle_connection(edit connection: Connection) fails EndReason {
@@ -24,9 +24,14 @@ pub fn handle_connection(edit connection: Connection) fails EndReason {
 
     // A shutdown doesn't wait for a connection that is owed nothing.
     if not is_owed_replies(client) { connection.mark_idle() }
-    lines = read_lines(edit connection, client)
+
+    // A client that has closed its sending side may still be waiting for its answers.
+    lines = read_lines(edit connection, client) catch :closed { break }
     Hub.submit(client.id, lines)
     if lines.last() is some(line) and is_foreign(line) { break }
+
+    // Once a shutdown begins, the open calls run to their ends, and no more are read.
+    if listener.is_draining() { break }
 
     // The website keeps its connection through a quiet night. TCP keepalive drops a dead one.
     connection.idle_timeout = forever
@@ -41,14 +46,26 @@ fn read_lines(edit connection: Connection, client: Client) -> List<Incoming> fai
     max_line_size,
     hub.replies_for(client.id),
     () => Hub.has_replies(client.id),
-  ) else return []
+  ) catch :too_long {
+    return [skip_long_line(edit connection)]
+  }
 
-  var lines: List<Incoming> = [parse(first)]
-  while connection.buffered().has('\n') and not is_foreign(lines[lines.size - 1]) {
+  var lines: List<Incoming> = [parse(first else return [])]
+  while has_whole_line(connection) and not is_foreign(lines[lines.size - 1]) {
     lines.push(parse(connection.read_line(max_line_size)))
   }
 
   lines
+}
+
+fn has_whole_line(connection: Connection) -> Bool {
+  connection.buffered().first_items(max_line_size).has('\n')
+}
+
+// One house hunter's oversized drawing mustn't close the connection that everybody shares.
+fn skip_long_line(edit connection: Connection) -> Incoming fails EndReason {
+  connection.skip_line()
+  :refused(Refusal { id: none, reason: :too_long })
 }
 
 fn parse(line: [u8]) -> Incoming {

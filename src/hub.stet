@@ -21,6 +21,7 @@ pub shared port Hub = State {
   take_replies,
   is_idle,
   take_turn,
+  replace_listings,
 }
 
 pub type State {
@@ -44,6 +45,9 @@ pub fn work() {
     Hub.take_turn()
   }
 }
+
+// The calls that are open keep the listings that they began with.
+pub fn State.replace_listings(edit self, take listings: Frozen<Listings>) { @listings = listings }
 
 pub fn State.join(edit self) -> Client {
   @clients_so_far += 1

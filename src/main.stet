@@ -2,9 +2,11 @@
 //
 // A property search server. README.md describes its protocol and the file of listings.
 import cli
+import cores
 import error
 import io
 import net
+import settings
 import tasks
 import server/config
 import server/listener
@@ -17,16 +19,31 @@ data Options is cli.Cli {
   listings: cli.File,   // the adverts, one JSON object on each line
 }
 
-fn load(file: cli.File) -> Listings fails io.Error | error.Error {
-  listings.parse(io.read(file.path())) catch listings.BadAdvert(e) {
+const reload_interval = 5s
+
+// A large file takes seconds to parse, so that's done on another thread while searches go on.
+fn load(file: cli.File) -> Frozen<Listings> fails io.Error | error.Error {
+  contents = io.read(file.path())
+  loaded = cores.compute(() => Frozen.of(listings.parse(contents))) catch e {
     fail config.exit_error(1, "{file}: {e}")
   }
+
+  loaded else fail config.exit_error(1, "{file}: reading was interrupted")
+}
+
+fn follow_listings(file: cli.File) {
+  settings.on_reload(
+    [file.path()],
+    reload_interval,
+    _ => load(file),
+    loaded => Hub.replace_listings(loaded),
+  )
 }
 
 // The exit code is 2 for a bad option, and 1 for any other failure.
 fn main() {
   Options { listen: address, listings: file } = cli.read<Options>("home-search")
-  with Hub = hub.State(Frozen.of(load(file))) {
+  with Hub = hub.State(load(file)) {
     has_listened = listener.serve(
       address.host,
       address.port,
@@ -34,7 +51,7 @@ fn main() {
       port => Console.line("listening on {address.line_with_port(port)}"),
       connection => talk.handle_connection(edit connection),
       talk.send_goodbye,
-      background: hub.work,
+      background: () => { _ = tasks.all(hub.work, () => follow_listings(file)) },
     )
     if not has_listened { tasks.quit(1) }
   }

@@ -1,7 +1,9 @@
 // These tests run the real main on a simulated network, disk and clock.
 import json
 import tasks
-import server/scenarios { checkpoint, close, run_command, send_sigterm, wait, write_bytes }
+import server/scenarios {
+  checkpoint, close, reload_config, run_command, send_sigterm, wait, write_bytes, write_file,
+}
 
 with scenarios
 
@@ -223,6 +225,24 @@ test "a line without an id closes the connection, and the lines after it aren't 
     expect reply.bytes().starts_with(`{"type":"refused","reason":"invalid"`)
     expect reply.bytes().count(byte => byte == '\n') == 1
     expect reply.is_closed()
+  })
+}
+
+fn homes_on_sale() -> Int { json.parse(send("site", [search(1)])[0]).at("total").int() }
+
+test "a changed file is picked up, and a bad one leaves the listings as they were" {
+  with_server(() => {
+    write_file("listings.jsonl", adverts.lines()[0])
+    wait(15s)
+    expect homes_on_sale() == 1
+
+    since = checkpoint()
+    reload_config([("listings.jsonl", "{adverts}\nnonsense")])
+    expect homes_on_sale() == 1
+    expect since.was_logged("line 5")
+
+    reload_config([("listings.jsonl", adverts)])
+    expect homes_on_sale() == 3
   })
 }
 

@@ -63,5 +63,7 @@ pub fn parse(file: [u8]) -> Listings fails BadAdvert {
     adverts.push(advert)
   }
 
+  // No answer depends on this order, but a scan's tests of price are far easier to predict in it.
+  adverts.sort_by_int(advert => advert.price)
   Listings(adverts)
 }

@@ -4,7 +4,7 @@ const other = `{"property":2,"agent":"oak","price":100000,"bedrooms":1,"x":5,"y"
 
 test "adverts with one property number make one home, wherever they are in the file" {
   homes = parse("{oak}\r\n{other}\n\n{elm}").homes
-  expect homes.map(home => (home.property, home.adverts.size)) == [(1, 2), (2, 1)]
+  expect homes.map(home => (home.property, home.adverts.size)) == [(2, 1), (1, 2)]
 }
 
 expect parse("").homes.is_empty()

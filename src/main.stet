@@ -1,6 +1,10 @@
 // home-search --listen HOST:PORT --listings FILE
 //
 // A property search server. README.md describes its protocol and the file of listings.
+//
+// A panic in the worker would end the server for everybody, so guards have to be proved.
+must only panic explicitly
+
 import cli
 import cores
 import error

@@ -3,7 +3,7 @@ import ./filters { Filter, Filters, Limit }
 import ./listings { Amount, Home }
 
 // Setting `limit` to `value` would find this many homes in all.
-pub data Suggestion { limit: Limit, value: Amount, homes: Size }
+pub data Suggestion { limit: Limit, value: Amount, homes: Int }
 
 // Looks for the homes that one limit only just keeps out. `value` is the smallest change so far,
 // and `gained` is how many homes it adds to those that are `matching` already.

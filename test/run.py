@@ -1,0 +1,178 @@
+#!/usr/bin/env python3
+"""Tries the built server where work takes real time: load, deadlines, reloads and shutdown.
+
+The test runner sets PROGRAM and PORT. Set HOMES for a larger market.
+"""
+import json
+import math
+import os
+import random
+import signal
+import socket
+import subprocess
+import time
+
+PORT = int(os.environ["PORT"])
+HOMES = int(os.environ.get("HOMES", 100_000))
+SIDE = 200_000  # of the map, in metres
+MAX_OPEN_CALLS = 4096
+STAGES = ["matches", "counts", "suggestions"]
+
+
+def make_adverts():
+    """Every fifth home has a second agent, who disagrees about its price and bedrooms."""
+    rng = random.Random(1)
+    for number in range(HOMES):
+        x, y = rng.randrange(SIDE), rng.randrange(SIDE)
+        for agent in ["oak", "elm"] if number % 5 == 0 else ["oak"]:
+            price, bedrooms = rng.randrange(50, 1500) * 1000, rng.randrange(6)
+            yield dict(property=number, agent=agent, price=price, bedrooms=bedrooms, x=x, y=y)
+
+
+def publish(adverts):
+    with open("new.jsonl", "w") as file:
+        file.writelines(json.dumps(advert) + "\n" for advert in adverts)
+    os.rename("new.jsonl", "listings.jsonl")
+
+
+def circle(corners, radius):
+    angles = [2 * math.pi * i / corners for i in range(corners)]
+    return [[SIDE // 2 + int(radius * f(a)) for f in (math.cos, math.sin)] for a in angles]
+
+
+class Client:
+    def __init__(self):
+        self.socket = socket.create_connection(("127.0.0.1", PORT), timeout=60)
+        self.lines = self.socket.makefile("rb")
+
+    def send(self, searches):
+        lines = (
+            json.dumps({"type": "search", "id": id, "deadline_ms": 10_000, **search}) + "\n"
+            for id, search in enumerate(searches)
+        )
+        self.socket.sendall("".join(lines).encode())
+
+    def receive(self, calls):
+        replies = []
+        while calls > 0:
+            replies.append(json.loads(self.lines.readline()))
+            calls -= replies[-1]["type"] in ("end", "refused")
+        return replies
+
+    def ask(self, searches):
+        self.send(searches)
+        return self.receive(len(searches))
+
+
+def endings(replies):
+    """Checks that each call had its stages in order and one end, and returns how each ended."""
+    calls = {}
+    for reply in replies:
+        calls.setdefault(reply["id"], []).append(reply)
+    for *stages, last in calls.values():
+        assert [stage["type"] for stage in stages] == STAGES[: len(stages)], stages
+        if last["reason"] == "complete":
+            assert len(stages) == (3 if stages[0]["total"] < 5 else 2), stages
+    return [call[-1]["reason"] for call in calls.values()]
+
+
+def test_counts_agree_with_a_plain_search(adverts):
+    def found(min_price=None, max_price=None, min_bedrooms=None, max_bedrooms=None, within=0):
+        return len({
+            a["property"] for a in adverts
+            if (min_price is None or a["price"] >= min_price)
+            and (max_price is None or a["price"] <= max_price)
+            and (min_bedrooms is None or a["bedrooms"] >= min_bedrooms)
+            and (max_bedrooms is None or a["bedrooms"] <= max_bedrooms)
+            and (within is None
+                 or max(a["x"] - 30_000, 0) ** 2 + max(a["y"] - 30_000, 0) ** 2 <= within ** 2)
+        })
+
+    wanted = dict(max_price=400_000, min_bedrooms=3)
+    corner = [[0, 0], [30_000, 0], [30_000, 30_000], [0, 30_000]]
+    matches, counts, _ = Client().ask([dict(wanted, area=corner)])
+    assert matches["total"] == found(**wanted)
+    for menu in counts["menus"]:
+        for choice in menu["choices"]:
+            assert choice["homes"] == found(**{**wanted, menu["limit"]: choice["value"]}), choice
+
+
+def test_all_matches_come_first():
+    replies = Client().ask([dict(max_price=0)] * 20)
+    assert endings(replies) == ["complete"] * 20
+    order = [reply["type"] for reply in replies if reply["type"] != "end"]
+    assert order == sorted(order, key=STAGES.index), order
+
+
+def test_a_newcomer_overtakes_later_stages():
+    crowd = Client()
+    crowd.send([dict(area=circle(256, SIDE), max_price=0)] * 200)
+    for _ in range(200):
+        assert json.loads(crowd.lines.readline())["type"] == "matches"
+    first, *_, last = Client().ask([dict(deadline_ms=1000, max_price=0)])
+    assert (first["type"], last["reason"]) == ("matches", "deadline"), last
+
+    crowd.socket.sendall(b"".join(b'{"type":"cancel","id":%d}\n' % id for id in range(200)))
+    assert all(reply["type"] != "suggestions" for reply in crowd.receive(200))
+
+
+def test_the_largest_overload_ends_on_time():
+    search = dict(area=circle(256, SIDE), page_size=50, deadline_ms=10_000)
+    client = Client()
+    client.send([search] * (MAX_OPEN_CALLS + 100))
+    sent = time.monotonic()
+    replies = client.receive(MAX_OPEN_CALLS + 100)
+    assert time.monotonic() - sent < 15
+    assert set(endings(replies)) == {"deadline", "busy"}
+    assert endings(replies).count("busy") == 100
+    assert {reply["type"] for reply in replies} == {"matches", "end", "refused"}
+
+
+def test_a_half_closed_client_gets_its_answers():
+    client = Client()
+    client.send([{}] * 3)
+    client.socket.shutdown(socket.SHUT_WR)
+    assert endings(client.receive(3)) == ["complete"] * 3
+    assert client.lines.read() == b""
+
+
+def test_a_call_never_mixes_two_markets(server, adverts):
+    publish(advert for advert in adverts if advert["property"] % 2 == 0)
+    server.send_signal(signal.SIGHUP)
+    client, total, give_up = Client(), HOMES, time.monotonic() + 60
+    while total == HOMES:
+        assert time.monotonic() < give_up
+        matches, counts, _ = client.ask([{}])
+        total = matches["total"]
+        assert all(menu["choices"][-1]["homes"] == total for menu in counts["menus"])
+    assert total == (HOMES + 1) // 2
+
+
+def test_a_shutdown_finishes_open_calls(server):
+    client = Client()
+    client.send([dict(max_price=0)] * 20)
+    first = json.loads(client.lines.readline())
+    server.terminate()
+    assert endings([first] + client.receive(20)) == ["complete"] * 20
+    assert server.wait(20) == 0
+
+
+def main():
+    adverts = list(make_adverts())
+    publish(adverts)
+    options = ["--listen", f"127.0.0.1:{PORT}", "--listings", "listings.jsonl"]
+    server = subprocess.Popen([os.environ["PROGRAM"], *options], stdout=subprocess.PIPE)
+    try:
+        assert server.stdout.readline().startswith(b"listening")
+        test_counts_agree_with_a_plain_search(adverts)
+        test_all_matches_come_first()
+        test_a_half_closed_client_gets_its_answers()
+        test_a_newcomer_overtakes_later_stages()
+        test_the_largest_overload_ends_on_time()
+        test_a_call_never_mixes_two_markets(server, adverts)
+        test_a_shutdown_finishes_open_calls(server)
+    finally:
+        server.kill()
+
+
+main()

@@ -16,5 +16,20 @@ SPEC.md is a short brief. These are the answers that the program gives for now.
 3. A home counts once, however many agents advertise it.
 4. I'm never asked to loosen a filter that I marked essential.
 5. A suggestion really finds more homes, and no smaller change to that limit would.
-6. My matches never wait for somebody else's counts or suggestions.
-7. My call always ends, and at its deadline I have whole stages, in order, and never part of one.
+6. While I'm waiting for my matches, the server doesn't work on anybody's counts or suggestions.
+7. My call ends exactly once, and at its deadline I have whole stages, in order, and never part of one.
+
+## Other rules
+- Within a stage the oldest call goes first, but one that has used half its time lets fresher calls pass. A call that has begun a stage gives way only to an earlier stage.
+- Work goes in turns of about a millisecond, so a deadline or a new search may be noticed that much later. A stage that's completed in that turn is still sent.
+- A minimum above its maximum isn't an error. It finds nothing, and gets suggestions.
+- An area includes its outline, and wherever the outline overlaps itself going the same way round. Distances are rounded up to a metre.
+- A search with no area has no menu for `within`. The other menus are the same for every search, and are listed in src/counts.stet.
+- Homes of equal price are listed by property number. Of a home's equally cheap adverts, the first in the file is shown.
+- An unknown field is refused in a request, but ignored in an advert.
+- Canceling a call that isn't open gets no reply.
+- After a line with no readable `id`, even a blank one, the server finishes that connection's open calls and closes it. A line that's too long is only skipped.
+- A client that closes its sending side still gets its replies.
+- A connection may be silent for a minute before its first request, and for any time after that. It's dropped if it stalls for a minute within a line, or in reading its replies.
+- When there's no room for another connection, it gets `busy` with no `id`.
+- On SIGTERM the open calls run to their ends, and then connections close. A request that hadn't been read gets no reply.

@@ -1,5 +1,63 @@
 # Home search with near misses
-A property search server, which answers lines of JSON over TCP. SPEC.md says what it's for.
+A property search server. A website sends all its searches down one TCP connection, and each is answered in stages: the matching homes, the count behind every filter choice and, if fewer than five homes match, the smallest single changes that would find more. Under load, everybody's earlier stages go before anybody's later ones.
 
     stet build
-    tmp/main --listen 127.0.0.1:7070 --listings listings.jsonl
+    tmp/main --listen 127.0.0.1:7070 --listings example/listings.jsonl
+
+Then, in bash:
+
+    exec 3<> /dev/tcp/127.0.0.1/7070
+    echo '{"type":"search","id":1,"max_price":300000,"min_bedrooms":3,"area":[[0,0],[1000,0],[1000,1000],[0,1000]],"essential":["bedrooms"]}' >&3
+    head -n 4 <&3
+
+The replies, with the counts shortened:
+
+    {"type":"matches","id":1,"total":1,"homes":[{"property":101,"agent":"Elm Homes","address":"4 Mill Lane","price":295000,"bedrooms":3,"x":500,"y":500}]}
+    {"type":"counts","id":1,"menus":[{"limit":"min_price","choices":[{"value":50000,"homes":1},…,{"value":null,"homes":1}]},…]}
+    {"type":"suggestions","id":1,"suggestions":[{"limit":"max_price","value":312500,"homes":2},{"limit":"within","value":350,"homes":2}]}
+    {"type":"end","id":1,"reason":"complete"}
+
+There's no sign-in or TLS, so listen where only the website can connect.
+
+## Listings
+The file has one advert on each line, as in example/listings.jsonl. Adverts with the same `property` number are one home, which matches if any one of them does. Numbers are whole, and `x` and `y` are metres on a flat map grid, within 20,000,000 of 0. `agent` may take 100 bytes, and the optional `address` 300.
+
+To change the listings, rename a new file over the old one. The server looks every five seconds, and on SIGHUP. A file with a bad line is refused and logged, and the old listings stay. A call uses the listings that it began with for all of its stages.
+
+## Protocol
+Each message is a line of JSON. Send requests without waiting, and match replies to them by `id`, a whole number from 0 to 2^53 - 1 that none of the connection's open calls has.
+
+| Field of a `search` | Meaning | Default |
+|-|-|-|
+| `min_price`, `max_price`, `min_bedrooms`, `max_bedrooms` | Limits, which include their own values | `null`, no limit |
+| `area` | An outline of 3 to 256 `[x, y]` corners | the whole map |
+| `within` | How many metres outside the area a home may be, or `null` for any distance | 0 |
+| `essential` | Which of `"price"`, `"bedrooms"` and `"area"` mustn't be loosened | none |
+| `page_size` | How many homes to list, up to 50 | 20 |
+| `after` | The last home of the page before, as `{"price":…,"property":…}` | the first page |
+| `deadline_ms` | How long the call may take once the server has read it, up to 10,000 | 1,000 |
+
+`{"type":"cancel","id":1}` ends a call early, as when its house hunter has changed the search again.
+
+| Reply | What it holds |
+|-|-|
+| `matches` | The `total`, and a page of `homes`, cheapest first. Each is shown by its cheapest advert that matches |
+| `counts` | A menu of `choices` for each `limit`. Setting that field of the search to a choice's `value` finds that many `homes` |
+| `suggestions` | At most one for each `limit`, with a `value` and `homes` that mean the same |
+| `end` | The call's last reply. Its `reason` is `complete`, `deadline` or `canceled` |
+| `refused` | The request did nothing. Its `reason` is `invalid` (with a `detail`), `duplicate_id`, `busy` (4,096 calls are open) or `too_long` (over 64 KB, so it has no `id`) |
+
+## What's proved
+- No property number belongs to two homes, and each home has exactly the adverts with its number.
+- The total is the number of homes that the filters find, and every advert on the page passes them.
+- Each count is the number of homes that the filters find with that choice, in the same listings.
+- A suggestion leaves every essential filter as it was. It finds the number of homes that it says, which is more than before, and no smaller change to that limit finds another home. Each limit that could help and isn't essential gets one.
+- A call's stages come once each and in order, and suggestions are its last stage exactly when fewer than five homes match.
+- No call completes its counts while an open call lacks its matches, or its suggestions while one lacks its matches or counts.
+- The check of deadlines ends every call that's overdue, and keeps the rest.
+- The server's own code has no overflow or bad index, apart from counters that would have to pass 2^56.
+
+These take "the filters find a home" from the code. That test itself, with the geometry of areas, is only tested. So are which homes are on a page and their order, which choices are offered, reading the file, the JSON on the wire, that replies reach the right client, that deadlines are checked in time, cancels, reloads and shutdown. Two checks at run time assume that a connected client has an outbox.
+
+## Speed
+Each stage scans every home, and all searching is on one core. With 250,000 homes, we measured about 6 ms for a typical search's matches, 20 ms for its counts and 12 ms for its suggestions. A 256-corner area over the whole map took 120 ms and 700 ms for the first two. A million homes take four to five times as long and 200 MB, or 1 GB while the file is being read.

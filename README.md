@@ -57,7 +57,7 @@ Each message is a line of JSON. Send requests without waiting, and match replies
 - The check of deadlines ends every call that's overdue, and keeps the rest.
 - The server's own code has no overflow or bad index, apart from counters that would have to pass 2^56.
 
-These take "the filters find a home" from the code. That test itself, with the geometry of areas, is only tested. So are which homes are on a page and their order, which choices are offered, reading the file, the JSON on the wire, that replies reach the right client, that deadlines are checked in time, cancels, reloads and shutdown. Two checks at run time assume that a connected client has an outbox.
+These take "the filters find a home" from the code. That test itself, with the geometry of areas, is only tested. So are which homes are on a page and their order, which choices are offered, reading the file, the JSON on the wire, that replies reach the right client with exactly one end, that deadlines are checked in time, cancels, reloads and shutdown. Two checks at run time assume that a connected client has an outbox.
 
 ## Speed
 Each stage scans every home, and all searching is on one core. With 250,000 homes, we measured about 6 ms for a typical search's matches, 20 ms for its counts and 12 ms for its suggestions. A 256-corner area over the whole map took 120 ms and 700 ms for the first two. A million homes take four to five times as long and 200 MB, or 1 GB while the file is being read.

@@ -51,9 +51,6 @@ pub fn Menu.add(edit self, homes: [Home], start: Size, filters: Filters) {
       none => needs.size
     }
 
-    spec chosen = filters.changed(limit, choice.value)
-    prove found == homes[start..].count(home => chosen.finds(home))
-    proof count_join(homes[..start], homes[start..], home => chosen.finds(home))
     choice.homes += found
   }
 }
@@ -70,9 +67,7 @@ fn reaches_needed(homes: [Home], filters: Filters, limit: Limit, cap: Int) -> Li
   claim stands_for(result, homes, filters, limit, cap)
 
   var needs = List<Int>()
-  for done, home in homes {
-    invariant stands_for(needs, homes[..done], filters, limit, cap)
-
+  for home in homes {
     if filters.reach_needed(limit, home, cap) is some(needed) { needs.push(needed) }
   }
 

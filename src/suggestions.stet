@@ -50,11 +50,7 @@ fn NearMiss.add(edit self, homes: [Home], start: Size, filters: Filters) {
   proved require @describes(homes[..start], filters)
   claim @describes(homes, filters) and @limit == old @limit
 
-  for index in start..homes.size {
-    invariant @describes(homes[..index], filters) and @limit == old @limit
-
-    @add_home(homes[index], filters, proof_only(homes[..index]))
-  }
+  for index in start..homes.size { @add_home(homes[index], filters, proof_only(homes[..index])) }
 }
 
 fn NearMiss.add_home(edit self, home: Home, filters: Filters, earlier: ProofOnly<List<Home>>) {

@@ -1,3 +1,7 @@
+import math { tau }
+import random
+import ./samples
+
 fn distance(outline: Outline, x: Coordinate, y: Coordinate) -> Int {
   Area(outline).distance_to(Point { x, y })
 }
@@ -64,5 +68,40 @@ test "distances agree with trigonometry" (first: [(Near, Near); 3], more: [(Near
     for y in -15..=15 by 3 {
       expect F64(distance(corners, x, y)) == (plain_distance(corners, x, y) - 1e-9).ceil()
     }
+  }
+}
+
+// A wobbly loop around (0, 0), which goes round `laps` times, clockwise if that's negative.
+fn hand_drawn(edit rng: random.Rng, corners: Size, laps: Int) -> Outline {
+  List.filled_by(corners, i => {
+    (angle, radius) = (tau * F64(laps * i) / F64(corners), 100.0 + 100.0 * rng.float())
+    x = (radius * angle.cos()).to_int_clamped(-200, 200)
+    y = (radius * angle.sin()).to_int_clamped(-200, 200)
+    (Coordinate(x), Coordinate(y))
+  })
+}
+
+test "a hand-drawn area agrees with trigonometry, beside each of its corners" {
+  var rng = random.new(1)
+  outline = hand_drawn(edit rng, each(17, 100, 255, 256), each(1, -1, 2))
+  area = Area(outline)
+  for (corner_x, corner_y) in outline {
+    for reach in [3, 60] {
+      (x, y) = (corner_x + rng.below(2 * reach) - reach, corner_y + rng.below(2 * reach) - reach)
+      expect F64(area.distance_to(Point { x, y })) == (plain_distance(outline, x, y) - 1e-9).ceil()
+    }
+  }
+}
+
+test "every tooth of a comb with 256 corners is inside, and every gap is outside" {
+  comb = samples.comb()
+  first = each(0, 1, 129, 255)
+  outline = comb[first..] + comb[..first]
+  expect outline.size == 256
+  for tooth in 0..64 {
+    expect distance(outline, 100 * tooth + 20, 500) == 0
+    expect distance(outline, 100 * tooth + 20, 1003) == 3
+    expect distance(outline, 100 * tooth + 47, 500) == 7
+    expect distance(outline, 100 * tooth - 9, 500) == 9
   }
 }

@@ -4,6 +4,7 @@ import tasks
 import server/scenarios {
   checkpoint, close, reload_config, run_command, send_sigterm, wait, write_bytes, write_file,
 }
+import ./samples
 
 with scenarios
 
@@ -76,6 +77,16 @@ test "a drawn area leaves out the homes beyond its margin" {
       each(("", 2), (`,"within":699`, 2), (`,"within":700`, 3), (`,"within":null`, 3))
     replies = send("site", [`{"type":"search","id":1,` + square + margin + "}"])
     expect replies[0].contains("\"total\":{total}")
+  })
+}
+
+// The homes' x are 100, 500 and 1700. Moved 50 m east, the comb has each of them in a gap.
+test "an area with 256 corners is followed all the way round" {
+  with_server(() => {
+    (shift, within, total) = each((-20, 0, 3), (50, 9, 0), (50, 10, 3))
+    outline = samples.comb().map(((x, y)) => (x + shift, y))
+    replies = send("site", [search(1, ",\"area\":{json.encode(outline)},\"within\":{within}")])
+    expect json.parse(replies[0]).at("total").int() == total
   })
 }
 

@@ -1,5 +1,5 @@
 // Small listings and searches for generated tests. Their few values make ties and disputes common.
-import ./area { Area }
+import ./area { Area, Coordinate, Outline }
 import ./filters { Filters }
 import ./listings { Advert, Amount, Listings }
 
@@ -28,6 +28,20 @@ pub fn adverts_of(samples: [SampleAdvert]) -> List<Advert> {
 pub fn listings_of(samples: [SampleAdvert]) -> Listings { Listings(adverts_of(samples)) }
 
 pub fn triangle() -> Area { Area([(0, 0), (2000, 0), (0, 2000)]) }
+
+// 64 teeth, 40 m wide and 100 m apart, which reach from a back along y = 0 up to y = 1000.
+pub fn comb() -> Outline {
+  var corners = List<(Coordinate, Coordinate)>()
+  for tooth in 0..64 {
+    (west, east) = (100 * tooth, 100 * tooth + 40)
+    corners.push((west, if tooth == 0 { 0 } else { 100 }))
+    corners.push((west, 1000))
+    corners.push((east, 1000))
+    corners.push((east, if tooth == 63 { 0 } else { 100 }))
+  }
+
+  corners
+}
 
 pub fn filters_of(sample: SampleFilters) -> Filters {
   Filters {

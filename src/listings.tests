@@ -13,3 +13,13 @@ test "a bad line refuses the file" {
   bad = each(oak.replace("300000", "-1"), oak.replace(`"agent":"oak",`, ""), oak[..20])
   expect parse("{other}\n\n{bad}\n") fails BadAdvert { line_number: 3, .. }
 }
+
+test "an agent's name may take 100 bytes, and an address 300" {
+  fields = `"agent":"AGENT","address":"ADDRESS"`
+  (agent, address, is_accepted) = each((100, 300, true), (101, 0, false), (1, 301, false))
+  line = oak
+    .replace(`"agent":"oak"`, fields)
+    .replace("AGENT", "a".repeat(agent))
+    .replace("ADDRESS", "a".repeat(address))
+  if is_accepted { expect parse(line) succeeds } else { expect parse(line) fails BadAdvert { .. } }
+}

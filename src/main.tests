@@ -62,6 +62,17 @@ test "a home with two agents counts once" {
   })
 }
 
+test "a page has 20 homes, or up to 50 if the search asks" {
+  with_server(() => {
+    market = List.filled_by(60, i => json.encode(samples.advert(i, 1000 - i)))
+    reload_config([("listings.jsonl", market.join("\n"))])
+
+    (field, size) = each(("", 20), (`,"page_size":50`, 50))
+    homes = json.parse(send("site", [search(1, field)])[0]).at("homes").items()
+    expect homes.map(home => home.at("property").int()) == List.filled_by(size, i => 59 - i)
+  })
+}
+
 test "a later page begins after the last home that was shown" {
   with_server(() => {
     request = `{"type":"search","id":1,"page_size":1,"after":{"price":180000,"property":2}}`
@@ -103,6 +114,31 @@ test "each count is what the server finds when that choice is sent back" {
         expect found.at("total").int() == choice.at("homes").int()
       }
     }
+  })
+}
+
+// Shortens a reply of counts to each menu's limit and values.
+fn menus_in(reply: Str) -> List<Text> {
+  json.parse(reply).at("menus").items().map(menu => {
+    values = menu.at("choices").items().map(choice => choice.at("value").json())
+    "{menu.at("limit").text()}: {values.join(" ")}"
+  })
+}
+
+test "the menus have the documented choices, and `within` has one only if there's an area" {
+  prices = "50000 100000 150000 200000 250000 300000 350000 400000 450000 500000 600000 700000 "
+    + "800000 900000 1000000 1500000 2000000 3000000 5000000 null"
+  menus: List<Text> = [
+    "min_price: {prices}",
+    "max_price: {prices}",
+    "min_bedrooms: 0 1 2 3 4 5 6 null",
+    "max_bedrooms: 0 1 2 3 4 5 6 null",
+  ]
+
+  with_server(() => {
+    expect menus_in(send("site", [search(1)])[1]) == menus
+    expect menus_in(send("site", [search_in_square([])])[1])
+      == menus + ["within: 0 500 1000 2000 5000 10000 20000 null"]
   })
 }
 
@@ -214,6 +250,25 @@ test "a line that's too long is refused, and the searches around it carry on" {
   })
 }
 
+test "a line may take exactly 64 KB, not counting its ending" {
+  with_server(() => {
+    (room, ending) = (65_536 - search(1).size, each("", "\r"))
+    expect outline(send("site", [search(1, " ".repeat(room)) + ending])) == whole_call(1)
+    expect outline(send("site", [search(1, " ".repeat(room + 1)) + ending]))
+      == ["- refused too_long"]
+    expect outline(send("site", [search(2)])) == whole_call(2)
+  })
+}
+
+test "a connection has a minute to begin, and may stall for a minute within a line" {
+  with_server(() => {
+    sent = each("", search(1) + "\n\{", search(1) + "\n" + " ".repeat(70_000))
+    _ = write_bytes("site", sent, 1s)
+    expect not write_bytes("site", "", 55s).is_closed()
+    expect write_bytes("site", "", 10s).is_closed()
+  })
+}
+
 test "the searches before a foreign line are still answered" {
   with_server(() => {
     expect outline(send("site", [search(1), "QUIT", search(2)]))
@@ -244,7 +299,7 @@ fn homes_on_sale() -> Int { json.parse(send("site", [search(1)])[0]).at("total")
 test "a changed file is picked up, and a bad one leaves the listings as they were" {
   with_server(() => {
     write_file("listings.jsonl", adverts.lines()[0])
-    wait(15s)
+    wait(11s)  // A file that is written in place has to be the same at two looks, 5 s apart.
     expect homes_on_sale() == 1
 
     since = checkpoint()

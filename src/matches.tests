@@ -1,3 +1,4 @@
+import json
 import ./listings { Listings }
 import ./samples { advert, SampleAdvert, SampleFilters }
 
@@ -11,6 +12,12 @@ test "a home is shown by the cheapest of its adverts that match" {
   homes = Listings([advert(1, 300), advert(2, 250), advert(1, 100), advert(1, 200)]).homes
   expect search(homes, Filters { min_price: 150 }, Paging { size: 20 })
     == Matches { total: 2, page: [advert(1, 200), advert(2, 250)] }
+}
+
+test "of a home's equally cheap adverts, the first in the file is shown" {
+  file = List.filled_by(100, i => json.encode(advert(i % 2, 200 - i % 3, bedrooms: i))).join("\n")
+  expect search(listings.parse(file).homes, Filters {}, Paging { size: 20 }).page
+    == [advert(0, 198, bedrooms: 2), advert(1, 198, bedrooms: 5)]
 }
 
 test "a page of no homes still has the total" {

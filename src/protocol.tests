@@ -1,0 +1,44 @@
+// The website is written against README.md, so these tests spell out its numbers and don't take
+// them from the code.
+fn search_with(fields: Str) -> Text { `{"type":"search","id":1,` + fields + "}" }
+
+fn area_with(corners: Size) -> Text { "\"area\":[{List.filled(corners, "[0,0]").join(",")}]" }
+
+test "a search that says nothing gets the documented defaults" {
+  spelled_out = search_with(
+    `"min_price":null,"max_price":null,"min_bedrooms":null,"max_bedrooms":null,"area":null,`
+      + `"within":0,"essential":[],"page_size":20,"after":null,"deadline_ms":1000`
+  )
+
+  expect parse(`{"type":"search","id":1}`) == parse(spelled_out)
+}
+
+test "each field is accepted up to its documented limit, and refused past it" {
+  (accepted, refused) = each(
+    (`"page_size":50`, `"page_size":51`),
+    (`"page_size":0`, `"page_size":-1`),
+    (`"deadline_ms":10000`, `"deadline_ms":10001`),
+    (`"deadline_ms":0`, `"deadline_ms":-1`),
+    (`"max_price":9007199254740991`, `"max_price":9007199254740992`),
+    (`"area":[[0,0],[0,0],[20000000,0]]`, `"area":[[0,0],[0,0],[20000001,0]]`),
+    (`"area":[[0,0],[0,0],[0,-20000000]]`, `"area":[[0,0],[0,0],[0,-20000001]]`),
+  )
+
+  expect parse(search_with(accepted)) succeeds
+  expect parse(search_with(refused)) fails Refusal { id: some(1), reason: :invalid, .. }
+}
+
+test "an area has 3 to 256 corners" {
+  expect parse(search_with(area_with(each(3, 256)))) succeeds
+  expect parse(search_with(area_with(each(2, 257)))) fails Refusal { reason: :invalid, .. }
+}
+
+test "an id is a whole number that JavaScript reads exactly" {
+  cancel = `{"type":"cancel","id":ID}`
+  expect parse(cancel.replace("ID", each("0", "9007199254740991"))) succeeds
+  expect parse(cancel.replace("ID", each("-1", "1.5", "9007199254740992"))) fails Refusal {
+    id: none,
+    reason: :invalid,
+    ..,
+  }
+}

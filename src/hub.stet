@@ -9,17 +9,19 @@ import ./schedule { CallId, Schedule, Ticket }
 // How long the worker may keep the connections from reading and sending.
 const turn_length = 1ms
 
-const call_added = tasks.Notify.new()
+const work_added = tasks.Notify.new()
 const reply_added = tasks.Notify.new()
 
 pub shared port Hub = State {
   join,
   leave,
   submit,
+  set_has_unread_input,
   has_calls,
   has_replies,
   take_replies,
   is_idle,
+  is_held,
   take_turn,
   replace_listings,
 }
@@ -28,6 +30,7 @@ pub type State {
   listings: Frozen<Listings>,
   schedule: Schedule = Schedule(),
   outboxes: Map<Int, List<Reply>> = Map(),
+  clients_to_read: Set<Int> = Set(),  // those whose input has arrived and is still unread
   clients_so_far: Int = 0,
 }
 
@@ -41,7 +44,9 @@ pub fn replies_for(client: Int) -> tasks.Notify { reply_added.derive(client) }
 
 // Works on the open calls until it's canceled.
 pub fn work() {
-  while call_added.wait_until(forever, () => not Hub.is_idle()) and tasks.yield_now() {
+  while work_added.wait_until(forever, () => not Hub.is_idle()) and tasks.yield_now() {
+    // A hold leaves the time to the connections, but deadlines are still checked every turn.
+    _ = work_added.wait_until(turn_length, () => not Hub.is_held())
     Hub.take_turn()
   }
 }
@@ -57,14 +62,13 @@ pub fn State.join(edit self) -> Client {
 
 pub fn State.leave(edit self, client: Int) {
   @schedule.drop_calls_of(client)
+  @set_has_unread_input(client, false)
   @outboxes.swap_remove(client)
 }
 
 // A line from a client, once it has been parsed.
 pub type Incoming = request(Request) | refused(Refusal)
 
-// Lines that arrive together are submitted together, so that the worker can't reach the last stage
-// of one before it knows of the others.
 pub fn State.submit(edit self, client: Int, lines: [Incoming]) {
   for line in lines {
     match line {
@@ -72,6 +76,15 @@ pub fn State.submit(edit self, client: Int, lines: [Incoming]) {
       :request(:cancel(request)) => @cancel(client, request.id)
       :refused(refusal) => @send(client, :refused(refusal))
     }
+  }
+}
+
+// Unread input may be a search that's waiting for its matches, so it holds up the later stages.
+pub fn State.set_has_unread_input(edit self, client: Int, has_unread_input: Bool) {
+  if has_unread_input {
+    @clients_to_read.add(client)
+  } else if @clients_to_read.swap_remove(client) {
+    work_added.wake_all()
   }
 }
 
@@ -92,7 +105,7 @@ fn State.start(edit self, client: Int, request: protocol.SearchRequest) {
     return @send(client, :refused(Refusal { id: request.id, reason }))
   }
 
-  call_added.wake_all()
+  work_added.wake_all()
 }
 
 // A call that isn't open has already been sent its end, so it gets no second one.
@@ -113,6 +126,11 @@ pub fn State.take_replies(edit self, client: Int) -> List<Reply> {
 
 pub fn State.is_idle(self) -> Bool { @schedule.is_idle() }
 
+// Whether every open call has to wait until more input has been read.
+pub fn State.is_held(self) -> Bool {
+  not @clients_to_read.is_empty() and not @schedule.owes_matches()
+}
+
 // The worker takes turns for as long as any call is open, so deadlines need no timers.
 pub fn State.take_turn(edit self) {
   now = Clock.monotonic()
@@ -120,6 +138,7 @@ pub fn State.take_turn(edit self) {
     @send(ticket.client, protocol.end(ticket.id, :deadline))
   }
 
+  if @is_held() { return }
   completed = @schedule.take_turn(now, () => Clock.monotonic() < now + turn_length) else return
   Ticket { client, id } = completed.ticket
   @send(client, protocol.reply_with(id, completed.answer))

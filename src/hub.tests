@@ -1,4 +1,4 @@
-import ./protocol { SearchRequest }
+import ./protocol { EndReply, SearchRequest }
 import ./samples { advert }
 
 fn market(prices: [Int]) -> Frozen<Listings> {
@@ -36,4 +36,19 @@ test "a client that leaves takes its calls with it, and no others" with Hub = St
 
   expect Hub.is_idle()
   expect Hub.take_replies(stays.id).last() == protocol.end(1, :complete)
+}
+
+test "unread input holds up everybody's later stages, but not matches or deadlines"
+    with Hub = State(market([1])) {
+  (waiting, sender) = (Hub.join(), Hub.join())
+  Hub.set_has_unread_input(sender.id, true)
+  Hub.submit(waiting.id, [search(1), :request(:search(SearchRequest { id: 2, deadline_ms: 50 }))])
+  tasks.cancel_when(() => { _ = tasks.sleep(100ms) }, work)
+  expect Hub.take_replies(waiting.id)
+    is [:matches(_), :matches(_), :end(EndReply { id: 2, reason: :deadline })]
+
+  if each(true, false) { Hub.set_has_unread_input(sender.id, false) } else { Hub.leave(sender.id) }
+  tasks.cancel_when(() => { _ = tasks.sleep(100ms) }, work)
+  expect Hub.take_replies(waiting.id)
+    is [:counts(_), :suggestions(_), :end(EndReply { id: 1, reason: :complete })]
 }

@@ -2,7 +2,8 @@
 import json
 import tasks
 import server/scenarios {
-  checkpoint, close, reload_config, run_command, send_sigterm, wait, write_bytes, write_file,
+  checkpoint, close, reload_config, run_command, send_sigterm, wait, write_bytes, write_bytes_until,
+  write_file,
 }
 import ./samples
 
@@ -172,6 +173,40 @@ test "searches that arrive together all get their matches first" {
   })
 }
 
+// Sends the lines in one write, and returns the stages that come back for `calls` searches.
+fn stages_after(lines: [Text], calls: Size) -> List<Text> {
+  ends = write_bytes_until("site", lines.join("\n") + "\n", 10s, reply => {
+    reply.bytes().utf8_lossy().count(`"type":"end"`) == calls
+  })
+
+  types = ends.bytes().utf8_lossy().lines().map(line => json.parse(line).at("type").text())
+  types.filter(name => name != "end" and name != "refused")
+}
+
+fn stage_by_stage(calls: Size) -> List<Text> {
+  ["matches", "counts", "suggestions"].flat_map(stage => List.filled(calls, "{stage}"))
+}
+
+test "a burst that takes many reads still gets all its matches first" {
+  with_server(() => {
+    (calls, fields) = each(
+      (100, `,"max_price":1,"deadline_ms":10000`),
+      (3, ",\"deadline_ms\":10000,\"area\":{json.encode(samples.comb())}"),
+      (2, " ".repeat(20_000)),
+    )
+
+    expect stages_after(List.filled_by(calls, id => search(id, fields)), calls)
+      == stage_by_stage(calls)
+  })
+}
+
+test "a search isn't overtaken while the lines ahead of it are refused" {
+  with_server(() => {
+    between = each(search(9, " ".repeat(70_000)), search(9, ",\"unknown\":1" + " ".repeat(9000)))
+    expect stages_after([search(1), between, search(2)], 2) == stage_by_stage(2)
+  })
+}
+
 test "clients that use the same id at once each get their own answer" {
   with_server(() => {
     replies = simulate(only: [], () => tasks.map_index(3, i => {
@@ -215,6 +250,20 @@ test "a client that stops reading, and then leaves, holds nobody up" {
     expect outline(send("site", [search(1)])) == whole_call(1)
     close("stuck")
     expect outline(send("site", [search(2)])) == whole_call(2)
+  })
+}
+
+test "input that isn't going to be read soon holds nobody up" {
+  with_server(() => {
+    sent = each(
+      search(1) + "\n\{",
+      search(1) + "\n" + " ".repeat(70_000),
+      search(1) + "\nQUIT\n" + "{search(2)}\n".repeat(1000),
+    )
+
+    expect outline(write_bytes("other", sent, 1s).bytes().utf8_lossy().lines().map(it => "{it}"))
+      .has("1 end complete")
+    expect outline(send("site", [search(1)])) == whole_call(1)
   })
 }
 

@@ -44,6 +44,8 @@ pub fn Schedule.admit(
 
 pub fn Schedule.is_idle(self) -> Bool { @open.is_empty() }
 
+pub fn Schedule.owes_matches(self) -> Bool { @open.any(open => open.call.stage() is :matches) }
+
 pub fn Schedule.has_calls_of(self, client: Int) -> Bool {
   @open.any(open => open.ticket.client == client)
 }

@@ -1,10 +1,12 @@
 // Handles one connection: it passes requests to the hub, and sends replies as they become ready.
 import net
+import tasks
 import server/listener { Connection, EndReason }
 import ./hub { Client, Hub, Incoming }
 import ./protocol { Refusal }
 
 const max_line_size = 64 << 10
+const batch_size = max_line_size + 2  // the longest line, with CR LF
 const replies_per_write = 32
 
 // A client may send this much before it reads anything, without both sides waiting for the other.
@@ -19,6 +21,7 @@ pub const options: listener.Options = listener.Options {
 
 pub fn handle_connection(edit connection: Connection) fails EndReason {
   client = Hub.join()
+  var is_line_too_long = false
   loop {
     send_replies(edit connection, client)
 
@@ -26,49 +29,77 @@ pub fn handle_connection(edit connection: Connection) fails EndReason {
     if not is_owed_replies(client) { connection.mark_idle() }
 
     // A client that has closed its sending side may still be waiting for its answers.
-    lines = read_lines(edit connection, client) catch :closed { break }
+    wait_for_input_or_reply(edit connection, client) catch :closed { break }
+    lines = take_lines(edit connection, edit is_line_too_long)
+
+    // Nothing may wait between these, or the worker could go on to the counts of half a burst.
     Hub.submit(client.id, lines)
+    Hub.set_has_unread_input(client.id, has_unread_input(connection))
     if lines.last() is some(line) and is_foreign(line) { break }
 
     // Once a shutdown begins, the open calls run to their ends, and no more are read.
     if listener.is_draining() { break }
 
     // The website keeps its connection through a quiet night. TCP keepalive drops a dead one.
-    connection.idle_timeout = forever
+    if not lines.is_empty() { connection.idle_timeout = forever }
+    _ = tasks.yield_now()  // A cancel ends the next wait.
   }
 
   finish_calls(edit connection, client)
 }
 
-// Returns the whole lines that have arrived, or no lines if there's a reply to send first.
-fn read_lines(edit connection: Connection, client: Client) -> List<Incoming> fails EndReason {
-  first = connection.read_line_or(
-    max_line_size,
+fn wait_for_input_or_reply(edit connection: Connection, client: Client) fails EndReason {
+  if can_take_input(connection) { return }
+  event = connection.wait_for_more_input_or(
     hub.replies_for(client.id),
+    connection.idle_timeout,
     () => Hub.has_replies(client.id),
-  ) catch :too_long {
-    return [skip_long_line(edit connection)]
+  )
+
+  if event is :timed_out { fail :idle }
+}
+
+// Whether more can be read without waiting for the client. Part of a line doesn't count, or a
+// client that stalled there would hold up everybody's counts.
+fn has_unread_input(connection: Connection) -> Bool {
+  can_take_input(connection) or Net.peek(connection.socket) is :has_input
+}
+
+// Whether `take_lines` would consume anything.
+fn can_take_input(connection: Connection) -> Bool {
+  connection.buffered_size() >= batch_size or connection.buffered().has('\n')
+}
+
+// Consumes a batch of the whole lines that have been read, and never waits. One house hunter's
+// oversized drawing mustn't close the connection that everybody shares, so it's dropped as it
+// arrives, and `is_line_too_long` is set until it ends.
+fn take_lines(edit connection: Connection, edit is_line_too_long: Bool) -> List<Incoming> {
+  batch = connection.buffered().first_items(batch_size)
+  end = batch.find_last('\n') else {
+    if batch.size == batch_size {
+      is_line_too_long = true
+      connection.skip(batch_size - 1)  // The byte that's left keeps `read_timeout` in force.
+    }
+
+    return []
   }
 
-  var lines: List<Incoming> = [parse(first else return [])]
-  while has_whole_line(connection) and not is_foreign(lines[lines.size - 1]) {
-    lines.push(parse(connection.read_line(max_line_size)))
+  var lines = List<Incoming>()
+  for line in batch[..end].split('\n') {
+    incoming = if is_line_too_long { too_long() } else { parse(line.strip_suffix("\r") else line) }
+    is_line_too_long = false
+    lines.push(incoming)
+    if is_foreign(incoming) { break }
   }
 
+  connection.skip(end + 1)
   lines
 }
 
-fn has_whole_line(connection: Connection) -> Bool {
-  connection.buffered().first_items(max_line_size).has('\n')
-}
-
-// One house hunter's oversized drawing mustn't close the connection that everybody shares.
-fn skip_long_line(edit connection: Connection) -> Incoming fails EndReason {
-  connection.skip_line()
-  :refused(Refusal { id: none, reason: :too_long })
-}
+fn too_long() -> Incoming { :refused(Refusal { id: none, reason: :too_long }) }
 
 fn parse(line: [u8]) -> Incoming {
+  if line.size > max_line_size { return too_long() }
   :request(protocol.parse(line) catch refusal { return :refused(refusal) })
 }
 
@@ -81,14 +112,21 @@ fn is_owed_replies(client: Client) -> Bool {
   Hub.has_calls(client.id) or Hub.has_replies(client.id)
 }
 
-// While this waits for a slow client, that client starts no calls, which bounds its outbox.
+// While this waits for a slow client, that client starts no calls, which bounds its outbox. So its
+// unread input stops holding up the later stages.
 fn send_replies(edit connection: Connection, client: Client) fails EndReason {
   for replies in Hub.take_replies(client.id).chunks(replies_per_write) {
-    connection.send_while_reading(replies.map(protocol.encode).join(""), max_unread_input)
+    bytes = replies.map(protocol.encode).join("").into_bytes()
+    sent = if Net.write_some(connection.socket, bytes) is :sent(count) { count } else { 0 }
+    if sent < bytes.size {
+      Hub.set_has_unread_input(client.id, false)
+      connection.send_while_reading(bytes[sent..], max_unread_input)
+    }
   }
 }
 
 fn finish_calls(edit connection: Connection, client: Client) fails EndReason {
+  Hub.set_has_unread_input(client.id, false)  // Whatever is left will never be read.
   while is_owed_replies(client) {
     if not hub.replies_for(client.id).wait_until(forever, () => Hub.has_replies(client.id)) {
       fail :aborted

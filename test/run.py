@@ -3,6 +3,7 @@
 
 The test runner sets PROGRAM and PORT. Set HOMES for a larger market.
 """
+import contextlib
 import json
 import math
 import os
@@ -97,11 +98,24 @@ def test_counts_agree_with_a_plain_search(adverts):
             assert choice["homes"] == found(**{**wanted, menu["limit"]: choice["value"]}), choice
 
 
-def test_all_matches_come_first():
-    replies = Client().ask([dict(max_price=0)] * 20)
-    assert endings(replies) == ["complete"] * 20
+def test_all_matches_come_first(searches):
+    replies = Client().ask(searches)
+    assert endings(replies) == ["complete"] * len(searches)
     order = [reply["type"] for reply in replies if reply["type"] != "end"]
     assert order == sorted(order, key=STAGES.index), order
+
+
+def test_a_client_that_never_reads_holds_nobody_up():
+    stuck = Client()
+    stuck.socket.settimeout(1)
+    try:
+        # The server stops reading once its replies back up, so there's input left in the socket.
+        for _ in range(100):
+            stuck.socket.sendall(b'{"type":"search","id":1,"unknown":1}\n' * 50_000)
+        raise AssertionError("the server went on reading")
+    except socket.timeout:
+        assert endings(Client().ask([{}])) == ["complete"]
+    stuck.socket.close()
 
 
 def test_a_newcomer_overtakes_later_stages():
@@ -157,22 +171,38 @@ def test_a_shutdown_finishes_open_calls(server):
     assert server.wait(20) == 0
 
 
-def main():
-    adverts = list(make_adverts())
+@contextlib.contextmanager
+def serving(adverts):
     publish(adverts)
     options = ["--listen", f"127.0.0.1:{PORT}", "--listings", "listings.jsonl"]
     server = subprocess.Popen([os.environ["PROGRAM"], *options], stdout=subprocess.PIPE)
     try:
         assert server.stdout.readline().startswith(b"listening")
+        yield server
+    finally:
+        server.kill()
+        server.wait()
+
+
+def main():
+    adverts = list(make_adverts())
+
+    # On a small market, a call can be finished in less time than it takes to read the next.
+    with serving(adverts[:6]):
+        test_all_matches_come_first([dict(max_price=1)] * 100)
+        test_all_matches_come_first([dict(max_price=1)] * 500)
+        test_a_client_that_never_reads_holds_nobody_up()
+    with serving(adverts[:6000]):
+        test_all_matches_come_first([dict(area=circle(256, SIDE // 4), max_price=1)] * 2)
+
+    with serving(adverts) as server:
         test_counts_agree_with_a_plain_search(adverts)
-        test_all_matches_come_first()
+        test_all_matches_come_first([dict(max_price=0)] * 20)
         test_a_half_closed_client_gets_its_answers()
         test_a_newcomer_overtakes_later_stages()
         test_the_largest_overload_ends_on_time()
         test_a_call_never_mixes_two_markets(server, adverts)
         test_a_shutdown_finishes_open_calls(server)
-    finally:
-        server.kill()
 
 
 main()

@@ -52,3 +52,72 @@ test "unread input holds up everybody's later stages, but not matches or deadlin
   expect Hub.take_replies(waiting.id)
     is [:counts(_), :suggestions(_), :end(EndReply { id: 1, reason: :complete })]
 }
+
+// ## Timing
+
+// The worker reads the clock after each slice of homes, so with this one, work takes time.
+shared type WorkClock { elapsed: Duration = 0s }
+
+WorkClock is Clock {
+  fn now(self) -> Moment { Moment.epoch() + @elapsed }
+
+  fn monotonic(edit self) -> MonotonicTime {
+    @elapsed += 250us
+    MonotonicTime.distant_past() + @elapsed
+  }
+
+  fn monotonic_micros(self) -> Int { @elapsed.micros() }
+}
+
+// A market of this many slices, in which `search` finds nothing.
+fn dear_market(slices: Size) -> Frozen<Listings> { market(List.filled(256 * slices, 200)) }
+
+// Takes turns until the client has a reply, and returns its replies and how long that took.
+fn next_replies(client: Client) -> (List<Reply>, Duration) {
+  start = Clock.now()
+  while not Hub.has_replies(client.id) { Hub.take_turn() }
+
+  (Hub.take_replies(client.id), Clock.now() - start)
+}
+
+test "a call ends at its deadline, and at most two turns after it"
+    with Clock = WorkClock {}, Hub = State(market([1])) {
+  (client, sender) = (Hub.join(), Hub.join())
+  Hub.set_has_unread_input(sender.id, true)  // This keeps the call from finishing.
+
+  (field, time) = each(("", 1s), (`,"deadline_ms":7`, 7ms), (`,"deadline_ms":10000`, 10s))
+  start = Clock.now()
+  Hub.submit(client.id, [:request(protocol.parse(`{"type":"search","id":1` + field + "}"))])
+  expect next_replies(client).0 is [:matches(_)]
+  expect next_replies(client).0 == [protocol.end(1, :deadline)]
+  expect time <= Clock.now() - start <= time + 2ms
+}
+
+test "a deadline cuts into a long stage, whether it's the call's own or another's"
+    with Clock = WorkClock {}, Hub = State(dear_market(100)) {
+  (client, other) = (Hub.join(), Hub.join())
+  if each(true, false) { Hub.submit(other.id, [search(1)]) }
+
+  Hub.submit(client.id, [:request(:search(SearchRequest { id: 1, deadline_ms: 20 }))])
+  (replies, time) = next_replies(client)
+  expect replies == [protocol.end(1, :deadline)]
+  expect 20ms <= time <= 23ms
+}
+
+// A connection can only read between turns, so this is how long a newcomer waits for its matches
+// to begin.
+test "a turn of any stage lasts about a millisecond"
+    with Clock = WorkClock {}, Hub = State(dear_market(20)) {
+  client = Hub.join()
+  Hub.submit(client.id, [search(1)])
+  while not Hub.is_idle() {
+    start = Clock.now()
+    Hub.take_turn()
+    expect Clock.now() - start <= 1500us
+  }
+
+  expect Hub.take_replies(client.id).last() == protocol.end(1, :complete)
+
+  // Each of the 60 slices was followed by a look at the clock.
+  expect Clock.elapsed >= 60 * 250us
+}

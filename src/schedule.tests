@@ -48,6 +48,16 @@ test "a new call interrupts a last stage that's half done" {
   expect turns(edit schedule, 5) == ["2 matches", "2 counts", "1 suggestions"]
 }
 
+test "a call lets fresher ones pass once half its time is gone, unless it has begun the stage" {
+  (now, has_begun, first) = each((49, false, 1), (50, false, 2), (50, true, 1))
+  var schedule = Schedule {}
+  schedule.admit(ticket(1), slow_call(), at(0), 100ms)
+  if has_begun { _ = turns(edit schedule, 1) }
+
+  schedule.admit(ticket(2), slow_call(), at(40), 100ms)
+  expect schedule.take_turn(at(now), () => true)?.ticket == ticket(first)
+}
+
 test "an id is in use until its call ends, and only for its own client" {
   var schedule = Schedule {}
   schedule.admit(ticket(1), slow_call(), at(0), 1s)

@@ -118,6 +118,20 @@ def test_a_client_that_never_reads_holds_nobody_up():
     stuck.socket.close()
 
 
+def check_times_behind_a_crowd():
+    """A busy machine can delay any one call, so only the quickest of several has to be prompt."""
+    client, to_matches, to_end = Client(), [], []
+    for _ in range(5):
+        sent = time.monotonic()
+        client.send([dict(deadline_ms=400, max_price=0)])
+        assert json.loads(client.lines.readline())["type"] == "matches"
+        to_matches.append(time.monotonic() - sent)
+        assert client.receive(1)[-1]["reason"] == "deadline"
+        to_end.append(time.monotonic() - sent)
+    assert min(to_matches) < 0.05, to_matches
+    assert 0.4 <= min(to_end) < 0.45, to_end
+
+
 def test_a_newcomer_overtakes_later_stages():
     crowd = Client()
     crowd.send([dict(area=circle(256, SIDE), max_price=0)] * 200)
@@ -125,6 +139,7 @@ def test_a_newcomer_overtakes_later_stages():
         assert json.loads(crowd.lines.readline())["type"] == "matches"
     first, *_, last = Client().ask([dict(deadline_ms=1000, max_price=0)])
     assert (first["type"], last["reason"]) == ("matches", "deadline"), last
+    check_times_behind_a_crowd()
 
     crowd.socket.sendall(b"".join(b'{"type":"cancel","id":%d}\n' % id for id in range(200)))
     assert all(reply["type"] != "suggestions" for reply in crowd.receive(200))

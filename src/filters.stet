@@ -1,5 +1,5 @@
 // What a house hunter asks for, and which homes that finds.
-import ./area { Area }
+import ./area { Area, Point }
 import ./listings { Advert, Amount, Home }
 
 // Each limit includes its own value, and none means that there's no limit.
@@ -35,6 +35,26 @@ fn Filters.is_near_enough(self, advert: Advert) -> Bool {
 
 // One advert has to pass every filter, so one agent's price never counts with another's bedrooms.
 pub fn Filters.finds(self, home: Home) -> Bool { home.adverts.any(advert => @accepts(advert)) }
+
+// The other claims about homes are stated with `finds`, so this says what that means.
+pub proof fn finds_the_homes_that_fit(filters: Filters, home: Home) {
+  claim filters.finds(home) == any advert in home.adverts { fits(advert, filters) }
+}
+
+pub proof fn accepts_the_adverts_that_fit(filters: Filters, advert: Advert) {
+  claim filters.accepts(advert) == fits(advert, filters)
+}
+
+spec fn fits(advert: Advert, filters: Filters) -> Bool {
+  place = Point { x: advert.x, y: advert.y }
+  (filters.min_price else 0) <= advert.price <= (filters.max_price else advert.price)
+    and (filters.min_bedrooms else 0)
+      <= advert.bedrooms
+      <= (filters.max_bedrooms else advert.bedrooms)
+    and if filters.area is some(area) and filters.within is some(metres) {
+      area.reaches(place, metres)
+    }
+}
 
 // ## Changing one limit
 

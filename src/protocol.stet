@@ -33,6 +33,11 @@ pub data SearchRequest {
 }
 
 pub fn SearchRequest.search(self) -> Search {
+  claim match @area {
+    some(outline) => result.filters.area is some(area) and area.follows(outline)
+    none => result.filters.area is none
+  }
+
   filters = Filters {
     min_price: @min_price,
     max_price: @max_price,

@@ -91,11 +91,11 @@ pub fn Call.advance(edit self, slice_size: Size) -> Answer? {
 // Takes in the homes from `start` on.
 fn scan(edit work: Work, homes: [Home], start: Size, search: Search) {
   require start <= homes.size
-  proved require is_right_so_far(work, homes[..start], search)
+  proved require listings.are_distinct(homes), is_right_so_far(work, homes[..start], search)
   claim is_right_so_far(work, homes, search)
 
   match edit work {
-    :matches(found) => found.add(homes[start..], search.filters, search.paging)
+    :matches(found) => found.add(homes, start, search.filters, search.paging)
     :counts(menus) => for edit menu in menus { menu.add(homes, start, search.filters) }
     :suggestions(misses) => suggestions.add_homes(edit misses, homes, start, search.filters)
     :finished => {}
@@ -106,7 +106,7 @@ fn scan(edit work: Work, homes: [Home], start: Size, search: Search) {
 
 spec fn is_right(answer: Answer, homes: [Home], search: Search) -> Bool {
   match answer {
-    :matches(found) => are_matches(found, homes, search.filters)
+    :matches(found) => found.describes(homes, search.filters, search.paging)
     :counts(menus) => every menu in menus { menu.describes(homes, search.filters) }
     :suggestions(changes) => leaves_none_out(changes, homes, search) and every change in changes {
       is_smallest_that_helps(change, homes, search.filters) and keeps_essentials(change, search)
@@ -116,7 +116,7 @@ spec fn is_right(answer: Answer, homes: [Home], search: Search) -> Bool {
 
 spec fn is_right_so_far(work: Work, homes: [Home], search: Search) -> Bool {
   match work {
-    :matches(found) => are_matches(found, homes, search.filters)
+    :matches(found) => found.describes(homes, search.filters, search.paging)
     :counts(menus) => every menu in menus { menu.describes(homes, search.filters) }
     :suggestions(misses) => suggestions.describe(misses, homes, search.filters, search.essential)
     :finished => true
@@ -128,10 +128,6 @@ spec fn homes_found(homes: [Home], filters: Filters) -> Int {
 }
 
 spec fn finds_few(homes: [Home], filters: Filters) -> Bool { homes_found(homes, filters) < 5 }
-
-spec fn are_matches(found: Matches, homes: [Home], filters: Filters) -> Bool {
-  found.total == homes_found(homes, filters) and found.page.all(advert => filters.accepts(advert))
-}
 
 spec fn is_smallest_that_helps(change: Suggestion, homes: [Home], filters: Filters) -> Bool {
   change.homes == homes_found(homes, filters.changed(change.limit, change.value))

@@ -43,7 +43,7 @@ test "each count is the total of that search" (market: [SampleAdvert], wanted: S
   for menu in count_choices(homes, filters) {
     for choice in menu.choices {
       var found = Matches {}
-      found.add(homes, filters.changed(menu.limit, choice.value), Paging { size: 0 })
+      found.add(homes, 0, filters.changed(menu.limit, choice.value), Paging { size: 0 })
       expect choice.homes == found.total
     }
   }

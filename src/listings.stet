@@ -29,9 +29,14 @@ pub data Home { property: PropertyNumber, adverts: List<Advert> }
 
 pub type Listings { pub readonly homes: List<Home> }
   // No property number belongs to two homes, so counting homes counts each property once.
-  claim every i in 0..@homes.size {
-    every j in 0..i { @homes[i].property != @homes[j].property }
+  claim are_distinct(@homes)
+
+pub spec fn are_distinct(homes: [Home]) -> Bool {
+  every i, home in homes {
+    (every j in 0..i { homes[j].property != home.property })
+      and every advert in home.adverts { advert.property == home.property }
   }
+}
 
 pub fn Listings.new(adverts: [Advert]) -> Listings {
   // Each home has exactly the adverts with its number, and no advert is left without a home.

@@ -12,23 +12,43 @@ pub data Paging { size: PageSize, after: Position? = none }
 // `page` has the cheapest matching advert of each home on it.
 pub data Matches { total: Size = 0, page: List<Advert> = [] }
 
-// Takes in some more of the homes.
-pub fn Matches.add(edit self, homes: [Home], filters: Filters, paging: Paging) {
-  claim @total == old @total + homes.count(home => filters.finds(home))
-  claim if (old @page).all(advert => filters.accepts(advert)) {
-    @page.all(advert => filters.accepts(advert))
+// Takes in the homes from `start` on. It has already seen those before.
+pub fn Matches.add(edit self, homes: [Home], start: Size, filters: Filters, paging: Paging) {
+  require start <= homes.size
+  proved require listings.are_distinct(homes), @describes(homes[..start], filters, paging)
+  claim @describes(homes, filters, paging)
+
+  for index in start..homes.size {
+    invariant @describes(homes[..index], filters, paging)
+
+    @add_home(homes[index], filters, paging, proof_only(homes[..index]))
+    prove homes[..index + 1] == homes[..index] + [homes[index]]
+  }
+}
+
+fn Matches.add_home(
+  edit self,
+  home: Home,
+  filters: Filters,
+  paging: Paging,
+  earlier: ProofOnly<List<Home>>,
+) {
+  proved require @describes(earlier, filters, paging)
+  proved require every advert in home.adverts { advert.property == home.property }
+  proved require every other in earlier {
+    every advert in other.adverts { advert.property != home.property }
   }
 
-  for home in homes {
-    advert = cheapest_match(home, filters) else continue
-    @total += 1
-    place_on_page(edit @page, advert, paging)
-  }
+  claim @describes(earlier + [home], filters, paging)
+
+  advert = cheapest_match(home, filters) else return
+  @total += 1
+  place_on_page(edit @page, advert, paging)
 }
 
 fn cheapest_match(home: Home, filters: Filters) -> read Advert? {
   claim (result is not none) == filters.finds(home)
-  claim if result is some(advert) { filters.accepts(advert) }
+  claim if result is some(advert) { is_cheapest_match(advert, home, filters) }
 
   var cheapest: Size? = none
   for index, advert in home.adverts {
@@ -44,6 +64,18 @@ fn position_of(advert: Advert) -> Position {
 }
 
 fn place_on_page(edit page: List<Advert>, advert: Advert, paging: Paging) {
+  proved require page.size <= paging.size, is_in_order(page)
+  proved require every listed in page { listed.property != advert.property }
+  claim page.size <= paging.size and is_in_order(page)
+  claim every listed in page {
+    (old page).has(listed) or (listed == advert and is_due(advert, paging))
+  }
+
+  claim if is_due(advert, paging) { is_listed_or_later(advert, page, paging) }
+  claim every other: Advert {
+    if is_listed_or_later(other, old page, paging) { is_listed_or_later(other, page, paging) }
+  }
+
   position = position_of(advert)
   if paging.after is some(after) and position <= after { return }
 
@@ -52,4 +84,56 @@ fn place_on_page(edit page: List<Advert>, advert: Advert, paging: Paging) {
   if index >= paging.size { return }
   page.insert(index, advert)
   page.truncate(paging.size)
+}
+
+// ## What's known of the homes so far
+
+// The page has the first of the matching homes after `paging.after`, and is full if there are
+// enough.
+pub spec fn Matches.describes(self, homes: [Home], filters: Filters, paging: Paging) -> Bool {
+  @total == homes.count(home => filters.finds(home))
+    and @page.size <= paging.size
+    and is_in_order(@page)
+    and (every listed in @page {
+      is_due(listed, paging) and any home in homes { is_cheapest_match(listed, home, filters) }
+    })
+    and every home in homes {
+      every advert in home.adverts {
+        if is_cheapest_match(advert, home, filters) and is_due(advert, paging) {
+          is_listed_or_later(advert, @page, paging)
+        }
+      }
+    }
+}
+
+spec fn is_cheapest_match(advert: Advert, home: Home, filters: Filters) -> Bool {
+  home.adverts.has(advert) and filters.accepts(advert) and every other in home.adverts {
+    if filters.accepts(other) { advert.price <= other.price }
+  }
+}
+
+// This includes that no home is listed twice.
+spec fn is_in_order(page: [Advert]) -> Bool {
+  every i, later in page {
+    every j in 0..i {
+      comes_before(page[j], later) and page[j].property != later.property
+    }
+  }
+}
+
+spec fn comes_before(a: Advert, b: Advert) -> Bool {
+  a.price < b.price or (a.price == b.price and a.property < b.property)
+}
+
+// It wasn't on an earlier page.
+spec fn is_due(advert: Advert, paging: Paging) -> Bool {
+  last = paging.after else return true
+  last.price < advert.price or (last.price == advert.price and last.property < advert.property)
+}
+
+// Its home is on the page at that price, or else the page is full of homes that come before it.
+spec fn is_listed_or_later(advert: Advert, page: [Advert], paging: Paging) -> Bool {
+  (any listed in page {
+    listed.property == advert.property and listed.price == advert.price
+  }) or (page.size == paging.size and every listed in page { comes_before(listed, advert) })
 }

@@ -4,7 +4,7 @@ import ./samples { advert, SampleAdvert, SampleFilters }
 
 fn search(homes: [Home], filters: Filters, paging: Paging) -> Matches {
   var matches = Matches {}
-  matches.add(homes, filters, paging)
+  matches.add(homes, 0, filters, paging)
   matches
 }
 

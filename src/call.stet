@@ -96,7 +96,7 @@ fn scan(edit work: Work, homes: [Home], start: Size, search: Search) {
 
   match edit work {
     :matches(found) => found.add(homes, start, search.filters, search.paging)
-    :counts(menus) => for edit menu in menus { menu.add(homes, start, search.filters) }
+    :counts(menus) => counts.add_homes(edit menus, homes, start, search.filters)
     :suggestions(misses) => suggestions.add_homes(edit misses, homes, start, search.filters)
     :finished => {}
   }
@@ -107,7 +107,7 @@ fn scan(edit work: Work, homes: [Home], start: Size, search: Search) {
 spec fn is_right(answer: Answer, homes: [Home], search: Search) -> Bool {
   match answer {
     :matches(found) => found.describes(homes, search.filters, search.paging)
-    :counts(menus) => every menu in menus { menu.describes(homes, search.filters) }
+    :counts(menus) => counts.describe(menus, homes, search.filters)
     :suggestions(changes) => leaves_none_out(changes, homes, search) and every change in changes {
       is_smallest_that_helps(change, homes, search.filters) and keeps_essentials(change, search)
     }
@@ -117,7 +117,7 @@ spec fn is_right(answer: Answer, homes: [Home], search: Search) -> Bool {
 spec fn is_right_so_far(work: Work, homes: [Home], search: Search) -> Bool {
   match work {
     :matches(found) => found.describes(homes, search.filters, search.paging)
-    :counts(menus) => every menu in menus { menu.describes(homes, search.filters) }
+    :counts(menus) => counts.describe(menus, homes, search.filters)
     :suggestions(misses) => suggestions.describe(misses, homes, search.filters, search.essential)
     :finished => true
   }

@@ -20,7 +20,7 @@ pub data Menu { limit: Limit, choices: List<Choice> }
 
 // The menus for a search, with nothing counted yet.
 pub fn menus_for(filters: Filters) -> List<Menu> {
-  claim every menu in result { menu.describes([], filters) }
+  claim describe(result, [], filters)
 
   var menus: List<Menu> = [
     Menu(:min_price, prices),
@@ -37,11 +37,21 @@ fn Menu.new(limit: Limit, values: [Amount]) -> Menu {
   Menu { limit, choices: values.map(value => Choice { value }) + [Choice { value: none }] }
 }
 
-// Takes in the homes from `start` on. It has already counted those before.
-pub fn Menu.add(edit self, homes: [Home], start: Size, filters: Filters) {
+// Takes in the homes from `start` on. The menus have already counted those before.
+pub fn add_homes(edit menus: [Menu], homes: [Home], start: Size, filters: Filters) {
+  require start <= homes.size
+  proved require describe(menus, homes[..start], filters)
+  claim describe(menus, homes, filters)
+
+  for edit menu in menus { menu.add(homes, start, filters) }
+}
+
+fn Menu.add(edit self, homes: [Home], start: Size, filters: Filters) {
   require start <= homes.size
   proved require @describes(homes[..start], filters)
   claim @describes(homes, filters)
+  claim @limit == old @limit and @choices.size == old @choices.size
+  claim every i, choice in @choices { choice.value == (old @choices)[i].value }
 
   limit = @limit
   needs = reaches_needed(homes[start..], filters, limit, @reach_past_choices())
@@ -55,8 +65,26 @@ pub fn Menu.add(edit self, homes: [Home], start: Size, filters: Filters) {
   }
 }
 
+// There's one menu for each limit, in order, except that `within`, the last, needs an area.
+pub spec fn describe(menus: [Menu], homes: [Home], filters: Filters) -> Bool {
+  menus.size == (if filters.area is none { 4 } else { 5 }) and every i, menu in menus {
+    Int(menu.limit) == i and menu.is_complete() and menu.describes(homes, filters)
+  }
+}
+
+// It offers each of its limit's values, and then "any".
+spec fn Menu.is_complete(self) -> Bool {
+  values = match @limit.filter {
+    :price => prices
+    :bedrooms => bedrooms
+    :area => margins
+  }
+
+  @choices.size == values.size + 1 and every i, choice in @choices { choice.value == values.get(i) }
+}
+
 // Each count is the number of these homes that a search with that choice finds.
-pub spec fn Menu.describes(self, homes: [Home], filters: Filters) -> Bool {
+spec fn Menu.describes(self, homes: [Home], filters: Filters) -> Bool {
   every choice in @choices {
     choice.homes == homes.count(home => filters.changed(@limit, choice.value).finds(home))
   }

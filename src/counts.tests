@@ -4,8 +4,7 @@ import ./samples { advert, SampleAdvert, SampleFilters }
 
 fn count_choices(homes: [Home], filters: Filters) -> List<Menu> {
   var menus = menus_for(filters)
-  for edit menu in menus { menu.add(homes, 0, filters) }
-
+  add_homes(edit menus, homes, 0, filters)
   menus
 }
 

@@ -19,6 +19,14 @@ pub type Stage = matches | counts | suggestions | finished
 // What a whole stage has found.
 pub type Answer = matches(Matches) | counts(List<Menu>) | suggestions(List<Suggestion>)
 
+pub spec fn Answer.stage(self) -> Stage {
+  match self {
+    :matches(_) => :matches
+    :counts(_) => :counts
+    :suggestions(_) => :suggestions
+  }
+}
+
 // What the current stage has found in the homes that it has scanned.
 type Work = matches(Matches) | counts(List<Menu>) | suggestions(List<NearMiss>) | finished
 
@@ -104,7 +112,8 @@ fn scan(edit work: Work, homes: [Home], start: Size, search: Search) {
 
 // ## What the answers have to be
 
-spec fn is_right(answer: Answer, homes: [Home], search: Search) -> Bool {
+pub spec fn is_right(answer: Answer, homes: [Home], search: Search) -> Bool {
+  opaque
   match answer {
     :matches(found) => found.describes(homes, search.filters, search.paging)
     :counts(menus) => counts.describe(menus, homes, search.filters)

@@ -1,5 +1,5 @@
 // Everybody's open calls, and whose turn it is.
-import ./call { Answer, Call }
+import ./call { Answer, Call, Stage, is_right }
 
 const max_open_calls = 4_096
 const slice_size = 256  // homes
@@ -17,8 +17,22 @@ type OpenCall {
 }
 
 pub type Schedule { open: List<OpenCall> = [], arrivals: Int = 0 }
+  claim every i, open in @open {
+    open.call.stage() is not :finished and every j in 0..i { @open[j].ticket != open.ticket }
+  }
 
-pub fn Schedule.new() -> Schedule { Schedule {} }
+// The stage that a call is on, or none if it isn't open.
+pub spec fn Schedule.stage_of(self, ticket: Ticket) -> Stage? {
+  @open[try @open.find_where(open => open.ticket == ticket)].call.stage()
+}
+
+pub spec fn Schedule.is_full(self) -> Bool { @open.size >= 4_096 }
+
+pub fn Schedule.new() -> Schedule {
+  claim every ticket: Ticket { result.stage_of(ticket) is none }
+
+  Schedule {}
+}
 
 pub type Rejection = busy | duplicate_id
 
@@ -29,6 +43,17 @@ pub fn Schedule.admit(
   now: MonotonicTime,
   time: Duration,
 ) fails Rejection {
+  proved require call.stage() is :matches
+  claim fails == ((old self).stage_of(ticket) is not none or (old self).is_full())
+  claim every other: Ticket {
+    @stage_of(other)
+      == if succeeds and other == ticket { Stage.matches } else { (old self).stage_of(other) }
+  }
+
+  claim if succeeds {
+    any open in @open { open.ticket == ticket and open.deadline == now + time }
+  }
+
   if @open.any(open => open.ticket == ticket) { fail Rejection.duplicate_id }
   if @open.size >= max_open_calls { fail Rejection.busy }
   @open.push(OpenCall {
@@ -52,12 +77,21 @@ pub fn Schedule.has_calls_of(self, client: Int) -> Bool {
 
 // Returns false if there's no such open call.
 pub fn Schedule.cancel(edit self, ticket: Ticket) -> Bool {
+  claim result == ((old self).stage_of(ticket) is not none)
+  claim every other: Ticket {
+    @stage_of(other) == if other == ticket { none } else { (old self).stage_of(other) }
+  }
+
   index = @open.find_where(open => open.ticket == ticket) else return false
   _ = @open.swap_remove(index)
   true
 }
 
 pub fn Schedule.drop_calls_of(edit self, client: Int) {
+  claim every ticket: Ticket {
+    @stage_of(ticket) == if ticket.client == client { none } else { (old self).stage_of(ticket) }
+  }
+
   @open.retain(open => open.ticket.client != client)
 }
 
@@ -70,6 +104,15 @@ pub fn Schedule.end_overdue(edit self, now: MonotonicTime) -> List<Ticket> {
     } else {
       result.has(open.ticket)
     }
+  }
+
+  // It names each call that it ends once, and no others.
+  claim every i, ticket in result {
+    (old self).stage_of(ticket) is not none and every j in 0..i { result[j] != ticket }
+  }
+
+  claim every ticket: Ticket {
+    @stage_of(ticket) == if result.has(ticket) { none } else { (old self).stage_of(ticket) }
   }
 
   overdue = @open.filter_map(open => if open.deadline <= now { open.ticket } else { none })
@@ -93,9 +136,44 @@ pub fn Schedule.take_turn(edit self, now: MonotonicTime, has_time: fn() -> Bool)
     every open in old @open { open.call.stage() is not :counts }
   }
 
+  // Nor is any work done on a later stage, even if that doesn't complete it.
+  claim every open in old @open {
+    (any kept in @open { identical(kept, open) })
+      or every other in old @open { Int(open.call.stage()) <= Int(other.call.stage()) }
+  }
+
+  // An answer is the right one for the call whose ticket it has.
+  claim if result is some(completed) {
+    any open in old @open {
+      open.ticket == completed.ticket
+        and is_right(completed.answer, open.call.listings.homes, open.call.search)
+    }
+  }
+
+  claim if result is some(completed) {
+    (old self).stage_of(completed.ticket) == completed.answer.stage()
+  }
+
+  claim if result is some(completed) { completed.is_last == (@stage_of(completed.ticket) is none) }
+  claim every ticket: Ticket {
+    if result is some(completed) and completed.ticket == ticket {
+      match completed.answer {
+        :matches(_) => @stage_of(ticket) == Stage.counts
+        :counts(_) => @stage_of(ticket) is none | some(:suggestions)
+        :suggestions(_) => @stage_of(ticket) is none
+      }
+    } else {
+      @stage_of(ticket) == (old self).stage_of(ticket)
+    }
+  }
+
   index = try @next_in_turn(now)
   edit chosen = @open[index]
   loop {
+    invariant chosen.ticket == (old @open)[index].ticket
+      and chosen.call.stage() == (old @open)[index].call.stage()
+    invariant identical(@open, (old @open).with_item_at(index, chosen))
+
     if chosen.call.advance(slice_size) is some(answer) {
       is_last = chosen.call.stage() is :finished
       completed = Completed { ticket: chosen.ticket, answer, is_last }

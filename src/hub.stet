@@ -1,8 +1,9 @@
 // What the connections share: the listings, the schedule, and each client's unsent replies. One
 // worker does all the searching, and only a client's own task writes to its socket.
 import tasks
-import ./call { Call }
+import ./call { Call, Stage }
 import ./listings { Listings }
+import ./outbox { Outbox, is_awaited }
 import ./protocol { Refusal, Reply, Request }
 import ./schedule { CallId, Schedule, Ticket }
 
@@ -29,9 +30,17 @@ pub shared port Hub = State {
 pub type State {
   listings: Frozen<Listings>,
   schedule: Schedule = Schedule(),
-  outboxes: Map<Int, List<Reply>> = Map(),
+  outboxes: Map<Int, Outbox> = Map(),
   clients_to_read: Set<Int> = Set(),  // those whose input has arrived and is still unread
   clients_so_far: Int = 0,
+}
+  // A client is waiting for a stage exactly when its call is open at that stage. So no call leaves
+  // the schedule without its end, unless its client has gone.
+  claim every ticket: Ticket { awaited(@outboxes, ticket) == @schedule.stage_of(ticket) }
+  claim every client, _ in @outboxes { client <= @clients_so_far }
+
+spec fn awaited(outboxes: Map<Int, Outbox>, ticket: Ticket) -> Stage? {
+  (try outboxes.get(ticket.client)).awaited.get(ticket.id)
 }
 
 pub fn State.new(take listings: Frozen<Listings>) -> State { State { listings } }
@@ -56,14 +65,14 @@ pub fn State.replace_listings(edit self, take listings: Frozen<Listings>) { @lis
 
 pub fn State.join(edit self) -> Client {
   @clients_so_far += 1
-  @outboxes[@clients_so_far] = []
+  @outboxes[@clients_so_far] = Outbox()
   Client { id: @clients_so_far }
 }
 
 pub fn State.leave(edit self, client: Int) {
   @schedule.drop_calls_of(client)
-  @set_has_unread_input(client, false)
   @outboxes.swap_remove(client)
+  @set_has_unread_input(client, false)
 }
 
 // A line from a client, once it has been parsed.
@@ -74,7 +83,7 @@ pub fn State.submit(edit self, client: Int, lines: [Incoming]) {
     match line {
       :request(:search(request)) => @start(client, request)
       :request(:cancel(request)) => @cancel(client, request.id)
-      :refused(refusal) => @send(client, :refused(refusal))
+      :refused(refusal) => send(edit @outboxes, client, :refused(refusal))
     }
   }
 }
@@ -102,26 +111,30 @@ fn State.start(edit self, client: Int, request: protocol.SearchRequest) {
       :duplicate_id => :duplicate_id
     }
 
-    return @send(client, :refused(Refusal { id: request.id, reason }))
+    return send(edit @outboxes, client, :refused(Refusal { id: request.id, reason }))
   }
 
+  edit outbox = @outboxes.get(client) else panic("a client has an outbox until it leaves")
+  outbox.begin_call(request.id)
   work_added.wake_all()
 }
 
 // A call that isn't open has already been sent its end, so it gets no second one.
 fn State.cancel(edit self, client: Int, id: CallId) {
-  if @schedule.cancel(Ticket { client, id }) { @send(client, protocol.end(id, :canceled)) }
+  if @schedule.cancel(Ticket { client, id }) {
+    send(edit @outboxes, client, protocol.end(id, :canceled))
+  }
 }
 
 pub fn State.has_calls(self, client: Int) -> Bool { @schedule.has_calls_of(client) }
 
 pub fn State.has_replies(self, client: Int) -> Bool {
-  @outboxes.get(client) is some(outbox) and not outbox.is_empty()
+  @outboxes.get(client) is some(outbox) and not outbox.unsent.is_empty()
 }
 
 pub fn State.take_replies(edit self, client: Int) -> List<Reply> {
   edit outbox = @outboxes.get(client) else panic("a client has an outbox until it leaves")
-  replace(edit outbox, [])
+  outbox.take_all()
 }
 
 pub fn State.is_idle(self) -> Bool { @schedule.is_idle() }
@@ -133,20 +146,39 @@ pub fn State.is_held(self) -> Bool {
 
 // The worker takes turns for as long as any call is open, so deadlines need no timers.
 pub fn State.take_turn(edit self) {
-  now = Clock.monotonic()
-  for ticket in @schedule.end_overdue(now) {
-    @send(ticket.client, protocol.end(ticket.id, :deadline))
+  // The schedule puts matches first, so no later stage is worked on while input is unread.
+  claim before Schedule.take_turn(open, _, _) {
+    (old @clients_to_read).is_empty() or open.owes_matches()
   }
 
+  now = Clock.monotonic()
+  @end_overdue(now)
   if @is_held() { return }
+
   completed = @schedule.take_turn(now, () => Clock.monotonic() < now + turn_length) else return
   Ticket { client, id } = completed.ticket
-  @send(client, protocol.reply_with(id, completed.answer))
-  if completed.is_last { @send(client, protocol.end(id, :complete)) }
+  send(edit @outboxes, client, protocol.reply_with(id, completed.answer))
+  if completed.is_last { send(edit @outboxes, client, protocol.end(id, :complete)) }
 }
 
-fn State.send(edit self, client: Int, take reply: Reply) {
-  edit outbox = @outboxes.get(client) else panic("a client's calls are dropped with its outbox")
-  outbox.push(reply)
+fn State.end_overdue(edit self, now: MonotonicTime) {
+  overdue = @schedule.end_overdue(now)
+  for at, ticket in overdue {
+    invariant every other: Ticket {
+      awaited(@outboxes, other)
+        == if overdue[..at].has(other) { none } else { awaited(old @outboxes, other) }
+    }
+
+    invariant every client, _ in @outboxes { client <= @clients_so_far }
+
+    send(edit @outboxes, ticket.client, protocol.end(ticket.id, :deadline))
+  }
+}
+
+fn send(edit outboxes: Map<Int, Outbox>, client: Int, take reply: Reply) {
+  proved require if outboxes.get(client) is some(outbox) { is_awaited(reply, outbox.awaited) }
+
+  edit outbox = outboxes.get(client) else panic("a client has an outbox until it leaves")
+  outbox.add(reply)
   replies_for(client).wake_all()
 }

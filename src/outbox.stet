@@ -1,0 +1,61 @@
+// One client's unsent replies. A reply can only be added if the client is waiting for it, so a
+// call's stages come in order, it has one end, and nothing follows that.
+import ./call { Stage }
+import ./protocol { Reply }
+import ./schedule { CallId }
+
+pub type Outbox {
+  pub readonly unsent: List<Reply> = [],
+
+  // Each call that has begun and hasn't had its end, and the stage after those that it has had.
+  pub readonly awaited: ProofOnly<SpecMap<CallId, Stage>> = proof_only(SpecMap<CallId, Stage>()),
+}
+
+pub fn Outbox.new() -> Outbox {
+  claim result.unsent.is_empty() and result.awaited.is_empty()
+
+  Outbox {}
+}
+
+// This only matters to the proofs.
+pub fn Outbox.begin_call(edit self, id: CallId) {
+  proved require not @awaited.has(id)
+  claim @awaited == (old @awaited).with_entry(id, :matches) and @unsent == old @unsent
+
+  @awaited = proof_only(@awaited.with_entry(id, :matches))
+}
+
+pub fn Outbox.add(edit self, take reply: Reply) {
+  proved require is_awaited(reply, @awaited)
+  claim @awaited == awaited_after(reply, old @awaited) and @unsent == old @unsent + [reply]
+
+  @awaited = proof_only(awaited_after(reply, @awaited))
+  @unsent.push(reply)
+}
+
+pub fn Outbox.take_all(edit self) -> List<Reply> {
+  claim result == old @unsent and @unsent.is_empty()
+
+  replace(edit @unsent, [])
+}
+
+pub spec fn is_awaited(reply: Reply, awaited: SpecMap<CallId, Stage>) -> Bool {
+  match reply {
+    :matches(it) => awaited.get(it.id) is some(:matches)
+    :counts(it) => awaited.get(it.id) is some(:counts)
+    :suggestions(it) => awaited.get(it.id) is some(:suggestions)
+    :end(it) if it.reason is :complete => awaited.get(it.id) is some(:suggestions | :finished)
+    :end(it) => awaited.has(it.id)
+    :refused(_) => true
+  }
+}
+
+pub spec fn awaited_after(reply: Reply, awaited: SpecMap<CallId, Stage>) -> SpecMap<CallId, Stage> {
+  match reply {
+    :matches(it) => awaited.with_entry(it.id, :counts)
+    :counts(it) => awaited.with_entry(it.id, :suggestions)
+    :suggestions(it) => awaited.with_entry(it.id, :finished)
+    :end(it) => awaited.without(it.id)
+    :refused(_) => awaited
+  }
+}

@@ -143,6 +143,42 @@ test "the menus have the documented choices, and `within` has one only if there'
   })
 }
 
+test "each essential filter takes away its own suggestions, and no others" {
+  with_server(() => {
+    reload_config([
+      (
+        "listings.jsonl",
+        [
+          samples.advert(1, 99, 3),
+          samples.advert(2, 201, 3),
+          samples.advert(3, 150, 1),
+          samples.advert(4, 150, 5),
+          samples.advert(5, 150, 3, x: -8),
+        ]
+          .map(advert => json.encode(advert))
+          .join("\n"),
+      ),
+    ])
+
+    wanted = [
+      ("min_price", "100"),
+      ("max_price", "200"),
+      ("min_bedrooms", "2"),
+      ("max_bedrooms", "4"),
+    ]
+    (essential, expected) = each(
+      (`["price"]`, "min_bedrooms 1, max_bedrooms 5, within 8"),
+      (`["bedrooms"]`, "min_price 99, max_price 201, within 8"),
+      (`["area"]`, "min_price 99, max_price 201, min_bedrooms 1, max_bedrooms 5"),
+    )
+
+    reply = json.parse(send("site", [search_in_square(wanted + [("essential", essential)])])[2])
+    changes = reply.at("suggestions").items()
+    expect changes.map(it => "{it.at("limit").text()} {it.at("value").int()}").join(", ")
+      == expected
+  })
+}
+
 test "suggestions loosen only what isn't essential" {
   with_server(() => {
     wanted = [("min_price", "200000"), ("max_price", "290000"), ("essential", `["bedrooms"]`)]
@@ -173,13 +209,18 @@ test "searches that arrive together all get their matches first" {
   })
 }
 
-// Sends the lines in one write, and returns the stages that come back for `calls` searches.
-fn stages_after(lines: [Text], calls: Size) -> List<Text> {
-  ends = write_bytes_until("site", lines.join("\n") + "\n", 10s, reply => {
-    reply.bytes().utf8_lossy().count(`"type":"end"`) == calls
+// Sends the lines in one write, and returns the replies once this many calls have ended.
+fn burst(connection: Str, lines: [Text], calls: Size) -> List<Text> {
+  received = write_bytes_until(connection, lines.join("\n") + "\n", 20s, reply => {
+    text = reply.bytes().utf8_lossy()
+    text.count(`"type":"end"`) == calls and text.ends_with("\n")
   })
 
-  types = ends.bytes().utf8_lossy().lines().map(line => json.parse(line).at("type").text())
+  received.bytes().utf8_lossy().lines().map(line => "{line}")
+}
+
+fn stages_after(lines: [Text], calls: Size) -> List<Text> {
+  types = burst("site", lines, calls).map(line => json.parse(line).at("type").text())
   types.filter(name => name != "end" and name != "refused")
 }
 
@@ -217,6 +258,37 @@ test "clients that use the same id at once each get their own answer" {
       expect outline(lines) == whole_call(1)
       expect json.parse(lines[0]).at("total").int() == 3 - i
     }
+  })
+}
+
+// The replies are several times what a socket holds, so the server's writes stall partway.
+test "clients that send bursts and cancels at once get whole stages, and one end for each call" {
+  with_server(() => {
+    lines = List.filled_by(60, id => search(id, `,"deadline_ms":10000`))
+      + List.filled_by(20, i => "\{\"type\":\"cancel\",\"id\":{3 * i}}")
+    received = simulate(only: [], () => tasks.map_index(2, i => burst("site-{i}", lines, 60)))
+    for replies in received {
+      shortened = outline(replies)
+      for id in 0..60 {
+        own = shortened.filter(line => line.starts_with("{id} "))
+        if id % 3 == 0 and own.last() == "{id} end canceled" {
+          expect own.size <= 3 and own[..own.size - 1] == whole_call(id)[..own.size - 1]
+        } else {
+          expect own == whole_call(id)
+        }
+      }
+    }
+  })
+}
+
+test "a client that reads late still gets each reply once" {
+  with_server(() => {
+    lines = List.filled_by(300, id => search(id, `,"deadline_ms":10000`) + "\n").join("")
+    early = write_bytes_until("site", lines, 1s, _ => true).bytes()
+    wait(20s)
+    text = concat([early, write_bytes("site", "", 10s).bytes()]).utf8_lossy()
+    expect outline(text.lines().map(line => "{line}")).sorted()
+      == List.filled_by(300, id => whole_call(id)).flat_map(call => call).sorted()
   })
 }
 

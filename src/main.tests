@@ -292,6 +292,17 @@ test "a client that reads late still gets each reply once" {
   })
 }
 
+test "a line that's completed while the server's writes are stalled is still answered" {
+  with_server(() => {
+    lines = List.filled_by(200, id => search(id, `,"deadline_ms":10000`) + "\n").join("")
+    last = search(200)
+    early = write_bytes_until("site", lines + last[..9], 1s, _ => true).bytes()
+    wait(1s)
+    text = concat([early, write_bytes("site", last[9..] + "\n", 10s).bytes()]).utf8_lossy()
+    expect text.count(`"reason":"complete"`) == 201
+  })
+}
+
 test "an id is refused while its call is open, and is free after that" {
   with_server(() => {
     expect outline(send("site", [search(1), search(1)]))
@@ -383,7 +394,7 @@ test "a line may take exactly 64 KB, not counting its ending" {
 
 test "a connection has a minute to begin, and may stall for a minute within a line" {
   with_server(() => {
-    sent = each("", search(1) + "\n\{", search(1) + "\n" + " ".repeat(70_000))
+    sent = each("", search(1) + "\n\{", search(1) + "\n" + " ".repeat(each(65_538, 70_000)))
     _ = write_bytes("site", sent, 1s)
     expect not write_bytes("site", "", 55s).is_closed()
     expect write_bytes("site", "", 10s).is_closed()

@@ -118,6 +118,17 @@ def test_a_client_that_never_reads_holds_nobody_up():
     stuck.socket.close()
 
 
+def test_a_connection_too_many_is_told_so():
+    clients = []
+    for _ in range(20):
+        clients.append(Client())
+        replies = clients[-1].ask([{}])
+        if replies[0]["type"] == "refused":
+            break
+    assert replies == [{"type": "refused", "reason": "busy"}], replies
+    assert endings(clients[0].ask([{}])) == ["complete"]
+
+
 def check_times_behind_a_crowd():
     """A busy machine can delay any one call, so only the quickest of several has to be prompt."""
     client, to_matches, to_end = Client(), [], []
@@ -187,10 +198,12 @@ def test_a_shutdown_finishes_open_calls(server):
 
 
 @contextlib.contextmanager
-def serving(adverts):
+def serving(adverts, **environment):
     publish(adverts)
     options = ["--listen", f"127.0.0.1:{PORT}", "--listings", "listings.jsonl"]
-    server = subprocess.Popen([os.environ["PROGRAM"], *options], stdout=subprocess.PIPE)
+    server = subprocess.Popen(
+        [os.environ["PROGRAM"], *options], stdout=subprocess.PIPE, env={**os.environ, **environment}
+    )
     try:
         assert server.stdout.readline().startswith(b"listening")
         yield server
@@ -207,6 +220,8 @@ def main():
         test_all_matches_come_first([dict(max_price=1)] * 100)
         test_all_matches_come_first([dict(max_price=1)] * 500)
         test_a_client_that_never_reads_holds_nobody_up()
+    with serving(adverts[:6], STET_MEMORY=str(512 << 20)):  # room for about eight connections
+        test_a_connection_too_many_is_told_so()
     with serving(adverts[:6000]):
         test_all_matches_come_first([dict(area=circle(256, SIDE // 4), max_price=1)] * 2)
 

@@ -136,7 +136,7 @@ spec fn homes_found(homes: [Home], filters: Filters) -> Int {
   homes.count(home => filters.finds(home))
 }
 
-spec fn finds_few(homes: [Home], filters: Filters) -> Bool { homes_found(homes, filters) < 5 }
+pub spec fn finds_few(homes: [Home], filters: Filters) -> Bool { homes_found(homes, filters) < 5 }
 
 spec fn is_smallest_that_helps(change: Suggestion, homes: [Home], filters: Filters) -> Bool {
   change.homes == homes_found(homes, filters.changed(change.limit, change.value))

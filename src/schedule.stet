@@ -1,5 +1,5 @@
 // Everybody's open calls, and whose turn it is.
-import ./call { Answer, Call, Stage, is_right }
+import ./call { Answer, Call, Stage, finds_few, is_right }
 
 const max_open_calls = 4_096
 const slice_size = 256  // homes
@@ -142,11 +142,15 @@ pub fn Schedule.take_turn(edit self, now: MonotonicTime, has_time: fn() -> Bool)
       or every other in old @open { Int(open.call.stage()) <= Int(other.call.stage()) }
   }
 
-  // An answer is the right one for the call whose ticket it has.
+  // An answer is the right one for the call whose ticket it has, and counts are its last stage
+  // unless little matches.
   claim if result is some(completed) {
     any open in old @open {
       open.ticket == completed.ticket
         and is_right(completed.answer, open.call.listings.homes, open.call.search)
+        and if completed.answer is :counts(_) {
+          completed.is_last == not finds_few(open.call.listings.homes, open.call.search.filters)
+        }
     }
   }
 

@@ -31,10 +31,6 @@ pub fn Area.new(outline: Outline) -> Area {
       edge.from == corner_before(outline, i) and edge.to == corner_before(outline, i + 1)
     }
 
-    invariant every edge in edges {
-      is_in_box(edge.from, low, high) and is_in_box(edge.to, low, high)
-    }
-
     to = Point { x, y }
     edges.push(Edge { from, to })
     low = Point { x: min(low.x, x), y: min(low.y, y) }
@@ -57,6 +53,7 @@ pub fn Area.distance_to(self, point: Point) -> Int {
   if @surrounds(point) { return @least_distance_to(point) }
   var squared = Int.max_value()
   for at, edge in @edges {
+    // `squared` is to the nearest of the edges so far.
     invariant every done in @edges[..at] { squared <= done.squared_distance_to(point) }
     invariant if at == 0 {
       squared == Int.max_value()

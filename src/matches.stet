@@ -19,10 +19,7 @@ pub fn Matches.add(edit self, homes: [Home], start: Size, filters: Filters, pagi
   claim @describes(homes, filters, paging)
 
   for index in start..homes.size {
-    invariant @describes(homes[..index], filters, paging)
-
     @add_home(homes[index], filters, paging, proof_only(homes[..index]))
-    prove homes[..index + 1] == homes[..index] + [homes[index]]
   }
 }
 

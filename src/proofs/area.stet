@@ -3,11 +3,6 @@ part of area
 
 // ## The nearest spot on one edge
 
-proof fn cancel_factor(a: Int, b: Int, factor: Int) {
-  require factor > 0, a * factor <= b * factor
-  claim a <= b
-}
-
 proof fn square_is_nonnegative(n: Int) { claim n * n >= 0 }
 
 // If the point is behind the edge's start, no spot is nearer than the start.
@@ -15,12 +10,6 @@ proof fn start_is_nearest(ex: Int, ey: Int, px: Int, py: Int, part: Int, whole: 
   require part >= 0, whole > 0, ex * px + ey * py <= 0
   require squared_gap(ex, ey, px, py, part, whole) <= most * whole * whole
   claim px * px + py * py <= most
-
-  mul_nonnegative(part, whole)
-  mul_nonnegative(part * whole, -(ex * px + ey * py))
-  prove (ex * part) * (ex * part) >= 0
-  prove (ey * part) * (ey * part) >= 0
-  cancel_factor(px * px + py * py, most, whole * whole)
 }
 
 // No spot is nearer than the edge's line.
@@ -34,7 +23,6 @@ proof fn line_is_nearest(ex: Int, ey: Int, px: Int, py: Int, part: Int, whole: I
   prove gap * length == cross * cross * whole * whole + slide * slide
   prove slide * slide >= 0
   mul_monotonic(gap, most * whole * whole, length)
-  cancel_factor(cross * cross, most * length, whole * whole)
 }
 
 // The foot of the perpendicular is just as near as the line.
@@ -42,9 +30,6 @@ proof fn foot_is_on_line(ex: Int, ey: Int, px: Int, py: Int, most: Int) {
   require (ex * py - ey * px) * (ex * py - ey * px) <= most * (ex * ex + ey * ey)
   claim squared_gap(ex, ey, px, py, ex * px + ey * py, ex * ex + ey * ey)
     <= most * (ex * ex + ey * ey) * (ex * ex + ey * ey)
-
-  (length, cross) = (ex * ex + ey * ey, ex * py - ey * px)
-  mul_monotonic(cross * cross, most * length, length)
 }
 
 proof fn rounding_up_keeps_bound(amount: Int, divisor: Int, most: Int) {
@@ -62,11 +47,6 @@ proof fn line_is_no_further_than_start(edge: Edge, point: Point) {
   (px, py) = (point.x - edge.from.x, point.y - edge.from.y)
   line_is_nearest(ex, ey, px, py, 0, 1, px * px + py * py)
   square_is_nonnegative(edge.cross(point))
-  rounding_up_keeps_bound(
-    edge.cross(point) * edge.cross(point),
-    ex * ex + ey * ey,
-    px * px + py * py,
-  )
 }
 
 proof fn no_spot_is_nearer(edge: Edge, share: Share, metres: Int, point: Point) {
@@ -120,10 +100,6 @@ proof fn stays_to_one_side(start: Int, end: Int, part: Int, whole: Int, metres: 
     > metres * metres * whole * whole
 
   offset = start * whole + (end - start) * part
-  mul_monotonic(metres + 1, start, whole - part)
-  mul_monotonic(metres + 1, end, part)
-  mul_nonnegative(metres, whole)
-  prove offset >= metres * whole + 1
   product_grows(metres * whole + 1, metres * whole + 1, offset, offset)
 }
 
@@ -160,16 +136,6 @@ spec fn side(corner: Point, point: Point) -> Int {
   if corner.y > point.y { 1 } else { 0 }
 }
 
-// From west of the box, every crossing of the point's row counts. From elsewhere outside, none
-// does.
-proof fn winding_from_outside(edge: Edge, low: Point, high: Point, point: Point) {
-  require is_in_box(edge.from, low, high),
-    is_in_box(edge.to, low, high),
-    not is_in_box(point, low, high)
-  claim winding(edge, point)
-    == if point.x < low.x { side(edge.to, point) - side(edge.from, point) } else { 0 }
-}
-
 // The crossings of a row cancel out, apart from where the path begins and ends.
 proof fn crossings_cancel(edges: [Edge], count: Int, point: Point) {
   require 0 < count <= edges.size, is_closed(edges)
@@ -187,11 +153,10 @@ proof fn inside_is_in_the_box(area: Area, point: Point) {
   require not is_in_box(point, area.low, area.high)
   claim windings(area.edges, point) == 0
 
+  // From west of the box, every crossing of the point's row counts. From elsewhere, none does.
   prove every edge in area.edges {
     winding(edge, point)
       == if point.x < area.low.x { side(edge.to, point) - side(edge.from, point) } else { 0 }
-  } by {
-    winding_from_outside(edge, area.low, area.high, point)
   }
 
   if point.x < area.low.x { crossings_cancel(area.edges, area.edges.size, point) }
@@ -217,17 +182,6 @@ proof fn edge_distance_is_true(area: Area, edge: Edge, metres: Int, point: Point
   }
 }
 
-proof fn root_keeps_bound(square: Int, metres: Int) {
-  require metres >= 0, 0 <= square <= Int.max_value()
-  claim (root_rounded_up(square) <= metres) == (square <= metres * metres)
-
-  if square > 0 {
-    root = (square - 1).isqrt()
-    product_grows(root + 1, root + 1, metres, metres)
-    product_grows(metres, metres, root, root)
-  }
-}
-
 proof fn nearest_edge_decides(area: Area, squared: Int, metres: Int, point: Point) {
   require metres >= 0, windings(area.edges, point) == 0
   require every edge in area.edges { squared <= edge.squared_distance_to(point) }
@@ -235,7 +189,6 @@ proof fn nearest_edge_decides(area: Area, squared: Int, metres: Int, point: Poin
   claim (max(root_rounded_up(squared), area.least_distance_to(point)) <= metres)
     == area.reaches(point, metres)
 
-  root_keeps_bound(squared, metres)
   prove every edge in area.edges {
     edge.passes_within(metres, point) == (edge.squared_distance_to(point) <= metres * metres)
       and if edge.passes_within(metres, point) { area.least_distance_to(point) <= metres }

@@ -22,10 +22,9 @@ SPEC.md is a short brief. These are the answers that the program gives for now.
 ## Other rules
 - Within a stage the oldest call goes first, but one that has used half its time lets fresher calls pass. A call that has begun a stage gives way only to an earlier stage.
 - Work goes in turns of about a millisecond, so a deadline or a new search may be noticed a turn or two later. A stage that's completed in that turn is still sent.
-- Rule 6 begins when a search's whole line has reached the server, read or not. So counts and suggestions wait while any connection has input to read, whatever that turns out to be. They don't wait for the rest of a line, or for a client whose unread replies have backed up.
+- Counts and suggestions wait while any connection has input to read, even if it turns out not to be a search. README.md says where rule 6 stops.
 - A minimum above its maximum isn't an error. It finds nothing, and gets suggestions.
 - An area includes its outline, and wherever the outline overlaps itself going the same way round. Distances are rounded up to a metre.
-- A search with no area has no menu for `within`. The other menus are the same for every search, and are listed in src/counts.stet.
 - Homes of equal price are listed by property number. Of a home's equally cheap adverts, the first in the file is shown.
 - An unknown field is refused in a request, but ignored in an advert.
 - Canceling a call that isn't open gets no reply.

@@ -47,17 +47,49 @@ Each message is a line of JSON. Send requests without waiting, and match replies
 | `end` | The call's last reply. Its `reason` is `complete`, `deadline` or `canceled` |
 | `refused` | The request did nothing. Its `reason` is `invalid` (with a `detail`), `duplicate_id`, `busy` (4,096 calls are open) or `too_long` (over 64 KB, so it has no `id`) |
 
-## What's proved
-- No property number belongs to two homes, and each home has exactly the adverts with its number.
-- The total is the number of homes that the filters find, and every advert on the page passes them.
-- Each count is the number of homes that the filters find with that choice, in the same listings.
-- A suggestion leaves every essential filter as it was. It finds the number of homes that it says, which is more than before, and no smaller change to that limit finds another home. Each limit that could help and isn't essential gets one.
-- A call's stages come once each and in order, and suggestions are its last stage exactly when fewer than five homes match.
-- No call completes its counts while an open call lacks its matches, or its suggestions while one lacks its matches or counts.
-- The check of deadlines ends every call that's overdue, and keeps the rest.
-- The server's own code has no overflow or bad index, apart from counters that would have to pass 2^56.
+Every menu ends with `null`, for "any". Before that, it has these values:
 
-These take "the filters find a home" from the code. That test itself, with the geometry of areas, is only tested. So are which homes are on a page and their order, which choices are offered, reading the file, the JSON on the wire, that replies reach the right client with exactly one end, that deadlines are checked in time, cancels, reloads and shutdown. Two checks at run time assume that a connected client has an outbox.
+| Menu | Values |
+|-|-|
+| `min_price`, `max_price` | 50,000 to 500,000 in steps of 50,000, then to 1,000,000 in steps of 100,000, then 1,500,000, 2,000,000, 3,000,000 and 5,000,000 |
+| `min_bedrooms`, `max_bedrooms` | 0 to 6 |
+| `within`, if the search has an area | 0, 500, 1,000, 2,000, 5,000, 10,000 and 20,000 |
+
+## Who goes first
+No counts or suggestions are worked on while a search that has reached the server, on any connection, is waiting for its matches. That includes searches that are still to be read. It stops at three places:
+- A search that arrives during a turn of work is noticed a turn or two later. A turn is about a millisecond.
+- A search hasn't arrived until the last byte of its line has.
+- A client whose unread replies have filled its connection starts no more calls until it reads them, and nobody waits for those.
+
+## What's proved
+Homes:
+- No property number belongs to two homes, and each home has exactly the adverts with its number.
+- The filters find a home exactly when one of its adverts is within every limit.
+- An area has every edge of its outline. A home is within some distance of it exactly when the outline goes round the home, or some spot on an edge is that near. "Goes round" is a count of the edges that pass to the east, and it's only tested that this agrees with trigonometry.
+
+Answers:
+- The total is the number of homes that the filters find.
+- A page has the first of those homes after `after`, by price and then property number, and is full if there are enough. No home is on it twice, and each is shown by its cheapest advert that matches.
+- The counts have every menu, with every choice in the code's lists. Each is the number of homes that the filters find with that choice, in the same listings.
+- A suggestion leaves every essential filter as it was. It finds the number of homes that it says, which is more than before, and no smaller change to that limit finds another home. Each limit that could help and isn't essential gets one.
+
+Calls:
+- A call's stages come once each and in order, and suggestions are its last stage exactly when fewer than five homes match.
+- The replies that are queued for a call are its stages in order, then one end, and nothing after that. A call is never closed without its end, unless its client has gone.
+- A turn works on no counts while an open call lacks its matches, and on no suggestions while one lacks its matches or counts. It works on neither while a connection has reported unread input.
+- The check of deadlines ends every call that's overdue, and keeps the rest.
+- The schedule refuses a call only if its id is in use or 4,096 are open.
+
+The server's own code has no overflow or bad index, apart from counters that would have to pass 2^56. Three checks at run time assume that a connected client has an outbox.
+
+## What's only tested
+The proofs begin at parsed adverts and a call's filters, and end at a client's queue of replies. They don't say that anything happens in time, or at all. So these rest on tests:
+- Reading the file, reloads, and which of a home's equally cheap adverts is shown.
+- Turning a line into a search, with its defaults and limits, and an answer into a line. That the menus' values are the ones above, and that no limit gets two suggestions.
+- That a connection reports its unread input, and stops doing so when it has to wait for its client.
+- That queued replies are written once, to the right client.
+- That calls make progress, how long a turn lasts, the order within a stage, and that a deadline ends a call on time. These are tested on a fake clock, and the times on the built server too.
+- That a cancel ends the call that it names, a connection's timeouts, the limit on connections, and shutdown.
 
 ## Speed
 Each stage scans every home, and all searching is on one core. With 250,000 homes, we measured about 6 ms for a typical search's matches, 20 ms for its counts and 12 ms for its suggestions. A 256-corner area over the whole map took 120 ms and 700 ms for the first two. A million homes take four to five times as long and 200 MB, or 1 GB while the file is being read.

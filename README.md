@@ -93,3 +93,5 @@ The proofs begin at parsed adverts and a call's filters, and end at a client's q
 
 ## Speed
 Each stage scans every home, and all searching is on one core. With 250,000 homes, we measured about 6 ms for a typical search's matches, 20 ms for its counts and 12 ms for its suggestions. A 256-corner area over the whole map took 120 ms and 700 ms for the first two. A million homes take four to five times as long and 200 MB, or 1 GB while the file is being read.
+
+Behind other people's counts of 256-corner areas, on 100,000 homes, a newcomer's matches came in 3 to 7 ms, and its `end` reached it 3 to 9 ms after its deadline.

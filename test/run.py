@@ -188,6 +188,20 @@ def test_a_call_never_mixes_two_markets(server, adverts):
     assert total == (HOMES + 1) // 2
 
 
+def test_a_file_too_large_for_memory_is_refused(server, adverts):
+    client = Client()
+    before = client.ask([{}])
+    publish(dict(advert, address="x" * 300) for advert in adverts)
+    server.send_signal(signal.SIGHUP)
+    assert any(b"reload: failed" in line for line in server.stderr)
+    assert client.ask([{}]) == before
+
+    publish(adverts[:1])
+    server.send_signal(signal.SIGHUP)
+    assert any(b"reload: done" in line for line in server.stderr)
+    assert client.ask([{}])[0]["total"] == 1
+
+
 def test_a_shutdown_finishes_open_calls(server):
     client = Client()
     client.send([dict(max_price=0)] * 20)
@@ -198,11 +212,14 @@ def test_a_shutdown_finishes_open_calls(server):
 
 
 @contextlib.contextmanager
-def serving(adverts, **environment):
+def serving(adverts, log=None, **environment):
     publish(adverts)
     options = ["--listen", f"127.0.0.1:{PORT}", "--listings", "listings.jsonl"]
     server = subprocess.Popen(
-        [os.environ["PROGRAM"], *options], stdout=subprocess.PIPE, env={**os.environ, **environment}
+        [os.environ["PROGRAM"], *options],
+        stdout=subprocess.PIPE,
+        stderr=log,
+        env={**os.environ, **environment},
     )
     try:
         assert server.stdout.readline().startswith(b"listening")
@@ -222,6 +239,9 @@ def main():
         test_a_client_that_never_reads_holds_nobody_up()
     with serving(adverts[:6], STET_MEMORY=str(512 << 20)):  # room for about eight connections
         test_a_connection_too_many_is_told_so()
+    for megabytes in [32, 96]:  # too few to read the file, and too few to parse it
+        with serving(adverts[:6], subprocess.PIPE, STET_MEMORY=f"{megabytes}M") as server:
+            test_a_file_too_large_for_memory_is_refused(server, adverts)
     with serving(adverts[:6000]):
         test_all_matches_come_first([dict(area=circle(256, SIDE // 4), max_price=1)] * 2)
 

@@ -22,7 +22,7 @@ There's no sign-in or TLS, so listen where only the website can connect.
 ## Listings
 The file has one advert on each line, as in example/listings.jsonl. Adverts with the same `property` number are one home, which matches if any one of them does. Numbers are whole, and `x` and `y` are metres on a flat map grid, within 20,000,000 of 0. `agent` may take 100 bytes, and the optional `address` 300.
 
-To change the listings, rename a new file over the old one. The server looks every five seconds, and on SIGHUP. A file with a bad line is refused and logged, and the old listings stay. A call uses the listings that it began with for all of its stages.
+To change the listings, rename a new file over the old one. The server looks every five seconds, and on SIGHUP. A file that has a bad line, or that doesn't fit in memory beside the old listings, is refused and logged, and the old listings stay. A call uses the listings that it began with for all of its stages.
 
 ## Protocol
 Each message is a line of JSON. Send requests without waiting, and match replies to them by `id`, a whole number from 0 to 2^53 - 1 that none of the connection's open calls has.

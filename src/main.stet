@@ -35,11 +35,18 @@ fn load(file: cli.File) -> Frozen<Listings> fails io.Error | error.Error {
   loaded else fail config.exit_error(1, "{file}: reading was interrupted")
 }
 
+// A file that doesn't fit in memory stops only this task, and is refused like any other bad one.
+fn reload(file: cli.File) -> Frozen<Listings> fails io.Error | error.Error {
+  tasks.isolated(() => load(file)) catch tasks.StopReport(report) {
+    fail config.exit_error(1, "{file}: {report}")
+  }
+}
+
 fn follow_listings(file: cli.File) {
   settings.on_reload(
     [file.path()],
     reload_interval,
-    _ => load(file),
+    _ => reload(file),
     loaded => Hub.replace_listings(loaded),
   )
 }

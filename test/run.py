@@ -202,6 +202,17 @@ def test_a_file_too_large_for_memory_is_refused(server, adverts):
     assert client.ask([{}])[0]["total"] == 1
 
 
+def test_a_hangup_during_the_first_read_is_harmless(adverts):
+    os.remove("listings.jsonl")
+    os.mkfifo("listings.jsonl")  # The server is still reading this until we close it.
+    with running() as server:
+        with open("listings.jsonl", "w") as pipe:
+            server.send_signal(signal.SIGHUP)
+            pipe.write(json.dumps(adverts[0]))
+        assert server.stdout.readline().startswith(b"listening")
+        assert Client().ask([{}])[0]["total"] == 1
+
+
 def test_a_shutdown_finishes_open_calls(server):
     client = Client()
     client.send([dict(max_price=0)] * 20)
@@ -212,8 +223,7 @@ def test_a_shutdown_finishes_open_calls(server):
 
 
 @contextlib.contextmanager
-def serving(adverts, log=None, **environment):
-    publish(adverts)
+def running(log=None, **environment):
     options = ["--listen", f"127.0.0.1:{PORT}", "--listings", "listings.jsonl"]
     server = subprocess.Popen(
         [os.environ["PROGRAM"], *options],
@@ -222,11 +232,18 @@ def serving(adverts, log=None, **environment):
         env={**os.environ, **environment},
     )
     try:
-        assert server.stdout.readline().startswith(b"listening")
         yield server
     finally:
         server.kill()
         server.wait()
+
+
+@contextlib.contextmanager
+def serving(adverts, log=None, **environment):
+    publish(adverts)
+    with running(log, **environment) as server:
+        assert server.stdout.readline().startswith(b"listening")
+        yield server
 
 
 def main():
@@ -242,6 +259,7 @@ def main():
     for megabytes in [32, 96]:  # too few to read the file, and too few to parse it
         with serving(adverts[:6], subprocess.PIPE, STET_MEMORY=f"{megabytes}M") as server:
             test_a_file_too_large_for_memory_is_refused(server, adverts)
+    test_a_hangup_during_the_first_read_is_harmless(adverts)
     with serving(adverts[:6000]):
         test_all_matches_come_first([dict(area=circle(256, SIDE // 4), max_price=1)] * 2)
 

@@ -54,6 +54,7 @@ fn follow_listings(file: cli.File) {
 // The exit code is 2 for a bad option, and 1 for any other failure.
 fn main() {
   Options { listen: address, listings: file } = cli.read<Options>("home-search")
+  _ = Reload.wait(-1)  // This doesn't wait. Until it's called, SIGHUP ends the process.
   with Hub = hub.State(load(file)) {
     has_listened = listener.serve(
       address.host,

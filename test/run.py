@@ -8,6 +8,7 @@ import json
 import math
 import os
 import random
+import select
 import signal
 import socket
 import subprocess
@@ -222,6 +223,26 @@ def test_a_shutdown_finishes_open_calls(server):
     assert server.wait(20) == 0
 
 
+def test_a_shutdown_cuts_no_call_short(server):
+    """Clients that are still waiting for their counts complete the line of a second search."""
+    search = dict(area=circle(256, SIDE), deadline_ms=10_000)
+    clients = [Client() for _ in range(60)]
+    for client in clients:
+        client.send([search])
+        client.socket.sendall(json.dumps(dict(search, type="search", id=1)).encode())
+    firsts = [client.lines.readline() for client in clients]
+    server.terminate()
+    time.sleep(3)
+    for client in clients:
+        if not select.select([client.socket], [], [], 0)[0]:
+            client.socket.sendall(b"\n")
+    for client, first in zip(clients, firsts):
+        replies = [json.loads(line) for line in [first, *client.lines]]
+        ended = sorted(reply["id"] for reply in replies if reply["type"] == "end")
+        assert ended == sorted({reply["id"] for reply in replies})
+    assert server.wait(20) == 0
+
+
 @contextlib.contextmanager
 def running(log=None, **environment):
     options = ["--listen", f"127.0.0.1:{PORT}", "--listings", "listings.jsonl"]
@@ -271,6 +292,8 @@ def main():
         test_the_largest_overload_ends_on_time()
         test_a_call_never_mixes_two_markets(server, adverts)
         test_a_shutdown_finishes_open_calls(server)
+    with serving(adverts, STET_MEMORY="8G") as server:  # room for all of its connections
+        test_a_shutdown_cuts_no_call_short(server)
 
 
 main()

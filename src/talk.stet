@@ -20,6 +20,9 @@ pub const options: listener.Options = listener.Options {
 }
 
 pub fn handle_connection(edit connection: Connection) fails EndReason {
+  // `shutdown_timeout` allows for the longest call, so long as it began before the shutdown did.
+  claim before Hub.submit(_, _) { last listener.is_draining returned false }
+
   client = Hub.join()
   var is_line_too_long = false
   loop {

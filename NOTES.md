@@ -32,4 +32,4 @@ SPEC.md is a short brief. These are the answers that the program gives for now.
 - A client that closes its sending side still gets its replies.
 - A connection may be silent for a minute before its first request, and for any time after that. It's dropped if it stalls for a minute within a line, or in reading its replies.
 - When there's no room for another connection, it gets `busy` with no `id`.
-- On SIGTERM the open calls run to their ends, and then connections close. A request that hadn't been read gets no reply.
+- On SIGTERM the open calls run to their ends, and then connections close. A request that hadn't been read by then gets no reply.

@@ -33,15 +33,15 @@ pub fn handle_connection(edit connection: Connection) fails EndReason {
 
     // A client that has closed its sending side may still be waiting for its answers.
     wait_for_input_or_reply(edit connection, client) catch :closed { break }
+
+    // Once a shutdown begins, the open calls run to their ends, and no more are read.
+    if listener.is_draining() { break }
     lines = take_lines(edit connection, edit is_line_too_long)
 
     // Nothing may wait between these, or the worker could go on to the counts of half a burst.
     Hub.submit(client.id, lines)
     Hub.set_has_unread_input(client.id, has_unread_input(connection))
     if lines.last() is some(line) and is_foreign(line) { break }
-
-    // Once a shutdown begins, the open calls run to their ends, and no more are read.
-    if listener.is_draining() { break }
 
     // The website keeps its connection through a quiet night. TCP keepalive drops a dead one.
     if not lines.is_empty() { connection.idle_timeout = forever }

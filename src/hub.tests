@@ -121,3 +121,13 @@ test "a turn of any stage lasts about a millisecond"
   // Each of the 60 slices was followed by a look at the clock.
   expect Clock.elapsed >= 60 * 250us
 }
+
+// These homes are few, but their adverts are as much work as `dear_market(117)`.
+test "a deadline cuts into a stage however many agents advertise each home" {
+  adverts = List.filled_by(300 * 100, i => advert(i % 300, 200))
+  with Clock = WorkClock {}, Hub = State(Frozen.of(Listings(adverts))) {
+    client = Hub.join()
+    Hub.submit(client.id, [:request(:search(SearchRequest { id: 1, deadline_ms: 20 }))])
+    expect next_replies(client).0 == [protocol.end(1, :deadline)]
+  }
+}

@@ -61,6 +61,11 @@ pub fn Call.advance(edit self, slice_size: Size) -> Answer? {
   claim identical(@listings, old @listings) and identical(@search, old @search)
   claim if result is some(answer) { is_right(answer, @listings.homes, @search) }
 
+  // Nothing can interrupt a slice, and its work goes by its adverts.
+  claim before scan(_, homes, start, _) {
+    homes.size - start <= 1 or adverts_in(homes[start..]) <= slice_size
+  }
+
   // The stages come once each, in order, and suggestions follow exactly when little matches.
   claim match result {
     none =>
@@ -95,6 +100,8 @@ pub fn Call.advance(edit self, slice_size: Size) -> Answer? {
     :finished => none
   }
 }
+
+spec fn adverts_in(homes: [Home]) -> Int { homes.sum(home => home.adverts.size) }
 
 // Takes in the homes from `start` on.
 fn scan(edit work: Work, homes: [Home], start: Size, search: Search) {

@@ -21,7 +21,7 @@ SPEC.md is a short brief. These are the answers that the program gives for now.
 
 ## Other rules
 - Within a stage the oldest call goes first, but one that has used half its time lets fresher calls pass. A call that has begun a stage gives way only to an earlier stage.
-- Work goes in turns of about a millisecond, so a deadline or a new search may be noticed a turn or two later. A stage that's completed in that turn is still sent.
+- Work goes in turns of about a millisecond, so a deadline or a new search may be noticed a turn or two later. A stage that's completed in that turn is still sent. A turn never splits a home, so one with thousands of adverts makes it longer.
 - Counts and suggestions wait while any connection has input to read, even if it turns out not to be a search. README.md says where rule 6 stops.
 - A minimum above its maximum isn't an error. It finds nothing, and gets suggestions.
 - An area includes its outline, and wherever the outline overlaps itself going the same way round. Distances are rounded up to a metre.

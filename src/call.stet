@@ -56,7 +56,7 @@ pub fn Call.stage(self) -> Stage {
   }
 }
 
-// Scans up to `slice_size` more homes, and returns the stage's answer if that completes it.
+// Scans a slice of the homes, and returns the stage's answer if that completes it.
 pub fn Call.advance(edit self, slice_size: Size) -> Answer? {
   claim identical(@listings, old @listings) and identical(@search, old @search)
   claim if result is some(answer) { is_right(answer, @listings.homes, @search) }
@@ -68,8 +68,7 @@ pub fn Call.advance(edit self, slice_size: Size) -> Answer? {
 
   // The stages come once each, in order, and suggestions follow exactly when little matches.
   claim match result {
-    none =>
-      @stage() == old @stage() and (@stage() is :finished or @scanned == old @scanned + slice_size)
+    none => @stage() == old @stage() and (@stage() is :finished or @scanned > old @scanned)
     some(:matches(_)) => old @stage() is :matches and @stage() is :counts
     some(:counts(_)) => old @stage() is :counts
       and @stage()
@@ -77,7 +76,7 @@ pub fn Call.advance(edit self, slice_size: Size) -> Answer? {
     some(:suggestions(_)) => old @stage() is :suggestions and @stage() is :finished
   }
 
-  end = min(@scanned + slice_size, @listings.homes.size)
+  end = @scanned + homes_in_slice(@listings.homes[@scanned..], slice_size)
   scan(edit @work, @listings.homes[..end], @scanned, @search)
   @scanned = end
   if end < @listings.homes.size { return none }
@@ -99,6 +98,22 @@ pub fn Call.advance(edit self, slice_size: Size) -> Answer? {
     :suggestions(misses) => Answer.suggestions(suggestions.conclude(misses))
     :finished => none
   }
+}
+
+// How many of the first homes have at most `slice_size` adverts between them. A home is never
+// split, so one that has more is a slice by itself.
+fn homes_in_slice(homes: [Home], slice_size: Size) -> Size {
+  claim min(1, homes.size) <= result <= homes.size
+  claim result <= 1 or adverts_in(homes[..result]) <= slice_size
+  claim result == homes.size or adverts_in(homes[..result + 1]) > slice_size
+
+  var adverts = 0
+  for index, home in homes {
+    adverts += home.adverts.size
+    if adverts > slice_size { return max(index, 1) }
+  }
+
+  homes.size
 }
 
 spec fn adverts_in(homes: [Home]) -> Int { homes.sum(home => home.adverts.size) }

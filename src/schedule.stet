@@ -2,7 +2,7 @@
 import ./call { Answer, Call, Stage, finds_few, is_right }
 
 const max_open_calls = 4_096
-const slice_size = 256  // homes
+const slice_size = 256  // adverts
 
 // Each client picks the ids of its own calls.
 pub type CallId = Int where 0 <= it < 1 << 53

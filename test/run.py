@@ -130,6 +130,20 @@ def test_a_connection_too_many_is_told_so():
     assert endings(clients[0].ask([{}])) == ["complete"]
 
 
+def test_late_readers_all_get_their_replies(search):
+    """Every connection that's let in asks for a schedule's worth of replies before it reads any."""
+    probe, clients = Client(), []
+    while (client := Client()).ask([{}])[0]["type"] != "refused":
+        clients.append(client)
+    assert clients
+    for client in clients:
+        client.send([search] * (MAX_OPEN_CALLS - 1))
+        while endings(probe.ask([dict(max_price=0)])) != ["complete"]:
+            pass  # Its last stage waits for the client's calls.
+    for client in clients:
+        assert set(endings(client.receive(MAX_OPEN_CALLS - 1))) <= {"complete", "deadline"}
+
+
 def check_times_behind_a_crowd():
     """A busy machine can delay any one call, so only the quickest of several has to be prompt."""
     client, to_matches, to_end = Client(), [], []
@@ -277,6 +291,9 @@ def main():
         test_a_client_that_never_reads_holds_nobody_up()
     with serving(adverts[:6], STET_MEMORY=str(512 << 20)):  # room for about eight connections
         test_a_connection_too_many_is_told_so()
+    wordy = [dict(advert, agent="x" * 100, address="x" * 300) for advert in adverts[:20_000]]
+    with serving(wordy, STET_MEMORY="256M"):
+        test_late_readers_all_get_their_replies(dict(page_size=50))
     for megabytes in [32, 96]:  # too few to read the file, and too few to parse it
         with serving(adverts[:6], subprocess.PIPE, STET_MEMORY=f"{megabytes}M") as server:
             test_a_file_too_large_for_memory_is_refused(server, adverts)

@@ -130,18 +130,22 @@ def test_a_connection_too_many_is_told_so():
     assert endings(clients[0].ask([{}])) == ["complete"]
 
 
-def test_late_readers_all_get_their_replies(search):
-    """Every connection that's let in asks for a schedule's worth of replies before it reads any."""
+def test_late_readers_all_get_their_replies():
+    """Every connection that's let in holds all that it can: a schedule's worth of full pages that
+    differ from each other, and behind those, as much input as the server will take."""
+    rng, calls = random.Random(2), MAX_OPEN_CALLS - 1
     probe, clients = Client(), []
     while (client := Client()).ask([{}])[0]["type"] != "refused":
         clients.append(client)
     assert clients
     for client in clients:
-        client.send([search] * (MAX_OPEN_CALLS - 1))
+        starts = [dict(price=rng.randrange(1_400_000), property=0) for _ in range(calls)]
+        client.send(dict(page_size=50, after=after) for after in starts)
         while endings(probe.ask([dict(max_price=0)])) != ["complete"]:
             pass  # Its last stage waits for the client's calls.
+        client.socket.sendall((b'{"type":"cancel","id":9999}'.ljust(1023) + b"\n") * 3500)
     for client in clients:
-        assert set(endings(client.receive(MAX_OPEN_CALLS - 1))) <= {"complete", "deadline"}
+        assert set(endings(client.receive(calls))) <= {"complete", "deadline"}
 
 
 def check_times_behind_a_crowd():
@@ -293,7 +297,7 @@ def main():
         test_a_connection_too_many_is_told_so()
     wordy = [dict(advert, agent="x" * 100, address="x" * 300) for advert in adverts[:20_000]]
     with serving(wordy, STET_MEMORY="256M"):
-        test_late_readers_all_get_their_replies(dict(page_size=50))
+        test_late_readers_all_get_their_replies()
     for megabytes in [32, 96]:  # too few to read the file, and too few to parse it
         with serving(adverts[:6], subprocess.PIPE, STET_MEMORY=f"{megabytes}M") as server:
             test_a_file_too_large_for_memory_is_refused(server, adverts)

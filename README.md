@@ -17,7 +17,7 @@ The replies, with the counts shortened:
     {"type":"suggestions","id":1,"suggestions":[{"limit":"max_price","value":312500,"homes":2},{"limit":"within","value":350,"homes":2}]}
     {"type":"end","id":1,"reason":"complete"}
 
-There's no sign-in or TLS, so listen where only the website can connect.
+There's no sign-in or TLS, so listen where only the website can connect. The server takes one connection for each 320 MB of its memory limit (`STET_MEMORY`, or else the container's or the machine's), and always at least one.
 
 ## Listings
 The file has one advert on each line, as in example/listings.jsonl. Adverts with the same `property` number are one home, which matches if any one of them does. Numbers are whole, and `x` and `y` are metres on a flat map grid, within 20,000,000 of 0. `agent` may take 100 bytes, and the optional `address` 300.

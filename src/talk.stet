@@ -12,9 +12,13 @@ const replies_per_write = 32
 // A client may send this much before it reads anything, without both sides waiting for the other.
 const max_unread_input = 4 << 20
 
+// The replies to one call take up to 27 KB, nearly all for a page of 50 of the longest adverts. A
+// late reader can be owed those of a full schedule and one more batch, and have unread input too.
+const memory_per_connection = 160 << 20
+
 pub const options: listener.Options = listener.Options {
   files_per_connection: 0,
-  memory_per_connection: 32 << 20,  // unread input, and the replies to a full schedule
+  memory_per_connection,
   read_timeout: 60s,
   shutdown_timeout: Duration.from_ms(protocol.max_deadline_ms) + 2s,
 }

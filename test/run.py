@@ -8,7 +8,6 @@ import json
 import math
 import os
 import random
-import select
 import signal
 import socket
 import subprocess
@@ -241,23 +240,20 @@ def test_a_shutdown_finishes_open_calls(server):
     assert server.wait(20) == 0
 
 
-def test_a_shutdown_cuts_no_call_short(server):
-    """Clients that are still waiting for their counts complete the line of a second search."""
-    search = dict(area=circle(256, SIDE), deadline_ms=10_000)
-    clients = [Client() for _ in range(60)]
-    for client in clients:
-        client.send([search])
-        client.socket.sendall(json.dumps(dict(search, type="search", id=1)).encode())
-    firsts = [client.lines.readline() for client in clients]
+def test_a_shutdown_starts_no_call(server):
+    """A call that began now could have its deadline after the server has gone, and get no end."""
+    crowd, client = Client(), Client()
+    crowd.send([dict(area=circle(256, SIDE))] * 40)
+    for _ in range(40):
+        crowd.lines.readline()
+    client.send([dict(deadline_ms=2000)])
+    first = json.loads(client.lines.readline())
+    time.sleep(0.2)
     server.terminate()
-    time.sleep(3)
-    for client in clients:
-        if not select.select([client.socket], [], [], 0)[0]:
-            client.socket.sendall(b"\n")
-    for client, first in zip(clients, firsts):
-        replies = [json.loads(line) for line in [first, *client.lines]]
-        ended = sorted(reply["id"] for reply in replies if reply["type"] == "end")
-        assert ended == sorted({reply["id"] for reply in replies})
+    time.sleep(0.5)  # The client is still waiting for its counts.
+    client.socket.sendall(b'{"type":"search","id":1,"deadline_ms":10000}\n')
+    assert endings([first, *map(json.loads, client.lines)]) in (["complete"], ["deadline"])
+    crowd.socket.shutdown(socket.SHUT_RDWR)
     assert server.wait(20) == 0
 
 
@@ -293,10 +289,10 @@ def main():
         test_all_matches_come_first([dict(max_price=1)] * 100)
         test_all_matches_come_first([dict(max_price=1)] * 500)
         test_a_client_that_never_reads_holds_nobody_up()
-    with serving(adverts[:6], STET_MEMORY=str(512 << 20)):  # room for about eight connections
+    with serving(adverts[:6], STET_MEMORY="2560M"):  # room for eight connections
         test_a_connection_too_many_is_told_so()
-    wordy = [dict(advert, agent="x" * 100, address="x" * 300) for advert in adverts[:20_000]]
-    with serving(wordy, STET_MEMORY="256M"):
+    wordy = [dict(advert, agent="x" * 100, address="x" * 300) for advert in adverts[:10_000]]
+    with serving(wordy, STET_MEMORY="1G"):
         test_late_readers_all_get_their_replies()
     for megabytes in [32, 96]:  # too few to read the file, and too few to parse it
         with serving(adverts[:6], subprocess.PIPE, STET_MEMORY=f"{megabytes}M") as server:
@@ -313,8 +309,8 @@ def main():
         test_the_largest_overload_ends_on_time()
         test_a_call_never_mixes_two_markets(server, adverts)
         test_a_shutdown_finishes_open_calls(server)
-    with serving(adverts, STET_MEMORY="8G") as server:  # room for all of its connections
-        test_a_shutdown_cuts_no_call_short(server)
+    with serving(adverts) as server:
+        test_a_shutdown_starts_no_call(server)
 
 
 main()

@@ -90,6 +90,11 @@ pub fn State.submit(edit self, client: Int, lines: [Incoming]) {
 
 // Unread input may be a search that's waiting for its matches, so it holds up the later stages.
 pub fn State.set_has_unread_input(edit self, client: Int, has_unread_input: Bool) {
+  claim every other: Int {
+    @clients_to_read.has(other)
+      == if other == client { has_unread_input } else { (old @clients_to_read).has(other) }
+  }
+
   if has_unread_input {
     @clients_to_read.add(client)
   } else if @clients_to_read.swap_remove(client) {
@@ -148,7 +153,8 @@ pub fn State.is_held(self) -> Bool {
 pub fn State.take_turn(edit self) {
   // The schedule puts matches first, so no later stage is worked on while input is unread.
   claim before Schedule.take_turn(open, _, _) {
-    (old @clients_to_read).is_empty() or open.owes_matches()
+    (old @clients_to_read).is_empty()
+      or any ticket: Ticket { open.stage_of(ticket) == Stage.matches }
   }
 
   now = Clock.monotonic()

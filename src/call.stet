@@ -43,6 +43,7 @@ pub type Call {
 
 pub fn Call.new(take listings: Frozen<Listings>, take search: Search) -> Call {
   claim result.stage() is :matches
+  claim identical(result.listings, listings) and identical(result.search, search)
 
   Call { listings, search }
 }

@@ -103,6 +103,12 @@ pub fn State.set_has_unread_input(edit self, client: Int, has_unread_input: Bool
 }
 
 fn State.start(edit self, client: Int, request: protocol.SearchRequest) {
+  claim before Schedule.admit(_, ticket, admitted, _, _) {
+    ticket == Ticket { client, id: request.id }
+      and request.asks_for(admitted.search)
+      and identical(admitted.listings, old @listings)
+  }
+
   call = Call(@listings, request.search())
   time = Duration.from_ms(request.deadline_ms)
   @schedule.admit(

@@ -32,11 +32,22 @@ pub data SearchRequest {
   deadline_ms: DeadlineMs = 1_000,
 }
 
+// The search has every filter of the request, and the same ones are essential.
+pub spec fn SearchRequest.asks_for(self, search: Search) -> Bool {
+  filters = search.filters
+  (filters.min_price, filters.max_price) == (@min_price, @max_price)
+    and (filters.min_bedrooms, filters.max_bedrooms) == (@min_bedrooms, @max_bedrooms)
+    and filters.within == @within
+    and search.essential == @essential
+    and (search.paging.size, search.paging.after) == (@page_size, @after)
+    and match @area {
+      some(outline) => filters.area is some(area) and area.follows(outline)
+      none => filters.area is none
+    }
+}
+
 pub fn SearchRequest.search(self) -> Search {
-  claim match @area {
-    some(outline) => result.filters.area is some(area) and area.follows(outline)
-    none => result.filters.area is none
-  }
+  claim @asks_for(result)
 
   filters = Filters {
     min_price: @min_price,

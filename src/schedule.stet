@@ -26,6 +26,16 @@ pub spec fn Schedule.stage_of(self, ticket: Ticket) -> Stage? {
   @open[try @open.find_where(open => open.ticket == ticket)].call.stage()
 }
 
+// Whether this call is open here too, with the same search, listings and deadline.
+spec fn Schedule.has_same(self, other: OpenCall) -> Bool {
+  any open in @open {
+    open.ticket == other.ticket
+      and open.deadline == other.deadline
+      and identical(open.call.search, other.call.search)
+      and identical(open.call.listings, other.call.listings)
+  }
+}
+
 pub spec fn Schedule.is_full(self) -> Bool { @open.size >= 4_096 }
 
 pub fn Schedule.new() -> Schedule {
@@ -51,7 +61,13 @@ pub fn Schedule.admit(
   }
 
   claim if succeeds {
-    any open in @open { open.ticket == ticket and open.deadline == now + time }
+    any open in @open {
+      open.ticket == ticket and identical(open.call, call) and open.deadline == now + time
+    }
+  }
+
+  claim every open in @open {
+    (succeeds and open.ticket == ticket) or (old self).has_same(open)
   }
 
   if @open.any(open => open.ticket == ticket) { fail Rejection.duplicate_id }
@@ -77,6 +93,7 @@ pub fn Schedule.has_calls_of(self, client: Int) -> Bool {
 
 // Returns false if there's no such open call.
 pub fn Schedule.cancel(edit self, ticket: Ticket) -> Bool {
+  claim every open in @open { (old self).has_same(open) }
   claim result == ((old self).stage_of(ticket) is not none)
   claim every other: Ticket {
     @stage_of(other) == if other == ticket { none } else { (old self).stage_of(other) }
@@ -88,6 +105,7 @@ pub fn Schedule.cancel(edit self, ticket: Ticket) -> Bool {
 }
 
 pub fn Schedule.drop_calls_of(edit self, client: Int) {
+  claim every open in @open { (old self).has_same(open) }
   claim every ticket: Ticket {
     @stage_of(ticket) == if ticket.client == client { none } else { (old self).stage_of(ticket) }
   }
@@ -97,7 +115,7 @@ pub fn Schedule.drop_calls_of(edit self, client: Int) {
 
 // Ends the calls whose time is up, and returns them. Their unfinished stages are thrown away.
 pub fn Schedule.end_overdue(edit self, now: MonotonicTime) -> List<Ticket> {
-  claim every open in @open { now < open.deadline }
+  claim every open in @open { now < open.deadline and (old self).has_same(open) }
   claim every open in old @open {
     if now < open.deadline {
       any kept in @open { identical(kept, open) }
@@ -126,6 +144,8 @@ pub data Completed { ticket: Ticket, answer: Answer, is_last: Bool }
 // Gives one call a turn, which lasts for a slice and then for as long as `has_time` says, but never
 // past the end of a stage.
 pub fn Schedule.take_turn(edit self, now: MonotonicTime, has_time: fn() -> Bool) -> Completed? {
+  claim every open in @open { (old self).has_same(open) }
+
   // Nobody gets counts or suggestions while anybody is waiting for matches.
   claim if result is some(completed) and completed.answer is not :matches(_) {
     every open in old @open { open.call.stage() is not :matches }

@@ -163,6 +163,16 @@ pub fn State.take_turn(edit self) {
       or any ticket: Ticket { open.stage_of(ticket) == Stage.matches }
   }
 
+  // A stage's answer goes to its own client, just as it was worked out.
+  claim before send(_, receiver, reply) {
+    reply is :end(_)
+      or any Schedule.take_turn returned turn {
+        turn is some(done)
+          and receiver == done.ticket.client
+          and reply.answer_to(done.ticket.id) == done.answer
+      }
+  }
+
   now = Clock.monotonic()
   @end_overdue(now)
   if @is_held() { return }
@@ -189,6 +199,7 @@ fn State.end_overdue(edit self, now: MonotonicTime) {
 
 fn send(edit outboxes: Map<Int, Outbox>, client: Int, take reply: Reply) {
   proved require if outboxes.get(client) is some(outbox) { is_awaited(reply, outbox.awaited) }
+  claim before Outbox.add(_, added) { added == reply }
 
   edit outbox = outboxes.get(client) else panic("a client has an outbox until it leaves")
   outbox.add(reply)

@@ -5,7 +5,7 @@ import ./call { Answer, Search }
 import ./counts { Menu }
 import ./filters { Filter, Filters }
 import ./listings { Advert, Amount }
-import ./matches { PageSize, Paging, Position }
+import ./matches { Matches, PageSize, Paging, Position }
 import ./schedule { CallId }
 import ./suggestions { Suggestion }
 
@@ -70,9 +70,19 @@ pub type Reply =
 
 Reply is Json { tag = :member("type") }
 
-pub data MatchesReply { id: CallId, total: Int, homes: List<Advert> }
+pub data MatchesReply { id: CallId, total: Size, homes: List<Advert> }
 pub data CountsReply { id: CallId, menus: List<Menu> }
 pub data SuggestionsReply { id: CallId, suggestions: List<Suggestion> }
+
+// The answer that a reply gives to this call, if it gives one.
+pub spec fn Reply.answer_to(self, id: CallId) -> Answer? {
+  match self {
+    :matches(it) if it.id == id => Answer.matches(Matches { total: it.total, page: it.homes })
+    :counts(it) if it.id == id => Answer.counts(it.menus)
+    :suggestions(it) if it.id == id => Answer.suggestions(it.suggestions)
+    else => none
+  }
+}
 
 pub fn reply_with(id: CallId, take answer: Answer) -> Reply {
   match take answer {

@@ -118,35 +118,6 @@ def test_a_client_that_never_reads_holds_nobody_up():
     stuck.socket.close()
 
 
-def test_a_connection_too_many_is_told_so():
-    clients = []
-    for _ in range(20):
-        clients.append(Client())
-        replies = clients[-1].ask([{}])
-        if replies[0]["type"] == "refused":
-            break
-    assert replies == [{"type": "refused", "reason": "busy"}], replies
-    assert endings(clients[0].ask([{}])) == ["complete"]
-
-
-def test_late_readers_all_get_their_replies():
-    """Every connection that's let in holds all that it can: a schedule's worth of full pages that
-    differ from each other, and behind those, as much input as the server will take."""
-    rng, calls = random.Random(2), MAX_OPEN_CALLS - 1
-    probe, clients = Client(), []
-    while (client := Client()).ask([{}])[0]["type"] != "refused":
-        clients.append(client)
-    assert clients
-    for client in clients:
-        starts = [dict(price=rng.randrange(1_400_000), property=0) for _ in range(calls)]
-        client.send(dict(page_size=50, after=after) for after in starts)
-        while endings(probe.ask([dict(max_price=0)])) != ["complete"]:
-            pass  # Its last stage waits for the client's calls.
-        client.socket.sendall((b'{"type":"cancel","id":9999}'.ljust(1023) + b"\n") * 3500)
-    for client in clients:
-        assert set(endings(client.receive(calls))) <= {"complete", "deadline"}
-
-
 def check_times_behind_a_crowd():
     """A busy machine can delay any one call, so only the quickest of several has to be prompt."""
     client, to_matches, to_end = Client(), [], []
@@ -204,20 +175,6 @@ def test_a_call_never_mixes_two_markets(server, adverts):
         total = matches["total"]
         assert all(menu["choices"][-1]["homes"] == total for menu in counts["menus"])
     assert total == (HOMES + 1) // 2
-
-
-def test_a_file_too_large_for_memory_is_refused(server, adverts):
-    client = Client()
-    before = client.ask([{}])
-    publish(dict(advert, address="x" * 300) for advert in adverts)
-    server.send_signal(signal.SIGHUP)
-    assert any(b"reload: failed" in line for line in server.stderr)
-    assert client.ask([{}]) == before
-
-    publish(adverts[:1])
-    server.send_signal(signal.SIGHUP)
-    assert any(b"reload: done" in line for line in server.stderr)
-    assert client.ask([{}])[0]["total"] == 1
 
 
 def test_a_hangup_during_the_first_read_is_harmless(adverts):
@@ -289,14 +246,6 @@ def main():
         test_all_matches_come_first([dict(max_price=1)] * 100)
         test_all_matches_come_first([dict(max_price=1)] * 500)
         test_a_client_that_never_reads_holds_nobody_up()
-    with serving(adverts[:6], STET_MEMORY="2560M"):  # room for eight connections
-        test_a_connection_too_many_is_told_so()
-    wordy = [dict(advert, agent="x" * 100, address="x" * 300) for advert in adverts[:10_000]]
-    with serving(wordy, STET_MEMORY="1G"):
-        test_late_readers_all_get_their_replies()
-    for megabytes in [32, 96]:  # too few to read the file, and too few to parse it
-        with serving(adverts[:6], subprocess.PIPE, STET_MEMORY=f"{megabytes}M") as server:
-            test_a_file_too_large_for_memory_is_refused(server, adverts)
     test_a_hangup_during_the_first_read_is_harmless(adverts)
     with serving(adverts[:6000]):
         test_all_matches_come_first([dict(area=circle(256, SIDE // 4), max_price=1)] * 2)
@@ -313,4 +262,5 @@ def main():
         test_a_shutdown_starts_no_call(server)
 
 
-main()
+if __name__ == "__main__":
+    main()

@@ -79,6 +79,10 @@ pub fn State.leave(edit self, client: Int) {
 pub type Incoming = request(Request) | refused(Refusal)
 
 pub fn State.submit(edit self, client: Int, lines: [Incoming]) {
+  claim before State.start(_, caller, request) {
+    caller == client and lines.has(:request(:search(request)))
+  }
+
   for line in lines {
     match line {
       :request(:search(request)) => @start(client, request)

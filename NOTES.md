@@ -9,6 +9,11 @@ SPEC.md is a short brief. These are the answers that the program gives for now.
 - **How is a drawn area loosened?** By also taking homes within some distance of it.
 - **How little is "little"?** Fewer than five homes.
 - **Which change is smallest, when one is money and another is metres?** They aren't compared. Each limit gets its own smallest change.
+- **May junk hold up counts?** It does, since input can't be told from a search until it's read. One client that sends cancels or bad lines without a pause leaves everybody with only their matches, as a flood of real searches would. The alternative is to stop waiting for a connection after so much junk, and let counts overtake a search behind it.
+- **Does rule 6 wait for a website that reads slowly?** No. Once its connection is full, the calls that have begun get their counts ahead of the searches that it has sent since. The alternative is to wait, and then one stuck client stops everybody's counts.
+- **Should a search that comes during a shutdown be refused?** It gets no reply, and the website finds out when the connection closes, up to 10 s later. The alternative is a new reason for `refused`.
+- **Should one bad line cost the shared connection?** One that isn't JSON does, even for a `NaN` price, and a line over 64 KB is refused without saying whose it was. So the website has to check both. The alternative is to guess the `id` from the start of the line.
+- **Is there a limit to one home's adverts?** No. A feed that gave 200,000 adverts the same property number would be accepted, and a search could then stall everybody for 300 ms. The alternative is to refuse such a file.
 
 ## Rules that must always hold
 1. I'm shown the homes that fit my filters, and no others.
@@ -26,7 +31,8 @@ SPEC.md is a short brief. These are the answers that the program gives for now.
 - A minimum above its maximum isn't an error. It finds nothing, and gets suggestions.
 - An area includes its outline, and wherever the outline overlaps itself going the same way round. Distances are rounded up to a metre.
 - Homes of equal price are listed by property number. Of a home's equally cheap adverts, the first in the file is shown.
-- An unknown field is refused in a request, but ignored in an advert.
+- An unknown field is refused in a request, but ignored in an advert. An advert's `address` may be left out, but can't be `null`.
+- A file that has gone missing or become empty leaves the old listings in place. To have no homes, leave a blank line in it.
 - Canceling a call that isn't open gets no reply.
 - After a line with no readable `id`, even a blank one, the server finishes that connection's open calls and closes it. A line that's too long is only skipped.
 - A client that closes its sending side still gets its replies.

@@ -74,24 +74,28 @@ Answers:
 - A suggestion leaves every essential filter as it was. It finds the number of homes that it says, which is more than before, and no smaller change to that limit finds another home. Each limit that could help and isn't essential gets one.
 
 Calls:
+- A call has the filters, essentials and paging of its request, and the listings that were current when it began. It keeps them for all of its stages, and each stage's answer is queued for it unchanged.
 - A call's stages come once each and in order, and suggestions are its last stage exactly when fewer than five homes match.
 - The replies that are queued for a call are its stages in order, then one end, and nothing after that. A call is never closed without its end, unless its client has gone.
 - A turn works on no counts while an open call lacks its matches, and on no suggestions while one lacks its matches or counts. It works on neither while a connection has reported unread input.
-- The check of deadlines ends every call that's overdue, and keeps the rest.
+- The check of deadlines ends every call that's overdue at the time that it's given, and keeps the rest.
+- A slice of a stage's work covers a bounded number of adverts, or a single home.
+- A connection starts no call after it has seen that a shutdown has begun, and it looks before each batch of requests.
 - The schedule refuses a call only if its id is in use or 4,096 are open.
 
 The server's own code has no overflow or bad index, apart from counters that would have to pass 2^56. Three checks at run time assume that a connected client has an outbox.
 
 ## What's only tested
-The proofs begin at parsed adverts and a call's filters, and end at a client's queue of replies. They don't say that anything happens in time, or at all. So these rest on tests:
-- Reading the file, reloads, and which of a home's equally cheap adverts is shown.
-- Turning a line into a search, with its defaults and limits, and an answer into a line. That the menus' values are the ones above, and that no limit gets two suggestions.
+The proofs begin at parsed adverts and a parsed search, and end at a client's queue of replies. They don't say that anything happens in time, or at all. So these rest on tests:
+- Reading the file, reloads, running short of memory, and which of a home's equally cheap adverts is shown.
+- Turning a line into a search, with its defaults and limits, and a reply into a line. That the menus' values are the ones above, and that no limit gets two suggestions.
 - That a connection reports its unread input, and stops doing so when it has to wait for its client.
 - That queued replies are written once, to the right client.
 - That calls make progress, how long a turn lasts, the order within a stage, and that a deadline ends a call on time. These are tested on a fake clock, and the times on the built server too.
-- That a cancel ends the call that it names, a connection's timeouts, the limit on connections, and shutdown.
+- That a cancel ends the call that it names, and the `reason` in an `end` or a refusal.
+- A connection's timeouts, the limit on connections, and that a shutdown lets open calls finish.
 
 ## Speed
-Each stage scans every home, and all searching is on one core. With 250,000 homes, we measured about 6 ms for a typical search's matches, 20 ms for its counts and 12 ms for its suggestions. A 256-corner area over the whole map took 120 ms and 700 ms for the first two. A million homes take four to five times as long and 200 MB, or 1 GB while the file is being read.
+Each stage scans every home, and all searching is on one core. With 250,000 homes, we measured about 6 ms for a typical search's matches, 20 ms for its counts and 12 ms for its suggestions. A 256-corner area over the whole map took 120 ms and 700 ms for the first two. A million homes take four to five times as long and 200 MB, or 1 GB while the file is being read. Freeing them after a reload pauses all searches for about 50 ms.
 
 Behind other people's counts of 256-corner areas, on 100,000 homes, a newcomer's matches came in 3 to 7 ms, and its `end` reached it 3 to 9 ms after its deadline.

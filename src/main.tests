@@ -426,6 +426,59 @@ test "a line without an id closes the connection, and the lines after it aren't 
   })
 }
 
+const example: [u8] = embed "../example/listings.jsonl"
+
+fn with_example(scenario: fn()) {
+  with_server(() => {
+    reload_config([("listings.jsonl", example.utf8_lossy())])
+    scenario()
+  })
+}
+
+// The outline of the replies that have this id, or of those that have none if it's "-".
+fn outline_of(id: Str, replies: [Text]) -> List<Text> {
+  outline(replies).filter(line => line.starts_with("{id} "))
+}
+
+fn homes_shown(id: Int, replies: [Text]) -> List<Int> {
+  replies
+    .filter(line => line.starts_with("\{\"type\":\"matches\",\"id\":{id},"))
+    .flat_map(line => json.parse(line).at("homes").items().map(home => home.at("property").int()))
+}
+
+fn is_invalid_with_no_id(reply: Str) -> Bool {
+  reply.starts_with(`{"type":"refused","reason":"invalid","detail":"`)
+}
+
+// `send` would quietly open a new connection, if the server had closed this one.
+fn send_keeping_open(bytes: [u8]) -> List<Text> {
+  reply = write_bytes("site", bytes, 1s)
+  expect not reply.is_closed()
+  reply.bytes().utf8_lossy().lines().map(line => "{line}")
+}
+
+test "once a connection has sent an id, a line without one is only refused" {
+  with_example(() => {
+    lines = [search(1), search(2, `,"max_price":NaN`), search(3, `,"max_price":300000`)]
+    replies =
+      lines.chunks(each(1, 3)).list().flat_map(part => send_keeping_open(part.join("\n") + "\n"))
+    expect replies.any(line => line.starts_with(`{"type":"matches","id":1,"total":5,`))
+    expect outline_of("1", replies) == ["1 matches", "1 counts", "1 end complete"]
+    expect outline_of("3", replies) == whole_call(3) and homes_shown(3, replies) == [102, 104, 101]
+    expect replies.count(line => is_invalid_with_no_id(line)) == 1 and replies.size == 8
+
+    more = [
+      "",
+      `{"type":"cancel"}`,
+      `{"type":"search","id":"a"}`,
+      `{"type":"search","id":4,"min_bedrooms":4}`,
+    ]
+    later = send_keeping_open(more.join("\n") + "\n")
+    expect later[..3].all(line => is_invalid_with_no_id(line))
+    expect outline(later[3..]) == whole_call(4) and homes_shown(4, later) == [104, 105]
+  })
+}
+
 fn homes_on_sale() -> Int { json.parse(send("site", [search(1)])[0]).at("total").int() }
 
 test "a changed file is picked up, and a bad one leaves the listings as they were" {

@@ -479,6 +479,47 @@ test "once a connection has sent an id, a line without one is only refused" {
   })
 }
 
+type BadLine = blank | noise(List<u8>) | cut_short(u8) | bad_id | http | too_long
+
+fn BadLine.bytes(self) -> List<u8> {
+  match self {
+    :blank => []
+    :noise(bytes) => concat(["?", bytes.filter(byte => byte != '\n')])
+    :cut_short(size) => concat([search(9).first_bytes(Int(size) % search(9).size)])
+    :bad_id => concat([search(-1)])
+    :http => concat(["POST / HTTP/1.1\r"])
+    :too_long => concat([search(9, " ".repeat(70_000))])
+  }
+}
+
+type Opening = search | cancel | refused
+type WriteCount = Int where 1 <= it <= 4
+
+test "after any line with an id, each bad line gets one refusal and costs nobody a search" (
+  opening: Opening,
+  bad_lines: [BadLine; 3],
+  writes: WriteCount,
+) {
+  (first, first_replies) = match opening {
+    :search => (`{"type":"search","id":7}`, 4)
+    :cancel => (`{"type":"cancel","id":7}`, 0)
+    :refused => (`{"id":7}`, 1)
+  }
+
+  var input = concat([first, "\n"])
+  for id, line in bad_lines { input.extend(concat([line.bytes(), "\n{search(id)}\n"])) }
+
+  with_server(() => {
+    parts = input.chunks(input.size.ceil_div(writes)).list()
+    replies = parts.flat_map(part => send_keeping_open(part))
+    for id in 0..3 { expect outline_of("{id}", replies) == whole_call(id) }
+
+    expect outline_of("-", replies)
+      == bad_lines.map(line => "- refused {if line is :too_long { "too_long" } else { "invalid" }}")
+    expect replies.size == first_replies + 3 * 5
+  })
+}
+
 fn homes_on_sale() -> Int { json.parse(send("site", [search(1)])[0]).at("total").int() }
 
 test "a changed file is picked up, and a bad one leaves the listings as they were" {

@@ -401,10 +401,11 @@ test "a connection has a minute to begin, and may stall for a minute within a li
   })
 }
 
-test "the searches before a foreign line are still answered" {
+test "the searches around a foreign line are still answered" {
   with_server(() => {
-    expect outline(send("site", [search(1), "QUIT", search(2)]))
-      == ["- refused invalid"] + whole_call(1)
+    replies = send("site", [search(1), "QUIT", search(2)])
+    expect is_invalid_with_no_id(replies[0]) and replies.size == 9
+    expect outline_of("1", replies) == whole_call(1) and outline_of("2", replies) == whole_call(2)
   })
 }
 
@@ -423,6 +424,22 @@ test "a line without an id closes the connection, and the lines after it aren't 
     expect reply.bytes().starts_with(`{"type":"refused","reason":"invalid"`)
     expect reply.bytes().count(byte => byte == '\n') == 1
     expect reply.is_closed()
+  })
+}
+
+test "a line that's too long doesn't count as having sent an id" {
+  with_server(() => {
+    expect outline(send_keeping_open(search(1, " ".repeat(70_000)) + "\n"))
+      == ["- refused too_long"]
+    expect write_bytes("site", "\n" + "{search(2)}\n".repeat(1000), 1s).is_closed()
+    expect outline(send("other", [search(1)])) == whole_call(1)
+  })
+}
+
+test "each of more blank lines than a batch holds is refused once" {
+  with_server(() => {
+    replies = burst("site", [search(1), "\n".repeat(2_499), search(2)], 2)
+    expect replies.count(line => is_invalid_with_no_id(line)) == 2_500 and replies.size == 2_508
   })
 }
 

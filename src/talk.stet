@@ -7,6 +7,7 @@ import ./protocol { Refusal }
 
 const max_line_size = 64 << 10
 const batch_size = max_line_size + 2  // the longest line, with CR LF
+const lines_per_batch = 1_024         // A blank line is one byte, but its refusal is hundreds.
 const replies_per_write = 32
 
 // A client may send this much before it reads anything, without both sides waiting for the other.
@@ -23,12 +24,19 @@ pub const options: listener.Options = listener.Options {
   shutdown_timeout: Duration.from_ms(protocol.max_deadline_ms) + 2s,
 }
 
+// Until a client has sent a readable id, it may be speaking some other protocol. If it sends a bad
+// line first, it's taken to be, and we read no more from it.
+type Peer = unknown | website | foreign
+
+// What's remembered of a connection's input from one batch to the next.
+type Reader { peer: Peer = :unknown, is_line_too_long: Bool = false }
+
 pub fn handle_connection(edit connection: Connection) fails EndReason {
   // `shutdown_timeout` allows for the longest call, so long as it began before the shutdown did.
   claim before Hub.submit(_, _) { last listener.is_draining returned false }
 
   client = Hub.join()
-  var is_line_too_long = false
+  var reader = Reader {}
   loop {
     send_replies(edit connection, client)
 
@@ -40,12 +48,12 @@ pub fn handle_connection(edit connection: Connection) fails EndReason {
 
     // Once a shutdown begins, the open calls run to their ends, and no more are read.
     if listener.is_draining() { break }
-    lines = take_lines(edit connection, edit is_line_too_long)
+    lines = reader.take_lines(edit connection)
 
     // Nothing may wait between these, or the worker could go on to the counts of half a burst.
     Hub.submit(client.id, lines)
     Hub.set_has_unread_input(client.id, has_unread_input(connection))
-    if lines.last() is some(line) and is_foreign(line) { break }
+    if reader.peer is :foreign { break }
 
     // The website keeps its connection through a quiet night. TCP keepalive drops a dead one.
     if not lines.is_empty() { connection.idle_timeout = forever }
@@ -80,26 +88,28 @@ fn can_take_input(connection: Connection) -> Bool {
 // Consumes a batch of the whole lines that have been read, and never waits. One house hunter's
 // oversized drawing mustn't close the connection that everybody shares, so it's dropped as it
 // arrives, and `is_line_too_long` is set until it ends.
-fn take_lines(edit connection: Connection, edit is_line_too_long: Bool) -> List<Incoming> {
+fn Reader.take_lines(edit self, edit connection: Connection) -> List<Incoming> {
   batch = connection.buffered().first_items(batch_size)
   end = batch.find_last('\n') else {
     if batch.size == batch_size {
-      is_line_too_long = true
+      @is_line_too_long = true
       connection.skip(batch_size - 1)  // The byte that's left keeps `read_timeout` in force.
     }
 
     return []
   }
 
-  var lines = List<Incoming>()
-  for line in batch[..end].split('\n') {
-    incoming = if is_line_too_long { too_long() } else { parse(line.strip_suffix("\r") else line) }
-    is_line_too_long = false
+  var lines = List<Incoming>(), taken = 0
+  while taken <= end and lines.size < lines_per_batch and @peer is not :foreign {
+    (line, _) = batch[taken..end].cut('\n')
+    taken += line.size + 1
+    incoming = if @is_line_too_long { too_long() } else { parse(line.strip_suffix("\r") else line) }
+    @is_line_too_long = false
+    if @peer is :unknown { @peer = sender_of(incoming) }
     lines.push(incoming)
-    if is_foreign(incoming) { break }
   }
 
-  connection.skip(end + 1)
+  connection.skip(taken)
   lines
 }
 
@@ -110,9 +120,12 @@ fn parse(line: [u8]) -> Incoming {
   :request(protocol.parse(line) catch refusal { return :refused(refusal) })
 }
 
-// Without even an id, the client may be speaking some other protocol, so we read no more from it.
-fn is_foreign(line: Incoming) -> Bool {
-  line is :refused(Refusal { id: none, reason: :invalid, .. })
+fn sender_of(line: Incoming) -> Peer {
+  match line {
+    :refused(Refusal { reason: :too_long, .. }) => :unknown
+    :refused(Refusal { id: none, .. }) => :foreign
+    :refused(_) | :request(_) => :website
+  }
 }
 
 fn is_owed_replies(client: Client) -> Bool {

@@ -537,6 +537,23 @@ test "after any line with an id, each bad line gets one refusal and costs nobody
   })
 }
 
+// A web page can have its visitor's browser post to any port, with a path and a body of its choice.
+test "a connection that begins as HTTP is refused and closed, and its body isn't run" {
+  with_example(() => {
+    (head, expected) = each(
+      ("POST / HTTP/1.1\n", "- refused invalid"),
+      (
+        "POST /{"a".repeat(70_000)} HTTP/1.1\r\nHost: a\r\n\r\n",
+        "- refused too_long, - refused invalid",
+      ),
+    )
+
+    reply = write_bytes("stranger", "{head}{search(1)}\n", 1s)
+    expect outline(reply.bytes().utf8_lossy().lines().map(line => "{line}")).join(", ") == expected
+    expect reply.is_closed()
+  })
+}
+
 fn homes_on_sale() -> Int { json.parse(send("site", [search(1)])[0]).at("total").int() }
 
 test "a changed file is picked up, and a bad one leaves the listings as they were" {

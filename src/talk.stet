@@ -19,6 +19,7 @@ const memory_per_connection = 160 << 20
 
 pub const options: listener.Options = listener.Options {
   files_per_connection: 0,
+  http: true,  // A browser's request is refused and closed like any other foreign line.
   memory_per_connection,
   read_timeout: 60s,
   shutdown_timeout: Duration.from_ms(protocol.max_deadline_ms) + 2s,

@@ -4,33 +4,50 @@ import random
 import signal
 import subprocess
 import sys
+import time
 
 sys.dont_write_bytecode = True
 from run import MAX_OPEN_CALLS, Client, endings, make_adverts, publish, serving
 
 
-def test_a_connection_too_many_is_told_so():
+def test_a_connection_too_many_is_told_so(room):
     clients = []
-    for _ in range(20):
+    for _ in range(room):
         clients.append(Client())
         replies = clients[-1].ask([{}])
-        if replies[0]["type"] == "refused":
-            break
-    assert replies == [{"type": "refused", "reason": "busy"}], replies
-    assert endings(clients[0].ask([{}])) == ["complete"]
+        assert replies[-1]["reason"] == "complete", (len(clients), replies)
+    assert Client().ask([{}]) == [{"type": "refused", "reason": "busy"}]
+    for client in clients:
+        assert endings(client.ask([{}])) == ["complete"]
+
+
+def differing_pages(size, calls):
+    rng = random.Random(2)
+    starts = (dict(price=rng.randrange(1_400_000), property=0) for _ in range(calls))
+    return [dict(page_size=size, after=after) for after in starts]
+
+
+def test_seven_late_readers_leave_room_for_an_eighth():
+    clients = [Client() for _ in range(7)]
+    for client in clients:
+        client.send(differing_pages(50, MAX_OPEN_CALLS))
+    time.sleep(15)
+    assert endings(Client().ask([{}])) == ["complete"]
+    for client in clients:
+        reasons = endings(client.receive(MAX_OPEN_CALLS))
+        assert len(reasons) == MAX_OPEN_CALLS and set(reasons) <= {"complete", "deadline", "busy"}
 
 
 def test_late_readers_all_get_their_replies():
     """Every connection that's let in holds all that it can: a schedule's worth of full pages that
     differ from each other, and behind those, as much input as the server will take."""
-    rng, calls = random.Random(2), MAX_OPEN_CALLS - 1
+    calls = MAX_OPEN_CALLS - 1
     probe, clients = Client(), []
     while (client := Client()).ask([{}])[0]["type"] != "refused":
         clients.append(client)
     assert clients
     for client in clients:
-        starts = [dict(price=rng.randrange(1_400_000), property=0) for _ in range(calls)]
-        client.send(dict(page_size=50, after=after) for after in starts)
+        client.send(differing_pages(50, calls))
         while endings(probe.ask([dict(max_price=0)])) != ["complete"]:
             pass  # Its last stage waits for the client's calls.
         client.socket.sendall((b'{"type":"cancel","id":9999}'.ljust(1023) + b"\n") * 3500)
@@ -54,9 +71,12 @@ def test_a_file_too_large_for_memory_is_refused(server, adverts):
 
 def main():
     adverts = list(make_adverts())
-    with serving(adverts[:6], STET_MEMORY="2560M"):  # room for eight connections
-        test_a_connection_too_many_is_told_so()
+    for megabytes, room in [(512, 8), (32, 1), (127, 1), (128, 2), (2560, 40)]:
+        with serving(adverts[:6], STET_MEMORY=f"{megabytes}M"):
+            test_a_connection_too_many_is_told_so(room)
     wordy = [dict(advert, agent="x" * 100, address="x" * 300) for advert in adverts[:10_000]]
+    with serving(wordy, STET_MEMORY="512M"):
+        test_seven_late_readers_leave_room_for_an_eighth()
     with serving(wordy, STET_MEMORY="1G"):
         test_late_readers_all_get_their_replies()
     for megabytes in [32, 96]:  # too few to read the file, and too few to parse it

@@ -10,6 +10,12 @@ pub type Outbox {
   // Each call that has begun and hasn't had its end, and the stage after those that it has had.
   pub readonly awaited: ProofOnly<SpecMap<CallId, Stage>> = proof_only(SpecMap<CallId, Stage>()),
 }
+  // Pages are most of what a late reader holds, and no more than this fit in a connection's memory.
+  claim homes_listed(@unsent) <= 25_000
+
+spec fn homes_listed(replies: [Reply]) -> Int {
+  replies.sum(reply => if reply is :matches(page) { page.homes.size } else { 0 })
+}
 
 pub fn Outbox.new() -> Outbox {
   claim result.unsent.is_empty() and result.awaited.is_empty()

@@ -23,6 +23,7 @@ SPEC.md is a short brief. These are the answers that the program gives for now.
 6. While I'm waiting for my matches, the server doesn't work on anybody's counts or suggestions.
 7. My call ends exactly once, and at its deadline I have whole stages, in order, and never part of one.
 8. Somebody else's bad line never costs me my search, once our connection has sent a readable `id`.
+9. A client that's slow to read never costs another its connection.
 
 ## Other rules
 - Within a stage the oldest call goes first, but one that has used half its time lets fresher calls pass. A call that has begun a stage gives way only to an earlier stage.
@@ -33,6 +34,7 @@ SPEC.md is a short brief. These are the answers that the program gives for now.
 - Homes of equal price are listed by property number. Of a home's equally cheap adverts, the first in the file is shown.
 - An unknown field is refused in a request, but ignored in an advert. An advert's `address` may be left out, but can't be `null`.
 - A file that has gone missing or become empty leaves the old listings in place. To have no homes, leave a blank line in it.
+- A search whose `id` is in use gets `duplicate_id`, even if it would also be `busy`.
 - Canceling a call that isn't open gets no reply.
 - A line with no readable `id`, even a blank one, gets one `invalid` refusal with a `detail` and no `id`. An `id` is never guessed, there or for `too_long`.
 - If a connection sends such a line before any with a readable `id`, it may be speaking another protocol, so it's closed after the refusal. A line that's too long is only skipped, and counts as neither.

@@ -17,7 +17,7 @@ The replies, with the counts shortened:
     {"type":"suggestions","id":1,"suggestions":[{"limit":"max_price","value":312500,"homes":2},{"limit":"within","value":350,"homes":2}]}
     {"type":"end","id":1,"reason":"complete"}
 
-There's no sign-in or TLS, so listen where only the website can connect. The server takes one connection for each 320 MB of its memory limit (`STET_MEMORY`, or else the container's or the machine's), and always at least one.
+There's no sign-in or TLS, so listen where only the website can connect. The server takes one connection for each 64 MB of its memory limit (`STET_MEMORY`, or else the container's or the machine's), and always at least one.
 
 ## Listings
 The file has one advert on each line, as in example/listings.jsonl. Adverts with the same `property` number are one home, which matches if any one of them does. Numbers are whole, and `x` and `y` are metres on a flat map grid, within 20,000,000 of 0. `agent` may take 100 bytes, and the optional `address` 300.
@@ -45,7 +45,9 @@ Each message is a line of JSON. Send requests without waiting, and match replies
 | `counts` | A menu of `choices` for each `limit`. Setting that field of the search to a choice's `value` finds that many `homes` |
 | `suggestions` | At most one for each `limit`, with a `value` and `homes` that mean the same |
 | `end` | The call's last reply. Its `reason` is `complete`, `deadline` or `canceled` |
-| `refused` | The request did nothing. Its `reason` is `invalid` (with a `detail`), `duplicate_id`, `busy` (4,096 calls are open) or `too_long` (over 64 KB, so it has no `id`) |
+| `refused` | The request did nothing. Its `reason` is `invalid` (with a `detail`), `duplicate_id`, `busy` (4,096 calls are open, or this connection is owed too much) or `too_long` (over 64 KB, so it has no `id`) |
+
+A connection may be owed pages of 25,000 homes in all, which is 1,250 searches with the default `page_size`, or 500 with the largest. A search counts for its `page_size` until its matches are found, and then for the homes on its page until that's sent. One that would pass the limit is `busy`. Each connection has its own limit.
 
 Every menu ends with `null`, for "any". Before that, it has these values:
 
@@ -82,6 +84,7 @@ Calls:
 - A slice of a stage's work covers a bounded number of adverts, or a single home.
 - A connection starts no call after it has seen that a shutdown has begun, and it looks before each batch of requests.
 - The schedule refuses a call only if its id is in use or 4,096 are open.
+- The pages that are queued for a connection, and those still to come, never have more than 25,000 homes.
 
 The server's own code has no overflow or bad index, apart from counters that would have to pass 2^56. Three checks at run time assume that a connected client has an outbox.
 
@@ -91,6 +94,7 @@ The proofs begin at parsed adverts and a parsed search, and end at a client's qu
 - Turning a line into a search, with its defaults and limits, and a reply into a line. That the menus' values are the ones above, and that no limit gets two suggestions.
 - That a connection reports its unread input, and stops doing so when it has to wait for its client.
 - That queued replies are written once, to the right client.
+- That a search within its connection's limit is accepted, and that late readers then fit in memory.
 - That calls make progress, how long a turn lasts, the order within a stage, and that a deadline ends a call on time. These are tested on a fake clock, and the times on the built server too.
 - That a cancel ends the call that it names, and the `reason` in an `end` or a refusal.
 - A connection's timeouts, the limit on connections, and that a shutdown lets open calls finish.

@@ -3,6 +3,7 @@
 import tasks
 import ./call { Call, Stage }
 import ./listings { Listings }
+import ./matches { PageSize }
 import ./outbox { Outbox, is_awaited }
 import ./protocol { Refusal, Reply, Request }
 import ./schedule { CallId, Schedule, Ticket }
@@ -38,9 +39,25 @@ pub type State {
   // the schedule without its end, unless its client has gone.
   claim every ticket: Ticket { awaited(@outboxes, ticket) == @schedule.stage_of(ticket) }
   claim every client, _ in @outboxes { client <= @clients_so_far }
+  claim keep_room(@outboxes, @schedule)
+
+// Every page that's still to come has its room in its client's outbox.
+spec fn keep_room(outboxes: Map<Int, Outbox>, open: Schedule) -> Bool {
+  every ticket: Ticket {
+    every size: PageSize {
+      if open.asked_for(ticket, size) and awaited(outboxes, ticket) == Stage.matches {
+        reserved(outboxes, ticket) == size
+      }
+    }
+  }
+}
 
 spec fn awaited(outboxes: Map<Int, Outbox>, ticket: Ticket) -> Stage? {
   (try outboxes.get(ticket.client)).awaited.get(ticket.id)
+}
+
+spec fn reserved(outboxes: Map<Int, Outbox>, ticket: Ticket) -> PageSize? {
+  (try outboxes.get(ticket.client)).reserved.get(ticket.id)
 }
 
 pub fn State.new(take listings: Frozen<Listings>) -> State { State { listings } }
@@ -113,24 +130,26 @@ fn State.start(edit self, client: Int, request: protocol.SearchRequest) {
       and identical(admitted.listings, old @listings)
   }
 
+  id = request.id
+  edit outbox = @outboxes.get(client) else panic("a client has an outbox until it leaves")
+
+  // An id that's in use gets `duplicate_id`, since any other refusal would seem to end its call.
+  if not outbox.has_room_for(request.page_size) and not @schedule.is_open(Ticket { client, id }) {
+    return send(edit @outboxes, client, :refused(Refusal { id, reason: :busy }))
+  }
+
   call = Call(@listings, request.search())
   time = Duration.from_ms(request.deadline_ms)
-  @schedule.admit(
-    Ticket { client, id: request.id },
-    call,
-    Clock.monotonic(),
-    time,
-  ) catch rejection {
+  @schedule.admit(Ticket { client, id }, call, Clock.monotonic(), time) catch rejection {
     reason: protocol.RefusalReason = match rejection {
       :busy => :busy
       :duplicate_id => :duplicate_id
     }
 
-    return send(edit @outboxes, client, :refused(Refusal { id: request.id, reason }))
+    return send(edit @outboxes, client, :refused(Refusal { id, reason }))
   }
 
-  edit outbox = @outboxes.get(client) else panic("a client has an outbox until it leaves")
-  outbox.begin_call(request.id)
+  outbox.begin_call(id, request.page_size)
   work_added.wake_all()
 }
 
@@ -183,8 +202,13 @@ pub fn State.take_turn(edit self) {
 
   completed = @schedule.take_turn(now, () => Clock.monotonic() < now + turn_length) else return
   Ticket { client, id } = completed.ticket
+  spec before = @outboxes
   send(edit @outboxes, client, protocol.reply_with(id, completed.answer))
   if completed.is_last { send(edit @outboxes, client, protocol.end(id, :complete)) }
+  prove awaited(@outboxes, Ticket { client, id }) == @schedule.stage_of(Ticket { client, id })
+  prove every other: Ticket {
+    other == Ticket { client, id } or awaited(@outboxes, other) == awaited(before, other)
+  }
 }
 
 fn State.end_overdue(edit self, now: MonotonicTime) {
@@ -196,14 +220,24 @@ fn State.end_overdue(edit self, now: MonotonicTime) {
     }
 
     invariant every client, _ in @outboxes { client <= @clients_so_far }
+    invariant keep_room(@outboxes, @schedule)
 
     send(edit @outboxes, ticket.client, protocol.end(ticket.id, :deadline))
   }
 }
 
 fn send(edit outboxes: Map<Int, Outbox>, client: Int, take reply: Reply) {
-  proved require if outboxes.get(client) is some(outbox) { is_awaited(reply, outbox.awaited) }
+  proved require if outboxes.get(client) is some(outbox) {
+    is_awaited(reply, outbox.awaited) and outbox.has_kept_room_for(reply)
+  }
+
   claim before Outbox.add(_, added) { added == reply }
+  claim every ticket: Ticket {
+    if awaited(outboxes, ticket) == Stage.matches {
+      awaited(old outboxes, ticket) == Stage.matches
+        and reserved(outboxes, ticket) == reserved(old outboxes, ticket)
+    }
+  }
 
   edit outbox = outboxes.get(client) else panic("a client has an outbox until it leaves")
   outbox.add(reply)

@@ -53,6 +53,55 @@ test "unread input holds up everybody's later stages, but not matches or deadlin
     is [:counts(_), :suggestions(_), :end(EndReply { id: 1, reason: :complete })]
 }
 
+// ## What a client may be owed
+
+fn pages(first: CallId, count: Size, page_size: Int) -> List<Incoming> {
+  List.filled_by(count, i => Incoming.request(:search(SearchRequest { id: first + i, page_size })))
+}
+
+fn refusal(id: CallId, reason: protocol.RefusalReason) -> Reply { :refused(Refusal { id, reason }) }
+
+fn take_refusals(client: Client) -> List<Reply> {
+  Hub.take_replies(client.id).filter(reply => reply is :refused(_))
+}
+
+test "a client may be owed 25,000 homes, whatever others are owed" with Hub = State(market([1])) {
+  (count, page_size) = each((1_250, 20), (500, 50))
+  clients = [Hub.join(), Hub.join()]
+  for client in clients {
+    Hub.submit(client.id, pages(0, count, page_size) + pages(count - 1, 2, 1) + pages(9_000, 1, 0))
+    expect take_refusals(client) == [refusal(count - 1, :duplicate_id), refusal(count, :busy)]
+  }
+}
+
+test "a page is owed until it's taken to be sent, though its call goes on"
+    with Hub = State(market(List.filled(50, 1))) {
+  client = Hub.join()
+  Hub.submit(client.id, pages(0, 500, 50))
+  for _ in 0..500 { Hub.take_turn() }
+
+  Hub.submit(client.id, pages(500, 1, 1))
+  expect take_refusals(client) == [refusal(500, :busy)]
+  Hub.submit(client.id, pages(500, 501, 50))
+  expect take_refusals(client) == [refusal(1_000, :busy)]
+}
+
+test "a call that ends without its page gives the room back" with Hub = State(market([1])) {
+  client = Hub.join()
+  Hub.submit(client.id, pages(0, 500, 50))
+  if each(true, false) {
+    for id in 0..500 {
+      Hub.submit(client.id, [:request(:cancel(protocol.CancelRequest { id }))])
+    }
+  } else {
+    _ = tasks.sleep(2s)
+    Hub.take_turn()
+  }
+
+  Hub.submit(client.id, pages(500, 501, 50))
+  expect take_refusals(client) == [refusal(1_000, :busy)]
+}
+
 // ## Timing
 
 // The worker reads the clock after each slice of homes, so with this one, work takes time.

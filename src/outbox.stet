@@ -1,39 +1,64 @@
 // One client's unsent replies. A reply can only be added if the client is waiting for it, so a
 // call's stages come in order, it has one end, and nothing follows that.
 import ./call { Stage }
+import ./matches { PageSize }
 import ./protocol { Reply }
 import ./schedule { CallId }
 
+const max_homes_owed = 25_000
+
 pub type Outbox {
   pub readonly unsent: List<Reply> = [],
+
+  // The room that's kept for the page of each call whose matches are still to come.
+  pub readonly reserved: Map<CallId, PageSize> = Map(),
 
   // Each call that has begun and hasn't had its end, and the stage after those that it has had.
   pub readonly awaited: ProofOnly<SpecMap<CallId, Stage>> = proof_only(SpecMap<CallId, Stage>()),
 }
   // Pages are most of what a late reader holds, and no more than this fit in a connection's memory.
-  claim homes_listed(@unsent) <= 25_000
+  claim homes_listed(@unsent) + @reserved.values().sum() <= 25_000
 
 spec fn homes_listed(replies: [Reply]) -> Int {
   replies.sum(reply => if reply is :matches(page) { page.homes.size } else { 0 })
 }
 
 pub fn Outbox.new() -> Outbox {
-  claim result.unsent.is_empty() and result.awaited.is_empty()
+  claim result.unsent.is_empty() and result.awaited.is_empty() and result.reserved.is_empty()
 
   Outbox {}
 }
 
-// This only matters to the proofs.
-pub fn Outbox.begin_call(edit self, id: CallId) {
-  proved require not @awaited.has(id)
+pub fn Outbox.has_room_for(self, page_size: PageSize) -> Bool {
+  claim result == (homes_listed(@unsent) + @reserved.values().sum() + page_size <= 25_000)
+
+  var queued = 0
+  for at, reply in @unsent {
+    invariant queued == homes_listed(@unsent[..at])
+
+    if reply is :matches(page) { queued += page.homes.size }
+  }
+
+  queued + @reserved.values().sum() + page_size <= max_homes_owed
+}
+
+pub fn Outbox.begin_call(edit self, id: CallId, page_size: PageSize) {
+  proved require not @awaited.has(id), @has_room_for(page_size)
   claim @awaited == (old @awaited).with_entry(id, :matches) and @unsent == old @unsent
 
   @awaited = proof_only(@awaited.with_entry(id, :matches))
+  @reserved[id] = page_size
 }
 
 pub fn Outbox.add(edit self, take reply: Reply) {
-  proved require is_awaited(reply, @awaited)
+  proved require is_awaited(reply, @awaited), @has_kept_room_for(reply)
   claim @awaited == awaited_after(reply, old @awaited) and @unsent == old @unsent + [reply]
+
+  match reply {
+    :matches(it) => _ = @reserved.swap_remove(it.id)
+    :end(it) => _ = @reserved.swap_remove(it.id)
+    :counts(_) | :suggestions(_) | :refused(_) => {}
+  }
 
   @awaited = proof_only(awaited_after(reply, @awaited))
   @unsent.push(reply)
@@ -43,6 +68,11 @@ pub fn Outbox.take_all(edit self) -> List<Reply> {
   claim result == old @unsent and @unsent.is_empty()
 
   replace(edit @unsent, [])
+}
+
+pub spec fn Outbox.has_kept_room_for(self, reply: Reply) -> Bool {
+  :matches(page) = reply else return true
+  @reserved.get(page.id) is some(room) and page.homes.size <= room
 }
 
 pub spec fn is_awaited(reply: Reply, awaited: SpecMap<CallId, Stage>) -> Bool {

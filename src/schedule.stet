@@ -1,5 +1,6 @@
 // Everybody's open calls, and whose turn it is.
 import ./call { Answer, Call, Stage, finds_few, is_right }
+import ./matches { PageSize }
 
 const max_open_calls = 4_096
 const slice_size = 256  // adverts
@@ -24,6 +25,13 @@ pub type Schedule { open: List<OpenCall> = [], arrivals: Int = 0 }
 // The stage that a call is on, or none if it isn't open.
 pub spec fn Schedule.stage_of(self, ticket: Ticket) -> Stage? {
   @open[try @open.find_where(open => open.ticket == ticket)].call.stage()
+}
+
+// Whether this call is open, and has asked for a page of this size.
+pub spec fn Schedule.asked_for(self, ticket: Ticket, page_size: Int) -> Bool {
+  any open in @open {
+    open.ticket == ticket and open.call.search.paging.size == page_size
+  }
 }
 
 // Whether this call is open here too, with the same search, listings and deadline.
@@ -70,7 +78,7 @@ pub fn Schedule.admit(
     (succeeds and open.ticket == ticket) or (old self).has_same(open)
   }
 
-  if @open.any(open => open.ticket == ticket) { fail Rejection.duplicate_id }
+  if @is_open(ticket) { fail Rejection.duplicate_id }
   if @open.size >= max_open_calls { fail Rejection.busy }
   @open.push(OpenCall {
     ticket,
@@ -82,6 +90,8 @@ pub fn Schedule.admit(
 
   @arrivals += 1
 }
+
+pub fn Schedule.is_open(self, ticket: Ticket) -> Bool { @open.any(open => open.ticket == ticket) }
 
 pub fn Schedule.is_idle(self) -> Bool { @open.is_empty() }
 
@@ -145,6 +155,11 @@ pub data Completed { ticket: Ticket, answer: Answer, is_last: Bool }
 // past the end of a stage.
 pub fn Schedule.take_turn(edit self, now: MonotonicTime, has_time: fn() -> Bool) -> Completed? {
   claim every open in @open { (old self).has_same(open) }
+  claim every ticket: Ticket {
+    every size: PageSize {
+      if @asked_for(ticket, size) { (old self).asked_for(ticket, size) }
+    }
+  }
 
   // Nobody gets counts or suggestions while anybody is waiting for matches.
   claim if result is some(completed) and completed.answer is not :matches(_) {
@@ -171,6 +186,12 @@ pub fn Schedule.take_turn(edit self, now: MonotonicTime, has_time: fn() -> Bool)
         and if completed.answer is :counts(_) {
           completed.is_last == not finds_few(open.call.listings.homes, open.call.search.filters)
         }
+    }
+  }
+
+  claim if result is some(completed) and completed.answer is :matches(found) {
+    any size: PageSize {
+      (old self).asked_for(completed.ticket, size) and found.page.size <= size
     }
   }
 

@@ -13,9 +13,9 @@ const replies_per_write = 32
 // A client may send this much before it reads anything, without both sides waiting for the other.
 const max_unread_input = 4 << 20
 
-// The replies to one call take up to 27 KB, nearly all for a page of 50 of the longest adverts. A
-// late reader can be owed those of a full schedule and one more batch, and have unread input too.
-const memory_per_connection = 160 << 20
+// A late reader can hold 14 MB of pages, which its outbox limits, 10 MB of counts and suggestions
+// for a full schedule, and its unread input. The listener gives connections half of the memory.
+const memory_per_connection = 32 << 20
 
 pub const options: listener.Options = listener.Options {
   files_per_connection: 0,

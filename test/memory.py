@@ -7,7 +7,7 @@ import sys
 import time
 
 sys.dont_write_bytecode = True
-from run import MAX_OPEN_CALLS, Client, endings, make_adverts, publish, serving
+from run import MAX_HOMES_OWED, MAX_OPEN_CALLS, Client, endings, make_adverts, publish, serving
 
 
 def test_a_connection_too_many_is_told_so(room):
@@ -21,16 +21,16 @@ def test_a_connection_too_many_is_told_so(room):
         assert endings(client.ask([{}])) == ["complete"]
 
 
-def differing_pages(size, calls):
+def differing_pages(calls):
     rng = random.Random(2)
     starts = (dict(price=rng.randrange(1_400_000), property=0) for _ in range(calls))
-    return [dict(page_size=size, after=after) for after in starts]
+    return [dict(page_size=50, after=after) for after in starts]
 
 
 def test_seven_late_readers_leave_room_for_an_eighth():
     clients = [Client() for _ in range(7)]
     for client in clients:
-        client.send(differing_pages(50, MAX_OPEN_CALLS))
+        client.send(differing_pages(MAX_OPEN_CALLS))
     time.sleep(15)
     assert endings(Client().ask([{}])) == ["complete"]
     for client in clients:
@@ -39,15 +39,15 @@ def test_seven_late_readers_leave_room_for_an_eighth():
 
 
 def test_late_readers_all_get_their_replies():
-    """Every connection that's let in holds all that it can: a schedule's worth of full pages that
-    differ from each other, and behind those, as much input as the server will take."""
-    calls = MAX_OPEN_CALLS - 1
+    """Every connection that's let in holds all that it can: a schedule's worth of calls, as many
+    differing full pages as it may be owed, and as much input as the server will take."""
+    calls, pages = MAX_OPEN_CALLS - 1, MAX_HOMES_OWED // 50
     probe, clients = Client(), []
     while (client := Client()).ask([{}])[0]["type"] != "refused":
         clients.append(client)
     assert clients
     for client in clients:
-        client.send(differing_pages(50, calls))
+        client.send([dict(page_size=0)] * (calls - pages) + differing_pages(pages))
         while endings(probe.ask([dict(max_price=0)])) != ["complete"]:
             pass  # Its last stage waits for the client's calls.
         client.socket.sendall((b'{"type":"cancel","id":9999}'.ljust(1023) + b"\n") * 3500)
@@ -77,7 +77,7 @@ def main():
     wordy = [dict(advert, agent="x" * 100, address="x" * 300) for advert in adverts[:10_000]]
     with serving(wordy, STET_MEMORY="512M"):
         test_seven_late_readers_leave_room_for_an_eighth()
-    with serving(wordy, STET_MEMORY="1G"):
+    with serving(wordy, STET_MEMORY="256M"):
         test_late_readers_all_get_their_replies()
     for megabytes in [32, 96]:  # too few to read the file, and too few to parse it
         with serving(adverts[:6], subprocess.PIPE, STET_MEMORY=f"{megabytes}M") as server:

@@ -17,6 +17,7 @@ PORT = int(os.environ["PORT"])
 HOMES = int(os.environ.get("HOMES", 100_000))
 SIDE = 200_000  # of the map, in metres
 MAX_OPEN_CALLS = 4096
+MAX_HOMES_OWED = 25_000
 STAGES = ["matches", "counts", "suggestions"]
 
 
@@ -146,7 +147,8 @@ def test_a_newcomer_overtakes_later_stages():
 
 
 def test_the_largest_overload_ends_on_time():
-    search = dict(area=circle(256, SIDE), page_size=50, deadline_ms=10_000)
+    page_size = MAX_HOMES_OWED // MAX_OPEN_CALLS  # the largest that can fill the schedule at once
+    search = dict(area=circle(256, SIDE), page_size=page_size, deadline_ms=10_000)
     client = Client()
     client.send([search] * (MAX_OPEN_CALLS + 100))
     sent = time.monotonic()
@@ -245,6 +247,7 @@ def main():
     with serving(adverts[:6]):
         test_all_matches_come_first([dict(max_price=1)] * 100)
         test_all_matches_come_first([dict(max_price=1)] * 500)
+        test_all_matches_come_first([{}] * 1000)
         test_a_client_that_never_reads_holds_nobody_up()
     test_a_hangup_during_the_first_read_is_harmless(adverts)
     with serving(adverts[:6000]):

@@ -11,7 +11,6 @@ SPEC.md is a short brief. These are the answers that the program gives for now.
 - **Which change is smallest, when one is money and another is metres?** They aren't compared. Each limit gets its own smallest change.
 - **May junk hold up counts?** It does, since input can't be told from a search until it's read. One client that sends cancels or bad lines without a pause leaves everybody with only their matches, as a flood of real searches would. The alternative is to stop waiting for a connection after so much junk, and let counts overtake a search behind it.
 - **Does rule 6 wait for a website that reads slowly?** No. Once its connection is full, the calls that have begun get their counts ahead of the searches that it has sent since. The alternative is to wait, and then one stuck client stops everybody's counts.
-- **Should a search that comes during a shutdown be refused?** It gets no reply, and the website finds out when the connection closes, up to 10 s later. The alternative is a new reason for `refused`.
 - **Is there a limit to one home's adverts?** No. A feed that gave 200,000 adverts the same property number would be accepted, and a search could then stall everybody for 300 ms. The alternative is to refuse such a file.
 
 ## Rules that must always hold
@@ -24,6 +23,7 @@ SPEC.md is a short brief. These are the answers that the program gives for now.
 7. My call ends exactly once, and at its deadline I have whole stages, in order, and never part of one.
 8. Somebody else's bad line never costs me my search, once our connection has sent a readable `id`.
 9. A client that's slow to read never costs another its connection.
+10. Every search that the server reads gets either one refusal, or its whole stages in order and one end, even during a shutdown.
 
 ## Other rules
 - Within a stage the oldest call goes first, but one that has used half its time lets fresher calls pass. A call that has begun a stage gives way only to an earlier stage.
@@ -34,11 +34,11 @@ SPEC.md is a short brief. These are the answers that the program gives for now.
 - Homes of equal price are listed by property number. Of a home's equally cheap adverts, the first in the file is shown.
 - An unknown field is refused in a request, but ignored in an advert. An advert's `address` may be left out, but can't be `null`.
 - A file that has gone missing or become empty leaves the old listings in place. To have no homes, leave a blank line in it.
-- A search whose `id` is in use gets `duplicate_id`, even if it would also be `busy`.
+- A search whose `id` is in use gets `duplicate_id`, even if it would also be `busy` or `shutting_down`.
 - Canceling a call that isn't open gets no reply.
 - A line with no readable `id`, even a blank one, gets one `invalid` refusal with a `detail` and no `id`. An `id` is never guessed, there or for `too_long`.
 - If a connection sends such a line before any with a readable `id`, it may be speaking another protocol, so it's closed after the refusal. A line that's too long is only skipped, and counts as neither.
 - A client that closes its sending side still gets its replies.
 - A connection may be silent for a minute before its first request, and for any time after that. It's dropped if it stalls for a minute within a line, or in reading its replies.
 - When there's no room for another connection, it gets `busy` with no `id`.
-- On SIGTERM the open calls run to their ends, and then connections close. A request that hadn't been read by then gets no reply.
+- During a shutdown, lines that came while a connection's last replies were being written are answered before it closes, unless it has already had 1,024 lines read since SIGTERM.

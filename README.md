@@ -45,7 +45,7 @@ Each message is a line of JSON. Send requests without waiting, and match replies
 | `counts` | A menu of `choices` for each `limit`. Setting that field of the search to a choice's `value` finds that many `homes` |
 | `suggestions` | At most one for each `limit`, with a `value` and `homes` that mean the same |
 | `end` | The call's last reply. Its `reason` is `complete`, `deadline` or `canceled` |
-| `refused` | The request did nothing. Its `reason` is `invalid` (with a `detail`), `duplicate_id`, `busy` (4,096 calls are open, or this connection is owed too much) or `too_long` (over 64 KB, so it has no `id`) |
+| `refused` | The request did nothing. Its `reason` is `invalid` (with a `detail`), `duplicate_id`, `busy` (4,096 calls are open, or this connection is owed too much), `shutting_down` or `too_long` (over 64 KB, so it has no `id`) |
 
 A connection may be owed pages of 25,000 homes in all, which is 1,250 searches with the default `page_size`, or 500 with the largest. A search counts for its `page_size` until its matches are found, and then for the homes on its page until that's sent. One that would pass the limit is `busy`. Each connection has its own limit.
 
@@ -57,11 +57,15 @@ Every menu ends with `null`, for "any". Before that, it has these values:
 | `min_bedrooms`, `max_bedrooms` | 0 to 6 |
 | `within`, if the search has an area | 0, 500, 1,000, 2,000, 5,000, 10,000 and 20,000 |
 
+## Shutting down
+After SIGTERM no call starts, and the open ones run to their ends. While a connection is still owed replies, a search that would otherwise start or be `busy` is refused at once as `shutting_down`, so the website can try another server. Cancels and the other refusals work as usual. A connection that's owed nothing closes, and lines still unread then get no reply.
+
 ## Who goes first
-No counts or suggestions are worked on while a search that has reached the server, on any connection, is waiting for its matches. That includes searches that are still to be read. It stops at three places:
+No counts or suggestions are worked on while a search that has reached the server, on any connection, is waiting for its matches. That includes searches that are still to be read. It stops at four places:
 - A search that arrives during a turn of work is noticed a turn or two later. A turn is about a millisecond.
 - A search hasn't arrived until the last byte of its line has.
 - A client whose unread replies have filled its connection starts no more calls until it reads them, and nobody waits for those.
+- During a shutdown nobody waits for unread input, since no search in it will start.
 
 ## What's proved
 Homes:
@@ -92,12 +96,12 @@ The server's own code has no overflow or bad index, apart from counters that wou
 The proofs begin at parsed adverts and a parsed search, and end at a client's queue of replies. They don't say that anything happens in time, or at all. So these rest on tests:
 - Reading the file, reloads, running short of memory, and which of a home's equally cheap adverts is shown.
 - Turning a line into a search, with its defaults and limits, and a reply into a line. That the menus' values are the ones above, and that no limit gets two suggestions.
-- That a connection reports its unread input, and stops doing so when it has to wait for its client.
+- That a connection reports its unread input, and stops doing so when it has to wait for its client, or a shutdown begins.
 - That queued replies are written once, to the right client.
 - That a search within its connection's limit is accepted, and that late readers then fit in memory.
 - That calls make progress, how long a turn lasts, the order within a stage, and that a deadline ends a call on time. These are tested on a fake clock, and the times on the built server too.
 - That a cancel ends the call that it names, and the `reason` in an `end` or a refusal.
-- A connection's timeouts, the limit on connections, and that a shutdown lets open calls finish.
+- A connection's timeouts, the limit on connections, and that a shutdown lets open calls finish and answers the lines that come meanwhile.
 
 ## Speed
 Each stage scans every home, and all searching is on one core. With 250,000 homes, we measured about 6 ms for a typical search's matches, 20 ms for its counts and 12 ms for its suggestions. A 256-corner area over the whole map took 120 ms and 700 ms for the first two. A million homes take four to five times as long and 200 MB, or 1 GB while the file is being read. Freeing them after a reload pauses all searches for about 50 ms.

@@ -95,14 +95,15 @@ pub fn State.leave(edit self, client: Int) {
 // A line from a client, once it has been parsed.
 pub type Incoming = request(Request) | refused(Refusal)
 
-pub fn State.submit(edit self, client: Int, lines: [Incoming]) {
-  claim before State.start(_, caller, request) {
+pub fn State.submit(edit self, client: Int, lines: [Incoming], is_draining: Bool) {
+  claim if is_draining { Schedule.admit never called }
+  claim before State.start(_, caller, request, _) {
     caller == client and lines.has(:request(:search(request)))
   }
 
   for line in lines {
     match line {
-      :request(:search(request)) => @start(client, request)
+      :request(:search(request)) => @start(client, request, is_draining)
       :request(:cancel(request)) => @cancel(client, request.id)
       :refused(refusal) => send(edit @outboxes, client, :refused(refusal))
     }
@@ -123,7 +124,7 @@ pub fn State.set_has_unread_input(edit self, client: Int, has_unread_input: Bool
   }
 }
 
-fn State.start(edit self, client: Int, request: protocol.SearchRequest) {
+fn State.start(edit self, client: Int, request: protocol.SearchRequest, is_draining: Bool) {
   claim before Schedule.admit(_, ticket, admitted, _, _) {
     ticket == Ticket { client, id: request.id }
       and request.asks_for(admitted.search)
@@ -134,8 +135,10 @@ fn State.start(edit self, client: Int, request: protocol.SearchRequest) {
   edit outbox = @outboxes.get(client) else panic("a client has an outbox until it leaves")
 
   // An id that's in use gets `duplicate_id`, since any other refusal would seem to end its call.
-  if not outbox.has_room_for(request.page_size) and not @schedule.is_open(Ticket { client, id }) {
-    return send(edit @outboxes, client, :refused(Refusal { id, reason: :busy }))
+  if is_draining or not outbox.has_room_for(request.page_size) {
+    var reason: protocol.RefusalReason = if is_draining { :shutting_down } else { :busy }
+    if @schedule.is_open(Ticket { client, id }) { reason = :duplicate_id }
+    return send(edit @outboxes, client, :refused(Refusal { id, reason }))
   }
 
   call = Call(@listings, request.search())
@@ -150,6 +153,15 @@ fn State.start(edit self, client: Int, request: protocol.SearchRequest) {
   }
 
   outbox.begin_call(id, request.page_size)
+  prove every other: Ticket {
+    awaited(@outboxes, other)
+      == if other == (Ticket { client, id }) {
+        Stage.matches
+      } else {
+        awaited(old @outboxes, other)
+      }
+  }
+
   work_added.wake_all()
 }
 
@@ -232,6 +244,10 @@ fn send(edit outboxes: Map<Int, Outbox>, client: Int, take reply: Reply) {
   }
 
   claim before Outbox.add(_, added) { added == reply }
+  claim if reply is :refused(_) {
+    every ticket: Ticket { awaited(outboxes, ticket) == awaited(old outboxes, ticket) }
+  }
+
   claim every ticket: Ticket {
     if awaited(outboxes, ticket) == Stage.matches {
       awaited(old outboxes, ticket) == Stage.matches

@@ -7,11 +7,13 @@ fn market(prices: [Int]) -> Frozen<Listings> {
 
 fn search(id: CallId) -> Incoming { :request(:search(SearchRequest { id, max_price: 100 })) }
 
+fn submit(client: Int, lines: [Incoming]) { Hub.submit(client, lines, is_draining: false) }
+
 // Runs call 1 for some turns, replaces the listings, and returns all of its replies.
 fn replies_around_reload(turns_before: Int, take replacement: Frozen<Listings>) -> List<Reply> {
   with Hub = State(market([100, 150])) {
     client = Hub.join()
-    Hub.submit(client.id, [search(1)])
+    submit(client.id, [search(1)])
     for _ in 0..turns_before { Hub.take_turn() }
 
     Hub.replace_listings(replacement)
@@ -29,8 +31,8 @@ test "every stage of a call uses the listings that it began with" {
 
 test "a client that leaves takes its calls with it, and no others" with Hub = State(market([1])) {
   stays = Hub.join()
-  Hub.submit(stays.id, [search(1)])
-  Hub.submit(Hub.join().id, [search(1)])
+  submit(stays.id, [search(1)])
+  submit(Hub.join().id, [search(1)])
 
   for _ in 0..3 { Hub.take_turn() }
 
@@ -42,7 +44,7 @@ test "unread input holds up everybody's later stages, but not matches or deadlin
     with Hub = State(market([1])) {
   (waiting, sender) = (Hub.join(), Hub.join())
   Hub.set_has_unread_input(sender.id, true)
-  Hub.submit(waiting.id, [search(1), :request(:search(SearchRequest { id: 2, deadline_ms: 50 }))])
+  submit(waiting.id, [search(1), :request(:search(SearchRequest { id: 2, deadline_ms: 50 }))])
   tasks.cancel_when(() => { _ = tasks.sleep(100ms) }, work)
   expect Hub.take_replies(waiting.id)
     is [:matches(_), :matches(_), :end(EndReply { id: 2, reason: :deadline })]
@@ -69,7 +71,7 @@ test "a client may be owed 25,000 homes, whatever others are owed" with Hub = St
   (count, page_size) = each((1_250, 20), (500, 50))
   clients = [Hub.join(), Hub.join()]
   for client in clients {
-    Hub.submit(client.id, pages(0, count, page_size) + pages(count - 1, 2, 1) + pages(9_000, 1, 0))
+    submit(client.id, pages(0, count, page_size) + pages(count - 1, 2, 1) + pages(9_000, 1, 0))
     expect take_refusals(client) == [refusal(count - 1, :duplicate_id), refusal(count, :busy)]
   }
 }
@@ -77,29 +79,45 @@ test "a client may be owed 25,000 homes, whatever others are owed" with Hub = St
 test "a page is owed until it's taken to be sent, though its call goes on"
     with Hub = State(market(List.filled(50, 1))) {
   client = Hub.join()
-  Hub.submit(client.id, pages(0, 500, 50))
+  submit(client.id, pages(0, 500, 50))
   for _ in 0..500 { Hub.take_turn() }
 
-  Hub.submit(client.id, pages(500, 1, 1))
+  submit(client.id, pages(500, 1, 1))
   expect take_refusals(client) == [refusal(500, :busy)]
-  Hub.submit(client.id, pages(500, 501, 50))
+  submit(client.id, pages(500, 501, 50))
   expect take_refusals(client) == [refusal(1_000, :busy)]
 }
 
 test "a call that ends without its page gives the room back" with Hub = State(market([1])) {
   client = Hub.join()
-  Hub.submit(client.id, pages(0, 500, 50))
+  submit(client.id, pages(0, 500, 50))
   if each(true, false) {
     for id in 0..500 {
-      Hub.submit(client.id, [:request(:cancel(protocol.CancelRequest { id }))])
+      submit(client.id, [:request(:cancel(protocol.CancelRequest { id }))])
     }
   } else {
     _ = tasks.sleep(2s)
     Hub.take_turn()
   }
 
-  Hub.submit(client.id, pages(500, 501, 50))
+  submit(client.id, pages(500, 501, 50))
   expect take_refusals(client) == [refusal(1_000, :busy)]
+}
+
+test "a shutdown refuses each search that would start or be busy, and lets cancels through"
+    with Hub = State(market([1])) {
+  (count, page_size) = each((3, 20), (500, 50), (4_096, 0))
+  client = Hub.join()
+  submit(client.id, pages(0, count, page_size))
+
+  cancel = Incoming.request(:cancel(protocol.CancelRequest { id: 2 }))
+  Hub.submit(client.id, [search(9_000), search(1), cancel, search(2)], is_draining: true)
+  expect Hub.take_replies(client.id) == [
+    refusal(9_000, :shutting_down),
+    refusal(1, :duplicate_id),
+    protocol.end(2, :canceled),
+    refusal(2, :shutting_down),
+  ]
 }
 
 // ## Timing
@@ -136,7 +154,7 @@ test "a call ends at its deadline, and at most two turns after it"
 
   (field, time) = each(("", 1s), (`,"deadline_ms":7`, 7ms), (`,"deadline_ms":10000`, 10s))
   start = Clock.now()
-  Hub.submit(client.id, [:request(protocol.parse(`{"type":"search","id":1` + field + "}"))])
+  submit(client.id, [:request(protocol.parse(`{"type":"search","id":1` + field + "}"))])
   expect next_replies(client).0 is [:matches(_)]
   expect next_replies(client).0 == [protocol.end(1, :deadline)]
   expect time <= Clock.now() - start <= time + 2ms
@@ -145,9 +163,9 @@ test "a call ends at its deadline, and at most two turns after it"
 test "a deadline cuts into a long stage, whether it's the call's own or another's"
     with Clock = WorkClock {}, Hub = State(dear_market(100)) {
   (client, other) = (Hub.join(), Hub.join())
-  if each(true, false) { Hub.submit(other.id, [search(1)]) }
+  if each(true, false) { submit(other.id, [search(1)]) }
 
-  Hub.submit(client.id, [:request(:search(SearchRequest { id: 1, deadline_ms: 20 }))])
+  submit(client.id, [:request(:search(SearchRequest { id: 1, deadline_ms: 20 }))])
   (replies, time) = next_replies(client)
   expect replies == [protocol.end(1, :deadline)]
   expect 20ms <= time <= 23ms
@@ -158,7 +176,7 @@ test "a deadline cuts into a long stage, whether it's the call's own or another'
 test "a turn of any stage lasts about a millisecond"
     with Clock = WorkClock {}, Hub = State(dear_market(20)) {
   client = Hub.join()
-  Hub.submit(client.id, [search(1)])
+  submit(client.id, [search(1)])
   while not Hub.is_idle() {
     start = Clock.now()
     Hub.take_turn()
@@ -176,7 +194,7 @@ test "a deadline cuts into a stage however many agents advertise each home" {
   adverts = List.filled_by(300 * 100, i => advert(i % 300, 200))
   with Clock = WorkClock {}, Hub = State(Frozen.of(Listings(adverts))) {
     client = Hub.join()
-    Hub.submit(client.id, [:request(:search(SearchRequest { id: 1, deadline_ms: 20 }))])
+    submit(client.id, [:request(:search(SearchRequest { id: 1, deadline_ms: 20 }))])
     expect next_replies(client).0 == [protocol.end(1, :deadline)]
   }
 }

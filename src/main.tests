@@ -589,44 +589,3 @@ test "a shutdown doesn't wait for an idle client" {
     expect checkpoint().at - since.at < 1000
   })
 }
-
-type LateLine = search | cancel | invalid | blank | too_long
-
-// The line, and the outline of what it gets during a shutdown.
-fn LateLine.exchange(self, id: Int) -> (Text, List<Text>) {
-  match self {
-    :search => (search(id), ["{id} refused shutting_down"])
-    :cancel => ("\{\"type\":\"cancel\",\"id\":{id}}", [])
-    :invalid => (search(id, `,"page_size":51`), ["{id} refused invalid"])
-    :blank => ("", ["- refused invalid"])
-    :too_long => (search(id, " ".repeat(70_000)), ["- refused too_long"])
-  }
-}
-
-// The client is owed replies because it has left more of them unread than a socket holds.
-test "while a connection is owed replies, a shutdown leaves none of its lines unanswered" (
-  late_lines: [LateLine; 3],
-  ends_partway: Bool,
-) {
-  exchanges = List.filled_by(3, i => late_lines[i].exchange(900 + i))
-  input = exchanges.map(it => "{it.0}\n").join("") + if ends_partway { "\{" } else { "" }
-  with_server(() => {
-    searches = List.filled_by(80, id => search(id, `,"deadline_ms":10000`) + "\n").join("")
-    early = write_bytes("site", searches, 0s).bytes()
-    wait(1s)
-
-    since = checkpoint()
-    (_, rest) = tasks.all(send_sigterm, () => {
-      wait(1s)
-      write_bytes_until("site", input, 5s, reply => reply.is_closed())
-    })
-
-    replies = outline(concat([early, rest.bytes()]).utf8_lossy().lines().map(line => "{line}"))
-    expect replies.filter(line => line.contains("refused")) == exchanges.flat_map(it => it.1)
-    for id in 0..80 {
-      expect replies.filter(line => line.starts_with("{id} ")) == whole_call(id)
-    }
-
-    expect since.exit_codes() == [0] and checkpoint().at - since.at < 5000
-  })
-}

@@ -100,7 +100,7 @@ pub fn end(id: CallId, reason: Ending) -> Reply { :end(EndReply { id, reason }) 
 
 // A request that started no call. It has no id if none could be read from it.
 pub data Refusal { id: CallId?, reason: RefusalReason, detail: Text? = none }
-pub type RefusalReason = invalid | too_long | busy | duplicate_id
+pub type RefusalReason = invalid | too_long | busy | duplicate_id | shutting_down
 
 data AnyRequest is Json { id: CallId }
 

@@ -13,6 +13,9 @@ const replies_per_write = 32
 // A client may send this much before it reads anything, without both sides waiting for the other.
 const max_unread_input = 4 << 20
 
+// A shutdown waits to answer about this many of a connection's lines, once its calls have ended.
+const max_late_lines = 1_024
+
 // A late reader can hold 14 MB of pages, which its outbox limits, 10 MB of counts and suggestions
 // for a full schedule, and its unread input. The listener gives connections half of the memory.
 const memory_per_connection = 32 << 20
@@ -34,26 +37,33 @@ type Reader { peer: Peer = :unknown, is_line_too_long: Bool = false }
 
 pub fn handle_connection(edit connection: Connection) fails EndReason {
   // `shutdown_timeout` allows for the longest call, so long as it began before the shutdown did.
-  claim before Hub.submit(_, _) { last listener.is_draining returned false }
+  claim before Hub.submit(_, _, is_refused) {
+    is_refused or last listener.is_draining returned false
+  }
 
   client = Hub.join()
   var reader = Reader {}
+  var late_lines = 0  // taken since the shutdown began
   loop {
     send_replies(edit connection, client)
 
-    // A shutdown doesn't wait for a connection that is owed nothing.
-    if not is_owed_replies(client) { connection.mark_idle() }
+    // A shutdown doesn't wait for a connection that is owed nothing. But lines may have come while
+    // its last replies were being written, and those are answered unless they're a flood.
+    is_flooding = late_lines >= max_late_lines
+    if not is_owed_replies(client) and (is_flooding or not can_take_input(connection)) {
+      if listener.is_draining() { break }
+      connection.mark_idle()
+    }
 
     // A client that has closed its sending side may still be waiting for its answers.
     wait_for_input_or_reply(edit connection, client) catch :closed { break }
-
-    // Once a shutdown begins, the open calls run to their ends, and no more are read.
-    if listener.is_draining() { break }
     lines = reader.take_lines(edit connection)
+    is_draining = listener.is_draining()
+    if is_draining and not is_flooding { late_lines += lines.size }
 
     // Nothing may wait between these, or the worker could go on to the counts of half a burst.
-    Hub.submit(client.id, lines)
-    Hub.set_has_unread_input(client.id, has_unread_input(connection))
+    Hub.submit(client.id, lines, is_draining)
+    Hub.set_has_unread_input(client.id, not is_draining and has_unread_input(connection))
     if reader.peer is :foreign { break }
 
     // The website keeps its connection through a quiet night. TCP keepalive drops a dead one.

@@ -211,6 +211,7 @@ def test_a_shutdown_starts_no_call(server):
     server.terminate()
     time.sleep(0.5)  # The client is still waiting for its counts.
     client.socket.sendall(b'{"type":"search","id":1,"deadline_ms":10000}\n')
+    assert json.loads(client.lines.readline()) == dict(type="refused", id=1, reason="shutting_down")
     assert endings([first, *map(json.loads, client.lines)]) in (["complete"], ["deadline"])
     crowd.socket.shutdown(socket.SHUT_RDWR)
     assert server.wait(20) == 0

@@ -1,6 +1,7 @@
 #!/usr/bin/env python3
 """Tries clients that go on sending to the built server after SIGTERM."""
 import json
+import random
 import sys
 import threading
 import time
@@ -27,12 +28,12 @@ def shut_down_with_calls_open(server):
     return client, replies
 
 
-def keep_sending(client, lines_at_once):
-    """Sends that many new searches every millisecond, until the connection closes."""
+def keep_sending(client, line_for, lines_at_once):
+    """Sends that many lines, for new ids, every millisecond, until the connection closes."""
     def send():
         try:
             for first in range(1000, sys.maxsize, lines_at_once):
-                client.socket.sendall(b"".join(map(search, range(first, first + lines_at_once))))
+                client.socket.sendall(b"".join(map(line_for, range(first, first + lines_at_once))))
                 time.sleep(0.001)
         except OSError:
             pass
@@ -57,7 +58,7 @@ def test_requests_are_answered_at_once(server):
 def test_a_sender_does_not_prolong_the_shutdown(server):
     client, replies = shut_down_with_calls_open(server)
     began = time.monotonic()
-    keep_sending(client, 1)
+    keep_sending(client, search, 1)
     replies += map(json.loads, client.lines)
     assert time.monotonic() - began < DEADLINE + 3
     assert len(endings(reply for reply in replies if reply["id"] < CALLS)) == CALLS
@@ -67,11 +68,58 @@ def test_a_sender_does_not_prolong_the_shutdown(server):
         assert reply == {"type": "refused", "id": id, "reason": "shutting_down"}
 
 
+def test_later_stages_do_not_wait_for_a_flood(server):
+    client = Client()
+    client.send([dict(max_price=0)] * CALLS)
+    first = json.loads(client.lines.readline())
+    server.terminate()
+    keep_sending(client, lambda _: b'{"type":"cancel","id":999}\n', 100_000)
+    assert endings([first] + client.receive(CALLS)) == ["complete"] * CALLS
+
+
+def any_line(rng, id):
+    """A line, and the id and reason of each refusal that it gets during a shutdown."""
+    return rng.choice([
+        (search(id), [(id, "shutting_down")]),
+        (b'{"type":"cancel","id":%d}\n' % id, []),
+        (b'{"type":"search","id":%d,"page_size":51}\n' % id, [(id, "invalid")]),
+        (b"\n", [(None, "invalid")]),
+        (b" " * 70_000 + search(id), [(None, "too_long")]),
+    ])
+
+
+def test_a_late_reader_has_every_line_answered(server, rng):
+    """Its calls have ended, but it's owed more replies than a socket holds."""
+    client, exchanges = Client(), [any_line(rng, id) for id in range(1000, 1030)]
+    client.send([dict(page_size=50)] * 500)
+    time.sleep(1)
+    server.terminate()
+    time.sleep(0.3)
+    client.socket.sendall(b"".join(line for line, _ in exchanges) + rng.choice([b"", b"{"]))
+    time.sleep(0.3)
+    began = time.monotonic()
+    replies = [json.loads(line) for line in client.lines]
+    assert time.monotonic() - began < 5
+    refusals = [(it.get("id"), it["reason"]) for it in replies if it["type"] == "refused"]
+    assert refusals == [refusal for _, due in exchanges for refusal in due], refusals
+    assert endings(it for it in replies if it["type"] != "refused") == ["complete"] * 500
+
+
 def main():
     adverts = list(make_adverts())
-    for test in [test_requests_are_answered_at_once, test_a_sender_does_not_prolong_the_shutdown]:
+    for test in [
+        test_requests_are_answered_at_once,
+        test_a_sender_does_not_prolong_the_shutdown,
+        test_later_stages_do_not_wait_for_a_flood,
+    ]:
         with serving(adverts) as server:
             test(server)
+            assert server.wait(3) == 0
+
+    wordy = [dict(advert, agent="x" * 100, address="x" * 300) for advert in adverts[:100]]
+    for seed in range(4):
+        with serving(wordy) as server:
+            test_a_late_reader_has_every_line_answered(server, random.Random(seed))
             assert server.wait(3) == 0
 
 

@@ -2,6 +2,7 @@
 """Tries clients that go on sending to the built server after SIGTERM."""
 import json
 import random
+import socket
 import sys
 import threading
 import time
@@ -68,6 +69,20 @@ def test_a_sender_does_not_prolong_the_shutdown(server):
         assert reply == {"type": "refused", "id": id, "reason": "shutting_down"}
 
 
+def test_refusals_do_not_bury_the_open_calls_replies(server):
+    """This client never stops reading, but it sends far faster than it reads."""
+    client, replies = shut_down_with_calls_open(server)
+    client.socket.setsockopt(socket.SOL_SOCKET, socket.SO_RCVBUF, 64 << 10)
+    give_up = time.monotonic() + DEADLINE + 4
+    keep_sending(client, search, 500)
+    for count, line in enumerate(client.lines):
+        assert time.monotonic() < give_up
+        replies.append(json.loads(line))
+        if count % 100 == 0:
+            time.sleep(0.02)
+    assert len(endings(reply for reply in replies if reply["id"] < CALLS)) == CALLS
+
+
 def test_later_stages_do_not_wait_for_a_flood(server):
     client = Client()
     client.send([dict(max_price=0)] * CALLS)
@@ -110,6 +125,7 @@ def main():
     for test in [
         test_requests_are_answered_at_once,
         test_a_sender_does_not_prolong_the_shutdown,
+        test_refusals_do_not_bury_the_open_calls_replies,
         test_later_stages_do_not_wait_for_a_flood,
     ]:
         with serving(adverts) as server:

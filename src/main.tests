@@ -580,6 +580,37 @@ test "the server doesn't start on a bad file, and says where it's bad" {
   })
 }
 
+fn file_of(properties: [Int]) -> Text {
+  properties.map(property => json.encode(samples.advert(property, 100))).join("\n")
+}
+
+// Property 7 has 1,001 adverts, with another home's between each two.
+fn crowded_file() -> Text {
+  file_of(List.filled_by(2_001, i => if i % 2 == 0 { 7 } else { 10 + i }))
+}
+
+const crowded_message = "property 7 has more than 1000 adverts"
+
+test "a home may have 1,000 adverts, and a file with more leaves the listings as they were" {
+  with_example(() => {
+    since = checkpoint()
+    reload_config([("listings.jsonl", crowded_file())])
+    expect homes_on_sale() == 5
+    expect since.was_logged(crowded_message)
+
+    reload_config([("listings.jsonl", file_of(List.filled(1_000, 7)))])
+    expect homes_on_sale() == 1
+  })
+}
+
+test "the server doesn't start if a home has too many adverts, and says which" {
+  scenarios.run(main, autostart: false, files: [("bad.jsonl", crowded_file())], () => {
+    outcome = run_command("--listen 127.0.0.1:8090 --listings bad.jsonl")
+    expect outcome.exit_code == 1
+    expect outcome.stderr.contains(crowded_message)
+  })
+}
+
 test "a shutdown doesn't wait for an idle client" {
   with_server(() => {
     expect not send("site", [`{"type":"search","id":1}`]).is_empty()

@@ -67,6 +67,8 @@ pub fn Call.advance(edit self, slice_size: Size) -> Answer? {
     homes.size - start <= 1 or adverts_in(homes[start..]) <= slice_size
   }
 
+  claim before scan(_, homes, start, _) { adverts_in(homes[start..]) <= max(slice_size, 1_000) }
+
   // The stages come once each, in order, and suggestions follow exactly when little matches.
   claim match result {
     none => @stage() == old @stage() and (@stage() is :finished or @scanned > old @scanned)

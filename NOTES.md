@@ -11,7 +11,6 @@ SPEC.md is a short brief. These are the answers that the program gives for now.
 - **Which change is smallest, when one is money and another is metres?** They aren't compared. Each limit gets its own smallest change.
 - **May junk hold up counts?** It does, since input can't be told from a search until it's read. One client that sends cancels or bad lines without a pause leaves everybody with only their matches, as a flood of real searches would. The alternative is to stop waiting for a connection after so much junk, and let counts overtake a search behind it.
 - **Does rule 6 wait for a website that reads slowly?** No. Once its connection is full, the calls that have begun get their counts ahead of the searches that it has sent since. The alternative is to wait, and then one stuck client stops everybody's counts.
-- **Is there a limit to one home's adverts?** No. A feed that gave 200,000 adverts the same property number would be accepted, and a search could then stall everybody for 300 ms. The alternative is to refuse such a file.
 
 ## Rules that must always hold
 1. I'm shown the homes that fit my filters, and no others.
@@ -27,7 +26,7 @@ SPEC.md is a short brief. These are the answers that the program gives for now.
 
 ## Other rules
 - Within a stage the oldest call goes first, but one that has used half its time lets fresher calls pass. A call that has begun a stage gives way only to an earlier stage.
-- Work goes in turns of about a millisecond, so a deadline or a new search may be noticed a turn or two later. A stage that's completed in that turn is still sent. A turn never splits a home, so one with thousands of adverts makes it longer.
+- Work goes in turns of about a millisecond, so a deadline or a new search may be noticed a turn or two later. A stage that's completed in that turn is still sent. A turn never splits a home, so one with hundreds of adverts can make it a millisecond or two longer.
 - Counts and suggestions wait while any connection has input to read, even if it turns out not to be a search. README.md says where rule 6 stops.
 - A minimum above its maximum isn't an error. It finds nothing, and gets suggestions.
 - An area includes its outline, and wherever the outline overlaps itself going the same way round. Distances are rounded up to a metre.

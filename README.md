@@ -22,7 +22,7 @@ There's no sign-in or TLS, so listen where only the website can connect. The ser
 ## Listings
 The file has one advert on each line, as in example/listings.jsonl. Adverts with the same `property` number are one home, which matches if any one of them does. Numbers are whole, and `x` and `y` are metres on a flat map grid, within 20,000,000 of 0. `agent` may take 100 bytes, and the optional `address` 300.
 
-To change the listings, rename a new file over the old one. The server looks every five seconds, and on SIGHUP. A file that has a bad line, or that doesn't fit in memory beside the old listings, is refused and logged, and the old listings stay. A call uses the listings that it began with for all of its stages.
+To change the listings, rename a new file over the old one. The server looks every five seconds, and on SIGHUP. A file that has a bad line or more than 1,000 adverts for one property number, or that doesn't fit in memory beside the old listings, is refused and logged, and the old listings stay. If the file is bad at the start, the server exits with 1. A call uses the listings that it began with for all of its stages.
 
 ## Protocol
 Each message is a line of JSON. Send requests without waiting, and match replies to them by `id`, a whole number from 0 to 2^53 - 1 that none of the connection's open calls has.
@@ -70,6 +70,7 @@ No counts or suggestions are worked on while a search that has reached the serve
 ## What's proved
 Homes:
 - No property number belongs to two homes, and each home has exactly the adverts with its number.
+- No home has more than 1,000 adverts, and parsed adverts are refused only if one would.
 - The filters find a home exactly when one of its adverts is within every limit.
 - An area has every edge of its outline. A home is within some distance of it exactly when the outline goes round the home, or some spot on an edge is that near. "Goes round" is a count of the edges that pass to the east, and it's only tested that this agrees with trigonometry.
 
@@ -85,7 +86,7 @@ Calls:
 - The replies that are queued for a call are its stages in order, then one end, and nothing after that. A call is never closed without its end, unless its client has gone.
 - A turn works on no counts while an open call lacks its matches, and on no suggestions while one lacks its matches or counts. It works on neither while a connection has reported unread input.
 - The check of deadlines ends every call that's overdue at the time that it's given, and keeps the rest.
-- A slice of a stage's work covers a bounded number of adverts, or a single home.
+- A slice of a stage's work covers a bounded number of adverts, even if it's a single home.
 - A connection starts no call after it has seen that a shutdown has begun, and it looks before each batch of requests.
 - The schedule refuses a call only if its id is in use or 4,096 are open.
 - The pages that are queued for a connection, and those still to come, never have more than 25,000 homes.

@@ -5,6 +5,8 @@ import ./area { Coordinate, Point }
 // The largest whole number that JavaScript reads exactly.
 pub const max_amount = (1 << 53) - 1
 
+const max_adverts_per_home = 1_000
+
 // A price, a number of bedrooms or a distance.
 pub type Amount = Int where 0 <= it <= max_amount
 pub type PropertyNumber = Int where 0 <= it <= max_amount
@@ -31,6 +33,9 @@ pub type Listings { pub readonly homes: List<Home> }
   // No property number belongs to two homes, so counting homes counts each property once.
   claim are_distinct(@homes)
 
+  // A search can't be interrupted within a home, so a huge one would stall everybody.
+  claim every home in @homes { home.adverts.size <= 1_000 }
+
 pub spec fn are_distinct(homes: [Home]) -> Bool {
   every i, home in homes {
     (every j in 0..i { homes[j].property != home.property })
@@ -38,16 +43,39 @@ pub spec fn are_distinct(homes: [Home]) -> Bool {
   }
 }
 
-pub fn Listings.new(adverts: [Advert]) -> Listings {
-  // Each home has exactly the adverts with its number, and no advert is left without a home.
-  claim every home in result.homes {
-    home.adverts == adverts.filter(advert => advert.property == home.property)
+pub data TooManyAdverts { property: PropertyNumber }
+
+TooManyAdverts is Shown {
+  fn text(self) -> LogLine {
+    "property {@property} has more than {max_adverts_per_home} adverts"
+  }
+}
+
+pub fn Listings.new(adverts: [Advert]) -> Listings fails TooManyAdverts {
+  claim if fails {
+    any advert in adverts {
+      adverts.filter(it => it.property == advert.property).size > 1_000
+    }
   }
 
-  claim every advert in adverts { result.homes.any(home => home.property == advert.property) }
+  // Each home has exactly the adverts with its number, and no advert is left without a home.
+  claim if succeeds {
+    every home in result.homes {
+      home.adverts == adverts.filter(advert => advert.property == home.property)
+    }
+  }
+
+  claim if succeeds {
+    every advert in adverts { result.homes.any(home => home.property == advert.property) }
+  }
 
   groups = adverts.group_by(advert => advert.property)
-  Listings { homes: groups.map((property, group) => Home { property, adverts: group }) }
+  homes = groups.map((property, group) => Home { property, adverts: group })
+  if homes.first_where(home => home.adverts.size > max_adverts_per_home) is some(crowded) {
+    fail TooManyAdverts { property: crowded.property }
+  }
+
+  Listings { homes }
 }
 
 pub data BadAdvert { line_number: Int, cause: json.Error }
@@ -57,7 +85,7 @@ BadAdvert is Shown {
 }
 
 // One bad line refuses the whole file, since skipping it would hide a home without a trace.
-pub fn parse(file: [u8]) -> Listings fails BadAdvert {
+pub fn parse(file: [u8]) -> Listings fails BadAdvert | TooManyAdverts {
   var adverts = List<Advert>()
   for index, line in file.split('\n').list() {
     if line.trim().is_empty() { continue }

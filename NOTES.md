@@ -9,8 +9,6 @@ SPEC.md is a short brief. These are the answers that the program gives for now.
 - **How is a drawn area loosened?** By also taking homes within some distance of it.
 - **How little is "little"?** Fewer than five homes.
 - **Which change is smallest, when one is money and another is metres?** They aren't compared. Each limit gets its own smallest change.
-- **May junk hold up counts?** It does, since input can't be told from a search until it's read. One client that sends cancels or bad lines without a pause leaves everybody with only their matches, as a flood of real searches would. The alternative is to stop waiting for a connection after so much junk, and let counts overtake a search behind it.
-- **Does rule 6 wait for a website that reads slowly?** No. Once its connection is full, the calls that have begun get their counts ahead of the searches that it has sent since. The alternative is to wait, and then one stuck client stops everybody's counts.
 
 ## Rules that must always hold
 1. I'm shown the homes that fit my filters, and no others.
@@ -25,9 +23,16 @@ SPEC.md is a short brief. These are the answers that the program gives for now.
 10. Every search that the server reads gets either one refusal, or its whole stages in order and one end, even during a shutdown.
 
 ## Other rules
+The owner has decided these:
+- A line with no readable `id`, even a blank one, gets one `invalid` refusal with a `detail` and no `id`. An `id` is never guessed, there or for `too_long`.
+- A search during a shutdown is refused, for as long as its connection is owed replies.
+- A file with more than 1,000 adverts for one property number is refused, and the log gives the limit and one such number.
+- Junk may hold up counts, since only the website can connect. Counts and suggestions wait while any connection has input to read, even if it turns out not to be a search.
+- Nobody waits for a client whose unread replies have filled its connection. README.md says where else rule 6 stops.
+
+And these are the program's own:
 - Within a stage the oldest call goes first, but one that has used half its time lets fresher calls pass. A call that has begun a stage gives way only to an earlier stage.
 - Work goes in turns of about a millisecond, so a deadline or a new search may be noticed a turn or two later. A stage that's completed in that turn is still sent. A turn never splits a home, so one with hundreds of adverts can make it a millisecond or two longer.
-- Counts and suggestions wait while any connection has input to read, even if it turns out not to be a search. README.md says where rule 6 stops.
 - A minimum above its maximum isn't an error. It finds nothing, and gets suggestions.
 - An area includes its outline, and wherever the outline overlaps itself going the same way round. Distances are rounded up to a metre.
 - Homes of equal price are listed by property number. Of a home's equally cheap adverts, the first in the file is shown.
@@ -35,9 +40,8 @@ SPEC.md is a short brief. These are the answers that the program gives for now.
 - A file that has gone missing or become empty leaves the old listings in place. To have no homes, leave a blank line in it.
 - A search whose `id` is in use gets `duplicate_id`, even if it would also be `busy` or `shutting_down`.
 - Canceling a call that isn't open gets no reply.
-- A line with no readable `id`, even a blank one, gets one `invalid` refusal with a `detail` and no `id`. An `id` is never guessed, there or for `too_long`.
-- If a connection sends such a line before any with a readable `id`, it may be speaking another protocol, so it's closed after the refusal. A line that's too long is only skipped, and counts as neither.
+- If a connection sends a line with no readable `id` before any that has one, it may be speaking another protocol, so it's closed after the refusal. A line that's too long is only skipped, and counts as neither.
 - A client that closes its sending side still gets its replies.
 - A connection may be silent for a minute before its first request, and for any time after that. It's dropped if it stalls for a minute within a line, or in reading its replies.
 - When there's no room for another connection, it gets `busy` with no `id`.
-- During a shutdown, lines that came while a connection's last replies were being written are answered before it closes, unless it has already had 1,024 lines read since SIGTERM.
+- During a shutdown, lines that came while a connection's last replies were being written are answered before it closes, but only until about 1,024 of its lines have been read since SIGTERM.

@@ -25,7 +25,7 @@ The file has one advert on each line, as in example/listings.jsonl. Adverts with
 To change the listings, rename a new file over the old one. The server looks every five seconds, and on SIGHUP. A file that has a bad line or more than 1,000 adverts for one property number, or that doesn't fit in memory beside the old listings, is refused and logged, and the old listings stay. If the file is bad at the start, the server exits with 1. A call uses the listings that it began with for all of its stages.
 
 ## Protocol
-Each message is a line of JSON. Send requests without waiting, and match replies to them by `id`, a whole number from 0 to 2^53 - 1 that none of the connection's open calls has.
+Each message is a line of JSON. Send requests without waiting, and match replies to them by `id`, a whole number from 0 to 2^53 - 1 that none of the connection's open calls has. Once a connection has sent a readable `id`, a bad line is only refused. Before that, a line without one also closes it.
 
 | Field of a `search` | Meaning | Default |
 |-|-|-|

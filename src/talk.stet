@@ -13,7 +13,7 @@ const replies_per_write = 32
 // A client may send this much before it reads anything, without both sides waiting for the other.
 const max_unread_input = 4 << 20
 
-// A shutdown waits to answer about this many of a connection's lines, once its calls have ended.
+// A client that has sent this many lines during a shutdown is cut off as soon as it's owed nothing.
 const max_late_lines = 1_024
 
 // A late reader can hold 14 MB of pages, which its outbox limits, 10 MB of counts and suggestions
@@ -37,8 +37,8 @@ type Reader { peer: Peer = :unknown, is_line_too_long: Bool = false }
 
 pub fn handle_connection(edit connection: Connection) fails EndReason {
   // `shutdown_timeout` allows for the longest call, so long as it began before the shutdown did.
-  claim before Hub.submit(_, _, is_refused) {
-    is_refused or last listener.is_draining returned false
+  claim before Hub.submit(_, _, refuses_searches) {
+    refuses_searches or last listener.is_draining returned false
   }
 
   client = Hub.join()

@@ -4,11 +4,10 @@
 SPEC.md is a short brief. These are the answers that the program gives for now.
 
 - **Where do listings come from?** From one file of adverts, which the operator replaces. Agents don't talk to this server, and it saves nothing.
-- **What if two agents disagree about a home?** It matches if any one advert meets all the filters by itself. One agent's price is never combined with another's bedrooms.
 - **What are the map's coordinates?** Whole metres on a flat grid, such as a national grid or a UTM zone. The website converts from latitude and longitude.
 - **How is a drawn area loosened?** By also taking homes within some distance of it.
 - **How little is "little"?** Fewer than five homes.
-- **Which change is smallest, when one is money and another is metres?** They aren't compared. Each limit gets its own smallest change.
+- **Which change is smallest, when one is money and another is metres?** They aren't compared. Each limit that's a number gets its own smallest change.
 
 ## Rules that must always hold
 1. I'm shown the homes that fit my filters, and no others.
@@ -21,14 +20,24 @@ SPEC.md is a short brief. These are the answers that the program gives for now.
 8. Somebody else's bad line never costs me my search, once our connection has sent a readable `id`.
 9. A client that's slow to read never costs another its connection.
 10. Every search that the server reads gets either one refusal, or its whole stages in order and one end, even during a shutdown.
+11. A home has a feature exactly when one of its agents lists it, whichever advert I'm shown.
+12. The number beside a tick box is the number of homes that I get by clicking it, each counted once.
+13. I'm never asked to drop a feature that I marked essential, or to add a kind if I marked kinds essential.
 
 ## Other rules
 The owner has decided these:
+- If agents disagree about a home, one advert has to meet the filters of price, bedrooms, area and kind by itself. But the home has the features of all its adverts, even those that the search doesn't match.
+- An advert's kind is `other` if it's missing, `null` or not exactly one of ours, and features that aren't exactly ours are ignored. Any other type of value makes a bad line. In a search, an unknown name is `invalid`.
+- Adding one kind and dropping one feature are all equally small changes, so every one that finds more homes is suggested. Two clicks never are.
+- Marking something essential does nothing if the search doesn't filter by it, and never affects the counts.
+- On 250,000 homes, a typical search's counts may take at most a third longer than they did without kinds and features, whether or not it filters by them.
 - A line with no readable `id`, even a blank one, gets one `invalid` refusal with a `detail` and no `id`. An `id` is never guessed, there or for `too_long`.
 - A search during a shutdown is refused, for as long as its connection is owed replies.
 - A file with more than 1,000 adverts for one property number is refused, and the log gives the limit and one such number.
 - Junk may hold up counts, since only the website can connect. Counts and suggestions wait while any connection has input to read, even if it turns out not to be a search.
 - Nobody waits for a client whose unread replies have filled its connection. README.md says where else rule 6 stops.
+- During a shutdown, lines that came while a connection's last replies were being written are answered before it closes, but only until about 1,024 of its lines have been read since SIGTERM.
+- A line of HTTP is refused like any other foreign line, so a connection that begins with one is told why and then closed.
 
 And these are the program's own:
 - Within a stage the oldest call goes first, but one that has used half its time lets fresher calls pass. A call that has begun a stage gives way only to an earlier stage.
@@ -44,4 +53,3 @@ And these are the program's own:
 - A client that closes its sending side still gets its replies.
 - A connection may be silent for a minute before its first request, and for any time after that. It's dropped if it stalls for a minute within a line, or in reading its replies.
 - When there's no room for another connection, it gets `busy` with no `id`.
-- During a shutdown, lines that came while a connection's last replies were being written are answered before it closes, but only until about 1,024 of its lines have been read since SIGTERM.

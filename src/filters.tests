@@ -8,7 +8,7 @@ fn home(offers: [(Amount, Amount)]) -> Home {
     y: 0,
   })
 
-  Home { property: 1, adverts }
+  Home(1, adverts)
 }
 
 test "a limit includes its own value" {

@@ -1,6 +1,7 @@
 // The homes on the market, as read from a file with one advert on each line.
 import json { Json }
 import ./area { Coordinate, Point }
+import ./names { Feature, Features, Kind }
 
 // The largest whole number that JavaScript reads exactly.
 pub const max_amount = (1 << 53) - 1
@@ -21,13 +22,31 @@ pub data Advert {
   bedrooms: Amount,
   x: Coordinate,
   y: Coordinate,
+  kind: Kind = :other,
+  features: Features = Features.empty(),
 }
 
 pub Advert is Json
 
 pub fn Advert.position(self) -> Point { Point { x: @x, y: @y } }
 
-pub data Home { property: PropertyNumber, adverts: List<Advert> }
+pub data Home { property: PropertyNumber, adverts: List<Advert>, features: Features }
+
+// Agents often leave features out, so a home has those of all its adverts.
+pub fn Home.new(property: PropertyNumber, take adverts: List<Advert>) -> Home {
+  claim result.property == property and result.adverts == adverts and result.has_listed_features()
+
+  var features = Features.empty()
+  for advert in adverts { features.add_all(advert.features) }
+
+  Home { property, adverts, features }
+}
+
+pub spec fn Home.has_listed_features(self) -> Bool {
+  every feature: Feature {
+    @features.has(feature) == any advert in @adverts { advert.features.has(feature) }
+  }
+}
 
 pub type Listings { pub readonly homes: List<Home> }
   // No property number belongs to two homes, so counting homes counts each property once.
@@ -35,6 +54,9 @@ pub type Listings { pub readonly homes: List<Home> }
 
   // A search can't be interrupted within a home, so a huge one would stall everybody.
   claim every home in @homes { home.adverts.size <= 1_000 }
+
+  // A home has a feature exactly when one of its agents lists it.
+  claim every home in @homes { home.has_listed_features() }
 
 pub spec fn are_distinct(homes: [Home]) -> Bool {
   every i, home in homes {
@@ -70,12 +92,33 @@ pub fn Listings.new(adverts: [Advert]) -> Listings fails TooManyAdverts {
   }
 
   groups = adverts.group_by(advert => advert.property)
-  homes = groups.map((property, group) => Home { property, adverts: group })
+  homes = groups.map((property, group) => Home(property, group))
   if homes.first_where(home => home.adverts.size > max_adverts_per_home) is some(crowded) {
     fail TooManyAdverts { property: crowded.property }
   }
 
   Listings { homes }
+}
+
+// An advert as a feed gives it, with its kind and features in the feed's own words.
+data FeedAdvert is Json {
+  property: PropertyNumber,
+  agent: AgentName,
+  address: Address = "",
+  price: Amount,
+  bedrooms: Amount,
+  x: Coordinate,
+  y: Coordinate,
+  kind: Text? = none,
+  features: List<Text> = [],
+}
+
+fn FeedAdvert.in_our_words(take self) -> Advert {
+  FeedAdvert { property, agent, address, price, bedrooms, x, y, kind: word, features: words } =
+    take self
+  kind = Kind.from_name(word else "") else :other
+  features = Features.of(words.filter_map(it => Feature.from_name(it)))
+  Advert { property, agent, address, price, bedrooms, x, y, kind, features }
 }
 
 pub data BadAdvert { line_number: Int, cause: json.Error }
@@ -89,11 +132,11 @@ pub fn parse(file: [u8]) -> Listings fails BadAdvert | TooManyAdverts {
   var adverts = List<Advert>()
   for index, line in file.split('\n').list() {
     if line.trim().is_empty() { continue }
-    advert = json.decode<Advert>(line) catch cause {
+    advert = json.decode<FeedAdvert>(line) catch cause {
       fail BadAdvert { line_number: index + 1, cause }
     }
 
-    adverts.push(advert)
+    adverts.push(advert.in_our_words())
   }
 
   // No answer depends on this order, but a scan's tests of price are far easier to predict in it.

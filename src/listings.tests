@@ -23,3 +23,34 @@ test "an agent's name may take 100 bytes, and an address 300" {
     .replace("ADDRESS", "a".repeat(address))
   if is_accepted { expect parse(line) succeeds } else { expect parse(line) fails BadAdvert { .. } }
 }
+
+fn oak_with(field: Str) -> Text { oak.replace("}", ",{field}}") }
+
+test "a kind that isn't exactly one of ours is `other`" {
+  expect parse(oak_with(`"kind":"semi_detached"`)).homes[0].adverts[0].kind == :semi_detached
+  word = each("null", `""`, `"Flat"`, `"flat "`, `"semi-detached"`, `"garden"`)
+  expect parse(each(oak, oak_with("\"kind\":{word}"))).homes[0].adverts[0].kind == :other
+}
+
+test "features that aren't exactly ours are ignored" {
+  words = `"features":["balcony","Garden","mooring","","flat","parking","balcony"]`
+  expect parse(oak_with(words)).homes[0].features == Features.of([:parking, :balcony])
+  line = each(oak, oak_with(`"features":null`), oak_with(`"features":[]`))
+  expect parse(line).homes[0].features == Features.empty()
+}
+
+test "a kind or features of another type make a bad line" {
+  field = each(
+    `"kind":3`,
+    `"kind":false`,
+    `"kind":["flat"]`,
+    `"kind":{"flat":null}`,
+    `"features":"garden"`,
+    `"features":{}`,
+    `"features":["garden",3]`,
+    `"features":[null]`,
+    `"features":[["garden"]]`,
+  )
+
+  expect parse("{other}\n{oak_with(field)}") fails BadAdvert { line_number: 2, .. }
+}

@@ -59,7 +59,7 @@ test "a home with two agents counts once" {
   with_server(() => {
     expect send("site", [`{"type":"search","id":7,"min_bedrooms":3,"max_price":400000}`])[0]
       == `{"type":"matches","id":7,"total":1,"homes":[{"property":1,"agent":"elm","address":"",`
-        + `"price":295000,"bedrooms":3,"x":500,"y":500}]}`
+        + `"price":295000,"bedrooms":3,"x":500,"y":500,"kind":"other","features":[]}]}`
   })
 }
 
@@ -618,5 +618,62 @@ test "a shutdown doesn't wait for an idle client" {
     send_sigterm()
     expect since.exit_codes() == [0]
     expect checkpoint().at - since.at < 1000
+  })
+}
+
+// ## Kinds and features
+
+const varied_adverts: List<Text> = [
+  `{"property":1,"agent":"Oak","price":200000,"bedrooms":2,"x":0,"y":0,`
+    + `"kind":"flat","features":["step_free","balcony"]}`,
+  `{"property":2,"agent":"Oak","price":250000,"bedrooms":3,"x":0,"y":0,`
+    + `"kind":"terraced","features":["garden"]}`,
+  `{"property":2,"agent":"Elm","price":260000,"bedrooms":3,"x":0,"y":0,`
+    + `"kind":"semi_detached","features":["parking"]}`,
+  `{"property":3,"agent":"Elm","price":280000,"bedrooms":3,"x":0,"y":0,`
+    + `"kind":"semi_detached","features":["garden","garden"]}`,
+  `{"property":4,"agent":"Oak","price":290000,"bedrooms":2,"x":0,"y":0,`
+    + `"kind":"bungalow","features":["garden","parking","step_free"]}`,
+  `{"property":5,"agent":"Elm","price":340000,"bedrooms":4,"x":0,"y":0,`
+    + `"kind":"detached","features":["garden","parking","chain_free"]}`,
+  `{"property":6,"agent":"Oak","price":150000,"bedrooms":1,"x":0,"y":0,`
+    + `"kind":"houseboat","features":["mooring","parking"]}`,
+  `{"property":7,"agent":"Elm","price":320000,"bedrooms":3,"x":0,"y":0,"features":null}`,
+]
+
+fn with_varied_homes(scenario: fn()) {
+  with_server(() => {
+    reload_config([("listings.jsonl", varied_adverts.join("\n"))])
+    scenario()
+  })
+}
+
+// The replies to a search with these fields, which has to end `complete`.
+fn ask(fields: Str) -> List<Text> {
+  replies = send("site", [search(1, if fields.is_empty() { "" } else { ",{fields}" })])
+  expect outline(replies).last() == "1 end complete"
+  replies
+}
+
+// Shortens each home on a page to its number, agent, price, kind and features.
+fn homes_in(reply: Str) -> List<Text> {
+  json.parse(reply).at("homes").items().map(home => {
+    ["property", "agent", "price", "kind", "features"].map(name => home.at(name).json()).join(" ")
+  })
+}
+
+test "a home is shown with its advert's kind, and the features of all its adverts" {
+  with_varied_homes(() => {
+    expect homes_in(ask("")[0]) == [
+      `6 "Oak" 150000 "other" ["parking"]`,
+      `1 "Oak" 200000 "flat" ["balcony","step_free"]`,
+      `2 "Oak" 250000 "terraced" ["garden","parking"]`,
+      `3 "Elm" 280000 "semi_detached" ["garden"]`,
+      `4 "Oak" 290000 "bungalow" ["garden","parking","step_free"]`,
+      `7 "Elm" 320000 "other" []`,
+      `5 "Elm" 340000 "detached" ["garden","parking","chain_free"]`,
+    ]
+    expect homes_in(ask(`"min_price":260000,"max_price":260000`)[0])
+      == [`2 "Elm" 260000 "semi_detached" ["garden","parking"]`]
   })
 }

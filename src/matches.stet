@@ -1,6 +1,7 @@
 // The first stage of a call: how many homes match, and a page of the cheapest.
 import ./filters { Filters }
 import ./listings { Advert, Amount, Home, PropertyNumber }
+import ./names { Features }
 
 pub type PageSize = Int where 0 <= it <= 50
 
@@ -9,7 +10,7 @@ pub data Position is Ordered { price: Amount, property: PropertyNumber }
 
 pub data Paging { size: PageSize, after: Position? = none }
 
-// `page` has the cheapest matching advert of each home on it.
+// `page` has the cheapest matching advert of each home on it, but with all of that home's features.
 pub data Matches { total: Size = 0, page: List<Advert> = [] }
 
 // Takes in the homes from `start` on. It has already seen those before.
@@ -40,7 +41,7 @@ fn Matches.add_home(
 
   advert = cheapest_match(home, filters) else return
   @total += 1
-  place_on_page(edit @page, advert, paging)
+  place_on_page(edit @page, advert, home.features, paging)
 }
 
 fn cheapest_match(home: Home, filters: Filters) -> read Advert? {
@@ -60,12 +61,12 @@ fn position_of(advert: Advert) -> Position {
   Position { price: advert.price, property: advert.property }
 }
 
-fn place_on_page(edit page: List<Advert>, advert: Advert, paging: Paging) {
+fn place_on_page(edit page: List<Advert>, advert: Advert, features: Features, paging: Paging) {
   proved require page.size <= paging.size, is_in_order(page)
   proved require every listed in page { listed.property != advert.property }
   claim page.size <= paging.size and is_in_order(page)
   claim every listed in page {
-    (old page).has(listed) or (listed == advert and is_due(advert, paging))
+    (old page).has(listed) or (listed == (Advert { ..advert, features }) and is_due(advert, paging))
   }
 
   claim if is_due(advert, paging) { is_listed_or_later(advert, page, paging) }
@@ -79,7 +80,7 @@ fn place_on_page(edit page: List<Advert>, advert: Advert, paging: Paging) {
   var index = page.size
   while index > 0 and position < position_of(page[index - 1]) { index -= 1 }
   if index >= paging.size { return }
-  page.insert(index, advert)
+  page.insert(index, Advert { ..advert, features })
   page.truncate(paging.size)
 }
 
@@ -92,7 +93,7 @@ pub spec fn Matches.describes(self, homes: [Home], filters: Filters, paging: Pag
     and @page.size <= paging.size
     and is_in_order(@page)
     and (every listed in @page {
-      is_due(listed, paging) and any home in homes { is_cheapest_match(listed, home, filters) }
+      is_due(listed, paging) and any home in homes { shows(listed, home, filters) }
     })
     and every home in homes {
       every advert in home.adverts {
@@ -101,6 +102,13 @@ pub spec fn Matches.describes(self, homes: [Home], filters: Filters, paging: Pag
         }
       }
     }
+}
+
+spec fn shows(listed: Advert, home: Home, filters: Filters) -> Bool {
+  any advert in home.adverts {
+    is_cheapest_match(advert, home, filters)
+      and listed == Advert { ..advert, features: home.features }
+  }
 }
 
 spec fn is_cheapest_match(advert: Advert, home: Home, filters: Filters) -> Bool {

@@ -31,9 +31,11 @@ test "paging lists each matching home once, in order" (
 ) {
   filters = samples.filters_of(wanted)
   var expected = List<Advert>(), seen = Set<Int>()
-  for each_advert in samples.adverts_of(market).sorted_by(it => (it.price, it.property)) {
+  adverts = samples.adverts_of(market)
+  for each_advert in adverts.sorted_by(it => (it.price, it.property)) {
     if filters.accepts(each_advert) and seen.add(each_advert.property) {
-      expected.push(each_advert)
+      features = Features.of(samples.features_listed(adverts, each_advert.property))
+      expected.push(Advert { ..each_advert, features })
     }
   }
 

@@ -2,10 +2,19 @@
 import ./area { Area, Coordinate, Outline }
 import ./filters { Filters }
 import ./listings { Advert, Amount, Listings }
+import ./names { Feature, Features, Kind }
 
 pub type Small = Int where 0 <= it <= 7
 
-pub data SampleAdvert { property: Small, price: Small, bedrooms: Small, x: Small, y: Small }
+pub data SampleAdvert {
+  property: Small,
+  price: Small,
+  bedrooms: Small,
+  x: Small,
+  y: Small,
+  kind: Kind,
+  features: List<Feature>,
+}
 
 pub data SampleFilters {
   min_price: Small?,
@@ -22,7 +31,18 @@ pub fn advert(property: Int, price: Int, bedrooms: Int = 2, x: Int = 0, y: Int =
 
 // The homes stand on a grid of 500 m, and the sample area covers one corner of it.
 pub fn adverts_of(samples: [SampleAdvert]) -> List<Advert> {
-  samples.map(s => advert(s.property, s.price * 50_000, s.bedrooms, s.x * 500, s.y * 500))
+  samples.map(s => Advert {
+    ..advert(s.property, s.price * 50_000, s.bedrooms, s.x * 500, s.y * 500),
+    kind: s.kind,
+    features: Features.of(s.features),
+  })
+}
+
+// Every feature that an advert for this property lists.
+pub fn features_listed(adverts: [Advert], property: Int) -> List<Feature> {
+  Feature.all.filter(feature => {
+    adverts.any(it => it.property == property and it.features.has(feature))
+  })
 }
 
 pub fn listings_of(samples: [SampleAdvert]) -> Listings { Listings(adverts_of(samples)) }

@@ -1,0 +1,64 @@
+// The kinds of home and the features that the search form has tick boxes for, and sets of them.
+import json { Json }
+
+pub type Kind = flat | terraced | semi_detached | detached | bungalow | other
+pub type Feature = garden | parking | balcony | step_free | chain_free
+
+pub Kind is Json
+pub Feature is Json
+
+pub type Bit = Int where 0 <= it < 8
+
+// No two names of one type have the same bit.
+pub trait Name: Plain + Equal {
+  bit(self) -> Bit uses nothing
+  in_order() -> List<Self> uses nothing
+}
+
+pub Kind is Name {
+  fn bit(self) -> Bit { Int(self) }
+  fn in_order() -> List<Kind> { copy Kind.all }
+}
+
+pub Feature is Name {
+  fn bit(self) -> Bit { Int(self) }
+  fn in_order() -> List<Feature> { copy Feature.all }
+}
+
+// A set of names. It takes one byte, since every home is tested against several of these.
+pub type Names<T: Name> { bits: u8 }
+
+pub type Features = Names<Feature>
+
+// In JSON it's a list, which is written in order and with no repeats.
+pub Names<T: Name> is StandIn {
+  fn stand_in(self) -> List<T> { T.in_order().filter(name => @has(name)) }
+  fn from_stand_in(take list: List<T>) -> Names<T>? { Names.of(list) }
+}
+
+pub fn Names.empty() -> Names<T> { Names<T> { bits: 0 } }
+
+pub fn Names.of(list: [T]) -> Names<T> {
+  claim every name: T { result.has(name) == list.has(name) }
+
+  var names = Names<T>.empty()
+  for name in list { names.add(name) }
+
+  names
+}
+
+pub fn Names.has(self, name: T) -> Bool { (@bits & mask(name)) != 0 }
+
+pub fn Names.add(edit self, name: T) {
+  claim every other: T { @has(other) == (other == name or (old self).has(other)) }
+
+  @bits |= mask(name)
+}
+
+pub fn Names.add_all(edit self, others: Names<T>) {
+  claim every name: T { @has(name) == ((old self).has(name) or others.has(name)) }
+
+  @bits |= others.bits
+}
+
+fn mask<T: Name>(name: T) -> u8 { u8(1) << name.bit() }

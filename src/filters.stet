@@ -1,6 +1,7 @@
 // What a house hunter asks for, and which homes that finds.
 import ./area { Area, Point }
 import ./listings { Advert, Amount, Home }
+import ./names { Feature, Features, Kind, Kinds }
 
 // Each limit includes its own value, and none means that there's no limit.
 pub data Filters {
@@ -10,6 +11,8 @@ pub data Filters {
   max_bedrooms: Amount? = none,
   area: Area? = none,
   within: Amount? = 0,  // how many metres outside the area a home may be
+  kinds: Kinds = Kinds.empty(),  // Any one will do, and so will any kind at all if it's empty.
+  features: Features = Features.empty(),  // All are needed.
 }
 
 fn is_at_least(amount: Int, least: Amount?) -> Bool {
@@ -25,8 +28,11 @@ pub fn Filters.accepts(self, advert: Advert) -> Bool {
     and is_at_most(advert.price, @max_price)
     and is_at_least(advert.bedrooms, @min_bedrooms)
     and is_at_most(advert.bedrooms, @max_bedrooms)
+    and @takes_kind(advert.kind)
     and @is_near_enough(advert)
 }
+
+fn Filters.takes_kind(self, kind: Kind) -> Bool { @kinds.is_empty() or @kinds.has(kind) }
 
 fn Filters.is_near_enough(self, advert: Advert) -> Bool {
   area = @area else return true
@@ -34,15 +40,29 @@ fn Filters.is_near_enough(self, advert: Advert) -> Bool {
 }
 
 // One advert has to pass every filter, so one agent's price never counts with another's bedrooms.
-pub fn Filters.finds(self, home: Home) -> Bool { home.adverts.any(advert => @accepts(advert)) }
+// Only the features are the whole home's.
+pub fn Filters.finds(self, home: Home) -> Bool {
+  home.features.has_all(@features) and home.adverts.any(advert => @accepts(advert))
+}
 
 // The other claims about homes are stated with `finds`, so this says what that means.
 pub proof fn finds_the_homes_that_fit(filters: Filters, home: Home) {
-  claim filters.finds(home) == any advert in home.adverts { fits(advert, filters) }
+  require home.has_listed_features()
+  claim filters.finds(home)
+    == (lists_features(home.adverts, filters)
+      and any advert in home.adverts { fits(advert, filters) })
 }
 
 pub proof fn accepts_the_adverts_that_fit(filters: Filters, advert: Advert) {
   claim filters.accepts(advert) == fits(advert, filters)
+}
+
+spec fn lists_features(adverts: [Advert], filters: Filters) -> Bool {
+  every feature: Feature {
+    if filters.features.has(feature) {
+      any advert in adverts { advert.features.has(feature) }
+    }
+  }
 }
 
 spec fn fits(advert: Advert, filters: Filters) -> Bool {
@@ -51,6 +71,7 @@ spec fn fits(advert: Advert, filters: Filters) -> Bool {
     and (filters.min_bedrooms else 0)
       <= advert.bedrooms
       <= (filters.max_bedrooms else advert.bedrooms)
+    and (filters.kinds.has(advert.kind) or every kind: Kind { not filters.kinds.has(kind) })
     and if filters.area is some(area) and filters.within is some(metres) {
       area.reaches(place, metres)
     }
@@ -113,6 +134,7 @@ pub fn Filters.reach_needed(self, limit: Limit, home: Home, cap: Int) -> Int? {
     }
   }
 
+  if not home.features.has_all(@features) { return none }
   var least: Int? = none
   for advert in home.adverts {
     if @accepts_apart_from(limit, advert) { least = @reach_of(limit, advert, least else cap) }
@@ -128,6 +150,7 @@ fn Filters.accepts_apart_from(self, limit: Limit, advert: Advert) -> Bool {
     and (limit is :max_price or is_at_most(advert.price, @max_price))
     and (limit is :min_bedrooms or is_at_least(advert.bedrooms, @min_bedrooms))
     and (limit is :max_bedrooms or is_at_most(advert.bedrooms, @max_bedrooms))
+    and @takes_kind(advert.kind)
     and (limit is :within or @is_near_enough(advert))
 }
 

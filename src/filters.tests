@@ -31,3 +31,16 @@ test "an area takes the homes that are within its margin" {
   expect Filters { area, within: 300 }.finds(home([(1, 1)]))
   expect Filters { area, within: none }.finds(home([(1, 1)]))
 }
+
+test "a kind is its advert's own, but a feature is the whole home's" {
+  [cheap, dear] = home([(100, 2), (200, 2)]).adverts else panic("it has two adverts")
+  disputed = Home(1, [
+    Advert { ..cheap, kind: :flat, features: Features.of([:balcony]) },
+    Advert { ..dear, kind: :terraced, features: Features.of([:garden]) },
+  ])
+
+  expect Filters { kinds: Kinds.of([:terraced, :detached]) }.finds(disputed)
+  expect not Filters { kinds: Kinds.of([:terraced]), max_price: 100 }.finds(disputed)
+  expect Filters { features: Features.of([:garden, :balcony]), max_price: 100 }.finds(disputed)
+  expect not Filters { features: Features.of([:garden, :parking]) }.finds(disputed)
+}

@@ -677,3 +677,74 @@ test "a home is shown with its advert's kind, and the features of all its advert
       == [`2 "Elm" 260000 "semi_detached" ["garden","parking"]`]
   })
 }
+
+fn total_in(reply: Str) -> Int { json.parse(reply).at("total").int() }
+
+test "a missing, null or empty list is no filter, and order and repeats don't matter" {
+  with_varied_homes(() => {
+    expect ask(each(`"kinds":[],"features":null`, `"kinds":null,"features":[]`)) == ask("")
+    expect ask(`"kinds":["other","flat","other"],"features":["step_free","balcony","balcony"]`)
+      == ask(`"kinds":["flat","other"],"features":["balcony","step_free"]`)
+  })
+}
+
+const two_kinds = `"kinds":["semi_detached","terraced"]`
+const kind_and_features = `"kinds":["semi_detached"],"features":["parking","garden"]`
+
+test "any one kind will do, and a home that has two of them counts once" {
+  with_varied_homes(() => {
+    replies = ask(two_kinds)
+    expect homes_shown(1, replies) == [2, 3] and total_in(replies[0]) == 2
+  })
+}
+
+// How many homes each choice of this menu has.
+fn counts_in(reply: Str, limit: Str) -> List<Int> {
+  menus = json.parse(reply).at("menus").items().map(menu => menu.json())
+  menu = menus.first_where(it => it.starts_with("\{\"limit\":\"{limit}\"")) else return []
+  json.parse(menu).at("choices").items().map(choice => choice.at("homes").int())
+}
+
+test "every feature is needed, and the other menus obey both filters" {
+  with_varied_homes(() => {
+    replies = ask(kind_and_features)
+    expect homes_in(replies[0]) == [`2 "Elm" 260000 "semi_detached" ["garden","parking"]`]
+    expect counts_in(replies[1], "max_price")[4..6] == [0, 1]  // at 250,000 and 300,000
+  })
+}
+
+test "a search with a name that isn't ours is refused" {
+  with_varied_homes(() => {
+    field = each(
+      `"kinds":["houseboat"]`,
+      `"kinds":"flat"`,
+      `"kinds":["garden"]`,
+      `"kinds":[null]`,
+      `"kinds":[{"flat":null}]`,
+      `"features":["Garden"]`,
+      `"features":"garden"`,
+      `"essential":["features"]`,
+      `"essential":["flat"]`,
+    )
+
+    expect outline(send("site", [search(1, ",{field}")])) == ["1 refused invalid"]
+  })
+}
+
+test "a feature goes when the only advert that lists it does, and not for a bad file" {
+  with_varied_homes(() => {
+    parking = `"features":["parking"]`
+    before = ask(parking)
+    expect homes_shown(1, before) == [6, 2, 4, 5]
+    expect homes_in(before[0])[1] == `2 "Oak" 250000 "terraced" ["garden","parking"]`
+
+    reload_config([("listings.jsonl", (varied_adverts[..2] + varied_adverts[3..]).join("\n"))])
+    expect homes_shown(1, ask(parking)) == [6, 4, 5]
+
+    since = checkpoint()
+    field = each(`"kind":3`, `"features":"garden"`)
+    reload_config([("listings.jsonl", varied_adverts.join("\n").replace(`"features":null`, field))])
+    expect since.was_logged("line 8")
+    expect homes_shown(1, ask(parking)) == [6, 4, 5]
+  })
+}

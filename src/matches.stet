@@ -48,6 +48,7 @@ fn cheapest_match(home: Home, filters: Filters) -> read Advert? {
   claim (result is not none) == filters.finds(home)
   claim if result is some(advert) { is_cheapest_match(advert, home, filters) }
 
+  if not home.features.has_all(filters.features) { return none }
   var cheapest: Size? = none
   for index, advert in home.adverts {
     if cheapest is some(best) and home.adverts[best].price <= advert.price { continue }
@@ -112,9 +113,12 @@ spec fn shows(listed: Advert, home: Home, filters: Filters) -> Bool {
 }
 
 spec fn is_cheapest_match(advert: Advert, home: Home, filters: Filters) -> Bool {
-  home.adverts.has(advert) and filters.accepts(advert) and every other in home.adverts {
-    if filters.accepts(other) { advert.price <= other.price }
-  }
+  filters.finds(home)
+    and home.adverts.has(advert)
+    and filters.accepts(advert)
+    and every other in home.adverts {
+      if filters.accepts(other) { advert.price <= other.price }
+    }
 }
 
 // This includes that no home is listed twice.

@@ -28,6 +28,7 @@ pub Feature is Name {
 // A set of names. It takes one byte, since every home is tested against several of these.
 pub type Names<T: Name> { bits: u8 }
 
+pub type Kinds = Names<Kind>
 pub type Features = Names<Feature>
 
 // In JSON it's a list, which is written in order and with no repeats.
@@ -48,6 +49,10 @@ pub fn Names.of(list: [T]) -> Names<T> {
 }
 
 pub fn Names.has(self, name: T) -> Bool { (@bits & mask(name)) != 0 }
+
+pub fn Names.is_empty(self) -> Bool { @bits == 0 }
+
+pub fn Names.has_all(self, others: Names<T>) -> Bool { (@bits & others.bits) == others.bits }
 
 pub fn Names.add(edit self, name: T) {
   claim every other: T { @has(other) == (other == name or (old self).has(other)) }

@@ -6,6 +6,7 @@ import ./counts { Menu }
 import ./filters { Filter, Filters }
 import ./listings { Advert, Amount }
 import ./matches { Matches, PageSize, Paging, Position }
+import ./names { Feature, Features, Kind, Kinds }
 import ./schedule { CallId }
 import ./suggestions { Suggestion }
 
@@ -26,6 +27,8 @@ pub data SearchRequest {
   max_bedrooms: Amount? = none,
   area: Outline? = none,
   within: Amount? = 0,
+  kinds: List<Kind>? = none,
+  features: List<Feature>? = none,
   essential: List<Filter> = [],
   page_size: PageSize = 20,
   after: Position? = none,
@@ -38,6 +41,8 @@ pub spec fn SearchRequest.asks_for(self, search: Search) -> Bool {
   (filters.min_price, filters.max_price) == (@min_price, @max_price)
     and (filters.min_bedrooms, filters.max_bedrooms) == (@min_bedrooms, @max_bedrooms)
     and filters.within == @within
+    and (every kind: Kind { filters.kinds.has(kind) == (@kinds else []).has(kind) })
+    and (every it: Feature { filters.features.has(it) == (@features else []).has(it) })
     and search.essential == @essential
     and (search.paging.size, search.paging.after) == (@page_size, @after)
     and match @area {
@@ -56,6 +61,8 @@ pub fn SearchRequest.search(self) -> Search {
     max_bedrooms: @max_bedrooms,
     area: @area.map(outline => Area(outline)),
     within: @within,
+    kinds: Kinds.of(@kinds else []),
+    features: Features.of(@features else []),
   }
 
   Search { filters, essential: @essential, paging: Paging { size: @page_size, after: @after } }

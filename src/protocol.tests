@@ -7,7 +7,8 @@ fn area_with(corners: Size) -> Text { "\"area\":[{List.filled(corners, "[0,0]").
 test "a search that says nothing gets the documented defaults" {
   spelled_out = search_with(
     `"min_price":null,"max_price":null,"min_bedrooms":null,"max_bedrooms":null,"area":null,`
-      + `"within":0,"essential":[],"page_size":20,"after":null,"deadline_ms":1000`
+      + `"within":0,"kinds":null,"features":null,`
+      + `"essential":[],"page_size":20,"after":null,"deadline_ms":1000`
   )
 
   expect parse(`{"type":"search","id":1}`) == parse(spelled_out)

@@ -2,7 +2,7 @@
 import ./area { Area, Coordinate, Outline }
 import ./filters { Filters }
 import ./listings { Advert, Amount, Listings }
-import ./names { Feature, Features, Kind }
+import ./names { Feature, Features, Kind, Kinds }
 
 pub type Small = Int where 0 <= it <= 7
 
@@ -23,6 +23,8 @@ pub data SampleFilters {
   max_bedrooms: Small?,
   has_area: Bool,
   within: Small?,
+  kinds: List<Kind>,
+  features: [Feature?; 2],  // More would seldom find a home.
 }
 
 pub fn advert(property: Int, price: Int, bedrooms: Int = 2, x: Int = 0, y: Int = 0) -> Advert {
@@ -43,6 +45,13 @@ pub fn features_listed(adverts: [Advert], property: Int) -> List<Feature> {
   Feature.all.filter(feature => {
     adverts.any(it => it.property == property and it.features.has(feature))
   })
+}
+
+// Whether this advert's home is found because of it. This doesn't use a Home's features.
+pub fn is_match(candidate: Advert, adverts: [Advert], filters: Filters) -> Bool {
+  listed = features_listed(adverts, candidate.property)
+  filters.accepts(candidate)
+    and Feature.all.all(it => listed.has(it) or not filters.features.has(it))
 }
 
 pub fn listings_of(samples: [SampleAdvert]) -> Listings { Listings(adverts_of(samples)) }
@@ -71,5 +80,7 @@ pub fn filters_of(sample: SampleFilters) -> Filters {
     max_bedrooms: sample.max_bedrooms.map(n => Amount(7 - n)),
     area: if sample.has_area { triangle() } else { none },
     within: sample.within.map(n => Amount(n * 250)),
+    kinds: Kinds.of(sample.kinds),
+    features: Features.of(sample.features.filter_map(it => it)),
   }
 }

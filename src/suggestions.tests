@@ -60,7 +60,7 @@ fn plain_suggestion(adverts: [Advert], filters: Filters, limit: Limit) -> Sugges
 }
 
 fn properties_found(adverts: [Advert], filters: Filters) -> Size {
-  Set.of(adverts.filter(it => filters.accepts(it)).map(it => it.property)).size
+  Set.of(adverts.filter(it => samples.is_match(it, adverts, filters)).map(it => it.property)).size
 }
 
 test "suggestions agree with trying every value" (market: [SampleAdvert], wanted: SampleFilters) {

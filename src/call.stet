@@ -1,6 +1,6 @@
 // One search on its way through the stages. It goes through the homes a slice at a time, so it can
 // be set aside for more urgent work, and it keeps the listings that it began with.
-import ./counts { Menu }
+import ./counts { Counts }
 import ./filters { Filter, Filters, Limit }
 import ./listings { Home, Listings }
 import ./matches { Matches, Paging }
@@ -17,7 +17,7 @@ pub data Search {
 pub type Stage = matches | counts | suggestions | finished
 
 // What a whole stage has found.
-pub type Answer = matches(Matches) | counts(List<Menu>) | suggestions(List<Suggestion>)
+pub type Answer = matches(Matches) | counts(Counts) | suggestions(List<Suggestion>)
 
 pub spec fn Answer.stage(self) -> Stage {
   match self {
@@ -28,7 +28,7 @@ pub spec fn Answer.stage(self) -> Stage {
 }
 
 // What the current stage has found in the homes that it has scanned.
-type Work = matches(Matches) | counts(List<Menu>) | suggestions(List<NearMiss>) | finished
+type Work = matches(Matches) | counts(Counts) | suggestions(List<NearMiss>) | finished
 
 pub type Call {
   pub readonly listings: Frozen<Listings>,
@@ -88,15 +88,15 @@ pub fn Call.advance(edit self, slice_size: Size) -> Answer? {
   match replace(edit @work, :finished) {
     :matches(found) => {
       @has_few_matches = found.total < enough_matches
-      @work = :counts(counts.menus_for(@search.filters))
+      @work = :counts(Counts(@search.filters))
       Answer.matches(found)
     }
-    :counts(menus) => {
+    :counts(counted) => {
       if @has_few_matches {
         @work = :suggestions(suggestions.near_misses_for(@search.filters, @search.essential))
       }
 
-      Answer.counts(menus)
+      Answer.counts(counted)
     }
     :suggestions(misses) => Answer.suggestions(suggestions.conclude(misses))
     :finished => none
@@ -129,7 +129,7 @@ fn scan(edit work: Work, homes: [Home], start: Size, search: Search) {
 
   match edit work {
     :matches(found) => found.add(homes, start, search.filters, search.paging)
-    :counts(menus) => counts.add_homes(edit menus, homes, start, search.filters)
+    :counts(counted) => counted.add(homes, start, search.filters)
     :suggestions(misses) => suggestions.add_homes(edit misses, homes, start, search.filters)
     :finished => {}
   }
@@ -141,7 +141,7 @@ pub spec fn is_right(answer: Answer, homes: [Home], search: Search) -> Bool {
   opaque
   match answer {
     :matches(found) => found.describes(homes, search.filters, search.paging)
-    :counts(menus) => counts.describe(menus, homes, search.filters)
+    :counts(counted) => counted.describes(homes, search.filters)
     :suggestions(changes) => leaves_none_out(changes, homes, search) and every change in changes {
       is_smallest_that_helps(change, homes, search.filters) and keeps_essentials(change, search)
     }
@@ -151,7 +151,7 @@ pub spec fn is_right(answer: Answer, homes: [Home], search: Search) -> Bool {
 spec fn is_right_so_far(work: Work, homes: [Home], search: Search) -> Bool {
   match work {
     :matches(found) => found.describes(homes, search.filters, search.paging)
-    :counts(menus) => counts.describe(menus, homes, search.filters)
+    :counts(counted) => counted.describes(homes, search.filters)
     :suggestions(misses) => suggestions.describe(misses, homes, search.filters, search.essential)
     :finished => true
   }

@@ -1,5 +1,6 @@
 // The second stage of a call: how many homes each choice on the search form would find.
-import json { Json }
+import json { Json, RawJson }
+import ./clicks { Clicks }
 import ./filters { Filters, Limit }
 import ./listings { Amount, Home }
 
@@ -16,10 +17,27 @@ pub data Choice { value: Amount?, homes: Size = 0 }
 pub Choice is Json { writes_null = true }
 
 // The choices for one limit.
-pub data Menu { limit: Limit, choices: List<Choice> }
+pub data Menu is Json { limit: Limit, choices: List<Choice> }
 
-// The menus for a search, with nothing counted yet.
-pub fn menus_for(filters: Filters) -> List<Menu> {
+pub data Counts { menus: List<Menu>, clicks: Clicks }
+
+// In JSON, the tick boxes' menus follow the others in one list. Nothing reads that back.
+pub Counts is StandIn {
+  fn stand_in(self) -> List<RawJson> {
+    @menus.map(menu => json.encode_raw(menu)) + @clicks.menus_as_json()
+  }
+
+  fn from_stand_in(take _menus: List<RawJson>) -> Counts? { none }
+}
+
+// The choices for a search, with nothing counted yet.
+pub fn Counts.new(filters: Filters) -> Counts {
+  claim result.describes([], filters)
+
+  Counts { menus: menus_for(filters), clicks: Clicks(filters) }
+}
+
+fn menus_for(filters: Filters) -> List<Menu> {
   claim describe(result, [], filters)
 
   var menus: List<Menu> = [
@@ -37,13 +55,15 @@ fn Menu.new(limit: Limit, values: [Amount]) -> Menu {
   Menu { limit, choices: values.map(value => Choice { value }) + [Choice { value: none }] }
 }
 
-// Takes in the homes from `start` on. The menus have already counted those before.
-pub fn add_homes(edit menus: [Menu], homes: [Home], start: Size, filters: Filters) {
+// Takes in the homes from `start` on. It has already counted those before.
+pub fn Counts.add(edit self, homes: [Home], start: Size, filters: Filters) {
   require start <= homes.size
-  proved require describe(menus, homes[..start], filters)
-  claim describe(menus, homes, filters)
+  proved require @describes(homes[..start], filters)
+  claim @describes(homes, filters)
 
-  for edit menu in menus { menu.add(homes, start, filters) }
+  for edit menu in @menus { menu.add(homes, start, filters) }
+
+  @clicks.add(homes, start, filters)
 }
 
 fn Menu.add(edit self, homes: [Home], start: Size, filters: Filters) {
@@ -65,8 +85,12 @@ fn Menu.add(edit self, homes: [Home], start: Size, filters: Filters) {
   }
 }
 
+pub spec fn Counts.describes(self, homes: [Home], filters: Filters) -> Bool {
+  describe(@menus, homes, filters) and @clicks.describes(homes, filters)
+}
+
 // There's one menu for each limit, in order, except that `within`, the last, needs an area.
-pub spec fn describe(menus: [Menu], homes: [Home], filters: Filters) -> Bool {
+spec fn describe(menus: [Menu], homes: [Home], filters: Filters) -> Bool {
   menus.size == (if filters.area is none { 4 } else { 5 }) and every i, menu in menus {
     Int(menu.limit) == i and menu.is_complete() and menu.describes(homes, filters)
   }

@@ -3,9 +3,9 @@ import ./matches { Matches, Paging }
 import ./samples { advert, SampleAdvert, SampleFilters }
 
 fn count_choices(homes: [Home], filters: Filters) -> List<Menu> {
-  var menus = menus_for(filters)
-  add_homes(edit menus, homes, 0, filters)
-  menus
+  var counts = Counts(filters)
+  counts.add(homes, 0, filters)
+  counts.menus
 }
 
 fn homes_behind(menus: [Menu], limit: Limit, value: Amount?) -> Size? {

@@ -24,11 +24,14 @@ fn is_at_most(amount: Int, most: Amount?) -> Bool {
 }
 
 pub fn Filters.accepts(self, advert: Advert) -> Bool {
+  @takes_kind(advert.kind) and @accepts_apart_from_kind(advert)
+}
+
+fn Filters.accepts_apart_from_kind(self, advert: Advert) -> Bool {
   is_at_least(advert.price, @min_price)
     and is_at_most(advert.price, @max_price)
     and is_at_least(advert.bedrooms, @min_bedrooms)
     and is_at_most(advert.bedrooms, @max_bedrooms)
-    and @takes_kind(advert.kind)
     and @is_near_enough(advert)
 }
 
@@ -165,4 +168,21 @@ fn Filters.reach_of(self, limit: Limit, advert: Advert, cap: Int) -> Int {
       min(area.distance_to(advert.position()), cap)
     }
   }
+}
+
+// ## Changing the kinds
+
+// The kinds of those of a home's adverts that meet the limits of price, bedrooms and area.
+pub fn Filters.kinds_on_offer(self, home: Home) -> Kinds {
+  claim every kind: Kind {
+    result.has(kind)
+      == any advert in home.adverts { advert.kind == kind and @accepts_apart_from_kind(advert) }
+  }
+
+  var kinds = Kinds.empty()
+  for advert in home.adverts {
+    if @accepts_apart_from_kind(advert) { kinds.add(advert.kind) }
+  }
+
+  kinds
 }

@@ -104,18 +104,21 @@ test "an area with 256 corners is followed all the way round" {
 
 test "each count is what the server finds when that choice is sent back" {
   with_server(() => {
-    wanted = [("max_price", "300000"), ("min_bedrooms", "3")]
-    counts = json.parse(send("site", [search_in_square(wanted)])[1])
-    expect counts.at("menus").items().count() == 5
-    for menu in counts.at("menus").items() {
-      limit = menu.at("limit").text()
-      for choice in menu.at("choices").items() {
-        chosen = wanted.filter(((name, _)) => name != limit) + [(limit, choice.at("value").json())]
-        found = json.parse(send("site", [search_in_square(chosen)])[0])
-        expect found.at("total").int() == choice.at("homes").int()
-      }
-    }
+    expect_counts_to_be_found([("max_price", "300000"), ("min_bedrooms", "3")])
   })
+}
+
+fn expect_counts_to_be_found(wanted: [(Str, Str)]) {
+  counts = json.parse(send("site", [search_in_square(wanted)])[1])
+  expect counts.at("menus").items().count() == 7
+  for menu in counts.at("menus").items() {
+    limit = menu.at("limit").text()
+    for choice in menu.at("choices").items() {
+      chosen = wanted.filter(((name, _)) => name != limit) + [(limit, choice.at("value").json())]
+      found = json.parse(send("site", [search_in_square(chosen)])[0])
+      expect found.at("total").int() == choice.at("homes").int()
+    }
+  }
 }
 
 // Shortens a reply of counts to each menu's limit and values.
@@ -136,10 +139,15 @@ test "the menus have the documented choices, and `within` has one only if there'
     "max_bedrooms: 0 1 2 3 4 5 6 null",
   ]
 
+  boxes: List<Text> = [
+    `kinds: ["flat"] ["terraced"] ["semi_detached"] ["detached"] ["bungalow"] ["other"] null`,
+    `features: ["garden"] ["parking"] ["balcony"] ["step_free"] ["chain_free"] null`,
+  ]
+
   with_server(() => {
-    expect menus_in(send("site", [search(1)])[1]) == menus
+    expect menus_in(send("site", [search(1)])[1]) == menus + boxes
     expect menus_in(send("site", [search_in_square([])])[1])
-      == menus + ["within: 0 500 1000 2000 5000 10000 20000 null"]
+      == menus + ["within: 0 500 1000 2000 5000 10000 20000 null"] + boxes
   })
 }
 
@@ -690,6 +698,8 @@ test "a missing, null or empty list is no filter, and order and repeats don't ma
 
 const two_kinds = `"kinds":["semi_detached","terraced"]`
 const kind_and_features = `"kinds":["semi_detached"],"features":["parking","garden"]`
+const cheap_and_level = `"max_price":250000,"features":["garden","step_free"]`
+const no_click_helps = `"kinds":["terraced"],"features":["balcony","chain_free"]`
 
 test "any one kind will do, and a home that has two of them counts once" {
   with_varied_homes(() => {
@@ -746,5 +756,45 @@ test "a feature goes when the only advert that lists it does, and not for a bad 
     reload_config([("listings.jsonl", varied_adverts.join("\n").replace(`"features":null`, field))])
     expect since.was_logged("line 8")
     expect homes_shown(1, ask(parking)) == [6, 4, 5]
+  })
+}
+
+test "a tick box counts the homes that a click on it finds" {
+  with_varied_homes(() => {
+    (fields, limit, expected) = each(
+      ("", "kinds", "[1, 1, 2, 1, 1, 2, 7]"),
+      ("", "features", "[4, 4, 1, 2, 1, 7]"),
+      (two_kinds, "features", "[2, 1, 0, 0, 0, 2]"),
+      (cheap_and_level, "features", "[1, 0, 0, 1, 0, 3]"),
+      (no_click_helps, "features", "[0, 0, 0, 0, 0, 1]"),
+    )
+
+    expect "{counts_in(ask(fields)[1], limit)}" == expected
+  })
+}
+
+test "a click ticks a clear box and clears a ticked one" {
+  with_varied_homes(() => {
+    expect ask(two_kinds)[1].contains(
+      `{"limit":"kinds","choices":[`
+        + `{"name":"flat","value":["flat","terraced","semi_detached"],"homes":3},`
+        + `{"name":"terraced","value":["semi_detached"],"homes":2},`
+        + `{"name":"semi_detached","value":["terraced"],"homes":1},`
+        + `{"name":"detached","value":["terraced","semi_detached","detached"],"homes":3},`
+        + `{"name":"bungalow","value":["terraced","semi_detached","bungalow"],"homes":3},`
+        + `{"name":"other","value":["terraced","semi_detached","other"],"homes":4},`
+        + `{"value":null,"homes":7}]}`
+    )
+    expect ask(kind_and_features)[1].contains(`{"name":"semi_detached","value":null,"homes":3}`)
+  })
+}
+
+test "with kinds and features too, each count is what's found when its choice is sent back" {
+  with_varied_homes(() => {
+    expect_counts_to_be_found([
+      ("max_price", each("255000", "null")),
+      ("kinds", `["semi_detached","other"]`),
+      ("features", `["parking"]`),
+    ])
   })
 }

@@ -54,6 +54,10 @@ pub fn Names.is_empty(self) -> Bool { @bits == 0 }
 
 pub fn Names.has_all(self, others: Names<T>) -> Bool { (@bits & others.bits) == others.bits }
 
+pub fn Names.has_any(self, others: Names<T>) -> Bool { (@bits & others.bits) != 0 }
+
+pub fn Names.toggled(self, name: T) -> Names<T> { Names<T> { bits: @bits ^ mask(name) } }
+
 pub fn Names.add(edit self, name: T) {
   claim every other: T { @has(other) == (other == name or (old self).has(other)) }
 

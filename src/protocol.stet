@@ -2,7 +2,7 @@
 import json { Json }
 import ./area { Area, Outline }
 import ./call { Answer, Search }
-import ./counts { Menu }
+import ./counts { Counts }
 import ./filters { Filter, Filters }
 import ./listings { Advert, Amount }
 import ./matches { Matches, PageSize, Paging, Position }
@@ -78,7 +78,7 @@ pub type Reply =
 Reply is Json { tag = :member("type") }
 
 pub data MatchesReply { id: CallId, total: Size, homes: List<Advert> }
-pub data CountsReply { id: CallId, menus: List<Menu> }
+pub data CountsReply { id: CallId, menus: Counts }
 pub data SuggestionsReply { id: CallId, suggestions: List<Suggestion> }
 
 // The answer that a reply gives to this call, if it gives one.

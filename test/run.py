@@ -19,16 +19,21 @@ SIDE = 200_000  # of the map, in metres
 MAX_OPEN_CALLS = 4096
 MAX_HOMES_OWED = 25_000
 STAGES = ["matches", "counts", "suggestions"]
+KINDS = ["flat", "terraced", "semi_detached", "detached", "bungalow", "other"]
+FEATURES = ["garden", "parking", "balcony", "step_free", "chain_free"]
 
 
 def make_adverts():
-    """Every fifth home has a second agent, who disagrees about its price and bedrooms."""
-    rng = random.Random(1)
+    """Every fifth home has a second agent, who disagrees about all but its place."""
+    rng, words = random.Random(1), random.Random(2)
     for number in range(HOMES):
         x, y = rng.randrange(SIDE), rng.randrange(SIDE)
         for agent in ["oak", "elm"] if number % 5 == 0 else ["oak"]:
             price, bedrooms = rng.randrange(50, 1500) * 1000, rng.randrange(6)
-            yield dict(property=number, agent=agent, price=price, bedrooms=bedrooms, x=x, y=y)
+            yield dict(
+                property=number, agent=agent, price=price, bedrooms=bedrooms, x=x, y=y,
+                kind=words.choice(KINDS), features=words.sample(FEATURES, words.randrange(5)),
+            )
 
 
 def publish(adverts):
@@ -78,8 +83,11 @@ def endings(replies):
     return [call[-1]["reason"] for call in calls.values()]
 
 
-def test_counts_agree_with_a_plain_search(adverts):
-    def found(min_price=None, max_price=None, min_bedrooms=None, max_bedrooms=None, within=0):
+def test_counts_agree_with_a_plain_search(adverts, **ticked):
+    listed = {(a["property"], feature) for a in adverts for feature in a["features"]}
+
+    def found(min_price=None, max_price=None, min_bedrooms=None, max_bedrooms=None, within=0,
+              kinds=None, features=None):
         return len({
             a["property"] for a in adverts
             if (min_price is None or a["price"] >= min_price)
@@ -88,9 +96,11 @@ def test_counts_agree_with_a_plain_search(adverts):
             and (max_bedrooms is None or a["bedrooms"] <= max_bedrooms)
             and (within is None
                  or max(a["x"] - 30_000, 0) ** 2 + max(a["y"] - 30_000, 0) ** 2 <= within ** 2)
+            and (not kinds or a["kind"] in kinds)
+            and all((a["property"], feature) in listed for feature in features or [])
         })
 
-    wanted = dict(max_price=400_000, min_bedrooms=3)
+    wanted = dict(max_price=400_000, min_bedrooms=3, **ticked)
     corner = [[0, 0], [30_000, 0], [30_000, 30_000], [0, 30_000]]
     matches, counts, _ = Client().ask([dict(wanted, area=corner)])
     assert matches["total"] == found(**wanted)
@@ -256,6 +266,7 @@ def main():
 
     with serving(adverts) as server:
         test_counts_agree_with_a_plain_search(adverts)
+        test_counts_agree_with_a_plain_search(adverts, kinds=KINDS[1:3], features=FEATURES[:2])
         test_all_matches_come_first([dict(max_price=0)] * 20)
         test_a_half_closed_client_gets_its_answers()
         test_a_newcomer_overtakes_later_stages()

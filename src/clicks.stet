@@ -52,6 +52,7 @@ fn offers_of(homes: [Home], filters: Filters) -> List<Offer> {
   claim stands_for(result, homes, filters)
 
   var offers = List<Offer>()
+  offers.reserve(homes.size)
   for home in homes {
     kinds = filters.kinds_on_offer(home)
     if not kinds.is_empty() { offers.push(Offer { kinds, features: home.features }) }

@@ -11,7 +11,7 @@ fn total(homes: [Home], filters: Filters) -> Size {
 fn after_click<T: Name>(ticked: Names<T>, name: T?) -> Names<T> {
   clicked = name else return Names<T>.empty()
   before = T.in_order().filter(it => ticked.has(it))
-  Names.of(
+  Names.from_list(
     if before.has(clicked) { before.filter(it => it != clicked) } else { before + [clicked] }
   )
 }

@@ -119,6 +119,7 @@ fn reaches_needed(homes: [Home], filters: Filters, limit: Limit, cap: Int) -> Li
   claim stands_for(result, homes, filters, limit, cap)
 
   var needs = List<Int>()
+  needs.reserve(homes.size)
   for home in homes {
     if filters.reach_needed(limit, home, cap) is some(needed) { needs.push(needed) }
   }

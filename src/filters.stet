@@ -24,15 +24,14 @@ fn is_at_most(amount: Int, most: Amount?) -> Bool {
 }
 
 pub fn Filters.accepts(self, advert: Advert) -> Bool {
-  @takes_kind(advert.kind) and @accepts_apart_from_kind(advert)
+  @accepts_price_and_bedrooms(advert) and @takes_kind(advert.kind) and @is_near_enough(advert)
 }
 
-fn Filters.accepts_apart_from_kind(self, advert: Advert) -> Bool {
+fn Filters.accepts_price_and_bedrooms(self, advert: Advert) -> Bool {
   is_at_least(advert.price, @min_price)
     and is_at_most(advert.price, @max_price)
     and is_at_least(advert.bedrooms, @min_bedrooms)
     and is_at_most(advert.bedrooms, @max_bedrooms)
-    and @is_near_enough(advert)
 }
 
 fn Filters.takes_kind(self, kind: Kind) -> Bool { @kinds.is_empty() or @kinds.has(kind) }
@@ -123,7 +122,7 @@ pub fn Limit.reach(self, value: Amount) -> Int {
 // The least reach of `limit` that finds this home, with the other limits as they are. It's none if
 // those keep the home out. Anything over `cap` is given as `cap`, which saves measuring how far
 // away a distant home is.
-pub fn Filters.reach_needed(self, limit: Limit, home: Home, cap: Int) -> Int? {
+pub inline fn Filters.reach_needed(self, limit: Limit, home: Home, cap: Int) -> Int? {
   claim (result is not none) == @changed(limit, none).finds(home)
   claim if result is some(needed) { needed <= listings.max_amount }
   claim if result is some(needed) and needed < cap {
@@ -185,4 +184,8 @@ pub fn Filters.kinds_on_offer(self, home: Home) -> Kinds {
   }
 
   kinds
+}
+
+fn Filters.accepts_apart_from_kind(self, advert: Advert) -> Bool {
+  @accepts_price_and_bedrooms(advert) and @is_near_enough(advert)
 }

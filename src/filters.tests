@@ -35,12 +35,14 @@ test "an area takes the homes that are within its margin" {
 test "a kind is its advert's own, but a feature is the whole home's" {
   [cheap, dear] = home([(100, 2), (200, 2)]).adverts else panic("it has two adverts")
   disputed = Home(1, [
-    Advert { ..cheap, kind: :flat, features: Features.of([:balcony]) },
-    Advert { ..dear, kind: :terraced, features: Features.of([:garden]) },
+    Advert { ..cheap, kind: :flat, features: Features.from_list([:balcony]) },
+    Advert { ..dear, kind: :terraced, features: Features.from_list([:garden]) },
   ])
 
-  expect Filters { kinds: Kinds.of([:terraced, :detached]) }.finds(disputed)
-  expect not Filters { kinds: Kinds.of([:terraced]), max_price: 100 }.finds(disputed)
-  expect Filters { features: Features.of([:garden, :balcony]), max_price: 100 }.finds(disputed)
-  expect not Filters { features: Features.of([:garden, :parking]) }.finds(disputed)
+  expect Filters { kinds: Kinds.from_list([:terraced, :detached]) }.finds(disputed)
+  expect not Filters { kinds: Kinds.from_list([:terraced]), max_price: 100 }.finds(disputed)
+  expect Filters { features: Features.from_list([:garden, :balcony]), max_price: 100 }.finds(
+    disputed
+  )
+  expect not Filters { features: Features.from_list([:garden, :parking]) }.finds(disputed)
 }

@@ -117,7 +117,7 @@ fn FeedAdvert.in_our_words(take self) -> Advert {
   FeedAdvert { property, agent, address, price, bedrooms, x, y, kind: word, features: words } =
     take self
   kind = Kind.from_name(word else "") else :other
-  features = Features.of(words.filter_map(it => Feature.from_name(it)))
+  features = Features.from_list(words.filter_map(it => Feature.from_name(it)))
   Advert { property, agent, address, price, bedrooms, x, y, kind, features }
 }
 

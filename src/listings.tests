@@ -34,7 +34,7 @@ test "a kind that isn't exactly one of ours is `other`" {
 
 test "features that aren't exactly ours are ignored" {
   words = `"features":["balcony","Garden","mooring","","flat","parking","balcony"]`
-  expect parse(oak_with(words)).homes[0].features == Features.of([:parking, :balcony])
+  expect parse(oak_with(words)).homes[0].features == Features.from_list([:parking, :balcony])
   line = each(oak, oak_with(`"features":null`), oak_with(`"features":[]`))
   expect parse(line).homes[0].features == Features.empty()
 }

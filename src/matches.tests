@@ -34,7 +34,7 @@ test "paging lists each matching home once, in order" (
   adverts = samples.adverts_of(market)
   for each_advert in adverts.sorted_by(it => (it.price, it.property)) {
     if samples.is_match(each_advert, adverts, filters) and seen.add(each_advert.property) {
-      features = Features.of(samples.features_listed(adverts, each_advert.property))
+      features = Features.from_list(samples.features_listed(adverts, each_advert.property))
       expected.push(Advert { ..each_advert, features })
     }
   }

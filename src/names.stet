@@ -11,22 +11,25 @@ pub type Bit = Int where 0 <= it < 8
 
 // No two names of one type have the same bit.
 pub trait Name: Plain + Equal {
+  const count: Bit
   bit(self) -> Bit uses nothing
   in_order() -> List<Self> uses nothing
 }
 
 pub Kind is Name {
+  count = 6
   fn bit(self) -> Bit { Int(self) }
   fn in_order() -> List<Kind> { copy Kind.all }
 }
 
 pub Feature is Name {
+  count = 5
   fn bit(self) -> Bit { Int(self) }
   fn in_order() -> List<Feature> { copy Feature.all }
 }
 
-// A set of names. It takes one byte, since every home is tested against several of these.
-pub type Names<T: Name> { bits: u8 }
+// A set of names. It's a bare byte, so that a count can test many homes' sets in one instruction.
+pub type Names<T: Name> = distinct u8 where u8(it) < 1 << T.count
 
 pub type Kinds = Names<Kind>
 pub type Features = Names<Feature>
@@ -34,12 +37,12 @@ pub type Features = Names<Feature>
 // In JSON it's a list, which is written in order and with no repeats.
 pub Names<T: Name> is StandIn {
   fn stand_in(self) -> List<T> { T.in_order().filter(name => @has(name)) }
-  fn from_stand_in(take list: List<T>) -> Names<T>? { Names.of(list) }
+  fn from_stand_in(take list: List<T>) -> Names<T>? { Names.from_list(list) }
 }
 
-pub fn Names.empty() -> Names<T> { Names<T> { bits: 0 } }
+pub fn Names.empty() -> Names<T> { Names<T>(0) }
 
-pub fn Names.of(list: [T]) -> Names<T> {
+pub fn Names.from_list(list: [T]) -> Names<T> {
   claim every name: T { result.has(name) == list.has(name) }
 
   var names = Names<T>.empty()
@@ -48,26 +51,26 @@ pub fn Names.of(list: [T]) -> Names<T> {
   names
 }
 
-pub fn Names.has(self, name: T) -> Bool { (@bits & mask(name)) != 0 }
+pub fn Names.has(self, name: T) -> Bool { (self & only(name)) != 0 }
 
-pub fn Names.is_empty(self) -> Bool { @bits == 0 }
+pub fn Names.is_empty(self) -> Bool { self == 0 }
 
-pub fn Names.has_all(self, others: Names<T>) -> Bool { (@bits & others.bits) == others.bits }
+pub fn Names.has_all(self, others: Names<T>) -> Bool { (self & others) == others }
 
-pub fn Names.has_any(self, others: Names<T>) -> Bool { (@bits & others.bits) != 0 }
+pub fn Names.has_any(self, others: Names<T>) -> Bool { (self & others) != 0 }
 
-pub fn Names.toggled(self, name: T) -> Names<T> { Names<T> { bits: @bits ^ mask(name) } }
+pub fn Names.toggled(self, name: T) -> Names<T> { self ^ only(name) }
 
 pub fn Names.add(edit self, name: T) {
   claim every other: T { @has(other) == (other == name or (old self).has(other)) }
 
-  @bits |= mask(name)
+  self |= only(name)
 }
 
 pub fn Names.add_all(edit self, others: Names<T>) {
   claim every name: T { @has(name) == ((old self).has(name) or others.has(name)) }
 
-  @bits |= others.bits
+  self |= others
 }
 
-fn mask<T: Name>(name: T) -> u8 { u8(1) << name.bit() }
+fn only<T: Name>(name: T) -> Names<T> { Names<T>(u8(1) << name.bit()) }

@@ -61,8 +61,8 @@ pub fn SearchRequest.search(self) -> Search {
     max_bedrooms: @max_bedrooms,
     area: @area.map(outline => Area(outline)),
     within: @within,
-    kinds: Kinds.of(@kinds else []),
-    features: Features.of(@features else []),
+    kinds: Kinds.from_list(@kinds else []),
+    features: Features.from_list(@features else []),
   }
 
   Search { filters, essential: @essential, paging: Paging { size: @page_size, after: @after } }

@@ -36,7 +36,7 @@ pub fn adverts_of(samples: [SampleAdvert]) -> List<Advert> {
   samples.map(s => Advert {
     ..advert(s.property, s.price * 50_000, s.bedrooms, s.x * 500, s.y * 500),
     kind: s.kind,
-    features: Features.of(s.features),
+    features: Features.from_list(s.features),
   })
 }
 
@@ -80,7 +80,7 @@ pub fn filters_of(sample: SampleFilters) -> Filters {
     max_bedrooms: sample.max_bedrooms.map(n => Amount(7 - n)),
     area: if sample.has_area { triangle() } else { none },
     within: sample.within.map(n => Amount(n * 250)),
-    kinds: Kinds.of(sample.kinds),
-    features: Features.of(sample.features.filter_map(it => it)),
+    kinds: Kinds.from_list(sample.kinds),
+    features: Features.from_list(sample.features.filter_map(it => it)),
   }
 }

@@ -1,10 +1,12 @@
 // One search on its way through the stages. It goes through the homes a slice at a time, so it can
 // be set aside for more urgent work, and it keeps the listings that it began with.
+import ./clicks { Clicks }
 import ./counts { Counts }
 import ./filters { Filter, Filters, Limit }
 import ./listings { Home, Listings }
 import ./matches { Matches, Paging }
-import ./suggestions { NearMiss, Suggestion }
+import ./names { Feature }
+import ./suggestions { NearMiss, Suggestion, Suggestions }
 
 const enough_matches = 5  // A search that finds fewer homes than this gets suggestions.
 
@@ -17,7 +19,7 @@ pub data Search {
 pub type Stage = matches | counts | suggestions | finished
 
 // What a whole stage has found.
-pub type Answer = matches(Matches) | counts(Counts) | suggestions(List<Suggestion>)
+pub type Answer = matches(Matches) | counts(Counts) | suggestions(Suggestions)
 
 pub spec fn Answer.stage(self) -> Stage {
   match self {
@@ -35,11 +37,13 @@ pub type Call {
   pub readonly search: Search,
   pub readonly scanned: Size = 0,
   work: Work = :matches(Matches {}),
-  has_few_matches: Bool = false,
+  total: Size = 0,
+  helpful_clicks: Clicks = Clicks {},  // These are kept from the counts, for the suggestions.
 }
   claim @scanned <= @listings.homes.size
   claim is_right_so_far(@work, @listings.homes[..@scanned], @search)
-  claim @work is :matches(_) or @has_few_matches == finds_few(@listings.homes, @search.filters)
+  claim @work is :matches(_) or @total == homes_found(@listings.homes, @search.filters)
+  claim @work is not :suggestions(_) or are_right_clicks(@helpful_clicks, @listings.homes, @search)
 
 pub fn Call.new(take listings: Frozen<Listings>, take search: Search) -> Call {
   claim result.stage() is :matches
@@ -87,18 +91,23 @@ pub fn Call.advance(edit self, slice_size: Size) -> Answer? {
   @scanned = 0
   match replace(edit @work, :finished) {
     :matches(found) => {
-      @has_few_matches = found.total < enough_matches
+      @total = found.total
       @work = :counts(Counts(@search.filters))
       Answer.matches(found)
     }
     :counts(counted) => {
-      if @has_few_matches {
+      if @total < enough_matches {
+        @helpful_clicks =
+          suggestions.helpful_clicks(counted.clicks, @total, @search.filters, @search.essential)
         @work = :suggestions(suggestions.near_misses_for(@search.filters, @search.essential))
       }
 
       Answer.counts(counted)
     }
-    :suggestions(misses) => Answer.suggestions(suggestions.conclude(misses))
+    :suggestions(misses) => Answer.suggestions(Suggestions {
+      changes: suggestions.conclude(misses),
+      clicks: @helpful_clicks,
+    })
     :finished => none
   }
 }
@@ -142,10 +151,23 @@ pub spec fn is_right(answer: Answer, homes: [Home], search: Search) -> Bool {
   match answer {
     :matches(found) => found.describes(homes, search.filters, search.paging)
     :counts(counted) => counted.describes(homes, search.filters)
-    :suggestions(changes) => leaves_none_out(changes, homes, search) and every change in changes {
-      is_smallest_that_helps(change, homes, search.filters) and keeps_essentials(change, search)
-    }
+    :suggestions(Suggestions { changes, clicks }) => are_right_clicks(clicks, homes, search)
+      and leaves_none_out(changes, homes, search)
+      and every change in changes {
+        is_smallest_that_helps(change, homes, search.filters)
+          and keeps_essentials(search.filters.changed(change.limit, change.value), search)
+      }
   }
+}
+
+spec fn are_right_clicks(suggested: Clicks, homes: [Home], search: Search) -> Bool {
+  suggestions.are_the_helpful_clicks(suggested, homes, search.filters, search.essential)
+    and (every click in suggested.kinds {
+      keeps_essentials(Filters { ..search.filters, kinds: click.value }, search)
+    })
+    and every click in suggested.features {
+      keeps_essentials(Filters { ..search.filters, features: click.value }, search)
+    }
 }
 
 spec fn is_right_so_far(work: Work, homes: [Home], search: Search) -> Bool {
@@ -177,10 +199,10 @@ spec fn leaves_none_out(changes: [Suggestion], homes: [Home], search: Search) ->
   }
 }
 
-// This goes by what taking the suggestion does to the filters, and not by the table of limits.
-spec fn keeps_essentials(change: Suggestion, search: Search) -> Bool {
+// This goes by what taking the suggestion does to the filters, and not by the tables of limits and
+// features.
+spec fn keeps_essentials(after: Filters, search: Search) -> Bool {
   before = search.filters
-  after = before.changed(change.limit, change.value)
   keeps_price = after.min_price == before.min_price and after.max_price == before.max_price
   keeps_bedrooms =
     after.min_bedrooms == before.min_bedrooms and after.max_bedrooms == before.max_bedrooms
@@ -188,4 +210,9 @@ spec fn keeps_essentials(change: Suggestion, search: Search) -> Bool {
   (keeps_price or not search.essential.has(:price))
     and (keeps_bedrooms or not search.essential.has(:bedrooms))
     and (keeps_area or not search.essential.has(:area))
+    and (after.kinds == before.kinds or not search.essential.has(:kinds))
+    and every feature: Feature {
+      after.features.has(feature) == before.features.has(feature)
+        or every marked in search.essential { marked.name != feature.name }
+    }
 }

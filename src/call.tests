@@ -1,3 +1,5 @@
+import ./clicks { Click }
+import ./names { Features, Kind, Kinds }
 import ./samples { advert, SampleAdvert, SampleFilters }
 
 fn answers(take market: Listings, take search: Search, slice_size: Size) -> List<Answer> {
@@ -24,4 +26,43 @@ test "the size of the slices makes no difference" (
   search = Search { filters: samples.filters_of(wanted), essential, paging: Paging { size: 3 } }
   expect answers(samples.listings_of(market), search, each(1, 3))
     == answers(samples.listings_of(market), search, 1000)
+}
+
+// Tries each kind that could be added and each feature that could be dropped, by a whole search.
+fn plain_clicks(adverts: [listings.Advert], search: Search) -> Clicks {
+  filters = search.filters
+  total = samples.properties_found(adverts, filters)
+  kinds = Kind.all.filter(it => filters.kinds.has(it))
+  features = Feature.all.filter(it => filters.features.has(it))
+  marked = search.essential.map(it => "{it}")
+
+  var helpful = Clicks {}
+  for name in Kind.all {
+    if kinds.is_empty() or marked.has("kinds") { break }
+    value = Kinds.from_list(kinds + [name])
+    found = samples.properties_found(adverts, Filters { ..filters, kinds: value })
+    if found > total { helpful.kinds.push(Click { name, value, homes: found }) }
+  }
+
+  for name in features {
+    if marked.has("{name}") { continue }
+    value = Features.from_list(features.filter(it => it != name))
+    found = samples.properties_found(adverts, Filters { ..filters, features: value })
+    if found > total { helpful.features.push(Click { name, value, homes: found }) }
+  }
+
+  helpful
+}
+
+test "the suggested clicks agree with trying each one" (
+  market: [SampleAdvert],
+  wanted: SampleFilters,
+  essential: List<Filter>,
+) {
+  sampled = samples.filters_of(wanted)
+  filters = each(sampled, Filters { kinds: sampled.kinds, features: sampled.features })
+  search = Search { filters, essential: essential.first_items(each(1, 9)) }
+  if answers(samples.listings_of(market), search, 2) is [_, _, :suggestions(given)] {
+    expect given.clicks == plain_clicks(samples.adverts_of(market), search)
+  }
 }

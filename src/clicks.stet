@@ -7,7 +7,7 @@ import ./names { Feature, Features, Kind, Kinds, Name, Names }
 // `value` is what's ticked after a click on this name's box. A name of none is the choice "any".
 pub data Click<T: Name> { name: T?, value: Names<T>, homes: Size = 0 }
 
-pub data Clicks { kinds: List<Click<Kind>>, features: List<Click<Feature>> }
+pub data Clicks { kinds: List<Click<Kind>> = [], features: List<Click<Feature>> = [] }
 
 // Every click that a search offers, with nothing counted yet.
 pub fn Clicks.new(filters: Filters) -> Clicks {
@@ -67,6 +67,11 @@ pub fn Clicks.menus_as_json(self) -> List<RawJson> {
   [menu_as_json("kinds", @kinds), menu_as_json("features", @features)]
 }
 
+pub fn Clicks.suggestions_as_json(self) -> List<RawJson> {
+  @kinds.map(click => with_click(json.object().text("limit", "kinds"), click))
+    + @features.map(click => with_click(json.object().text("limit", "features"), click))
+}
+
 fn menu_as_json<T: Name + Json>(limit: Str, clicks: [Click<T>]) -> RawJson {
   choices = clicks.map(click => with_click(json.object(), click))
   json.object().text("limit", limit).put("choices", choices).finish_raw()
@@ -99,13 +104,13 @@ spec fn is_menu_for<T: Name>(clicks: [Click<T>], ticked: Names<T>) -> Bool {
 }
 
 // A click changes its own box and no other, and "any" clears them all.
-spec fn Click.follows(self, ticked: Names<T>) -> Bool {
+pub spec fn Click.follows(self, ticked: Names<T>) -> Bool {
   every box: T {
     @value.has(box) == (@name is some(name) and ticked.has(box) != (box == name))
   }
 }
 
-spec fn found_with(homes: [Home], filters: Filters, kinds: Kinds, features: Features) -> Int {
+pub spec fn found_with(homes: [Home], filters: Filters, kinds: Kinds, features: Features) -> Int {
   homes.count(home => Filters { ..filters, kinds, features }.finds(home))
 }
 

@@ -98,10 +98,10 @@ spec fn describe(menus: [Menu], homes: [Home], filters: Filters) -> Bool {
 
 // It offers each of its limit's values, and then "any".
 spec fn Menu.is_complete(self) -> Bool {
-  values = match @limit.filter {
-    :price => prices
-    :bedrooms => bedrooms
-    :area => margins
+  values = match @limit {
+    :min_price | :max_price => prices
+    :min_bedrooms | :max_bedrooms => bedrooms
+    :within => margins
   }
 
   @choices.size == values.size + 1 and every i, choice in @choices { choice.value == values.get(i) }

@@ -82,7 +82,24 @@ spec fn fits(advert: Advert, filters: Filters) -> Bool {
 // ## Changing one limit
 
 // What a house hunter can mark as essential.
-pub type Filter = price | bedrooms | area
+pub type Filter =
+  | price
+  | bedrooms
+  | area
+  | kinds
+  | garden
+  | parking
+  | balcony
+  | step_free
+  | chain_free
+
+pub table filter_for(feature: Feature) -> Filter {
+  :garden     => :garden
+  :parking    => :parking
+  :balcony    => :balcony
+  :step_free  => :step_free
+  :chain_free => :chain_free
+}
 
 // These are named as the fields of Filters are.
 pub table Limit | filter: Filter {

@@ -798,3 +798,55 @@ test "with kinds and features too, each count is what's found when its choice is
     ])
   })
 }
+
+fn suggestions_for(fields: Str) -> List<Text> {
+  json.parse(ask(fields)[2]).at("suggestions").items().map(it => it.json())
+}
+
+test "every kind that would find more homes is suggested" {
+  with_varied_homes(() => {
+    added = suggestions_for(two_kinds).map(line => {
+      suggestion = json.parse(line)
+      "{suggestion.at("name").text()} {suggestion.at("homes").int()}"
+    })
+
+    expect added == ["flat 3", "detached 3", "bungalow 3", "other 4"]
+  })
+}
+
+test "kinds are suggested before features, unless they're essential" {
+  all: List<Text> = [
+    `{"limit":"kinds","name":"detached","value":["semi_detached","detached"],"homes":2}`,
+    `{"limit":"kinds","name":"bungalow","value":["semi_detached","bungalow"],"homes":2}`,
+    `{"limit":"features","name":"parking","value":["garden"],"homes":2}`,
+  ]
+
+  with_varied_homes(() => {
+    expect suggestions_for(kind_and_features) == all
+    expect suggestions_for(kind_and_features + `,"essential":["kinds"]`) == all[2..]
+  })
+}
+
+test "an essential feature takes away its own suggestion, and changes no count" {
+  all: List<Text> = [
+    `{"limit":"max_price","value":290000,"homes":1}`,
+    `{"limit":"features","name":"garden","value":["step_free"],"homes":1}`,
+    `{"limit":"features","name":"step_free","value":["garden"],"homes":1}`,
+  ]
+
+  with_varied_homes(() => {
+    (essential, kept) = each(("[]", 3), (`["step_free"]`, 2), (`["kinds","balcony"]`, 3))
+    fields = "{cheap_and_level},\"essential\":{essential}"
+    expect total_in(ask(fields)[0]) == 0
+    expect ask(fields)[1] == ask(cheap_and_level)[1]
+    expect suggestions_for(fields) == all[..kept]
+  })
+}
+
+test "two clicks are never suggested, but dropping the only feature is" {
+  with_varied_homes(() => {
+    expect total_in(ask(no_click_helps)[0]) == 0 and suggestions_for(no_click_helps).is_empty()
+    expect suggestions_for(`"features":["parking"]`)
+      == [`{"limit":"features","name":"parking","value":null,"homes":7}`]
+  })
+}

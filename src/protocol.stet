@@ -8,7 +8,7 @@ import ./listings { Advert, Amount }
 import ./matches { Matches, PageSize, Paging, Position }
 import ./names { Feature, Features, Kind, Kinds }
 import ./schedule { CallId }
-import ./suggestions { Suggestion }
+import ./suggestions { Suggestions }
 
 pub const max_deadline_ms = 10_000
 
@@ -79,7 +79,7 @@ Reply is Json { tag = :member("type") }
 
 pub data MatchesReply { id: CallId, total: Size, homes: List<Advert> }
 pub data CountsReply { id: CallId, menus: Counts }
-pub data SuggestionsReply { id: CallId, suggestions: List<Suggestion> }
+pub data SuggestionsReply { id: CallId, suggestions: Suggestions }
 
 // The answer that a reply gives to this call, if it gives one.
 pub spec fn Reply.answer_to(self, id: CallId) -> Answer? {

@@ -54,6 +54,10 @@ pub fn is_match(candidate: Advert, adverts: [Advert], filters: Filters) -> Bool 
     and Feature.all.all(it => listed.has(it) or not filters.features.has(it))
 }
 
+pub fn properties_found(adverts: [Advert], filters: Filters) -> Size {
+  Set.of(adverts.filter(it => is_match(it, adverts, filters)).map(it => it.property)).size
+}
+
 pub fn listings_of(samples: [SampleAdvert]) -> Listings { Listings(adverts_of(samples)) }
 
 pub fn triangle() -> Area { Area([(0, 0), (2000, 0), (0, 2000)]) }

@@ -1,9 +1,52 @@
-// The last stage of a call: the smallest change to each limit that would find more homes.
-import ./filters { Filter, Filters, Limit }
+// The last stage of a call: the smallest change to each limit that would find more homes, and each
+// click on a tick box that would.
+import json { Json, RawJson }
+import ./clicks { Clicks, found_with }
+import ./filters { Filter, Filters, Limit, filter_for }
 import ./listings { Amount, Home }
+import ./names { Feature, Kind }
 
 // Setting `limit` to `value` would find this many homes in all.
-pub data Suggestion { limit: Limit, value: Amount, homes: Int }
+pub data Suggestion is Json { limit: Limit, value: Amount, homes: Int }
+
+pub data Suggestions { changes: List<Suggestion>, clicks: Clicks }
+
+// In JSON, the clicks follow the other changes in one list. Nothing reads that back.
+pub Suggestions is StandIn {
+  fn stand_in(self) -> List<RawJson> {
+    @changes.map(change => json.encode_raw(change)) + @clicks.suggestions_as_json()
+  }
+
+  fn from_stand_in(take _suggestions: List<RawJson>) -> Suggestions? { none }
+}
+
+// Picks the clicks to suggest from those that have been counted, so they need no scan of their own.
+// `total` is how many homes the search finds as it is.
+pub fn helpful_clicks(
+  counted: Clicks,
+  total: Size,
+  filters: Filters,
+  essential: [Filter],
+) -> Clicks {
+  claim every homes: List<Home> {
+    if counted.describes(homes, filters) and total == homes.count(home => filters.finds(home)) {
+      are_the_helpful_clicks(result, homes, filters, essential)
+    }
+  }
+
+  may_add_kinds = not filters.kinds.is_empty() and not essential.has(:kinds)
+  kinds = counted.kinds.filter(click => {
+    kind = click.name else return false
+    may_add_kinds and not filters.kinds.has(kind) and click.homes > total
+  })
+
+  features = counted.features.filter(click => {
+    feature = click.name else return false
+    filters.features.has(feature) and not essential.has(filter_for(feature)) and click.homes > total
+  })
+
+  Clicks { kinds, features }
+}
 
 // Looks for the homes that one limit only just keeps out. `value` is the smallest change so far,
 // and `gained` is how many homes it adds to those that are `matching` already.
@@ -118,4 +161,45 @@ pub spec fn gains_nothing(homes: [Home], before: Filters, after: Filters) -> Boo
   every home in homes {
     if after.finds(home) { before.finds(home) }
   }
+}
+
+// Each click adds one kind or drops one feature, and finds as many homes as it says, which is more
+// than before. Every such click is there, unless it's for something essential.
+pub spec fn are_the_helpful_clicks(
+  suggested: Clicks,
+  homes: [Home],
+  filters: Filters,
+  essential: [Filter],
+) -> Bool {
+  total = homes.count(home => filters.finds(home))
+  (every click in suggested.kinds {
+    click.name is some(kind)
+      and may_add(kind, filters, essential)
+      and click.follows(filters.kinds)
+      and total < click.homes == found_with(homes, filters, click.value, filters.features)
+  })
+    and (every click in suggested.features {
+      click.name is some(feature)
+        and may_drop(feature, filters, essential)
+        and click.follows(filters.features)
+        and total < click.homes == found_with(homes, filters, filters.kinds, click.value)
+    })
+    and (every kind: Kind {
+      not may_add(kind, filters, essential)
+        or found_with(homes, filters, filters.kinds.toggled(kind), filters.features) <= total
+        or any click in suggested.kinds { click.name == kind }
+    })
+    and every feature: Feature {
+      not may_drop(feature, filters, essential)
+        or found_with(homes, filters, filters.kinds, filters.features.toggled(feature)) <= total
+        or any click in suggested.features { click.name == feature }
+    }
+}
+
+spec fn may_add(kind: Kind, filters: Filters, essential: [Filter]) -> Bool {
+  not filters.kinds.is_empty() and not filters.kinds.has(kind) and not essential.has(:kinds)
+}
+
+spec fn may_drop(feature: Feature, filters: Filters, essential: [Filter]) -> Bool {
+  filters.features.has(feature) and not essential.has(filter_for(feature))
 }

@@ -1,5 +1,5 @@
 import ./listings { Advert, Listings }
-import ./samples { advert, SampleAdvert, SampleFilters }
+import ./samples { advert, properties_found, SampleAdvert, SampleFilters }
 
 fn suggest(adverts: [Advert], filters: Filters, essential: [Filter] = []) -> List<Suggestion> {
   homes = Listings(adverts).homes
@@ -57,10 +57,6 @@ fn plain_suggestion(adverts: [Advert], filters: Filters, limit: Limit) -> Sugges
   }
 
   none
-}
-
-fn properties_found(adverts: [Advert], filters: Filters) -> Size {
-  Set.of(adverts.filter(it => samples.is_match(it, adverts, filters)).map(it => it.property)).size
 }
 
 test "suggestions agree with trying every value" (market: [SampleAdvert], wanted: SampleFilters) {

@@ -30,6 +30,14 @@ pub fn Clicks.add(edit self, homes: [Home], start: Size, filters: Filters) {
   claim @describes(homes, filters)
 
   offers = offers_of(homes[start..], filters)
+  prove every kinds: Kinds {
+    every features: Features {
+      found_with(homes, filters, kinds, features)
+        == found_with(homes[..start], filters, kinds, features)
+          + found_with(homes[start..], filters, kinds, features)
+    }
+  }
+
   for edit click in @kinds {
     click.homes += offers.count(offer => offer.meets(click.value, filters.features))
   }
@@ -53,7 +61,9 @@ fn offers_of(homes: [Home], filters: Filters) -> List<Offer> {
 
   var offers = List<Offer>()
   offers.reserve(homes.size)
-  for home in homes {
+  for at, home in homes {
+    invariant stands_for(offers, homes[..at], filters)
+
     kinds = filters.kinds_on_offer(home)
     if not kinds.is_empty() { offers.push(Offer { kinds, features: home.features }) }
   }
@@ -100,7 +110,10 @@ pub spec fn Clicks.describes(self, homes: [Home], filters: Filters) -> Bool {
 // It has a click for each name, in order, and then "any".
 spec fn is_menu_for<T: Name>(clicks: [Click<T>], ticked: Names<T>) -> Bool {
   clicks.size == T.in_order().size + 1
-    and every i, click in clicks { click.name == T.in_order().get(i) and click.follows(ticked) }
+    and (every i, click in clicks { click.name == T.in_order().get(i) and click.follows(ticked) })
+    and every name: T {
+      any click in clicks { click.name == name and click.value == ticked.toggled(name) }
+    }
 }
 
 // A click changes its own box and no other, and "any" clears them all.

@@ -190,13 +190,18 @@ fn Filters.reach_of(self, limit: Limit, advert: Advert, cap: Int) -> Int {
 
 // The kinds of those of a home's adverts that meet the limits of price, bedrooms and area.
 pub fn Filters.kinds_on_offer(self, home: Home) -> Kinds {
-  claim every kind: Kind {
-    result.has(kind)
-      == any advert in home.adverts { advert.kind == kind and @accepts_apart_from_kind(advert) }
+  claim every wanted: Kinds {
+    (if wanted.is_empty() { not result.is_empty() } else { result.has_any(wanted) })
+      == any advert in home.adverts { Filters { ..self, kinds: wanted }.accepts(advert) }
   }
 
   var kinds = Kinds.empty()
-  for advert in home.adverts {
+  for at, advert in home.adverts {
+    invariant every wanted: Kinds {
+      (if wanted.is_empty() { not kinds.is_empty() } else { kinds.has_any(wanted) })
+        == any done in home.adverts[..at] { Filters { ..self, kinds: wanted }.accepts(done) }
+    }
+
     if @accepts_apart_from_kind(advert) { kinds.add(advert.kind) }
   }
 

@@ -9,10 +9,13 @@ pub Feature is Json
 
 pub type Bit = Int where 0 <= it < 8
 
-// No two names of one type have the same bit.
+// A name's bit is its place in the order.
 pub trait Name: Plain + Equal {
   const count: Bit
+
   bit(self) -> Bit uses nothing
+    claim result < Self.count and Self.in_order().get(result) == self
+
   in_order() -> List<Self> uses nothing
 }
 
@@ -63,6 +66,10 @@ pub fn Names.toggled(self, name: T) -> Names<T> { self ^ only(name) }
 
 pub fn Names.add(edit self, name: T) {
   claim every other: T { @has(other) == (other == name or (old self).has(other)) }
+  claim not @is_empty()
+  claim every others: Names<T> {
+    @has_any(others) == ((old self).has_any(others) or others.has(name))
+  }
 
   self |= only(name)
 }

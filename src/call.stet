@@ -65,6 +65,7 @@ pub fn Call.stage(self) -> Stage {
 pub fn Call.advance(edit self, slice_size: Size) -> Answer? {
   claim identical(@listings, old @listings) and identical(@search, old @search)
   claim if result is some(answer) { is_right(answer, @listings.homes, @search) }
+  claim if result is some(:matches(found)) { found.page.size <= @search.paging.size }
 
   // Nothing can interrupt a slice, and its work goes by its adverts.
   claim before scan(_, homes, start, _) {

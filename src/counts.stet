@@ -51,8 +51,9 @@ fn menus_for(filters: Filters) -> List<Menu> {
   menus
 }
 
+// The list has no spare room, since a client that reads late can hold thousands of menus.
 fn Menu.new(limit: Limit, values: [Amount]) -> Menu {
-  Menu { limit, choices: values.map(value => Choice { value }) + [Choice { value: none }] }
+  Menu { limit, choices: List.filled_by(values.size + 1, i => Choice { value: values.get(i) }) }
 }
 
 // Takes in the homes from `start` on. It has already counted those before.

@@ -220,6 +220,7 @@ pub fn Schedule.take_turn(edit self, now: MonotonicTime, has_time: fn() -> Bool)
     invariant identical(@open, (old @open).with_item_at(index, chosen))
 
     if chosen.call.advance(slice_size) is some(answer) {
+      prove (old self).asked_for(chosen.ticket, chosen.call.search.paging.size)
       is_last = chosen.call.stage() is :finished
       completed = Completed { ticket: chosen.ticket, answer, is_last }
       if is_last { _ = @open.swap_remove(index) }

@@ -7,7 +7,9 @@ import sys
 import time
 
 sys.dont_write_bytecode = True
-from run import MAX_HOMES_OWED, MAX_OPEN_CALLS, Client, endings, make_adverts, publish, serving
+from run import (
+    FEATURES, KINDS, MAX_HOMES_OWED, MAX_OPEN_CALLS, Client, endings, make_adverts, publish, serving,
+)
 
 
 def test_a_connection_too_many_is_told_so(room):
@@ -38,7 +40,20 @@ def test_seven_late_readers_leave_room_for_an_eighth():
         assert len(reasons) == MAX_OPEN_CALLS and set(reasons) <= {"complete", "deadline", "busy"}
 
 
-def test_late_readers_all_get_their_replies():
+def near_misses():
+    """A search that gets every menu and every suggestion, and the adverts that make it so."""
+    search = dict(
+        min_price=10, max_price=10, min_bedrooms=10, max_bedrooms=10,
+        area=[[0, 0], [9, 0], [0, 9]], kinds=KINDS[:1], features=FEATURES,
+    )
+    fit = dict(agent="oak", price=10, bedrooms=10, x=0, y=0, kind=KINDS[0], features=FEATURES)
+    changes = [dict(price=9), dict(price=11), dict(bedrooms=9), dict(bedrooms=11), dict(x=-5)]
+    changes += [dict(kind=kind) for kind in KINDS[1:]]
+    changes += [dict(features=[it for it in FEATURES if it != lacking]) for lacking in FEATURES]
+    return search, [{**fit, **change, "property": 10**6 + i} for i, change in enumerate(changes)]
+
+
+def test_late_readers_all_get_their_replies(search):
     """Every connection that's let in holds all that it can: a schedule's worth of calls, as many
     differing full pages as it may be owed, and as much input as the server will take."""
     calls, pages = MAX_OPEN_CALLS - 1, MAX_HOMES_OWED // 50
@@ -47,9 +62,10 @@ def test_late_readers_all_get_their_replies():
         clients.append(client)
     assert clients
     for client in clients:
-        client.send([dict(page_size=0)] * (calls - pages) + differing_pages(pages))
-        while endings(probe.ask([dict(max_price=0)])) != ["complete"]:
-            pass  # Its last stage waits for the client's calls.
+        client.send([dict(search, page_size=0)] * (calls - pages) + differing_pages(pages))
+        for _ in range(2):  # The first may be older than some of the client's calls.
+            while endings(probe.ask([dict(max_price=0)])) != ["complete"]:
+                pass  # Its last stage waits for the older calls.
         client.socket.sendall((b'{"type":"cancel","id":9999}'.ljust(1023) + b"\n") * 3500)
     for client in clients:
         assert set(endings(client.receive(calls))) <= {"complete", "deadline"}
@@ -78,7 +94,12 @@ def main():
     with serving(wordy, STET_MEMORY="512M"):
         test_seven_late_readers_leave_room_for_an_eighth()
     with serving(wordy, STET_MEMORY="256M"):
-        test_late_readers_all_get_their_replies()
+        test_late_readers_all_get_their_replies({})
+    search, misses = near_misses()
+    with serving(wordy[:2000] + misses, STET_MEMORY="256M"):
+        _, counts, suggestions, _ = Client().ask([search])
+        assert (len(counts["menus"]), len(suggestions["suggestions"])) == (7, 15)
+        test_late_readers_all_get_their_replies(search)
     for megabytes in [32, 96]:  # too few to read the file, and too few to parse it
         with serving(adverts[:6], subprocess.PIPE, STET_MEMORY=f"{megabytes}M") as server:
             test_a_file_too_large_for_memory_is_refused(server, adverts)

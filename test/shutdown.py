@@ -106,14 +106,17 @@ def any_line(rng, id):
 def test_a_late_reader_has_every_line_answered(server, rng):
     """Its calls have ended, but it's owed more replies than a socket holds."""
     client, exchanges = Client(), [any_line(rng, id) for id in range(1000, 1030)]
-    client.send([dict(page_size=50)] * 500)
+    client.send([dict(page_size=50)] * 500 + [dict(page_size=51)])
+    early = []
+    while (reply := json.loads(client.lines.readline()))["type"] != "refused":
+        early.append(reply)  # Once the last search is refused, the server has read them all.
     time.sleep(1)
     server.terminate()
     time.sleep(0.3)
     client.socket.sendall(b"".join(line for line, _ in exchanges) + rng.choice([b"", b"{"]))
     time.sleep(0.3)
     began = time.monotonic()
-    replies = [json.loads(line) for line in client.lines]
+    replies = early + [json.loads(line) for line in client.lines]
     assert time.monotonic() - began < 5
     refusals = [(it.get("id"), it["reason"]) for it in replies if it["type"] == "refused"]
     assert refusals == [refusal for _, due in exchanges for refusal in due], refusals

@@ -7,20 +7,30 @@ A property search server. A website sends all its searches down one TCP connecti
 Then, in bash:
 
     exec 3<> /dev/tcp/127.0.0.1/7070
-    echo '{"type":"search","id":1,"max_price":300000,"min_bedrooms":3,"area":[[0,0],[1000,0],[1000,1000],[0,1000]],"essential":["bedrooms"]}' >&3
+    echo '{"type":"search","id":1,"max_price":320000,"min_bedrooms":3,"area":[[0,0],[1000,0],[1000,1000],[0,1000]],"kinds":["terraced"],"features":["garden","parking"],"essential":["bedrooms","garden"]}' >&3
     head -n 4 <&3
 
 The replies, with the counts shortened:
 
-    {"type":"matches","id":1,"total":1,"homes":[{"property":101,"agent":"Elm Homes","address":"4 Mill Lane","price":295000,"bedrooms":3,"x":500,"y":500}]}
-    {"type":"counts","id":1,"menus":[{"limit":"min_price","choices":[{"value":50000,"homes":1},…,{"value":null,"homes":1}]},…]}
-    {"type":"suggestions","id":1,"suggestions":[{"limit":"max_price","value":312500,"homes":2},{"limit":"within","value":350,"homes":2}]}
+    {"type":"matches","id":1,"total":1,"homes":[{"property":101,"agent":"Elm Homes","address":"4 Mill Lane","price":295000,"bedrooms":3,"x":500,"y":500,"kind":"terraced","features":["garden","parking"]}]}
+    {"type":"counts","id":1,"menus":[{"limit":"min_price","choices":[{"value":50000,"homes":1},…,{"value":null,"homes":1}]},…,{"limit":"kinds","choices":[{"name":"flat","value":["flat","terraced"],"homes":1},…]},…]}
+    {"type":"suggestions","id":1,"suggestions":[{"limit":"kinds","name":"semi_detached","value":["terraced","semi_detached"],"homes":2}]}
     {"type":"end","id":1,"reason":"complete"}
 
 There's no sign-in or TLS, so listen where only the website can connect. The server takes one connection for each 64 MB of its memory limit (`STET_MEMORY`, or else the container's or the machine's), and always at least one.
 
 ## Listings
 The file has one advert on each line, as in example/listings.jsonl. Adverts with the same `property` number are one home, which matches if any one of them does. Numbers are whole, and `x` and `y` are metres on a flat map grid, within 20,000,000 of 0. `agent` may take 100 bytes, and the optional `address` 300.
+
+An advert may also have a `kind` and a list of `features`:
+
+    {"property":101,"agent":"Oak & Co","address":"4 Mill Lane","price":300000,"bedrooms":3,"x":500,"y":500,"kind":"terraced","features":["garden"]}
+    {"property":101,"agent":"Elm Homes","address":"4 Mill Lane","price":295000,"bedrooms":3,"x":500,"y":500,"kind":"terraced","features":["parking"]}
+
+- The kinds are `flat`, `terraced`, `semi_detached`, `detached`, `bungalow` and `other`. A kind that's missing, `null` or any other text is `other`. It's the advert's own, like its price.
+- The features are `garden`, `parking`, `balcony`, `step_free` and `chain_free`, and any other text is ignored. A home has every feature that any of its adverts lists, so this one has both a garden and parking.
+
+Replies give names in those orders, with no repeats.
 
 To change the listings, rename a new file over the old one. The server looks every five seconds, and on SIGHUP. A file that has a bad line or more than 1,000 adverts for one property number, or that doesn't fit in memory beside the old listings, is refused and logged, and the old listings stay. If the file is bad at the start, the server exits with 1. A call uses the listings that it began with for all of its stages.
 
@@ -32,7 +42,9 @@ Each message is a line of JSON. Send requests without waiting, and match replies
 | `min_price`, `max_price`, `min_bedrooms`, `max_bedrooms` | Limits, which include their own values | `null`, no limit |
 | `area` | An outline of 3 to 256 `[x, y]` corners | the whole map |
 | `within` | How many metres outside the area a home may be, or `null` for any distance | 0 |
-| `essential` | Which of `"price"`, `"bedrooms"` and `"area"` mustn't be loosened | none |
+| `kinds` | A list of kinds, of which any one will do | `null` or `[]`, any kind |
+| `features` | A list of features, which are all needed | `null` or `[]`, none |
+| `essential` | Which of `"price"`, `"bedrooms"`, `"area"`, `"kinds"` and the features' names mustn't be loosened | none |
 | `page_size` | How many homes to list, up to 50 | 20 |
 | `after` | The last home of the page before, as `{"price":…,"property":…}` | the first page |
 | `deadline_ms` | How long the call may take once the server has read it, up to 10,000 | 1,000 |
@@ -41,9 +53,9 @@ Each message is a line of JSON. Send requests without waiting, and match replies
 
 | Reply | What it holds |
 |-|-|
-| `matches` | The `total`, and a page of `homes`, cheapest first. Each is shown by its cheapest advert that matches |
+| `matches` | The `total`, and a page of `homes`, cheapest first. Each is shown by its cheapest advert that matches, with that advert's `kind` and all of the home's `features` |
 | `counts` | A menu of `choices` for each `limit`. Setting that field of the search to a choice's `value` finds that many `homes` |
-| `suggestions` | At most one for each `limit`, with a `value` and `homes` that mean the same |
+| `suggestions` | At most one for each `limit` that's a number, with a `value` and `homes` that mean the same. Then each click that finds more homes by adding one kind to the search's `kinds`, and then each that does by dropping one feature. Those have a `name` too |
 | `end` | The call's last reply. Its `reason` is `complete`, `deadline` or `canceled` |
 | `refused` | The request did nothing. Its `reason` is `invalid` (with a `detail`), `duplicate_id`, `busy` (4,096 calls are open, or this connection is owed too much), `shutting_down` or `too_long` (over 64 KB, so it has no `id`) |
 
@@ -56,6 +68,7 @@ Every menu ends with `null`, for "any". Before that, it has these values:
 | `min_price`, `max_price` | 50,000 to 500,000 in steps of 50,000, then to 1,000,000 in steps of 100,000, then 1,500,000, 2,000,000, 3,000,000 and 5,000,000 |
 | `min_bedrooms`, `max_bedrooms` | 0 to 6 |
 | `within`, if the search has an area | 0, 500, 1,000, 2,000, 5,000, 10,000 and 20,000 |
+| `kinds`, `features` | One for each `name`: the whole list after a click on that name's tick box, or `null` if that's empty. A click ticks a clear box, and clears a ticked one |
 
 ## Shutting down
 After SIGTERM no call starts, and the open ones run to their ends. While a connection is still owed replies, a search that would otherwise start or be `busy` is refused at once as `shutting_down`, so the website can try another server. Cancels and the other refusals work as usual. A connection that's owed nothing closes, and lines still unread then get no reply.
@@ -71,14 +84,16 @@ No counts or suggestions are worked on while a search that has reached the serve
 Homes:
 - No property number belongs to two homes, and each home has exactly the adverts with its number.
 - No home has more than 1,000 adverts, and parsed adverts are refused only if one would.
-- The filters find a home exactly when one of its adverts is within every limit.
+- A home has a feature exactly when one of its adverts lists it.
+- The filters find a home exactly when it has every feature that's wanted, and one of its adverts is within every limit and is of a wanted kind, if any are given.
 - An area has every edge of its outline. A home is within some distance of it exactly when the outline goes round the home, or some spot on an edge is that near. "Goes round" is a count of the edges that pass to the east, and it's only tested that this agrees with trigonometry.
 
 Answers:
 - The total is the number of homes that the filters find.
-- A page has the first of those homes after `after`, by price and then property number, and is full if there are enough. No home is on it twice, and each is shown by its cheapest advert that matches.
-- The counts have every menu, with every choice in the code's lists. Each is the number of homes that the filters find with that choice, in the same listings.
-- A suggestion leaves every essential filter as it was. It finds the number of homes that it says, which is more than before, and no smaller change to that limit finds another home. Each limit that could help and isn't essential gets one.
+- A page has the first of those homes after `after`, by price and then property number, and is full if there are enough. No home is on it twice, and each is shown by its cheapest advert that matches, with all of the home's features.
+- The counts have every menu, with every choice in the code's lists. Each is the number of homes that the filters find with that choice, in the same listings. A tick box's choice changes that box and no other.
+- A suggestion leaves every essential filter as it was. It finds the number of homes that it says, which is more than before, and if it's for a number, no smaller change to that limit finds another home. Each such limit that could help and isn't essential gets one.
+- Any other suggestion adds just one kind to a search that has kinds, or drops just one feature. Every such click that finds more homes is suggested, unless it's for something essential.
 
 Calls:
 - A call has the filters, essentials and paging of its request, and the listings that were current when it began. It keeps them for all of its stages, and each stage's answer is queued for it unchanged.
@@ -95,8 +110,8 @@ The server's own code has no overflow or bad index, apart from counters that wou
 
 ## What's only tested
 The proofs begin at parsed adverts and a parsed search, and end at a client's queue of replies. They don't say that anything happens in time, or at all. So these rest on tests:
-- Reading the file, reloads, running short of memory, and which of a home's equally cheap adverts is shown.
-- Turning a line into a search, with its defaults and limits, and a reply into a line. That the menus' values are the ones above, and that no limit gets two suggestions.
+- Reading the file, including a feed's words for kinds and features, reloads, running short of memory, and which of a home's equally cheap adverts is shown.
+- Turning a line into a search, with its defaults and limits, and a reply into a line. That the menus' values are the ones above, that names and suggestions are in order, and that no number or tick box gets two suggestions.
 - That a connection reports its unread input, and stops doing so when it has to wait for its client, or a shutdown begins.
 - That queued replies are written once, to the right client.
 - That a search within its connection's limit is accepted, and that late readers then fit in memory.
@@ -106,5 +121,7 @@ The proofs begin at parsed adverts and a parsed search, and end at a client's qu
 
 ## Speed
 Each stage scans every home, and all searching is on one core. With 250,000 homes, we measured about 6 ms for a typical search's matches, 20 ms for its counts and 12 ms for its suggestions. A 256-corner area over the whole map took 120 ms and 700 ms for the first two. A million homes take four to five times as long and 200 MB, or 1 GB while the file is being read. Freeing them after a reload pauses all searches for about 50 ms.
+
+The tick boxes' menus add one pass over the homes, and their suggestions none. On 250,000 homes, beside the build from before them, a typical search's counts took 0.8 to 1.1 times as long, with or without the new filters. The worst was about 1.25 times, for a search with half of the kinds and no other filter. That was measured by hand, and no test checks it.
 
 Behind other people's counts of 256-corner areas, on 100,000 homes, a newcomer's matches came in 3 to 7 ms, and its `end` reached it 3 to 9 ms after its deadline.

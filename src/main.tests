@@ -850,3 +850,59 @@ test "two clicks are never suggested, but dropping the only feature is" {
       == [`{"limit":"features","name":"parking","value":null,"homes":7}`]
   })
 }
+
+// The example listings as they were before they had kinds and features.
+const plain_adverts: List<Text> = [
+  `{"property":101,"agent":"Oak & Co","address":"4 Mill Lane",`
+    + `"price":300000,"bedrooms":3,"x":500,"y":500}`,
+  `{"property":101,"agent":"Elm Homes","address":"4 Mill Lane",`
+    + `"price":295000,"bedrooms":3,"x":500,"y":500}`,
+  `{"property":102,"agent":"Oak & Co","address":"18 Canal Row",`
+    + `"price":180000,"bedrooms":2,"x":100,"y":900}`,
+  `{"property":103,"agent":"Elm Homes","address":"7 Orchard Way",`
+    + `"price":312500,"bedrooms":3,"x":800,"y":200}`,
+  `{"property":104,"agent":"Elm Homes","address":"The Old Forge",`
+    + `"price":280000,"bedrooms":4,"x":1350,"y":500}`,
+  `{"property":105,"agent":"Oak & Co","address":"Hill Farm",`
+    + `"price":650000,"bedrooms":5,"x":9000,"y":4000}`,
+]
+
+const family_search = `"max_price":300000,"min_bedrooms":3,` + square + `,"essential":["bedrooms"]`
+
+test "listings with no kinds or features get the answers that they always did" {
+  with_server(() => {
+    reload_config([("listings.jsonl", plain_adverts.join("\n"))])
+    [matches, counts, suggestions, _] = ask(family_search) else panic("it has three stages")
+    expect matches
+      == `{"type":"matches","id":1,"total":1,"homes":[{"property":101,"agent":"Elm Homes",`
+        + `"address":"4 Mill Lane","price":295000,"bedrooms":3,"x":500,"y":500,`
+        + `"kind":"other","features":[]}]}`
+
+    limits = [
+      "min_price", "max_price", "min_bedrooms", "max_bedrooms", "within", "kinds", "features",
+    ]
+    expect limits.map(limit => counts_in(counts, limit)).list() == [
+      [1, 1, 1, 1, 1, 1, 0, 0, 0, 0, 0, 0, 0, 0, 0, 0, 0, 0, 0, 1],
+      [0, 0, 0, 0, 0, 1, 2, 2, 2, 2, 2, 2, 2, 2, 2, 2, 2, 2, 2, 2],
+      [2, 2, 2, 1, 0, 0, 0, 2],
+      [0, 0, 0, 1, 1, 1, 1, 1],
+      [1, 2, 2, 2, 2, 2, 2, 2],
+      [0, 0, 0, 0, 0, 1, 1],
+      [0, 0, 0, 0, 0, 1],
+    ]
+    expect suggestions
+      == `{"type":"suggestions","id":1,"suggestions":[`
+        + `{"limit":"max_price","value":312500,"homes":2},{"limit":"within","value":350,"homes":2}]}`
+  })
+}
+
+test "the example listings answer README.md's search as it shows" {
+  with_example(() => {
+    fields = `"max_price":320000,"min_bedrooms":3,`
+      + square
+      + `,"kinds":["terraced"],"features":["garden","parking"],"essential":["bedrooms","garden"]`
+    expect homes_in(ask(fields)[0]) == [`101 "Elm Homes" 295000 "terraced" ["garden","parking"]`]
+    expect suggestions_for(fields)
+      == [`{"limit":"kinds","name":"semi_detached","value":["terraced","semi_detached"],"homes":2}`]
+  })
+}

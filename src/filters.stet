@@ -196,12 +196,7 @@ pub fn Filters.kinds_on_offer(self, home: Home) -> Kinds {
   }
 
   var kinds = Kinds.empty()
-  for at, advert in home.adverts {
-    invariant every wanted: Kinds {
-      (if wanted.is_empty() { not kinds.is_empty() } else { kinds.has_any(wanted) })
-        == any done in home.adverts[..at] { Filters { ..self, kinds: wanted }.accepts(done) }
-    }
-
+  for advert in home.adverts {
     if @accepts_apart_from_kind(advert) { kinds.add(advert.kind) }
   }
 

@@ -892,7 +892,8 @@ test "listings with no kinds or features get the answers that they always did" {
     ]
     expect suggestions
       == `{"type":"suggestions","id":1,"suggestions":[`
-        + `{"limit":"max_price","value":312500,"homes":2},{"limit":"within","value":350,"homes":2}]}`
+        + `{"limit":"max_price","value":312500,"homes":2},`
+        + `{"limit":"within","value":350,"homes":2}]}`
   })
 }
 

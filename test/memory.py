@@ -8,7 +8,8 @@ import time
 
 sys.dont_write_bytecode = True
 from run import (
-    FEATURES, KINDS, MAX_HOMES_OWED, MAX_OPEN_CALLS, Client, endings, make_adverts, publish, serving,
+    FEATURES, KINDS, MAX_HOMES_OWED, MAX_OPEN_CALLS,
+    Client, endings, make_adverts, publish, serving,
 )
 
 

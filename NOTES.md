@@ -8,6 +8,7 @@ SPEC.md is a short brief. These are the answers that the program gives for now.
 - **How is a drawn area loosened?** By also taking homes within some distance of it.
 - **How little is "little"?** Fewer than five homes.
 - **Which change is smallest, when one is money and another is metres?** They aren't compared. Each limit that's a number gets its own smallest change.
+- **Do previews count towards the 25,000 homes that a connection may be owed?** Yes, though their ticket doesn't say so. Otherwise a late reader could hold 307,200 more, which would break rule 9. So a burst of searches with previews is `busy` sooner than one without. README.md says how they're counted.
 
 ## Rules that must always hold
 1. I'm shown the homes that fit my filters, and no others.
@@ -23,6 +24,8 @@ SPEC.md is a short brief. These are the answers that the program gives for now.
 11. A home has a feature exactly when one of its agents lists it, whichever advert I'm shown.
 12. The number beside a tick box is the number of homes that I get by clicking it, each counted once.
 13. I'm never asked to drop a feature that I marked essential, or to add a kind if I marked kinds essential.
+14. A home that I'm shown with a suggestion is one that I'd get by taking it, and don't get now.
+15. No home that a suggestion would add is passed over for a dearer one.
 
 ## Other rules
 The owner has decided these:
@@ -42,6 +45,7 @@ The owner has decided these:
 And these are the program's own:
 - Within a stage the oldest call goes first, but one that has used half its time lets fresher calls pass. A call that has begun a stage gives way only to an earlier stage.
 - Work goes in turns of about a millisecond, so a deadline or a new search may be noticed a turn or two later. A stage that's completed in that turn is still sent. A turn never splits a home, so one with hundreds of adverts can make it a millisecond or two longer.
+- Previews are part of the suggestions' stage, so a call whose deadline comes while they're being found gets no suggestions.
 - A minimum above its maximum isn't an error. It finds nothing, and gets suggestions.
 - An area includes its outline, and wherever the outline overlaps itself going the same way round. Distances are rounded up to a metre.
 - Homes of equal price are listed by property number. Of a home's equally cheap adverts, the first in the file is shown.

@@ -44,7 +44,7 @@ fn Matches.add_home(
   place_on_page(edit @page, advert, home.features, paging)
 }
 
-fn cheapest_match(home: Home, filters: Filters) -> read Advert? {
+pub fn cheapest_match(home: Home, filters: Filters) -> read Advert? {
   claim (result is not none) == filters.finds(home)
   claim if result is some(advert) { is_cheapest_match(advert, home, filters) }
 
@@ -62,7 +62,7 @@ fn position_of(advert: Advert) -> Position {
   Position { price: advert.price, property: advert.property }
 }
 
-fn place_on_page(edit page: List<Advert>, advert: Advert, features: Features, paging: Paging) {
+pub fn place_on_page(edit page: List<Advert>, advert: Advert, features: Features, paging: Paging) {
   proved require page.size <= paging.size, is_in_order(page)
   proved require every listed in page { listed.property != advert.property }
   claim page.size <= paging.size and is_in_order(page)
@@ -105,14 +105,14 @@ pub spec fn Matches.describes(self, homes: [Home], filters: Filters, paging: Pag
     }
 }
 
-spec fn shows(listed: Advert, home: Home, filters: Filters) -> Bool {
+pub spec fn shows(listed: Advert, home: Home, filters: Filters) -> Bool {
   any advert in home.adverts {
     is_cheapest_match(advert, home, filters)
       and listed == Advert { ..advert, features: home.features }
   }
 }
 
-spec fn is_cheapest_match(advert: Advert, home: Home, filters: Filters) -> Bool {
+pub spec fn is_cheapest_match(advert: Advert, home: Home, filters: Filters) -> Bool {
   filters.finds(home)
     and home.adverts.has(advert)
     and filters.accepts(advert)
@@ -122,7 +122,7 @@ spec fn is_cheapest_match(advert: Advert, home: Home, filters: Filters) -> Bool 
 }
 
 // This includes that no home is listed twice.
-spec fn is_in_order(page: [Advert]) -> Bool {
+pub spec fn is_in_order(page: [Advert]) -> Bool {
   every i, later in page {
     every j in 0..i {
       comes_before(page[j], later) and page[j].property != later.property
@@ -141,7 +141,7 @@ spec fn is_due(advert: Advert, paging: Paging) -> Bool {
 }
 
 // Its home is on the page at that price, or else the page is full of homes that come before it.
-spec fn is_listed_or_later(advert: Advert, page: [Advert], paging: Paging) -> Bool {
+pub spec fn is_listed_or_later(advert: Advert, page: [Advert], paging: Paging) -> Bool {
   (any listed in page {
     listed.property == advert.property and listed.price == advert.price
   }) or (page.size == paging.size and every listed in page { comes_before(listed, advert) })

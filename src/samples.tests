@@ -58,6 +58,21 @@ pub fn properties_found(adverts: [Advert], filters: Filters) -> Size {
   Set.of(adverts.filter(it => is_match(it, adverts, filters)).map(it => it.property)).size
 }
 
+// The first homes that `after` finds and `before` doesn't, each by its cheapest advert that
+// matches.
+pub fn homes_added(adverts: [Advert], before: Filters, after: Filters, size: Size) -> List<Advert> {
+  var seen = Set.of(adverts.filter(it => is_match(it, adverts, before)).map(it => it.property))
+  var added = List<Advert>()
+  for it in adverts.sorted_by(it => (it.price, it.property)) {
+    if added.size < size and is_match(it, adverts, after) and seen.add(it.property) {
+      features = Features.from_list(features_listed(adverts, it.property))
+      added.push(Advert { ..it, features })
+    }
+  }
+
+  added
+}
+
 pub fn listings_of(samples: [SampleAdvert]) -> Listings { Listings(adverts_of(samples)) }
 
 pub fn triangle() -> Area { Area([(0, 0), (2000, 0), (0, 2000)]) }

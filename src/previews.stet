@@ -1,0 +1,72 @@
+// The cheapest of the homes that taking a suggestion would add.
+import ./filters { Filters }
+import ./listings { Advert, Home }
+import ./matches { Paging }
+
+pub type PreviewSize = Int where 0 <= it <= 5
+
+// `after` is the search's filters once the suggestion is taken, and `adds` is a page of the homes
+// that only those find.
+pub data Preview { after: Filters, adds: List<Advert> = [] }
+
+// Takes in the homes from `start` on. It has already seen those before.
+pub fn Preview.add(edit self, homes: [Home], start: Size, before: Filters, size: PreviewSize) {
+  require start <= homes.size
+  proved require listings.are_distinct(homes), @describes(homes[..start], before, size)
+  claim @describes(homes, before, size) and identical(@after, old @after)
+
+  for index in start..homes.size {
+    @add_home(homes[index], before, size, proof_only(homes[..index]))
+  }
+}
+
+fn Preview.add_home(
+  edit self,
+  home: Home,
+  before: Filters,
+  size: PreviewSize,
+  earlier: ProofOnly<List<Home>>,
+) {
+  proved require @describes(earlier, before, size)
+  proved require every advert in home.adverts { advert.property == home.property }
+  proved require every other in earlier {
+    every advert in other.adverts { advert.property != home.property }
+  }
+
+  claim @describes(earlier + [home], before, size) and identical(@after, old @after)
+
+  advert = matches.cheapest_match(home, @after) else return
+  if before.finds(home) { return }
+  matches.place_on_page(edit @adds, advert, home.features, Paging { size })
+}
+
+// ## What's known of the homes so far
+
+pub spec fn Preview.describes(self, homes: [Home], before: Filters, size: PreviewSize) -> Bool {
+  are_first_added(@adds, homes, before, @after, size)
+}
+
+// `adds` has the first of the homes that `after` finds and `before` doesn't, shown as a page of
+// `after` would show them. It's full if there are enough.
+pub spec fn are_first_added(
+  adds: [Advert],
+  homes: [Home],
+  before: Filters,
+  after: Filters,
+  size: PreviewSize,
+) -> Bool {
+  adds.size <= size
+    and matches.is_in_order(adds)
+    and (every listed in adds {
+      any home in homes {
+        not before.finds(home) and matches.shows(listed, home, after)
+      }
+    })
+    and every home in homes {
+      every advert in home.adverts {
+        if not before.finds(home) and matches.is_cheapest_match(advert, home, after) {
+          matches.is_listed_or_later(advert, adds, Paging { size })
+        }
+      }
+    }
+}

@@ -1,0 +1,31 @@
+import ./listings { Listings }
+import ./samples { advert, SampleAdvert, SampleFilters }
+
+fn adds(adverts: [Advert], before: Filters, after: Filters, size: PreviewSize) -> List<Advert> {
+  var preview = Preview { after }
+  preview.add(Listings(adverts).homes, 0, before, size)
+  preview.adds
+}
+
+test "a home that's found already isn't added, even by a cheaper advert" {
+  adverts = [advert(1, 300, 3), advert(1, 100, 2), advert(2, 200, 2)]
+  expect adds(adverts, Filters { min_bedrooms: 3 }, Filters { min_bedrooms: 2 }, 1)
+    == [advert(2, 200, 2)]
+}
+
+test "homes are ordered by the advert that would match, and then by property number" {
+  adverts = [advert(1, 50, 1), advert(1, 300), advert(3, 200), advert(2, 200), advert(4, 400)]
+  expect adds(adverts, Filters { min_bedrooms: 3 }, Filters { min_bedrooms: 2 }, 3)
+    == [advert(2, 200), advert(3, 200), advert(1, 300)]
+}
+
+test "a preview agrees with comparing two whole searches" (
+  market: [SampleAdvert],
+  wanted: SampleFilters,
+  changed: SampleFilters,
+  size: PreviewSize,
+) {
+  (adverts, before) = (samples.adverts_of(market), samples.filters_of(wanted))
+  after = each(samples.filters_of(changed), Filters {}, Filters { ..before, within: none })
+  expect adds(adverts, before, after, size) == samples.homes_added(adverts, before, after, size)
+}

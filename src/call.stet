@@ -6,6 +6,7 @@ import ./filters { Filter, Filters, Limit }
 import ./listings { Home, Listings }
 import ./matches { Matches, Paging }
 import ./names { Feature }
+import ./previews { Preview, PreviewSize }
 import ./suggestions { NearMiss, Suggestion, Suggestions }
 
 const enough_matches = 5  // A search that finds fewer homes than this gets suggestions.
@@ -14,6 +15,7 @@ pub data Search {
   filters: Filters = Filters {},
   essential: List<Filter> = [],
   paging: Paging = Paging { size: 20 },
+  preview: PreviewSize = 0,  // how many homes to show with each suggestion
 }
 
 pub type Stage = matches | counts | suggestions | finished
@@ -29,8 +31,14 @@ pub spec fn Answer.stage(self) -> Stage {
   }
 }
 
-// What the current stage has found in the homes that it has scanned.
-type Work = matches(Matches) | counts(Counts) | suggestions(List<NearMiss>) | finished
+// What the current stage has found in the homes that it has scanned. Previews are a second scan in
+// the suggestions' stage, since a suggestion's value isn't known until the first has ended.
+type Work =
+  | matches(Matches)
+  | counts(Counts)
+  | suggestions(List<NearMiss>)
+  | previews(Suggestions, List<Preview>)
+  | finished
 
 pub type Call {
   pub readonly listings: Frozen<Listings>,
@@ -44,6 +52,7 @@ pub type Call {
   claim is_right_so_far(@work, @listings.homes[..@scanned], @search)
   claim @work is :matches(_) or @total == homes_found(@listings.homes, @search.filters)
   claim @work is not :suggestions(_) or are_right_clicks(@helpful_clicks, @listings.homes, @search)
+  claim if @work is :previews(found, _) { are_right_suggestions(found, @listings.homes, @search) }
 
 pub fn Call.new(take listings: Frozen<Listings>, take search: Search) -> Call {
   claim result.stage() is :matches
@@ -56,9 +65,16 @@ pub fn Call.stage(self) -> Stage {
   match @work {
     :matches(_) => :matches
     :counts(_) => :counts
-    :suggestions(_) => :suggestions
+    :suggestions(_) | :previews(_, _) => :suggestions
     :finished => :finished
   }
+}
+
+pub fn Call.has_begun_stage(self) -> Bool { @scanned > 0 or @work is :previews(_, _) }
+
+// How many homes this stage has gone through, in all of its scans.
+spec fn Call.progress(self) -> Int {
+  @scanned + if @work is :previews(_, _) { @listings.homes.size } else { 0 }
 }
 
 // Scans a slice of the homes, and returns the stage's answer if that completes it.
@@ -76,7 +92,7 @@ pub fn Call.advance(edit self, slice_size: Size) -> Answer? {
 
   // The stages come once each, in order, and suggestions follow exactly when little matches.
   claim match result {
-    none => @stage() == old @stage() and (@stage() is :finished or @scanned > old @scanned)
+    none => @stage() == old @stage() and (@stage() is :finished or @progress() > old @progress())
     some(:matches(_)) => old @stage() is :matches and @stage() is :counts
     some(:counts(_)) => old @stage() is :counts
       and @stage()
@@ -105,10 +121,16 @@ pub fn Call.advance(edit self, slice_size: Size) -> Answer? {
 
       Answer.counts(counted)
     }
-    :suggestions(misses) => Answer.suggestions(Suggestions {
-      changes: suggestions.conclude(misses),
-      clicks: @helpful_clicks,
-    })
+    :suggestions(misses) => {
+      found = Suggestions { changes: suggestions.conclude(misses), clicks: @helpful_clicks }
+      if @search.preview == 0 or found.count() == 0 { return Answer.suggestions(found) }
+      unscanned = found.taken(@search.filters).map(after => Preview { after })
+      @work = :previews(found, unscanned)
+      none
+    }
+    :previews(found, scanned) => {
+      Answer.suggestions(Suggestions { ..found, adds: scanned.map(preview => preview.adds) })
+    }
     :finished => none
   }
 }
@@ -141,6 +163,7 @@ fn scan(edit work: Work, homes: [Home], start: Size, search: Search) {
     :matches(found) => found.add(homes, start, search.filters, search.paging)
     :counts(counted) => counted.add(homes, start, search.filters)
     :suggestions(misses) => suggestions.add_homes(edit misses, homes, start, search.filters)
+    :previews(_, all) => previews.add_homes(edit all, homes, start, search.filters, search.preview)
     :finished => {}
   }
 }
@@ -152,12 +175,25 @@ pub spec fn is_right(answer: Answer, homes: [Home], search: Search) -> Bool {
   match answer {
     :matches(found) => found.describes(homes, search.filters, search.paging)
     :counts(counted) => counted.describes(homes, search.filters)
-    :suggestions(Suggestions { changes, clicks }) => are_right_clicks(clicks, homes, search)
-      and leaves_none_out(changes, homes, search)
-      and every change in changes {
-        is_smallest_that_helps(change, homes, search.filters)
-          and keeps_essentials(search.filters.changed(change.limit, change.value), search)
-      }
+    :suggestions(found) =>
+      are_right_suggestions(found, homes, search) and has_right_previews(found, homes, search)
+  }
+}
+
+spec fn are_right_suggestions(found: Suggestions, homes: [Home], search: Search) -> Bool {
+  are_right_clicks(found.clicks, homes, search)
+    and leaves_none_out(found.changes, homes, search)
+    and every change in found.changes {
+      is_smallest_that_helps(change, homes, search.filters)
+        and keeps_essentials(search.filters.changed(change.limit, change.value), search)
+    }
+}
+
+spec fn has_right_previews(found: Suggestions, homes: [Home], search: Search) -> Bool {
+  if search.preview == 0 { return found.adds.is_empty() }
+  found.adds.size == found.count() and every i, adds in found.adds {
+    found.leads_to(i, search.filters) is some(after)
+      and previews.are_first_added(adds, homes, search.filters, after, search.preview)
   }
 }
 
@@ -176,6 +212,12 @@ spec fn is_right_so_far(work: Work, homes: [Home], search: Search) -> Bool {
     :matches(found) => found.describes(homes, search.filters, search.paging)
     :counts(counted) => counted.describes(homes, search.filters)
     :suggestions(misses) => suggestions.describe(misses, homes, search.filters, search.essential)
+    :previews(found, all) => search.preview > 0
+      and all.size == found.count()
+      and every i, preview in all {
+        identical(found.leads_to(i, search.filters), some(preview.after))
+          and preview.describes(homes, search.filters, search.preview)
+      }
     :finished => true
   }
 }

@@ -66,3 +66,23 @@ test "the suggested clicks agree with trying each one" (
     expect given.clicks == plain_clicks(samples.adverts_of(market), search)
   }
 }
+
+test "previews agree with taking each suggestion, and change nothing else" (
+  market: [SampleAdvert],
+  wanted: SampleFilters,
+  size: PreviewSize,
+) {
+  sampled = samples.filters_of(wanted)
+  before = each(sampled, Filters { kinds: sampled.kinds, features: sampled.features })
+  var expected = answers(samples.listings_of(market), Search { filters: before }, 1000)
+  if size > 0 and edit expected is [_, _, :suggestions(given)] {
+    changed = given.changes.map(it => before.changed(it.limit, it.value))
+      + given.clicks.kinds.map(it => Filters { ..before, kinds: it.value })
+      + given.clicks.features.map(it => Filters { ..before, features: it.value })
+    adverts = samples.adverts_of(market)
+    given.adds = changed.map(after => samples.homes_added(adverts, before, after, size))
+  }
+
+  search = Search { filters: before, preview: size }
+  expect answers(samples.listings_of(market), search, each(1, 3, 1000)) == expected
+}

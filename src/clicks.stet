@@ -77,20 +77,21 @@ pub fn Clicks.menus_as_json(self) -> List<RawJson> {
   [menu_as_json("kinds", @kinds), menu_as_json("features", @features)]
 }
 
-pub fn Clicks.suggestions_as_json(self) -> List<RawJson> {
+// These objects are unfinished, so that previews can be added to them.
+pub fn Clicks.suggestions_as_json(self) -> List<json.Writer> {
   @kinds.map(click => with_click(json.object().text("limit", "kinds"), click))
     + @features.map(click => with_click(json.object().text("limit", "features"), click))
 }
 
 fn menu_as_json<T: Name + Json>(limit: Str, clicks: [Click<T>]) -> RawJson {
-  choices = clicks.map(click => with_click(json.object(), click))
+  choices = clicks.map(click => with_click(json.object(), click).finish_raw())
   json.object().text("limit", limit).put("choices", choices).finish_raw()
 }
 
-fn with_click<T: Name + Json>(take object: json.Writer, click: Click<T>) -> RawJson {
+fn with_click<T: Name + Json>(take object: json.Writer, click: Click<T>) -> json.Writer {
   named = if click.name is some(name) { object.put("name", name) } else { object }
   value: Names<T>? = if click.value.is_empty() { none } else { click.value }
-  named.put("value", value).int("homes", click.homes).finish_raw()
+  named.put("value", value).int("homes", click.homes)
 }
 
 // ## What's known of the homes so far

@@ -9,8 +9,25 @@ pub type PreviewSize = Int where 0 <= it <= 5
 // that only those find.
 pub data Preview { after: Filters, adds: List<Advert> = [] }
 
-// Takes in the homes from `start` on. It has already seen those before.
-pub fn Preview.add(edit self, homes: [Home], start: Size, before: Filters, size: PreviewSize) {
+// Takes in the homes from `start` on. The previews have already seen those before.
+pub fn add_homes(
+  edit previews: [Preview],
+  homes: [Home],
+  start: Size,
+  before: Filters,
+  size: PreviewSize,
+) {
+  require start <= homes.size
+  proved require listings.are_distinct(homes)
+  proved require every preview in previews { preview.describes(homes[..start], before, size) }
+  claim every i, preview in previews {
+    preview.describes(homes, before, size) and identical(preview.after, (old previews)[i].after)
+  }
+
+  for edit preview in previews { preview.add(homes, start, before, size) }
+}
+
+fn Preview.add(edit self, homes: [Home], start: Size, before: Filters, size: PreviewSize) {
   require start <= homes.size
   proved require listings.are_distinct(homes), @describes(homes[..start], before, size)
   claim @describes(homes, before, size) and identical(@after, old @after)

@@ -7,6 +7,7 @@ import ./filters { Filter, Filters }
 import ./listings { Advert, Amount }
 import ./matches { Matches, PageSize, Paging, Position }
 import ./names { Feature, Features, Kind, Kinds }
+import ./previews { PreviewSize }
 import ./schedule { CallId }
 import ./suggestions { Suggestions }
 
@@ -32,6 +33,7 @@ pub data SearchRequest {
   essential: List<Filter> = [],
   page_size: PageSize = 20,
   after: Position? = none,
+  preview: PreviewSize = 0,
   deadline_ms: DeadlineMs = 1_000,
 }
 
@@ -45,6 +47,7 @@ pub spec fn SearchRequest.asks_for(self, search: Search) -> Bool {
     and (every it: Feature { filters.features.has(it) == (@features else []).has(it) })
     and search.essential == @essential
     and (search.paging.size, search.paging.after) == (@page_size, @after)
+    and search.preview == @preview
     and match @area {
       some(outline) => filters.area is some(area) and area.follows(outline)
       none => filters.area is none
@@ -65,7 +68,8 @@ pub fn SearchRequest.search(self) -> Search {
     features: Features.from_list(@features else []),
   }
 
-  Search { filters, essential: @essential, paging: Paging { size: @page_size, after: @after } }
+  paging = Paging { size: @page_size, after: @after }
+  Search { filters, essential: @essential, paging, preview: @preview }
 }
 
 pub type Reply =

@@ -8,7 +8,7 @@ test "a search that says nothing gets the documented defaults" {
   spelled_out = search_with(
     `"min_price":null,"max_price":null,"min_bedrooms":null,"max_bedrooms":null,"area":null,`
       + `"within":0,"kinds":null,"features":null,`
-      + `"essential":[],"page_size":20,"after":null,"deadline_ms":1000`
+      + `"essential":[],"page_size":20,"after":null,"preview":0,"deadline_ms":1000`
   )
 
   expect parse(`{"type":"search","id":1}`) == parse(spelled_out)
@@ -18,6 +18,8 @@ test "each field is accepted up to its documented limit, and refused past it" {
   (accepted, refused) = each(
     (`"page_size":50`, `"page_size":51`),
     (`"page_size":0`, `"page_size":-1`),
+    (`"preview":5`, `"preview":6`),
+    (`"preview":0`, `"preview":-1`),
     (`"deadline_ms":10000`, `"deadline_ms":10001`),
     (`"deadline_ms":0`, `"deadline_ms":-1`),
     (`"max_price":9007199254740991`, `"max_price":9007199254740992`),

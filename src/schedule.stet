@@ -243,7 +243,7 @@ fn Schedule.next_in_turn(self, now: MonotonicTime) -> Int? {
   }
 
   @open.find_min_by(open => {
-    is_waiting = open.call.scanned == 0
+    is_waiting = not open.call.has_begun_stage()
     is_stale = open.halfway <= now
     (Int(open.call.stage()), is_waiting, is_stale, open.arrival)
   })

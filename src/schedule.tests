@@ -58,6 +58,27 @@ test "a call lets fresher ones pass once half its time is gone, unless it has be
   expect schedule.take_turn(at(now), () => true)?.ticket == ticket(first)
 }
 
+test "a call keeps its place between finding its suggestions and their previews" {
+  var schedule = Schedule {}
+  plain = slow_call()
+  schedule.admit(ticket(1), Call(plain.listings, Search { ..plain.search, preview: 1 }), at(0), 1s)
+  schedule.admit(ticket(2), plain, at(0), 10s)
+  expect turns(edit schedule, 10) == ["1 matches", "2 matches", "1 counts", "2 counts"]
+  expect schedule.take_turn(at(500), () => true)?.ticket == ticket(1)
+}
+
+test "a new call or a deadline interrupts previews, and no part of their stage is given" {
+  var schedule = Schedule {}
+  plain = slow_call()
+  schedule.admit(ticket(1), Call(plain.listings, Search { ..plain.search, preview: 1 }), at(0), 1s)
+  expect turns(edit schedule, 7) == ["1 matches", "1 counts"]
+
+  schedule.admit(ticket(2), plain, at(0), 10s)
+  expect turns(edit schedule, 4) == ["2 matches", "2 counts"]
+  expect schedule.end_overdue(at(1000)) == [ticket(1)]
+  expect turns(edit schedule, 9) == ["2 suggestions"]
+}
+
 test "an id is in use until its call ends, and only for its own client" {
   var schedule = Schedule {}
   schedule.admit(ticket(1), slow_call(), at(0), 1s)

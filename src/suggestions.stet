@@ -3,21 +3,59 @@
 import json { Json, RawJson }
 import ./clicks { Clicks, found_with }
 import ./filters { Filter, Filters, Limit, filter_for }
-import ./listings { Amount, Home }
+import ./listings { Advert, Amount, Home }
 import ./names { Feature, Kind }
 
 // Setting `limit` to `value` would find this many homes in all.
-pub data Suggestion is Json { limit: Limit, value: Amount, homes: Int }
+pub data Suggestion { limit: Limit, value: Amount, homes: Int }
 
-pub data Suggestions { changes: List<Suggestion>, clicks: Clicks }
+// If the search asks for previews, `adds` has one for each suggestion, in the order of `taken`.
+pub data Suggestions { changes: List<Suggestion>, clicks: Clicks, adds: List<List<Advert>> = [] }
+
+pub fn Suggestions.count(self) -> Int { @changes.size + @clicks.kinds.size + @clicks.features.size }
+
+// The filters that a house hunter gets by taking each suggestion.
+pub fn Suggestions.taken(self, filters: Filters) -> List<Filters> {
+  claim result.size == @count()
+  claim every i, after in result { identical(@leads_to(i, filters), some(after)) }
+
+  @changes.map(change => filters.changed(change.limit, change.value))
+    + @clicks.kinds.map(click => Filters { ..filters, kinds: click.value })
+    + @clicks.features.map(click => Filters { ..filters, features: click.value })
+}
+
+// The filters after taking the suggestion that's at this place in the reply.
+pub spec fn Suggestions.leads_to(self, index: Int, filters: Filters) -> Filters? {
+  if @changes.get(index) is some(change) { return filters.changed(change.limit, change.value) }
+  among_clicks = index - @changes.size
+  if @clicks.kinds.get(among_clicks) is some(click) {
+    return Filters { ..filters, kinds: click.value }
+  }
+
+  Filters {
+    ..filters,
+    features: (try @clicks.features.get(among_clicks - @clicks.kinds.size)).value,
+  }
+}
 
 // In JSON, the clicks follow the other changes in one list. Nothing reads that back.
 pub Suggestions is StandIn {
   fn stand_in(self) -> List<RawJson> {
-    @changes.map(change => json.encode_raw(change)) + @clicks.suggestions_as_json()
+    objects = @changes.map(change => change.as_json()) + @clicks.suggestions_as_json()
+    var list = List<RawJson>()
+    for index, object in take objects {
+      whole = if @adds.get(index) is some(homes) { object.put("adds", homes) } else { object }
+      list.push(whole.finish_raw())
+    }
+
+    list
   }
 
   fn from_stand_in(take _suggestions: List<RawJson>) -> Suggestions? { none }
+}
+
+fn Suggestion.as_json(self) -> json.Writer {
+  json.object().text("limit", @limit.name).int("value", @value).int("homes", @homes)
 }
 
 // Picks the clicks to suggest from those that have been counted, so they need no scan of their own.

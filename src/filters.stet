@@ -186,6 +186,19 @@ fn Filters.reach_of(self, limit: Limit, advert: Advert, cap: Int) -> Int {
   }
 }
 
+pub fn Filters.has_same_place(self, other: Filters) -> Bool {
+  @within == other.within and @area == other.area
+}
+
+// Whether a change that leaves the place alone might add this home. It measures no distance.
+pub fn Filters.may_gain(self, after: Filters, home: Home) -> Bool {
+  claim if @has_same_place(after) and after.finds(home) and not @finds(home) { result }
+
+  not home.features.has_all(@features) or home.adverts.any(advert => {
+    after.accepts_apart_from(:within, advert) and not @accepts_apart_from(:within, advert)
+  })
+}
+
 // ## Changing the kinds
 
 // The kinds of those of a home's adverts that meet the limits of price, bedrooms and area.

@@ -32,7 +32,10 @@ fn Preview.add(edit self, homes: [Home], start: Size, before: Filters, size: Pre
   proved require listings.are_distinct(homes), @describes(homes[..start], before, size)
   claim @describes(homes, before, size) and identical(@after, old @after)
 
+  // Otherwise a home that only the area keeps out would be measured again for every suggestion.
+  is_same_place = before.has_same_place(@after)
   for index in start..homes.size {
+    if is_same_place and not before.may_gain(@after, homes[index]) { continue }
     @add_home(homes[index], before, size, proof_only(homes[..index]))
   }
 }

@@ -26,6 +26,14 @@ test "a preview agrees with comparing two whole searches" (
   size: PreviewSize,
 ) {
   (adverts, before) = (samples.adverts_of(market), samples.filters_of(wanted))
-  after = each(samples.filters_of(changed), Filters {}, Filters { ..before, within: none })
+  other = samples.filters_of(changed)
+  after = each(
+    other,
+    Filters {},
+    Filters { ..before, within: none },
+    Filters { ..other, area: before.area, within: before.within },
+    Filters { area: before.area, within: before.within },
+  )
+
   expect adds(adverts, before, after, size) == samples.homes_added(adverts, before, after, size)
 }

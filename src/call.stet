@@ -4,7 +4,7 @@ import ./clicks { Clicks }
 import ./counts { Counts }
 import ./filters { Filter, Filters, Limit }
 import ./listings { Home, Listings }
-import ./matches { Matches, Paging }
+import ./matches { Matches, PageSize, Paging }
 import ./names { Feature }
 import ./previews { Preview, PreviewSize }
 import ./suggestions { NearMiss, Suggestion, Suggestions }
@@ -18,6 +18,15 @@ pub data Search {
   preview: PreviewSize = 0,  // how many homes to show with each suggestion
 }
 
+// The most homes that a call's replies can list.
+pub data Room { page: PageSize, previews: Int where 0 <= it <= 75 }
+
+pub fn Room.total(self) -> Int { @page + @previews }
+
+pub fn Search.room(self) -> Room {
+  Room { page: @paging.size, previews: @preview * suggestions.most_for(@filters, @essential) }
+}
+
 pub type Stage = matches | counts | suggestions | finished
 
 // What a whole stage has found.
@@ -28,6 +37,14 @@ pub spec fn Answer.stage(self) -> Stage {
     :matches(_) => :matches
     :counts(_) => :counts
     :suggestions(_) => :suggestions
+  }
+}
+
+pub spec fn Answer.fits(self, room: Room) -> Bool {
+  match self {
+    :matches(found) => found.page.size <= room.page
+    :counts(_) => true
+    :suggestions(found) => found.adds.sum(homes => homes.size) <= room.previews
   }
 }
 
@@ -81,7 +98,7 @@ spec fn Call.progress(self) -> Int {
 pub fn Call.advance(edit self, slice_size: Size) -> Answer? {
   claim identical(@listings, old @listings) and identical(@search, old @search)
   claim if result is some(answer) { is_right(answer, @listings.homes, @search) }
-  claim if result is some(:matches(found)) { found.page.size <= @search.paging.size }
+  claim if result is some(answer) { answer.fits(@search.room()) }
 
   // Nothing can interrupt a slice, and its work goes by its adverts.
   claim before scan(_, homes, start, _) {

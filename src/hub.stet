@@ -1,9 +1,8 @@
 // What the connections share: the listings, the schedule, and each client's unsent replies. One
 // worker does all the searching, and only a client's own task writes to its socket.
 import tasks
-import ./call { Call, Stage }
+import ./call { Call, Room, Stage }
 import ./listings { Listings }
-import ./matches { PageSize }
 import ./outbox { Outbox, is_awaited }
 import ./protocol { Refusal, Reply, Request }
 import ./schedule { CallId, Schedule, Ticket }
@@ -41,14 +40,20 @@ pub type State {
   claim every client, _ in @outboxes { client <= @clients_so_far }
   claim keep_room(@outboxes, @schedule)
 
-// Every page that's still to come has its room in its client's outbox.
+// Every page and preview that's still to come has its room in its client's outbox.
 spec fn keep_room(outboxes: Map<Int, Outbox>, open: Schedule) -> Bool {
   every ticket: Ticket {
-    every size: PageSize {
-      if open.asked_for(ticket, size) and awaited(outboxes, ticket) == Stage.matches {
-        reserved(outboxes, ticket) == size
-      }
+    every room: Room {
+      if open.asked_for(ticket, room) { keeps(outboxes, ticket, room) }
     }
+  }
+}
+
+spec fn keeps(outboxes: Map<Int, Outbox>, ticket: Ticket, room: Room) -> Bool {
+  match awaited(outboxes, ticket) {
+    some(:matches) => reserved(outboxes, ticket) == room
+    some(:counts | :suggestions) => reserved(outboxes, ticket) == Room { ..room, page: 0 }
+    some(:finished) | none => true
   }
 }
 
@@ -56,7 +61,7 @@ spec fn awaited(outboxes: Map<Int, Outbox>, ticket: Ticket) -> Stage? {
   (try outboxes.get(ticket.client)).awaited.get(ticket.id)
 }
 
-spec fn reserved(outboxes: Map<Int, Outbox>, ticket: Ticket) -> PageSize? {
+spec fn reserved(outboxes: Map<Int, Outbox>, ticket: Ticket) -> Room? {
   (try outboxes.get(ticket.client)).reserved.get(ticket.id)
 }
 
@@ -133,15 +138,17 @@ fn State.start(edit self, client: Int, request: protocol.SearchRequest, is_drain
 
   id = request.id
   edit outbox = @outboxes.get(client) else panic("a client has an outbox until it leaves")
+  search = request.search()
+  room = search.room()
 
   // An id that's in use gets `duplicate_id`, since any other refusal would seem to end its call.
-  if is_draining or not outbox.has_room_for(request.page_size) {
+  if is_draining or not outbox.has_room_for(room) {
     var reason: protocol.RefusalReason = if is_draining { :shutting_down } else { :busy }
     if @schedule.is_open(Ticket { client, id }) { reason = :duplicate_id }
     return send(edit @outboxes, client, :refused(Refusal { id, reason }))
   }
 
-  call = Call(@listings, request.search())
+  call = Call(@listings, search)
   time = Duration.from_ms(request.deadline_ms)
   @schedule.admit(Ticket { client, id }, call, Clock.monotonic(), time) catch rejection {
     reason: protocol.RefusalReason = match rejection {
@@ -152,7 +159,7 @@ fn State.start(edit self, client: Int, request: protocol.SearchRequest, is_drain
     return send(edit @outboxes, client, :refused(Refusal { id, reason }))
   }
 
-  outbox.begin_call(id, request.page_size)
+  outbox.begin_call(id, room)
   prove every other: Ticket {
     awaited(@outboxes, other)
       == if other == (Ticket { client, id }) {
@@ -249,9 +256,8 @@ fn send(edit outboxes: Map<Int, Outbox>, client: Int, take reply: Reply) {
   }
 
   claim every ticket: Ticket {
-    if awaited(outboxes, ticket) == Stage.matches {
-      awaited(old outboxes, ticket) == Stage.matches
-        and reserved(outboxes, ticket) == reserved(old outboxes, ticket)
+    every room: Room {
+      if keeps(old outboxes, ticket, room) { keeps(outboxes, ticket, room) }
     }
   }
 

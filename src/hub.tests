@@ -104,6 +104,46 @@ test "a call that ends without its page gives the room back" with Hub = State(ma
   expect take_refusals(client) == [refusal(1_000, :busy)]
 }
 
+// Each of these could get two suggestions, so it's owed ten homes.
+fn previews(first: CallId, count: Size) -> List<Incoming> {
+  request = SearchRequest { id: 0, min_price: 50, max_price: 100, page_size: 0, preview: 5 }
+  List.filled_by(count, i => Incoming.request(:search(SearchRequest { ..request, id: first + i })))
+}
+
+test "previews are owed from the start, and their room is kept after the matches"
+    with Hub = State(market([1])) {
+  client = Hub.join()
+  submit(client.id, previews(0, 2_499) + pages(5_000, 1, 11) + previews(2_499, 2))
+  expect take_refusals(client) == [refusal(5_000, :busy), refusal(2_500, :busy)]
+  for _ in 0..2_500 { Hub.take_turn() }
+
+  submit(client.id, pages(5_000, 1, 1))
+  expect take_refusals(client) == [refusal(5_000, :busy)]
+}
+
+test "once previews are found, only their homes are owed, until they're taken to be sent"
+    with Hub = State(market([1, 1, 1, 200, 200])) {
+  client = Hub.join()
+  submit(client.id, previews(0, 10))
+  while not Hub.is_idle() { Hub.take_turn() }
+
+  submit(client.id, pages(0, 500, 50))
+  expect take_refusals(client) == [refusal(499, :busy)]
+  submit(client.id, pages(499, 2, 50))
+  expect take_refusals(client) == [refusal(500, :busy)]
+}
+
+test "a call that ends without suggestions gives back its previews' room"
+    with Hub = State(market(List.filled(5, 70))) {
+  client = Hub.join()
+  submit(client.id, previews(0, 10))
+  if each(true, false) { _ = tasks.sleep(2s) }
+  while not Hub.is_idle() { Hub.take_turn() }
+
+  submit(client.id, pages(0, 501, 50))
+  expect take_refusals(client) == [refusal(500, :busy)]
+}
+
 test "a shutdown refuses each search that would start or be busy, and lets cancels through"
     with Hub = State(market([1])) {
   (count, page_size) = each((3, 20), (500, 50), (4_096, 0))

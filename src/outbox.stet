@@ -1,7 +1,6 @@
 // One client's unsent replies. A reply can only be added if the client is waiting for it, so a
 // call's stages come in order, it has one end, and nothing follows that.
-import ./call { Stage }
-import ./matches { PageSize }
+import ./call { Room, Stage }
 import ./protocol { Reply }
 import ./schedule { CallId }
 
@@ -10,17 +9,25 @@ const max_homes_owed = 25_000
 pub type Outbox {
   pub readonly unsent: List<Reply> = [],
 
-  // The room that's kept for the page of each call whose matches are still to come.
-  pub readonly reserved: Map<CallId, PageSize> = Map(),
+  // The room that's kept for each call's page and previews, while those are still to come.
+  pub readonly reserved: Map<CallId, Room> = Map(),
 
   // Each call that has begun and hasn't had its end, and the stage after those that it has had.
   pub readonly awaited: ProofOnly<SpecMap<CallId, Stage>> = proof_only(SpecMap<CallId, Stage>()),
 }
-  // Pages are most of what a late reader holds, and no more than this fit in a connection's memory.
-  claim homes_listed(@unsent) + @reserved.values().sum() <= 25_000
+  // Homes are most of what a late reader holds, and no more than this fit in a connection's memory.
+  claim homes_listed(@unsent) + homes_to_come(@reserved) <= 25_000
 
 spec fn homes_listed(replies: [Reply]) -> Int {
-  replies.sum(reply => if reply is :matches(page) { page.homes.size } else { 0 })
+  replies.sum(reply => match reply {
+    :matches(it) => it.homes.size
+    :suggestions(it) => it.suggestions.adds.sum(homes => homes.size)
+    :counts(_) | :end(_) | :refused(_) => 0
+  })
+}
+
+spec fn homes_to_come(reserved: Map<CallId, Room>) -> Int {
+  reserved.values().sum(room => room.page + room.previews)
 }
 
 pub fn Outbox.new() -> Outbox {
@@ -29,25 +36,27 @@ pub fn Outbox.new() -> Outbox {
   Outbox {}
 }
 
-pub fn Outbox.has_room_for(self, page_size: PageSize) -> Bool {
-  claim result == (homes_listed(@unsent) + @reserved.values().sum() + page_size <= 25_000)
+pub fn Outbox.has_room_for(self, room: Room) -> Bool {
+  claim result
+    == (homes_listed(@unsent) + homes_to_come(@reserved) + room.page + room.previews <= 25_000)
 
   var queued = 0
   for at, reply in @unsent {
     invariant queued == homes_listed(@unsent[..at])
 
     if reply is :matches(page) { queued += page.homes.size }
+    if reply is :suggestions(it) { queued += it.suggestions.homes_shown() }
   }
 
-  queued + @reserved.values().sum() + page_size <= max_homes_owed
+  queued + @reserved.values().sum(kept => kept.total()) + room.total() <= max_homes_owed
 }
 
-pub fn Outbox.begin_call(edit self, id: CallId, page_size: PageSize) {
-  proved require not @awaited.has(id), @has_room_for(page_size)
+pub fn Outbox.begin_call(edit self, id: CallId, room: Room) {
+  proved require not @awaited.has(id), @has_room_for(room)
   claim @awaited == (old @awaited).with_entry(id, :matches) and @unsent == old @unsent
 
   @awaited = proof_only(@awaited.with_entry(id, :matches))
-  @reserved[id] = page_size
+  @reserved[id] = room
 }
 
 pub fn Outbox.add(edit self, take reply: Reply) {
@@ -55,9 +64,10 @@ pub fn Outbox.add(edit self, take reply: Reply) {
   claim @awaited == awaited_after(reply, old @awaited) and @unsent == old @unsent + [reply]
 
   match reply {
-    :matches(it) => _ = @reserved.swap_remove(it.id)
+    :matches(it) => if edit @reserved.get(it.id) is some(room) { room.page = 0 }
+    :suggestions(it) => _ = @reserved.swap_remove(it.id)
     :end(it) => _ = @reserved.swap_remove(it.id)
-    :counts(_) | :suggestions(_) | :refused(_) => {}
+    :counts(_) | :refused(_) => {}
   }
 
   @awaited = proof_only(awaited_after(reply, @awaited))
@@ -71,8 +81,12 @@ pub fn Outbox.take_all(edit self) -> List<Reply> {
 }
 
 pub spec fn Outbox.has_kept_room_for(self, reply: Reply) -> Bool {
-  :matches(page) = reply else return true
-  @reserved.get(page.id) is some(room) and page.homes.size <= room
+  match reply {
+    :matches(it) => @reserved.get(it.id) is some(room) and it.homes.size <= room.page
+    :suggestions(it) => @reserved.get(it.id) is some(room)
+      and it.suggestions.adds.sum(homes => homes.size) <= room.previews
+    :counts(_) | :end(_) | :refused(_) => true
+  }
 }
 
 pub spec fn is_awaited(reply: Reply, awaited: SpecMap<CallId, Stage>) -> Bool {

@@ -45,3 +45,20 @@ test "an id is a whole number that JavaScript reads exactly" {
     ..,
   }
 }
+
+test "a search needs room for a preview of each suggestion that it could get" {
+  every_filter = `"min_price":1,"max_price":2,"min_bedrooms":1,"max_bedrooms":2,`
+    + area_with(3)
+    + `,"kinds":["flat"],"features":["garden","parking","balcony","step_free","chain_free"]`
+  (fields, homes) = each(
+    (`"preview":5`, 0),
+    (`"preview":3,"max_price":1,"kinds":["flat","other"]`, 15),
+    (`"preview":5,"within":null,` + area_with(3), 0),
+    (`"preview":0,` + every_filter, 0),
+    (`"preview":5,` + every_filter, 75),
+    (`"preview":1,"essential":["price","kinds","garden"],` + every_filter, 7),
+  )
+
+  :search(request) = parse(search_with(fields)) else panic("it's a search")
+  expect request.search().room() == call.Room { page: 20, previews: homes }
+}

@@ -1,6 +1,5 @@
 // Everybody's open calls, and whose turn it is.
-import ./call { Answer, Call, Stage, finds_few, is_right }
-import ./matches { PageSize }
+import ./call { Answer, Call, Room, Stage, finds_few, is_right }
 
 const max_open_calls = 4_096
 const slice_size = 256  // adverts
@@ -27,11 +26,9 @@ pub spec fn Schedule.stage_of(self, ticket: Ticket) -> Stage? {
   @open[try @open.find_where(open => open.ticket == ticket)].call.stage()
 }
 
-// Whether this call is open, and has asked for a page of this size.
-pub spec fn Schedule.asked_for(self, ticket: Ticket, page_size: Int) -> Bool {
-  any open in @open {
-    open.ticket == ticket and open.call.search.paging.size == page_size
-  }
+// Whether this call is open, and its search needs just this much room.
+pub spec fn Schedule.asked_for(self, ticket: Ticket, room: Room) -> Bool {
+  any open in @open { open.ticket == ticket and open.call.search.room() == room }
 }
 
 // Whether this call is open here too, with the same search, listings and deadline.
@@ -156,8 +153,8 @@ pub data Completed { ticket: Ticket, answer: Answer, is_last: Bool }
 pub fn Schedule.take_turn(edit self, now: MonotonicTime, has_time: fn() -> Bool) -> Completed? {
   claim every open in @open { (old self).has_same(open) }
   claim every ticket: Ticket {
-    every size: PageSize {
-      if @asked_for(ticket, size) { (old self).asked_for(ticket, size) }
+    every room: Room {
+      if @asked_for(ticket, room) { (old self).asked_for(ticket, room) }
     }
   }
 
@@ -189,9 +186,9 @@ pub fn Schedule.take_turn(edit self, now: MonotonicTime, has_time: fn() -> Bool)
     }
   }
 
-  claim if result is some(completed) and completed.answer is :matches(found) {
-    any size: PageSize {
-      (old self).asked_for(completed.ticket, size) and found.page.size <= size
+  claim if result is some(completed) {
+    any room: Room {
+      (old self).asked_for(completed.ticket, room) and completed.answer.fits(room)
     }
   }
 
@@ -220,7 +217,7 @@ pub fn Schedule.take_turn(edit self, now: MonotonicTime, has_time: fn() -> Bool)
     invariant identical(@open, (old @open).with_item_at(index, chosen))
 
     if chosen.call.advance(slice_size) is some(answer) {
-      prove (old self).asked_for(chosen.ticket, chosen.call.search.paging.size)
+      prove (old self).asked_for(chosen.ticket, chosen.call.search.room())
       is_last = chosen.call.stage() is :finished
       completed = Completed { ticket: chosen.ticket, answer, is_last }
       if is_last { _ = @open.swap_remove(index) }

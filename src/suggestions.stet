@@ -14,6 +14,8 @@ pub data Suggestions { changes: List<Suggestion>, clicks: Clicks, adds: List<Lis
 
 pub fn Suggestions.count(self) -> Int { @changes.size + @clicks.kinds.size + @clicks.features.size }
 
+pub fn Suggestions.homes_shown(self) -> Int { @adds.sum(homes => homes.size) }
+
 // The filters that a house hunter gets by taking each suggestion.
 pub fn Suggestions.taken(self, filters: Filters) -> List<Filters> {
   claim result.size == @count()
@@ -101,9 +103,26 @@ pub fn near_misses_for(filters: Filters, essential: [Filter]) -> List<NearMiss> 
   claim describe(result, [], filters, essential)
 
   Limit.all.filter_map(limit => {
-    if essential.has(limit.filter) { return none }
+    if not can_loosen(limit, filters, essential) { return none }
     NearMiss { limit, current: try filters.value_of(limit) }
   })
+}
+
+// `within` has a value by default, but it only limits a search that has an area.
+fn can_loosen(limit: Limit, filters: Filters, essential: [Filter]) -> Bool {
+  filters.value_of(limit) is not none
+    and not essential.has(limit.filter)
+    and (limit is not :within or filters.area is not none)
+}
+
+// The most suggestions that a search could get, whatever the listings are.
+pub fn most_for(filters: Filters, essential: [Filter]) -> Int {
+  claim 0 <= result <= 15
+
+  may_add_kinds = not filters.kinds.is_empty() and not essential.has(:kinds)
+  Limit.all.count(limit => can_loosen(limit, filters, essential))
+    + Kind.all.count(kind => may_add_kinds and not filters.kinds.has(kind))
+    + Feature.all.count(it => filters.features.has(it) and not essential.has(filter_for(it)))
 }
 
 // Takes in the homes from `start` on. The misses have already seen those before.
@@ -165,6 +184,7 @@ pub spec fn describe(
     and every limit: Limit {
       essential.has(limit.filter)
         or filters.value_of(limit) is none
+        or (limit is :within and filters.area is none)
         or any miss in misses { miss.limit == limit }
     }
 }

@@ -41,7 +41,7 @@ def test_seven_late_readers_leave_room_for_an_eighth():
         assert len(reasons) == MAX_OPEN_CALLS and set(reasons) <= {"complete", "deadline", "busy"}
 
 
-def near_misses():
+def near_misses(copies=1, **words):
     """A search that gets every menu and every suggestion, and the adverts that make it so."""
     search = dict(
         min_price=10, max_price=10, min_bedrooms=10, max_bedrooms=10,
@@ -51,19 +51,20 @@ def near_misses():
     changes = [dict(price=9), dict(price=11), dict(bedrooms=9), dict(bedrooms=11), dict(x=-5)]
     changes += [dict(kind=kind) for kind in KINDS[1:]]
     changes += [dict(features=[it for it in FEATURES if it != lacking]) for lacking in FEATURES]
-    return search, [{**fit, **change, "property": 10**6 + i} for i, change in enumerate(changes)]
+    misses = [{**fit, **change, **words} for change in changes * copies]
+    return search, [dict(miss, property=10**6 + i) for i, miss in enumerate(misses)]
 
 
-def test_late_readers_all_get_their_replies(search):
+def test_late_readers_all_get_their_replies(search, fillers):
     """Every connection that's let in holds all that it can: a schedule's worth of calls, as many
-    differing full pages as it may be owed, and as much input as the server will take."""
-    calls, pages = MAX_OPEN_CALLS - 1, MAX_HOMES_OWED // 50
+    homes as it may be owed, which `fillers` ask for, and as much input as the server will take."""
+    calls = MAX_OPEN_CALLS - 1
     probe, clients = Client(), []
     while (client := Client()).ask([{}])[0]["type"] != "refused":
         clients.append(client)
     assert clients
     for client in clients:
-        client.send([dict(search, page_size=0)] * (calls - pages) + differing_pages(pages))
+        client.send([dict(search, page_size=0)] * (calls - len(fillers)) + fillers)
         for _ in range(2):  # The first may be older than some of the client's calls.
             while endings(probe.ask([dict(max_price=0)])) != ["complete"]:
                 pass  # Its last stage waits for the older calls.
@@ -94,16 +95,18 @@ def main():
     wordy = [dict(advert, agent="x" * 100, address="x" * 300) for advert in adverts[:10_000]]
     with serving(wordy, STET_MEMORY="512M"):
         test_seven_late_readers_leave_room_for_an_eighth()
+    pages = differing_pages(MAX_HOMES_OWED // 50)
     with serving(wordy, STET_MEMORY="256M"):
-        test_late_readers_all_get_their_replies({})
+        test_late_readers_all_get_their_replies({}, pages)
     search, misses = near_misses()
     with serving(wordy[:2000] + misses, STET_MEMORY="256M"):
         _, counts, suggestions, _ = Client().ask([search])
         assert (len(counts["menus"]), len(suggestions["suggestions"])) == (7, 15)
-        test_late_readers_all_get_their_replies(search)
+        test_late_readers_all_get_their_replies(search, pages)
     for megabytes in [32, 96]:  # too few to read the file, and too few to parse it
         with serving(adverts[:6], subprocess.PIPE, STET_MEMORY=f"{megabytes}M") as server:
             test_a_file_too_large_for_memory_is_refused(server, adverts)
 
 
-main()
+if __name__ == "__main__":
+    main()

@@ -212,8 +212,10 @@ def test_a_shutdown_finishes_open_calls(server):
 def test_a_shutdown_starts_no_call(server):
     """A call that began now could have its deadline after the server has gone, and get no end."""
     crowd, client = Client(), Client()
-    crowd.send([dict(area=circle(256, SIDE))] * 40)
-    for _ in range(40):
+
+    # The crowd's matches have to be quick, since it lets the client pass after half its time.
+    crowd.send([dict(area=circle(256, SIDE), max_price=0)] * 200)
+    for _ in range(200):
         crowd.lines.readline()
     client.send([dict(deadline_ms=2000)])
     first = json.loads(client.lines.readline())

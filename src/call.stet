@@ -89,9 +89,9 @@ pub fn Call.stage(self) -> Stage {
 
 pub fn Call.has_begun_stage(self) -> Bool { @scanned > 0 or @work is :previews(_, _) }
 
-// How many homes this stage has gone through, in all of its scans.
+// How far this stage has got. Each home is a step, and so is going on to the second scan.
 spec fn Call.progress(self) -> Int {
-  @scanned + if @work is :previews(_, _) { @listings.homes.size } else { 0 }
+  @scanned + if @work is :previews(_, _) { @listings.homes.size + 1 } else { 0 }
 }
 
 // Scans a slice of the homes, and returns the stage's answer if that completes it.
@@ -140,13 +140,17 @@ pub fn Call.advance(edit self, slice_size: Size) -> Answer? {
     }
     :suggestions(misses) => {
       found = Suggestions { changes: suggestions.conclude(misses), clicks: @helpful_clicks }
+      proof conclusions_are_right(found, misses, @listings.homes, @search)
       if @search.preview == 0 or found.count() == 0 { return Answer.suggestions(found) }
       unscanned = found.taken(@search.filters).map(after => Preview { after })
       @work = :previews(found, unscanned)
       none
     }
-    :previews(found, scanned) => {
-      Answer.suggestions(Suggestions { ..found, adds: scanned.map(preview => preview.adds) })
+    :previews(found, all) => {
+      spec plain = found
+      shown = Suggestions { ..found, adds: all.map(preview => preview.adds) }
+      proof previews_are_right(shown, plain, all, @listings.homes, @search)
+      Answer.suggestions(shown)
     }
     :finished => none
   }
@@ -198,7 +202,9 @@ pub spec fn is_right(answer: Answer, homes: [Home], search: Search) -> Bool {
 }
 
 spec fn are_right_suggestions(found: Suggestions, homes: [Home], search: Search) -> Bool {
+  opaque
   are_right_clicks(found.clicks, homes, search)
+    and found.count() <= suggestions.most_for(search.filters, search.essential)
     and leaves_none_out(found.changes, homes, search)
     and every change in found.changes {
       is_smallest_that_helps(change, homes, search.filters)
@@ -216,6 +222,8 @@ spec fn has_right_previews(found: Suggestions, homes: [Home], search: Search) ->
 
 spec fn are_right_clicks(suggested: Clicks, homes: [Home], search: Search) -> Bool {
   suggestions.are_the_helpful_clicks(suggested, homes, search.filters, search.essential)
+    and suggested.kinds.size + suggested.features.size
+      <= suggestions.most_clicks(search.filters, search.essential)
     and (every click in suggested.kinds {
       keeps_essentials(Filters { ..search.filters, kinds: click.value }, search)
     })
@@ -229,6 +237,7 @@ spec fn is_right_so_far(work: Work, homes: [Home], search: Search) -> Bool {
     :matches(found) => found.describes(homes, search.filters, search.paging)
     :counts(counted) => counted.describes(homes, search.filters)
     :suggestions(misses) => suggestions.describe(misses, homes, search.filters, search.essential)
+      and misses.size <= suggestions.most_changes(search.filters, search.essential)
     :previews(found, all) => search.preview > 0
       and all.size == found.count()
       and every i, preview in all {
@@ -237,6 +246,36 @@ spec fn is_right_so_far(work: Work, homes: [Home], search: Search) -> Bool {
       }
     :finished => true
   }
+}
+
+proof fn conclusions_are_right(
+  found: Suggestions,
+  misses: List<NearMiss>,
+  homes: [Home],
+  search: Search,
+) {
+  require is_right_so_far(:suggestions(misses), homes, search)
+  require found.changes == suggestions.conclude(misses)
+  require are_right_clicks(found.clicks, homes, search)
+  claim are_right_suggestions(found, homes, search)
+}
+
+proof fn previews_are_right(
+  shown: Suggestions,
+  found: Suggestions,
+  all: List<Preview>,
+  homes: [Home],
+  search: Search,
+) {
+  require are_right_suggestions(found, homes, search)
+  require is_right_so_far(:previews(found, all), homes, search)
+  require identical(shown.changes, found.changes) and identical(shown.clicks, found.clicks)
+  require shown.adds.size == all.size
+    and every i, adds in shown.adds { identical(adds, all[i].adds) }
+  claim is_right(:suggestions(shown), homes, search)
+  claim Answer.suggestions(shown).fits(search.room())
+
+  sum_bounds(shown.adds, adds => adds.size, 0, search.preview)
 }
 
 spec fn homes_found(homes: [Home], filters: Filters) -> Int {

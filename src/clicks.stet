@@ -98,14 +98,35 @@ fn with_click<T: Name + Json>(take object: json.Writer, click: Click<T>) -> json
 
 // Each count is the number of these homes that the search finds after that click.
 pub spec fn Clicks.describes(self, homes: [Home], filters: Filters) -> Bool {
-  is_menu_for(@kinds, filters.kinds)
-    and is_menu_for(@features, filters.features)
+  @has_menus_for(filters)
     and (every click in @kinds {
       click.homes == found_with(homes, filters, click.value, filters.features)
     })
     and every click in @features {
       click.homes == found_with(homes, filters, filters.kinds, click.value)
     }
+}
+
+pub spec fn Clicks.has_menus_for(self, filters: Filters) -> Bool {
+  is_menu_for(@kinds, filters.kinds) and is_menu_for(@features, filters.features)
+}
+
+// A menu has one click for each name, so no more clicks can be picked than names are allowed.
+pub proof fn picks_at_most<T: Name>(
+  menu: [Click<T>],
+  names: [T],
+  is_picked: fn(Click<T>) -> Bool,
+  is_allowed: fn(T) -> Bool,
+) {
+  require every i, click in menu {
+    if is_picked(click) { i < names.size and is_allowed(names[i]) }
+  }
+
+  claim menu.count(is_picked) <= names.count(is_allowed)
+
+  if menu.size > 0 and names.size > 0 {
+    picks_at_most(menu[1..], names[1..], is_picked, is_allowed)
+  }
 }
 
 // It has a click for each name, in order, and then "any".

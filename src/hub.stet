@@ -130,6 +130,7 @@ pub fn State.set_has_unread_input(edit self, client: Int, has_unread_input: Bool
 }
 
 fn State.start(edit self, client: Int, request: protocol.SearchRequest, is_draining: Bool) {
+  claim if is_draining { Schedule.admit never called }
   claim before Schedule.admit(_, ticket, admitted, _, _) {
     ticket == Ticket { client, id: request.id }
       and request.asks_for(admitted.search)

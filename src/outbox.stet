@@ -45,7 +45,8 @@ pub fn Outbox.has_room_for(self, room: Room) -> Bool {
     invariant queued == homes_listed(@unsent[..at])
 
     if reply is :matches(page) { queued += page.homes.size }
-    if reply is :suggestions(it) { queued += it.suggestions.homes_shown() }
+    prove homes_listed([reply]) <= homes_listed(@unsent) <= 25_000
+    if reply is :suggestions(it) { queued += it.suggestions.adds.sum(homes => homes.size) }
   }
 
   queued + @reserved.values().sum(kept => kept.total()) + room.total() <= max_homes_owed

@@ -90,3 +90,43 @@ pub spec fn are_first_added(
       }
     }
 }
+
+// A home that's shown is one that I'd get by taking the suggestion, and don't get now.
+pub proof fn shows_only_homes_gained(
+  adds: [Advert],
+  homes: [Home],
+  before: Filters,
+  after: Filters,
+  size: PreviewSize,
+) {
+  require listings.are_distinct(homes), are_first_added(adds, homes, before, after, size)
+  claim every listed in adds {
+    (any home in homes { home.property == listed.property }) and every home in homes {
+      if home.property == listed.property { after.finds(home) and not before.finds(home) }
+    }
+  }
+}
+
+// A home that I'd gain is left out only if the preview is full, and has nothing dearer than any of
+// that home's adverts that would match.
+pub proof fn passes_over_no_cheaper_home(
+  adds: [Advert],
+  homes: [Home],
+  before: Filters,
+  after: Filters,
+  size: PreviewSize,
+  home: Home,
+) {
+  require are_first_added(adds, homes, before, after, size), listings.are_distinct(homes)
+  require homes.has(home), after.finds(home), not before.finds(home)
+  require every listed in adds { listed.property != home.property }
+  claim adds.size == size
+  claim every listed in adds {
+    every advert in home.adverts {
+      if after.accepts(advert) { listed.price <= advert.price }
+    }
+  }
+
+  prove matches.cheapest_match(home, after) is some(cheapest)
+    and matches.is_listed_or_later(cheapest, adds, Paging { size })
+}

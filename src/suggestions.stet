@@ -14,8 +14,6 @@ pub data Suggestions { changes: List<Suggestion>, clicks: Clicks, adds: List<Lis
 
 pub fn Suggestions.count(self) -> Int { @changes.size + @clicks.kinds.size + @clicks.features.size }
 
-pub fn Suggestions.homes_shown(self) -> Int { @adds.sum(homes => homes.size) }
-
 // The filters that a house hunter gets by taking each suggestion.
 pub fn Suggestions.taken(self, filters: Filters) -> List<Filters> {
   claim result.size == @count()
@@ -74,6 +72,10 @@ pub fn helpful_clicks(
     }
   }
 
+  claim if counted.has_menus_for(filters) {
+    result.kinds.size + result.features.size <= most_clicks(filters, essential)
+  }
+
   may_add_kinds = not filters.kinds.is_empty() and not essential.has(:kinds)
   kinds = counted.kinds.filter(click => {
     kind = click.name else return false
@@ -84,6 +86,27 @@ pub fn helpful_clicks(
     feature = click.name else return false
     filters.features.has(feature) and not essential.has(filter_for(feature)) and click.homes > total
   })
+
+  proof if counted.has_menus_for(filters) {
+    clicks.picks_at_most(
+      counted.kinds,
+      Kind.all,
+      click => click.name is some(kind)
+        and may_add_kinds
+        and not filters.kinds.has(kind)
+        and click.homes > total,
+      kind => may_add_kinds and not filters.kinds.has(kind),
+    )
+    clicks.picks_at_most(
+      counted.features,
+      Feature.all,
+      click => click.name is some(it)
+        and filters.features.has(it)
+        and not essential.has(filter_for(it))
+        and click.homes > total,
+      it => filters.features.has(it) and not essential.has(filter_for(it)),
+    )
+  }
 
   Clicks { kinds, features }
 }
@@ -101,6 +124,7 @@ pub type NearMiss {
 // One for each limit that's set and may be loosened, with no homes looked at yet.
 pub fn near_misses_for(filters: Filters, essential: [Filter]) -> List<NearMiss> {
   claim describe(result, [], filters, essential)
+  claim result.size <= most_changes(filters, essential)
 
   Limit.all.filter_map(limit => {
     if not can_loosen(limit, filters, essential) { return none }
@@ -119,9 +143,16 @@ fn can_loosen(limit: Limit, filters: Filters, essential: [Filter]) -> Bool {
 pub fn most_for(filters: Filters, essential: [Filter]) -> Int {
   claim 0 <= result <= 15
 
-  may_add_kinds = not filters.kinds.is_empty() and not essential.has(:kinds)
+  most_changes(filters, essential) + most_clicks(filters, essential)
+}
+
+pub fn most_changes(filters: Filters, essential: [Filter]) -> Int {
   Limit.all.count(limit => can_loosen(limit, filters, essential))
-    + Kind.all.count(kind => may_add_kinds and not filters.kinds.has(kind))
+}
+
+pub fn most_clicks(filters: Filters, essential: [Filter]) -> Int {
+  may_add_kinds = not filters.kinds.is_empty() and not essential.has(:kinds)
+  Kind.all.count(kind => may_add_kinds and not filters.kinds.has(kind))
     + Feature.all.count(it => filters.features.has(it) and not essential.has(filter_for(it)))
 }
 

@@ -47,6 +47,7 @@ Each message is a line of JSON. Send requests without waiting, and match replies
 | `essential` | Which of `"price"`, `"bedrooms"`, `"area"`, `"kinds"` and the features' names mustn't be loosened | none |
 | `page_size` | How many homes to list, up to 50 | 20 |
 | `after` | The last home of the page before, as `{"price":…,"property":…}` | the first page |
+| `preview` | How many of the homes that each suggestion would add to show with it, up to 5 | 0 |
 | `deadline_ms` | How long the call may take once the server has read it, up to 10,000 | 1,000 |
 
 `{"type":"cancel","id":1}` ends a call early, as when its house hunter has changed the search again.
@@ -55,11 +56,13 @@ Each message is a line of JSON. Send requests without waiting, and match replies
 |-|-|
 | `matches` | The `total`, and a page of `homes`, cheapest first. Each is shown by its cheapest advert that matches, with that advert's `kind` and all of the home's `features` |
 | `counts` | A menu of `choices` for each `limit`. Setting that field of the search to a choice's `value` finds that many `homes` |
-| `suggestions` | At most one for each `limit` that's a number, with a `value` and `homes` that mean the same. Then each click that finds more homes by adding one kind to the search's `kinds`, and then each that does by dropping one feature. Those have a `name` too |
+| `suggestions` | At most one for each `limit` that's a number, with a `value` and `homes` that mean the same. Then each click that finds more homes by adding one kind to the search's `kinds`, and then each that does by dropping one feature. Those have a `name` too. If `preview` is above 0, each has `adds` (see Previews) |
 | `end` | The call's last reply. Its `reason` is `complete`, `deadline` or `canceled` |
 | `refused` | The request did nothing. Its `reason` is `invalid` (with a `detail`), `duplicate_id`, `busy` (4,096 calls are open, or this connection is owed too much), `shutting_down` or `too_long` (over 64 KB, so it has no `id`) |
 
-A connection may be owed pages of 25,000 homes in all, which is 1,250 searches with the default `page_size`, or 500 with the largest. A search counts for its `page_size` until its matches are found, and then for the homes on its page until that's sent. One that would pass the limit is `busy`. Each connection has its own limit.
+A connection may be owed 25,000 homes in all, on pages and in previews. With no previews, that's 1,250 searches with the default `page_size`, or 500 with the largest. A search that would pass the limit is `busy`. Each connection has its own limit.
+- A search counts for its `page_size` until its matches are found, and then for the homes on its page until that's sent.
+- It also counts for its `preview` times the most suggestions that it could get, until those are found or it ends, and then for the homes in its `adds` until they're sent. It could get one for each limit that it sets (`within` only with an area), each kind that its `kinds` leave out and each feature that it needs, apart from what's essential. That's 15 at most.
 
 Every menu ends with `null`, for "any". Before that, it has these values:
 
@@ -69,6 +72,19 @@ Every menu ends with `null`, for "any". Before that, it has these values:
 | `min_bedrooms`, `max_bedrooms` | 0 to 6 |
 | `within`, if the search has an area | 0, 500, 1,000, 2,000, 5,000, 10,000 and 20,000 |
 | `kinds`, `features` | One for each `name`: the whole list after a click on that name's tick box, or `null` if that's empty. A click ticks a clear box, and clears a ticked one |
+
+## Previews
+A search with a `preview` gets the near misses themselves. On the example listings, this finds only home 101:
+
+    {"type":"search","id":2,"max_price":300000,"min_bedrooms":3,"features":["parking"],"preview":2}
+
+Its suggestions, which come on one line, are:
+
+    {"type":"suggestions","id":2,"suggestions":[
+      {"limit":"max_price","value":312500,"homes":2,"adds":[{"property":103,"agent":"Elm Homes","address":"7 Orchard Way","price":312500,"bedrooms":3,"x":800,"y":200,"kind":"semi_detached","features":["garden","parking"]}]},
+      {"limit":"features","name":"parking","value":null,"homes":2,"adds":[{"property":104,"agent":"Elm Homes","address":"The Old Forge","price":280000,"bedrooms":4,"x":1350,"y":500,"kind":"detached","features":["garden","chain_free"]}]}]}
+
+`adds` lists the homes that the search would find after taking that suggestion, and doesn't find now. It has the first `preview` of them, cheapest first and then by property number, and each is shown as a page of the changed search would show it. A home may be under several suggestions. `page_size` and `after` have no effect on `adds`, and previews change nothing else in the answers.
 
 ## Shutting down
 After SIGTERM no call starts, and the open ones run to their ends. While a connection is still owed replies, a search that would otherwise start or be `busy` is refused at once as `shutting_down`, so the website can try another server. Cancels and the other refusals work as usual. A connection that's owed nothing closes, and lines still unread then get no reply.
@@ -94,9 +110,11 @@ Answers:
 - The counts have every menu, with every choice in the code's lists. Each is the number of homes that the filters find with that choice, in the same listings. A tick box's choice changes that box and no other.
 - A suggestion leaves every essential filter as it was. It finds the number of homes that it says, which is more than before, and if it's for a number, no smaller change to that limit finds another home. Each such limit that could help and isn't essential gets one.
 - Any other suggestion adds just one kind to a search that has kinds, or drops just one feature. Every such click that finds more homes is suggested, unless it's for something essential.
+- If a search asks for previews, every suggestion has one, and otherwise none does. A home in a preview is found after taking that suggestion, and isn't found now.
+- A preview has the first of those homes, by price and then property number, and is full if there are enough. So none is passed over for a dearer one. No home is in it twice, and each is shown by its cheapest advert that would match, with all of the home's features.
 
 Calls:
-- A call has the filters, essentials and paging of its request, and the listings that were current when it began. It keeps them for all of its stages, and each stage's answer is queued for it unchanged.
+- A call has the filters, essentials, paging and `preview` of its request, and the listings that were current when it began. It keeps them for all of its stages, and each stage's answer is queued for it unchanged.
 - A call's stages come once each and in order, and suggestions are its last stage exactly when fewer than five homes match.
 - The replies that are queued for a call are its stages in order, then one end, and nothing after that. A call is never closed without its end, unless its client has gone.
 - A turn works on no counts while an open call lacks its matches, and on no suggestions while one lacks its matches or counts. It works on neither while a connection has reported unread input.
@@ -104,14 +122,14 @@ Calls:
 - A slice of a stage's work covers a bounded number of adverts, even if it's a single home.
 - A connection starts no call after it has seen that a shutdown has begun, and it looks before each batch of requests.
 - The schedule refuses a call only if its id is in use or 4,096 are open.
-- The pages that are queued for a connection, and those still to come, never have more than 25,000 homes.
+- The pages and previews that are queued for a connection, and those still to come, never have more than 25,000 homes.
 
 The server's own code has no overflow or bad index, apart from counters that would have to pass 2^56. Three checks at run time assume that a connected client has an outbox.
 
 ## What's only tested
 The proofs begin at parsed adverts and a parsed search, and end at a client's queue of replies. They don't say that anything happens in time, or at all. So these rest on tests:
 - Reading the file, including a feed's words for kinds and features, reloads, running short of memory, and which of a home's equally cheap adverts is shown.
-- Turning a line into a search, with its defaults and limits, and a reply into a line. That the menus' values are the ones above, that names and suggestions are in order, and that no number or tick box gets two suggestions.
+- Turning a line into a search, with its defaults and limits, and a reply into a line. That the menus' values are the ones above, that names and suggestions are in order, that each preview is written with its own suggestion, and that no number or tick box gets two suggestions.
 - That a connection reports its unread input, and stops doing so when it has to wait for its client, or a shutdown begins.
 - That queued replies are written once, to the right client.
 - That a search within its connection's limit is accepted, and that late readers then fit in memory.
@@ -123,5 +141,7 @@ The proofs begin at parsed adverts and a parsed search, and end at a client's qu
 Each stage scans every home, and all searching is on one core. With 250,000 homes, we measured about 6 ms for a typical search's matches, 20 ms for its counts and 12 ms for its suggestions. A 256-corner area over the whole map took 120 ms and 700 ms for the first two. A million homes take four to five times as long and 200 MB, or 1 GB while the file is being read. Freeing them after a reload pauses all searches for about 50 ms.
 
 The tick boxes' menus add one pass over the homes, and their suggestions none. On 250,000 homes, beside the build from before them, a typical search's counts took 0.8 to 1.1 times as long, with or without the new filters. The worst was about 1.25 times, for a search with half of the kinds and no other filter. That was measured by hand, and no test checks it.
+
+Previews add a second scan to the suggestions' stage. On 250,000 homes, they took it from 9 ms to 24 ms for a search with four suggestions, and from 6 ms to 19 ms for one with eight. A search with no `preview` has no second scan.
 
 Behind other people's counts of 256-corner areas, on 100,000 homes, a newcomer's matches came in 3 to 7 ms, and its `end` reached it 3 to 9 ms after its deadline.

@@ -1038,3 +1038,17 @@ test "a preview that isn't a whole number from 0 to 5 is refused" {
     expect outline(send("site", [search(1, ",\"preview\":{value}")])) == ["1 refused invalid"]
   })
 }
+
+test "the example listings give README.md's preview" {
+  with_example(() => {
+    expect suggestions_for(`"max_price":300000,"min_bedrooms":3,"features":["parking"],"preview":2`)
+      == [
+        `{"limit":"max_price","value":312500,"homes":2,"adds":[{"property":103,"agent":"Elm Homes",`
+          + `"address":"7 Orchard Way","price":312500,"bedrooms":3,"x":800,"y":200,`
+          + `"kind":"semi_detached","features":["garden","parking"]}]}`,
+        `{"limit":"features","name":"parking","value":null,"homes":2,"adds":[{"property":104,`
+          + `"agent":"Elm Homes","address":"The Old Forge","price":280000,"bedrooms":4,`
+          + `"x":1350,"y":500,"kind":"detached","features":["garden","chain_free"]}]}`,
+      ]
+  })
+}

@@ -1,11 +1,26 @@
 #!/usr/bin/env python3
-"""Tries previews on the built server, with late readers under a memory limit."""
+"""Tries previews on the built server, on a large market and with late readers."""
 import sys
 import time
 
 sys.dont_write_bytecode = True
 from memory import near_misses, test_late_readers_all_get_their_replies
-from run import MAX_HOMES_OWED, MAX_OPEN_CALLS, Client, endings, serving
+from run import (
+    FEATURES, KINDS, MAX_HOMES_OWED, MAX_OPEN_CALLS, SIDE,
+    Client, circle, endings, make_adverts, serving,
+)
+
+
+def test_previews_agree_with_pages(search):
+    client = Client()
+    matches, _, reply, _ = client.ask([dict(search, preview=5)])
+    found = {home["property"] for home in matches["homes"]}
+    limits = [name.replace("area", "within") for name in search]
+    helpful = {it for it in limits if client.ask([{**search, it: None}])[0]["total"] > len(found)}
+    assert helpful and {it["limit"] for it in reply["suggestions"]} == helpful, reply
+    for suggestion in reply["suggestions"]:
+        page = client.ask([{**search, suggestion["limit"]: suggestion["value"]}])[0]["homes"]
+        assert suggestion["adds"] == [home for home in page if home["property"] not in found][:5]
 
 
 def test_previews_past_the_limit_are_busy(search):
@@ -21,6 +36,13 @@ def test_previews_past_the_limit_are_busy(search):
 
 
 def main():
+    with serving(make_adverts()):
+        narrow = dict(
+            min_price=300_000, max_price=500_000, min_bedrooms=2, max_bedrooms=3,
+            area=circle(256, SIDE // 40), kinds=KINDS[:1], features=FEATURES[:2],
+        )
+        test_previews_agree_with_pages(narrow)
+        test_previews_agree_with_pages(dict(min_bedrooms=6, area=circle(256, SIDE)))
     search, misses = near_misses(5, agent="x" * 100, address="x" * 300)
     for size in [1, 5]:
         previews = [dict(search, page_size=0, preview=size)] * (MAX_HOMES_OWED // (15 * size))

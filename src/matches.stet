@@ -44,7 +44,9 @@ fn Matches.add_home(
   place_on_page(edit @page, advert, home.features, paging)
 }
 
-pub fn cheapest_match(home: Home, filters: Filters) -> read Advert? {
+// Previews call this and `place_on_page` too, so without `inline`, matches take up to a fifth
+// longer.
+pub inline fn cheapest_match(home: Home, filters: Filters) -> read Advert? {
   claim (result is not none) == filters.finds(home)
   claim if result is some(advert) { is_cheapest_match(advert, home, filters) }
 
@@ -62,7 +64,12 @@ fn position_of(advert: Advert) -> Position {
   Position { price: advert.price, property: advert.property }
 }
 
-pub fn place_on_page(edit page: List<Advert>, advert: Advert, features: Features, paging: Paging) {
+pub inline fn place_on_page(
+  edit page: List<Advert>,
+  advert: Advert,
+  features: Features,
+  paging: Paging,
+) {
   proved require page.size <= paging.size, is_in_order(page)
   proved require every listed in page { listed.property != advert.property }
   claim page.size <= paging.size and is_in_order(page)

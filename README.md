@@ -97,9 +97,11 @@ No counts or suggestions are worked on while a search that has reached the serve
 - During a shutdown nobody waits for unread input, since no search in it will start.
 
 ## What's proved
+The proofs begin once the adverts and a search have been read, and end when a reply joins its connection's queue. They don't say that anything happens in time, or at all.
+
 Homes:
 - No property number belongs to two homes, and each home has exactly the adverts with its number.
-- No home has more than 1,000 adverts, and parsed adverts are refused only if one would.
+- No home has more than 1,000 adverts, and that limit never refuses a file that's within it.
 - A home has a feature exactly when one of its adverts lists it.
 - The filters find a home exactly when it has every feature that's wanted, and one of its adverts is within every limit and is of a wanted kind, if any are given.
 - An area has every edge of its outline. A home is within some distance of it exactly when the outline goes round the home, or some spot on an edge is that near. "Goes round" is a count of the edges that pass to the east, and it's only tested that this agrees with trigonometry.
@@ -107,8 +109,9 @@ Homes:
 Answers:
 - The total is the number of homes that the filters find.
 - A page has the first of those homes after `after`, by price and then property number, and is full if there are enough. No home is on it twice, and each is shown by its cheapest advert that matches, with all of the home's features.
-- The counts have every menu, with every choice in the code's lists. Each is the number of homes that the filters find with that choice, in the same listings. A tick box's choice changes that box and no other.
-- A suggestion leaves every essential filter as it was. It finds the number of homes that it says, which is more than before, and if it's for a number, no smaller change to that limit finds another home. Each such limit that could help and isn't essential gets one.
+- The counts have every menu, with all of its choices. Each count is the number of homes that the filters find with that choice, in the same listings. A tick box's choice changes that box and no other.
+- A suggestion leaves every essential filter as it was. It finds the number of homes that it says, which is more than before.
+- If a suggestion changes a price, bedrooms or `within`, no smaller change to that limit finds another home. Each of those limits gets a suggestion if it could help and isn't essential.
 - Any other suggestion adds just one kind to a search that has kinds, or drops just one feature. Every such click that finds more homes is suggested, unless it's for something essential.
 - If a search asks for previews, every suggestion has one, and otherwise none does. A home in a preview is found after taking that suggestion, and isn't found now.
 - A preview has the first of those homes, by price and then property number, and is full if there are enough. So none is passed over for a dearer one. No home is in it twice, and each is shown by its cheapest advert that would match, with all of the home's features.
@@ -116,23 +119,23 @@ Answers:
 Calls:
 - A call has the filters, essentials, paging and `preview` of its request, and the listings that were current when it began. It keeps them for all of its stages, and each stage's answer is queued for it unchanged.
 - A call's stages come once each and in order, and suggestions are its last stage exactly when fewer than five homes match.
-- The replies that are queued for a call are its stages in order, then one end, and nothing after that. A call is never closed without its end, unless its client has gone.
-- A turn works on no counts while an open call lacks its matches, and on no suggestions while one lacks its matches or counts. It works on neither while a connection has reported unread input.
-- The check of deadlines ends every call that's overdue at the time that it's given, and keeps the rest.
-- A slice of a stage's work covers a bounded number of adverts, even if it's a single home.
+- The replies that are queued for a call are its stages in order, then one end, and nothing after that. A call is never closed without its end while its connection lasts. That the server keeps the connection open isn't proved.
+- No counts are worked on while an open call lacks its matches, and no suggestions while one lacks its matches or counts. Neither is worked on while a connection has reported unread input.
+- Whenever deadlines are checked, every overdue call is ended, and no other.
+- A stage is worked on in slices. Each is a single home, or has no more adverts than a size that the code sets.
 - A connection starts no call after it has seen that a shutdown has begun, and it looks before each batch of requests.
-- The schedule refuses a call only if its id is in use or 4,096 are open.
-- The pages and previews that are queued for a connection, and those still to come, never have more than 25,000 homes.
+- A call never starts if its `id` is in use on its connection, or if 4,096 calls are open.
+- The pages and previews that are queued for a connection, and those still to come, never have more than 25,000 homes. That leaves out replies that are already being written, and it isn't a limit on memory.
 
-The server's own code has no overflow or bad index, apart from counters that would have to pass 2^56. Three checks at run time assume that a connected client has an outbox.
+The server's own code has no overflow or bad index, apart from counters that would have to pass 2^56. That every connected client has a queue of replies is only checked at run time.
 
 ## What's only tested
-The proofs begin at parsed adverts and a parsed search, and end at a client's queue of replies. They don't say that anything happens in time, or at all. So these rest on tests:
 - Reading the file, including a feed's words for kinds and features, reloads, running short of memory, and which of a home's equally cheap adverts is shown.
 - Turning a line into a search, with its defaults and limits, and a reply into a line. That the menus' values are the ones above, that names and suggestions are in order, that each preview is written with its own suggestion, and that no number or tick box gets two suggestions.
 - That a connection reports its unread input, and stops doing so when it has to wait for its client, or a shutdown begins.
 - That queued replies are written once, to the right client.
-- That a search within its connection's limit is accepted, and that late readers then fit in memory.
+- That a search within the limits is accepted, and that any other gets one refusal.
+- That late readers fit in memory. With thousands of 256-corner areas and a small memory limit they may not, and the connection is reset (see REVIEWS.md).
 - That calls make progress, how long a turn lasts, the order within a stage, and that a deadline ends a call on time. These are tested on a fake clock, and the times on the built server too.
 - That a cancel ends the call that it names, and the `reason` in an `end` or a refusal.
 - A connection's timeouts, the limit on connections, and that a shutdown lets open calls finish and answers the lines that come meanwhile.

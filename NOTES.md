@@ -8,7 +8,6 @@ SPEC.md is a short brief. These are the answers that the program gives for now.
 - **How is a drawn area loosened?** By also taking homes within some distance of it.
 - **How little is "little"?** Fewer than five homes.
 - **Which change is smallest, when one is money and another is metres?** They aren't compared. Each limit that's a number gets its own smallest change.
-- **Do previews count towards the 25,000 homes that a connection may be owed?** Yes, though their ticket doesn't say so. Otherwise a late reader could hold 307,200 more, which would break rule 9. So a burst of searches with previews is `busy` sooner than one without. README.md says how they're counted.
 
 ## Rules that must always hold
 1. I'm shown the homes that fit my filters, and no others.
@@ -41,6 +40,12 @@ The owner has decided these:
 - Nobody waits for a client whose unread replies have filled its connection. README.md says where else rule 6 stops.
 - During a shutdown, lines that came while a connection's last replies were being written are answered before it closes, but only until about 1,024 of its lines have been read since SIGTERM.
 - A line of HTTP is refused like any other foreign line, so a connection that begins with one is told why and then closed.
+- Previews count towards the 25,000 homes that a connection may be owed, so a burst of searches with previews is `busy` sooner than one without.
+- A shutdown lasts about 12 seconds at most, and a client that hasn't read its replies by then loses them. Rule 10 stops there.
+- An invalid request is `invalid` even if its `id` is in use. No refusal ends an open call.
+- Each page comes from the listings of its own call, so paging across a reload may repeat or skip a home.
+- A file that's cut at a line's end can't be told from a smaller market, and is taken.
+- Where an outline loops back round the other way, it leaves a hole.
 
 And these are the program's own:
 - Within a stage the oldest call goes first, but one that has used half its time lets fresher calls pass. A call that has begun a stage gives way only to an earlier stage.
@@ -51,7 +56,7 @@ And these are the program's own:
 - Homes of equal price are listed by property number. Of a home's equally cheap adverts, the first in the file is shown.
 - An unknown field is refused in a request, but ignored in an advert. An advert's `address` may be left out, but can't be `null`.
 - A file that has gone missing or become empty leaves the old listings in place. To have no homes, leave a blank line in it.
-- A search whose `id` is in use gets `duplicate_id`, even if it would also be `busy` or `shutting_down`.
+- A valid search whose `id` is in use gets `duplicate_id`, even if it would also be `busy` or `shutting_down`.
 - Canceling a call that isn't open gets no reply.
 - If a connection sends a line with no readable `id` before any that has one, it may be speaking another protocol, so it's closed after the refusal. A line that's too long is only skipped, and counts as neither.
 - A client that closes its sending side still gets its replies.

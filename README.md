@@ -32,7 +32,9 @@ An advert may also have a `kind` and a list of `features`:
 
 Replies give names in those orders, with no repeats.
 
-To change the listings, rename a new file over the old one. The server looks every five seconds, and on SIGHUP. A file that has a bad line or more than 1,000 adverts for one property number, or that doesn't fit in memory beside the old listings, is refused and logged, and the old listings stay. If the file is bad at the start, the server exits with 1. A call uses the listings that it began with for all of its stages.
+To change the listings, rename a new file over the old one. The server looks every five seconds, and on SIGHUP. A file that has a bad line or more than 1,000 adverts for one property number, or that doesn't fit in memory beside the old listings, is refused and logged, and the old listings stay. If the file is bad at the start, the server exits with 1. A file that's cut at a line's end can't be told from a smaller market, and is taken.
+
+A call uses the listings that it began with for all of its stages. Each page is a call of its own, so paging across a reload may repeat or skip a home.
 
 ## Protocol
 Each message is a line of JSON. Send requests without waiting, and match replies to them by `id`, a whole number from 0 to 2^53 - 1 that none of the connection's open calls has. Once a connection has sent a readable `id`, a bad line is only refused. Before that, a line without one also closes it.
@@ -40,7 +42,7 @@ Each message is a line of JSON. Send requests without waiting, and match replies
 | Field of a `search` | Meaning | Default |
 |-|-|-|
 | `min_price`, `max_price`, `min_bedrooms`, `max_bedrooms` | Limits, which include their own values | `null`, no limit |
-| `area` | An outline of 3 to 256 `[x, y]` corners | the whole map |
+| `area` | An outline of 3 to 256 `[x, y]` corners. Where it loops back round the other way, it leaves a hole | the whole map |
 | `within` | How many metres outside the area a home may be, or `null` for any distance | 0 |
 | `kinds` | A list of kinds, of which any one will do | `null` or `[]`, any kind |
 | `features` | A list of features, which are all needed | `null` or `[]`, none |
@@ -59,6 +61,8 @@ Each message is a line of JSON. Send requests without waiting, and match replies
 | `suggestions` | At most one for each `limit` that's a number, with a `value` and `homes` that mean the same. Then each click that finds more homes by adding one kind to the search's `kinds`, and then each that does by dropping one feature. Those have a `name` too. If `preview` is above 0, each has `adds` (see Previews) |
 | `end` | The call's last reply. Its `reason` is `complete`, `deadline` or `canceled` |
 | `refused` | The request did nothing. Its `reason` is `invalid` (with a `detail`), `duplicate_id`, `busy` (4,096 calls are open, or this connection is owed too much), `shutting_down` or `too_long` (over 64 KB, so it has no `id`) |
+
+No refusal ends an open call. An invalid request is `invalid` even if its `id` is in use, and the call that has that `id` goes on.
 
 A connection may be owed 25,000 homes in all, on pages and in previews. With no previews, that's 1,250 searches with the default `page_size`, or 500 with the largest. A search that would pass the limit is `busy`. Each connection has its own limit.
 - A search counts for its `page_size` until its matches are found, and then for the homes on its page until that's sent.
@@ -88,6 +92,8 @@ Its suggestions, which come on one line, are:
 
 ## Shutting down
 After SIGTERM no call starts, and the open ones run to their ends. While a connection is still owed replies, a search that would otherwise start or be `busy` is refused at once as `shutting_down`, so the website can try another server. Cancels and the other refusals work as usual. A connection that's owed nothing closes, and lines still unread then get no reply.
+
+A shutdown lasts about 12 seconds at most. A client that hasn't read its replies by then loses them.
 
 ## Who goes first
 No counts or suggestions are worked on while a search that has reached the server, on any connection, is waiting for its matches. That includes searches that are still to be read. It stops at four places:

@@ -30,6 +30,11 @@ test "a loop that's drawn twice around has no hole" {
   expect distance(square + square, 50, 50) == 0
 }
 
+test "a loop that's drawn the other way round leaves a hole" {
+  outline: Outline = square + [(0, 0), (40, 40), (40, 60), (60, 60), (60, 40), (40, 40)]
+  expect distance(outline, 50, 50) == 10 and distance(outline, 80, 50) == 0
+}
+
 test "an outline with no inside is a line or a spot" {
   expect distance([(0, 0), (50, 0), (100, 0)], 20, 7) == 7
   expect distance([(5, 5), (5, 5), (5, 5)], 8, 9) == 5

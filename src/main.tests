@@ -319,6 +319,13 @@ test "an id is refused while its call is open, and is free after that" {
   })
 }
 
+test "an invalid search is `invalid` though its id is in use, and that call goes on" {
+  with_server(() => {
+    expect outline(send("site", [search(1), search(1, `,"preview":6`)]))
+      == ["1 refused invalid"] + whole_call(1)
+  })
+}
+
 test "a call with no time ends with no stages" {
   with_server(() => {
     expect outline(send("site", [search(1, `,"deadline_ms":0`), search(2)]))

@@ -1,5 +1,6 @@
 // These tests run the real main on a simulated network, disk and clock.
 import json
+import net
 import tasks
 import server/scenarios {
   checkpoint, close, reload_config, run_command, send_sigterm, wait, write_bytes, write_bytes_until,
@@ -566,6 +567,34 @@ test "a connection that begins as HTTP is refused and closed, and its body isn't
     reply = write_bytes("stranger", "{head}{search(1)}\n", 1s)
     expect outline(reply.bytes().utf8_lossy().lines().map(line => "{line}")).join(", ") == expected
     expect reply.is_closed()
+  })
+}
+
+// Sends the bytes on a new connection, closes its sending side, and returns every reply.
+fn send_and_close(bytes: [u8]) -> List<Text> {
+  socket = net.connect("127.0.0.1", scenarios.port) catch e { panic("{e}") }
+  expect Net.write(socket, bytes) is :sent
+  Net.shutdown(socket)
+  var received = List<u8>()
+  while Net.read(socket, edit received, 1 << 16) is :ok(_) {}
+
+  received.utf8_lossy().lines().map(line => "{line}")
+}
+
+test "a last search with no newline is answered when the client closes its sending side" {
+  with_server(() => {
+    reload_config([("listings.jsonl", file_of([0, 1, 2, 3, 4, 5]))])
+    replies = send_and_close("{search(1)}\n{search(2)}")
+    expect outline(replies)
+      == ["1 matches", "2 matches", "1 counts", "1 end complete", "2 counts", "2 end complete"]
+    expect total_in(replies[0]) == 6 and total_in(replies[1]) == 6
+
+    only_first = send_and_close("{search(1)}\n")
+    expect outline(only_first) == ["1 matches", "1 counts", "1 end complete"]
+
+    cut_short = send_and_close(search(1) + "\n" + `{"type":"search","id":2,"max_pr`)
+    expect cut_short.count(line => is_invalid_with_no_id(line)) == 1
+    expect cut_short.filter(line => not is_invalid_with_no_id(line)) == only_first
   })
 }
 

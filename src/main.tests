@@ -598,6 +598,49 @@ test "a last search with no newline is answered when the client closes its sendi
   })
 }
 
+type Line = search | padded_to_the_limit | a_byte_too_long | bad(BadLine)
+type LineEnding = none_at_all | cr | lf | cr_lf
+
+// The line's bytes, and the outline of the replies that it's due.
+fn Line.exchange(self, id: Int) -> (List<u8>, List<Text>) {
+  room = 65_536 - search(id).size
+  match self {
+    :search => (concat([search(id)]), whole_call(id))
+    :padded_to_the_limit => (concat([search(id, " ".repeat(room))]), whole_call(id))
+    :a_byte_too_long => (concat([search(id, " ".repeat(room + 1))]), ["- refused too_long"])
+    :bad(:too_long) => (BadLine.too_long.bytes(), ["- refused too_long"])
+    :bad(line) => (concat([" ", line.bytes()]), ["- refused invalid"])  // It's never empty.
+  }
+}
+
+test "every line that's sent before a close gets one refusal or a whole call, however it ends" (
+  lines: [Line; 2],
+  ending: LineEnding,
+) {
+  var input = concat([search(7)]), due = whole_call(7)
+  for id, line in lines {
+    (bytes, replies) = line.exchange(id)
+    input.extend(concat(["\n", bytes]))
+    due += replies
+  }
+
+  input.extend(match ending {
+    :none_at_all => ""
+    :cr => "\r"
+    :lf => "\n"
+    :cr_lf => "\r\n"
+  })
+
+  with_server(() => {
+    replies = send_and_close(input)
+    for id in ["7", "0", "1", "-"] {
+      expect outline_of(id, replies) == due.filter(line => line.starts_with("{id} "))
+    }
+
+    expect replies.size == due.size
+  })
+}
+
 fn homes_on_sale() -> Int { json.parse(send("site", [search(1)])[0]).at("total").int() }
 
 test "a changed file is picked up, and a bad one leaves the listings as they were" {

@@ -25,6 +25,7 @@ SPEC.md is a short brief. These are the answers that the program gives for now.
 13. I'm never asked to drop a feature that I marked essential, or to add a kind if I marked kinds essential.
 14. A home that I'm shown with a suggestion is one that I'd get by taking it, and don't get now.
 15. No home that a suggestion would add is passed over for a dearer one.
+16. Every search that I send before closing my side gets one refusal, or its stages and one end.
 
 ## Other rules
 The owner has decided these:
@@ -59,6 +60,5 @@ And these are the program's own:
 - A valid search whose `id` is in use gets `duplicate_id`, even if it would also be `busy` or `shutting_down`.
 - Canceling a call that isn't open gets no reply.
 - If a connection sends a line with no readable `id` before any that has one, it may be speaking another protocol, so it's closed after the refusal. A line that's too long is only skipped, and counts as neither.
-- A client that closes its sending side still gets its replies.
 - A connection may be silent for a minute before its first request, and for any time after that. It's dropped if it stalls for a minute within a line, or in reading its replies.
 - When there's no room for another connection, it gets `busy` with no `id`.

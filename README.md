@@ -37,7 +37,7 @@ To change the listings, rename a new file over the old one. The server looks eve
 A call uses the listings that it began with for all of its stages. Each page is a call of its own, so paging across a reload may repeat or skip a home.
 
 ## Protocol
-Each message is a line of JSON. Send requests without waiting, and match replies to them by `id`, a whole number from 0 to 2^53 - 1 that none of the connection's open calls has. Once a connection has sent a readable `id`, a bad line is only refused. Before that, a line without one also closes it.
+Each message is a line of JSON. Send requests without waiting, and match replies to them by `id`, a whole number from 0 to 2^53 - 1 that none of the connection's open calls has. Once a connection has sent a readable `id`, a bad line is only refused. Before that, a line without one also closes it. A client that closes its sending side still gets its replies, and any bytes after its last newline are one more line.
 
 | Field of a `search` | Meaning | Default |
 |-|-|-|
@@ -98,7 +98,7 @@ A shutdown lasts about 12 seconds at most. A client that hasn't read its replies
 ## Who goes first
 No counts or suggestions are worked on while a search that has reached the server, on any connection, is waiting for its matches. That includes searches that are still to be read. It stops at four places:
 - A search that arrives during a turn of work is noticed a turn or two later. A turn is about a millisecond.
-- A search hasn't arrived until the last byte of its line has.
+- A search hasn't arrived until its newline has, or its client has closed its sending side.
 - A client whose unread replies have filled its connection starts no more calls until it reads them, and nobody waits for those.
 - During a shutdown nobody waits for unread input, since no search in it will start.
 
@@ -140,7 +140,7 @@ The server's own code has no overflow or bad index, apart from counters that wou
 - Turning a line into a search, with its defaults and limits, and a reply into a line. That the menus' values are the ones above, that names and suggestions are in order, that each preview is written with its own suggestion, and that no number or tick box gets two suggestions.
 - That a connection reports its unread input, and stops doing so when it has to wait for its client, or a shutdown begins.
 - That queued replies are written once, to the right client.
-- That a search within the limits is accepted, and that any other gets one refusal.
+- That a search within the limits is accepted, and that any other gets one refusal, even if it's a last line with no newline.
 - That late readers fit in memory. With thousands of 256-corner areas and a small memory limit they may not, and the connection is reset (see REVIEWS.md).
 - That calls make progress, how long a turn lasts, the order within a stage, and that a deadline ends a call on time. These are tested on a fake clock, and the times on the built server too.
 - That a cancel ends the call that it names, and the `reason` in an `end` or a refusal.

@@ -56,16 +56,23 @@ pub fn handle_connection(edit connection: Connection) fails EndReason {
       connection.mark_idle()
     }
 
-    // A client that has closed its sending side may still be waiting for its answers.
-    wait_for_input_or_reply(edit connection, client) catch :closed { break }
-    lines = reader.take_lines(edit connection)
+    var has_closed = false
+    wait_for_input_or_reply(edit connection, client) catch :closed { has_closed = true }
+    lines = if has_closed {
+      reader.last_line(connection)
+    } else {
+      reader.take_lines(edit connection)
+    }
+
     is_draining = listener.is_draining()
     if is_draining and not is_flooding { late_lines += lines.size }
 
     // Nothing may wait between these, or the worker could go on to the counts of half a burst.
     Hub.submit(client.id, lines, is_draining)
     Hub.set_has_unread_input(client.id, not is_draining and has_unread_input(connection))
-    if reader.peer is :foreign { break }
+
+    // A client that has closed its sending side may still be waiting for its answers.
+    if has_closed or reader.peer is :foreign { break }
 
     // The website keeps its connection through a quiet night. TCP keepalive drops a dead one.
     if not lines.is_empty() { connection.idle_timeout = forever }
@@ -115,14 +122,23 @@ fn Reader.take_lines(edit self, edit connection: Connection) -> List<Incoming> {
   while taken <= end and lines.size < lines_per_batch and @peer is not :foreign {
     (line, _) = batch[taken..end].cut('\n')
     taken += line.size + 1
-    incoming = if @is_line_too_long { too_long() } else { parse(line.strip_suffix("\r") else line) }
-    @is_line_too_long = false
-    if @peer is :unknown { @peer = sender_of(incoming) }
-    lines.push(incoming)
+    lines.push(@finish_line(line))
   }
 
   connection.skip(taken)
   lines
+}
+
+// Once a client has closed its sending side, any bytes after its last newline are one more line.
+fn Reader.last_line(edit self, connection: Connection) -> List<Incoming> {
+  if connection.buffered().is_empty() { [] } else { [@finish_line(connection.buffered())] }
+}
+
+fn Reader.finish_line(edit self, line: [u8]) -> Incoming {
+  incoming = if @is_line_too_long { too_long() } else { parse(line.strip_suffix("\r") else line) }
+  @is_line_too_long = false
+  if @peer is :unknown { @peer = sender_of(incoming) }
+  incoming
 }
 
 fn too_long() -> Incoming { :refused(Refusal { id: none, reason: :too_long }) }

@@ -667,6 +667,21 @@ test "the server doesn't start on a bad file, and says where it's bad" {
   })
 }
 
+const arguments = "--listen 127.0.0.1:8090 --listings listings.jsonl"
+
+test "the server doesn't start on a file of no bytes, but a blank line is no homes" {
+  settings = arguments.split(' ').list()
+  scenarios.run(main, autostart: false, settings: settings, files: [("listings.jsonl", "")], () => {
+    server = scenarios.start_command(arguments)
+    expect server.wait_for_exit(1s) == 1
+    expect server.stderr().contains("is empty") and server.stdout().is_empty()
+
+    write_file("listings.jsonl", "\n")
+    scenarios.start([])
+    expect homes_on_sale() == 0
+  })
+}
+
 fn file_of(properties: [Int]) -> Text {
   properties.map(property => json.encode(samples.advert(property, 100))).join("\n")
 }

@@ -682,6 +682,31 @@ test "the server doesn't start on a file of no bytes, but a blank line is no hom
   })
 }
 
+type FileLine = blank | spaces | advert | cut_short
+
+test "a start takes exactly the files that a reload takes" (lines: [FileLine?; 2]) {
+  written = lines.filter_map(it => it)
+  file = written
+    .map(line => match line {
+      :blank => Text("\n")
+      :spaces => " "
+      :advert => file_of([9]) + "\n"
+      :cut_short => file_of([9]).first_bytes(20)
+    })
+    .join("")
+  is_good = not written.is_empty() and not written.has(:cut_short)
+  homes = if written.has(:advert) { 1 } else { 0 }
+
+  with_server(() => {
+    reload_config([("listings.jsonl", file)])
+    expect homes_on_sale() == if is_good { homes } else { 3 }
+
+    send_sigterm()
+    expect scenarios.start_command(arguments).wait_for_exit(1s) == if is_good { none } else { 1 }
+    if is_good { expect total_in(send("restarted", [search(1)])[0]) == homes }
+  })
+}
+
 fn file_of(properties: [Int]) -> Text {
   properties.map(property => json.encode(samples.advert(property, 100))).join("\n")
 }

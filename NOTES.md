@@ -56,7 +56,7 @@ And these are the program's own:
 - An area includes its outline, and wherever the outline overlaps itself going the same way round. Distances are rounded up to a metre.
 - Homes of equal price are listed by property number. Of a home's equally cheap adverts, the first in the file is shown.
 - An unknown field is refused in a request, but ignored in an advert. An advert's `address` may be left out, but can't be `null`.
-- A file that has gone missing or become empty leaves the old listings in place. To have no homes, leave a blank line in it.
+- A file that has gone missing leaves the old listings in place.
 - A valid search whose `id` is in use gets `duplicate_id`, even if it would also be `busy` or `shutting_down`.
 - Canceling a call that isn't open gets no reply.
 - If a connection sends a line with no readable `id` before any that has one, it may be speaking another protocol, so it's closed after the refusal. A line that's too long is only skipped, and counts as neither.

@@ -32,7 +32,7 @@ An advert may also have a `kind` and a list of `features`:
 
 Replies give names in those orders, with no repeats.
 
-To change the listings, rename a new file over the old one. The server looks every five seconds, and on SIGHUP. A file that has a bad line or more than 1,000 adverts for one property number, or that doesn't fit in memory beside the old listings, is refused and logged, and the old listings stay. If the file is bad at the start, the server exits with 1. A file that's cut at a line's end can't be told from a smaller market, and is taken.
+To change the listings, rename a new file over the old one. The server looks every five seconds, and on SIGHUP. A file that has no bytes, a bad line or more than 1,000 adverts for one property number, or that doesn't fit in memory beside the old listings, is refused and logged, and the old listings stay. If the file is bad at the start, the server says why and exits with 1. To have no homes, leave a blank line in the file. A file that's cut at a line's end can't be told from a smaller market, and is taken.
 
 A call uses the listings that it began with for all of its stages. Each page is a call of its own, so paging across a reload may repeat or skip a home.
 

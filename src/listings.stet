@@ -127,8 +127,18 @@ BadAdvert is Shown {
   fn text(self) -> LogLine { "line {@line_number}: {@cause}" }
 }
 
+// A feed that fails often leaves a file of no bytes, so that isn't taken to mean no homes.
+pub data EmptyFile {}
+
+EmptyFile is Shown {
+  fn text(self) -> LogLine {
+    "the file is empty (if that's intended, put a blank line in it)"
+  }
+}
+
 // One bad line refuses the whole file, since skipping it would hide a home without a trace.
-pub fn parse(file: [u8]) -> Listings fails BadAdvert | TooManyAdverts {
+pub fn parse(file: [u8]) -> Listings fails EmptyFile | BadAdvert | TooManyAdverts {
+  if file.is_empty() { fail EmptyFile {} }
   var adverts = List<Advert>()
   for index, line in file.split('\n').list() {
     if line.trim().is_empty() { continue }

@@ -7,7 +7,8 @@ test "adverts with one property number make one home, wherever they are in the f
   expect homes.map(home => (home.property, home.adverts.size)) == [(2, 1), (1, 2)]
 }
 
-expect parse("").homes.is_empty()
+expect parse("") fails EmptyFile {}
+expect parse("\n").homes.is_empty()
 
 test "a bad line refuses the file" {
   bad = each(oak.replace("300000", "-1"), oak.replace(`"agent":"oak",`, ""), oak[..20])

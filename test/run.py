@@ -36,6 +36,13 @@ def make_adverts():
             )
 
 
+def homes(count, agent="Oak & Co", address="4 Mill Lane"):
+    for i in range(count):
+        yield dict(
+            property=i, agent=agent, address=address, price=100_000 + 10 * i, bedrooms=3, x=0, y=0,
+        )
+
+
 def publish(adverts):
     with open("new.jsonl", "w") as file:
         file.writelines(json.dumps(advert) + "\n" for advert in adverts)

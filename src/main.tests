@@ -1,4 +1,5 @@
 // These tests run the real main on a simulated network, disk and clock.
+import io
 import json
 import net
 import tasks
@@ -657,6 +658,43 @@ test "a changed file is picked up, and a bad one leaves the listings as they wer
     reload_config([("listings.jsonl", adverts)])
     expect homes_on_sale() == 3
   })
+}
+
+// A feed may make a new file each time, or take turns with two, which keep their inodes.
+type Feed = new_files | two_files
+type PeriodMs = Int where 500 <= it <= 7_000
+
+fn publish(contents: Str, feed: Feed = :new_files) {
+  write_file("next.jsonl", contents)
+  scenarios.main_host().run_function(() => {
+    _ = match feed {
+      :new_files => io.rename("next.jsonl", "listings.jsonl")
+      :two_files => _ = io.swap("next.jsonl", "listings.jsonl")
+    } catch e {
+      panic("{e}")
+    }
+  })
+}
+
+fn expect_feed_to_be_followed(feed: Feed, period: Duration) {
+  with_server(() => {
+    var published = [Clock.now()].list()  // when each file came. File n has 3 + n homes.
+    while Clock.now() - published[0] < 25s {
+      publish(file_of(List.filled_by(3 + published.size, i => i)), feed)
+      now = Clock.now()
+      published.push(now)
+      if published.get(homes_on_sale() - 3 + 1) is some(missed) { expect now - missed < 15s }
+      wait(now + period - Clock.now())
+    }
+  })
+}
+
+test "however often files come, one of the last 15 seconds is served" (feed: Feed, ms: PeriodMs) {
+  expect_feed_to_be_followed(feed, Duration.from_ms(ms))
+}
+
+test "a feed that keeps step with the server's looks is followed too" {
+  expect_feed_to_be_followed(each(Feed.all), each(500ms, 1250ms, 2500ms, 5s))
 }
 
 test "the server doesn't start on a bad file, and says where it's bad" {

@@ -8,6 +8,7 @@ SPEC.md is a short brief. These are the answers that the program gives for now.
 - **How is a drawn area loosened?** By also taking homes within some distance of it.
 - **How little is "little"?** Fewer than five homes.
 - **Which change is smallest, when one is money and another is metres?** They aren't compared. Each limit that's a number gets its own smallest change.
+- **What if a good file is replaced by a bad one before the server has looked?** The good one is gone and is never served, so the 15 seconds don't hold for it. The bad one is refused and logged.
 
 ## Rules that must always hold
 1. I'm shown the homes that fit my filters, and no others.
@@ -26,6 +27,7 @@ SPEC.md is a short brief. These are the answers that the program gives for now.
 14. A home that I'm shown with a suggestion is one that I'd get by taking it, and don't get now.
 15. No home that a suggestion would add is passed over for a dearer one.
 16. Every search that I send before closing my side gets one refusal, or its stages and one end.
+17. However often good listings are replaced, I'm shown recent ones.
 
 ## Other rules
 The owner has decided these:
@@ -57,6 +59,9 @@ And these are the program's own:
 - Homes of equal price are listed by property number. Of a home's equally cheap adverts, the first in the file is shown.
 - An unknown field is refused in a request, but ignored in an advert. An advert's `address` may be left out, but can't be `null`.
 - A file that has gone missing leaves the old listings in place.
+- A refused file is tried again after 10, 20 and 40 seconds, and then every minute. Meanwhile, and while a file is settling, the server looks for a new one several times a second.
+- The log warns of a file that's less than half the size of the one before, and of one that has been changing in place for 20 seconds.
+- If the server started on a pipe, only SIGHUP makes it look at the file again.
 - A valid search whose `id` is in use gets `duplicate_id`, even if it would also be `busy` or `shutting_down`.
 - Canceling a call that isn't open gets no reply.
 - If a connection sends a line with no readable `id` before any that has one, it may be speaking another protocol, so it's closed after the refusal. A line that's too long is only skipped, and counts as neither.

@@ -32,7 +32,9 @@ An advert may also have a `kind` and a list of `features`:
 
 Replies give names in those orders, with no repeats.
 
-To change the listings, rename a new file over the old one. The server looks every five seconds, and on SIGHUP. A file that has no bytes, a bad line or more than 1,000 adverts for one property number, or that doesn't fit in memory beside the old listings, is refused and logged, and the old listings stay. If the file is bad at the start, the server says why and exits with 1. To have no homes, leave a blank line in the file. A file that's cut at a line's end can't be told from a smaller market, and is taken.
+To change the listings, rename a new file over the old one. The server looks every five seconds, and on SIGHUP. However often files come, a good one that fits, or a newer one, is served within 15 seconds of its rename, plus twice the time that it takes to read. A file that's written in place is read once it has stayed the same for five seconds, and isn't taken if it changes while it's being read.
+
+A file that has no bytes, a bad line or more than 1,000 adverts for one property number, or that doesn't fit in memory beside the old listings, is refused and logged, and the old listings stay. If the file is bad at the start, the server says why and exits with 1. To have no homes, leave a blank line in the file. A file that's cut at a line's end can't be told from a smaller market, and is taken.
 
 A call uses the listings that it began with for all of its stages. Each page is a call of its own, so paging across a reload may repeat or skip a home.
 
@@ -136,7 +138,7 @@ Calls:
 The server's own code has no overflow or bad index, apart from counters that would have to pass 2^56. That every connected client has a queue of replies is only checked at run time.
 
 ## What's only tested
-- Reading the file, including a feed's words for kinds and features, reloads, running short of memory, and which of a home's equally cheap adverts is shown.
+- Reading the file, including a feed's words for kinds and features, reloads and how soon they come, running short of memory, and which of a home's equally cheap adverts is shown.
 - Turning a line into a search, with its defaults and limits, and a reply into a line. That the menus' values are the ones above, that names and suggestions are in order, that each preview is written with its own suggestion, and that no number or tick box gets two suggestions.
 - That a connection reports its unread input, and stops doing so when it has to wait for its client, or a shutdown begins.
 - That queued replies are written once, to the right client.

@@ -8,4 +8,5 @@ sys.path.insert(0, str(pathlib.Path(__file__).resolve().parents[1] / "test"))
 from reloads import test_a_busy_feed_is_followed
 
 test_a_busy_feed_is_followed(6, period=2.5, seconds=60)
+test_a_busy_feed_is_followed(200_000, period=0.1, seconds=20)
 test_a_busy_feed_is_followed(1_000_000, period=0.5, seconds=60)

@@ -697,6 +697,65 @@ test "a feed that keeps step with the server's looks is followed too" {
   expect_feed_to_be_followed(each(Feed.all), each(500ms, 1250ms, 2500ms, 5s))
 }
 
+test "a good file is taken though every other one is bad" {
+  with_server(() => {
+    wait(each(1s, 3500ms))
+    for _ in 0..3 {
+      publish("nonsense")
+      wait(2500ms)
+      publish(file_of([1]))
+      wait(2500ms)
+    }
+
+    expect homes_on_sale() == 1
+  })
+}
+
+test "a file that keeps being written in place isn't taken until it stops, and that's logged" {
+  with_server(() => {
+    since = checkpoint()
+    for count in 4..14 {
+      write_file("listings.jsonl", file_of(List.filled_by(count, i => i)))
+      wait(3s)
+    }
+
+    expect homes_on_sale() == 3 and since.was_logged("keeps changing")
+    wait(3s)
+    expect homes_on_sale() == 13
+  })
+}
+
+fn times_logged(since: scenarios.Checkpoint, text: Str) -> Int {
+  since.log_lines().count(line => line.contains(text))
+}
+
+test "a file that's bad, empty or missing is tried less and less often, until a good one comes" {
+  with_server(() => {
+    since = checkpoint()
+    match each("nonsense", "", "missing") {
+      "missing" => scenarios.remove_file("listings.jsonl")
+      contents => write_file("listings.jsonl", contents)
+    }
+
+    wait(2m)  // It settles for 10 s, and the tries are then 10, 20, 40 and 60 s apart.
+    expect homes_on_sale() == 3 and times_logged(since, "reload: failed") == 4
+
+    publish(file_of([1]))
+    wait(6s)
+    expect homes_on_sale() == 1 and since.was_logged("Was it truncated?")
+  })
+}
+
+test "a file that hasn't changed is read again only for a SIGHUP" {
+  with_server(() => {
+    since = checkpoint()
+    wait(1m)
+    reload_config([])
+    wait(1m)
+    expect times_logged(since, "reload:") == 1 and since.was_logged("reload: done")
+  })
+}
+
 test "the server doesn't start on a bad file, and says where it's bad" {
   scenarios.run(main, autostart: false, files: [("bad.jsonl", "{adverts}\n\{}")], () => {
     outcome = run_command("--listen 127.0.0.1:8090 --listings bad.jsonl")

@@ -1,11 +1,18 @@
 #!/usr/bin/env python3
 """Replaces the built server's listings while it's being searched."""
 import os
+import signal
+import subprocess
 import sys
+import threading
 import time
 
 sys.dont_write_bytecode = True
-from run import Client, homes, publish, running
+from run import Client, homes, publish, running, serving
+
+
+def next_reload(server):
+    return next(line for line in server.stderr if line.startswith((b"reload: done", b"reload: f")))
 
 
 def test_a_busy_feed_is_followed(count, period, seconds):
@@ -36,9 +43,39 @@ def test_a_busy_feed_is_followed(count, period, seconds):
             assert shown == number or renamed[-1] - renamed[shown + 1] < bound, (number, shown)
 
 
+def test_a_file_that_changes_during_its_read_is_refused():
+    with serving(homes(6), subprocess.PIPE) as server:
+        publish(homes(200_000))
+        is_read = threading.Event()
+
+        def keep_writing():
+            with open("listings.jsonl", "r+b", buffering=0) as file:
+                while not is_read.wait(0.005):
+                    os.pwrite(file.fileno(), b"{", 0)
+
+        threading.Thread(target=keep_writing, daemon=True).start()
+        server.send_signal(signal.SIGHUP)
+        outcome = next_reload(server)
+        is_read.set()
+        assert b"reload: failed" in outcome and b"changed" in outcome, outcome
+        assert Client().ask([{}])[0]["total"] == 6
+        assert b"reload: done" in next_reload(server)
+        assert Client().ask([{}])[0]["total"] == 200_000
+
+
+def test_a_rename_during_a_read_does_not_spoil_it():
+    with serving(homes(6), subprocess.PIPE) as server:
+        publish(homes(200_000))
+        server.send_signal(signal.SIGHUP)
+        time.sleep(0.05)
+        publish(homes(1))
+        assert b"reload: done" in next_reload(server)
+
+
 def main():
+    test_a_rename_during_a_read_does_not_spoil_it()
+    test_a_file_that_changes_during_its_read_is_refused()
     test_a_busy_feed_is_followed(6, period=2.5, seconds=30)
-    test_a_busy_feed_is_followed(200_000, period=0.1, seconds=20)
 
 
 if __name__ == "__main__":

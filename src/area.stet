@@ -12,33 +12,41 @@ pub type Outline = List<(Coordinate, Coordinate)> where 3 <= it.size <= max_corn
 
 data Edge { from: Point, to: Point }
 
-// `low` and `high` are opposite corners of the smallest box around the edges.
-pub type Area { edges: List<Edge>, low: Point, high: Point }
-  claim is_closed(@edges)
-  claim every edge in @edges {
-    is_in_box(edge.from, @low, @high) and is_in_box(edge.to, @low, @high)
-  }
+// A Point in half the space, since thousands of open calls may each hold a whole outline.
+data Corner { x: NarrowCoordinate, y: NarrowCoordinate }
+type NarrowCoordinate = i32 where -20_000_000 <= it <= 20_000_000
+
+fn Corner.point(self) -> Point { Point { x: @x, y: @y } }
+
+// `low` and `high` are opposite corners of the smallest box around the outline.
+pub type Area { corners: List<Corner>, low: Point, high: Point }
+  claim @corners.size > 0
+  claim every corner in @corners { is_in_box(corner.point(), @low, @high) }
 
 pub fn Area.new(outline: Outline) -> Area {
   claim result.follows(outline)
 
-  (last_x, last_y) = outline[outline.size - 1]
-  var from = Point { x: last_x, y: last_y }
-  var edges = List<Edge>(), low = from, high = from
-  for at, (x, y) in outline {
-    invariant edges.size == at and from == corner_before(outline, at) and is_in_box(from, low, high)
-    invariant every i, edge in edges {
-      edge.from == corner_before(outline, i) and edge.to == corner_before(outline, i + 1)
-    }
-
-    to = Point { x, y }
-    edges.push(Edge { from, to })
-    low = Point { x: min(low.x, x), y: min(low.y, y) }
-    high = Point { x: max(high.x, x), y: max(high.y, y) }
-    from = to
+  corners = outline.map(((x, y)) => Corner { x: i32(x), y: i32(y) })
+  var low = corners[0].point(), high = low
+  for corner in corners {
+    low = Point { x: min(low.x, corner.x), y: min(low.y, corner.y) }
+    high = Point { x: max(high.x, corner.x), y: max(high.y, corner.y) }
   }
 
-  Area { edges, low, high }
+  Area { corners, low, high }
+}
+
+// The edge that ends at this corner.
+fn Area.edge(self, at: Size) -> Edge {
+  require at < @corners.size
+
+  Edge { from: @start_of_edge(at), to: @corners[at].point() }
+}
+
+fn Area.start_of_edge(self, at: Size) -> Point {
+  require at <= @corners.size
+
+  @corners[if at == 0 { @corners.size - 1 } else { at - 1 }].point()
 }
 
 // The distance from the point to the area, rounded up. It's 0 inside the area and on its outline.
@@ -51,18 +59,21 @@ pub fn Area.distance_to(self, point: Point) -> Int {
 
   proof if not is_in_box(point, @low, @high) { inside_is_in_the_box(self, point) }
   if @surrounds(point) { return @least_distance_to(point) }
-  var squared = Int.max_value()
-  for at, edge in @edges {
+  var squared = Int.max_value(), from = @start_of_edge(0)
+  for at, corner in @corners {
+    invariant from == @start_of_edge(at)
+
     // `squared` is to the nearest of the edges so far.
-    invariant every done in @edges[..at] { squared <= done.squared_distance_to(point) }
+    invariant every done in @edges()[..at] { squared <= done.squared_distance_to(point) }
     invariant if at == 0 {
       squared == Int.max_value()
     } else {
-      any done in @edges[..at] { squared == done.squared_distance_to(point) }
+      any done in @edges()[..at] { squared == done.squared_distance_to(point) }
     }
 
-    to_edge = edge.squared_distance_to(point)
+    to_edge = Edge { from, to: corner.point() }.squared_distance_to(point)
     if to_edge < squared { squared = Int(to_edge) }
+    from = corner.point()
   }
 
   prove every metres: Int {
@@ -92,9 +103,23 @@ pub fn Area.is_within(self, metres: Int, point: Point) -> Bool {
 
 // This counts turns and not crossings, so that a hand-drawn loop which overlaps itself has no hole.
 fn Area.surrounds(self, point: Point) -> Bool {
-  claim result == (windings(@edges, point) != 0)
+  claim result == (windings(@edges(), point) != 0)
 
-  @edges.sum(edge => edge.turns_around(point)) != 0
+  // Only the edges that cross the point's row can count, so this goes from one to the next.
+  var turns = 0, at = 0
+  loop {
+    invariant 0 <= at <= @corners.size and turns == windings(@edges()[..at], point)
+    decreases @corners.size - at
+
+    is_north = @start_of_edge(at).y > point.y
+    skipped = @corners[at..].find_where(corner => (corner.y > point.y) != is_north)
+    proof one_side_adds_nothing(self, at, at + (skipped else @corners.size - at), point)
+    at += skipped else break
+    turns += @edge(at).turns_around(point)
+    at += 1
+  }
+
+  turns != 0
 }
 
 // 1 if the edge passes east of the point going north, -1 if it does going south, and otherwise 0.
@@ -135,9 +160,21 @@ fn root_rounded_up(square: Int) -> Int {
 
 // ## What an area is
 
+spec fn Area.edges(self) -> List<Edge> {
+  opaque
+
+  claim result.size == @corners.size and every at, edge in result { edge == @edge(at) }
+  claim is_closed(result)
+  claim every edge in result {
+    is_in_box(edge.from, @low, @high) and is_in_box(edge.to, @low, @high)
+  }
+
+  range_list(0, @corners.size).map(at => @edge(at))
+}
+
 // The area has an edge from each corner to the next, and no others.
 pub spec fn Area.follows(self, outline: Outline) -> Bool {
-  @edges.size == outline.size and every i, edge in @edges {
+  @edges().size == outline.size and every i, edge in @edges() {
     edge.from == corner_before(outline, i) and edge.to == corner_before(outline, i + 1)
   }
 }
@@ -161,7 +198,7 @@ spec fn is_in_box(point: Point, low: Point, high: Point) -> Bool {
 // The outline goes round the point, or passes within `metres` of it.
 pub spec fn Area.reaches(self, point: Point, metres: Int) -> Bool {
   opaque
-  windings(@edges, point) != 0 or any edge in @edges { edge.passes_within(metres, point) }
+  windings(@edges(), point) != 0 or any edge in @edges() { edge.passes_within(metres, point) }
 }
 
 // How many times the outline goes round the point, anticlockwise.

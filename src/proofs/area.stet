@@ -151,18 +151,30 @@ proof fn crossings_cancel(edges: [Edge], count: Int, point: Point) {
 
 proof fn inside_is_in_the_box(area: Area, point: Point) {
   require not is_in_box(point, area.low, area.high)
-  claim windings(area.edges, point) == 0
+  claim windings(area.edges(), point) == 0
 
   // From west of the box, every crossing of the point's row counts. From elsewhere, none does.
-  prove every edge in area.edges {
+  prove every edge in area.edges() {
     winding(edge, point)
       == if point.x < area.low.x { side(edge.to, point) - side(edge.from, point) } else { 0 }
   }
 
-  if point.x < area.low.x { crossings_cancel(area.edges, area.edges.size, point) }
+  if point.x < area.low.x { crossings_cancel(area.edges(), area.edges().size, point) }
 }
 
 // ## The whole area
+
+// Edges that stay on one side of the point's row don't go round it.
+proof fn one_side_adds_nothing(area: Area, start: Int, end: Int, point: Point) {
+  require 0 <= start <= end <= area.corners.size
+  require every at in start..end {
+    side(area.corners[at].point(), point) == side(area.start_of_edge(start), point)
+  }
+
+  claim windings(area.edges()[..end], point) == windings(area.edges()[..start], point)
+
+  if start < end { one_side_adds_nothing(area, start, end - 1, point) }
+}
 
 proof fn edge_distance_is_true(area: Area, edge: Edge, metres: Int, point: Point) {
   require is_in_box(edge.from, area.low, area.high),
@@ -183,13 +195,13 @@ proof fn edge_distance_is_true(area: Area, edge: Edge, metres: Int, point: Point
 }
 
 proof fn nearest_edge_decides(area: Area, squared: Int, metres: Int, point: Point) {
-  require metres >= 0, windings(area.edges, point) == 0
-  require every edge in area.edges { squared <= edge.squared_distance_to(point) }
-  require any edge in area.edges { squared == edge.squared_distance_to(point) }
+  require metres >= 0, windings(area.edges(), point) == 0
+  require every edge in area.edges() { squared <= edge.squared_distance_to(point) }
+  require any edge in area.edges() { squared == edge.squared_distance_to(point) }
   claim (max(root_rounded_up(squared), area.least_distance_to(point)) <= metres)
     == area.reaches(point, metres)
 
-  prove every edge in area.edges {
+  prove every edge in area.edges() {
     edge.passes_within(metres, point) == (edge.squared_distance_to(point) <= metres * metres)
       and if edge.passes_within(metres, point) { area.least_distance_to(point) <= metres }
   } by {

@@ -45,7 +45,7 @@ pub spec fn SearchRequest.asks_for(self, search: Search) -> Bool {
     and filters.within == @within
     and (every kind: Kind { filters.kinds.has(kind) == (@kinds else []).has(kind) })
     and (every it: Feature { filters.features.has(it) == (@features else []).has(it) })
-    and search.essential == @essential
+    and (every it: Filter { search.essential.has(it) == @essential.has(it) })
     and (search.paging.size, search.paging.after) == (@page_size, @after)
     and search.preview == @preview
     and match @area {
@@ -56,6 +56,9 @@ pub spec fn SearchRequest.asks_for(self, search: Search) -> Bool {
 
 pub fn SearchRequest.search(self) -> Search {
   claim @asks_for(result)
+
+  // An open call keeps its search, so that mustn't grow with the names that a request repeats.
+  claim result.essential.size <= 9
 
   filters = Filters {
     min_price: @min_price,
@@ -69,7 +72,8 @@ pub fn SearchRequest.search(self) -> Search {
   }
 
   paging = Paging { size: @page_size, after: @after }
-  Search { filters, essential: @essential, paging, preview: @preview }
+  essential = Filter.all.filter(it => @essential.has(it))
+  Search { filters, essential, paging, preview: @preview }
 }
 
 pub type Reply =

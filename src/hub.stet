@@ -186,9 +186,9 @@ pub fn State.has_replies(self, client: Int) -> Bool {
   @outboxes.get(client) is some(outbox) and not outbox.unsent.is_empty()
 }
 
-pub fn State.take_replies(edit self, client: Int) -> List<Reply> {
+pub fn State.take_replies(edit self, client: Int, most: Size) -> List<Reply> {
   edit outbox = @outboxes.get(client) else panic("a client has an outbox until it leaves")
-  outbox.take_all()
+  outbox.take_first(most)
 }
 
 pub fn State.is_idle(self) -> Bool { @schedule.is_idle() }

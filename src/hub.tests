@@ -9,6 +9,8 @@ fn search(id: CallId) -> Incoming { :request(:search(SearchRequest { id, max_pri
 
 fn submit(client: Int, lines: [Incoming]) { Hub.submit(client, lines, is_draining: false) }
 
+fn take_replies(client: Client) -> List<Reply> { Hub.take_replies(client.id, Size.max_items()) }
+
 // Runs call 1 for some turns, replaces the listings, and returns all of its replies.
 fn replies_around_reload(turns_before: Int, take replacement: Frozen<Listings>) -> List<Reply> {
   with Hub = State(market([100, 150])) {
@@ -19,7 +21,7 @@ fn replies_around_reload(turns_before: Int, take replacement: Frozen<Listings>) 
     Hub.replace_listings(replacement)
     while not Hub.is_idle() { Hub.take_turn() }
 
-    Hub.take_replies(client.id)
+    take_replies(client)
   }
 }
 
@@ -27,6 +29,19 @@ test "every stage of a call uses the listings that it began with" {
   undisturbed = replies_around_reload(0, market([100, 150]))
   expect undisturbed.size == 4
   expect replies_around_reload(each(0..3), market([90, 95, 120])) == undisturbed
+}
+
+test "replies that are taken a few at a time come once each, in order" {
+  with Hub = State(market([100, 150])) {
+    client = Hub.join()
+    submit(client.id, [search(1)])
+    while not Hub.is_idle() { Hub.take_turn() }
+
+    most = each(1..=5)
+    first = Hub.take_replies(client.id, most)
+    expect first.size == min(most, 4)
+    expect first + take_replies(client) == replies_around_reload(0, market([100, 150]))
+  }
 }
 
 test "a client that leaves takes its calls with it, and no others" with Hub = State(market([1])) {
@@ -37,7 +52,7 @@ test "a client that leaves takes its calls with it, and no others" with Hub = St
   for _ in 0..3 { Hub.take_turn() }
 
   expect Hub.is_idle()
-  expect Hub.take_replies(stays.id).last() == protocol.end(1, :complete)
+  expect take_replies(stays).last() == protocol.end(1, :complete)
 }
 
 test "unread input holds up everybody's later stages, but not matches or deadlines"
@@ -46,12 +61,12 @@ test "unread input holds up everybody's later stages, but not matches or deadlin
   Hub.set_has_unread_input(sender.id, true)
   submit(waiting.id, [search(1), :request(:search(SearchRequest { id: 2, deadline_ms: 50 }))])
   tasks.cancel_when(() => { _ = tasks.sleep(100ms) }, work)
-  expect Hub.take_replies(waiting.id)
+  expect take_replies(waiting)
     is [:matches(_), :matches(_), :end(EndReply { id: 2, reason: :deadline })]
 
   if each(true, false) { Hub.set_has_unread_input(sender.id, false) } else { Hub.leave(sender.id) }
   tasks.cancel_when(() => { _ = tasks.sleep(100ms) }, work)
-  expect Hub.take_replies(waiting.id)
+  expect take_replies(waiting)
     is [:counts(_), :suggestions(_), :end(EndReply { id: 1, reason: :complete })]
 }
 
@@ -64,7 +79,7 @@ fn pages(first: CallId, count: Size, page_size: Int) -> List<Incoming> {
 fn refusal(id: CallId, reason: protocol.RefusalReason) -> Reply { :refused(Refusal { id, reason }) }
 
 fn take_refusals(client: Client) -> List<Reply> {
-  Hub.take_replies(client.id).filter(reply => reply is :refused(_))
+  take_replies(client).filter(reply => reply is :refused(_))
 }
 
 test "a client may be owed 25,000 homes, whatever others are owed" with Hub = State(market([1])) {
@@ -152,7 +167,7 @@ test "a shutdown refuses each search that would start or be busy, and lets cance
 
   cancel = Incoming.request(:cancel(protocol.CancelRequest { id: 2 }))
   Hub.submit(client.id, [search(9_000), search(1), cancel, search(2)], is_draining: true)
-  expect Hub.take_replies(client.id) == [
+  expect take_replies(client) == [
     refusal(9_000, :shutting_down),
     refusal(1, :duplicate_id),
     protocol.end(2, :canceled),
@@ -184,7 +199,7 @@ fn next_replies(client: Client) -> (List<Reply>, Duration) {
   start = Clock.now()
   while not Hub.has_replies(client.id) { Hub.take_turn() }
 
-  (Hub.take_replies(client.id), Clock.now() - start)
+  (take_replies(client), Clock.now() - start)
 }
 
 test "a call ends at its deadline, and at most two turns after it"
@@ -223,7 +238,7 @@ test "a turn of any stage lasts about a millisecond"
     expect Clock.now() - start <= 1500us
   }
 
-  expect Hub.take_replies(client.id).last() == protocol.end(1, :complete)
+  expect take_replies(client).last() == protocol.end(1, :complete)
 
   // Each of the 60 slices was followed by a look at the clock.
   expect Clock.elapsed >= 60 * 250us

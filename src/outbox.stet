@@ -75,10 +75,11 @@ pub fn Outbox.add(edit self, take reply: Reply) {
   @unsent.push(reply)
 }
 
-pub fn Outbox.take_all(edit self) -> List<Reply> {
-  claim result == old @unsent and @unsent.is_empty()
+pub fn Outbox.take_first(edit self, most: Size) -> List<Reply> {
+  claim result + @unsent == old @unsent and result.size == min(most, old @unsent.size)
 
-  replace(edit @unsent, [])
+  rest = @unsent.split_off(min(most, @unsent.size))
+  replace(edit @unsent, rest)
 }
 
 pub spec fn Outbox.has_kept_room_for(self, reply: Reply) -> Bool {

@@ -8,7 +8,10 @@ import ./protocol { Refusal }
 const max_line_size = 64 << 10
 const batch_size = max_line_size + 2  // the longest line, with CR LF
 const lines_per_batch = 1_024         // A blank line is one byte, but its refusal is hundreds.
-const replies_per_write = 32
+
+// Taking replies from the hub copies them, and so does writing them, so both go a little at a time.
+const replies_per_take = 32
+const write_size = 64 << 10
 
 // A client may send this much before it reads anything, without both sides waiting for the other.
 const max_unread_input = 4 << 20
@@ -160,16 +163,27 @@ fn is_owed_replies(client: Client) -> Bool {
   Hub.has_calls(client.id) or Hub.has_replies(client.id)
 }
 
+fn send_replies(edit connection: Connection, client: Client) fails EndReason {
+  while Hub.has_replies(client.id) {
+    replies = Hub.take_replies(client.id, replies_per_take)
+    var text = ""
+    for index, reply in replies {
+      text.add(protocol.encode(reply))
+      if text.size >= write_size or index == replies.size - 1 {
+        write(edit connection, client, text)
+        text.clear()
+      }
+    }
+  }
+}
+
 // While this waits for a slow client, that client starts no calls, which bounds its outbox. So its
 // unread input stops holding up the later stages.
-fn send_replies(edit connection: Connection, client: Client) fails EndReason {
-  for replies in Hub.take_replies(client.id).chunks(replies_per_write) {
-    bytes = replies.map(protocol.encode).join("").into_bytes()
-    sent = if Net.write_some(connection.socket, bytes) is :sent(count) { count } else { 0 }
-    if sent < bytes.size {
-      Hub.set_has_unread_input(client.id, false)
-      connection.send_while_reading(bytes[sent..], max_unread_input)
-    }
+fn write(edit connection: Connection, client: Client, bytes: [u8]) fails EndReason {
+  sent = if Net.write_some(connection.socket, bytes) is :sent(count) { count } else { 0 }
+  if sent < bytes.size {
+    Hub.set_has_unread_input(client.id, false)
+    connection.send_while_reading(bytes[sent..], max_unread_input)
   }
 }
 

@@ -13,18 +13,39 @@ const bedrooms: List<Amount> = [0, 1, 2, 3, 4, 5, 6]
 const margins: List<Amount> = [0, 500, 1_000, 2_000, 5_000, 10_000, 20_000]
 
 // A value of none is the choice "any".
-pub data Choice { value: Amount?, homes: Size = 0 }
+pub data Choice { value: Amount?, homes: Size }
 pub Choice is Json { writes_null = true }
 
-// The choices for one limit.
-pub data Menu is Json { limit: Limit, choices: List<Choice> }
+// A count for each of a limit's values, and then one for "any". It doesn't hold the values, since a
+// client that reads late can hold thousands of menus.
+pub data Menu { limit: Limit, homes: List<Size> }
+
+fn values_of(limit: Limit) -> [Amount] {
+  match limit {
+    :min_price | :max_price => prices
+    :min_bedrooms | :max_bedrooms => bedrooms
+    :within => margins
+  }
+}
+
+fn Menu.choices(self) -> List<Choice> {
+  claim result.size == @homes.size and every i, choice in result {
+    choice.value == values_of(@limit).get(i) and choice.homes == @homes[i]
+  }
+
+  List.filled_by(@homes.size, i => Choice { value: values_of(@limit).get(i), homes: @homes[i] })
+}
+
+fn Menu.as_json(self) -> RawJson {
+  json.object().text("limit", @limit.name).put("choices", @choices()).finish_raw()
+}
 
 pub data Counts { menus: List<Menu>, clicks: Clicks }
 
 // In JSON, the tick boxes' menus follow the others in one list. Nothing reads that back.
 pub Counts is StandIn {
   fn stand_in(self) -> List<RawJson> {
-    @menus.map(menu => json.encode_raw(menu)) + @clicks.menus_as_json()
+    @menus.map(menu => menu.as_json()) + @clicks.menus_as_json()
   }
 
   fn from_stand_in(take _menus: List<RawJson>) -> Counts? { none }
@@ -41,19 +62,17 @@ fn menus_for(filters: Filters) -> List<Menu> {
   claim describe(result, [], filters)
 
   var menus: List<Menu> = [
-    Menu(:min_price, prices),
-    Menu(:max_price, prices),
-    Menu(:min_bedrooms, bedrooms),
-    Menu(:max_bedrooms, bedrooms),
+    Menu(:min_price),
+    Menu(:max_price),
+    Menu(:min_bedrooms),
+    Menu(:max_bedrooms),
   ]
-
-  if filters.area is not none { menus.push(Menu(:within, margins)) }
+  if filters.area is not none { menus.push(Menu(:within)) }
   menus
 }
 
-// The list has no spare room, since a client that reads late can hold thousands of menus.
-fn Menu.new(limit: Limit, values: [Amount]) -> Menu {
-  Menu { limit, choices: List.filled_by(values.size + 1, i => Choice { value: values.get(i) }) }
+fn Menu.new(limit: Limit) -> Menu {
+  Menu { limit, homes: List.filled(values_of(limit).size + 1, 0) }
 }
 
 // Takes in the homes from `start` on. It has already counted those before.
@@ -71,18 +90,17 @@ fn Menu.add(edit self, homes: [Home], start: Size, filters: Filters) {
   require start <= homes.size
   proved require @describes(homes[..start], filters)
   claim @describes(homes, filters)
-  claim @limit == old @limit and @choices.size == old @choices.size
-  claim every i, choice in @choices { choice.value == (old @choices)[i].value }
+  claim @limit == old @limit and @homes.size == old @homes.size
 
   limit = @limit
-  needs = reaches_needed(homes[start..], filters, limit, @reach_past_choices())
-  for edit choice in @choices {
-    found = match choice.value {
+  needs = reaches_needed(homes[start..], filters, limit, reach_past_values(limit))
+  for i, edit count in @homes {
+    found = match values_of(limit).get(i) {
       some(value) => needs.count(needed => needed <= limit.reach(value))
       none => needs.size
     }
 
-    choice.homes += found
+    count += found
   }
 }
 
@@ -105,13 +123,14 @@ spec fn Menu.is_complete(self) -> Bool {
     :within => margins
   }
 
-  @choices.size == values.size + 1 and every i, choice in @choices { choice.value == values.get(i) }
+  @choices().size == values.size + 1
+    and every i, choice in @choices() { choice.value == values.get(i) }
 }
 
 // Each count is the number of these homes that a search with that choice finds.
 spec fn Menu.describes(self, homes: [Home], filters: Filters) -> Bool {
-  every choice in @choices {
-    choice.homes == homes.count(home => filters.changed(@limit, choice.value).finds(home))
+  every i, count in @homes {
+    count == homes.count(home => filters.changed(@limit, values_of(@limit).get(i)).finds(home))
   }
 }
 
@@ -138,15 +157,11 @@ spec fn stands_for(needs: [Int], homes: [Home], filters: Filters, limit: Limit, 
     }
 }
 
-fn Menu.reach_past_choices(self) -> Int {
-  claim every choice in @choices {
-    if choice.value is some(value) { @limit.reach(value) < result }
-  }
+fn reach_past_values(limit: Limit) -> Int {
+  claim every value in values_of(limit) { limit.reach(value) < result }
 
   var past = 0
-  for choice in @choices {
-    if choice.value is some(value) { past = max(past, @limit.reach(value) + 1) }
-  }
+  for value in values_of(limit) { past = max(past, limit.reach(value) + 1) }
 
   past
 }

@@ -10,7 +10,7 @@ fn count_choices(homes: [Home], filters: Filters) -> List<Menu> {
 
 fn homes_behind(menus: [Menu], limit: Limit, value: Amount?) -> Size? {
   menu = try menus.first_where(it => it.limit == limit)
-  menu.choices.first_where(choice => choice.value == value)?.homes
+  menu.choices().first_where(choice => choice.value == value)?.homes
 }
 
 test "a choice replaces its own limit, and keeps the others" {
@@ -40,7 +40,7 @@ test "each count is the total of that search" (market: [SampleAdvert], wanted: S
   homes = samples.listings_of(market).homes
   filters = samples.filters_of(wanted)
   for menu in count_choices(homes, filters) {
-    for choice in menu.choices {
+    for choice in menu.choices() {
       var found = Matches {}
       found.add(homes, 0, filters.changed(menu.limit, choice.value), Paging { size: 0 })
       expect choice.homes == found.total

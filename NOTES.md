@@ -28,6 +28,7 @@ SPEC.md is a short brief. These are the answers that the program gives for now.
 15. No home that a suggestion would add is passed over for a dearer one.
 16. Every search that I send before closing my side gets one refusal, or its stages and one end.
 17. However often good listings are replaced, I'm shown recent ones.
+18. Neither new listings nor a burst of searches ever costs the website its connection, given 64 MB of memory.
 
 ## Other rules
 The owner has decided these:

@@ -17,7 +17,7 @@ The replies, with the counts shortened:
     {"type":"suggestions","id":1,"suggestions":[{"limit":"kinds","name":"semi_detached","value":["terraced","semi_detached"],"homes":2}]}
     {"type":"end","id":1,"reason":"complete"}
 
-There's no sign-in or TLS, so listen where only the website can connect. The server takes one connection for each 64 MB of its memory limit (`STET_MEMORY`, or else the container's or the machine's), and always at least one.
+There's no sign-in or TLS, so listen where only the website can connect. The server takes one connection for each 64 MB of its memory limit (`STET_MEMORY`, or else the container's or the machine's), and always at least one. It needs 64 MB to keep its promises. With less it still runs, but a burst of searches may cost the website its connection.
 
 ## Listings
 The file has one advert on each line, as in example/listings.jsonl. Adverts with the same `property` number are one home, which matches if any one of them does. Numbers are whole, and `x` and `y` are metres on a flat map grid, within 20,000,000 of 0. `agent` may take 100 bytes, and the optional `address` 300.
@@ -143,7 +143,7 @@ The server's own code has no overflow or bad index, apart from counters that wou
 - That a connection reports its unread input, and stops doing so when it has to wait for its client, or a shutdown begins.
 - That queued replies are written once, to the right client.
 - That a search within the limits is accepted, and that any other gets one refusal, even if it's a last line with no newline.
-- That late readers fit in memory. With thousands of 256-corner areas and a small memory limit they may not, and the connection is reset (see REVIEWS.md).
+- That bursts and late readers fit in memory. The built server is sent the heaviest bursts that the limits allow, with 64 MB.
 - That calls make progress, how long a turn lasts, the order within a stage, and that a deadline ends a call on time. These are tested on a fake clock, and the times on the built server too.
 - That a cancel ends the call that it names, and the `reason` in an `end` or a refusal.
 - A connection's timeouts, the limit on connections, and that a shutdown lets open calls finish and answers the lines that come meanwhile.

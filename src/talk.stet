@@ -19,7 +19,7 @@ const max_unread_input = 4 << 20
 // A client that has sent this many lines during a shutdown is cut off as soon as it's owed nothing.
 const max_late_lines = 1_024
 
-// A late reader can hold 14 MB of pages and previews, which its outbox limits, 10 MB of counts and
+// A late reader can hold 14 MB of pages and previews, which its outbox limits, 7 MB of counts and
 // suggestions for a full schedule, and its unread input. The listener gives connections half of
 // the memory.
 const memory_per_connection = 32 << 20

@@ -6,7 +6,7 @@ import time
 
 sys.dont_write_bytecode = True
 from memory import near_misses
-from run import MAX_HOMES_OWED, MAX_OPEN_CALLS, Client, circle, endings, homes, serving
+from run import MAX_HOMES_OWED, MAX_OPEN_CALLS, Client, circle, endings, homes, lines_for, serving
 
 LONG = dict(agent="x" * 100, address="x" * 300)
 ESCAPED = dict(agent="x" * 100, address="\1" * 300)  # Each of these takes six bytes in JSON.
@@ -17,26 +17,28 @@ def spread_homes(count):
         yield dict(home, x=i % 200 * 1000, y=i // 200 * 1000)
 
 
-def read_late(client, searches, delay=3, then=b""):
-    """Begins to read after the delay, while still sending, and returns how each search ended."""
-    def send():
-        client.send(searches)
-        client.socket.sendall(then)
+class LateReader(Client):
+    """It sends its searches, and then more bytes, on another thread."""
 
-    sender = threading.Thread(target=send, daemon=True)
-    sender.start()
-    time.sleep(delay)
-    reasons = endings(client.receive(len(searches)))
-    sender.join()
-    assert len(reasons) == len(searches)
-    return reasons
+    def __init__(self, searches, then=b""):
+        super().__init__()
+        self.calls = len(searches)
+        self.sender = threading.Thread(
+            target=self.socket.sendall, args=[lines_for(searches) + then], daemon=True
+        )
+        self.sender.start()
+
+    def expect_every_end(self):
+        reasons = endings(self.receive(self.calls))
+        self.sender.join()
+        assert len(reasons) == self.calls and set(reasons) <= {"complete", "deadline"}, set(reasons)
 
 
 def test_a_burst_of_drawn_areas_is_answered(count, corners):
     with serving(spread_homes(15_000), STET_MEMORY="64M"):
-        client = Client()
-        reasons = read_late(client, [dict(page_size=6, area=circle(corners, 15_000))] * count)
-        assert set(reasons) <= {"complete", "deadline"}, set(reasons)
+        client = LateReader([dict(page_size=6, area=circle(corners, 15_000))] * count)
+        time.sleep(3)
+        client.expect_every_end()
         assert client.ask([{}])[0]["total"] == 15_000
 
 
@@ -56,20 +58,37 @@ def lengthened(search, name):
     return {**search, name: items[:1] * repeats + items}
 
 
-MORE_INPUT = (b'{"type":"cancel","id":9999}'.ljust(1023) + b"\n") * 12_000
+def wait_until_idle(server):
+    def cpu_time():
+        with open(f"/proc/{server.pid}/stat") as file:
+            return file.read().split()[13:15]
+
+    before = None
+    while before != (before := cpu_time()):
+        time.sleep(0.5)
+
+
+def hoarder(server, longest="area", homes_in="pages"):
+    """A client that holds as many replies, and as much unread input, as the server will let it."""
+    search, _ = near_misses()
+    search["essential"] = ["area"] if longest == "essential" else []
+    cancels = (b'{"type":"cancel","id":9999}'.ljust(1023) + b"\n") * 12_000
+    client = LateReader(heaviest_burst(lengthened(search, longest), homes_in), cancels)
+    wait_until_idle(server)
+    return client
+
+
+def market(count, words=LONG):
+    """Homes for a hoarder's pages and previews, which have these words, and others that are long."""
+    _, misses = near_misses(5, **words)
+    return [*homes(100, **words), *list(homes(count - len(misses), **LONG))[100:], *misses]
 
 
 def test_no_burst_costs_the_connection(longest, homes_in, words):
-    """The market is as large as it may be, and the client holds all that the server will let it."""
-    search, misses = near_misses(5, **words)
-    search = dict(search, essential=["area"] * (longest == "essential"))
-    searches = heaviest_burst(lengthened(search, longest), homes_in)
-    market = [*homes(100, **words), *list(homes(24_000, **LONG))[100:], *misses]
-    with serving(market, STET_MEMORY="64M"):
-        client = Client()
-        reasons = read_late(client, searches, 6, MORE_INPUT)
-        assert set(reasons) <= {"complete", "deadline"}, set(reasons)
-        assert client.ask([{}])[0]["total"] == len(market)
+    with serving(market(24_000, words), STET_MEMORY="64M") as server:
+        client = hoarder(server, longest, homes_in)
+        client.expect_every_end()
+        assert client.ask([{}])[0]["total"] == 24_000
 
 
 def main():

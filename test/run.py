@@ -54,17 +54,20 @@ def circle(corners, radius):
     return [[SIDE // 2 + int(radius * f(a)) for f in (math.cos, math.sin)] for a in angles]
 
 
+def lines_for(searches):
+    return "".join(
+        json.dumps({"type": "search", "id": id, "deadline_ms": 10_000, **search}) + "\n"
+        for id, search in enumerate(searches)
+    ).encode()
+
+
 class Client:
     def __init__(self):
         self.socket = socket.create_connection(("127.0.0.1", PORT), timeout=60)
         self.lines = self.socket.makefile("rb")
 
     def send(self, searches):
-        lines = (
-            json.dumps({"type": "search", "id": id, "deadline_ms": 10_000, **search}) + "\n"
-            for id, search in enumerate(searches)
-        )
-        self.socket.sendall("".join(lines).encode())
+        self.socket.sendall(lines_for(searches))
 
     def receive(self, calls):
         replies = []

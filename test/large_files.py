@@ -1,12 +1,15 @@
 #!/usr/bin/env python3
 """Gives the built server files that near its memory limit, while it's being searched."""
+import itertools
+import json
+import os
 import signal
 import subprocess
 import sys
 import time
 
 sys.dont_write_bytecode = True
-from bursts import LONG
+from bursts import ESCAPED, LONG, hoarder, market
 from reloads import next_reload
 from run import Client, endings, homes, publish, serving
 
@@ -33,7 +36,70 @@ def test_a_file_like_the_last_is_taken(count, memory):
         assert Client().ask([{}])[0]["total"] == count + 1
 
 
+MB = 1 << 20
+AWKWARD = dict(agent="x" * 65, address="x" * 257)  # The allocator rounds these up the most.
+
+
+def size_in_memory(advert):
+    """This and `reload_needs` are README.md's figures."""
+    return 170 + len(advert["agent"] + advert["address"]) * 5 // 4
+
+
+def reload_needs(advert):
+    return len(json.dumps(advert)) + 1 + 2 * size_in_memory(advert)
+
+
+def filling(room, need, adverts):
+    """As many of the adverts as fit in that room."""
+    for advert in adverts:
+        room -= need(advert)
+        if room < 0:
+            return
+        yield advert
+
+
+def in_homes_of(size, adverts):
+    return (dict(advert, property=i // size) for i, advert in enumerate(adverts))
+
+
+SHAPES = {
+    "short": lambda: homes(MB),
+    "awkward": lambda: homes(MB, **AWKWARD),
+    "escaped": lambda: homes(MB, **ESCAPED),
+    "crowded": lambda: in_homes_of(33, homes(MB, agent="x", address="x")),
+}
+
+
+def test_no_file_costs_a_connection():
+    """Each file just fits, or just doesn't, and every connection holds all that it can."""
+    small = market(1000)
+    room = (256 - 16) * MB // 3 - sum(map(size_in_memory, small))
+    files = []
+    for name, adverts in SHAPES.items():
+        for share, outcome in [(0.99, b"done"), (1.01, b"failed")]:
+            files.append((f"{name}-{share}", outcome))
+            publish(filling(room * share, reload_needs, adverts()), files[-1][0])
+    publish([dict(small[0], features=[""] * 5 * MB)], "one-line")
+    publish(small, "small")
+
+    def reload(name, outcome):
+        os.link(name, "new.jsonl")
+        os.rename("new.jsonl", "listings.jsonl")
+        server.send_signal(signal.SIGHUP)
+        line = next_reload(server)
+        assert line.startswith(b"reload: " + outcome), (name, line)
+
+    with serving(small, subprocess.PIPE, STET_MEMORY="256M") as server:
+        clients = [hoarder(server) for _ in range(4)]
+        for name, outcome in files + [("one-line", b"failed")]:
+            reload(name, outcome)
+            reload("small", b"done")
+        for client in clients:
+            client.expect_every_end()
+
+
 def main():
+    test_no_file_costs_a_connection()
     test_searches_go_on_beside_a_large_file(400_000, seconds=7)
     test_a_file_like_the_last_is_taken(100_000, "256M")
     test_a_file_like_the_last_is_taken(1_000_000, "2G")

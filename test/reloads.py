@@ -12,7 +12,9 @@ from run import Client, homes, publish, running, serving
 
 
 def next_reload(server):
-    return next(line for line in server.stderr if line.startswith((b"reload: done", b"reload: f")))
+    """The log's line on how the next reload went, unless the runtime stops a task first."""
+    starts = (b"reload: done", b"reload: failed", b"task stopped")
+    return next(line for line in server.stderr if line.startswith(starts))
 
 
 def test_a_busy_feed_is_followed(count, period, seconds):

@@ -43,10 +43,10 @@ def homes(count, agent="Oak & Co", address="4 Mill Lane"):
         )
 
 
-def publish(adverts):
+def publish(adverts, name="listings.jsonl"):
     with open("new.jsonl", "w") as file:
         file.writelines(json.dumps(advert) + "\n" for advert in adverts)
-    os.rename("new.jsonl", "listings.jsonl")
+    os.rename("new.jsonl", name)
 
 
 def circle(corners, radius):

@@ -73,7 +73,7 @@ TooManyAdverts is Shown {
   }
 }
 
-pub fn Listings.new(adverts: [Advert]) -> Listings fails TooManyAdverts {
+pub fn Listings.new(take adverts: List<Advert>) -> Listings fails TooManyAdverts {
   claim if fails {
     any advert in adverts {
       adverts.filter(it => it.property == advert.property).size > 1_000
@@ -91,13 +91,43 @@ pub fn Listings.new(adverts: [Advert]) -> Listings fails TooManyAdverts {
     every advert in adverts { result.homes.any(home => home.property == advert.property) }
   }
 
-  groups = adverts.group_by(advert => advert.property)
-  homes = groups.map((property, group) => Home(property, group))
+  groups = grouped(adverts)
+  var homes = List<Home>()
+  homes.reserve_exact(groups.size)
+  for (property, group) in groups.into_list() { homes.push(Home(property, group)) }
+
   if homes.first_where(home => home.adverts.size > max_adverts_per_home) is some(crowded) {
     fail TooManyAdverts { property: crowded.property }
   }
 
   Listings { homes }
+}
+
+// Unlike `group_by`, this copies no advert and leaves no spare room, so it needs far less memory.
+fn grouped(take adverts: List<Advert>) -> Map<PropertyNumber, List<Advert>> {
+  claim are_groups_of(result, old adverts)
+
+  var sizes = Map<PropertyNumber, Int>()
+  for advert in adverts { sizes.increment(advert.property) }
+
+  var groups = Map<PropertyNumber, List<Advert>>()
+  groups.reserve(sizes.size)
+  for at, advert in take adverts {
+    invariant are_groups_of(groups, (old adverts)[..at])
+
+    edit group = groups.get_or_insert(advert.property, [])
+    if group.is_empty() { group.reserve_exact(sizes[advert.property]) }
+    group.push(advert)
+  }
+
+  groups
+}
+
+spec fn are_groups_of(groups: Map<PropertyNumber, List<Advert>>, adverts: [Advert]) -> Bool {
+  every property: PropertyNumber {
+    own = adverts.filter(advert => advert.property == property)
+    if groups.get(property) is some(group) { group == own and own.size > 0 } else { own.is_empty() }
+  }
 }
 
 // An advert as a feed gives it, with its kind and features in the feed's own words.
@@ -140,8 +170,9 @@ EmptyFile is Shown {
 pub fn parse(file: [u8]) -> Listings fails EmptyFile | BadAdvert | TooManyAdverts {
   if file.is_empty() { fail EmptyFile {} }
   var adverts = List<Advert>()
-  for index, line in file.split('\n').list() {
-    if line.trim().is_empty() { continue }
+  adverts.reserve_exact(count_adverts(file))
+  for index, line in file.split('\n') {
+    if is_blank(line) { continue }
     advert = json.decode<FeedAdvert>(line) catch cause {
       fail BadAdvert { line_number: index + 1, cause }
     }
@@ -153,3 +184,14 @@ pub fn parse(file: [u8]) -> Listings fails EmptyFile | BadAdvert | TooManyAdvert
   adverts.sort_by_int(advert => advert.price)
   Listings(adverts)
 }
+
+fn count_adverts(file: [u8]) -> Size {
+  var count: Size = 0
+  for line in file.split('\n') {
+    if not is_blank(line) { count += 1 }
+  }
+
+  count
+}
+
+fn is_blank(line: [u8]) -> Bool { line.trim().is_empty() }

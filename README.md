@@ -34,9 +34,21 @@ Replies give names in those orders, with no repeats.
 
 To change the listings, rename a new file over the old one. The server looks every five seconds, and on SIGHUP. However often files come, a good one that fits, or a newer one, is served within 15 seconds of its rename, plus twice the time that it takes to read. A file that's written in place is read once it has stayed the same for five seconds, and isn't taken if it changes while it's being read.
 
-A file that has no bytes, a bad line or more than 1,000 adverts for one property number, or that doesn't fit in memory beside the old listings, is refused and logged, and the old listings stay. If the file is bad at the start, the server says why and exits with 1. To have no homes, leave a blank line in the file. A file that's cut at a line's end can't be told from a smaller market, and is taken.
+A file that has no bytes, a bad line or more than 1,000 adverts for one property number, or that doesn't fit in memory (see Memory), is refused and logged, and the old listings stay. If the file is bad at the start, the server says why and exits with 1. To have no homes, leave a blank line in the file. A file that's cut at a line's end can't be told from a smaller market, and is taken.
 
 A call uses the listings that it began with for all of its stages. Each page is a call of its own, so paging across a reload may repeat or skip a home.
+
+## Memory
+Most of the memory limit is kept for searches, so that a reload never costs a connection or makes a search `busy`. Listings have the rest, which is 35% of the limit less 12 MB, and at least an eighth of it.
+- Listings count for 170 bytes for each advert, plus 1.25 times the bytes of its `agent` and `address`.
+- A reload needs room for the old listings, the file, and the new listings twice over. While it reads a line, it also needs 32 times that line's size. If open calls still hold earlier listings and there isn't room for those too, it waits until they end.
+- At the start only the listings have to fit, and they may always have a quarter of the limit. So a file that starts the server may be too large to reload.
+
+| Memory limit | For listings | Homes that can be replaced by as many, with 120-byte lines and 20 bytes of text |
+|-|-|-|
+| 64 MB | 10 MB | 15,000 |
+| 256 MB | 77 MB | 115,000 |
+| 2 GB | 704 MB | 1,040,000 |
 
 ## Protocol
 Each message is a line of JSON. Send requests without waiting, and match replies to them by `id`, a whole number from 0 to 2^53 - 1 that none of the connection's open calls has. Once a connection has sent a readable `id`, a bad line is only refused. Before that, a line without one also closes it. A client that closes its sending side still gets its replies, and any bytes after its last newline are one more line.
@@ -143,13 +155,13 @@ The server's own code has no overflow or bad index, apart from counters that wou
 - That a connection reports its unread input, and stops doing so when it has to wait for its client, or a shutdown begins.
 - That queued replies are written once, to the right client.
 - That a search within the limits is accepted, and that any other gets one refusal, even if it's a last line with no newline.
-- That bursts and late readers fit in memory. The built server is sent the heaviest bursts that the limits allow, with 64 MB.
+- That bursts, late readers and reloads fit in memory, and so never cost a connection. The built server is sent the heaviest bursts that the limits allow, and files that only just fit. The longest of those checks are in slow/, which is run by hand.
 - That calls make progress, how long a turn lasts, the order within a stage, and that a deadline ends a call on time. These are tested on a fake clock, and the times on the built server too.
 - That a cancel ends the call that it names, and the `reason` in an `end` or a refusal.
 - A connection's timeouts, the limit on connections, and that a shutdown lets open calls finish and answers the lines that come meanwhile.
 
 ## Speed
-Each stage scans every home, and all searching is on one core. With 250,000 homes, we measured about 6 ms for a typical search's matches, 20 ms for its counts and 12 ms for its suggestions. A 256-corner area over the whole map took 120 ms and 700 ms for the first two. A million homes take four to five times as long and 200 MB, or 1 GB while the file is being read. Freeing them after a reload pauses all searches for about 50 ms.
+Each stage scans every home, and all searching is on one core. With 250,000 homes, we measured about 6 ms for a typical search's matches, 20 ms for its counts and 12 ms for its suggestions. A 256-corner area over the whole map took 120 ms and 700 ms for the first two. A million homes take four to five times as long and 200 MB, or 500 MB while the file is being read. Freeing them after a reload pauses all searches for about 50 ms.
 
 The tick boxes' menus add one pass over the homes, and their suggestions none. On 250,000 homes, beside the build from before them, a typical search's counts took 0.8 to 1.1 times as long, with or without the new filters. The worst was about 1.25 times, for a search with half of the kinds and no other filter. That was measured by hand, and no test checks it.
 

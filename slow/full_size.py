@@ -5,7 +5,8 @@ import sys
 
 sys.dont_write_bytecode = True
 sys.path.insert(0, str(pathlib.Path(__file__).resolve().parents[1] / "test"))
-from large_files import test_searches_go_on_beside_a_large_file
+from bursts import ESCAPED, LONG, test_no_burst_costs_the_connection
+from large_files import test_no_file_costs_a_connection, test_searches_go_on_beside_a_large_file
 from reloads import test_a_busy_feed_is_followed
 
 test_a_busy_feed_is_followed(6, period=2.5, seconds=60)
@@ -13,3 +14,7 @@ test_a_busy_feed_is_followed(200_000, period=0.1, seconds=20)
 test_a_busy_feed_is_followed(1_000_000, period=0.5, seconds=60)
 test_searches_go_on_beside_a_large_file(400_000, seconds=20)
 test_searches_go_on_beside_a_large_file(265_000, seconds=20)
+test_no_file_costs_a_connection(128)
+test_no_file_costs_a_connection(256)
+test_no_burst_costs_the_connection("area", "previews", ESCAPED)
+test_no_burst_costs_the_connection("features", "previews", LONG)

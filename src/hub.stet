@@ -25,6 +25,7 @@ pub shared port Hub = State {
   is_held,
   take_turn,
   replace_listings,
+  holds_old_listings,
 }
 
 pub type State {
@@ -33,6 +34,7 @@ pub type State {
   outboxes: Map<Int, Outbox> = Map(),
   clients_to_read: Set<Int> = Set(),  // those whose input has arrived and is still unread
   clients_so_far: Int = 0,
+  calls_before_reload: Int = 0,
 }
   // A client is waiting for a stage exactly when its call is open at that stage. So no call leaves
   // the schedule without its end, unless its client has gone.
@@ -83,7 +85,12 @@ pub fn work() {
 }
 
 // The calls that are open keep the listings that they began with.
-pub fn State.replace_listings(edit self, take listings: Frozen<Listings>) { @listings = listings }
+pub fn State.replace_listings(edit self, take listings: Frozen<Listings>) {
+  @listings = listings
+  @calls_before_reload = @schedule.arrivals
+}
+
+pub fn State.holds_old_listings(self) -> Bool { @schedule.has_any_of_first(@calls_before_reload) }
 
 pub fn State.join(edit self) -> Client {
   @clients_so_far += 1

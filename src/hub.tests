@@ -31,6 +31,20 @@ test "every stage of a call uses the listings that it began with" {
   expect replies_around_reload(each(0..3), market([90, 95, 120])) == undisturbed
 }
 
+test "old listings are held until the last call that began with them ends"
+    with Hub = State(market([1])) {
+  client = Hub.join()
+  submit(client.id, [search(1)])
+  expect not Hub.holds_old_listings()
+
+  Hub.replace_listings(market([2]))
+  submit(client.id, [search(2)])
+  expect Hub.holds_old_listings()
+
+  submit(client.id, [:request(:cancel(protocol.CancelRequest { id: 1 }))])
+  expect not Hub.holds_old_listings() and not Hub.is_idle()
+}
+
 test "replies that are taken a few at a time come once each, in order" {
   with Hub = State(market([100, 150])) {
     client = Hub.join()

@@ -8,6 +8,10 @@ pub const max_amount = (1 << 53) - 1
 
 const max_adverts_per_home = 1_000
 
+// About the most memory that each of these takes, in bytes. test/large_files.py tries them.
+const memory_per_advert = 170    // apart from its text, and with its share of a Home
+const memory_per_line_byte = 32  // while the line is decoded
+
 // A price, a number of bedrooms or a distance.
 pub type Amount = Int where 0 <= it <= max_amount
 pub type PropertyNumber = Int where 0 <= it <= max_amount
@@ -30,6 +34,9 @@ pub Advert is Json
 
 pub fn Advert.position(self) -> Point { Point { x: @x, y: @y } }
 
+// The allocator may round a text up by a quarter.
+fn Advert.text_memory(self) -> Int { (@agent.size + @address.size) * 5 / 4 }
+
 pub data Home { property: PropertyNumber, adverts: List<Advert>, features: Features }
 
 // Agents often leave features out, so a home has those of all its adverts.
@@ -48,7 +55,8 @@ pub spec fn Home.has_listed_features(self) -> Bool {
   }
 }
 
-pub type Listings { pub readonly homes: List<Home> }
+// `memory` is about the most that they take, in bytes.
+pub type Listings { pub readonly homes: List<Home>, pub readonly memory: Size }
   // No property number belongs to two homes, so counting homes counts each property once.
   claim are_distinct(@homes)
 
@@ -91,6 +99,8 @@ pub fn Listings.new(take adverts: List<Advert>) -> Listings fails TooManyAdverts
     every advert in adverts { result.homes.any(home => home.property == advert.property) }
   }
 
+  memory = Size.of(adverts.sum(advert => memory_per_advert + advert.text_memory()))
+    else panic("the adverts are in memory")
   groups = grouped(adverts)
   var homes = List<Home>()
   homes.reserve_exact(groups.size)
@@ -100,7 +110,7 @@ pub fn Listings.new(take adverts: List<Advert>) -> Listings fails TooManyAdverts
     fail TooManyAdverts { property: crowded.property }
   }
 
-  Listings { homes }
+  Listings { homes, memory }
 }
 
 // Unlike `group_by`, this copies no advert and leaves no spare room, so it needs far less memory.
@@ -143,12 +153,19 @@ data FeedAdvert is Json {
   features: List<Text> = [],
 }
 
-fn FeedAdvert.in_our_words(take self) -> Advert {
-  FeedAdvert { property, agent, address, price, bedrooms, x, y, kind: word, features: words } =
-    take self
-  kind = Kind.from_name(word else "") else :other
-  features = Features.from_list(words.filter_map(it => Feature.from_name(it)))
-  Advert { property, agent, address, price, bedrooms, x, y, kind, features }
+// The texts are copied, since one that was written with escapes has that much spare room.
+fn FeedAdvert.in_our_words(self) -> Advert {
+  Advert {
+    property: @property,
+    agent: copy @agent,
+    address: copy @address,
+    price: @price,
+    bedrooms: @bedrooms,
+    x: @x,
+    y: @y,
+    kind: Kind.from_name(@kind else "") else :other,
+    features: Features.from_list(@features.filter_map(it => Feature.from_name(it))),
+  }
 }
 
 pub data BadAdvert { line_number: Int, cause: json.Error }
@@ -166,18 +183,31 @@ EmptyFile is Shown {
   }
 }
 
+pub data NoRoom {}
+
 // One bad line refuses the whole file, since skipping it would hide a home without a trace.
-pub fn parse(file: [u8]) -> Listings fails EmptyFile | BadAdvert | TooManyAdverts {
+//
+// It stops before it would take more than `room` bytes. Those have to hold the file, and the
+// listings twice over, since they're copied when they're frozen.
+pub fn parse(file: [u8], room: Size = Size.max_items()) -> Listings
+    fails EmptyFile | NoRoom | BadAdvert | TooManyAdverts {
   if file.is_empty() { fail EmptyFile {} }
+  count = count_adverts(file)
+  var room_left = room - file.size - 2 * memory_per_advert * count
+  if room_left < 0 { fail NoRoom {} }
+
   var adverts = List<Advert>()
-  adverts.reserve_exact(count_adverts(file))
+  adverts.reserve_exact(count)
   for index, line in file.split('\n') {
     if is_blank(line) { continue }
-    advert = json.decode<FeedAdvert>(line) catch cause {
+    if line.size * memory_per_line_byte > room_left { fail NoRoom {} }
+    given = json.decode<FeedAdvert>(line) catch cause {
       fail BadAdvert { line_number: index + 1, cause }
     }
 
-    adverts.push(advert.in_our_words())
+    advert = given.in_our_words()
+    room_left -= 2 * advert.text_memory()
+    adverts.push(advert)
   }
 
   // No answer depends on this order, but a scan's tests of price are far easier to predict in it.

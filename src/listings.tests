@@ -25,6 +25,15 @@ test "an agent's name may take 100 bytes, and an address 300" {
   if is_accepted { expect parse(line) succeeds } else { expect parse(line) fails BadAdvert { .. } }
 }
 
+test "a file is taken in the room that README.md says it needs, and not in less" {
+  (agent, address) = each((4, 0), (100, 300))
+  line = oak.replace(`"oak"`, "\"{"a".repeat(agent)}\",\"address\":\"{"a".repeat(address)}\"")
+  file = "{line}\n\n".repeat(500)
+  memory = 500 * (170 + (agent + address) * 5 / 4)
+  expect parse(file, file.size + 2 * memory + 32 * line.size).memory == memory
+  expect parse(file, file.size + 2 * memory - 1) fails NoRoom {}
+}
+
 fn oak_with(field: Str) -> Text { oak.replace("}", ",{field}}") }
 
 test "a kind that isn't exactly one of ours is `other`" {

@@ -16,7 +16,7 @@ type OpenCall {
   deadline: MonotonicTime,
 }
 
-pub type Schedule { open: List<OpenCall> = [], arrivals: Int = 0 }
+pub type Schedule { open: List<OpenCall> = [], pub readonly arrivals: Int = 0 }
   claim every i, open in @open {
     open.call.stage() is not :finished and every j in 0..i { @open[j].ticket != open.ticket }
   }
@@ -96,6 +96,11 @@ pub fn Schedule.owes_matches(self) -> Bool { @open.any(open => open.call.stage()
 
 pub fn Schedule.has_calls_of(self, client: Int) -> Bool {
   @open.any(open => open.ticket.client == client)
+}
+
+// Whether any of the first so many calls is still open.
+pub fn Schedule.has_any_of_first(self, arrivals: Int) -> Bool {
+  @open.any(open => open.arrival < arrivals)
 }
 
 // Returns false if there's no such open call.

@@ -85,20 +85,15 @@ def market(count, words=LONG):
 
 
 def test_no_burst_costs_the_connection(longest, homes_in, words):
-    with serving(market(24_000, words), STET_MEMORY="64M") as server:
+    with serving(market(25_000, words), STET_MEMORY="64M") as server:
         client = hoarder(server, longest, homes_in)
         client.expect_every_end()
-        assert client.ask([{}])[0]["total"] == 24_000
+        assert client.ask([{}])[0]["total"] == 25_000
 
 
 def main():
-    for longest, homes_in, words in [
-        ("area", "pages", LONG),
-        ("area", "previews", ESCAPED),
-        ("essential", "pages", ESCAPED),
-        ("features", "previews", LONG),
-    ]:
-        test_no_burst_costs_the_connection(longest, homes_in, words)
+    test_no_burst_costs_the_connection("area", "pages", LONG)
+    test_no_burst_costs_the_connection("essential", "pages", ESCAPED)
     for count, corners in [(MAX_OPEN_CALLS, 256), (MAX_OPEN_CALLS, 8), (500, 256)]:
         test_a_burst_of_drawn_areas_is_answered(count, corners)
 

@@ -11,7 +11,7 @@ import time
 sys.dont_write_bytecode = True
 from bursts import ESCAPED, LONG, hoarder, market
 from reloads import next_reload
-from run import Client, endings, homes, publish, serving
+from run import SIDE, Client, circle, endings, homes, publish, running, serving
 
 
 def test_searches_go_on_beside_a_large_file(count, seconds):
@@ -70,16 +70,16 @@ SHAPES = {
 }
 
 
-def test_no_file_costs_a_connection():
+def test_no_file_costs_a_connection(megabytes):
     """Each file just fits, or just doesn't, and every connection holds all that it can."""
     small = market(1000)
-    room = (256 - 16) * MB // 3 - sum(map(size_in_memory, small))
+    room = (0.35 * megabytes - 12) * MB - sum(map(size_in_memory, small))
     files = []
     for name, adverts in SHAPES.items():
         for share, outcome in [(0.99, b"done"), (1.01, b"failed")]:
             files.append((f"{name}-{share}", outcome))
             publish(filling(room * share, reload_needs, adverts()), files[-1][0])
-    publish([dict(small[0], features=[""] * 5 * MB)], "one-line")
+    publish([dict(small[0], features=[""] * MB)], "one-line")
     publish(small, "small")
 
     def reload(name, outcome):
@@ -89,8 +89,8 @@ def test_no_file_costs_a_connection():
         line = next_reload(server)
         assert line.startswith(b"reload: " + outcome), (name, line)
 
-    with serving(small, subprocess.PIPE, STET_MEMORY="256M") as server:
-        clients = [hoarder(server) for _ in range(4)]
+    with serving(small, subprocess.PIPE, STET_MEMORY=f"{megabytes}M") as server:
+        clients = [hoarder(server) for _ in range(megabytes // 64)]
         for name, outcome in files + [("one-line", b"failed")]:
             reload(name, outcome)
             reload("small", b"done")
@@ -98,8 +98,34 @@ def test_no_file_costs_a_connection():
             client.expect_every_end()
 
 
+def test_a_reload_waits_for_the_listings_that_calls_hold():
+    """Two such markets fit, but not three."""
+    with serving(homes(100_000), subprocess.PIPE, STET_MEMORY="256M") as server:
+        publish(homes(100_001), "second")
+        publish(homes(100_002), "third")
+        crowd = Client()
+        crowd.send([dict(area=circle(256, SIDE), deadline_ms=4000)] * 1000)
+        sent = time.monotonic()
+        for name in ["second", "third"]:
+            os.rename(name, "listings.jsonl")
+            server.send_signal(signal.SIGHUP)
+            assert b"reload: done" in next_reload(server)
+        assert time.monotonic() - sent > 3.5
+        assert len(endings(crowd.receive(1000))) == 1000
+        assert crowd.ask([{}])[0]["total"] == 100_002
+
+
+def test_the_first_listings_have_to_leave_room_too():
+    publish(homes(25_100, **LONG))
+    with running(subprocess.PIPE, STET_MEMORY="64M") as server:
+        assert server.wait(20) == 1 and server.stdout.read() == b""
+        assert b"doesn't fit in the 16 MB" in server.stderr.read()
+
+
 def main():
-    test_no_file_costs_a_connection()
+    test_the_first_listings_have_to_leave_room_too()
+    test_a_reload_waits_for_the_listings_that_calls_hold()
+    test_no_file_costs_a_connection(64)
     test_searches_go_on_beside_a_large_file(400_000, seconds=7)
     test_a_file_like_the_last_is_taken(100_000, "256M")
     test_a_file_like_the_last_is_taken(1_000_000, "2G")

@@ -161,7 +161,7 @@ The server's own code has no overflow or bad index, apart from counters that wou
 - A connection's timeouts, the limit on connections, and that a shutdown lets open calls finish and answers the lines that come meanwhile.
 
 ## Speed
-Each stage scans every home, and all searching is on one core. With 250,000 homes, we measured about 6 ms for a typical search's matches, 20 ms for its counts and 12 ms for its suggestions. A 256-corner area over the whole map took 120 ms and 700 ms for the first two. A million homes take four to five times as long and 200 MB, or 500 MB while the file is being read. Freeing them after a reload pauses all searches for about 50 ms.
+Each stage scans every home, and all searching is on one core. With 250,000 homes, we measured about 6 ms for a typical search's matches, 20 ms for its counts and 12 ms for its suggestions. A 256-corner area over the whole map took 70 ms and 450 ms for the first two. A million homes take four to five times as long and 200 MB, or 500 MB while the file is being read. Freeing them after a reload pauses all searches for about 50 ms.
 
 The tick boxes' menus add one pass over the homes, and their suggestions none. On 250,000 homes, beside the build from before them, a typical search's counts took 0.8 to 1.1 times as long, with or without the new filters. The worst was about 1.25 times, for a search with half of the kinds and no other filter. That was measured by hand, and no test checks it.
 

@@ -20,7 +20,9 @@ The replies, with the counts shortened:
 There's no sign-in or TLS, so listen where only the website can connect. The server takes one connection for each 64 MB of its memory limit (`STET_MEMORY`, or else the container's or the machine's), and always at least one. It needs 64 MB to keep its promises. With less it still runs, but a burst of searches may cost the website its connection.
 
 ## Listings
-The file has one advert on each line, as in example/listings.jsonl. Adverts with the same `property` number are one home, which matches if any one of them does. Numbers are whole, and `x` and `y` are metres on a flat map grid, within 20,000,000 of 0. `agent` may take 100 bytes, and the optional `address` 300.
+The listings come from one file, which the operator replaces. Agents don't talk to this server, and it saves nothing.
+
+The file has one advert on each line, as in example/listings.jsonl. Adverts with the same `property` number are one home, which matches if any one of them does. Numbers are whole, and `x` and `y` are metres on a flat map grid, within 20,000,000 of 0. That may be a national grid or a UTM zone, to which the website converts latitude and longitude. `agent` may take 100 bytes, and the optional `address` 300.
 
 An advert may also have a `kind` and a list of `features`:
 
@@ -32,7 +34,7 @@ An advert may also have a `kind` and a list of `features`:
 
 Replies give names in those orders, with no repeats.
 
-To change the listings, rename a new file over the old one. The server looks every five seconds, and on SIGHUP. However often files come, a good one that fits, or a newer one, is served within 15 seconds of its rename, plus twice the time that it takes to read. A file that's written in place is read once it has stayed the same for five seconds, and isn't taken if it changes while it's being read.
+To change the listings, rename a new file over the old one. The server looks every five seconds, and on SIGHUP. However often files come, a good one that fits, or a newer one, is served within 15 seconds of its rename, plus twice the time that it takes to read. But if a bad file replaces a good one before the server has looked, the good one is never served. A file that's written in place is read once it has stayed the same for five seconds, and isn't taken if it changes while it's being read.
 
 A file that has no bytes, a bad line or more than 1,000 adverts for one property number, or that doesn't fit in memory (see Memory), is refused and logged, and the old listings stay. If the file is bad at the start, the server says why and exits with 1. To have no homes, leave a blank line in the file. A file that's cut at a line's end can't be told from a smaller market, and is taken.
 
@@ -57,7 +59,7 @@ Each message is a line of JSON. Send requests without waiting, and match replies
 |-|-|-|
 | `min_price`, `max_price`, `min_bedrooms`, `max_bedrooms` | Limits, which include their own values | `null`, no limit |
 | `area` | An outline of 3 to 256 `[x, y]` corners. Where it loops back round the other way, it leaves a hole | the whole map |
-| `within` | How many metres outside the area a home may be, or `null` for any distance | 0 |
+| `within` | How many metres outside the area a home may be, or `null` for any distance. Raising it is how an area is loosened | 0 |
 | `kinds` | A list of kinds, of which any one will do | `null` or `[]`, any kind |
 | `features` | A list of features, which are all needed | `null` or `[]`, none |
 | `essential` | Which of `"price"`, `"bedrooms"`, `"area"`, `"kinds"` and the features' names mustn't be loosened | none |

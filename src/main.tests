@@ -1,64 +1,29 @@
 // These tests run the real main on a simulated network, disk and clock.
 import io
 import json
-import net
 import tasks
 import server/scenarios {
   checkpoint, close, reload_config, run_command, send_sigterm, wait, write_bytes, write_bytes_until,
   write_file,
 }
 import ./samples
+import ./scenes/markets {
+  cheap_and_level, crowded_file, crowded_message, example, file_of, kind_and_features,
+  no_click_helps, three_homes, two_kinds, varied_adverts, varied_homes,
+}
+import ./scenes/summaries {
+  counts_in, homes_in, homes_shown, is_invalid_with_no_id, outline, outline_of, total_in,
+  whole_call,
+}
+import ./scenes/site {
+  arguments, ask, burst, homes_on_sale, lines_in, search, search_in_square, send, send_and_close,
+  send_keeping_open, square, suggestions_for, with_server, with_server_stopped,
+}
 
 with scenarios
 
-// Two agents advertise property 1.
-const adverts = """
-  \{"property":1,"agent":"oak","price":300000,"bedrooms":3,"x":500,"y":500}
-  \{"property":1,"agent":"elm","price":295000,"bedrooms":3,"x":500,"y":500}
-  \{"property":2,"agent":"oak","price":180000,"bedrooms":2,"x":100,"y":900}
-  \{"property":3,"agent":"elm","price":410000,"bedrooms":4,"x":1700,"y":500}
-  """
-
-const square = `"area":[[0,0],[1000,0],[1000,1000],[0,1000]]`
-
-fn with_server(scenario: fn()) {
-  scenarios.run(
-    main,
-    settings: ["--listen", "127.0.0.1:8090", "--listings", "listings.jsonl"],
-    files: [("listings.jsonl", adverts)],
-    scenario,
-  )
-}
-
-// Sends lines in one write on the named connection, which stays open. Returns the lines that
-// arrive within a second.
-fn send(connection: Str, requests: [Str]) -> List<Text> {
-  reply = write_bytes(connection, requests.map(request => "{request}\n").join(""), 1s)
-  reply.bytes().utf8_lossy().lines().map(line => "{line}")
-}
-
-fn search(id: Int, fields: Str = "") -> Text { "\{\"type\":\"search\",\"id\":{id}{fields}}" }
-
-// Shortens each reply to its id, its type and any reason.
-fn outline(replies: [Text]) -> List<Text> {
-  replies.map(line => {
-    reply = json.parse(line)
-    id = reply.at("id").opt_int().map(n => "{n}") else "-"
-    "{id} {reply.at("type").text()} {reply.at("reason").opt_text() else ""}".trim_end()
-  })
-}
-
-fn whole_call(id: Int) -> List<Text> {
-  ["{id} matches", "{id} counts", "{id} suggestions", "{id} end complete"]
-}
-
-fn search_in_square(limits: [(Str, Str)]) -> Text {
-  fields = limits.map(((name, value)) => ",\"{name}\":{value}").join("")
-  `{"type":"search","id":1,` + square + fields + "}"
-}
-
 test "a home with two agents counts once" {
-  with_server(() => {
+  with_server(three_homes, () => {
     expect send("site", [`{"type":"search","id":7,"min_bedrooms":3,"max_price":400000}`])[0]
       == `{"type":"matches","id":7,"total":1,"homes":[{"property":1,"agent":"elm","address":"",`
         + `"price":295000,"bedrooms":3,"x":500,"y":500,"kind":"other","features":[]}]}`
@@ -66,10 +31,7 @@ test "a home with two agents counts once" {
 }
 
 test "a page has 20 homes, or up to 50 if the search asks" {
-  with_server(() => {
-    market = List.filled_by(60, i => json.encode(samples.advert(i, 1000 - i)))
-    reload_config([("listings.jsonl", market.join("\n"))])
-
+  with_server(samples.file_with(List.filled_by(60, i => samples.advert(i, 1000 - i))), () => {
     (field, size) = each(("", 20), (`,"page_size":50`, 50))
     homes = json.parse(send("site", [search(1, field)])[0]).at("homes").items()
     expect homes.map(home => home.at("property").int()) == List.filled_by(size, i => 59 - i)
@@ -77,7 +39,7 @@ test "a page has 20 homes, or up to 50 if the search asks" {
 }
 
 test "a later page begins after the last home that was shown" {
-  with_server(() => {
+  with_server(three_homes, () => {
     request = `{"type":"search","id":1,"page_size":1,"after":{"price":180000,"property":2}}`
     found = json.parse(send("site", [request])[0])
     expect found.at("total").int() == 3
@@ -86,7 +48,7 @@ test "a later page begins after the last home that was shown" {
 }
 
 test "a drawn area leaves out the homes beyond its margin" {
-  with_server(() => {
+  with_server(three_homes, () => {
     (margin, total) =
       each(("", 2), (`,"within":699`, 2), (`,"within":700`, 3), (`,"within":null`, 3))
     replies = send("site", [`{"type":"search","id":1,` + square + margin + "}"])
@@ -96,16 +58,16 @@ test "a drawn area leaves out the homes beyond its margin" {
 
 // The homes' x are 100, 500 and 1700. Moved 50 m east, the comb has each of them in a gap.
 test "an area with 256 corners is followed all the way round" {
-  with_server(() => {
+  with_server(three_homes, () => {
     (shift, within, total) = each((-20, 0, 3), (50, 9, 0), (50, 10, 3))
     outline = samples.comb().map(((x, y)) => (x + shift, y))
     replies = send("site", [search(1, ",\"area\":{json.encode(outline)},\"within\":{within}")])
-    expect json.parse(replies[0]).at("total").int() == total
+    expect total_in(replies[0]) == total
   })
 }
 
 test "each count is what the server finds when that choice is sent back" {
-  with_server(() => {
+  with_server(three_homes, () => {
     expect_counts_to_be_found([("max_price", "300000"), ("min_bedrooms", "3")])
   })
 }
@@ -146,7 +108,7 @@ test "the menus have the documented choices, and `within` has one only if there'
     `features: ["garden"] ["parking"] ["balcony"] ["step_free"] ["chain_free"] null`,
   ]
 
-  with_server(() => {
+  with_server(three_homes, () => {
     expect menus_in(send("site", [search(1)])[1]) == menus + boxes
     expect menus_in(send("site", [search_in_square([])])[1])
       == menus + ["within: 0 500 1000 2000 5000 10000 20000 null"] + boxes
@@ -154,22 +116,15 @@ test "the menus have the documented choices, and `within` has one only if there'
 }
 
 test "each essential filter takes away its own suggestions, and no others" {
-  with_server(() => {
-    reload_config([
-      (
-        "listings.jsonl",
-        [
-          samples.advert(1, 99, 3),
-          samples.advert(2, 201, 3),
-          samples.advert(3, 150, 1),
-          samples.advert(4, 150, 5),
-          samples.advert(5, 150, 3, x: -8),
-        ]
-          .map(advert => json.encode(advert))
-          .join("\n"),
-      ),
-    ])
+  file = samples.file_with([
+    samples.advert(1, 99, 3),
+    samples.advert(2, 201, 3),
+    samples.advert(3, 150, 1),
+    samples.advert(4, 150, 5),
+    samples.advert(5, 150, 3, x: -8),
+  ])
 
+  with_server(file, () => {
     wanted = [
       ("min_price", "100"),
       ("max_price", "200"),
@@ -190,7 +145,7 @@ test "each essential filter takes away its own suggestions, and no others" {
 }
 
 test "suggestions loosen only what isn't essential" {
-  with_server(() => {
+  with_server(three_homes, () => {
     wanted = [("min_price", "200000"), ("max_price", "290000"), ("essential", `["bedrooms"]`)]
     expect send("site", [search_in_square(wanted)])[2]
       == `{"type":"suggestions","id":1,"suggestions":[`
@@ -204,7 +159,7 @@ test "suggestions loosen only what isn't essential" {
 }
 
 test "searches that arrive together all get their matches first" {
-  with_server(() => {
+  with_server(three_homes, () => {
     replies = simulate(only: [], () => send("site", [search(1), search(2)]))
     expect outline(replies) == [
       "1 matches",
@@ -219,16 +174,6 @@ test "searches that arrive together all get their matches first" {
   })
 }
 
-// Sends the lines in one write, and returns the replies once this many calls have ended.
-fn burst(connection: Str, lines: [Text], calls: Size) -> List<Text> {
-  received = write_bytes_until(connection, lines.join("\n") + "\n", 20s, reply => {
-    text = reply.bytes().utf8_lossy()
-    text.count(`"type":"end"`) == calls and text.ends_with("\n")
-  })
-
-  received.bytes().utf8_lossy().lines().map(line => "{line}")
-}
-
 fn stages_after(lines: [Text], calls: Size) -> List<Text> {
   types = burst("site", lines, calls).map(line => json.parse(line).at("type").text())
   types.filter(name => name != "end" and name != "refused")
@@ -239,7 +184,7 @@ fn stage_by_stage(calls: Size) -> List<Text> {
 }
 
 test "a burst that takes many reads still gets all its matches first" {
-  with_server(() => {
+  with_server(three_homes, () => {
     (calls, fields) = each(
       (100, `,"max_price":1,"deadline_ms":10000`),
       (3, ",\"deadline_ms\":10000,\"area\":{json.encode(samples.comb())}"),
@@ -252,28 +197,28 @@ test "a burst that takes many reads still gets all its matches first" {
 }
 
 test "a search isn't overtaken while the lines ahead of it are refused" {
-  with_server(() => {
+  with_server(three_homes, () => {
     between = each(search(9, " ".repeat(70_000)), search(9, ",\"unknown\":1" + " ".repeat(9000)))
     expect stages_after([search(1), between, search(2)], 2) == stage_by_stage(2)
   })
 }
 
 test "clients that use the same id at once each get their own answer" {
-  with_server(() => {
+  with_server(three_homes, () => {
     replies = simulate(only: [], () => tasks.map_index(3, i => {
       send("site-{i}", [search(1, ",\"min_bedrooms\":{i + 2}")])
     }))
 
     for i, lines in replies {
       expect outline(lines) == whole_call(1)
-      expect json.parse(lines[0]).at("total").int() == 3 - i
+      expect total_in(lines[0]) == 3 - i
     }
   })
 }
 
 // The replies are several times what a socket holds, so the server's writes stall partway.
 test "clients that send bursts and cancels at once get whole stages, and one end for each call" {
-  with_server(() => {
+  with_server(three_homes, () => {
     lines = List.filled_by(60, id => search(id, `,"deadline_ms":10000`))
       + List.filled_by(20, i => "\{\"type\":\"cancel\",\"id\":{3 * i}}")
     received = simulate(only: [], () => tasks.map_index(2, i => burst("site-{i}", lines, 60)))
@@ -292,18 +237,18 @@ test "clients that send bursts and cancels at once get whole stages, and one end
 }
 
 test "a client that reads late still gets each reply once" {
-  with_server(() => {
+  with_server(three_homes, () => {
     lines = List.filled_by(300, id => search(id, `,"deadline_ms":10000`) + "\n").join("")
     early = write_bytes_until("site", lines, 1s, _ => true).bytes()
     wait(20s)
-    text = concat([early, write_bytes("site", "", 10s).bytes()]).utf8_lossy()
-    expect outline(text.lines().map(line => "{line}")).sorted()
+    replies = lines_in(concat([early, write_bytes("site", "", 10s).bytes()]))
+    expect outline(replies).sorted()
       == List.filled_by(300, id => whole_call(id)).flat_map(call => call).sorted()
   })
 }
 
 test "a line that's completed while the server's writes are stalled is still answered" {
-  with_server(() => {
+  with_server(three_homes, () => {
     lines = List.filled_by(200, id => search(id, `,"deadline_ms":10000`) + "\n").join("")
     last = search(200)
     early = write_bytes_until("site", lines + last[..9], 1s, _ => true).bytes()
@@ -314,7 +259,7 @@ test "a line that's completed while the server's writes are stalled is still ans
 }
 
 test "an id is refused while its call is open, and is free after that" {
-  with_server(() => {
+  with_server(three_homes, () => {
     expect outline(send("site", [search(1), search(1)]))
       == ["1 refused duplicate_id"] + whole_call(1)
     expect outline(send("site", [search(1)])) == whole_call(1)
@@ -322,21 +267,21 @@ test "an id is refused while its call is open, and is free after that" {
 }
 
 test "an invalid search is `invalid` though its id is in use, and that call goes on" {
-  with_server(() => {
+  with_server(three_homes, () => {
     expect outline(send("site", [search(1), search(1, `,"preview":6`)]))
       == ["1 refused invalid"] + whole_call(1)
   })
 }
 
 test "a call with no time ends with no stages" {
-  with_server(() => {
+  with_server(three_homes, () => {
     expect outline(send("site", [search(1, `,"deadline_ms":0`), search(2)]))
       == ["1 end deadline"] + whole_call(2)
   })
 }
 
 test "a cancel ends its own call, once" {
-  with_server(() => {
+  with_server(three_homes, () => {
     cancel = `{"type":"cancel","id":1}`
     expect outline(send("site", [search(1), search(2), cancel, cancel]))
       == ["1 end canceled"] + whole_call(2)
@@ -345,7 +290,7 @@ test "a cancel ends its own call, once" {
 }
 
 test "a client that stops reading, and then leaves, holds nobody up" {
-  with_server(() => {
+  with_server(three_homes, () => {
     _ = write_bytes("stuck", List.filled_by(100, id => search(id) + "\n").join(""), 0s)
     expect outline(send("site", [search(1)])) == whole_call(1)
     close("stuck")
@@ -354,21 +299,20 @@ test "a client that stops reading, and then leaves, holds nobody up" {
 }
 
 test "input that isn't going to be read soon holds nobody up" {
-  with_server(() => {
+  with_server(three_homes, () => {
     sent = each(
       search(1) + "\n\{",
       search(1) + "\n" + " ".repeat(70_000),
       search(1) + "\nQUIT\n" + "{search(2)}\n".repeat(1000),
     )
 
-    expect outline(write_bytes("other", sent, 1s).bytes().utf8_lossy().lines().map(it => "{it}"))
-      .has("1 end complete")
+    expect outline(lines_in(write_bytes("other", sent, 1s).bytes())).has("1 end complete")
     expect outline(send("site", [search(1)])) == whole_call(1)
   })
 }
 
 test "the website's connection outlasts a quiet hour" {
-  with_server(() => {
+  with_server(three_homes, () => {
     expect outline(send("site", [search(1)])) == whole_call(1)
     wait(1h, jumps: 5)
     expect outline(send("site", [search(2)])) == whole_call(2)
@@ -376,7 +320,7 @@ test "the website's connection outlasts a quiet hour" {
 }
 
 test "a bad search is refused, and everybody else's carry on" {
-  with_server(() => {
+  with_server(three_homes, () => {
     field = each(
       `"max_price":-1`,
       `"essentail":["price"]`,
@@ -390,7 +334,7 @@ test "a bad search is refused, and everybody else's carry on" {
 }
 
 test "a line that's too long is refused, and the searches around it carry on" {
-  with_server(() => {
+  with_server(three_homes, () => {
     long = search(2, " ".repeat(70_000))
     replies = outline(send("site", [search(1), long, search(3)]))
     expect replies.filter(line => line.starts_with("1")) == whole_call(1)
@@ -400,7 +344,7 @@ test "a line that's too long is refused, and the searches around it carry on" {
 }
 
 test "a line may take exactly 64 KB, not counting its ending" {
-  with_server(() => {
+  with_server(three_homes, () => {
     (room, ending) = (65_536 - search(1).size, each("", "\r"))
     expect outline(send("site", [search(1, " ".repeat(room)) + ending])) == whole_call(1)
     expect outline(send("site", [search(1, " ".repeat(room + 1)) + ending]))
@@ -410,7 +354,7 @@ test "a line may take exactly 64 KB, not counting its ending" {
 }
 
 test "a connection has a minute to begin, and may stall for a minute within a line" {
-  with_server(() => {
+  with_server(three_homes, () => {
     sent = each("", search(1) + "\n\{", search(1) + "\n" + " ".repeat(each(65_538, 70_000)))
     _ = write_bytes("site", sent, 1s)
     expect not write_bytes("site", "", 55s).is_closed()
@@ -419,7 +363,7 @@ test "a connection has a minute to begin, and may stall for a minute within a li
 }
 
 test "the searches around a foreign line are still answered" {
-  with_server(() => {
+  with_server(three_homes, () => {
     replies = send("site", [search(1), "QUIT", search(2)])
     expect is_invalid_with_no_id(replies[0]) and replies.size == 9
     expect outline_of("1", replies) == whole_call(1) and outline_of("2", replies) == whole_call(2)
@@ -427,16 +371,15 @@ test "the searches around a foreign line are still answered" {
 }
 
 test "a search may arrive in pieces" {
-  with_server(() => {
+  with_server(three_homes, () => {
     line = search(2)
-    first = write_bytes("site", search(1) + "\n" + line[..9], 1s).bytes().utf8_lossy()
-    expect first.lines().size == 4
+    expect send_keeping_open(search(1) + "\n" + line[..9]).size == 4
     expect outline(send("site", [line[9..]])) == whole_call(2)
   })
 }
 
 test "a line without an id closes the connection, and the lines after it aren't run" {
-  with_server(() => {
+  with_server(three_homes, () => {
     reply = write_bytes("stranger", "HELO\n" + `{"type":"search","id":2}` + "\n", 1s)
     expect reply.bytes().starts_with(`{"type":"refused","reason":"invalid"`)
     expect reply.bytes().count(byte => byte == '\n') == 1
@@ -445,7 +388,7 @@ test "a line without an id closes the connection, and the lines after it aren't 
 }
 
 test "a line that's too long doesn't count as having sent an id" {
-  with_server(() => {
+  with_server(three_homes, () => {
     expect outline(send_keeping_open(search(1, " ".repeat(70_000)) + "\n"))
       == ["- refused too_long"]
     expect write_bytes("site", "\n" + "{search(2)}\n".repeat(1000), 1s).is_closed()
@@ -454,45 +397,14 @@ test "a line that's too long doesn't count as having sent an id" {
 }
 
 test "each of more blank lines than a batch holds is refused once" {
-  with_server(() => {
+  with_server(three_homes, () => {
     replies = burst("site", [search(1), "\n".repeat(2_499), search(2)], 2)
     expect replies.count(line => is_invalid_with_no_id(line)) == 2_500 and replies.size == 2_508
   })
 }
 
-const example: [u8] = embed "../example/listings.jsonl"
-
-fn with_example(scenario: fn()) {
-  with_server(() => {
-    reload_config([("listings.jsonl", example.utf8_lossy())])
-    scenario()
-  })
-}
-
-// The outline of the replies that have this id, or of those that have none if it's "-".
-fn outline_of(id: Str, replies: [Text]) -> List<Text> {
-  outline(replies).filter(line => line.starts_with("{id} "))
-}
-
-fn homes_shown(id: Int, replies: [Text]) -> List<Int> {
-  replies
-    .filter(line => line.starts_with("\{\"type\":\"matches\",\"id\":{id},"))
-    .flat_map(line => json.parse(line).at("homes").items().map(home => home.at("property").int()))
-}
-
-fn is_invalid_with_no_id(reply: Str) -> Bool {
-  reply.starts_with(`{"type":"refused","reason":"invalid","detail":"`)
-}
-
-// `send` would quietly open a new connection, if the server had closed this one.
-fn send_keeping_open(bytes: [u8]) -> List<Text> {
-  reply = write_bytes("site", bytes, 1s)
-  expect not reply.is_closed()
-  reply.bytes().utf8_lossy().lines().map(line => "{line}")
-}
-
 test "once a connection has sent an id, a line without one is only refused" {
-  with_example(() => {
+  with_server(example, () => {
     lines = [search(1), search(2, `,"max_price":NaN`), search(3, `,"max_price":300000`)]
     replies =
       lines.chunks(each(1, 3)).list().flat_map(part => send_keeping_open(part.join("\n") + "\n"))
@@ -543,7 +455,7 @@ test "after any line with an id, each bad line gets one refusal and costs nobody
   var input = concat([first, "\n"])
   for id, line in bad_lines { input.extend(concat([line.bytes(), "\n{search(id)}\n"])) }
 
-  with_server(() => {
+  with_server(three_homes, () => {
     parts = input.chunks(input.size.ceil_div(writes)).list()
     replies = parts.flat_map(part => send_keeping_open(part))
     for id in 0..3 { expect outline_of("{id}", replies) == whole_call(id) }
@@ -556,7 +468,7 @@ test "after any line with an id, each bad line gets one refusal and costs nobody
 
 // A web page can have its visitor's browser post to any port, with a path and a body of its choice.
 test "a connection that begins as HTTP is refused and closed, and its body isn't run" {
-  with_example(() => {
+  with_server(example, () => {
     (head, expected) = each(
       ("POST / HTTP/1.1\n", "- refused invalid"),
       (
@@ -566,25 +478,13 @@ test "a connection that begins as HTTP is refused and closed, and its body isn't
     )
 
     reply = write_bytes("stranger", "{head}{search(1)}\n", 1s)
-    expect outline(reply.bytes().utf8_lossy().lines().map(line => "{line}")).join(", ") == expected
+    expect outline(lines_in(reply.bytes())).join(", ") == expected
     expect reply.is_closed()
   })
 }
 
-// Sends the bytes on a new connection, closes its sending side, and returns every reply.
-fn send_and_close(bytes: [u8]) -> List<Text> {
-  socket = net.connect("127.0.0.1", scenarios.port) catch e { panic("{e}") }
-  expect Net.write(socket, bytes) is :sent
-  Net.shutdown(socket)
-  var received = List<u8>()
-  while Net.read(socket, edit received, 1 << 16) is :ok(_) {}
-
-  received.utf8_lossy().lines().map(line => "{line}")
-}
-
 test "a last search with no newline is answered when the client closes its sending side" {
-  with_server(() => {
-    reload_config([("listings.jsonl", file_of([0, 1, 2, 3, 4, 5]))])
+  with_server(file_of([0, 1, 2, 3, 4, 5]), () => {
     replies = send_and_close("{search(1)}\n{search(2)}")
     expect outline(replies)
       == ["1 matches", "2 matches", "1 counts", "1 end complete", "2 counts", "2 end complete"]
@@ -632,7 +532,7 @@ test "every line that's sent before a close gets one refusal or a whole call, ho
     :cr_lf => "\r\n"
   })
 
-  with_server(() => {
+  with_server(three_homes, () => {
     replies = send_and_close(input)
     for id in ["7", "0", "1", "-"] {
       expect outline_of(id, replies) == due.filter(line => line.starts_with("{id} "))
@@ -642,20 +542,18 @@ test "every line that's sent before a close gets one refusal or a whole call, ho
   })
 }
 
-fn homes_on_sale() -> Int { json.parse(send("site", [search(1)])[0]).at("total").int() }
-
 test "a changed file is picked up, and a bad one leaves the listings as they were" {
-  with_server(() => {
-    write_file("listings.jsonl", adverts.lines()[0])
+  with_server(three_homes, () => {
+    write_file("listings.jsonl", three_homes.lines()[0])
     wait(11s)  // A file that is written in place has to be the same at two looks, 5 s apart.
     expect homes_on_sale() == 1
 
     since = checkpoint()
-    reload_config([("listings.jsonl", "{adverts}\nnonsense")])
+    reload_config([("listings.jsonl", "{three_homes}\nnonsense")])
     expect homes_on_sale() == 1
     expect since.was_logged("line 5")
 
-    reload_config([("listings.jsonl", adverts)])
+    reload_config([("listings.jsonl", three_homes)])
     expect homes_on_sale() == 3
   })
 }
@@ -677,7 +575,7 @@ fn publish(contents: Str, feed: Feed = :new_files) {
 }
 
 fn expect_feed_to_be_followed(feed: Feed, period: Duration) {
-  with_server(() => {
+  with_server(three_homes, () => {
     var published = [Clock.now()].list()  // when each file came. File n has 3 + n homes.
     while Clock.now() - published[0] < 25s {
       publish(file_of(List.filled_by(3 + published.size, i => i)), feed)
@@ -698,7 +596,7 @@ test "a feed that keeps step with the server's looks is followed too" {
 }
 
 test "a good file is taken though every other one is bad" {
-  with_server(() => {
+  with_server(three_homes, () => {
     wait(each(1s, 3500ms))
     for _ in 0..3 {
       publish("nonsense")
@@ -712,7 +610,7 @@ test "a good file is taken though every other one is bad" {
 }
 
 test "a file that keeps being written in place isn't taken until it stops, and that's logged" {
-  with_server(() => {
+  with_server(three_homes, () => {
     since = checkpoint()
     for count in 4..14 {
       write_file("listings.jsonl", file_of(List.filled_by(count, i => i)))
@@ -730,7 +628,7 @@ fn times_logged(since: scenarios.Checkpoint, text: Str) -> Int {
 }
 
 test "a file that's bad, empty or missing is tried less and less often, until a good one comes" {
-  with_server(() => {
+  with_server(three_homes, () => {
     since = checkpoint()
     match each("nonsense", "", "missing") {
       "missing" => scenarios.remove_file("listings.jsonl")
@@ -747,7 +645,7 @@ test "a file that's bad, empty or missing is tried less and less often, until a 
 }
 
 test "a file that hasn't changed is read again only for a SIGHUP" {
-  with_server(() => {
+  with_server(three_homes, () => {
     since = checkpoint()
     wait(1m)
     reload_config([])
@@ -757,18 +655,15 @@ test "a file that hasn't changed is read again only for a SIGHUP" {
 }
 
 test "the server doesn't start on a bad file, and says where it's bad" {
-  scenarios.run(main, autostart: false, files: [("bad.jsonl", "{adverts}\n\{}")], () => {
-    outcome = run_command("--listen 127.0.0.1:8090 --listings bad.jsonl")
+  with_server_stopped("{three_homes}\n\{}", () => {
+    outcome = run_command(arguments)
     expect outcome.exit_code == 1
     expect outcome.stderr.contains("line 5")
   })
 }
 
-const arguments = "--listen 127.0.0.1:8090 --listings listings.jsonl"
-
 test "the server doesn't start on a file of no bytes, but a blank line is no homes" {
-  settings = arguments.split(' ').list()
-  scenarios.run(main, autostart: false, settings: settings, files: [("listings.jsonl", "")], () => {
+  with_server_stopped("", () => {
     server = scenarios.start_command(arguments)
     expect server.wait_for_exit(1s) == 1
     expect server.stderr().contains("is empty") and server.stdout().is_empty()
@@ -794,7 +689,7 @@ test "a start takes exactly the files that a reload takes" (lines: [FileLine?; 2
   is_good = not written.is_empty() and not written.has(:cut_short)
   homes = if written.has(:advert) { 1 } else { 0 }
 
-  with_server(() => {
+  with_server(three_homes, () => {
     reload_config([("listings.jsonl", file)])
     expect homes_on_sale() == if is_good { homes } else { 3 }
 
@@ -804,19 +699,8 @@ test "a start takes exactly the files that a reload takes" (lines: [FileLine?; 2
   })
 }
 
-fn file_of(properties: [Int]) -> Text {
-  properties.map(property => json.encode(samples.advert(property, 100))).join("\n")
-}
-
-// Property 7 has 1,001 adverts, with another home's between each two.
-fn crowded_file() -> Text {
-  file_of(List.filled_by(2_001, i => if i % 2 == 0 { 7 } else { 10 + i }))
-}
-
-const crowded_message = "property 7 has more than 1000 adverts"
-
 test "a home may have 1,000 adverts, and a file with more leaves the listings as they were" {
-  with_example(() => {
+  with_server(example, () => {
     since = checkpoint()
     reload_config([("listings.jsonl", crowded_file())])
     expect homes_on_sale() == 5
@@ -828,15 +712,15 @@ test "a home may have 1,000 adverts, and a file with more leaves the listings as
 }
 
 test "the server doesn't start if a home has too many adverts, and says which" {
-  scenarios.run(main, autostart: false, files: [("bad.jsonl", crowded_file())], () => {
-    outcome = run_command("--listen 127.0.0.1:8090 --listings bad.jsonl")
+  with_server_stopped(crowded_file(), () => {
+    outcome = run_command(arguments)
     expect outcome.exit_code == 1
     expect outcome.stderr.contains(crowded_message)
   })
 }
 
 test "a shutdown doesn't wait for an idle client" {
-  with_server(() => {
+  with_server(three_homes, () => {
     expect not send("site", [`{"type":"search","id":1}`]).is_empty()
     since = checkpoint()
     send_sigterm()
@@ -847,47 +731,8 @@ test "a shutdown doesn't wait for an idle client" {
 
 // ## Kinds and features
 
-const varied_adverts: List<Text> = [
-  `{"property":1,"agent":"Oak","price":200000,"bedrooms":2,"x":0,"y":0,`
-    + `"kind":"flat","features":["step_free","balcony"]}`,
-  `{"property":2,"agent":"Oak","price":250000,"bedrooms":3,"x":0,"y":0,`
-    + `"kind":"terraced","features":["garden"]}`,
-  `{"property":2,"agent":"Elm","price":260000,"bedrooms":3,"x":0,"y":0,`
-    + `"kind":"semi_detached","features":["parking"]}`,
-  `{"property":3,"agent":"Elm","price":280000,"bedrooms":3,"x":0,"y":0,`
-    + `"kind":"semi_detached","features":["garden","garden"]}`,
-  `{"property":4,"agent":"Oak","price":290000,"bedrooms":2,"x":0,"y":0,`
-    + `"kind":"bungalow","features":["garden","parking","step_free"]}`,
-  `{"property":5,"agent":"Elm","price":340000,"bedrooms":4,"x":0,"y":0,`
-    + `"kind":"detached","features":["garden","parking","chain_free"]}`,
-  `{"property":6,"agent":"Oak","price":150000,"bedrooms":1,"x":0,"y":0,`
-    + `"kind":"houseboat","features":["mooring","parking"]}`,
-  `{"property":7,"agent":"Elm","price":320000,"bedrooms":3,"x":0,"y":0,"features":null}`,
-]
-
-fn with_varied_homes(scenario: fn()) {
-  with_server(() => {
-    reload_config([("listings.jsonl", varied_adverts.join("\n"))])
-    scenario()
-  })
-}
-
-// The replies to a search with these fields, which has to end `complete`.
-fn ask(fields: Str) -> List<Text> {
-  replies = send("site", [search(1, if fields.is_empty() { "" } else { ",{fields}" })])
-  expect outline(replies).last() == "1 end complete"
-  replies
-}
-
-// Shortens each home on a page to its number, agent, price, kind and features.
-fn homes_in(reply: Str) -> List<Text> {
-  json.parse(reply).at("homes").items().map(home => {
-    ["property", "agent", "price", "kind", "features"].map(name => home.at(name).json()).join(" ")
-  })
-}
-
 test "a home is shown with its advert's kind, and the features of all its adverts" {
-  with_varied_homes(() => {
+  with_server(varied_homes, () => {
     expect homes_in(ask("")[0]) == [
       `6 "Oak" 150000 "other" ["parking"]`,
       `1 "Oak" 200000 "flat" ["balcony","step_free"]`,
@@ -902,37 +747,23 @@ test "a home is shown with its advert's kind, and the features of all its advert
   })
 }
 
-fn total_in(reply: Str) -> Int { json.parse(reply).at("total").int() }
-
 test "a missing, null or empty list is no filter, and order and repeats don't matter" {
-  with_varied_homes(() => {
+  with_server(varied_homes, () => {
     expect ask(each(`"kinds":[],"features":null`, `"kinds":null,"features":[]`)) == ask("")
     expect ask(`"kinds":["other","flat","other"],"features":["step_free","balcony","balcony"]`)
       == ask(`"kinds":["flat","other"],"features":["balcony","step_free"]`)
   })
 }
 
-const two_kinds = `"kinds":["semi_detached","terraced"]`
-const kind_and_features = `"kinds":["semi_detached"],"features":["parking","garden"]`
-const cheap_and_level = `"max_price":250000,"features":["garden","step_free"]`
-const no_click_helps = `"kinds":["terraced"],"features":["balcony","chain_free"]`
-
 test "any one kind will do, and a home that has two of them counts once" {
-  with_varied_homes(() => {
+  with_server(varied_homes, () => {
     replies = ask(two_kinds)
     expect homes_shown(1, replies) == [2, 3] and total_in(replies[0]) == 2
   })
 }
 
-// How many homes each choice of this menu has.
-fn counts_in(reply: Str, limit: Str) -> List<Int> {
-  menus = json.parse(reply).at("menus").items().map(menu => menu.json())
-  menu = menus.first_where(it => it.starts_with("\{\"limit\":\"{limit}\"")) else return []
-  json.parse(menu).at("choices").items().map(choice => choice.at("homes").int())
-}
-
 test "every feature is needed, and the other menus obey both filters" {
-  with_varied_homes(() => {
+  with_server(varied_homes, () => {
     replies = ask(kind_and_features)
     expect homes_in(replies[0]) == [`2 "Elm" 260000 "semi_detached" ["garden","parking"]`]
     expect counts_in(replies[1], "max_price")[4..6] == [0, 1]  // at 250,000 and 300,000
@@ -940,7 +771,7 @@ test "every feature is needed, and the other menus obey both filters" {
 }
 
 test "a search with a name that isn't ours is refused" {
-  with_varied_homes(() => {
+  with_server(varied_homes, () => {
     field = each(
       `"kinds":["houseboat"]`,
       `"kinds":"flat"`,
@@ -958,7 +789,7 @@ test "a search with a name that isn't ours is refused" {
 }
 
 test "a feature goes when the only advert that lists it does, and not for a bad file" {
-  with_varied_homes(() => {
+  with_server(varied_homes, () => {
     parking = `"features":["parking"]`
     before = ask(parking)
     expect homes_shown(1, before) == [6, 2, 4, 5]
@@ -969,14 +800,14 @@ test "a feature goes when the only advert that lists it does, and not for a bad 
 
     since = checkpoint()
     field = each(`"kind":3`, `"features":"garden"`)
-    reload_config([("listings.jsonl", varied_adverts.join("\n").replace(`"features":null`, field))])
+    reload_config([("listings.jsonl", varied_homes.replace(`"features":null`, field))])
     expect since.was_logged("line 8")
     expect homes_shown(1, ask(parking)) == [6, 4, 5]
   })
 }
 
 test "a tick box counts the homes that a click on it finds" {
-  with_varied_homes(() => {
+  with_server(varied_homes, () => {
     (fields, limit, expected) = each(
       ("", "kinds", "[1, 1, 2, 1, 1, 2, 7]"),
       ("", "features", "[4, 4, 1, 2, 1, 7]"),
@@ -990,7 +821,7 @@ test "a tick box counts the homes that a click on it finds" {
 }
 
 test "a click ticks a clear box and clears a ticked one" {
-  with_varied_homes(() => {
+  with_server(varied_homes, () => {
     expect ask(two_kinds)[1].contains(
       `{"limit":"kinds","choices":[`
         + `{"name":"flat","value":["flat","terraced","semi_detached"],"homes":3},`
@@ -1006,7 +837,7 @@ test "a click ticks a clear box and clears a ticked one" {
 }
 
 test "with kinds and features too, each count is what's found when its choice is sent back" {
-  with_varied_homes(() => {
+  with_server(varied_homes, () => {
     expect_counts_to_be_found([
       ("max_price", each("255000", "null")),
       ("kinds", `["semi_detached","other"]`),
@@ -1015,12 +846,8 @@ test "with kinds and features too, each count is what's found when its choice is
   })
 }
 
-fn suggestions_for(fields: Str) -> List<Text> {
-  json.parse(ask(fields)[2]).at("suggestions").items().map(it => it.json())
-}
-
 test "every kind that would find more homes is suggested" {
-  with_varied_homes(() => {
+  with_server(varied_homes, () => {
     added = suggestions_for(two_kinds).map(line => {
       suggestion = json.parse(line)
       "{suggestion.at("name").text()} {suggestion.at("homes").int()}"
@@ -1037,7 +864,7 @@ test "kinds are suggested before features, unless they're essential" {
     `{"limit":"features","name":"parking","value":["garden"],"homes":2}`,
   ]
 
-  with_varied_homes(() => {
+  with_server(varied_homes, () => {
     expect suggestions_for(kind_and_features) == all
     expect suggestions_for(kind_and_features + `,"essential":["kinds"]`) == all[2..]
   })
@@ -1050,7 +877,7 @@ test "an essential feature takes away its own suggestion, and changes no count" 
     `{"limit":"features","name":"step_free","value":["garden"],"homes":1}`,
   ]
 
-  with_varied_homes(() => {
+  with_server(varied_homes, () => {
     (essential, kept) = each(("[]", 3), (`["step_free"]`, 2), (`["kinds","balcony"]`, 3))
     fields = "{cheap_and_level},\"essential\":{essential}"
     expect total_in(ask(fields)[0]) == 0
@@ -1060,15 +887,15 @@ test "an essential feature takes away its own suggestion, and changes no count" 
 }
 
 test "two clicks are never suggested, but dropping the only feature is" {
-  with_varied_homes(() => {
+  with_server(varied_homes, () => {
     expect total_in(ask(no_click_helps)[0]) == 0 and suggestions_for(no_click_helps).is_empty()
     expect suggestions_for(`"features":["parking"]`)
       == [`{"limit":"features","name":"parking","value":null,"homes":7}`]
   })
 }
 
-// The example listings as they were before they had kinds and features.
-const plain_adverts: List<Text> = [
+// The example listings, from a feed that gives no kinds or features.
+const adverts_without_kinds: List<Text> = [
   `{"property":101,"agent":"Oak & Co","address":"4 Mill Lane",`
     + `"price":300000,"bedrooms":3,"x":500,"y":500}`,
   `{"property":101,"agent":"Elm Homes","address":"4 Mill Lane",`
@@ -1085,9 +912,8 @@ const plain_adverts: List<Text> = [
 
 const family_search = `"max_price":300000,"min_bedrooms":3,` + square + `,"essential":["bedrooms"]`
 
-test "listings with no kinds or features get the answers that they always did" {
-  with_server(() => {
-    reload_config([("listings.jsonl", plain_adverts.join("\n"))])
+test "a search gets all three stages from listings that have no kinds or features" {
+  with_server(adverts_without_kinds.join("\n"), () => {
     [matches, counts, suggestions, _] = ask(family_search) else panic("it has three stages")
     expect matches
       == `{"type":"matches","id":1,"total":1,"homes":[{"property":101,"agent":"Elm Homes",`
@@ -1114,7 +940,7 @@ test "listings with no kinds or features get the answers that they always did" {
 }
 
 test "the example listings answer README.md's search as it shows" {
-  with_example(() => {
+  with_server(example, () => {
     fields = `"max_price":320000,"min_bedrooms":3,`
       + square
       + `,"kinds":["terraced"],"features":["garden","parking"],"essential":["bedrooms","garden"]`
@@ -1126,7 +952,7 @@ test "the example listings answer README.md's search as it shows" {
 
 // ## Previews
 
-const near_misses: List<Text> = [
+const near_miss_adverts: List<Text> = [
   `{"property":1,"agent":"Oak","price":290000,"bedrooms":3,"x":0,"y":0,`
     + `"kind":"terraced","features":["garden"]}`,
   `{"property":1,"agent":"Elm","price":230000,"bedrooms":2,"x":0,"y":0,"kind":"terraced"}`,
@@ -1144,12 +970,7 @@ const near_misses: List<Text> = [
     + `"kind":"bungalow","features":["garden"]}`,
 ]
 
-fn with_near_misses(scenario: fn()) {
-  with_server(() => {
-    reload_config([("listings.jsonl", near_misses.join("\n"))])
-    scenario()
-  })
-}
+const near_misses: Text = near_miss_adverts.join("\n")
 
 const with_garden = `"max_price":300000,"min_bedrooms":3,"features":["garden"]`
 
@@ -1169,7 +990,7 @@ fn homes_added_by(index: Size, fields: Str) -> List<Text> {
 }
 
 test "each suggestion shows the homes that it would add, and none that's found now" {
-  with_near_misses(() => {
+  with_server(near_misses, () => {
     fields = with_garden + `,"preview":3`
     expect homes_in(ask(fields)[0]) == [`1 "Oak" 290000 "terraced" ["garden"]`]
     expect previews_for(fields)
@@ -1183,7 +1004,7 @@ test "each suggestion shows the homes that it would add, and none that's found n
 }
 
 test "the size of the previews changes nothing but `adds`" {
-  with_near_misses(() => {
+  with_server(near_misses, () => {
     expect previews_for(with_garden + `,"preview":1`)
       == [`"max_price" 305000 3 [2]`, `"min_bedrooms" 2 3 [6]`, `"features" null 2 [4]`]
     expect suggestions_for(with_garden) == [
@@ -1197,7 +1018,7 @@ test "the size of the previews changes nothing but `adds`" {
 }
 
 test "paging has no effect on previews, and an essential filter has none to show" {
-  with_near_misses(() => {
+  with_server(near_misses, () => {
     fields = with_garden + `,"preview":3`
     paged = fields + `,"page_size":0,"after":{"price":305000,"property":2}`
     expect homes_in(ask(paged)[0]).is_empty() and suggestions_for(paged) == suggestions_for(fields)
@@ -1206,7 +1027,7 @@ test "paging has no effect on previews, and an essential filter has none to show
 }
 
 test "each kind that's suggested has its own preview" {
-  with_near_misses(() => {
+  with_server(near_misses, () => {
     fields = `"kinds":["bungalow"],"preview":2`
     expect homes_shown(1, ask(fields)) == [6]
     expect previews_for(fields) == [
@@ -1219,7 +1040,7 @@ test "each kind that's suggested has its own preview" {
 }
 
 test "a wider margin shows the cheapest of the homes that it reaches" {
-  with_near_misses(() => {
+  with_server(near_misses, () => {
     fields = `"area":[[300,0],[500,0],[400,100]],"preview":3`
     expect homes_shown(1, ask(fields)) == [6]
     expect previews_for(fields) == [`"within" 300 6 [1, 5, 4]`]
@@ -1232,7 +1053,7 @@ test "a wider margin shows the cheapest of the homes that it reaches" {
 }
 
 test "a home may be shown with several suggestions, by a different advert in each" {
-  with_varied_homes(() => {
+  with_server(varied_homes, () => {
     fields = `"kinds":["flat"],"features":["garden","parking"],"preview":5`
     expect homes_added_by(0, fields) == [`2 "Oak" 250000 "terraced" ["garden","parking"]`]
     expect homes_added_by(1, fields) == [`2 "Elm" 260000 "semi_detached" ["garden","parking"]`]
@@ -1240,7 +1061,7 @@ test "a home may be shown with several suggestions, by a different advert in eac
 }
 
 test "asking for previews brings no suggestions of its own" {
-  with_near_misses(() => {
+  with_server(near_misses, () => {
     replies = ask(`"preview":5`)
     expect total_in(replies[0]) == 6
     expect outline(replies) == ["1 matches", "1 counts", "1 end complete"]
@@ -1249,14 +1070,14 @@ test "asking for previews brings no suggestions of its own" {
 }
 
 test "a preview that isn't a whole number from 0 to 5 is refused" {
-  with_near_misses(() => {
+  with_server(near_misses, () => {
     value = each("6", "-1", "true", "null", "1.5", `"1"`)
     expect outline(send("site", [search(1, ",\"preview\":{value}")])) == ["1 refused invalid"]
   })
 }
 
 test "the example listings give README.md's preview" {
-  with_example(() => {
+  with_server(example, () => {
     expect suggestions_for(`"max_price":300000,"min_bedrooms":3,"features":["parking"],"preview":2`)
       == [
         `{"limit":"max_price","value":312500,"homes":2,"adds":[{"property":103,"agent":"Elm Homes",`

@@ -1,4 +1,3 @@
-import json
 import ./listings { Listings }
 import ./samples { advert, SampleAdvert, SampleFilters }
 
@@ -15,7 +14,7 @@ test "a home is shown by the cheapest of its adverts that match" {
 }
 
 test "of a home's equally cheap adverts, the first in the file is shown" {
-  file = List.filled_by(100, i => json.encode(advert(i % 2, 200 - i % 3, bedrooms: i))).join("\n")
+  file = samples.file_with(List.filled_by(100, i => advert(i % 2, 200 - i % 3, bedrooms: i)))
   expect search(listings.parse(file).homes, Filters {}, Paging { size: 20 }).page
     == [advert(0, 198, bedrooms: 2), advert(1, 198, bedrooms: 5)]
 }

@@ -1,4 +1,5 @@
 // Small listings and searches for generated tests. Their few values make ties and disputes common.
+import json
 import ./area { Area, Coordinate, Outline }
 import ./filters { Filters }
 import ./listings { Advert, Amount, Listings }
@@ -30,6 +31,8 @@ pub data SampleFilters {
 pub fn advert(property: Int, price: Int, bedrooms: Int = 2, x: Int = 0, y: Int = 0) -> Advert {
   Advert { property, agent: "oak", price, bedrooms, x, y }
 }
+
+pub fn file_with(adverts: [Advert]) -> Text { adverts.map(it => json.encode(it)).join("\n") }
 
 // The homes stand on a grid of 500 m, and the sample area covers one corner of it.
 pub fn adverts_of(samples: [SampleAdvert]) -> List<Advert> {

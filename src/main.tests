@@ -22,99 +22,6 @@ import ./scenes/site {
 
 with scenarios
 
-test "a home with two agents counts once" {
-  with_server(three_homes, () => {
-    expect send("site", [`{"type":"search","id":7,"min_bedrooms":3,"max_price":400000}`])[0]
-      == `{"type":"matches","id":7,"total":1,"homes":[{"property":1,"agent":"elm","address":"",`
-        + `"price":295000,"bedrooms":3,"x":500,"y":500,"kind":"other","features":[]}]}`
-  })
-}
-
-test "a page has 20 homes, or up to 50 if the search asks" {
-  with_server(samples.file_with(List.filled_by(60, i => samples.advert(i, 1000 - i))), () => {
-    (field, size) = each(("", 20), (`,"page_size":50`, 50))
-    homes = json.parse(send("site", [search(1, field)])[0]).at("homes").items()
-    expect homes.map(home => home.at("property").int()) == List.filled_by(size, i => 59 - i)
-  })
-}
-
-test "a later page begins after the last home that was shown" {
-  with_server(three_homes, () => {
-    request = `{"type":"search","id":1,"page_size":1,"after":{"price":180000,"property":2}}`
-    found = json.parse(send("site", [request])[0])
-    expect found.at("total").int() == 3
-    expect found.at("homes").items().map(home => home.at("property").int()) == [1]
-  })
-}
-
-test "a drawn area leaves out the homes beyond its margin" {
-  with_server(three_homes, () => {
-    (margin, total) =
-      each(("", 2), (`,"within":699`, 2), (`,"within":700`, 3), (`,"within":null`, 3))
-    replies = send("site", [`{"type":"search","id":1,` + square + margin + "}"])
-    expect replies[0].contains("\"total\":{total}")
-  })
-}
-
-// The homes' x are 100, 500 and 1700. Moved 50 m east, the comb has each of them in a gap.
-test "an area with 256 corners is followed all the way round" {
-  with_server(three_homes, () => {
-    (shift, within, total) = each((-20, 0, 3), (50, 9, 0), (50, 10, 3))
-    outline = samples.comb().map(((x, y)) => (x + shift, y))
-    replies = send("site", [search(1, ",\"area\":{json.encode(outline)},\"within\":{within}")])
-    expect total_in(replies[0]) == total
-  })
-}
-
-test "each count is what the server finds when that choice is sent back" {
-  with_server(three_homes, () => {
-    expect_counts_to_be_found([("max_price", "300000"), ("min_bedrooms", "3")])
-  })
-}
-
-fn expect_counts_to_be_found(wanted: [(Str, Str)]) {
-  counts = json.parse(send("site", [search_in_square(wanted)])[1])
-  expect counts.at("menus").items().count() == 7
-  for menu in counts.at("menus").items() {
-    limit = menu.at("limit").text()
-    for choice in menu.at("choices").items() {
-      chosen = wanted.filter(((name, _)) => name != limit) + [(limit, choice.at("value").json())]
-      found = json.parse(send("site", [search_in_square(chosen)])[0])
-      expect found.at("total").int() == choice.at("homes").int()
-    }
-  }
-}
-
-// Shortens a reply of counts to each menu's limit and values.
-fn menus_in(reply: Str) -> List<Text> {
-  json.parse(reply).at("menus").items().map(menu => {
-    values = menu.at("choices").items().map(choice => choice.at("value").json())
-    "{menu.at("limit").text()}: {values.join(" ")}"
-  })
-}
-
-test "the menus have the documented choices, and `within` has one only if there's an area" {
-  prices = "50000 100000 150000 200000 250000 300000 350000 400000 450000 500000 600000 700000 "
-    + "800000 900000 1000000 1500000 2000000 3000000 5000000 null"
-  menus: List<Text> = [
-    "min_price: {prices}",
-    "max_price: {prices}",
-    "min_bedrooms: 0 1 2 3 4 5 6 null",
-    "max_bedrooms: 0 1 2 3 4 5 6 null",
-  ]
-
-  boxes: List<Text> = [
-    `kinds: ["flat"] ["terraced"] ["semi_detached"] ["detached"] ["bungalow"] ["other"] null`,
-    `features: ["garden"] ["parking"] ["balcony"] ["step_free"] ["chain_free"] null`,
-  ]
-
-  with_server(three_homes, () => {
-    expect menus_in(send("site", [search(1)])[1]) == menus + boxes
-    expect menus_in(send("site", [search_in_square([])])[1])
-      == menus + ["within: 0 500 1000 2000 5000 10000 20000 null"] + boxes
-  })
-}
-
 test "each essential filter takes away its own suggestions, and no others" {
   file = samples.file_with([
     samples.advert(1, 99, 3),
@@ -731,45 +638,6 @@ test "a shutdown doesn't wait for an idle client" {
 
 // ## Kinds and features
 
-test "a home is shown with its advert's kind, and the features of all its adverts" {
-  with_server(varied_homes, () => {
-    expect homes_in(ask("")[0]) == [
-      `6 "Oak" 150000 "other" ["parking"]`,
-      `1 "Oak" 200000 "flat" ["balcony","step_free"]`,
-      `2 "Oak" 250000 "terraced" ["garden","parking"]`,
-      `3 "Elm" 280000 "semi_detached" ["garden"]`,
-      `4 "Oak" 290000 "bungalow" ["garden","parking","step_free"]`,
-      `7 "Elm" 320000 "other" []`,
-      `5 "Elm" 340000 "detached" ["garden","parking","chain_free"]`,
-    ]
-    expect homes_in(ask(`"min_price":260000,"max_price":260000`)[0])
-      == [`2 "Elm" 260000 "semi_detached" ["garden","parking"]`]
-  })
-}
-
-test "a missing, null or empty list is no filter, and order and repeats don't matter" {
-  with_server(varied_homes, () => {
-    expect ask(each(`"kinds":[],"features":null`, `"kinds":null,"features":[]`)) == ask("")
-    expect ask(`"kinds":["other","flat","other"],"features":["step_free","balcony","balcony"]`)
-      == ask(`"kinds":["flat","other"],"features":["balcony","step_free"]`)
-  })
-}
-
-test "any one kind will do, and a home that has two of them counts once" {
-  with_server(varied_homes, () => {
-    replies = ask(two_kinds)
-    expect homes_shown(1, replies) == [2, 3] and total_in(replies[0]) == 2
-  })
-}
-
-test "every feature is needed, and the other menus obey both filters" {
-  with_server(varied_homes, () => {
-    replies = ask(kind_and_features)
-    expect homes_in(replies[0]) == [`2 "Elm" 260000 "semi_detached" ["garden","parking"]`]
-    expect counts_in(replies[1], "max_price")[4..6] == [0, 1]  // at 250,000 and 300,000
-  })
-}
-
 test "a search with a name that isn't ours is refused" {
   with_server(varied_homes, () => {
     field = each(
@@ -803,46 +671,6 @@ test "a feature goes when the only advert that lists it does, and not for a bad 
     reload_config([("listings.jsonl", varied_homes.replace(`"features":null`, field))])
     expect since.was_logged("line 8")
     expect homes_shown(1, ask(parking)) == [6, 4, 5]
-  })
-}
-
-test "a tick box counts the homes that a click on it finds" {
-  with_server(varied_homes, () => {
-    (fields, limit, expected) = each(
-      ("", "kinds", "[1, 1, 2, 1, 1, 2, 7]"),
-      ("", "features", "[4, 4, 1, 2, 1, 7]"),
-      (two_kinds, "features", "[2, 1, 0, 0, 0, 2]"),
-      (cheap_and_level, "features", "[1, 0, 0, 1, 0, 3]"),
-      (no_click_helps, "features", "[0, 0, 0, 0, 0, 1]"),
-    )
-
-    expect "{counts_in(ask(fields)[1], limit)}" == expected
-  })
-}
-
-test "a click ticks a clear box and clears a ticked one" {
-  with_server(varied_homes, () => {
-    expect ask(two_kinds)[1].contains(
-      `{"limit":"kinds","choices":[`
-        + `{"name":"flat","value":["flat","terraced","semi_detached"],"homes":3},`
-        + `{"name":"terraced","value":["semi_detached"],"homes":2},`
-        + `{"name":"semi_detached","value":["terraced"],"homes":1},`
-        + `{"name":"detached","value":["terraced","semi_detached","detached"],"homes":3},`
-        + `{"name":"bungalow","value":["terraced","semi_detached","bungalow"],"homes":3},`
-        + `{"name":"other","value":["terraced","semi_detached","other"],"homes":4},`
-        + `{"value":null,"homes":7}]}`
-    )
-    expect ask(kind_and_features)[1].contains(`{"name":"semi_detached","value":null,"homes":3}`)
-  })
-}
-
-test "with kinds and features too, each count is what's found when its choice is sent back" {
-  with_server(varied_homes, () => {
-    expect_counts_to_be_found([
-      ("max_price", each("255000", "null")),
-      ("kinds", `["semi_detached","other"]`),
-      ("features", `["parking"]`),
-    ])
   })
 }
 

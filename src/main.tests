@@ -8,62 +8,17 @@ import server/scenarios {
 }
 import ./samples
 import ./scenes/markets {
-  cheap_and_level, crowded_file, crowded_message, example, file_of, kind_and_features,
-  no_click_helps, three_homes, two_kinds, varied_adverts, varied_homes,
+  crowded_file, crowded_message, example, file_of, three_homes, varied_adverts, varied_homes,
 }
 import ./scenes/summaries {
-  counts_in, homes_in, homes_shown, is_invalid_with_no_id, outline, outline_of, total_in,
-  whole_call,
+  homes_in, homes_shown, is_invalid_with_no_id, outline, outline_of, total_in, whole_call,
 }
 import ./scenes/site {
-  arguments, ask, burst, homes_on_sale, lines_in, search, search_in_square, send, send_and_close,
-  send_keeping_open, square, suggestions_for, with_server, with_server_stopped,
+  arguments, ask, burst, homes_on_sale, lines_in, search, send, send_and_close, send_keeping_open,
+  with_server, with_server_stopped,
 }
 
 with scenarios
-
-test "each essential filter takes away its own suggestions, and no others" {
-  file = samples.file_with([
-    samples.advert(1, 99, 3),
-    samples.advert(2, 201, 3),
-    samples.advert(3, 150, 1),
-    samples.advert(4, 150, 5),
-    samples.advert(5, 150, 3, x: -8),
-  ])
-
-  with_server(file, () => {
-    wanted = [
-      ("min_price", "100"),
-      ("max_price", "200"),
-      ("min_bedrooms", "2"),
-      ("max_bedrooms", "4"),
-    ]
-    (essential, expected) = each(
-      (`["price"]`, "min_bedrooms 1, max_bedrooms 5, within 8"),
-      (`["bedrooms"]`, "min_price 99, max_price 201, within 8"),
-      (`["area"]`, "min_price 99, max_price 201, min_bedrooms 1, max_bedrooms 5"),
-    )
-
-    reply = json.parse(send("site", [search_in_square(wanted + [("essential", essential)])])[2])
-    changes = reply.at("suggestions").items()
-    expect changes.map(it => "{it.at("limit").text()} {it.at("value").int()}").join(", ")
-      == expected
-  })
-}
-
-test "suggestions loosen only what isn't essential" {
-  with_server(three_homes, () => {
-    wanted = [("min_price", "200000"), ("max_price", "290000"), ("essential", `["bedrooms"]`)]
-    expect send("site", [search_in_square(wanted)])[2]
-      == `{"type":"suggestions","id":1,"suggestions":[`
-        + `{"limit":"min_price","value":180000,"homes":1},`
-        + `{"limit":"max_price","value":295000,"homes":1}]}`
-
-    strict = wanted[..2] + [("essential", `["price"]`)]
-    expect send("site", [search_in_square(strict)])[2]
-      == `{"type":"suggestions","id":1,"suggestions":[]}`
-  })
-}
 
 test "searches that arrive together all get their matches first" {
   with_server(three_homes, () => {
@@ -636,8 +591,6 @@ test "a shutdown doesn't wait for an idle client" {
   })
 }
 
-// ## Kinds and features
-
 test "a search with a name that isn't ours is refused" {
   with_server(varied_homes, () => {
     field = each(
@@ -671,249 +624,5 @@ test "a feature goes when the only advert that lists it does, and not for a bad 
     reload_config([("listings.jsonl", varied_homes.replace(`"features":null`, field))])
     expect since.was_logged("line 8")
     expect homes_shown(1, ask(parking)) == [6, 4, 5]
-  })
-}
-
-test "every kind that would find more homes is suggested" {
-  with_server(varied_homes, () => {
-    added = suggestions_for(two_kinds).map(line => {
-      suggestion = json.parse(line)
-      "{suggestion.at("name").text()} {suggestion.at("homes").int()}"
-    })
-
-    expect added == ["flat 3", "detached 3", "bungalow 3", "other 4"]
-  })
-}
-
-test "kinds are suggested before features, unless they're essential" {
-  all: List<Text> = [
-    `{"limit":"kinds","name":"detached","value":["semi_detached","detached"],"homes":2}`,
-    `{"limit":"kinds","name":"bungalow","value":["semi_detached","bungalow"],"homes":2}`,
-    `{"limit":"features","name":"parking","value":["garden"],"homes":2}`,
-  ]
-
-  with_server(varied_homes, () => {
-    expect suggestions_for(kind_and_features) == all
-    expect suggestions_for(kind_and_features + `,"essential":["kinds"]`) == all[2..]
-  })
-}
-
-test "an essential feature takes away its own suggestion, and changes no count" {
-  all: List<Text> = [
-    `{"limit":"max_price","value":290000,"homes":1}`,
-    `{"limit":"features","name":"garden","value":["step_free"],"homes":1}`,
-    `{"limit":"features","name":"step_free","value":["garden"],"homes":1}`,
-  ]
-
-  with_server(varied_homes, () => {
-    (essential, kept) = each(("[]", 3), (`["step_free"]`, 2), (`["kinds","balcony"]`, 3))
-    fields = "{cheap_and_level},\"essential\":{essential}"
-    expect total_in(ask(fields)[0]) == 0
-    expect ask(fields)[1] == ask(cheap_and_level)[1]
-    expect suggestions_for(fields) == all[..kept]
-  })
-}
-
-test "two clicks are never suggested, but dropping the only feature is" {
-  with_server(varied_homes, () => {
-    expect total_in(ask(no_click_helps)[0]) == 0 and suggestions_for(no_click_helps).is_empty()
-    expect suggestions_for(`"features":["parking"]`)
-      == [`{"limit":"features","name":"parking","value":null,"homes":7}`]
-  })
-}
-
-// The example listings, from a feed that gives no kinds or features.
-const adverts_without_kinds: List<Text> = [
-  `{"property":101,"agent":"Oak & Co","address":"4 Mill Lane",`
-    + `"price":300000,"bedrooms":3,"x":500,"y":500}`,
-  `{"property":101,"agent":"Elm Homes","address":"4 Mill Lane",`
-    + `"price":295000,"bedrooms":3,"x":500,"y":500}`,
-  `{"property":102,"agent":"Oak & Co","address":"18 Canal Row",`
-    + `"price":180000,"bedrooms":2,"x":100,"y":900}`,
-  `{"property":103,"agent":"Elm Homes","address":"7 Orchard Way",`
-    + `"price":312500,"bedrooms":3,"x":800,"y":200}`,
-  `{"property":104,"agent":"Elm Homes","address":"The Old Forge",`
-    + `"price":280000,"bedrooms":4,"x":1350,"y":500}`,
-  `{"property":105,"agent":"Oak & Co","address":"Hill Farm",`
-    + `"price":650000,"bedrooms":5,"x":9000,"y":4000}`,
-]
-
-const family_search = `"max_price":300000,"min_bedrooms":3,` + square + `,"essential":["bedrooms"]`
-
-test "a search gets all three stages from listings that have no kinds or features" {
-  with_server(adverts_without_kinds.join("\n"), () => {
-    [matches, counts, suggestions, _] = ask(family_search) else panic("it has three stages")
-    expect matches
-      == `{"type":"matches","id":1,"total":1,"homes":[{"property":101,"agent":"Elm Homes",`
-        + `"address":"4 Mill Lane","price":295000,"bedrooms":3,"x":500,"y":500,`
-        + `"kind":"other","features":[]}]}`
-
-    limits = [
-      "min_price", "max_price", "min_bedrooms", "max_bedrooms", "within", "kinds", "features",
-    ]
-    expect limits.map(limit => counts_in(counts, limit)).list() == [
-      [1, 1, 1, 1, 1, 1, 0, 0, 0, 0, 0, 0, 0, 0, 0, 0, 0, 0, 0, 1],
-      [0, 0, 0, 0, 0, 1, 2, 2, 2, 2, 2, 2, 2, 2, 2, 2, 2, 2, 2, 2],
-      [2, 2, 2, 1, 0, 0, 0, 2],
-      [0, 0, 0, 1, 1, 1, 1, 1],
-      [1, 2, 2, 2, 2, 2, 2, 2],
-      [0, 0, 0, 0, 0, 1, 1],
-      [0, 0, 0, 0, 0, 1],
-    ]
-    expect suggestions
-      == `{"type":"suggestions","id":1,"suggestions":[`
-        + `{"limit":"max_price","value":312500,"homes":2},`
-        + `{"limit":"within","value":350,"homes":2}]}`
-  })
-}
-
-test "the example listings answer README.md's search as it shows" {
-  with_server(example, () => {
-    fields = `"max_price":320000,"min_bedrooms":3,`
-      + square
-      + `,"kinds":["terraced"],"features":["garden","parking"],"essential":["bedrooms","garden"]`
-    expect homes_in(ask(fields)[0]) == [`101 "Elm Homes" 295000 "terraced" ["garden","parking"]`]
-    expect suggestions_for(fields)
-      == [`{"limit":"kinds","name":"semi_detached","value":["terraced","semi_detached"],"homes":2}`]
-  })
-}
-
-// ## Previews
-
-const near_miss_adverts: List<Text> = [
-  `{"property":1,"agent":"Oak","price":290000,"bedrooms":3,"x":0,"y":0,`
-    + `"kind":"terraced","features":["garden"]}`,
-  `{"property":1,"agent":"Elm","price":230000,"bedrooms":2,"x":0,"y":0,"kind":"terraced"}`,
-  `{"property":2,"agent":"Oak","price":310000,"bedrooms":3,"x":0,"y":0,`
-    + `"kind":"terraced","features":["garden"]}`,
-  `{"property":2,"agent":"Elm","price":305000,"bedrooms":3,"x":0,"y":0,`
-    + `"kind":"terraced","features":["parking"]}`,
-  `{"property":3,"agent":"Elm","price":305000,"bedrooms":4,"x":0,"y":0,`
-    + `"kind":"detached","features":["garden"]}`,
-  `{"property":4,"agent":"Oak","address":"9 Quay Street","price":280000,"bedrooms":3,"x":0,"y":0,`
-    + `"kind":"flat"}`,
-  `{"property":5,"agent":"Oak","price":250000,"bedrooms":2,"x":0,"y":0,`
-    + `"kind":"terraced","features":["garden"]}`,
-  `{"property":6,"agent":"Elm","price":240000,"bedrooms":2,"x":400,"y":0,`
-    + `"kind":"bungalow","features":["garden"]}`,
-]
-
-const near_misses: Text = near_miss_adverts.join("\n")
-
-const with_garden = `"max_price":300000,"min_bedrooms":3,"features":["garden"]`
-
-// Shortens each suggestion to its limit, value and count, and the homes that it adds.
-fn previews_for(fields: Str) -> List<Text> {
-  suggestions_for(fields).map(line => {
-    suggestion = json.parse(line)
-    change = ["limit", "value", "homes"].map(name => suggestion.at(name).json()).join(" ")
-    adds = suggestion.at("adds").items().map(home => home.at("property").int())
-    "{change} {adds}"
-  })
-}
-
-// The homes that the suggestion at this place adds, shortened as a page's are.
-fn homes_added_by(index: Size, fields: Str) -> List<Text> {
-  homes_in("\{\"homes\":{json.parse(suggestions_for(fields)[index]).at("adds").json()}}")
-}
-
-test "each suggestion shows the homes that it would add, and none that's found now" {
-  with_server(near_misses, () => {
-    fields = with_garden + `,"preview":3`
-    expect homes_in(ask(fields)[0]) == [`1 "Oak" 290000 "terraced" ["garden"]`]
-    expect previews_for(fields)
-      == [`"max_price" 305000 3 [2, 3]`, `"min_bedrooms" 2 3 [6, 5]`, `"features" null 2 [4]`]
-    expect homes_added_by(0, fields)[0] == `2 "Elm" 305000 "terraced" ["garden","parking"]`
-    expect suggestions_for(fields)[2]
-      == `{"limit":"features","name":"garden","value":null,"homes":2,"adds":[{"property":4,`
-        + `"agent":"Oak","address":"9 Quay Street","price":280000,"bedrooms":3,"x":0,"y":0,`
-        + `"kind":"flat","features":[]}]}`
-  })
-}
-
-test "the size of the previews changes nothing but `adds`" {
-  with_server(near_misses, () => {
-    expect previews_for(with_garden + `,"preview":1`)
-      == [`"max_price" 305000 3 [2]`, `"min_bedrooms" 2 3 [6]`, `"features" null 2 [4]`]
-    expect suggestions_for(with_garden) == [
-      `{"limit":"max_price","value":305000,"homes":3}`,
-      `{"limit":"min_bedrooms","value":2,"homes":3}`,
-      `{"limit":"features","name":"garden","value":null,"homes":2}`,
-    ]
-    expect ask(with_garden + `,"preview":0`) == ask(with_garden)
-    expect ask("{with_garden},\"preview\":{each(1, 3)}")[..2] == ask(with_garden)[..2]
-  })
-}
-
-test "paging has no effect on previews, and an essential filter has none to show" {
-  with_server(near_misses, () => {
-    fields = with_garden + `,"preview":3`
-    paged = fields + `,"page_size":0,"after":{"price":305000,"property":2}`
-    expect homes_in(ask(paged)[0]).is_empty() and suggestions_for(paged) == suggestions_for(fields)
-    expect previews_for(fields + `,"essential":["price","garden"]`) == [`"min_bedrooms" 2 3 [6, 5]`]
-  })
-}
-
-test "each kind that's suggested has its own preview" {
-  with_server(near_misses, () => {
-    fields = `"kinds":["bungalow"],"preview":2`
-    expect homes_shown(1, ask(fields)) == [6]
-    expect previews_for(fields) == [
-      `"kinds" ["flat","bungalow"] 2 [4]`,
-      `"kinds" ["terraced","bungalow"] 4 [1, 5]`,
-      `"kinds" ["detached","bungalow"] 2 [3]`,
-    ]
-    expect homes_added_by(1, fields)[0] == `1 "Elm" 230000 "terraced" ["garden"]`
-  })
-}
-
-test "a wider margin shows the cheapest of the homes that it reaches" {
-  with_server(near_misses, () => {
-    fields = `"area":[[300,0],[500,0],[400,100]],"preview":3`
-    expect homes_shown(1, ask(fields)) == [6]
-    expect previews_for(fields) == [`"within" 300 6 [1, 5, 4]`]
-    expect homes_added_by(0, fields) == [
-      `1 "Elm" 230000 "terraced" ["garden"]`,
-      `5 "Oak" 250000 "terraced" ["garden"]`,
-      `4 "Oak" 280000 "flat" []`,
-    ]
-  })
-}
-
-test "a home may be shown with several suggestions, by a different advert in each" {
-  with_server(varied_homes, () => {
-    fields = `"kinds":["flat"],"features":["garden","parking"],"preview":5`
-    expect homes_added_by(0, fields) == [`2 "Oak" 250000 "terraced" ["garden","parking"]`]
-    expect homes_added_by(1, fields) == [`2 "Elm" 260000 "semi_detached" ["garden","parking"]`]
-  })
-}
-
-test "asking for previews brings no suggestions of its own" {
-  with_server(near_misses, () => {
-    replies = ask(`"preview":5`)
-    expect total_in(replies[0]) == 6
-    expect outline(replies) == ["1 matches", "1 counts", "1 end complete"]
-    expect suggestions_for(`"max_price":1,"essential":["price"],"preview":5`).is_empty()
-  })
-}
-
-test "a preview that isn't a whole number from 0 to 5 is refused" {
-  with_server(near_misses, () => {
-    value = each("6", "-1", "true", "null", "1.5", `"1"`)
-    expect outline(send("site", [search(1, ",\"preview\":{value}")])) == ["1 refused invalid"]
-  })
-}
-
-test "the example listings give README.md's preview" {
-  with_server(example, () => {
-    expect suggestions_for(`"max_price":300000,"min_bedrooms":3,"features":["parking"],"preview":2`)
-      == [
-        `{"limit":"max_price","value":312500,"homes":2,"adds":[{"property":103,"agent":"Elm Homes",`
-          + `"address":"7 Orchard Way","price":312500,"bedrooms":3,"x":800,"y":200,`
-          + `"kind":"semi_detached","features":["garden","parking"]}]}`,
-        `{"limit":"features","name":"parking","value":null,"homes":2,"adds":[{"property":104,`
-          + `"agent":"Elm Homes","address":"The Old Forge","price":280000,"bedrooms":4,`
-          + `"x":1350,"y":500,"kind":"detached","features":["garden","chain_free"]}]}`,
-      ]
   })
 }

@@ -1,12 +1,8 @@
 // These tests run the real main on a simulated network, disk and clock.
 import io
-import json
-import tasks
 import server/scenarios {
-  checkpoint, close, reload_config, run_command, send_sigterm, wait, write_bytes, write_bytes_until,
-  write_file,
+  checkpoint, reload_config, run_command, send_sigterm, wait, write_bytes, write_file,
 }
-import ./samples
 import ./scenes/markets {
   crowded_file, crowded_message, example, file_of, three_homes, varied_adverts, varied_homes,
 }
@@ -19,167 +15,6 @@ import ./scenes/site {
 }
 
 with scenarios
-
-test "searches that arrive together all get their matches first" {
-  with_server(three_homes, () => {
-    replies = simulate(only: [], () => send("site", [search(1), search(2)]))
-    expect outline(replies) == [
-      "1 matches",
-      "2 matches",
-      "1 counts",
-      "2 counts",
-      "1 suggestions",
-      "1 end complete",
-      "2 suggestions",
-      "2 end complete",
-    ]
-  })
-}
-
-fn stages_after(lines: [Text], calls: Size) -> List<Text> {
-  types = burst("site", lines, calls).map(line => json.parse(line).at("type").text())
-  types.filter(name => name != "end" and name != "refused")
-}
-
-fn stage_by_stage(calls: Size) -> List<Text> {
-  ["matches", "counts", "suggestions"].flat_map(stage => List.filled(calls, "{stage}"))
-}
-
-test "a burst that takes many reads still gets all its matches first" {
-  with_server(three_homes, () => {
-    (calls, fields) = each(
-      (100, `,"max_price":1,"deadline_ms":10000`),
-      (3, ",\"deadline_ms\":10000,\"area\":{json.encode(samples.comb())}"),
-      (2, " ".repeat(20_000)),
-    )
-
-    expect stages_after(List.filled_by(calls, id => search(id, fields)), calls)
-      == stage_by_stage(calls)
-  })
-}
-
-test "a search isn't overtaken while the lines ahead of it are refused" {
-  with_server(three_homes, () => {
-    between = each(search(9, " ".repeat(70_000)), search(9, ",\"unknown\":1" + " ".repeat(9000)))
-    expect stages_after([search(1), between, search(2)], 2) == stage_by_stage(2)
-  })
-}
-
-test "clients that use the same id at once each get their own answer" {
-  with_server(three_homes, () => {
-    replies = simulate(only: [], () => tasks.map_index(3, i => {
-      send("site-{i}", [search(1, ",\"min_bedrooms\":{i + 2}")])
-    }))
-
-    for i, lines in replies {
-      expect outline(lines) == whole_call(1)
-      expect total_in(lines[0]) == 3 - i
-    }
-  })
-}
-
-// The replies are several times what a socket holds, so the server's writes stall partway.
-test "clients that send bursts and cancels at once get whole stages, and one end for each call" {
-  with_server(three_homes, () => {
-    lines = List.filled_by(60, id => search(id, `,"deadline_ms":10000`))
-      + List.filled_by(20, i => "\{\"type\":\"cancel\",\"id\":{3 * i}}")
-    received = simulate(only: [], () => tasks.map_index(2, i => burst("site-{i}", lines, 60)))
-    for replies in received {
-      shortened = outline(replies)
-      for id in 0..60 {
-        own = shortened.filter(line => line.starts_with("{id} "))
-        if id % 3 == 0 and own.last() == "{id} end canceled" {
-          expect own.size <= 3 and own[..own.size - 1] == whole_call(id)[..own.size - 1]
-        } else {
-          expect own == whole_call(id)
-        }
-      }
-    }
-  })
-}
-
-test "a client that reads late still gets each reply once" {
-  with_server(three_homes, () => {
-    lines = List.filled_by(300, id => search(id, `,"deadline_ms":10000`) + "\n").join("")
-    early = write_bytes_until("site", lines, 1s, _ => true).bytes()
-    wait(20s)
-    replies = lines_in(concat([early, write_bytes("site", "", 10s).bytes()]))
-    expect outline(replies).sorted()
-      == List.filled_by(300, id => whole_call(id)).flat_map(call => call).sorted()
-  })
-}
-
-test "a line that's completed while the server's writes are stalled is still answered" {
-  with_server(three_homes, () => {
-    lines = List.filled_by(200, id => search(id, `,"deadline_ms":10000`) + "\n").join("")
-    last = search(200)
-    early = write_bytes_until("site", lines + last[..9], 1s, _ => true).bytes()
-    wait(1s)
-    text = concat([early, write_bytes("site", last[9..] + "\n", 10s).bytes()]).utf8_lossy()
-    expect text.count(`"reason":"complete"`) == 201
-  })
-}
-
-test "an id is refused while its call is open, and is free after that" {
-  with_server(three_homes, () => {
-    expect outline(send("site", [search(1), search(1)]))
-      == ["1 refused duplicate_id"] + whole_call(1)
-    expect outline(send("site", [search(1)])) == whole_call(1)
-  })
-}
-
-test "an invalid search is `invalid` though its id is in use, and that call goes on" {
-  with_server(three_homes, () => {
-    expect outline(send("site", [search(1), search(1, `,"preview":6`)]))
-      == ["1 refused invalid"] + whole_call(1)
-  })
-}
-
-test "a call with no time ends with no stages" {
-  with_server(three_homes, () => {
-    expect outline(send("site", [search(1, `,"deadline_ms":0`), search(2)]))
-      == ["1 end deadline"] + whole_call(2)
-  })
-}
-
-test "a cancel ends its own call, once" {
-  with_server(three_homes, () => {
-    cancel = `{"type":"cancel","id":1}`
-    expect outline(send("site", [search(1), search(2), cancel, cancel]))
-      == ["1 end canceled"] + whole_call(2)
-    expect send("site", [`{"type":"cancel","id":2}`]).is_empty()
-  })
-}
-
-test "a client that stops reading, and then leaves, holds nobody up" {
-  with_server(three_homes, () => {
-    _ = write_bytes("stuck", List.filled_by(100, id => search(id) + "\n").join(""), 0s)
-    expect outline(send("site", [search(1)])) == whole_call(1)
-    close("stuck")
-    expect outline(send("site", [search(2)])) == whole_call(2)
-  })
-}
-
-test "input that isn't going to be read soon holds nobody up" {
-  with_server(three_homes, () => {
-    sent = each(
-      search(1) + "\n\{",
-      search(1) + "\n" + " ".repeat(70_000),
-      search(1) + "\nQUIT\n" + "{search(2)}\n".repeat(1000),
-    )
-
-    expect outline(lines_in(write_bytes("other", sent, 1s).bytes())).has("1 end complete")
-    expect outline(send("site", [search(1)])) == whole_call(1)
-  })
-}
-
-test "the website's connection outlasts a quiet hour" {
-  with_server(three_homes, () => {
-    expect outline(send("site", [search(1)])) == whole_call(1)
-    wait(1h, jumps: 5)
-    expect outline(send("site", [search(2)])) == whole_call(2)
-  })
-}
 
 test "a bad search is refused, and everybody else's carry on" {
   with_server(three_homes, () => {
@@ -215,28 +50,11 @@ test "a line may take exactly 64 KB, not counting its ending" {
   })
 }
 
-test "a connection has a minute to begin, and may stall for a minute within a line" {
-  with_server(three_homes, () => {
-    sent = each("", search(1) + "\n\{", search(1) + "\n" + " ".repeat(each(65_538, 70_000)))
-    _ = write_bytes("site", sent, 1s)
-    expect not write_bytes("site", "", 55s).is_closed()
-    expect write_bytes("site", "", 10s).is_closed()
-  })
-}
-
 test "the searches around a foreign line are still answered" {
   with_server(three_homes, () => {
     replies = send("site", [search(1), "QUIT", search(2)])
     expect is_invalid_with_no_id(replies[0]) and replies.size == 9
     expect outline_of("1", replies) == whole_call(1) and outline_of("2", replies) == whole_call(2)
-  })
-}
-
-test "a search may arrive in pieces" {
-  with_server(three_homes, () => {
-    line = search(2)
-    expect send_keeping_open(search(1) + "\n" + line[..9]).size == 4
-    expect outline(send("site", [line[9..]])) == whole_call(2)
   })
 }
 

@@ -1,133 +1,24 @@
-// These tests run the real main on a simulated network, disk and clock.
-import io
-import server/scenarios { checkpoint, reload_config, run_command, send_sigterm, wait, write_file }
-import ./scenes/markets {
-  crowded_file, crowded_message, example, file_of, three_homes, varied_adverts, varied_homes,
-}
-import ./scenes/summaries { homes_in, homes_shown, total_in }
-import ./scenes/site {
-  arguments, ask, homes_on_sale, search, send, with_server, with_server_stopped,
-}
+// Starting and stopping the server. The other tests of the whole server are in scenes/.
+import server/scenarios { checkpoint, reload_config, run_command, send_sigterm, write_file }
+import ./scenes/markets { crowded_file, crowded_message, file_of, three_homes }
+import ./scenes/summaries { total_in }
+import ./scenes/site { arguments, homes_on_sale, search, send, with_server, with_server_stopped }
 
 with scenarios
-
-test "a changed file is picked up, and a bad one leaves the listings as they were" {
-  with_server(three_homes, () => {
-    write_file("listings.jsonl", three_homes.lines()[0])
-    wait(11s)  // A file that is written in place has to be the same at two looks, 5 s apart.
-    expect homes_on_sale() == 1
-
-    since = checkpoint()
-    reload_config([("listings.jsonl", "{three_homes}\nnonsense")])
-    expect homes_on_sale() == 1
-    expect since.was_logged("line 5")
-
-    reload_config([("listings.jsonl", three_homes)])
-    expect homes_on_sale() == 3
-  })
-}
-
-// A feed may make a new file each time, or take turns with two, which keep their inodes.
-type Feed = new_files | two_files
-type PeriodMs = Int where 500 <= it <= 7_000
-
-fn publish(contents: Str, feed: Feed = :new_files) {
-  write_file("next.jsonl", contents)
-  scenarios.main_host().run_function(() => {
-    _ = match feed {
-      :new_files => io.rename("next.jsonl", "listings.jsonl")
-      :two_files => _ = io.swap("next.jsonl", "listings.jsonl")
-    } catch e {
-      panic("{e}")
-    }
-  })
-}
-
-fn expect_feed_to_be_followed(feed: Feed, period: Duration) {
-  with_server(three_homes, () => {
-    var published = [Clock.now()].list()  // when each file came. File n has 3 + n homes.
-    while Clock.now() - published[0] < 25s {
-      publish(file_of(List.filled_by(3 + published.size, i => i)), feed)
-      now = Clock.now()
-      published.push(now)
-      if published.get(homes_on_sale() - 3 + 1) is some(missed) { expect now - missed < 15s }
-      wait(now + period - Clock.now())
-    }
-  })
-}
-
-test "however often files come, one of the last 15 seconds is served" (feed: Feed, ms: PeriodMs) {
-  expect_feed_to_be_followed(feed, Duration.from_ms(ms))
-}
-
-test "a feed that keeps step with the server's looks is followed too" {
-  expect_feed_to_be_followed(each(Feed.all), each(500ms, 1250ms, 2500ms, 5s))
-}
-
-test "a good file is taken though every other one is bad" {
-  with_server(three_homes, () => {
-    wait(each(1s, 3500ms))
-    for _ in 0..3 {
-      publish("nonsense")
-      wait(2500ms)
-      publish(file_of([1]))
-      wait(2500ms)
-    }
-
-    expect homes_on_sale() == 1
-  })
-}
-
-test "a file that keeps being written in place isn't taken until it stops, and that's logged" {
-  with_server(three_homes, () => {
-    since = checkpoint()
-    for count in 4..14 {
-      write_file("listings.jsonl", file_of(List.filled_by(count, i => i)))
-      wait(3s)
-    }
-
-    expect homes_on_sale() == 3 and since.was_logged("keeps changing")
-    wait(3s)
-    expect homes_on_sale() == 13
-  })
-}
-
-fn times_logged(since: scenarios.Checkpoint, text: Str) -> Int {
-  since.log_lines().count(line => line.contains(text))
-}
-
-test "a file that's bad, empty or missing is tried less and less often, until a good one comes" {
-  with_server(three_homes, () => {
-    since = checkpoint()
-    match each("nonsense", "", "missing") {
-      "missing" => scenarios.remove_file("listings.jsonl")
-      contents => write_file("listings.jsonl", contents)
-    }
-
-    wait(2m)  // It settles for 10 s, and the tries are then 10, 20, 40 and 60 s apart.
-    expect homes_on_sale() == 3 and times_logged(since, "reload: failed") == 4
-
-    publish(file_of([1]))
-    wait(6s)
-    expect homes_on_sale() == 1 and since.was_logged("Was it truncated?")
-  })
-}
-
-test "a file that hasn't changed is read again only for a SIGHUP" {
-  with_server(three_homes, () => {
-    since = checkpoint()
-    wait(1m)
-    reload_config([])
-    wait(1m)
-    expect times_logged(since, "reload:") == 1 and since.was_logged("reload: done")
-  })
-}
 
 test "the server doesn't start on a bad file, and says where it's bad" {
   with_server_stopped("{three_homes}\n\{}", () => {
     outcome = run_command(arguments)
     expect outcome.exit_code == 1
     expect outcome.stderr.contains("line 5")
+  })
+}
+
+test "the server doesn't start if a home has too many adverts, and says which" {
+  with_server_stopped(crowded_file(), () => {
+    outcome = run_command(arguments)
+    expect outcome.exit_code == 1
+    expect outcome.stderr.contains(crowded_message)
   })
 }
 
@@ -168,26 +59,6 @@ test "a start takes exactly the files that a reload takes" (lines: [FileLine?; 2
   })
 }
 
-test "a home may have 1,000 adverts, and a file with more leaves the listings as they were" {
-  with_server(example, () => {
-    since = checkpoint()
-    reload_config([("listings.jsonl", crowded_file())])
-    expect homes_on_sale() == 5
-    expect since.was_logged(crowded_message)
-
-    reload_config([("listings.jsonl", file_of(List.filled(1_000, 7)))])
-    expect homes_on_sale() == 1
-  })
-}
-
-test "the server doesn't start if a home has too many adverts, and says which" {
-  with_server_stopped(crowded_file(), () => {
-    outcome = run_command(arguments)
-    expect outcome.exit_code == 1
-    expect outcome.stderr.contains(crowded_message)
-  })
-}
-
 test "a shutdown doesn't wait for an idle client" {
   with_server(three_homes, () => {
     expect not send("site", [`{"type":"search","id":1}`]).is_empty()
@@ -195,23 +66,5 @@ test "a shutdown doesn't wait for an idle client" {
     send_sigterm()
     expect since.exit_codes() == [0]
     expect checkpoint().at - since.at < 1000
-  })
-}
-
-test "a feature goes when the only advert that lists it does, and not for a bad file" {
-  with_server(varied_homes, () => {
-    parking = `"features":["parking"]`
-    before = ask(parking)
-    expect homes_shown(1, before) == [6, 2, 4, 5]
-    expect homes_in(before[0])[1] == `2 "Oak" 250000 "terraced" ["garden","parking"]`
-
-    reload_config([("listings.jsonl", (varied_adverts[..2] + varied_adverts[3..]).join("\n"))])
-    expect homes_shown(1, ask(parking)) == [6, 4, 5]
-
-    since = checkpoint()
-    field = each(`"kind":3`, `"features":"garden"`)
-    reload_config([("listings.jsonl", varied_homes.replace(`"features":null`, field))])
-    expect since.was_logged("line 8")
-    expect homes_shown(1, ask(parking)) == [6, 4, 5]
   })
 }

@@ -3,7 +3,7 @@ import json
 import tasks
 import server/scenarios { write_bytes }
 import ../samples
-import ./markets { three_homes }
+import ./markets { example, three_homes }
 import ./summaries { outline, total_in, whole_call }
 import ./site { burst, lines_in, search, send, with_server }
 
@@ -114,6 +114,13 @@ test "a cancel ends its own call, once" {
     expect outline(send("site", [search(1), search(2), cancel, cancel]))
       == ["1 end canceled"] + whole_call(2)
     expect send("site", [`{"type":"cancel","id":2}`]).is_empty()
+  })
+}
+
+test "an invalid cancel is refused, and its call goes on" {
+  with_server(example, () => {
+    expect outline(send("site", [search(1), `{"type":"cancel","id":1,"why":"x"}`]))
+      == ["1 refused invalid", "1 matches", "1 counts", "1 end complete"]
   })
 }
 

@@ -1,9 +1,9 @@
 // The first stage: which homes a search finds, and how they're listed.
 import json
-import server/scenarios
+import server/scenarios { reload_config }
 import ../samples
-import ./markets { kind_and_features, three_homes, two_kinds, varied_homes }
-import ./summaries { counts_in, homes_in, homes_shown, total_in }
+import ./markets { example, kind_and_features, three_homes, two_kinds, varied_homes }
+import ./summaries { counts_in, homes_in, homes_shown, outline, total_in, whole_call }
 import ./site { ask, search, send, square, with_server }
 
 with scenarios
@@ -53,6 +53,28 @@ test "a later page begins after the last home that was shown" {
   })
 }
 
+test "`after` needn't be a home, and the total is the same on a page past the last" {
+  with_server(example, () => {
+    between = ask(`"after":{"price":295000,"property":100}`)
+    expect total_in(between[0]) == 5 and homes_shown(1, between) == [101, 103, 105]
+
+    past = ask(`"after":{"price":650000,"property":105}`)
+    expect total_in(past[0]) == 5 and homes_shown(1, past).is_empty()
+    expect outline(past) == ["1 matches", "1 counts", "1 end complete"]
+  })
+}
+
+test "paging across a reload may repeat one home and skip another" {
+  with_server(example, () => {
+    expect homes_shown(1, ask(`"page_size":2`)) == [102, 104]
+
+    repriced = example.replace("180000", "300000").replace("312500", "250000")  // 102 and 103
+    reload_config([("listings.jsonl", repriced)])
+    next = ask(`"page_size":3,"after":{"price":280000,"property":104}`)
+    expect total_in(next[0]) == 5 and homes_shown(1, next) == [101, 102, 105]
+  })
+}
+
 // ## Filters
 
 test "a drawn area leaves out the homes beyond its margin" {
@@ -71,6 +93,14 @@ test "an area with 256 corners is followed all the way round" {
     outline = samples.comb().map(((x, y)) => (x + shift, y))
     replies = send("site", [search(1, ",\"area\":{json.encode(outline)},\"within\":{within}")])
     expect total_in(replies[0]) == total
+  })
+}
+
+test "with no area, `within` changes nothing, and has no menu or suggestion" {
+  with_server(example, () => {
+    replies = ask(`"max_price":200000,"within":500`)
+    expect replies == ask(`"max_price":200000`) and outline(replies) == whole_call(1)
+    expect not replies.any(reply => reply.contains("within"))
   })
 }
 

@@ -1,5 +1,6 @@
 // Replacing the listings while the server runs.
 import io
+import json
 import server/scenarios { checkpoint, reload_config, wait, write_file }
 import ./markets {
   crowded_file, crowded_message, example, file_of, three_homes, varied_adverts, varied_homes,
@@ -42,6 +43,24 @@ test "a feature goes when the only advert that lists it does, and not for a bad 
     reload_config([("listings.jsonl", varied_homes.replace(`"features":null`, field))])
     expect since.was_logged("line 8")
     expect homes_shown(1, ask(parking)) == [6, 4, 5]
+  })
+}
+
+fn cheapest_home() -> (Int, Text) {
+  reply = json.parse(ask("")[0])
+  home = reply.at("homes").item(0)
+  (home.at("property").int(), home.at("address").text())
+}
+
+test "an advert's address may be left out, but not be null" {
+  with_server(example, () => {
+    since = checkpoint()
+    reload_config([("listings.jsonl", example.replace(`"18 Canal Row"`, "null"))])
+    expect since.was_logged("reload: failed") and since.was_logged("line 3")
+    expect cheapest_home() == (102, "18 Canal Row")
+
+    reload_config([("listings.jsonl", example.replace(`"address":"18 Canal Row",`, ""))])
+    expect cheapest_home() == (102, "")
   })
 }
 

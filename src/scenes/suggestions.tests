@@ -3,7 +3,7 @@ import json
 import server/scenarios
 import ../samples
 import ./markets {
-  cheap_and_level, kind_and_features, no_click_helps, three_homes, two_kinds, varied_homes,
+  cheap_and_level, example, kind_and_features, no_click_helps, three_homes, two_kinds, varied_homes,
 }
 import ./summaries { total_in }
 import ./site { ask, search_in_square, send, suggestions_for, with_server }
@@ -52,6 +52,17 @@ test "each essential filter takes away its own suggestions, and no others" {
     changes = reply.at("suggestions").items()
     expect changes.map(it => "{it.at("limit").text()} {it.at("value").int()}").join(", ")
       == expected
+  })
+}
+
+test "a minimum above its maximum finds nothing, and both limits get a suggestion" {
+  with_server(example, () => {
+    fields = `"min_price":300000,"max_price":290000`
+    expect total_in(ask(fields)[0]) == 0
+    expect suggestions_for(fields) == [
+      `{"limit":"min_price","value":280000,"homes":1}`,
+      `{"limit":"max_price","value":300000,"homes":1}`,
+    ]
   })
 }
 

@@ -5,9 +5,10 @@ import sys
 
 sys.dont_write_bytecode = True
 sys.path.insert(0, str(pathlib.Path(__file__).resolve().parents[1] / "test"))
-from bursts import ESCAPED, LONG, test_no_burst_costs_the_connection
+from bursts import test_no_burst_costs_the_connection
 from large_files import test_no_file_costs_a_connection, test_searches_go_on_beside_a_large_file
 from reloads import test_a_busy_feed_is_followed
+from support.markets import ESCAPED, LONG
 
 test_a_busy_feed_is_followed(6, period=2.5, seconds=60)
 test_a_busy_feed_is_followed(200_000, period=0.1, seconds=20)

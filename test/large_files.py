@@ -1,6 +1,5 @@
 #!/usr/bin/env python3
 """Gives the built server files that near its memory limit, while it's being searched."""
-import itertools
 import json
 import os
 import signal
@@ -9,9 +8,9 @@ import sys
 import time
 
 sys.dont_write_bytecode = True
-from bursts import ESCAPED, LONG, hoarder, market
-from reloads import next_reload
-from run import SIDE, Client, circle, endings, homes, publish, running, serving
+from support.clients import Client, endings, hoarder
+from support.markets import ESCAPED, LONG, SIDE, circle, hoarders_market, homes
+from support.server import next_reload, publish, running, serving
 
 
 def test_searches_go_on_beside_a_large_file(count, seconds):
@@ -72,7 +71,7 @@ SHAPES = {
 
 def test_no_file_costs_a_connection(megabytes):
     """Each file just fits, or just doesn't, and every connection holds all that it can."""
-    small = market(1000)
+    small = hoarders_market(1000)
     room = (0.35 * megabytes - 12) * MB - sum(map(size_in_memory, small))
     files = []
     for name, adverts in SHAPES.items():

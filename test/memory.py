@@ -7,10 +7,9 @@ import sys
 import time
 
 sys.dont_write_bytecode = True
-from run import (
-    FEATURES, KINDS, MAX_HOMES_OWED, MAX_OPEN_CALLS,
-    Client, endings, make_adverts, publish, serving,
-)
+from support.clients import MAX_HOMES_OWED, MAX_OPEN_CALLS, Client, endings
+from support.markets import LONG, make_adverts, near_misses
+from support.server import publish, serving
 
 
 def test_a_connection_too_many_is_told_so(room):
@@ -41,20 +40,6 @@ def test_seven_late_readers_leave_room_for_an_eighth():
         assert len(reasons) == MAX_OPEN_CALLS and set(reasons) <= {"complete", "deadline", "busy"}
 
 
-def near_misses(copies=1, **words):
-    """A search that gets every menu and every suggestion, and the adverts that make it so."""
-    search = dict(
-        min_price=10, max_price=10, min_bedrooms=10, max_bedrooms=10,
-        area=[[0, 0], [9, 0], [0, 9]], kinds=KINDS[:1], features=FEATURES,
-    )
-    fit = dict(agent="oak", price=10, bedrooms=10, x=0, y=0, kind=KINDS[0], features=FEATURES)
-    changes = [dict(price=9), dict(price=11), dict(bedrooms=9), dict(bedrooms=11), dict(x=-5)]
-    changes += [dict(kind=kind) for kind in KINDS[1:]]
-    changes += [dict(features=[it for it in FEATURES if it != lacking]) for lacking in FEATURES]
-    misses = [{**fit, **change, **words} for change in changes * copies]
-    return search, [dict(miss, property=10**6 + i) for i, miss in enumerate(misses)]
-
-
 def test_late_readers_all_get_their_replies(search, fillers):
     """Every connection that's let in holds all that it can: a schedule's worth of calls, as many
     homes as it may be owed, which `fillers` ask for, and as much input as the server will take."""
@@ -76,7 +61,7 @@ def test_late_readers_all_get_their_replies(search, fillers):
 def test_a_file_too_large_for_memory_is_refused(server, adverts):
     client = Client()
     before = client.ask([{}])
-    publish(dict(advert, address="x" * 300) for advert in adverts)
+    publish(dict(advert, address=LONG["address"]) for advert in adverts)
     server.send_signal(signal.SIGHUP)
     assert any(b"reload: failed" in line for line in server.stderr)
     assert client.ask([{}]) == before
@@ -92,7 +77,7 @@ def main():
     for megabytes, room in [(512, 8), (32, 1), (127, 1), (128, 2), (2560, 40)]:
         with serving(adverts[:6], STET_MEMORY=f"{megabytes}M"):
             test_a_connection_too_many_is_told_so(room)
-    wordy = [dict(advert, agent="x" * 100, address="x" * 300) for advert in adverts[:10_000]]
+    wordy = [dict(advert, **LONG) for advert in adverts[:10_000]]
     with serving(wordy, STET_MEMORY="512M"):
         test_seven_late_readers_leave_room_for_an_eighth()
     pages = differing_pages(MAX_HOMES_OWED // 50)
@@ -103,6 +88,13 @@ def main():
         _, counts, suggestions, _ = Client().ask([search])
         assert (len(counts["menus"]), len(suggestions["suggestions"])) == (7, 15)
         test_late_readers_all_get_their_replies(search, pages)
+    search, misses = near_misses(5, **LONG)
+    for size in [1, 5]:
+        previews = [dict(search, page_size=0, preview=size)] * (MAX_HOMES_OWED // (15 * size))
+        with serving(misses, STET_MEMORY="256M"):
+            _, _, suggestions, _ = Client().ask(previews[:1])
+            assert [len(it["adds"]) for it in suggestions["suggestions"]] == [size] * 15
+            test_late_readers_all_get_their_replies(search, previews)
     for megabytes in [32, 96]:  # too few to read the file, and too few to parse it
         with serving(adverts[:6], subprocess.PIPE, STET_MEMORY=f"{megabytes}M") as server:
             test_a_file_too_large_for_memory_is_refused(server, adverts)

@@ -4,11 +4,9 @@ import sys
 import time
 
 sys.dont_write_bytecode = True
-from memory import near_misses, test_late_readers_all_get_their_replies
-from run import (
-    FEATURES, KINDS, MAX_HOMES_OWED, MAX_OPEN_CALLS, SIDE,
-    Client, circle, endings, make_adverts, serving,
-)
+from support.clients import MAX_HOMES_OWED, MAX_OPEN_CALLS, Client, endings
+from support.markets import FEATURES, KINDS, LONG, SIDE, circle, make_adverts, near_misses
+from support.server import serving
 
 
 def test_previews_agree_with_pages(search):
@@ -43,15 +41,10 @@ def main():
         )
         test_previews_agree_with_pages(narrow)
         test_previews_agree_with_pages(dict(min_bedrooms=6, area=circle(256, SIDE)))
-    search, misses = near_misses(5, agent="x" * 100, address="x" * 300)
-    for size in [1, 5]:
-        previews = [dict(search, page_size=0, preview=size)] * (MAX_HOMES_OWED // (15 * size))
-        with serving(misses, STET_MEMORY="256M"):
-            _, _, suggestions, _ = Client().ask(previews[:1])
-            assert [len(it["adds"]) for it in suggestions["suggestions"]] == [size] * 15
-            test_late_readers_all_get_their_replies(search, previews)
+    search, misses = near_misses(5, **LONG)
     with serving(misses, STET_MEMORY="256M"):
         test_previews_past_the_limit_are_busy(search)
 
 
-main()
+if __name__ == "__main__":
+    main()

@@ -8,13 +8,9 @@ import threading
 import time
 
 sys.dont_write_bytecode = True
-from run import Client, homes, publish, running, serving
-
-
-def next_reload(server):
-    """The log's line on how the next reload went, unless the runtime stops a task first."""
-    starts = (b"reload: done", b"reload: failed", b"task stopped")
-    return next(line for line in server.stderr if line.startswith(starts))
+from support.clients import Client
+from support.markets import homes
+from support.server import next_reload, publish, running, serving
 
 
 def test_a_busy_feed_is_followed(count, period, seconds):

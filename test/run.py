@@ -1,96 +1,16 @@
 #!/usr/bin/env python3
-"""Tries the built server where work takes real time: load, deadlines, reloads and shutdown.
-
-The test runner sets PROGRAM and PORT. Set HOMES for a larger market.
-"""
-import contextlib
+"""Tries the built server where work takes real time: load, deadlines, reloads and shutdown."""
 import json
-import math
 import os
-import random
 import signal
 import socket
-import subprocess
+import sys
 import time
 
-PORT = int(os.environ["PORT"])
-HOMES = int(os.environ.get("HOMES", 100_000))
-SIDE = 200_000  # of the map, in metres
-MAX_OPEN_CALLS = 4096
-MAX_HOMES_OWED = 25_000
-STAGES = ["matches", "counts", "suggestions"]
-KINDS = ["flat", "terraced", "semi_detached", "detached", "bungalow", "other"]
-FEATURES = ["garden", "parking", "balcony", "step_free", "chain_free"]
-
-
-def make_adverts():
-    """Every fifth home has a second agent, who disagrees about all but its place."""
-    rng, words = random.Random(1), random.Random(2)
-    for number in range(HOMES):
-        x, y = rng.randrange(SIDE), rng.randrange(SIDE)
-        for agent in ["oak", "elm"] if number % 5 == 0 else ["oak"]:
-            price, bedrooms = rng.randrange(50, 1500) * 1000, rng.randrange(6)
-            yield dict(
-                property=number, agent=agent, price=price, bedrooms=bedrooms, x=x, y=y,
-                kind=words.choice(KINDS), features=words.sample(FEATURES, words.randrange(5)),
-            )
-
-
-def homes(count, agent="Oak & Co", address="4 Mill Lane"):
-    for i in range(count):
-        yield dict(
-            property=i, agent=agent, address=address, price=100_000 + 10 * i, bedrooms=3, x=0, y=0,
-        )
-
-
-def publish(adverts, name="listings.jsonl"):
-    with open("new.jsonl", "w") as file:
-        file.writelines(json.dumps(advert) + "\n" for advert in adverts)
-    os.rename("new.jsonl", name)
-
-
-def circle(corners, radius):
-    angles = [2 * math.pi * i / corners for i in range(corners)]
-    return [[SIDE // 2 + int(radius * f(a)) for f in (math.cos, math.sin)] for a in angles]
-
-
-def lines_for(searches):
-    return "".join(
-        json.dumps({"type": "search", "id": id, "deadline_ms": 10_000, **search}) + "\n"
-        for id, search in enumerate(searches)
-    ).encode()
-
-
-class Client:
-    def __init__(self):
-        self.socket = socket.create_connection(("127.0.0.1", PORT), timeout=60)
-        self.lines = self.socket.makefile("rb")
-
-    def send(self, searches):
-        self.socket.sendall(lines_for(searches))
-
-    def receive(self, calls):
-        replies = []
-        while calls > 0:
-            replies.append(json.loads(self.lines.readline()))
-            calls -= replies[-1]["type"] in ("end", "refused")
-        return replies
-
-    def ask(self, searches):
-        self.send(searches)
-        return self.receive(len(searches))
-
-
-def endings(replies):
-    """Checks that each call had its stages in order and one end, and returns how each ended."""
-    calls = {}
-    for reply in replies:
-        calls.setdefault(reply["id"], []).append(reply)
-    for *stages, last in calls.values():
-        assert [stage["type"] for stage in stages] == STAGES[: len(stages)], stages
-        if last["reason"] == "complete":
-            assert len(stages) == (3 if stages[0]["total"] < 5 else 2), stages
-    return [call[-1]["reason"] for call in calls.values()]
+sys.dont_write_bytecode = True
+from support.clients import MAX_HOMES_OWED, MAX_OPEN_CALLS, STAGES, Client, endings
+from support.markets import FEATURES, HOMES, KINDS, SIDE, circle, make_adverts
+from support.server import publish, running, serving
 
 
 def test_counts_agree_with_a_plain_search(adverts, **ticked):
@@ -237,30 +157,6 @@ def test_a_shutdown_starts_no_call(server):
     assert endings([first, *map(json.loads, client.lines)]) in (["complete"], ["deadline"])
     crowd.socket.shutdown(socket.SHUT_RDWR)
     assert server.wait(20) == 0
-
-
-@contextlib.contextmanager
-def running(log=None, **environment):
-    options = ["--listen", f"127.0.0.1:{PORT}", "--listings", "listings.jsonl"]
-    server = subprocess.Popen(
-        [os.environ["PROGRAM"], *options],
-        stdout=subprocess.PIPE,
-        stderr=log,
-        env={**os.environ, **environment},
-    )
-    try:
-        yield server
-    finally:
-        server.kill()
-        server.wait()
-
-
-@contextlib.contextmanager
-def serving(adverts, log=None, **environment):
-    publish(adverts)
-    with running(log, **environment) as server:
-        assert server.stdout.readline().startswith(b"listening")
-        yield server
 
 
 def main():

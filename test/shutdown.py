@@ -8,7 +8,9 @@ import threading
 import time
 
 sys.dont_write_bytecode = True
-from run import SIDE, Client, circle, endings, make_adverts, serving
+from support.clients import Client, endings
+from support.markets import LONG, SIDE, circle, make_adverts
+from support.server import serving
 
 CALLS = 40  # Their counts are far more work than fits in their deadline.
 DEADLINE = 4
@@ -135,11 +137,12 @@ def main():
             test(server)
             assert server.wait(3) == 0
 
-    wordy = [dict(advert, agent="x" * 100, address="x" * 300) for advert in adverts[:100]]
+    wordy = [dict(advert, **LONG) for advert in adverts[:100]]
     for seed in range(4):
         with serving(wordy) as server:
             test_a_late_reader_has_every_line_answered(server, random.Random(seed))
             assert server.wait(3) == 0
 
 
-main()
+if __name__ == "__main__":
+    main()

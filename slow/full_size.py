@@ -5,8 +5,8 @@ import sys
 
 sys.dont_write_bytecode = True
 sys.path.insert(0, str(pathlib.Path(__file__).resolve().parents[1] / "test"))
-from bursts import test_no_burst_costs_the_connection
-from large_files import test_no_file_costs_a_connection, test_searches_go_on_beside_a_large_file
+from memory_listings import test_no_file_costs_a_connection, test_searches_go_on_beside_a_large_file
+from memory_one_connection import test_no_burst_costs_the_connection
 from reloads import test_a_busy_feed_is_followed
 from support.markets import ESCAPED, LONG
 

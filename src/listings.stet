@@ -8,7 +8,7 @@ pub const max_amount = (1 << 53) - 1
 
 const max_adverts_per_home = 1_000
 
-// About the most memory that each of these takes, in bytes. test/large_files.py tries them.
+// About the most memory that each of these takes, in bytes. test/memory_listings.py tries them.
 const memory_per_advert = 170    // apart from its text, and with its share of a Home
 const memory_per_line_byte = 32  // while the line is decoded
 

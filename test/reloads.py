@@ -9,8 +9,51 @@ import time
 
 sys.dont_write_bytecode = True
 from support.clients import Client
-from support.markets import homes
+from support.markets import HOMES, homes, make_adverts
 from support.server import next_reload, publish, running, serving
+
+
+def test_a_call_never_mixes_two_markets():
+    adverts = list(make_adverts())
+    with serving(adverts) as server:
+        publish(advert for advert in adverts if advert["property"] % 2 == 0)
+        server.send_signal(signal.SIGHUP)
+        client, total, give_up = Client(), HOMES, time.monotonic() + 60
+        while total == HOMES:
+            assert time.monotonic() < give_up
+            matches, counts, _ = client.ask([{}])
+            total = matches["total"]
+            assert all(menu["choices"][-1]["homes"] == total for menu in counts["menus"])
+        assert total == (HOMES + 1) // 2
+
+
+def test_a_rename_during_a_read_does_not_spoil_it():
+    with serving(homes(6), subprocess.PIPE) as server:
+        publish(homes(200_000))
+        server.send_signal(signal.SIGHUP)
+        time.sleep(0.05)
+        publish(homes(1))
+        assert b"reload: done" in next_reload(server)
+
+
+def test_a_file_that_changes_during_its_read_is_refused():
+    with serving(homes(6), subprocess.PIPE) as server:
+        publish(homes(200_000))
+        is_read = threading.Event()
+
+        def keep_writing():
+            with open("listings.jsonl", "r+b", buffering=0) as file:
+                while not is_read.wait(0.005):
+                    os.pwrite(file.fileno(), b"{", 0)
+
+        threading.Thread(target=keep_writing, daemon=True).start()
+        server.send_signal(signal.SIGHUP)
+        outcome = next_reload(server)
+        is_read.set()
+        assert b"reload: failed" in outcome and b"changed" in outcome, outcome
+        assert Client().ask([{}])[0]["total"] == 6
+        assert b"reload: done" in next_reload(server)
+        assert Client().ask([{}])[0]["total"] == 200_000
 
 
 def test_a_busy_feed_is_followed(count, period, seconds):
@@ -41,36 +84,8 @@ def test_a_busy_feed_is_followed(count, period, seconds):
             assert shown == number or renamed[-1] - renamed[shown + 1] < bound, (number, shown)
 
 
-def test_a_file_that_changes_during_its_read_is_refused():
-    with serving(homes(6), subprocess.PIPE) as server:
-        publish(homes(200_000))
-        is_read = threading.Event()
-
-        def keep_writing():
-            with open("listings.jsonl", "r+b", buffering=0) as file:
-                while not is_read.wait(0.005):
-                    os.pwrite(file.fileno(), b"{", 0)
-
-        threading.Thread(target=keep_writing, daemon=True).start()
-        server.send_signal(signal.SIGHUP)
-        outcome = next_reload(server)
-        is_read.set()
-        assert b"reload: failed" in outcome and b"changed" in outcome, outcome
-        assert Client().ask([{}])[0]["total"] == 6
-        assert b"reload: done" in next_reload(server)
-        assert Client().ask([{}])[0]["total"] == 200_000
-
-
-def test_a_rename_during_a_read_does_not_spoil_it():
-    with serving(homes(6), subprocess.PIPE) as server:
-        publish(homes(200_000))
-        server.send_signal(signal.SIGHUP)
-        time.sleep(0.05)
-        publish(homes(1))
-        assert b"reload: done" in next_reload(server)
-
-
 def main():
+    test_a_call_never_mixes_two_markets()
     test_a_rename_during_a_read_does_not_spoil_it()
     test_a_file_that_changes_during_its_read_is_refused()
     test_a_busy_feed_is_followed(6, period=2.5, seconds=30)

@@ -1,5 +1,5 @@
 #!/usr/bin/env python3
-"""Tries clients that go on sending to the built server after SIGTERM."""
+"""Sends the built server SIGTERM while calls are open, and while clients go on sending."""
 import json
 import random
 import socket
@@ -14,6 +14,35 @@ from support.server import serving
 
 CALLS = 40  # Their counts are far more work than fits in their deadline.
 DEADLINE = 4
+
+
+def test_a_shutdown_finishes_open_calls(server):
+    client = Client()
+    client.send([dict(max_price=0)] * 20)
+    first = json.loads(client.lines.readline())
+    server.terminate()
+    assert endings([first] + client.receive(20)) == ["complete"] * 20
+    assert server.wait(20) == 0
+
+
+def test_a_shutdown_starts_no_call(server):
+    """A call that began now could have its deadline after the server has gone, and get no end."""
+    crowd, client = Client(), Client()
+
+    # The crowd's matches have to be quick, since it lets the client pass after half its time.
+    crowd.send([dict(area=circle(256, SIDE), max_price=0)] * 200)
+    for _ in range(200):
+        crowd.lines.readline()
+    client.send([dict(deadline_ms=2000)])
+    first = json.loads(client.lines.readline())
+    time.sleep(0.2)
+    server.terminate()
+    time.sleep(0.5)  # The client is still waiting for its counts.
+    client.socket.sendall(b'{"type":"search","id":1,"deadline_ms":10000}\n')
+    assert json.loads(client.lines.readline()) == dict(type="refused", id=1, reason="shutting_down")
+    assert endings([first, *map(json.loads, client.lines)]) in (["complete"], ["deadline"])
+    crowd.socket.shutdown(socket.SHUT_RDWR)
+    assert server.wait(20) == 0
 
 
 def search(id):
@@ -127,6 +156,9 @@ def test_a_late_reader_has_every_line_answered(server, rng):
 
 def main():
     adverts = list(make_adverts())
+    for test in [test_a_shutdown_finishes_open_calls, test_a_shutdown_starts_no_call]:
+        with serving(adverts) as server:
+            test(server)
     for test in [
         test_requests_are_answered_at_once,
         test_a_sender_does_not_prolong_the_shutdown,

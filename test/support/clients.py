@@ -1,5 +1,6 @@
 """Clients of the built server, and a check of the replies that they get."""
 import json
+import random
 import socket
 import threading
 
@@ -91,3 +92,9 @@ def hoarder(server, longest="area", homes_in="pages"):
     client = LateReader(heaviest_burst(lengthened(search, longest), homes_in), cancels)
     wait_until_idle(server)
     return client
+
+
+def differing_pages(calls):
+    rng = random.Random(2)
+    starts = (dict(price=rng.randrange(1_400_000), property=0) for _ in range(calls))
+    return [dict(page_size=50, after=after) for after in starts]

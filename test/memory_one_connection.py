@@ -1,5 +1,5 @@
 #!/usr/bin/env python3
-"""Sends the built server the heaviest bursts that README.md allows, with the least memory."""
+"""Sends the heaviest bursts that README.md allows down one connection, with the least memory."""
 import sys
 import time
 

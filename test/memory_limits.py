@@ -4,9 +4,9 @@ import sys
 import time
 
 sys.dont_write_bytecode = True
-from support.clients import MAX_HOMES_OWED, MAX_OPEN_CALLS, Client, differing_pages, endings
+from support.clients import MAX_HOMES_OWED, MAX_OPEN_CALLS, Client, differing_pages, endings, junk
 from support.markets import LONG, make_adverts, near_misses
-from support.server import serving
+from support.server import serving, wait_until_idle
 
 
 def test_a_connection_too_many_is_told_so(room):
@@ -43,13 +43,24 @@ def test_previews_past_the_limit_are_busy(search):
         assert reasons.count("complete") >= MAX_HOMES_OWED // (15 * 5)
 
 
+def test_a_late_reader_may_go_on_sending(server):
+    client, calls = Client(), MAX_HOMES_OWED // 50
+    client.send(differing_pages(calls))
+    wait_until_idle(server)  # Its pages are more than a socket holds.
+    client.socket.sendall(junk(3500))
+    assert set(endings(client.receive(calls))) <= {"complete", "deadline"}
+
+
 def main():
     adverts = list(make_adverts())
     for megabytes, room in [(512, 8), (32, 1), (127, 1), (128, 2), (2560, 40)]:
         with serving(adverts[:6], STET_MEMORY=f"{megabytes}M"):
             test_a_connection_too_many_is_told_so(room)
-    with serving([dict(advert, **LONG) for advert in adverts[:10_000]], STET_MEMORY="512M"):
+    wordy = [dict(advert, **LONG) for advert in adverts[:10_000]]
+    with serving(wordy, STET_MEMORY="512M"):
         test_seven_late_readers_leave_room_for_an_eighth()
+    with serving(wordy, STET_MEMORY="256M") as server:
+        test_a_late_reader_may_go_on_sending(server)
     search, misses = near_misses(5, **LONG)
     with serving(misses, STET_MEMORY="256M"):
         test_previews_past_the_limit_are_busy(search)

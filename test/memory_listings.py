@@ -8,7 +8,7 @@ import sys
 import time
 
 sys.dont_write_bytecode = True
-from support.clients import Client, endings, hoarder
+from support.clients import Client, endings, heaviest_burst, hoarder
 from support.markets import ESCAPED, LONG, SIDE, circle, hoarders_market, homes, make_adverts
 from support.server import next_reload, publish, running, serving
 
@@ -106,7 +106,7 @@ def test_no_file_costs_a_connection(megabytes):
         assert line.startswith(b"reload: " + outcome), (name, line)
 
     with serving(small, subprocess.PIPE, STET_MEMORY=f"{megabytes}M") as server:
-        clients = [hoarder(server) for _ in range(megabytes // 64)]
+        clients = [hoarder(server, *heaviest_burst()) for _ in range(megabytes // 64)]
         for name, outcome in files + [("one-line", b"failed")]:
             reload(name, outcome)
             reload("small", b"done")

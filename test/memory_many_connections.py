@@ -3,46 +3,44 @@
 import sys
 
 sys.dont_write_bytecode = True
-from support.clients import MAX_HOMES_OWED, MAX_OPEN_CALLS, Client, differing_pages, endings
+from support.clients import MAX_HOMES_OWED, Client, differing_pages, endings, full_previews, hoarder
 from support.markets import LONG, make_adverts, near_misses
 from support.server import serving
 
 
-def test_late_readers_all_get_their_replies(search, fillers):
-    """Every connection that's let in holds all that it can: a schedule's worth of calls, as many
-    homes as it may be owed, which `fillers` ask for, and as much input as the server will take."""
-    calls = MAX_OPEN_CALLS - 1
-    probe, clients = Client(), []
-    while (client := Client()).ask([{}])[0]["type"] != "refused":
-        clients.append(client)
-    assert clients
-    for client in clients:
-        client.send([dict(search, page_size=0)] * (calls - len(fillers)) + fillers)
-        for _ in range(2):  # The first may be older than some of the client's calls.
-            while endings(probe.ask([dict(max_price=0)])) != ["complete"]:
-                pass  # Its last stage waits for the older calls.
-        client.socket.sendall((b'{"type":"cancel","id":9999}'.ljust(1023) + b"\n") * 3500)
-    for client in clients:
-        assert set(endings(client.receive(calls))) <= {"complete", "deadline"}
+def test_late_readers_all_get_their_replies(adverts, search, fillers):
+    """Three connections hold all that they can, and the fourth is still served."""
+    with serving(adverts, STET_MEMORY="256M") as server:
+        prompt, hoarders = Client(), []
+        for _ in range(3):
+            hoarders.append(hoarder(server, search, fillers))
+            assert endings(prompt.ask([dict(max_price=0)])) == ["complete"]
+        assert Client().ask([{}]) == [{"type": "refused", "reason": "busy"}]
+        for client in hoarders:
+            client.expect_every_end()
+
+
+def answer_from(adverts, search):
+    with serving(adverts):
+        return Client().ask([search])
 
 
 def main():
     wordy = [dict(advert, **LONG) for advert in make_adverts()][:10_000]
     pages = differing_pages(MAX_HOMES_OWED // 50)
-    with serving(wordy, STET_MEMORY="256M"):
-        test_late_readers_all_get_their_replies({}, pages)
+    test_late_readers_all_get_their_replies(wordy, {}, pages)
+
     search, misses = near_misses()
-    with serving(wordy[:2000] + misses, STET_MEMORY="256M"):
-        _, counts, suggestions, _ = Client().ask([search])
-        assert (len(counts["menus"]), len(suggestions["suggestions"])) == (7, 15)
-        test_late_readers_all_get_their_replies(search, pages)
+    _, counts, suggestions, _ = answer_from(wordy[:2000] + misses, search)
+    assert (len(counts["menus"]), len(suggestions["suggestions"])) == (7, 15)
+    test_late_readers_all_get_their_replies(wordy[:2000] + misses, search, pages)
+
     search, misses = near_misses(5, **LONG)
     for size in [1, 5]:
-        previews = [dict(search, page_size=0, preview=size)] * (MAX_HOMES_OWED // (15 * size))
-        with serving(misses, STET_MEMORY="256M"):
-            _, _, suggestions, _ = Client().ask(previews[:1])
-            assert [len(it["adds"]) for it in suggestions["suggestions"]] == [size] * 15
-            test_late_readers_all_get_their_replies(search, previews)
+        previews = full_previews(search, size)
+        _, _, suggestions, _ = answer_from(misses, previews[0])
+        assert [len(it["adds"]) for it in suggestions["suggestions"]] == [size] * 15
+        test_late_readers_all_get_their_replies(misses, search, previews)
 
 
 if __name__ == "__main__":

@@ -4,7 +4,7 @@ import sys
 import time
 
 sys.dont_write_bytecode = True
-from support.clients import MAX_OPEN_CALLS, LateReader, hoarder
+from support.clients import MAX_OPEN_CALLS, LateReader, heaviest_burst, hoarder
 from support.markets import ESCAPED, LONG, circle, hoarders_market, homes
 from support.server import serving
 
@@ -24,7 +24,7 @@ def test_a_burst_of_drawn_areas_is_answered(count, corners):
 
 def test_no_burst_costs_the_connection(longest, homes_in, words):
     with serving(hoarders_market(25_000, words), STET_MEMORY="64M") as server:
-        client = hoarder(server, longest, homes_in)
+        client = hoarder(server, *heaviest_burst(longest, homes_in))
         client.expect_every_end()
         assert client.ask([{}])[0]["total"] == 25_000
 

@@ -1,8 +1,8 @@
 """Clients of the built server, and a check of the replies that they get."""
+import concurrent.futures
 import json
 import random
 import socket
-import threading
 
 from support.markets import near_misses
 from support.server import PORT, wait_until_idle
@@ -17,6 +17,11 @@ def lines_for(searches):
         json.dumps({"type": "search", "id": id, "deadline_ms": 10_000, **search}) + "\n"
         for id, search in enumerate(searches)
     ).encode()
+
+
+def junk(kilobytes):
+    """Lines that get no reply."""
+    return (b'{"type":"cancel","id":9999}'.ljust(1023) + b"\n") * kilobytes
 
 
 def endings(replies):
@@ -52,29 +57,43 @@ class Client:
 
 
 class LateReader(Client):
-    """It sends its searches, and then more bytes, on another thread."""
+    """It sends on another thread, since the server may stop reading until this client does."""
 
-    def __init__(self, searches, then=b""):
+    def __init__(self, searches):
         super().__init__()
         self.calls = len(searches)
-        self.sender = threading.Thread(
-            target=self.socket.sendall, args=[lines_for(searches) + then], daemon=True
-        )
-        self.sender.start()
+        self.sender = concurrent.futures.ThreadPoolExecutor(1)
+        self.send_in_background(lines_for(searches))
+
+    def send_in_background(self, data):
+        self.sender.submit(self.socket.sendall, data)
 
     def expect_every_end(self):
         reasons = endings(self.receive(self.calls))
-        self.sender.join()
+        self.sender.shutdown()
         assert len(reasons) == self.calls and set(reasons) <= {"complete", "deadline"}, set(reasons)
 
 
-def heaviest_burst(search, homes_in):
-    """A schedule's worth of calls that get every stage, with as many homes as may be owed."""
-    count, fields = {
-        "pages": (MAX_HOMES_OWED // 50, dict(area=search["area"], within=None, page_size=50)),
-        "previews": (MAX_HOMES_OWED // 75, dict(search, page_size=0, preview=5)),
-    }[homes_in]
-    return [dict(search, page_size=0)] * (MAX_OPEN_CALLS - count) + [fields] * count
+def hoarder(server, search, fillers):
+    """A client that holds all it can: the replies to a schedule's worth of `search`, as many homes
+    as it may be owed, which `fillers` ask for, and as much unread input as the server will take."""
+    excess = junk(12_000)
+    client = LateReader([dict(search, page_size=0)] * (MAX_OPEN_CALLS - len(fillers)) + fillers)
+    for _ in range(2):  # The server uses up the first lot, unless its writes have stalled by then.
+        client.send_in_background(excess)
+        wait_until_idle(server)
+    return client
+
+
+def differing_pages(calls):
+    rng = random.Random(2)
+    starts = (dict(price=rng.randrange(1_400_000), property=0) for _ in range(calls))
+    return [dict(page_size=50, after=after) for after in starts]
+
+
+def full_previews(search, size):
+    """As many previews as may be owed, for a search that gets all 15 suggestions."""
+    return [dict(search, page_size=0, preview=size)] * (MAX_HOMES_OWED // (15 * size))
 
 
 def lengthened(search, name):
@@ -84,17 +103,10 @@ def lengthened(search, name):
     return {**search, name: items[:1] * repeats + items}
 
 
-def hoarder(server, longest="area", homes_in="pages"):
-    """A client that holds as many replies, and as much unread input, as the server will let it."""
+def heaviest_burst(longest="area", homes_in="pages"):
+    """A hoarder's search and fillers, which get every stage from `hoarders_market`."""
     search, _ = near_misses()
     search["essential"] = ["area"] if longest == "essential" else []
-    cancels = (b'{"type":"cancel","id":9999}'.ljust(1023) + b"\n") * 12_000
-    client = LateReader(heaviest_burst(lengthened(search, longest), homes_in), cancels)
-    wait_until_idle(server)
-    return client
-
-
-def differing_pages(calls):
-    rng = random.Random(2)
-    starts = (dict(price=rng.randrange(1_400_000), property=0) for _ in range(calls))
-    return [dict(page_size=50, after=after) for after in starts]
+    search = lengthened(search, longest)
+    pages = [dict(area=search["area"], within=None, page_size=50)] * (MAX_HOMES_OWED // 50)
+    return search, {"pages": pages, "previews": full_previews(search, 5)}[homes_in]

@@ -18,7 +18,8 @@ data Options is cli.Cli {
   listings: cli.File,   // the adverts, one JSON object on each line
 }
 
-// The exit code is 2 for a bad option, and 1 for any other failure.
+// The exit code is 2 for a bad option, 101 if memory runs out while the first listings are read,
+// and 1 for any other failure to start.
 fn main() {
   Options { listen: address, listings: file } = cli.read<Options>("home-search")
   _ = Reload.wait(-1)  // This doesn't wait. Until it's called, SIGHUP ends the process.

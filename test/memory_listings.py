@@ -23,6 +23,13 @@ def test_the_first_listings_have_to_leave_room_too():
         assert b"doesn't fit in the 16 MB" in server.stderr.read()
 
 
+def test_a_first_file_that_is_far_too_large_stops_the_process():
+    publish(homes(200_000))
+    with running(subprocess.PIPE, STET_MEMORY="64M") as server:
+        assert server.wait(20) == 101 and server.stdout.read() == b""
+        assert b"task stopped: Memory" in server.stderr.read()
+
+
 def test_a_file_too_large_for_memory_is_refused(memory):
     adverts = list(make_adverts())
     with serving(adverts[:6], subprocess.PIPE, STET_MEMORY=memory) as server:
@@ -138,6 +145,7 @@ def test_a_file_like_the_last_is_taken(count, memory):
 
 def main():
     test_the_first_listings_have_to_leave_room_too()
+    test_a_first_file_that_is_far_too_large_stops_the_process()
     test_a_file_too_large_for_memory_is_refused("32M")  # too little to read the file
     test_a_file_too_large_for_memory_is_refused("96M")  # too little to parse it
     test_a_reload_waits_for_the_listings_that_calls_hold()

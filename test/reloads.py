@@ -9,7 +9,7 @@ import time
 
 sys.dont_write_bytecode = True
 from support.clients import Client
-from support.markets import HOMES, homes, make_adverts
+from support.markets import HOMES, example, homes, make_adverts
 from support.server import next_reload, publish, running, serving
 
 
@@ -84,11 +84,25 @@ def test_a_busy_feed_is_followed(count, period, seconds):
             assert shown == number or renamed[-1] - renamed[shown + 1] < bound, (number, shown)
 
 
+def test_a_link_that_is_renamed_into_place_is_followed():
+    with serving(example()):
+        client = Client()
+        for lines, total in [(3, 2), (4, 3)]:
+            publish(example()[:lines], f"first-{lines}.jsonl")
+            os.symlink(f"first-{lines}.jsonl", "link")
+            os.rename("link", "listings.jsonl")
+            give_up = time.monotonic() + 15
+            while client.ask([{}])[0]["total"] != total:
+                assert time.monotonic() < give_up
+                time.sleep(0.1)
+
+
 def main():
     test_a_call_never_mixes_two_markets()
     test_a_rename_during_a_read_does_not_spoil_it()
     test_a_file_that_changes_during_its_read_is_refused()
     test_a_busy_feed_is_followed(6, period=2.5, seconds=30)
+    test_a_link_that_is_renamed_into_place_is_followed()
 
 
 if __name__ == "__main__":

@@ -1,4 +1,5 @@
 """Adverts and outlines for the scripts. Set HOMES for a larger market from `make_adverts`."""
+import json
 import math
 import os
 import random
@@ -9,6 +10,11 @@ KINDS = ["flat", "terraced", "semi_detached", "detached", "bungalow", "other"]
 FEATURES = ["garden", "parking", "balcony", "step_free", "chain_free"]
 LONG = dict(agent="x" * 100, address="x" * 300)  # the longest that are allowed
 ESCAPED = dict(LONG, address="\1" * 300)  # Each of these takes six bytes in JSON.
+
+
+def example():
+    with open(os.path.join(os.path.dirname(__file__), "../../example/listings.jsonl")) as file:
+        return [json.loads(line) for line in file]
 
 
 def make_adverts():

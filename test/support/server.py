@@ -6,6 +6,7 @@ import subprocess
 import time
 
 PORT = int(os.environ["PORT"])
+COMMAND = [os.environ["PROGRAM"], "--listen", f"127.0.0.1:{PORT}"]
 
 
 def publish(adverts, name="listings.jsonl"):
@@ -16,9 +17,8 @@ def publish(adverts, name="listings.jsonl"):
 
 @contextlib.contextmanager
 def running(log=None, **environment):
-    options = ["--listen", f"127.0.0.1:{PORT}", "--listings", "listings.jsonl"]
     server = subprocess.Popen(
-        [os.environ["PROGRAM"], *options],
+        [*COMMAND, "--listings", "listings.jsonl"],
         stdout=subprocess.PIPE,
         stderr=log,
         env={**os.environ, **environment},

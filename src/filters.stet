@@ -23,18 +23,21 @@ fn is_at_most(amount: Int, most: Amount?) -> Bool {
   if most is some(value) { amount <= value } else { true }
 }
 
-pub fn Filters.accepts(self, advert: Advert) -> Bool {
-  @accepts_price_and_bedrooms(advert) and @takes_kind(advert.kind) and @is_near_enough(advert)
+// One test of an advert that can be left out, to learn what changing that filter would find.
+pub type Waived = nothing | limit(Limit) | kinds
+
+// This is the inner loop of every scan. It's inline so that a caller which always waives the same
+// test pays nothing for the choice, and the area comes last because it costs the most.
+pub inline fn Filters.accepts_apart_from(self, waived: Waived, advert: Advert) -> Bool {
+  (waived is :limit(:min_price) or is_at_least(advert.price, @min_price))
+    and (waived is :limit(:max_price) or is_at_most(advert.price, @max_price))
+    and (waived is :limit(:min_bedrooms) or is_at_least(advert.bedrooms, @min_bedrooms))
+    and (waived is :limit(:max_bedrooms) or is_at_most(advert.bedrooms, @max_bedrooms))
+    and (waived is :kinds or @kinds.is_empty() or @kinds.has(advert.kind))
+    and (waived is :limit(:within) or @is_near_enough(advert))
 }
 
-fn Filters.accepts_price_and_bedrooms(self, advert: Advert) -> Bool {
-  is_at_least(advert.price, @min_price)
-    and is_at_most(advert.price, @max_price)
-    and is_at_least(advert.bedrooms, @min_bedrooms)
-    and is_at_most(advert.bedrooms, @max_bedrooms)
-}
-
-fn Filters.takes_kind(self, kind: Kind) -> Bool { @kinds.is_empty() or @kinds.has(kind) }
+pub fn Filters.accepts(self, advert: Advert) -> Bool { @accepts_apart_from(:nothing, advert) }
 
 fn Filters.is_near_enough(self, advert: Advert) -> Bool {
   area = @area else return true
@@ -156,21 +159,18 @@ pub inline fn Filters.reach_needed(self, limit: Limit, home: Home, cap: Int) -> 
   if not home.features.has_all(@features) { return none }
   var least: Int? = none
   for advert in home.adverts {
-    if @accepts_apart_from(limit, advert) { least = @reach_of(limit, advert, least else cap) }
+    if @accepts_apart_from(:limit(limit), advert) {
+      least = @reach_of(limit, advert, least else cap)
+    }
   }
 
   least
 }
 
-fn Filters.accepts_apart_from(self, limit: Limit, advert: Advert) -> Bool {
-  claim result == @changed(limit, none).accepts(advert)
-
-  (limit is :min_price or is_at_least(advert.price, @min_price))
-    and (limit is :max_price or is_at_most(advert.price, @max_price))
-    and (limit is :min_bedrooms or is_at_least(advert.bedrooms, @min_bedrooms))
-    and (limit is :max_bedrooms or is_at_most(advert.bedrooms, @max_bedrooms))
-    and @takes_kind(advert.kind)
-    and (limit is :within or @is_near_enough(advert))
+// Waiving a limit is the same as not setting it.
+pub proof fn waiving_clears_the_limit(filters: Filters, limit: Limit, advert: Advert) {
+  claim filters.accepts_apart_from(:limit(limit), advert)
+    == filters.changed(limit, none).accepts(advert)
 }
 
 // The least reach of `limit` that the advert passes, or `cap` if that's less.
@@ -186,19 +186,6 @@ fn Filters.reach_of(self, limit: Limit, advert: Advert, cap: Int) -> Int {
   }
 }
 
-pub fn Filters.has_same_place(self, other: Filters) -> Bool {
-  @within == other.within and @area == other.area
-}
-
-// Whether a change that leaves the place alone might add this home. It measures no distance.
-pub fn Filters.may_gain(self, after: Filters, home: Home) -> Bool {
-  claim if @has_same_place(after) and after.finds(home) and not @finds(home) { result }
-
-  not home.features.has_all(@features) or home.adverts.any(advert => {
-    after.accepts_apart_from(:within, advert) and not @accepts_apart_from(:within, advert)
-  })
-}
-
 // ## Changing the kinds
 
 // The kinds of those of a home's adverts that meet the limits of price, bedrooms and area.
@@ -210,12 +197,8 @@ pub fn Filters.kinds_on_offer(self, home: Home) -> Kinds {
 
   var kinds = Kinds.empty()
   for advert in home.adverts {
-    if @accepts_apart_from_kind(advert) { kinds.add(advert.kind) }
+    if @accepts_apart_from(:kinds, advert) { kinds.add(advert.kind) }
   }
 
   kinds
-}
-
-fn Filters.accepts_apart_from_kind(self, advert: Advert) -> Bool {
-  @accepts_price_and_bedrooms(advert) and @is_near_enough(advert)
 }

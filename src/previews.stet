@@ -33,11 +33,27 @@ fn Preview.add(edit self, homes: [Home], start: Size, before: Filters, size: Pre
   claim @describes(homes, before, size) and identical(@after, old @after)
 
   // Otherwise a home that only the area keeps out would be measured again for every suggestion.
-  is_same_place = before.has_same_place(@after)
+  is_same_place = have_same_place(before, @after)
   for index in start..homes.size {
-    if is_same_place and not before.may_gain(@after, homes[index]) { continue }
+    if is_same_place and not may_gain(before, @after, homes[index]) { continue }
     @add_home(homes[index], before, size, proof_only(homes[..index]))
   }
+}
+
+fn have_same_place(before: Filters, after: Filters) -> Bool {
+  before.within == after.within and before.area == after.area
+}
+
+// Whether a change that leaves the place alone might add this home. It measures no distance.
+fn may_gain(before: Filters, after: Filters, home: Home) -> Bool {
+  claim if have_same_place(before, after) and after.finds(home) and not before.finds(home) {
+    result
+  }
+
+  not home.features.has_all(before.features) or home.adverts.any(advert => {
+    after.accepts_apart_from(:limit(:within), advert)
+      and not before.accepts_apart_from(:limit(:within), advert)
+  })
 }
 
 fn Preview.add_home(

@@ -2,7 +2,8 @@
 // be set aside for more urgent work, and it keeps the listings that it began with.
 import ./clicks { Clicks }
 import ./counts { Counts }
-import ./filters { Filter, Filters, Limit }
+import ./essentials { Essentials }
+import ./filters { Filters, Limit }
 import ./listings { Home, Listings }
 import ./matches { Matches, PageSize, Paging }
 import ./names { Feature }
@@ -13,7 +14,7 @@ const enough_matches = 5  // A search that finds fewer homes than this gets sugg
 
 pub data Search {
   filters: Filters = Filters {},
-  essential: List<Filter> = [],
+  essential: Essentials = Essentials {},
   paging: Paging = Paging { size: 20 },
   preview: PreviewSize = 0,  // how many homes to show with each suggestion
 }
@@ -292,26 +293,25 @@ spec fn is_smallest_that_helps(change: Suggestion, homes: [Home], filters: Filte
 
 spec fn leaves_none_out(changes: [Suggestion], homes: [Home], search: Search) -> Bool {
   every limit: Limit {
-    search.essential.has(limit.filter)
+    search.essential.has_limit(limit)
       or suggestions.gains_nothing(homes, search.filters, search.filters.changed(limit, none))
       or any change in changes { change.limit == limit }
   }
 }
 
-// This goes by what taking the suggestion does to the filters, and not by the tables of limits and
-// features.
+// This goes by what taking the suggestion does to the filters, and not by `has_limit`.
 spec fn keeps_essentials(after: Filters, search: Search) -> Bool {
   before = search.filters
   keeps_price = after.min_price == before.min_price and after.max_price == before.max_price
   keeps_bedrooms =
     after.min_bedrooms == before.min_bedrooms and after.max_bedrooms == before.max_bedrooms
   keeps_area = after.area == before.area and after.within == before.within
-  (keeps_price or not search.essential.has(:price))
-    and (keeps_bedrooms or not search.essential.has(:bedrooms))
-    and (keeps_area or not search.essential.has(:area))
-    and (after.kinds == before.kinds or not search.essential.has(:kinds))
+  (keeps_price or not search.essential.price)
+    and (keeps_bedrooms or not search.essential.bedrooms)
+    and (keeps_area or not search.essential.area)
+    and (after.kinds == before.kinds or not search.essential.kinds)
     and every feature: Feature {
       after.features.has(feature) == before.features.has(feature)
-        or every marked in search.essential { marked.name != feature.name }
+        or not search.essential.features.has(feature)
     }
 }

@@ -1,4 +1,5 @@
 import ./clicks { Click }
+import ./essentials { EssentialWord }
 import ./names { Features, Kind, Kinds }
 import ./samples { advert, SampleAdvert, SampleFilters }
 
@@ -21,20 +22,20 @@ test "suggestions follow only when fewer than five homes match" {
 test "the size of the slices makes no difference" (
   market: [SampleAdvert],
   wanted: SampleFilters,
-  essential: List<Filter>,
+  words: List<EssentialWord>,
 ) {
+  essential = Essentials(words)
   search = Search { filters: samples.filters_of(wanted), essential, paging: Paging { size: 3 } }
   expect answers(samples.listings_of(market), search, each(1, 3))
     == answers(samples.listings_of(market), search, 1000)
 }
 
 // Tries each kind that could be added and each feature that could be dropped, by a whole search.
-fn plain_clicks(adverts: [listings.Advert], search: Search) -> Clicks {
-  filters = search.filters
+fn plain_clicks(adverts: [listings.Advert], filters: Filters, words: [EssentialWord]) -> Clicks {
   total = samples.properties_found(adverts, filters)
   kinds = Kind.all.filter(it => filters.kinds.has(it))
   features = Feature.all.filter(it => filters.features.has(it))
-  marked = search.essential.map(it => "{it}")
+  marked = words.map(it => "{it}")
 
   var helpful = Clicks {}
   for name in Kind.all {
@@ -57,13 +58,14 @@ fn plain_clicks(adverts: [listings.Advert], search: Search) -> Clicks {
 test "the suggested clicks agree with trying each one" (
   market: [SampleAdvert],
   wanted: SampleFilters,
-  essential: List<Filter>,
+  words: List<EssentialWord>,
 ) {
   sampled = samples.filters_of(wanted)
   filters = each(sampled, Filters { kinds: sampled.kinds, features: sampled.features })
-  search = Search { filters, essential: essential.first_items(each(1, 9)) }
+  marked = words.first_items(each(1, 9))
+  search = Search { filters, essential: Essentials(marked) }
   if answers(samples.listings_of(market), search, 2) is [_, _, :suggestions(given)] {
-    expect given.clicks == plain_clicks(samples.adverts_of(market), search)
+    expect given.clicks == plain_clicks(samples.adverts_of(market), filters, marked)
   }
 }
 

@@ -84,34 +84,8 @@ spec fn fits(advert: Advert, filters: Filters) -> Bool {
 
 // ## Changing one limit
 
-// What a house hunter can mark as essential.
-pub type Filter =
-  | price
-  | bedrooms
-  | area
-  | kinds
-  | garden
-  | parking
-  | balcony
-  | step_free
-  | chain_free
-
-pub table filter_for(feature: Feature) -> Filter {
-  :garden     => :garden
-  :parking    => :parking
-  :balcony    => :balcony
-  :step_free  => :step_free
-  :chain_free => :chain_free
-}
-
 // These are named as the fields of Filters are.
-pub table Limit | filter: Filter {
-  min_price     | :price
-  max_price     | :price
-  min_bedrooms  | :bedrooms
-  max_bedrooms  | :bedrooms
-  within        | :area
-}
+pub type Limit = min_price | max_price | min_bedrooms | max_bedrooms | within
 
 pub fn Filters.value_of(self, limit: Limit) -> Amount? {
   match limit {

@@ -3,7 +3,8 @@ import json { Json }
 import ./area { Area, Outline }
 import ./call { Answer, Search }
 import ./counts { Counts }
-import ./filters { Filter, Filters }
+import ./essentials { EssentialWord, Essentials }
+import ./filters { Filters }
 import ./listings { Advert, Amount }
 import ./matches { Matches, PageSize, Paging, Position }
 import ./names { Feature, Features, Kind, Kinds }
@@ -30,7 +31,7 @@ pub data SearchRequest {
   within: Amount? = 0,
   kinds: List<Kind>? = none,
   features: List<Feature>? = none,
-  essential: List<Filter> = [],
+  essential: List<EssentialWord> = [],
   page_size: PageSize = 20,
   after: Position? = none,
   preview: PreviewSize = 0,
@@ -45,7 +46,7 @@ pub spec fn SearchRequest.asks_for(self, search: Search) -> Bool {
     and filters.within == @within
     and (every kind: Kind { filters.kinds.has(kind) == (@kinds else []).has(kind) })
     and (every it: Feature { filters.features.has(it) == (@features else []).has(it) })
-    and (every it: Filter { search.essential.has(it) == @essential.has(it) })
+    and search.essential.are_named_by(@essential)
     and (search.paging.size, search.paging.after) == (@page_size, @after)
     and search.preview == @preview
     and match @area {
@@ -56,9 +57,6 @@ pub spec fn SearchRequest.asks_for(self, search: Search) -> Bool {
 
 pub fn SearchRequest.search(self) -> Search {
   claim @asks_for(result)
-
-  // An open call keeps its search, so that mustn't grow with the names that a request repeats.
-  claim result.essential.size <= 9
 
   filters = Filters {
     min_price: @min_price,
@@ -72,8 +70,7 @@ pub fn SearchRequest.search(self) -> Search {
   }
 
   paging = Paging { size: @page_size, after: @after }
-  essential = Filter.all.filter(it => @essential.has(it))
-  Search { filters, essential, paging, preview: @preview }
+  Search { filters, essential: Essentials(@essential), paging, preview: @preview }
 }
 
 pub type Reply =

@@ -46,6 +46,12 @@ test "an id is a whole number that JavaScript reads exactly" {
   }
 }
 
+test "anything else in `essential` is refused with the words that are allowed" {
+  allowed = "price, bedrooms, area, kinds, garden, parking, balcony, step_free or chain_free"
+  expect parse(search_with("\"essential\":[{each(`"prise"`, "3")}]")) fails Refusal { detail, .. }
+    and detail == "\"essential[0]\": must be {allowed}"
+}
+
 test "a search needs room for a preview of each suggestion that it could get" {
   every_filter = `"min_price":1,"max_price":2,"min_bedrooms":1,"max_bedrooms":2,`
     + area_with(3)

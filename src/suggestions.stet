@@ -2,7 +2,8 @@
 // click on a tick box that would.
 import json { Json, RawJson }
 import ./clicks { Clicks, found_with }
-import ./filters { Filter, Filters, Limit, filter_for }
+import ./essentials { Essentials }
+import ./filters { Filters, Limit }
 import ./listings { Advert, Amount, Home }
 import ./names { Feature, Kind }
 
@@ -64,7 +65,7 @@ pub fn helpful_clicks(
   counted: Clicks,
   total: Size,
   filters: Filters,
-  essential: [Filter],
+  essential: Essentials,
 ) -> Clicks {
   claim every homes: List<Home> {
     if counted.describes(homes, filters) and total == homes.count(home => filters.finds(home)) {
@@ -76,7 +77,7 @@ pub fn helpful_clicks(
     result.kinds.size + result.features.size <= most_clicks(filters, essential)
   }
 
-  may_add_kinds = not filters.kinds.is_empty() and not essential.has(:kinds)
+  may_add_kinds = not filters.kinds.is_empty() and not essential.kinds
   kinds = counted.kinds.filter(click => {
     kind = click.name else return false
     may_add_kinds and not filters.kinds.has(kind) and click.homes > total
@@ -84,7 +85,7 @@ pub fn helpful_clicks(
 
   features = counted.features.filter(click => {
     feature = click.name else return false
-    filters.features.has(feature) and not essential.has(filter_for(feature)) and click.homes > total
+    filters.features.has(feature) and not essential.features.has(feature) and click.homes > total
   })
 
   proof if counted.has_menus_for(filters) {
@@ -102,9 +103,9 @@ pub fn helpful_clicks(
       Feature.all,
       click => click.name is some(it)
         and filters.features.has(it)
-        and not essential.has(filter_for(it))
+        and not essential.features.has(it)
         and click.homes > total,
-      it => filters.features.has(it) and not essential.has(filter_for(it)),
+      it => filters.features.has(it) and not essential.features.has(it),
     )
   }
 
@@ -122,7 +123,7 @@ pub type NearMiss {
 }
 
 // One for each limit that's set and may be loosened, with no homes looked at yet.
-pub fn near_misses_for(filters: Filters, essential: [Filter]) -> List<NearMiss> {
+pub fn near_misses_for(filters: Filters, essential: Essentials) -> List<NearMiss> {
   claim describe(result, [], filters, essential)
   claim result.size <= most_changes(filters, essential)
 
@@ -133,27 +134,27 @@ pub fn near_misses_for(filters: Filters, essential: [Filter]) -> List<NearMiss> 
 }
 
 // `within` has a value by default, but it only limits a search that has an area.
-fn can_loosen(limit: Limit, filters: Filters, essential: [Filter]) -> Bool {
+fn can_loosen(limit: Limit, filters: Filters, essential: Essentials) -> Bool {
   filters.value_of(limit) is not none
-    and not essential.has(limit.filter)
+    and not essential.has_limit(limit)
     and (limit is not :within or filters.area is not none)
 }
 
 // The most suggestions that a search could get, whatever the listings are.
-pub fn most_for(filters: Filters, essential: [Filter]) -> Int {
+pub fn most_for(filters: Filters, essential: Essentials) -> Int {
   claim 0 <= result <= 15
 
   most_changes(filters, essential) + most_clicks(filters, essential)
 }
 
-pub fn most_changes(filters: Filters, essential: [Filter]) -> Int {
+pub fn most_changes(filters: Filters, essential: Essentials) -> Int {
   Limit.all.count(limit => can_loosen(limit, filters, essential))
 }
 
-pub fn most_clicks(filters: Filters, essential: [Filter]) -> Int {
-  may_add_kinds = not filters.kinds.is_empty() and not essential.has(:kinds)
+pub fn most_clicks(filters: Filters, essential: Essentials) -> Int {
+  may_add_kinds = not filters.kinds.is_empty() and not essential.kinds
   Kind.all.count(kind => may_add_kinds and not filters.kinds.has(kind))
-    + Feature.all.count(it => filters.features.has(it) and not essential.has(filter_for(it)))
+    + Feature.all.count(it => filters.features.has(it) and not essential.features.has(it))
 }
 
 // Takes in the homes from `start` on. The misses have already seen those before.
@@ -207,13 +208,13 @@ pub spec fn describe(
   misses: [NearMiss],
   homes: [Home],
   filters: Filters,
-  essential: [Filter],
+  essential: Essentials,
 ) -> Bool {
   (every miss in misses {
-    miss.describes(homes, filters) and not essential.has(miss.limit.filter)
+    miss.describes(homes, filters) and not essential.has_limit(miss.limit)
   })
     and every limit: Limit {
-      essential.has(limit.filter)
+      essential.has_limit(limit)
         or filters.value_of(limit) is none
         or (limit is :within and filters.area is none)
         or any miss in misses { miss.limit == limit }
@@ -258,7 +259,7 @@ pub spec fn are_the_helpful_clicks(
   suggested: Clicks,
   homes: [Home],
   filters: Filters,
-  essential: [Filter],
+  essential: Essentials,
 ) -> Bool {
   total = homes.count(home => filters.finds(home))
   (every click in suggested.kinds {
@@ -285,10 +286,10 @@ pub spec fn are_the_helpful_clicks(
     }
 }
 
-spec fn may_add(kind: Kind, filters: Filters, essential: [Filter]) -> Bool {
-  not filters.kinds.is_empty() and not filters.kinds.has(kind) and not essential.has(:kinds)
+spec fn may_add(kind: Kind, filters: Filters, essential: Essentials) -> Bool {
+  not filters.kinds.is_empty() and not filters.kinds.has(kind) and not essential.kinds
 }
 
-spec fn may_drop(feature: Feature, filters: Filters, essential: [Filter]) -> Bool {
-  filters.features.has(feature) and not essential.has(filter_for(feature))
+spec fn may_drop(feature: Feature, filters: Filters, essential: Essentials) -> Bool {
+  filters.features.has(feature) and not essential.features.has(feature)
 }

@@ -1,9 +1,14 @@
+import ./essentials { EssentialWord }
 import ./listings { Advert, Listings }
 import ./samples { advert, properties_found, SampleAdvert, SampleFilters }
 
-fn suggest(adverts: [Advert], filters: Filters, essential: [Filter] = []) -> List<Suggestion> {
+fn suggest(
+  adverts: [Advert],
+  filters: Filters,
+  essential: [EssentialWord] = [],
+) -> List<Suggestion> {
   homes = Listings(adverts).homes
-  var misses = near_misses_for(filters, essential)
+  var misses = near_misses_for(filters, Essentials(essential))
   add_homes(edit misses, homes, 0, filters)
   conclude(misses)
 }
@@ -28,7 +33,7 @@ test "each limit is loosened just enough for its nearest miss" {
     Suggestion { limit: :within, value: 70_000, homes: 2 },
   ]
   expect suggest(adverts, filters, [:price, :area]).map(it => it.limit) == [Limit.min_bedrooms]
-  expect suggest(adverts, filters, Filter.all).is_empty()
+  expect suggest(adverts, filters, EssentialWord.all).is_empty()
 }
 
 test "a dearer advert for a home that already matches isn't a near miss" {

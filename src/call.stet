@@ -1,14 +1,13 @@
 // One search on its way through the stages. It goes through the homes a slice at a time, so it can
 // be set aside for more urgent work, and it keeps the listings that it began with.
-import ./clicks { Clicks }
+import ./clicks { ClickMenus }
 import ./counts { Counts }
 import ./essentials { Essentials }
-import ./filters { Filters, Limit }
+import ./filters { Filters }
 import ./listings { Home, Listings }
 import ./matches { Matches, PageSize, Paging }
-import ./names { Feature }
 import ./previews { Preview, PreviewSize }
-import ./suggestions { NearMiss, Suggestion, Suggestions }
+import ./suggestions { NearMiss, Suggestion, homes_found }
 
 const enough_matches = 5  // A search that finds fewer homes than this gets suggestions.
 
@@ -31,7 +30,7 @@ pub fn Search.room(self) -> Room {
 pub type Stage = matches | counts | suggestions | finished
 
 // What a whole stage has found.
-pub type Answer = matches(Matches) | counts(Counts) | suggestions(Suggestions)
+pub type Answer = matches(Matches) | counts(Counts) | suggestions(List<Suggestion>)
 
 pub spec fn Answer.stage(self) -> Stage {
   match self {
@@ -45,7 +44,7 @@ pub spec fn Answer.fits(self, room: Room) -> Bool {
   match self {
     :matches(found) => found.page.size <= room.page
     :counts(_) => true
-    :suggestions(found) => found.adds.sum(homes => homes.size) <= room.previews
+    :suggestions(found) => found.sum(it => it.homes_listed()) <= room.previews
   }
 }
 
@@ -55,7 +54,7 @@ type Work =
   | matches(Matches)
   | counts(Counts)
   | suggestions(List<NearMiss>)
-  | previews(Suggestions, List<Preview>)
+  | previews(List<Preview>)
   | finished
 
 pub type Call {
@@ -64,13 +63,16 @@ pub type Call {
   pub readonly scanned: Size = 0,
   work: Work = :matches(Matches {}),
   total: Size = 0,
-  helpful_clicks: Clicks = Clicks {},  // These are kept from the counts, for the suggestions.
+  // These are kept from the counts, for the suggestions.
+  clicks: ClickMenus = ClickMenus {},  // These are kept from the counts, for the suggestions.
 }
   claim @scanned <= @listings.homes.size
   claim is_right_so_far(@work, @listings.homes[..@scanned], @search)
   claim @work is :matches(_) or @total == homes_found(@listings.homes, @search.filters)
-  claim @work is not :suggestions(_) or are_right_clicks(@helpful_clicks, @listings.homes, @search)
-  claim if @work is :previews(found, _) { are_right_suggestions(found, @listings.homes, @search) }
+  claim @work is not :suggestions(_) or @clicks.describes(@listings.homes, @search.filters)
+  claim if @work is :previews(all) {
+    are_right_suggestions(all.map(preview => preview.suggestion), @listings.homes, @search)
+  }
 
 pub fn Call.new(take listings: Frozen<Listings>, take search: Search) -> Call {
   claim result.stage() is :matches
@@ -83,16 +85,16 @@ pub fn Call.stage(self) -> Stage {
   match @work {
     :matches(_) => :matches
     :counts(_) => :counts
-    :suggestions(_) | :previews(_, _) => :suggestions
+    :suggestions(_) | :previews(_) => :suggestions
     :finished => :finished
   }
 }
 
-pub fn Call.has_begun_stage(self) -> Bool { @scanned > 0 or @work is :previews(_, _) }
+pub fn Call.has_begun_stage(self) -> Bool { @scanned > 0 or @work is :previews(_) }
 
 // How far this stage has got. Each home is a step, and so is going on to the second scan.
 spec fn Call.progress(self) -> Int {
-  @scanned + if @work is :previews(_, _) { @listings.homes.size + 1 } else { 0 }
+  @scanned + if @work is :previews(_) { @listings.homes.size + 1 } else { 0 }
 }
 
 // Scans a slice of the homes, and returns the stage's answer if that completes it.
@@ -132,27 +134,27 @@ pub fn Call.advance(edit self, slice_size: Size) -> Answer? {
     }
     :counts(counted) => {
       if @total < enough_matches {
-        @helpful_clicks =
-          suggestions.helpful_clicks(counted.clicks, @total, @search.filters, @search.essential)
+        @clicks = counted.clicks
         @work = :suggestions(suggestions.near_misses_for(@search.filters, @search.essential))
       }
 
       Answer.counts(counted)
     }
     :suggestions(misses) => {
-      found = Suggestions { changes: suggestions.conclude(misses), clicks: @helpful_clicks }
-      proof conclusions_are_right(found, misses, @listings.homes, @search)
-      if @search.preview == 0 or found.count() == 0 { return Answer.suggestions(found) }
-      unscanned = found.taken(@search.filters).map(after => Preview { after })
-      @work = :previews(found, unscanned)
+      found = suggestions.conclude(
+        misses,
+        @clicks,
+        @total,
+        @search.filters,
+        @search.essential,
+        proof_only(@listings.homes),
+      )
+
+      if @search.preview == 0 or found.is_empty() { return Answer.suggestions(found) }
+      @work = :previews(found.map(suggestion => Preview(suggestion, @search.filters)))
       none
     }
-    :previews(found, all) => {
-      spec plain = found
-      shown = Suggestions { ..found, adds: all.map(preview => preview.adds) }
-      proof previews_are_right(shown, plain, all, @listings.homes, @search)
-      Answer.suggestions(shown)
-    }
+    :previews(all) => Answer.suggestions(all.map(preview => preview.finished()))
     :finished => none
   }
 }
@@ -185,7 +187,7 @@ fn scan(edit work: Work, homes: [Home], start: Size, search: Search) {
     :matches(found) => found.add(homes, start, search.filters, search.paging)
     :counts(counted) => counted.add(homes, start, search.filters)
     :suggestions(misses) => suggestions.add_homes(edit misses, homes, start, search.filters)
-    :previews(_, all) => previews.add_homes(edit all, homes, start, search.filters, search.preview)
+    :previews(all) => previews.add_homes(edit all, homes, start, search.filters, search.preview)
     :finished => {}
   }
 }
@@ -202,35 +204,19 @@ pub spec fn is_right(answer: Answer, homes: [Home], search: Search) -> Bool {
   }
 }
 
-spec fn are_right_suggestions(found: Suggestions, homes: [Home], search: Search) -> Bool {
-  opaque
-  are_right_clicks(found.clicks, homes, search)
-    and found.count() <= suggestions.most_for(search.filters, search.essential)
-    and leaves_none_out(found.changes, homes, search)
-    and every change in found.changes {
-      is_smallest_that_helps(change, homes, search.filters)
-        and keeps_essentials(search.filters.changed(change.limit, change.value), search)
-    }
+spec fn are_right_suggestions(found: [Suggestion], homes: [Home], search: Search) -> Bool {
+  suggestions.are_right(found, homes, search.filters, search.essential)
 }
 
-spec fn has_right_previews(found: Suggestions, homes: [Home], search: Search) -> Bool {
-  if search.preview == 0 { return found.adds.is_empty() }
-  found.adds.size == found.count() and every i, adds in found.adds {
-    found.leads_to(i, search.filters) is some(after)
-      and previews.are_first_added(adds, homes, search.filters, after, search.preview)
+spec fn has_right_previews(found: [Suggestion], homes: [Home], search: Search) -> Bool {
+  every it in found {
+    after = it.change.leads_to(search.filters)
+    match it.adds {
+      some(page) => search.preview > 0
+        and previews.are_first_added(page.value, homes, search.filters, after, search.preview)
+      none => search.preview == 0
+    }
   }
-}
-
-spec fn are_right_clicks(suggested: Clicks, homes: [Home], search: Search) -> Bool {
-  suggestions.are_the_helpful_clicks(suggested, homes, search.filters, search.essential)
-    and suggested.kinds.size + suggested.features.size
-      <= suggestions.most_clicks(search.filters, search.essential)
-    and (every click in suggested.kinds {
-      keeps_essentials(Filters { ..search.filters, kinds: click.value }, search)
-    })
-    and every click in suggested.features {
-      keeps_essentials(Filters { ..search.filters, features: click.value }, search)
-    }
 }
 
 spec fn is_right_so_far(work: Work, homes: [Home], search: Search) -> Bool {
@@ -238,80 +224,12 @@ spec fn is_right_so_far(work: Work, homes: [Home], search: Search) -> Bool {
     :matches(found) => found.describes(homes, search.filters, search.paging)
     :counts(counted) => counted.describes(homes, search.filters)
     :suggestions(misses) => suggestions.describe(misses, homes, search.filters, search.essential)
-      and misses.size <= suggestions.most_changes(search.filters, search.essential)
-    :previews(found, all) => search.preview > 0
-      and all.size == found.count()
-      and every i, preview in all {
-        identical(found.leads_to(i, search.filters), some(preview.after))
-          and preview.describes(homes, search.filters, search.preview)
-      }
+    :previews(all) => search.preview > 0 and every preview in all {
+      identical(preview.after, preview.suggestion.change.leads_to(search.filters))
+        and preview.describes(homes, search.filters, search.preview)
+    }
     :finished => true
   }
 }
 
-proof fn conclusions_are_right(
-  found: Suggestions,
-  misses: List<NearMiss>,
-  homes: [Home],
-  search: Search,
-) {
-  require is_right_so_far(:suggestions(misses), homes, search)
-  require found.changes == suggestions.conclude(misses)
-  require are_right_clicks(found.clicks, homes, search)
-  claim are_right_suggestions(found, homes, search)
-}
-
-proof fn previews_are_right(
-  shown: Suggestions,
-  found: Suggestions,
-  all: List<Preview>,
-  homes: [Home],
-  search: Search,
-) {
-  require are_right_suggestions(found, homes, search)
-  require is_right_so_far(:previews(found, all), homes, search)
-  require identical(shown.changes, found.changes) and identical(shown.clicks, found.clicks)
-  require shown.adds.size == all.size
-    and every i, adds in shown.adds { identical(adds, all[i].adds) }
-  claim is_right(:suggestions(shown), homes, search)
-  claim Answer.suggestions(shown).fits(search.room())
-
-  sum_bounds(shown.adds, adds => adds.size, 0, search.preview)
-}
-
-spec fn homes_found(homes: [Home], filters: Filters) -> Int {
-  homes.count(home => filters.finds(home))
-}
-
 pub spec fn finds_few(homes: [Home], filters: Filters) -> Bool { homes_found(homes, filters) < 5 }
-
-spec fn is_smallest_that_helps(change: Suggestion, homes: [Home], filters: Filters) -> Bool {
-  change.homes == homes_found(homes, filters.changed(change.limit, change.value))
-    and change.homes > homes_found(homes, filters)
-    and suggestions.nothing_smaller_helps(homes, filters, change.limit, change.value)
-}
-
-spec fn leaves_none_out(changes: [Suggestion], homes: [Home], search: Search) -> Bool {
-  every limit: Limit {
-    search.essential.has_limit(limit)
-      or suggestions.gains_nothing(homes, search.filters, search.filters.changed(limit, none))
-      or any change in changes { change.limit == limit }
-  }
-}
-
-// This goes by what taking the suggestion does to the filters, and not by `has_limit`.
-spec fn keeps_essentials(after: Filters, search: Search) -> Bool {
-  before = search.filters
-  keeps_price = after.min_price == before.min_price and after.max_price == before.max_price
-  keeps_bedrooms =
-    after.min_bedrooms == before.min_bedrooms and after.max_bedrooms == before.max_bedrooms
-  keeps_area = after.area == before.area and after.within == before.within
-  (keeps_price or not search.essential.price)
-    and (keeps_bedrooms or not search.essential.bedrooms)
-    and (keeps_area or not search.essential.area)
-    and (after.kinds == before.kinds or not search.essential.kinds)
-    and every feature: Feature {
-      after.features.has(feature) == before.features.has(feature)
-        or not search.essential.features.has(feature)
-    }
-}

@@ -1,6 +1,5 @@
-import ./clicks { Click }
 import ./essentials { EssentialWord }
-import ./names { Features, Kind, Kinds }
+import ./names { Feature, Features, Kind, Kinds }
 import ./samples { advert, SampleAdvert, SampleFilters }
 
 fn answers(take market: Listings, take search: Search, slice_size: Size) -> List<Answer> {
@@ -31,25 +30,33 @@ test "the size of the slices makes no difference" (
 }
 
 // Tries each kind that could be added and each feature that could be dropped, by a whole search.
-fn plain_clicks(adverts: [listings.Advert], filters: Filters, words: [EssentialWord]) -> Clicks {
+fn plain_clicks(
+  adverts: [listings.Advert],
+  filters: Filters,
+  words: [EssentialWord],
+) -> List<Suggestion> {
   total = samples.properties_found(adverts, filters)
   kinds = Kind.all.filter(it => filters.kinds.has(it))
   features = Feature.all.filter(it => filters.features.has(it))
   marked = words.map(it => "{it}")
 
-  var helpful = Clicks {}
+  var helpful = List<Suggestion>()
   for name in Kind.all {
     if kinds.is_empty() or marked.has("kinds") { break }
     value = Kinds.from_list(kinds + [name])
     found = samples.properties_found(adverts, Filters { ..filters, kinds: value })
-    if found > total { helpful.kinds.push(Click { name, value, homes: found }) }
+    if found > total {
+      helpful.push(Suggestion { change: :add_kind(name, value), homes: found })
+    }
   }
 
   for name in features {
     if marked.has("{name}") { continue }
     value = Features.from_list(features.filter(it => it != name))
     found = samples.properties_found(adverts, Filters { ..filters, features: value })
-    if found > total { helpful.features.push(Click { name, value, homes: found }) }
+    if found > total {
+      helpful.push(Suggestion { change: :drop_feature(name, value), homes: found })
+    }
   }
 
   helpful
@@ -65,7 +72,8 @@ test "the suggested clicks agree with trying each one" (
   marked = words.first_items(each(1, 9))
   search = Search { filters, essential: Essentials(marked) }
   if answers(samples.listings_of(market), search, 2) is [_, _, :suggestions(given)] {
-    expect given.clicks == plain_clicks(samples.adverts_of(market), filters, marked)
+    limits = given.count(it => it.change is :set_limit(_, _))
+    expect given[limits..] == plain_clicks(samples.adverts_of(market), filters, marked)
   }
 }
 
@@ -78,11 +86,16 @@ test "previews agree with taking each suggestion, and change nothing else" (
   before = each(sampled, Filters { kinds: sampled.kinds, features: sampled.features })
   var expected = answers(samples.listings_of(market), Search { filters: before }, 1000)
   if size > 0 and edit expected is [_, _, :suggestions(given)] {
-    changed = given.changes.map(it => before.changed(it.limit, it.value))
-      + given.clicks.kinds.map(it => Filters { ..before, kinds: it.value })
-      + given.clicks.features.map(it => Filters { ..before, features: it.value })
-    adverts = samples.adverts_of(market)
-    given.adds = changed.map(after => samples.homes_added(adverts, before, after, size))
+    for edit suggestion in given {
+      after = match suggestion.change {
+        :set_limit(limit, value) => before.changed(limit, value)
+        :add_kind(_, kinds) => Filters { ..before, kinds }
+        :drop_feature(_, features) => Filters { ..before, features }
+      }
+
+      added = samples.homes_added(samples.adverts_of(market), before, after, size)
+      suggestion.adds = Box.of(added)
+    }
   }
 
   search = Search { filters: before, preview: size }

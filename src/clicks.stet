@@ -7,24 +7,25 @@ import ./names { Feature, Features, Kind, Kinds, Name, Names }
 // `value` is what's ticked after a click on this name's box. A name of none is the choice "any".
 pub data Click<T: Name> { name: T?, value: Names<T>, homes: Size = 0 }
 
-pub data Clicks { kinds: List<Click<Kind>> = [], features: List<Click<Feature>> = [] }
+pub data ClickMenus { kinds: List<Click<Kind>> = [], features: List<Click<Feature>> = [] }
 
 // Every click that a search offers, with nothing counted yet.
-pub fn Clicks.new(filters: Filters) -> Clicks {
+pub fn ClickMenus.new(filters: Filters) -> ClickMenus {
   claim result.describes([], filters)
 
-  Clicks { kinds: menu_for(filters.kinds), features: menu_for(filters.features) }
+  ClickMenus { kinds: menu_for(filters.kinds), features: menu_for(filters.features) }
 }
 
 fn menu_for<T: Name>(ticked: Names<T>) -> List<Click<T>> {
   claim is_menu_for(result, ticked) and every click in result { click.homes == 0 }
 
-  T.in_order().map(name => Click<T> { name, value: ticked.toggled(name) })
+  menu = T.in_order().map(name => Click<T> { name, value: ticked.toggled(name) })
     + [Click<T> { name: none, value: Names<T>.empty() }]
+  copy menu  // A late reader holds thousands of these, and a copy has no spare room.
 }
 
 // Takes in the homes from `start` on. It has already counted those before.
-pub fn Clicks.add(edit self, homes: [Home], start: Size, filters: Filters) {
+pub fn ClickMenus.add(edit self, homes: [Home], start: Size, filters: Filters) {
   require start <= homes.size
   proved require @describes(homes[..start], filters)
   claim @describes(homes, filters)
@@ -73,60 +74,32 @@ fn offers_of(homes: [Home], filters: Filters) -> List<Offer> {
 
 // ## In JSON
 
-pub fn Clicks.menus_as_json(self) -> List<RawJson> {
+pub fn ClickMenus.as_json(self) -> List<RawJson> {
   [menu_as_json("kinds", @kinds), menu_as_json("features", @features)]
 }
 
-// These objects are unfinished, so that previews can be added to them.
-pub fn Clicks.suggestions_as_json(self) -> List<json.Writer> {
-  @kinds.map(click => with_click(json.object().text("limit", "kinds"), click))
-    + @features.map(click => with_click(json.object().text("limit", "features"), click))
-}
-
 fn menu_as_json<T: Name + Json>(limit: Str, clicks: [Click<T>]) -> RawJson {
-  choices = clicks.map(click => with_click(json.object(), click).finish_raw())
+  choices = clicks.map(click => click_as_json(click))
   json.object().text("limit", limit).put("choices", choices).finish_raw()
 }
 
-fn with_click<T: Name + Json>(take object: json.Writer, click: Click<T>) -> json.Writer {
-  named = if click.name is some(name) { object.put("name", name) } else { object }
-  value: Names<T>? = if click.value.is_empty() { none } else { click.value }
-  named.put("value", value).int("homes", click.homes)
+fn click_as_json<T: Name + Json>(click: Click<T>) -> RawJson {
+  named = if click.name is some(name) { json.object().put("name", name) } else { json.object() }
+  named.put("value", click.value.unless_empty()).int("homes", click.homes).finish_raw()
 }
 
 // ## What's known of the homes so far
 
 // Each count is the number of these homes that the search finds after that click.
-pub spec fn Clicks.describes(self, homes: [Home], filters: Filters) -> Bool {
-  @has_menus_for(filters)
+pub spec fn ClickMenus.describes(self, homes: [Home], filters: Filters) -> Bool {
+  is_menu_for(@kinds, filters.kinds)
+    and is_menu_for(@features, filters.features)
     and (every click in @kinds {
       click.homes == found_with(homes, filters, click.value, filters.features)
     })
     and every click in @features {
       click.homes == found_with(homes, filters, filters.kinds, click.value)
     }
-}
-
-pub spec fn Clicks.has_menus_for(self, filters: Filters) -> Bool {
-  is_menu_for(@kinds, filters.kinds) and is_menu_for(@features, filters.features)
-}
-
-// A menu has one click for each name, so no more clicks can be picked than names are allowed.
-pub proof fn picks_at_most<T: Name>(
-  menu: [Click<T>],
-  names: [T],
-  is_picked: fn(Click<T>) -> Bool,
-  is_allowed: fn(T) -> Bool,
-) {
-  require every i, click in menu {
-    if is_picked(click) { i < names.size and is_allowed(names[i]) }
-  }
-
-  claim menu.count(is_picked) <= names.count(is_allowed)
-
-  if menu.size > 0 and names.size > 0 {
-    picks_at_most(menu[1..], names[1..], is_picked, is_allowed)
-  }
 }
 
 // It has a click for each name, in order, and then "any".
@@ -139,13 +112,13 @@ spec fn is_menu_for<T: Name>(clicks: [Click<T>], ticked: Names<T>) -> Bool {
 }
 
 // A click changes its own box and no other, and "any" clears them all.
-pub spec fn Click.follows(self, ticked: Names<T>) -> Bool {
+spec fn Click.follows(self, ticked: Names<T>) -> Bool {
   every box: T {
     @value.has(box) == (@name is some(name) and ticked.has(box) != (box == name))
   }
 }
 
-pub spec fn found_with(homes: [Home], filters: Filters, kinds: Kinds, features: Features) -> Int {
+spec fn found_with(homes: [Home], filters: Filters, kinds: Kinds, features: Features) -> Int {
   homes.count(home => Filters { ..filters, kinds, features }.finds(home))
 }
 

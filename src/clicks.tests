@@ -20,7 +20,7 @@ test "each count is the total after that click" (market: [SampleAdvert], wanted:
   homes = samples.listings_of(market).homes
   sampled = samples.filters_of(wanted)
   filters = each(sampled, Filters { kinds: sampled.kinds, features: sampled.features })
-  var clicks = Clicks(filters)
+  var clicks = ClickMenus(filters)
   clicks.add(homes, 0, filters)
   for click in clicks.kinds {
     expect click.value == after_click(filters.kinds, click.name)

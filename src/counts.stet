@@ -1,6 +1,6 @@
 // The second stage of a call: how many homes each choice on the search form would find.
 import json { Json, RawJson }
-import ./clicks { Clicks }
+import ./clicks { ClickMenus }
 import ./filters { Filters, Limit }
 import ./listings { Amount, Home }
 
@@ -40,13 +40,11 @@ fn Menu.as_json(self) -> RawJson {
   json.object().text("limit", @limit.name).put("choices", @choices()).finish_raw()
 }
 
-pub data Counts { menus: List<Menu>, clicks: Clicks }
+pub data Counts { menus: List<Menu>, clicks: ClickMenus }
 
 // In JSON, the tick boxes' menus follow the others in one list. Nothing reads that back.
 pub Counts is StandIn {
-  fn stand_in(self) -> List<RawJson> {
-    @menus.map(menu => menu.as_json()) + @clicks.menus_as_json()
-  }
+  fn stand_in(self) -> List<RawJson> { @menus.map(menu => menu.as_json()) + @clicks.as_json() }
 
   fn from_stand_in(take _menus: List<RawJson>) -> Counts? { none }
 }
@@ -55,7 +53,7 @@ pub Counts is StandIn {
 pub fn Counts.new(filters: Filters) -> Counts {
   claim result.describes([], filters)
 
-  Counts { menus: menus_for(filters), clicks: Clicks(filters) }
+  Counts { menus: menus_for(filters), clicks: ClickMenus(filters) }
 }
 
 fn menus_for(filters: Filters) -> List<Menu> {

@@ -58,6 +58,11 @@ pub fn Names.has(self, name: T) -> Bool { (self & only(name)) != 0 }
 
 pub fn Names.is_empty(self) -> Bool { self == 0 }
 
+// A reply gives an empty set as `null`.
+pub fn Names.unless_empty(self) -> Names<T>? {
+  if @is_empty() { none } else { self }
+}
+
 pub fn Names.has_all(self, others: Names<T>) -> Bool { (self & others) == others }
 
 pub fn Names.has_any(self, others: Names<T>) -> Bool { (self & others) != 0 }

@@ -21,7 +21,7 @@ pub type Outbox {
 spec fn homes_listed(replies: [Reply]) -> Int {
   replies.sum(reply => match reply {
     :matches(it) => it.homes.size
-    :suggestions(it) => it.suggestions.adds.sum(homes => homes.size)
+    :suggestions(it) => it.suggestions.sum(one => one.homes_listed())
     :counts(_) | :end(_) | :refused(_) => 0
   })
 }
@@ -46,7 +46,7 @@ pub fn Outbox.has_room_for(self, room: Room) -> Bool {
 
     if reply is :matches(page) { queued += page.homes.size }
     prove homes_listed([reply]) <= homes_listed(@unsent) <= 25_000
-    if reply is :suggestions(it) { queued += it.suggestions.adds.sum(homes => homes.size) }
+    if reply is :suggestions(it) { queued += it.suggestions.sum(one => one.homes_listed()) }
   }
 
   queued + @reserved.values().sum(kept => kept.total()) + room.total() <= max_homes_owed
@@ -86,7 +86,7 @@ pub spec fn Outbox.has_kept_room_for(self, reply: Reply) -> Bool {
   match reply {
     :matches(it) => @reserved.get(it.id) is some(room) and it.homes.size <= room.page
     :suggestions(it) => @reserved.get(it.id) is some(room)
-      and it.suggestions.adds.sum(homes => homes.size) <= room.previews
+      and it.suggestions.sum(one => one.homes_listed()) <= room.previews
     :counts(_) | :end(_) | :refused(_) => true
   }
 }

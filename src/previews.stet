@@ -2,12 +2,23 @@
 import ./filters { Filters }
 import ./listings { Advert, Home }
 import ./matches { Paging }
+import ./suggestions { Suggestion }
 
 pub type PreviewSize = Int where 0 <= it <= 5
 
-// `after` is the search's filters once the suggestion is taken, and `adds` is a page of the homes
-// that only those find.
-pub data Preview { after: Filters, adds: List<Advert> = [] }
+// A suggestion whose preview is being found. `after` is the search's filters once it's taken, and
+// `adds` is a page of the homes that only those find.
+pub data Preview { suggestion: Suggestion, after: Filters, adds: List<Advert> = [] }
+
+pub fn Preview.new(take suggestion: Suggestion, before: Filters) -> Preview {
+  after = suggestion.change.applied_to(before)
+  Preview { suggestion, after }
+}
+
+// The page is copied, which leaves its spare room behind.
+pub fn Preview.finished(self) -> Suggestion {
+  Suggestion { ..@suggestion, adds: Box.of(copy @adds) }
+}
 
 // Takes in the homes from `start` on. The previews have already seen those before.
 pub fn add_homes(
@@ -21,7 +32,7 @@ pub fn add_homes(
   proved require listings.are_distinct(homes)
   proved require every preview in previews { preview.describes(homes[..start], before, size) }
   claim every i, preview in previews {
-    preview.describes(homes, before, size) and identical(preview.after, (old previews)[i].after)
+    preview.describes(homes, before, size) and preview.has_same_aim((old previews)[i])
   }
 
   for edit preview in previews { preview.add(homes, start, before, size) }
@@ -30,7 +41,7 @@ pub fn add_homes(
 fn Preview.add(edit self, homes: [Home], start: Size, before: Filters, size: PreviewSize) {
   require start <= homes.size
   proved require listings.are_distinct(homes), @describes(homes[..start], before, size)
-  claim @describes(homes, before, size) and identical(@after, old @after)
+  claim @describes(homes, before, size) and @has_same_aim(old self)
 
   // Otherwise a home that only the area keeps out would be measured again for every suggestion.
   is_same_place = have_same_place(before, @after)
@@ -69,7 +80,7 @@ fn Preview.add_home(
     every advert in other.adverts { advert.property != home.property }
   }
 
-  claim @describes(earlier + [home], before, size) and identical(@after, old @after)
+  claim @describes(earlier + [home], before, size) and @has_same_aim(old self)
 
   advert = matches.cheapest_match(home, @after) else return
   if before.finds(home) { return }
@@ -80,6 +91,10 @@ fn Preview.add_home(
 
 pub spec fn Preview.describes(self, homes: [Home], before: Filters, size: PreviewSize) -> Bool {
   are_first_added(@adds, homes, before, @after, size)
+}
+
+pub spec fn Preview.has_same_aim(self, other: Preview) -> Bool {
+  identical(@suggestion, other.suggestion) and identical(@after, other.after)
 }
 
 // `adds` has the first of the homes that `after` finds and `before` doesn't, shown as a page of

@@ -2,7 +2,9 @@ import ./listings { Listings }
 import ./samples { advert, SampleAdvert, SampleFilters }
 
 fn adds(adverts: [Advert], before: Filters, after: Filters, size: PreviewSize) -> List<Advert> {
-  var preview = Preview { after }
+  // Only `after` matters to the scan, so it can be tried on more than a suggestion would change.
+  suggestion = Suggestion { change: :set_limit(:min_price, 0), homes: 0 }
+  var preview = Preview { suggestion, after }
   preview.add(Listings(adverts).homes, 0, before, size)
   preview.adds
 }

@@ -10,7 +10,7 @@ import ./matches { Matches, PageSize, Paging, Position }
 import ./names { Feature, Features, Kind, Kinds }
 import ./previews { PreviewSize }
 import ./schedule { CallId }
-import ./suggestions { Suggestions }
+import ./suggestions { Suggestion }
 
 pub const max_deadline_ms = 10_000
 
@@ -84,7 +84,7 @@ Reply is Json { tag = :member("type") }
 
 pub data MatchesReply { id: CallId, total: Size, homes: List<Advert> }
 pub data CountsReply { id: CallId, menus: Counts }
-pub data SuggestionsReply { id: CallId, suggestions: Suggestions }
+pub data SuggestionsReply { id: CallId, suggestions: List<Suggestion> }
 
 // The answer that a reply gives to this call, if it gives one.
 pub spec fn Reply.answer_to(self, id: CallId) -> Answer? {

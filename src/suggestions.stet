@@ -1,115 +1,112 @@
 // The last stage of a call: the smallest change to each limit that would find more homes, and each
 // click on a tick box that would.
-import json { Json, RawJson }
-import ./clicks { Clicks, found_with }
+import json { RawJson }
+import ./clicks { ClickMenus }
 import ./essentials { Essentials }
 import ./filters { Filters, Limit }
 import ./listings { Advert, Amount, Home }
-import ./names { Feature, Kind }
+import ./names { Feature, Features, Kind, Kinds, Name, Names }
 
-// Setting `limit` to `value` would find this many homes in all.
-pub data Suggestion { limit: Limit, value: Amount, homes: Int }
+// A click has the name of its box, and all that's ticked afterwards.
+pub type Change = set_limit(Limit, Amount) | add_kind(Kind, Kinds) | drop_feature(Feature, Features)
 
-// If the search asks for previews, `adds` has one for each suggestion, in the order of `taken`.
-pub data Suggestions { changes: List<Suggestion>, clicks: Clicks, adds: List<List<Advert>> = [] }
+// The filters that a house hunter gets by making this change.
+pub fn Change.applied_to(self, filters: Filters) -> Filters {
+  claim identical(result, @leads_to(filters))
 
-pub fn Suggestions.count(self) -> Int { @changes.size + @clicks.kinds.size + @clicks.features.size }
-
-// The filters that a house hunter gets by taking each suggestion.
-pub fn Suggestions.taken(self, filters: Filters) -> List<Filters> {
-  claim result.size == @count()
-  claim every i, after in result { identical(@leads_to(i, filters), some(after)) }
-
-  @changes.map(change => filters.changed(change.limit, change.value))
-    + @clicks.kinds.map(click => Filters { ..filters, kinds: click.value })
-    + @clicks.features.map(click => Filters { ..filters, features: click.value })
-}
-
-// The filters after taking the suggestion that's at this place in the reply.
-pub spec fn Suggestions.leads_to(self, index: Int, filters: Filters) -> Filters? {
-  if @changes.get(index) is some(change) { return filters.changed(change.limit, change.value) }
-  among_clicks = index - @changes.size
-  if @clicks.kinds.get(among_clicks) is some(click) {
-    return Filters { ..filters, kinds: click.value }
-  }
-
-  Filters {
-    ..filters,
-    features: (try @clicks.features.get(among_clicks - @clicks.kinds.size)).value,
+  match self {
+    :set_limit(limit, value) => filters.changed(limit, value)
+    :add_kind(_, kinds) => Filters { ..filters, kinds }
+    :drop_feature(_, features) => Filters { ..filters, features }
   }
 }
 
-// In JSON, the clicks follow the other changes in one list. Nothing reads that back.
-pub Suggestions is StandIn {
-  fn stand_in(self) -> List<RawJson> {
-    objects = @changes.map(change => change.as_json()) + @clicks.suggestions_as_json()
-    var list = List<RawJson>()
-    for index, object in take objects {
-      whole = if @adds.get(index) is some(homes) { object.put("adds", homes) } else { object }
-      list.push(whole.finish_raw())
+// The change would find this many `homes` in all. `adds` is its preview, if the search asks for
+// one. That's boxed to keep this record small, since a late reader can hold 60,000 of them.
+pub data Suggestion { change: Change, homes: Int, adds: Box<List<Advert>>? = none }
+
+pub fn Suggestion.homes_listed(self) -> Size {
+  if @adds is some(page) { page.value.size } else { 0 }
+}
+
+// Nothing reads this back.
+pub Suggestion is StandIn {
+  fn stand_in(self) -> RawJson {
+    object = match @change {
+      :set_limit(limit, value) => json.object().text("limit", limit.name).int("value", value)
+      :add_kind(kind, kinds) =>
+        json.object().text("limit", "kinds").put("name", kind).put("value", kinds)
+      :drop_feature(feature, features) => json.object()
+        .text("limit", "features")
+        .put("name", feature)
+        .put("value", features.unless_empty())
     }
 
-    list
+    counted = object.int("homes", @homes)
+    (if @adds is some(page) { counted.put("adds", page) } else { counted }).finish_raw()
   }
 
-  fn from_stand_in(take _suggestions: List<RawJson>) -> Suggestions? { none }
+  fn from_stand_in(take _object: RawJson) -> Suggestion? { none }
 }
 
-fn Suggestion.as_json(self) -> json.Writer {
-  json.object().text("limit", @limit.name).int("value", @value).int("homes", @homes)
+// ## Which changes are allowed
+
+// `within` has a value by default, but it only limits a search that has an area.
+fn can_loosen(limit: Limit, filters: Filters, essential: Essentials) -> Bool {
+  filters.value_of(limit) is not none
+    and not essential.has_limit(limit)
+    and (limit is not :within or filters.area is not none)
 }
 
-// Picks the clicks to suggest from those that have been counted, so they need no scan of their own.
-// `total` is how many homes the search finds as it is.
-pub fn helpful_clicks(
-  counted: Clicks,
+// A search with no kinds takes them all, so adding one would narrow it.
+fn can_add(kind: Kind, filters: Filters, essential: Essentials) -> Bool {
+  not essential.kinds and not filters.kinds.is_empty() and not filters.kinds.has(kind)
+}
+
+fn can_drop(feature: Feature, filters: Filters, essential: Essentials) -> Bool {
+  filters.features.has(feature) and not essential.features.has(feature)
+}
+
+// The most suggestions that a search could get, whatever the listings are.
+pub fn most_for(filters: Filters, essential: Essentials) -> Int {
+  claim 0 <= result <= 15
+
+  Limit.all.count(limit => can_loosen(limit, filters, essential))
+    + Kind.all.count(kind => can_add(kind, filters, essential))
+    + Feature.all.count(feature => can_drop(feature, filters, essential))
+}
+
+// ## Finding the ones that help
+
+// The whole list, once the misses have seen every home. The clicks were counted with their menus,
+// so they need no scan of their own. `total` is how many homes the search finds as it is.
+pub fn conclude(
+  misses: [NearMiss],
+  menus: ClickMenus,
   total: Size,
   filters: Filters,
   essential: Essentials,
-) -> Clicks {
-  claim every homes: List<Home> {
-    if counted.describes(homes, filters) and total == homes.count(home => filters.finds(home)) {
-      are_the_helpful_clicks(result, homes, filters, essential)
-    }
-  }
+  homes: ProofOnly<List<Home>>,
+) -> List<Suggestion> {
+  proved require describe(misses, homes, filters, essential), menus.describes(homes, filters)
+  proved require total == homes_found(homes, filters)
+  claim are_right(result, homes, filters, essential)
+  claim every suggestion in result { suggestion.adds is none }
 
-  claim if counted.has_menus_for(filters) {
-    result.kinds.size + result.features.size <= most_clicks(filters, essential)
-  }
-
-  may_add_kinds = not filters.kinds.is_empty() and not essential.kinds
-  kinds = counted.kinds.filter(click => {
-    kind = click.name else return false
-    may_add_kinds and not filters.kinds.has(kind) and click.homes > total
+  kinds = Kind.all.filter_map(kind => {
+    click = menus.kinds[kind.bit()]
+    if not can_add(kind, filters, essential) or click.homes <= total { return none }
+    Suggestion { change: :add_kind(kind, click.value), homes: click.homes }
   })
 
-  features = counted.features.filter(click => {
-    feature = click.name else return false
-    filters.features.has(feature) and not essential.features.has(feature) and click.homes > total
+  features = Feature.all.filter_map(feature => {
+    click = menus.features[feature.bit()]
+    if not can_drop(feature, filters, essential) or click.homes <= total { return none }
+    Suggestion { change: :drop_feature(feature, click.value), homes: click.homes }
   })
 
-  proof if counted.has_menus_for(filters) {
-    clicks.picks_at_most(
-      counted.kinds,
-      Kind.all,
-      click => click.name is some(kind)
-        and may_add_kinds
-        and not filters.kinds.has(kind)
-        and click.homes > total,
-      kind => may_add_kinds and not filters.kinds.has(kind),
-    )
-    clicks.picks_at_most(
-      counted.features,
-      Feature.all,
-      click => click.name is some(it)
-        and filters.features.has(it)
-        and not essential.features.has(it)
-        and click.homes > total,
-      it => filters.features.has(it) and not essential.features.has(it),
-    )
-  }
-
-  Clicks { kinds, features }
+  all = misses.filter_map(miss => miss.suggestion()) + kinds + features
+  copy all  // A late reader holds thousands of these, and a copy has no spare room.
 }
 
 // Looks for the homes that one limit only just keeps out. `value` is the smallest change so far,
@@ -125,36 +122,11 @@ pub type NearMiss {
 // One for each limit that's set and may be loosened, with no homes looked at yet.
 pub fn near_misses_for(filters: Filters, essential: Essentials) -> List<NearMiss> {
   claim describe(result, [], filters, essential)
-  claim result.size <= most_changes(filters, essential)
 
   Limit.all.filter_map(limit => {
     if not can_loosen(limit, filters, essential) { return none }
     NearMiss { limit, current: try filters.value_of(limit) }
   })
-}
-
-// `within` has a value by default, but it only limits a search that has an area.
-fn can_loosen(limit: Limit, filters: Filters, essential: Essentials) -> Bool {
-  filters.value_of(limit) is not none
-    and not essential.has_limit(limit)
-    and (limit is not :within or filters.area is not none)
-}
-
-// The most suggestions that a search could get, whatever the listings are.
-pub fn most_for(filters: Filters, essential: Essentials) -> Int {
-  claim 0 <= result <= 15
-
-  most_changes(filters, essential) + most_clicks(filters, essential)
-}
-
-pub fn most_changes(filters: Filters, essential: Essentials) -> Int {
-  Limit.all.count(limit => can_loosen(limit, filters, essential))
-}
-
-pub fn most_clicks(filters: Filters, essential: Essentials) -> Int {
-  may_add_kinds = not filters.kinds.is_empty() and not essential.kinds
-  Kind.all.count(kind => may_add_kinds and not filters.kinds.has(kind))
-    + Feature.all.count(it => filters.features.has(it) and not essential.features.has(it))
 }
 
 // Takes in the homes from `start` on. The misses have already seen those before.
@@ -169,12 +141,8 @@ pub fn add_homes(edit misses: [NearMiss], homes: [Home], start: Size, filters: F
 }
 
 // A limit gets no suggestion if no change to it alone finds another home.
-pub fn conclude(misses: [NearMiss]) -> List<Suggestion> {
-  misses.filter_map(miss => Suggestion {
-    limit: miss.limit,
-    value: try miss.value,
-    homes: miss.matching + miss.gained,
-  })
+fn NearMiss.suggestion(self) -> Suggestion? {
+  Suggestion { change: :set_limit(@limit, try @value), homes: @matching + @gained }
 }
 
 fn NearMiss.add(edit self, homes: [Home], start: Size, filters: Filters) {
@@ -210,9 +178,10 @@ pub spec fn describe(
   filters: Filters,
   essential: Essentials,
 ) -> Bool {
-  (every miss in misses {
-    miss.describes(homes, filters) and not essential.has_limit(miss.limit)
-  })
+  misses.size <= Limit.all.count(limit => can_loosen(limit, filters, essential))
+    and (every miss in misses {
+      miss.describes(homes, filters) and not essential.has_limit(miss.limit)
+    })
     and every limit: Limit {
       essential.has_limit(limit)
         or filters.value_of(limit) is none
@@ -234,7 +203,7 @@ spec fn NearMiss.describes(self, homes: [Home], filters: Filters) -> Bool {
     }
 }
 
-pub spec fn nothing_smaller_helps(
+spec fn nothing_smaller_helps(
   homes: [Home],
   filters: Filters,
   limit: Limit,
@@ -247,43 +216,101 @@ pub spec fn nothing_smaller_helps(
   }
 }
 
-pub spec fn gains_nothing(homes: [Home], before: Filters, after: Filters) -> Bool {
+spec fn gains_nothing(homes: [Home], before: Filters, after: Filters) -> Bool {
   every home in homes {
     if after.finds(home) { before.finds(home) }
   }
 }
 
-// Each click adds one kind or drops one feature, and finds as many homes as it says, which is more
-// than before. Every such click is there, unless it's for something essential.
-pub spec fn are_the_helpful_clicks(
-  suggested: Clicks,
+// ## What the suggestions have to be
+
+pub spec fn are_right(
+  found: [Suggestion],
   homes: [Home],
   filters: Filters,
   essential: Essentials,
 ) -> Bool {
-  total = homes.count(home => filters.finds(home))
-  (every click in suggested.kinds {
-    click.name is some(kind)
-      and may_add(kind, filters, essential)
-      and click.follows(filters.kinds)
-      and total < click.homes == found_with(homes, filters, click.value, filters.features)
+  found.size <= most_for(filters, essential)
+    and (every it in found { is_right(it.change, it.homes, homes, filters, essential) })
+    and leaves_none_out(found, homes, filters, essential)
+}
+
+// The change finds `count` homes, which is more than before. It's as small as it can be, and leaves
+// everything that's essential as it was.
+spec fn is_right(
+  change: Change,
+  count: Int,
+  homes: [Home],
+  filters: Filters,
+  essential: Essentials,
+) -> Bool {
+  homes_found(homes, filters) < count == homes_found(homes, change.leads_to(filters))
+    and keeps_essentials(filters, change.leads_to(filters), essential)
+    and match change {
+      :set_limit(limit, value) => nothing_smaller_helps(homes, filters, limit, value)
+      :add_kind(kind, kinds) =>
+        may_add(kind, filters, essential) and differ_only_in(kind, filters.kinds, kinds)
+      :drop_feature(feature, features) => may_drop(feature, filters, essential)
+        and differ_only_in(feature, filters.features, features)
+    }
+}
+
+// Each limit and each click that could help is there, unless it's for something essential.
+spec fn leaves_none_out(
+  found: [Suggestion],
+  homes: [Home],
+  filters: Filters,
+  essential: Essentials,
+) -> Bool {
+  total = homes_found(homes, filters)
+  (every limit: Limit {
+    essential.has_limit(limit)
+      or gains_nothing(homes, filters, filters.changed(limit, none))
+      or any it in found { it.change is :set_limit(named, _) and named == limit }
   })
-    and (every click in suggested.features {
-      click.name is some(feature)
-        and may_drop(feature, filters, essential)
-        and click.follows(filters.features)
-        and total < click.homes == found_with(homes, filters, filters.kinds, click.value)
-    })
     and (every kind: Kind {
       not may_add(kind, filters, essential)
-        or found_with(homes, filters, filters.kinds.toggled(kind), filters.features) <= total
-        or any click in suggested.kinds { click.name == kind }
+        or homes_found(homes, Filters { ..filters, kinds: filters.kinds.toggled(kind) }) <= total
+        or any it in found { it.change is :add_kind(named, _) and named == kind }
     })
     and every feature: Feature {
+      features = filters.features.toggled(feature)
       not may_drop(feature, filters, essential)
-        or found_with(homes, filters, filters.kinds, filters.features.toggled(feature)) <= total
-        or any click in suggested.features { click.name == feature }
+        or homes_found(homes, Filters { ..filters, features }) <= total
+        or any it in found { it.change is :drop_feature(named, _) and named == feature }
     }
+}
+
+pub spec fn Change.leads_to(self, filters: Filters) -> Filters {
+  match self {
+    :set_limit(limit, value) => filters.changed(limit, value)
+    :add_kind(_, kinds) => Filters { ..filters, kinds }
+    :drop_feature(_, features) => Filters { ..filters, features }
+  }
+}
+
+pub spec fn homes_found(homes: [Home], filters: Filters) -> Int {
+  homes.count(home => filters.finds(home))
+}
+
+// This goes by what a change does to the filters, and not by `has_limit`.
+spec fn keeps_essentials(before: Filters, after: Filters, essential: Essentials) -> Bool {
+  keeps_price = after.min_price == before.min_price and after.max_price == before.max_price
+  keeps_bedrooms =
+    after.min_bedrooms == before.min_bedrooms and after.max_bedrooms == before.max_bedrooms
+  keeps_area = after.area == before.area and after.within == before.within
+  (keeps_price or not essential.price)
+    and (keeps_bedrooms or not essential.bedrooms)
+    and (keeps_area or not essential.area)
+    and (after.kinds == before.kinds or not essential.kinds)
+    and every feature: Feature {
+      after.features.has(feature) == before.features.has(feature)
+        or not essential.features.has(feature)
+    }
+}
+
+spec fn differ_only_in<T: Name>(name: T, before: Names<T>, after: Names<T>) -> Bool {
+  every box: T { after.has(box) == (before.has(box) != (box == name)) }
 }
 
 spec fn may_add(kind: Kind, filters: Filters, essential: Essentials) -> Bool {

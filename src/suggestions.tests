@@ -10,7 +10,11 @@ fn suggest(
   homes = Listings(adverts).homes
   var misses = near_misses_for(filters, Essentials(essential))
   add_homes(edit misses, homes, 0, filters)
-  conclude(misses)
+  misses.filter_map(miss => miss.suggestion())
+}
+
+fn setting(limit: Limit, value: Amount, homes: Int) -> Suggestion {
+  Suggestion { change: :set_limit(limit, value), homes }
 }
 
 test "each limit is loosened just enough for its nearest miss" {
@@ -27,12 +31,12 @@ test "each limit is loosened just enough for its nearest miss" {
 
   filters = Filters { min_price: 200, max_price: 300, min_bedrooms: 3, area: samples.triangle() }
   expect suggest(adverts, filters) == [
-    Suggestion { limit: :min_price, value: 180, homes: 2 },
-    Suggestion { limit: :max_price, value: 310, homes: 3 },
-    Suggestion { limit: :min_bedrooms, value: 1, homes: 2 },
-    Suggestion { limit: :within, value: 70_000, homes: 2 },
+    setting(:min_price, 180, homes: 2),
+    setting(:max_price, 310, homes: 3),
+    setting(:min_bedrooms, 1, homes: 2),
+    setting(:within, 70_000, homes: 2),
   ]
-  expect suggest(adverts, filters, [:price, :area]).map(it => it.limit) == [Limit.min_bedrooms]
+  expect suggest(adverts, filters, [:price, :area]) == [setting(:min_bedrooms, 1, homes: 2)]
   expect suggest(adverts, filters, EssentialWord.all).is_empty()
 }
 
@@ -42,8 +46,9 @@ test "a dearer advert for a home that already matches isn't a near miss" {
 
 test "the extreme values can be suggested" {
   most = listings.max_amount
-  expect suggest([advert(1, most)], Filters { max_price: 0 }).map(it => it.value) == [most]
-  expect suggest([advert(1, 0)], Filters { min_price: most }).map(it => it.value) == [0]
+  expect suggest([advert(1, most)], Filters { max_price: 0 })
+    == [setting(:max_price, most, homes: 1)]
+  expect suggest([advert(1, 0)], Filters { min_price: most }) == [setting(:min_price, 0, homes: 1)]
 }
 
 // Tries each value that an advert has, from the tightest, by running the whole search.
@@ -58,7 +63,7 @@ fn plain_suggestion(adverts: [Advert], filters: Filters, limit: Limit) -> Sugges
 
   for value in values {
     homes = properties_found(adverts, filters.changed(limit, value))
-    if homes > properties_found(adverts, filters) { return Suggestion { limit, value, homes } }
+    if homes > properties_found(adverts, filters) { return setting(limit, value, homes) }
   }
 
   none

@@ -18,6 +18,7 @@ pub type PropertyNumber = Int where 0 <= it <= max_amount
 pub type AgentName = Text where 1 <= it.size <= 100
 pub type Address = Text where it.size <= 300
 
+// What one agent says of a home. Its `features` are only those that this agent lists.
 pub data Advert {
   property: PropertyNumber,
   agent: AgentName,
@@ -29,8 +30,6 @@ pub data Advert {
   kind: Kind = :other,
   features: Features = Features.empty(),
 }
-
-pub Advert is Json
 
 pub fn Advert.position(self) -> Point { Point { x: @x, y: @y } }
 

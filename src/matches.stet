@@ -1,7 +1,9 @@
 // The first stage of a call: how many homes match, and a page of the cheapest.
+import json { Json }
+import ./area { Coordinate }
 import ./filters { Filters }
-import ./listings { Advert, Amount, Home, PropertyNumber }
-import ./names { Features }
+import ./listings { Address, Advert, AgentName, Amount, Home, PropertyNumber }
+import ./names { Features, Kind }
 
 pub type PageSize = Int where 0 <= it <= 50
 
@@ -10,8 +12,32 @@ pub data Position is Ordered { price: Amount, property: PropertyNumber }
 
 pub data Paging { size: PageSize, after: Position? = none }
 
-// `page` has the cheapest matching advert of each home on it, but with all of that home's features.
-pub data Matches { total: Size = 0, page: List<Advert> = [] }
+// A home as a house hunter sees it: its cheapest advert that matches, but with the features of all
+// its adverts.
+pub data ShownHome {
+  property: PropertyNumber,
+  agent: AgentName,
+  address: Address,
+  price: Amount,
+  bedrooms: Amount,
+  x: Coordinate,
+  y: Coordinate,
+  kind: Kind,
+  features: Features,
+}
+
+pub ShownHome is Json
+
+fn ShownHome.new(advert: Advert, features: Features) -> ShownHome {
+  claim result.repeats(advert) and result.features == features
+
+  Advert { property, agent, address, price, bedrooms, x, y, kind, .. } = advert
+  ShownHome { property, agent, address, price, bedrooms, x, y, kind, features }
+}
+
+fn ShownHome.position(self) -> Position { Position { price: @price, property: @property } }
+
+pub data Matches { total: Size = 0, page: List<ShownHome> = [] }
 
 // Takes in the homes from `start` on. It has already seen those before.
 pub fn Matches.add(edit self, homes: [Home], start: Size, filters: Filters, paging: Paging) {
@@ -60,12 +86,8 @@ pub inline fn cheapest_match(home: Home, filters: Filters) -> read Advert? {
   home.adverts[try cheapest]
 }
 
-fn position_of(advert: Advert) -> Position {
-  Position { price: advert.price, property: advert.property }
-}
-
 pub inline fn place_on_page(
-  edit page: List<Advert>,
+  edit page: List<ShownHome>,
   advert: Advert,
   features: Features,
   paging: Paging,
@@ -74,21 +96,27 @@ pub inline fn place_on_page(
   proved require every listed in page { listed.property != advert.property }
   claim page.size <= paging.size and is_in_order(page)
   claim every listed in page {
-    (old page).has(listed) or (listed == (Advert { ..advert, features }) and is_due(advert, paging))
+    (old page).has(listed)
+      or (listed.repeats(advert)
+        and listed.features == features
+        and is_due(listed.price, listed.property, paging))
   }
 
-  claim if is_due(advert, paging) { is_listed_or_later(advert, page, paging) }
+  claim if is_due(advert.price, advert.property, paging) {
+    is_listed_or_later(advert, page, paging)
+  }
+
   claim every other: Advert {
     if is_listed_or_later(other, old page, paging) { is_listed_or_later(other, page, paging) }
   }
 
-  position = position_of(advert)
+  position = Position { price: advert.price, property: advert.property }
   if paging.after is some(after) and position <= after { return }
 
   var index = page.size
-  while index > 0 and position < position_of(page[index - 1]) { index -= 1 }
+  while index > 0 and position < page[index - 1].position() { index -= 1 }
   if index >= paging.size { return }
-  page.insert(index, Advert { ..advert, features })
+  page.insert(index, ShownHome(advert, features))
   page.truncate(paging.size)
 }
 
@@ -101,22 +129,37 @@ pub spec fn Matches.describes(self, homes: [Home], filters: Filters, paging: Pag
     and @page.size <= paging.size
     and is_in_order(@page)
     and (every listed in @page {
-      is_due(listed, paging) and any home in homes { shows(listed, home, filters) }
+      is_due(listed.price, listed.property, paging)
+        and any home in homes { shows(listed, home, filters) }
     })
     and every home in homes {
       every advert in home.adverts {
-        if is_cheapest_match(advert, home, filters) and is_due(advert, paging) {
+        if is_cheapest_match(advert, home, filters)
+            and is_due(advert.price, advert.property, paging) {
           is_listed_or_later(advert, @page, paging)
         }
       }
     }
 }
 
-pub spec fn shows(listed: Advert, home: Home, filters: Filters) -> Bool {
+pub spec fn shows(listed: ShownHome, home: Home, filters: Filters) -> Bool {
   any advert in home.adverts {
     is_cheapest_match(advert, home, filters)
-      and listed == Advert { ..advert, features: home.features }
+      and listed.repeats(advert)
+      and listed.features == home.features
   }
+}
+
+// It has all that the advert says, apart from the features.
+pub spec fn ShownHome.repeats(self, advert: Advert) -> Bool {
+  @property == advert.property
+    and @agent == advert.agent
+    and @address == advert.address
+    and @price == advert.price
+    and @bedrooms == advert.bedrooms
+    and @x == advert.x
+    and @y == advert.y
+    and @kind == advert.kind
 }
 
 pub spec fn is_cheapest_match(advert: Advert, home: Home, filters: Filters) -> Bool {
@@ -129,27 +172,29 @@ pub spec fn is_cheapest_match(advert: Advert, home: Home, filters: Filters) -> B
 }
 
 // This includes that no home is listed twice.
-pub spec fn is_in_order(page: [Advert]) -> Bool {
+pub spec fn is_in_order(page: [ShownHome]) -> Bool {
   every i, later in page {
     every j in 0..i {
-      comes_before(page[j], later) and page[j].property != later.property
+      page[j].comes_before(later.price, later.property) and page[j].property != later.property
     }
   }
 }
 
-spec fn comes_before(a: Advert, b: Advert) -> Bool {
-  a.price < b.price or (a.price == b.price and a.property < b.property)
+spec fn ShownHome.comes_before(self, price: Amount, property: PropertyNumber) -> Bool {
+  @price < price or (@price == price and @property < property)
 }
 
-// It wasn't on an earlier page.
-spec fn is_due(advert: Advert, paging: Paging) -> Bool {
+// A home with this price and number wasn't on an earlier page.
+spec fn is_due(price: Amount, property: PropertyNumber, paging: Paging) -> Bool {
   last = paging.after else return true
-  last.price < advert.price or (last.price == advert.price and last.property < advert.property)
+  last.price < price or (last.price == price and last.property < property)
 }
 
 // Its home is on the page at that price, or else the page is full of homes that come before it.
-pub spec fn is_listed_or_later(advert: Advert, page: [Advert], paging: Paging) -> Bool {
+pub spec fn is_listed_or_later(advert: Advert, page: [ShownHome], paging: Paging) -> Bool {
   (any listed in page {
     listed.property == advert.property and listed.price == advert.price
-  }) or (page.size == paging.size and every listed in page { comes_before(listed, advert) })
+  })
+    or (page.size == paging.size
+      and every listed in page { listed.comes_before(advert.price, advert.property) })
 }

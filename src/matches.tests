@@ -1,5 +1,5 @@
 import ./listings { Listings }
-import ./samples { advert, SampleAdvert, SampleFilters }
+import ./samples { advert, shown, SampleAdvert, SampleFilters }
 
 fn search(homes: [Home], filters: Filters, paging: Paging) -> Matches {
   var matches = Matches {}
@@ -10,13 +10,13 @@ fn search(homes: [Home], filters: Filters, paging: Paging) -> Matches {
 test "a home is shown by the cheapest of its adverts that match" {
   homes = Listings([advert(1, 300), advert(2, 250), advert(1, 100), advert(1, 200)]).homes
   expect search(homes, Filters { min_price: 150 }, Paging { size: 20 })
-    == Matches { total: 2, page: [advert(1, 200), advert(2, 250)] }
+    == Matches { total: 2, page: [shown(advert(1, 200)), shown(advert(2, 250))] }
 }
 
 test "of a home's equally cheap adverts, the first in the file is shown" {
   file = samples.file_with(List.filled_by(100, i => advert(i % 2, 200 - i % 3, bedrooms: i)))
   expect search(listings.parse(file).homes, Filters {}, Paging { size: 20 }).page
-    == [advert(0, 198, bedrooms: 2), advert(1, 198, bedrooms: 5)]
+    == [shown(advert(0, 198, bedrooms: 2)), shown(advert(1, 198, bedrooms: 5))]
 }
 
 test "a page of no homes still has the total" {
@@ -29,22 +29,21 @@ test "paging lists each matching home once, in order" (
   wanted: SampleFilters,
 ) {
   filters = samples.filters_of(wanted)
-  var expected = List<Advert>(), seen = Set<Int>()
+  var expected = List<ShownHome>(), seen = Set<Int>()
   adverts = samples.adverts_of(market)
   for each_advert in adverts.sorted_by(it => (it.price, it.property)) {
     if samples.is_match(each_advert, adverts, filters) and seen.add(each_advert.property) {
-      features = Features.from_list(samples.features_listed(adverts, each_advert.property))
-      expected.push(Advert { ..each_advert, features })
+      expected.push(shown(each_advert, samples.features_listed(adverts, each_advert.property)))
     }
   }
 
   homes = samples.listings_of(market).homes
-  var listed = List<Advert>(), paging = Paging { size: each(1, 3) }
+  var listed = List<ShownHome>(), paging = Paging { size: each(1, 3) }
   loop {
     matches = search(homes, filters, paging)
     expect matches.total == expected.size
     expect matches.page.size == min(paging.size, expected.size - listed.size)
-    paging.after = position_of(matches.page.last() else break)
+    paging.after = (matches.page.last() else break).position()
     listed.extend(matches.page)
   }
 

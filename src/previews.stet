@@ -1,14 +1,14 @@
 // The cheapest of the homes that taking a suggestion would add.
 import ./filters { Filters }
-import ./listings { Advert, Home }
-import ./matches { Paging }
+import ./listings { Home }
+import ./matches { Paging, ShownHome }
 import ./suggestions { Suggestion }
 
 pub type PreviewSize = Int where 0 <= it <= 5
 
 // A suggestion whose preview is being found. `after` is the search's filters once it's taken, and
 // `adds` is a page of the homes that only those find.
-pub data Preview { suggestion: Suggestion, after: Filters, adds: List<Advert> = [] }
+pub data Preview { suggestion: Suggestion, after: Filters, adds: List<ShownHome> = [] }
 
 pub fn Preview.new(take suggestion: Suggestion, before: Filters) -> Preview {
   after = suggestion.change.applied_to(before)
@@ -100,7 +100,7 @@ pub spec fn Preview.has_same_aim(self, other: Preview) -> Bool {
 // `adds` has the first of the homes that `after` finds and `before` doesn't, shown as a page of
 // `after` would show them. It's full if there are enough.
 pub spec fn are_first_added(
-  adds: [Advert],
+  adds: [ShownHome],
   homes: [Home],
   before: Filters,
   after: Filters,
@@ -124,7 +124,7 @@ pub spec fn are_first_added(
 
 // A home that's shown is one that I'd get by taking the suggestion, and don't get now.
 pub proof fn shows_only_homes_gained(
-  adds: [Advert],
+  adds: [ShownHome],
   homes: [Home],
   before: Filters,
   after: Filters,
@@ -141,7 +141,7 @@ pub proof fn shows_only_homes_gained(
 // A home that I'd gain is left out only if the preview is full, and has nothing dearer than any of
 // that home's adverts that would match.
 pub proof fn passes_over_no_cheaper_home(
-  adds: [Advert],
+  adds: [ShownHome],
   homes: [Home],
   before: Filters,
   after: Filters,

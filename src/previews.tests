@@ -1,7 +1,7 @@
-import ./listings { Listings }
-import ./samples { advert, SampleAdvert, SampleFilters }
+import ./listings { Advert, Listings }
+import ./samples { advert, shown, SampleAdvert, SampleFilters }
 
-fn adds(adverts: [Advert], before: Filters, after: Filters, size: PreviewSize) -> List<Advert> {
+fn adds(adverts: [Advert], before: Filters, after: Filters, size: PreviewSize) -> List<ShownHome> {
   // Only `after` matters to the scan, so it can be tried on more than a suggestion would change.
   suggestion = Suggestion { change: :set_limit(:min_price, 0), homes: 0 }
   var preview = Preview { suggestion, after }
@@ -12,13 +12,13 @@ fn adds(adverts: [Advert], before: Filters, after: Filters, size: PreviewSize) -
 test "a home that's found already isn't added, even by a cheaper advert" {
   adverts = [advert(1, 300, 3), advert(1, 100, 2), advert(2, 200, 2)]
   expect adds(adverts, Filters { min_bedrooms: 3 }, Filters { min_bedrooms: 2 }, 1)
-    == [advert(2, 200, 2)]
+    == [shown(advert(2, 200, 2))]
 }
 
 test "homes are ordered by the advert that would match, and then by property number" {
   adverts = [advert(1, 50, 1), advert(1, 300), advert(3, 200), advert(2, 200), advert(4, 400)]
   expect adds(adverts, Filters { min_bedrooms: 3 }, Filters { min_bedrooms: 2 }, 3)
-    == [advert(2, 200), advert(3, 200), advert(1, 300)]
+    == [shown(advert(2, 200)), shown(advert(3, 200)), shown(advert(1, 300))]
 }
 
 test "a preview agrees with comparing two whole searches" (

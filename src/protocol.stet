@@ -5,8 +5,8 @@ import ./call { Answer, Search }
 import ./counts { Counts }
 import ./essentials { EssentialWord, Essentials }
 import ./filters { Filters }
-import ./listings { Advert, Amount }
-import ./matches { Matches, PageSize, Paging, Position }
+import ./listings { Amount }
+import ./matches { Matches, PageSize, Paging, Position, ShownHome }
 import ./names { Feature, Features, Kind, Kinds }
 import ./previews { PreviewSize }
 import ./schedule { CallId }
@@ -82,7 +82,7 @@ pub type Reply =
 
 Reply is Json { tag = :member("type") }
 
-pub data MatchesReply { id: CallId, total: Size, homes: List<Advert> }
+pub data MatchesReply { id: CallId, total: Size, homes: List<ShownHome> }
 pub data CountsReply { id: CallId, menus: Counts }
 pub data SuggestionsReply { id: CallId, suggestions: List<Suggestion> }
 

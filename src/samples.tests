@@ -3,6 +3,7 @@ import json
 import ./area { Area, Coordinate, Outline }
 import ./filters { Filters }
 import ./listings { Advert, Amount, Listings }
+import ./matches { ShownHome }
 import ./names { Feature, Features, Kind, Kinds }
 
 pub type Small = Int where 0 <= it <= 7
@@ -32,7 +33,36 @@ pub fn advert(property: Int, price: Int, bedrooms: Int = 2, x: Int = 0, y: Int =
   Advert { property, agent: "oak", price, bedrooms, x, y }
 }
 
-pub fn file_with(adverts: [Advert]) -> Text { adverts.map(it => json.encode(it)).join("\n") }
+pub fn file_with(adverts: [Advert]) -> Text { adverts.map(it => line_for(it)).join("\n") }
+
+fn line_for(it: Advert) -> Text {
+  json.object()
+    .int("property", it.property)
+    .text("agent", it.agent)
+    .text("address", it.address)
+    .int("price", it.price)
+    .int("bedrooms", it.bedrooms)
+    .int("x", it.x)
+    .int("y", it.y)
+    .put("kind", it.kind)
+    .put("features", it.features)
+    .finish()
+}
+
+// A home that's shown by this advert.
+pub fn shown(it: Advert, features: [Feature] = []) -> ShownHome {
+  ShownHome {
+    property: it.property,
+    agent: it.agent,
+    address: it.address,
+    price: it.price,
+    bedrooms: it.bedrooms,
+    x: it.x,
+    y: it.y,
+    kind: it.kind,
+    features: Features.from_list(features),
+  }
+}
 
 // The homes stand on a grid of 500 m, and the sample area covers one corner of it.
 pub fn adverts_of(samples: [SampleAdvert]) -> List<Advert> {
@@ -63,13 +93,17 @@ pub fn properties_found(adverts: [Advert], filters: Filters) -> Size {
 
 // The first homes that `after` finds and `before` doesn't, each by its cheapest advert that
 // matches.
-pub fn homes_added(adverts: [Advert], before: Filters, after: Filters, size: Size) -> List<Advert> {
+pub fn homes_added(
+  adverts: [Advert],
+  before: Filters,
+  after: Filters,
+  size: Size,
+) -> List<ShownHome> {
   var seen = Set.of(adverts.filter(it => is_match(it, adverts, before)).map(it => it.property))
-  var added = List<Advert>()
+  var added = List<ShownHome>()
   for it in adverts.sorted_by(it => (it.price, it.property)) {
     if added.size < size and is_match(it, adverts, after) and seen.add(it.property) {
-      features = Features.from_list(features_listed(adverts, it.property))
-      added.push(Advert { ..it, features })
+      added.push(shown(it, features_listed(adverts, it.property)))
     }
   }
 

@@ -4,7 +4,8 @@ import json { RawJson }
 import ./clicks { ClickMenus }
 import ./essentials { Essentials }
 import ./filters { Filters, Limit }
-import ./listings { Advert, Amount, Home }
+import ./listings { Amount, Home }
+import ./matches { ShownHome }
 import ./names { Feature, Features, Kind, Kinds, Name, Names }
 
 // A click has the name of its box, and all that's ticked afterwards.
@@ -23,7 +24,7 @@ pub fn Change.applied_to(self, filters: Filters) -> Filters {
 
 // The change would find this many `homes` in all. `adds` is its preview, if the search asks for
 // one. That's boxed to keep this record small, since a late reader can hold 60,000 of them.
-pub data Suggestion { change: Change, homes: Int, adds: Box<List<Advert>>? = none }
+pub data Suggestion { change: Change, homes: Int, adds: Box<List<ShownHome>>? = none }
 
 pub fn Suggestion.homes_listed(self) -> Size {
   if @adds is some(page) { page.value.size } else { 0 }

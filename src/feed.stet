@@ -1,13 +1,12 @@
 // Reads the file of listings, and reads it again whenever it changes.
 import cli
 import cores
-import error
 import io
-import runtime
 import tasks
-import server/config
 import ./hub { Hub }
-import ./listings { Listings, NoRoom }
+import ./listings { Listings }
+import ./listings_file
+import ./memory { Ledger, NoRoom }
 
 const look_interval = 5s
 const settling_time = 5s       // for which a file that's written in place has to stay the same
@@ -22,56 +21,54 @@ fn open(path: cli.File) -> (io.File, io.Stat) fails io.Error {
   (file, stat)
 }
 
-// It's as good as unlimited if it isn't known.
-fn memory_limit() -> Size {
-  Size.of(runtime.read(:memory_limit) else Size.max_items()) else panic("a limit is a size")
-}
+// Why a file's listings can't be served. At the start it ends the program, and later it's logged.
+pub data Unusable { reason: LogLine }
 
-// The memory for all the listings: those being served, those that open calls still hold, and those
-// being read. Once three quarters of the limit is in use, the runtime stops any task that grows,
-// and that may be a connection. So this leaves 25 MB in each 64 for a late reader, and 12 MB more
-// for the open calls. Well below 64 MB there isn't that much, and the listings get an eighth.
-fn memory_for_listings() -> Size {
-  max(memory_limit() / 100 * 35 - (12 << 20), memory_limit() / 8)
-}
-
-// A large file takes seconds to parse, so that's done on another thread while searches go on.
-fn load(path: cli.File, file: io.File, room: Size) -> Frozen<Listings>
-    fails NoRoom | io.Error | error.Error {
-  contents = file.read_all(room) catch io.Error { reason: :too_large, .. } { fail NoRoom {} }
-  loaded = cores.compute(() => Frozen.of(listings.parse(contents, room))) catch e {
-    if e is NoRoom(_) { fail NoRoom {} }
-    fail config.exit_error(1, "{path}: {e}")
-  }
-
-  loaded else fail config.exit_error(1, "{path}: reading was interrupted")
-}
-
-// What `follow` has to know of the first listings.
-pub data First { stat: io.Stat, memory: Size }
-
-// Nobody has connected yet, so only the listings have to fit, and not the reading of them. They can
-// have a little more of a small limit, since a connection that then finds memory short reads ahead
-// less.
-pub fn load_first(path: cli.File) -> (Frozen<Listings>, First) fails io.Error | error.Error {
-  (file, stat) = open(path)
-  room = max(memory_for_listings(), memory_limit() / 4)
-  too_large = config.exit_error(1, no_room_for(path, room))
-  loaded = load(path, file, Size.max_items()) catch NoRoom(_) { fail too_large }
-  if loaded.memory > room { fail too_large }
-  (loaded, First { stat, memory: loaded.memory })
+pub Unusable is Shown {
+  fn text(self) -> LogLine { @reason }
 }
 
 fn no_room_for(path: cli.File, room: Size) -> LogLine {
   "{path}: it doesn't fit in the {room >> 20} MB of memory that's left for listings"
 }
 
+data Loaded { listings: Frozen<Listings>, memory_taken: Size }
+
+// A large file takes seconds to parse, so that's done on another thread while searches go on.
+fn load(path: cli.File, file: io.File, room: Size) -> Loaded fails NoRoom | io.Error | Unusable {
+  contents = file.read_all(room) catch io.Error { reason: :too_large, .. } { fail NoRoom {} }
+  loaded = cores.compute(() => parse_and_freeze(contents, room)) catch e {
+    if e is NoRoom(_) { fail NoRoom {} }
+    fail Unusable { reason: "{path}: {e}" }
+  }
+
+  loaded else fail Unusable { reason: "{path}: reading was interrupted" }
+}
+
+fn parse_and_freeze(contents: [u8], room: Size) -> Loaded {
+  market = listings_file.parse(contents, room)
+  memory_taken = memory.taken_by(market)
+  Loaded { listings: Frozen.of(market), memory_taken }
+}
+
+// The file that the server started on, and the memory that its listings take.
+pub data FileAtStart { stat: io.Stat, memory_taken: Size }
+
+// The reading has no budget here, so a file that's far too large runs the process out of memory.
+pub fn load_at_start(path: cli.File) -> (Frozen<Listings>, FileAtStart) fails io.Error | Unusable {
+  (file, stat) = open(path)
+  room = memory.for_first_listings()
+  too_large = Unusable { reason: no_room_for(path, room) }
+  loaded = load(path, file, Size.max_items()) catch NoRoom(_) { fail too_large }
+  if loaded.memory_taken > room { fail too_large }
+  (loaded.listings, FileAtStart { stat, memory_taken: loaded.memory_taken })
+}
+
 // Should it run out of memory after all, that stops only this task.
-fn reload(path: cli.File, file: io.File, room: Size) -> Frozen<Listings>
-    fails NoRoom | io.Error | error.Error {
+fn reload(path: cli.File, file: io.File, room: Size) -> Loaded fails NoRoom | io.Error | Unusable {
   file.fail_if_changed(() => {
     tasks.isolated(() => load(path, file, room)) catch tasks.StopReport(report) {
-      fail config.exit_error(1, "{path}: {report}")
+      fail Unusable { reason: "{path}: {report}" }
     }
   })
 }
@@ -79,8 +76,7 @@ fn reload(path: cli.File, file: io.File, room: Size) -> Frozen<Listings>
 type Watch {
   path: cli.File,
   size_served: Int,
-  memory_served: Size,
-  memory_replaced: Size = 0,       // that of the old listings which calls may still hold
+  ledger: Ledger,
   seen: io.Stat?,                  // the file at the last look, or none if it couldn't be opened
   held: io.File? = none,           // While that's open, no later file can get its inode.
   read_at: MonotonicTime? = none,  // none if that file is the one that's being served
@@ -89,9 +85,10 @@ type Watch {
 }
 
 // Follows the file until it's canceled. A pipe can't be followed, so after one it takes a SIGHUP.
-pub fn follow(path: cli.File, first: First) {
-  First { stat, memory } = first
-  var watch = Watch { path, size_served: stat.size, memory_served: memory, seen: stat }, hangups = 0
+pub fn follow(path: cli.File, start: FileAtStart) {
+  FileAtStart { stat, memory_taken } = start
+  var watch = Watch { path, size_served: stat.size, ledger: Ledger(memory_taken), seen: stat }
+  var hangups = 0
   loop {
     pause = if stat.kind is :file { watch.pause() } else { forever }
     event = tasks.limit_waits(pause, () => Reload.wait(hangups))
@@ -150,20 +147,19 @@ fn Watch.read(edit self, file: io.File, stat: io.Stat) {
     return @refuse("{@path} is a pipe, which can only be read once")
   }
 
-  if not Hub.holds_old_listings() { @memory_replaced = 0 }
-  room = max(memory_for_listings() - @memory_served - @memory_replaced, 0)
+  if not Hub.holds_old_listings() { @ledger.release_replaced() }
+  room = @ledger.room()
   loaded = reload(@path, file, room) catch e {
     if e is not NoRoom(_) { return @refuse("{e}") }
-    if @memory_replaced == 0 { return @refuse(no_room_for(@path, room)) }
+    if not @ledger.has_replaced() { return @refuse(no_room_for(@path, room)) }
 
     // The read is still due, and there'll be more room once those calls have ended.
     while Hub.holds_old_listings() and tasks.sleep(10ms) is :woke {}
     return
   }
 
-  @memory_replaced = Size.of(@memory_replaced + @memory_served) else panic("they're in memory")
-  @memory_served = loaded.memory
-  Hub.replace_listings(loaded)
+  @ledger.replace_served(loaded.memory_taken)
+  Hub.replace_listings(loaded.listings)
   Log.line("reload: done")
   size = stat.size
   if size < @size_served / 2 {

@@ -1,5 +1,4 @@
-// The homes on the market, as read from a file with one advert on each line.
-import json { Json }
+// The homes on the market, each with the adverts that agents have placed for it.
 import ./area { Coordinate, Point }
 import ./names { Feature, Features, Kind }
 
@@ -7,10 +6,6 @@ import ./names { Feature, Features, Kind }
 pub const max_amount = (1 << 53) - 1
 
 const max_adverts_per_home = 1_000
-
-// About the most memory that each of these takes, in bytes. test/memory_listings.py tries them.
-const memory_per_advert = 170    // apart from its text, and with its share of a Home
-const memory_per_line_byte = 32  // while the line is decoded
 
 // A price, a number of bedrooms or a distance.
 pub type Amount = Int where 0 <= it <= max_amount
@@ -33,9 +28,6 @@ pub data Advert {
 
 pub fn Advert.position(self) -> Point { Point { x: @x, y: @y } }
 
-// The allocator may round a text up by a quarter.
-fn Advert.text_memory(self) -> Int { (@agent.size + @address.size) * 5 / 4 }
-
 pub data Home { property: PropertyNumber, adverts: List<Advert>, features: Features }
 
 // Agents often leave features out, so a home has those of all its adverts.
@@ -54,8 +46,7 @@ pub spec fn Home.has_listed_features(self) -> Bool {
   }
 }
 
-// `memory` is about the most that they take, in bytes.
-pub type Listings { pub readonly homes: List<Home>, pub readonly memory: Size }
+pub type Listings { pub readonly homes: List<Home> }
   // No property number belongs to two homes, so counting homes counts each property once.
   claim are_distinct(@homes)
 
@@ -98,8 +89,6 @@ pub fn Listings.new(take adverts: List<Advert>) -> Listings fails TooManyAdverts
     every advert in adverts { result.homes.any(home => home.property == advert.property) }
   }
 
-  memory = Size.of(adverts.sum(advert => memory_per_advert + advert.text_memory()))
-    else panic("the adverts are in memory")
   groups = grouped(adverts)
   var homes = List<Home>()
   homes.reserve_exact(groups.size)
@@ -109,7 +98,7 @@ pub fn Listings.new(take adverts: List<Advert>) -> Listings fails TooManyAdverts
     fail TooManyAdverts { property: crowded.property }
   }
 
-  Listings { homes, memory }
+  Listings { homes }
 }
 
 // Unlike `group_by`, this copies no advert and leaves no spare room, so it needs far less memory.
@@ -138,89 +127,3 @@ spec fn are_groups_of(groups: Map<PropertyNumber, List<Advert>>, adverts: [Adver
     if groups.get(property) is some(group) { group == own and own.size > 0 } else { own.is_empty() }
   }
 }
-
-// An advert as a feed gives it, with its kind and features in the feed's own words.
-data FeedAdvert is Json {
-  property: PropertyNumber,
-  agent: AgentName,
-  address: Address = "",
-  price: Amount,
-  bedrooms: Amount,
-  x: Coordinate,
-  y: Coordinate,
-  kind: Text? = none,
-  features: List<Text> = [],
-}
-
-// The texts are copied, since one that was written with escapes has that much spare room.
-fn FeedAdvert.in_our_words(self) -> Advert {
-  Advert {
-    property: @property,
-    agent: copy @agent,
-    address: copy @address,
-    price: @price,
-    bedrooms: @bedrooms,
-    x: @x,
-    y: @y,
-    kind: Kind.from_name(@kind else "") else :other,
-    features: Features.from_list(@features.filter_map(it => Feature.from_name(it))),
-  }
-}
-
-pub data BadAdvert { line_number: Int, cause: json.Error }
-
-BadAdvert is Shown {
-  fn text(self) -> LogLine { "line {@line_number}: {@cause}" }
-}
-
-// A feed that fails often leaves a file of no bytes, so that isn't taken to mean no homes.
-pub data EmptyFile {}
-
-EmptyFile is Shown {
-  fn text(self) -> LogLine {
-    "the file is empty (if that's intended, put a blank line in it)"
-  }
-}
-
-pub data NoRoom {}
-
-// One bad line refuses the whole file, since skipping it would hide a home without a trace.
-//
-// It stops before it would take more than `room` bytes. Those have to hold the file, and the
-// listings twice over, since they're copied when they're frozen.
-pub fn parse(file: [u8], room: Size = Size.max_items()) -> Listings
-    fails EmptyFile | NoRoom | BadAdvert | TooManyAdverts {
-  if file.is_empty() { fail EmptyFile {} }
-  count = count_adverts(file)
-  var room_left = room - file.size - 2 * memory_per_advert * count
-  if room_left < 0 { fail NoRoom {} }
-
-  var adverts = List<Advert>()
-  adverts.reserve_exact(count)
-  for index, line in file.split('\n') {
-    if is_blank(line) { continue }
-    if line.size * memory_per_line_byte > room_left { fail NoRoom {} }
-    given = json.decode<FeedAdvert>(line) catch cause {
-      fail BadAdvert { line_number: index + 1, cause }
-    }
-
-    advert = given.in_our_words()
-    room_left -= 2 * advert.text_memory()
-    adverts.push(advert)
-  }
-
-  // No answer depends on this order, but a scan's tests of price are far easier to predict in it.
-  adverts.sort_by_int(advert => advert.price)
-  Listings(adverts)
-}
-
-fn count_adverts(file: [u8]) -> Size {
-  var count: Size = 0
-  for line in file.split('\n') {
-    if not is_blank(line) { count += 1 }
-  }
-
-  count
-}
-
-fn is_blank(line: [u8]) -> Bool { line.trim().is_empty() }

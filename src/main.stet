@@ -23,7 +23,7 @@ data Options is cli.Cli {
 fn main() {
   Options { listen: address, listings: file } = cli.read<Options>("home-search")
   _ = Reload.wait(-1)  // This doesn't wait. Until it's called, SIGHUP ends the process.
-  (listings, first) = feed.load_first(file)
+  (listings, start) = feed.load_at_start(file)
   with Hub = hub.State(listings) {
     has_listened = listener.serve(
       address.host,
@@ -32,7 +32,7 @@ fn main() {
       port => Console.line("listening on {address.line_with_port(port)}"),
       connection => talk.handle_connection(edit connection),
       talk.send_goodbye,
-      background: () => { _ = tasks.all(hub.work, () => feed.follow(file, first)) },
+      background: () => { _ = tasks.all(hub.work, () => feed.follow(file, start)) },
     )
     if not has_listened { tasks.quit(1) }
   }

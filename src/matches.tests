@@ -1,4 +1,5 @@
 import ./listings { Listings }
+import ./listings_file
 import ./samples { advert, shown, SampleAdvert, SampleFilters }
 
 fn search(homes: [Home], filters: Filters, paging: Paging) -> Matches {
@@ -15,7 +16,7 @@ test "a home is shown by the cheapest of its adverts that match" {
 
 test "of a home's equally cheap adverts, the first in the file is shown" {
   file = samples.file_with(List.filled_by(100, i => advert(i % 2, 200 - i % 3, bedrooms: i)))
-  expect search(listings.parse(file).homes, Filters {}, Paging { size: 20 }).page
+  expect search(listings_file.parse(file).homes, Filters {}, Paging { size: 20 }).page
     == [shown(advert(0, 198, bedrooms: 2)), shown(advert(1, 198, bedrooms: 5))]
 }
 

@@ -3,6 +3,7 @@ import net
 import tasks
 import server/listener { Connection, EndReason }
 import ./hub { Client, Hub, Incoming }
+import ./memory
 import ./protocol { Refusal }
 
 const max_line_size = 64 << 10
@@ -14,20 +15,16 @@ const replies_per_take = 32
 const write_size = 64 << 10
 
 // A client may send this much before it reads anything, without both sides waiting for the other.
+// memory.stet allows for it.
 const max_unread_input = 4 << 20
 
 // A client that has sent this many lines during a shutdown is cut off as soon as it's owed nothing.
 const max_late_lines = 1_024
 
-// A late reader can hold 14 MB of pages and previews, which its outbox limits, 7 MB of counts and
-// suggestions for a full schedule, and its unread input. The listener gives connections half of
-// the memory.
-const memory_per_connection = 32 << 20
-
 pub const options: listener.Options = listener.Options {
   files_per_connection: 0,
   http: true,  // A browser's request is refused and closed like any other foreign line.
-  memory_per_connection,
+  memory_per_connection: memory.per_connection,
   read_timeout: 60s,
   shutdown_timeout: Duration.from_ms(protocol.max_deadline_ms) + 2s,
 }

@@ -29,9 +29,9 @@ test "a file is taken in the room that README.md says it needs, and not in less"
   (agent, address) = each((4, 0), (100, 300))
   line = oak.replace(`"oak"`, "\"{"a".repeat(agent)}\",\"address\":\"{"a".repeat(address)}\"")
   file = "{line}\n\n".repeat(500)
-  memory = 500 * (170 + (agent + address) * 5 / 4)
-  expect parse(file, file.size + 2 * memory + 32 * line.size).memory == memory
-  expect parse(file, file.size + 2 * memory - 1) fails NoRoom {}
+  taken = 500 * (170 + (agent + address) * 5 / 4)
+  expect memory.taken_by(parse(file, file.size + 2 * taken + 32 * line.size)) == taken
+  expect parse(file, file.size + 2 * taken - 1) fails NoRoom {}
 }
 
 fn oak_with(field: Str) -> Text { oak.replace("}", ",{field}}") }

@@ -7,12 +7,9 @@ import ./hub { Hub }
 import ./listings { Listings }
 import ./listings_file
 import ./memory { Ledger, NoRoom }
+import ./watch { Watch }
 
-const look_interval = 5s
-const settling_time = 5s       // for which a file that's written in place has to stay the same
-const max_time_changing = 20s  // after which the log says that it hasn't
-const first_retry = 10s
-const last_retry = 60s
+// ## Reading the file
 
 // A read from an open file isn't disturbed by the next rename.
 fn open(path: cli.File) -> (io.File, io.Stat) fails io.Error {
@@ -73,76 +70,50 @@ fn reload(path: cli.File, file: io.File, room: Size) -> Loaded fails NoRoom | io
   })
 }
 
-type Watch {
+// ## Following it
+
+type Feed {
   path: cli.File,
-  size_served: Int,
+  watch: Watch,
   ledger: Ledger,
-  seen: io.Stat?,                  // the file at the last look, or none if it couldn't be opened
-  held: io.File? = none,           // While that's open, no later file can get its inode.
-  read_at: MonotonicTime? = none,  // none if that file is the one that's being served
-  retry_after: Duration = first_retry,
-  changing_since: MonotonicTime? = none,
+  size_served: Int,
+  held: io.File? = none,  // While the file that was last seen is open, no other can get its inode.
 }
 
 // Follows the file until it's canceled. A pipe can't be followed, so after one it takes a SIGHUP.
 pub fn follow(path: cli.File, start: FileAtStart) {
   FileAtStart { stat, memory_taken } = start
-  var watch = Watch { path, size_served: stat.size, ledger: Ledger(memory_taken), seen: stat }
+  var feed = Feed { path, watch: Watch(stat), ledger: Ledger(memory_taken), size_served: stat.size }
   var hangups = 0
   loop {
-    pause = if stat.kind is :file { watch.pause() } else { forever }
+    pause = if stat.kind is :file { feed.watch.time_to_next_look() } else { forever }
     event = tasks.limit_waits(pause, () => Reload.wait(hangups))
     if tasks.is_canceled() { return }
     if event is :again(so_far) { hangups = so_far }
-    watch.look(is_asked: event is :again(_))
+    feed.look(is_asked: event is :again(_))
   }
 }
 
-// While we're behind, we look often and at uneven times. Otherwise a feed that keeps step with us
-// could always show us a bad file, or the same one of two that it takes turns with.
-fn Watch.pause(self) -> Duration {
-  if @read_at is none { look_interval } else { Duration.from_ms(100 + Random.below(400)) }
-}
-
-// A file that has been renamed into place is whole, so it's read at once.
-fn Watch.look(edit self, is_asked: Bool) {
-  before = @seen.take()
+fn Feed.look(edit self, is_asked: Bool) {
   (file, stat) = open(@path) catch e {
     @held = none
-    if is_asked { @plan_read(0s) } else if before is not none { @let_settle() }
-    if @is_due() { @refuse("{e}") }
+    @tell_watch(none, is_asked)
+    if @watch.is_due(Clock.monotonic()) { @refuse("{e}") }
     return
   }
 
-  if is_asked or (before is some(earlier) and not earlier.is_same_file(stat)) {
-    @plan_read(0s)
-  } else if before != stat {
-    @let_settle()
-  }
-
-  if @is_due() { @read(file, stat) }
-  @seen = stat
+  @tell_watch(stat, is_asked)
+  if @watch.is_due(Clock.monotonic()) { @read(file, stat) }
   @held = file
 }
 
-fn Watch.is_due(self) -> Bool { @read_at is some(time) and time <= Clock.monotonic() }
-
-fn Watch.plan_read(edit self, delay: Duration) {
-  @read_at = Clock.monotonic() + delay
-  @retry_after = first_retry
-}
-
-fn Watch.let_settle(edit self) {
-  since = @changing_since else Clock.monotonic()
-  @changing_since = since
-  if Clock.monotonic() - since >= max_time_changing {
-    @refuse("the file keeps changing, so it won't be read until it stops, or a SIGHUP arrives")
+fn Feed.tell_watch(edit self, found: io.Stat?, is_asked: Bool) {
+  if @watch.see(found, is_asked, Clock.monotonic()) is :keeps_changing {
+    log_failure("the file keeps changing, so it won't be read until it stops, or a SIGHUP arrives")
   }
-
-  @plan_read(settling_time)
 }
 
-fn Watch.read(edit self, file: io.File, stat: io.Stat) {
+fn Feed.read(edit self, file: io.File, stat: io.Stat) {
   if stat.kind is :pipe {
     return @refuse("{@path} is a pipe, which can only be read once")
   }
@@ -160,22 +131,23 @@ fn Watch.read(edit self, file: io.File, stat: io.Stat) {
 
   @ledger.replace_served(loaded.memory_taken)
   Hub.replace_listings(loaded.listings)
+  @watch.mark_served()
   Log.line("reload: done")
-  size = stat.size
-  if size < @size_served / 2 {
-    Log.line(
-      "reload: WARNING: {@path} had {@size_served} bytes and now has {size}. Was it truncated?"
-    )
-  }
-
-  @size_served = size
-  @read_at = none
-  @changing_since = none
+  warn_if_shrunk(@path, @size_served, stat.size)
+  @size_served = stat.size
 }
 
-fn Watch.refuse(edit self, reason: LogLine) {
+fn Feed.refuse(edit self, reason: LogLine) {
+  log_failure(reason)
+  @watch.mark_refused(Clock.monotonic())
+}
+
+fn log_failure(reason: LogLine) {
   Log.line("reload: failed, so the last good value is kept: {reason}")
-  @read_at = Clock.monotonic() + @retry_after
-  @retry_after = min(@retry_after * 2, last_retry)
-  @changing_since = none
+}
+
+fn warn_if_shrunk(path: cli.File, old_size: Int, size: Int) {
+  if size < old_size / 2 {
+    Log.line("reload: WARNING: {path} had {old_size} bytes and now has {size}. Was it truncated?")
+  }
 }

@@ -4,7 +4,7 @@ import tasks
 import ./call { Call, Room, Stage }
 import ./listings { Listings }
 import ./outbox { Outbox, is_awaited }
-import ./protocol { Refusal, Reply, Request }
+import ./protocol { Refusal, RefusalReason, Reply, Request }
 import ./schedule { CallId, Schedule, Ticket }
 
 // How long the worker may keep the connections from reading and sending.
@@ -136,6 +136,28 @@ pub fn State.set_has_unread_input(edit self, client: Int, has_unread_input: Bool
   }
 }
 
+// Why a valid search can't start, if it can't. An id that's in use comes first, since any other
+// refusal would seem to end its call.
+fn refusal_for(
+  ticket: Ticket,
+  room: Room,
+  schedule: Schedule,
+  outbox: Outbox,
+  is_draining: Bool,
+) -> RefusalReason? {
+  claim (result is some(:duplicate_id)) == (schedule.stage_of(ticket) is not none)
+  claim (result is none)
+    == (schedule.stage_of(ticket) is none
+      and not is_draining
+      and not schedule.is_full()
+      and outbox.has_room_for(room))
+
+  if schedule.is_open(ticket) { return :duplicate_id }
+  if is_draining { return :shutting_down }
+  if not schedule.has_room() or not outbox.has_room_for(room) { return :busy }
+  none
+}
+
 fn State.start(edit self, client: Int, request: protocol.SearchRequest, is_draining: Bool) {
   claim if is_draining { Schedule.admit never called }
   claim before Schedule.admit(_, ticket, admitted, _, _) {
@@ -148,25 +170,12 @@ fn State.start(edit self, client: Int, request: protocol.SearchRequest, is_drain
   edit outbox = @outboxes.get(client) else panic("a client has an outbox until it leaves")
   search = request.search()
   room = search.room()
-
-  // An id that's in use gets `duplicate_id`, since any other refusal would seem to end its call.
-  if is_draining or not outbox.has_room_for(room) {
-    var reason: protocol.RefusalReason = if is_draining { :shutting_down } else { :busy }
-    if @schedule.is_open(Ticket { client, id }) { reason = :duplicate_id }
+  if refusal_for(Ticket { client, id }, room, @schedule, outbox, is_draining) is some(reason) {
     return send(edit @outboxes, client, :refused(Refusal { id, reason }))
   }
 
-  call = Call(@listings, search)
   time = Duration.from_ms(request.deadline_ms)
-  @schedule.admit(Ticket { client, id }, call, Clock.monotonic(), time) catch rejection {
-    reason: protocol.RefusalReason = match rejection {
-      :busy => :busy
-      :duplicate_id => :duplicate_id
-    }
-
-    return send(edit @outboxes, client, :refused(Refusal { id, reason }))
-  }
-
+  @schedule.admit(Ticket { client, id }, Call(@listings, search), Clock.monotonic(), time)
   outbox.begin_call(id, room)
   prove every other: Ticket {
     awaited(@outboxes, other)

@@ -90,7 +90,7 @@ fn pages(first: CallId, count: Size, page_size: Int) -> List<Incoming> {
   List.filled_by(count, i => Incoming.request(:search(SearchRequest { id: first + i, page_size })))
 }
 
-fn refusal(id: CallId, reason: protocol.RefusalReason) -> Reply { :refused(Refusal { id, reason }) }
+fn refusal(id: CallId, reason: RefusalReason) -> Reply { :refused(Refusal { id, reason }) }
 
 fn take_refusals(client: Client) -> List<Reply> {
   take_replies(client).filter(reply => reply is :refused(_))
@@ -171,6 +171,17 @@ test "a call that ends without suggestions gives back its previews' room"
 
   submit(client.id, pages(0, 501, 50))
   expect take_refusals(client) == [refusal(500, :busy)]
+}
+
+// ## Which refusal a search gets
+
+test "with 4,096 calls open, anybody's search is `busy`, unless its id is in use"
+    with Hub = State(market([1])) {
+  (client, other) = (Hub.join(), Hub.join())
+  submit(client.id, pages(0, 4_097, 0) + [search(1)])
+  submit(other.id, [search(1)])
+  expect take_refusals(client) == [refusal(4_096, :busy), refusal(1, :duplicate_id)]
+  expect take_refusals(other) == [refusal(1, :busy)]
 }
 
 test "a shutdown refuses each search that would start or be busy, and lets cancels through"

@@ -49,34 +49,25 @@ pub fn Schedule.new() -> Schedule {
   Schedule {}
 }
 
-pub type Rejection = busy | duplicate_id
-
 pub fn Schedule.admit(
   edit self,
   ticket: Ticket,
   take call: Call,
   now: MonotonicTime,
   time: Duration,
-) fails Rejection {
+) {
   proved require call.stage() is :matches
-  claim fails == ((old self).stage_of(ticket) is not none or (old self).is_full())
+  proved require @stage_of(ticket) is none, not @is_full()
   claim every other: Ticket {
-    @stage_of(other)
-      == if succeeds and other == ticket { Stage.matches } else { (old self).stage_of(other) }
+    @stage_of(other) == if other == ticket { Stage.matches } else { (old self).stage_of(other) }
   }
 
-  claim if succeeds {
-    any open in @open {
-      open.ticket == ticket and identical(open.call, call) and open.deadline == now + time
-    }
+  claim any open in @open {
+    open.ticket == ticket and identical(open.call, call) and open.deadline == now + time
   }
 
-  claim every open in @open {
-    (succeeds and open.ticket == ticket) or (old self).has_same(open)
-  }
+  claim every open in @open { open.ticket == ticket or (old self).has_same(open) }
 
-  if @is_open(ticket) { fail Rejection.duplicate_id }
-  if @open.size >= max_open_calls { fail Rejection.busy }
   @open.push(OpenCall {
     ticket,
     call,
@@ -89,6 +80,8 @@ pub fn Schedule.admit(
 }
 
 pub fn Schedule.is_open(self, ticket: Ticket) -> Bool { @open.any(open => open.ticket == ticket) }
+
+pub fn Schedule.has_room(self) -> Bool { @open.size < max_open_calls }
 
 pub fn Schedule.is_idle(self) -> Bool { @open.is_empty() }
 

@@ -82,20 +82,12 @@ test "a new call or a deadline interrupts previews, and no part of their stage i
 test "an id is in use until its call ends, and only for its own client" {
   var schedule = Schedule {}
   schedule.admit(ticket(1), slow_call(), at(0), 1s)
-  expect schedule.admit(ticket(1), slow_call(), at(0), 1s) fails :duplicate_id
+  expect schedule.is_open(ticket(1)) and not schedule.is_open(Ticket { client: 1, id: 1 })
   schedule.admit(Ticket { client: 1, id: 1 }, slow_call(), at(0), 1s)
 
   schedule.drop_calls_of(0)
   expect not schedule.has_calls_of(0) and schedule.has_calls_of(1)
-  schedule.admit(ticket(1), slow_call(), at(0), 1s)
-}
-
-test "a full schedule refuses a call" {
-  var schedule = Schedule {}
-  call = slow_call()
-  for id in 0..max_open_calls { schedule.admit(ticket(id), call, at(0), 1s) }
-
-  expect schedule.admit(ticket(max_open_calls), call, at(0), 1s) fails :busy
+  expect not schedule.is_open(ticket(1))
 }
 
 test "a deadline ends its own call at any stage, and no other" {

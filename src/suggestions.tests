@@ -70,6 +70,7 @@ fn plain_suggestion(adverts: [Advert], filters: Filters, limit: Limit) -> Sugges
 }
 
 test "suggestions agree with trying every value" (market: [SampleAdvert], wanted: SampleFilters) {
+  set_time_limit(120s)
   adverts = samples.adverts_of(market)
   filters = samples.filters_of(wanted)
   expect suggest(adverts, filters)

@@ -3,11 +3,11 @@
 import ./clicks { ClickMenus }
 import ./counts { Counts }
 import ./essentials { Essentials }
-import ./filters { Filters }
+import ./filters { Filters, homes_found }
 import ./listings { Home, Listings }
 import ./matches { Matches, PageSize, Paging }
 import ./previews { Preview, PreviewSize }
-import ./suggestions { NearMiss, Suggestion, homes_found }
+import ./suggestions { NearMiss, Suggestion }
 
 const enough_matches = 5  // A search that finds fewer homes than this gets suggestions.
 
@@ -154,7 +154,11 @@ pub fn Call.advance(edit self, slice_size: Size) -> Answer? {
       @work = :previews(found.map(suggestion => Preview(suggestion, @search.filters)))
       none
     }
-    :previews(all) => Answer.suggestions(all.map(preview => preview.finished()))
+    :previews(all) => {
+      shown = all.map(preview => preview.finished())
+      proof previews_are_right(shown, all, @listings.homes, @search)
+      Answer.suggestions(shown)
+    }
     :finished => none
   }
 }
@@ -205,6 +209,7 @@ pub spec fn is_right(answer: Answer, homes: [Home], search: Search) -> Bool {
 }
 
 spec fn are_right_suggestions(found: [Suggestion], homes: [Home], search: Search) -> Bool {
+  opaque
   suggestions.are_right(found, homes, search.filters, search.essential)
 }
 
@@ -230,6 +235,34 @@ spec fn is_right_so_far(work: Work, homes: [Home], search: Search) -> Bool {
     }
     :finished => true
   }
+}
+
+proof fn previews_are_right(
+  shown: List<Suggestion>,
+  all: List<Preview>,
+  homes: [Home],
+  search: Search,
+) {
+  require are_right_suggestions(all.map(preview => preview.suggestion), homes, search)
+  require is_right_so_far(:previews(all), homes, search)
+  require shown.size == all.size and every i, it in shown {
+    it.change == all[i].suggestion.change
+      and it.homes == all[i].suggestion.homes
+      and it.adds is some(page)
+      and identical(page.value, all[i].adds)
+  }
+
+  claim is_right(:suggestions(shown), homes, search)
+  claim Answer.suggestions(shown).fits(search.room())
+
+  suggestions.adds_make_no_difference(
+    all.map(preview => preview.suggestion),
+    shown,
+    homes,
+    search.filters,
+    search.essential,
+  )
+  sum_bounds(shown, it => it.homes_listed(), 0, search.preview)
 }
 
 pub spec fn finds_few(homes: [Home], filters: Filters) -> Bool { homes_found(homes, filters) < 5 }

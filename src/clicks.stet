@@ -1,6 +1,6 @@
 // The search form's tick boxes, and how many homes a click on each of them would find.
 import json { Json, RawJson }
-import ./filters { Filters }
+import ./filters { Filters, homes_found }
 import ./listings { Home }
 import ./names { Feature, Features, Kind, Kinds, Name, Names }
 
@@ -35,7 +35,7 @@ pub fn ClickMenus.add(edit self, homes: [Home], start: Size, filters: Filters) {
     every features: Features {
       found_with(homes, filters, kinds, features)
         == found_with(homes[..start], filters, kinds, features)
-          + found_with(homes[start..], filters, kinds, features)
+          + offers.count(offer => offer.meets(kinds, features))
     }
   }
 
@@ -119,7 +119,7 @@ spec fn Click.follows(self, ticked: Names<T>) -> Bool {
 }
 
 spec fn found_with(homes: [Home], filters: Filters, kinds: Kinds, features: Features) -> Int {
-  homes.count(home => Filters { ..filters, kinds, features }.finds(home))
+  homes_found(homes, Filters { ..filters, kinds, features })
 }
 
 spec fn stands_for(offers: [Offer], homes: [Home], filters: Filters) -> Bool {

@@ -50,6 +50,10 @@ pub fn Filters.finds(self, home: Home) -> Bool {
   home.features.has_all(@features) and home.adverts.any(advert => @accepts(advert))
 }
 
+pub spec fn homes_found(homes: [Home], filters: Filters) -> Int {
+  homes.count(home => filters.finds(home))
+}
+
 // The other claims about homes are stated with `finds`, so this says what that means.
 pub proof fn finds_the_homes_that_fit(filters: Filters, home: Home) {
   require home.has_listed_features()

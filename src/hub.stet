@@ -150,7 +150,7 @@ fn refusal_for(
     == (schedule.stage_of(ticket) is none
       and not is_draining
       and not schedule.is_full()
-      and outbox.has_room_for(room))
+      and outbox.can_also_owe(room))
 
   if schedule.is_open(ticket) { return :duplicate_id }
   if is_draining { return :shutting_down }

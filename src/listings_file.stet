@@ -54,7 +54,7 @@ pub fn parse(file: [u8], room: Size = Size.max_items()) -> Listings
     fails EmptyFile | NoRoom | BadAdvert | TooManyAdverts {
   if file.is_empty() { fail EmptyFile {} }
   count = count_adverts(file)
-  var budget = ReadingBudget(room, file.size, count)
+  var budget = ReadingBudget(room, file, count)
 
   var adverts = List<Advert>()
   adverts.reserve_exact(count)

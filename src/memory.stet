@@ -42,8 +42,14 @@ fn for_text_of(advert: Advert) -> Int { (advert.agent.size + advert.address.size
 
 // About the most that they take.
 pub fn taken_by(market: Listings) -> Size {
-  taken = market.homes.sum(home => home.adverts.sum(advert => per_advert + for_text_of(advert)))
-  Size.of(taken) else panic("the adverts are in memory")
+  var taken: Size = 0
+  for home in market.homes {
+    for advert in home.adverts {
+      taken = Size.of(taken + per_advert + for_text_of(advert)) else panic("they're in memory")
+    }
+  }
+
+  taken
 }
 
 // ## The room for a reload
@@ -75,8 +81,10 @@ pub data NoRoom {}
 // listings, and the line that's being decoded.
 pub type ReadingBudget { left: Size }
 
-pub fn ReadingBudget.new(room: Size, file_size: Size, adverts: Size) -> ReadingBudget fails NoRoom {
-  left = Size.of(room - file_size - copies_while_read * per_advert * adverts) else fail NoRoom {}
+pub fn ReadingBudget.new(room: Size, file: [u8], adverts: Size) -> ReadingBudget fails NoRoom {
+  require adverts <= file.size + 1
+
+  left = Size.of(room - file.size - copies_while_read * per_advert * adverts) else fail NoRoom {}
   ReadingBudget { left }
 }
 

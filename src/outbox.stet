@@ -37,8 +37,7 @@ pub fn Outbox.new() -> Outbox {
 }
 
 pub fn Outbox.has_room_for(self, room: Room) -> Bool {
-  claim result
-    == (homes_listed(@unsent) + homes_to_come(@reserved) + room.page + room.previews <= 25_000)
+  claim result == @can_also_owe(room)
 
   var queued = 0
   for at, reply in @unsent {
@@ -80,6 +79,10 @@ pub fn Outbox.take_first(edit self, most: Size) -> List<Reply> {
 
   rest = @unsent.split_off(min(most, @unsent.size))
   replace(edit @unsent, rest)
+}
+
+pub spec fn Outbox.can_also_owe(self, room: Room) -> Bool {
+  homes_listed(@unsent) + homes_to_come(@reserved) + room.page + room.previews <= 25_000
 }
 
 pub spec fn Outbox.has_kept_room_for(self, reply: Reply) -> Bool {

@@ -3,7 +3,7 @@
 import json { RawJson }
 import ./clicks { ClickMenus }
 import ./essentials { Essentials }
-import ./filters { Filters, Limit }
+import ./filters { Filters, Limit, homes_found }
 import ./listings { Amount, Home }
 import ./matches { ShownHome }
 import ./names { Feature, Features, Kind, Kinds, Name, Names }
@@ -106,7 +106,17 @@ pub fn conclude(
     Suggestion { change: :drop_feature(feature, click.value), homes: click.homes }
   })
 
-  all = misses.filter_map(miss => miss.suggestion()) + kinds + features
+  limits = misses.filter_map(miss => miss.suggestion())
+  prove every it in limits { is_right(it.change, it.homes, homes, filters, essential) }
+  prove every it in kinds { is_right(it.change, it.homes, homes, filters, essential) }
+  prove every it in features { is_right(it.change, it.homes, homes, filters, essential) }
+  prove kinds.size <= Kind.all.count(kind => can_add(kind, filters, essential))
+  prove features.size <= Feature.all.count(feature => can_drop(feature, filters, essential))
+  prove has_every_limit(limits, homes, filters, essential)
+  prove has_every_kind(kinds, homes, filters, essential)
+  prove has_every_feature(features, homes, filters, essential)
+
+  all = limits + kinds + features
   copy all  // A late reader holds thousands of these, and a copy has no spare room.
 }
 
@@ -193,11 +203,11 @@ pub spec fn describe(
 
 spec fn NearMiss.describes(self, homes: [Home], filters: Filters) -> Bool {
   filters.value_of(@limit) == @current
-    and @matching == homes.count(home => filters.finds(home))
+    and @matching == homes_found(homes, filters)
     and if @value is some(value) {
       @limit.reach(value) > @limit.reach(@current)
         and @gained > 0
-        and @matching + @gained == homes.count(home => filters.changed(@limit, value).finds(home))
+        and @matching + @gained == homes_found(homes, filters.changed(@limit, value))
         and nothing_smaller_helps(homes, filters, @limit, value)
     } else {
       gains_nothing(homes, filters, filters.changed(@limit, none))
@@ -233,7 +243,21 @@ pub spec fn are_right(
 ) -> Bool {
   found.size <= most_for(filters, essential)
     and (every it in found { is_right(it.change, it.homes, homes, filters, essential) })
-    and leaves_none_out(found, homes, filters, essential)
+    and has_every_limit(found, homes, filters, essential)
+    and has_every_kind(found, homes, filters, essential)
+    and has_every_feature(found, homes, filters, essential)
+}
+
+pub proof fn adds_make_no_difference(
+  found: [Suggestion],
+  shown: [Suggestion],
+  homes: [Home],
+  filters: Filters,
+  essential: Essentials,
+) {
+  require are_right(found, homes, filters, essential), shown.size == found.size
+  require every i, it in found { it.change == shown[i].change and it.homes == shown[i].homes }
+  claim are_right(shown, homes, filters, essential)
 }
 
 // The change finds `count` homes, which is more than before. It's as small as it can be, and leaves
@@ -257,29 +281,45 @@ spec fn is_right(
 }
 
 // Each limit and each click that could help is there, unless it's for something essential.
-spec fn leaves_none_out(
+spec fn has_every_limit(
   found: [Suggestion],
   homes: [Home],
   filters: Filters,
   essential: Essentials,
 ) -> Bool {
-  total = homes_found(homes, filters)
-  (every limit: Limit {
+  every limit: Limit {
     essential.has_limit(limit)
       or gains_nothing(homes, filters, filters.changed(limit, none))
       or any it in found { it.change is :set_limit(named, _) and named == limit }
-  })
-    and (every kind: Kind {
-      not may_add(kind, filters, essential)
-        or homes_found(homes, Filters { ..filters, kinds: filters.kinds.toggled(kind) }) <= total
-        or any it in found { it.change is :add_kind(named, _) and named == kind }
-    })
-    and every feature: Feature {
-      features = filters.features.toggled(feature)
-      not may_drop(feature, filters, essential)
-        or homes_found(homes, Filters { ..filters, features }) <= total
-        or any it in found { it.change is :drop_feature(named, _) and named == feature }
-    }
+  }
+}
+
+spec fn has_every_kind(
+  found: [Suggestion],
+  homes: [Home],
+  filters: Filters,
+  essential: Essentials,
+) -> Bool {
+  every kind: Kind {
+    kinds = filters.kinds.toggled(kind)
+    not may_add(kind, filters, essential)
+      or homes_found(homes, Filters { ..filters, kinds }) <= homes_found(homes, filters)
+      or any it in found { it.change is :add_kind(named, _) and named == kind }
+  }
+}
+
+spec fn has_every_feature(
+  found: [Suggestion],
+  homes: [Home],
+  filters: Filters,
+  essential: Essentials,
+) -> Bool {
+  every feature: Feature {
+    features = filters.features.toggled(feature)
+    not may_drop(feature, filters, essential)
+      or homes_found(homes, Filters { ..filters, features }) <= homes_found(homes, filters)
+      or any it in found { it.change is :drop_feature(named, _) and named == feature }
+  }
 }
 
 pub spec fn Change.leads_to(self, filters: Filters) -> Filters {
@@ -288,10 +328,6 @@ pub spec fn Change.leads_to(self, filters: Filters) -> Filters {
     :add_kind(_, kinds) => Filters { ..filters, kinds }
     :drop_feature(_, features) => Filters { ..filters, features }
   }
-}
-
-pub spec fn homes_found(homes: [Home], filters: Filters) -> Int {
-  homes.count(home => filters.finds(home))
 }
 
 // This goes by what a change does to the filters, and not by `has_limit`.

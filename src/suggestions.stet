@@ -288,7 +288,7 @@ spec fn has_every_limit(
   essential: Essentials,
 ) -> Bool {
   every limit: Limit {
-    essential.has_limit(limit)
+    not keeps_essentials(filters, filters.changed(limit, none), essential)
       or gains_nothing(homes, filters, filters.changed(limit, none))
       or any it in found { it.change is :set_limit(named, _) and named == limit }
   }
